@@ -1,0 +1,52 @@
+// The partlife command. Only this module reads or prints anything.
+import cli
+import io
+import system
+import ./parse
+import ./records { Logbook }
+
+// Works out how long parts last, from a workshop's records in a CSV file (- for standard input).
+type Command =
+  | check(file: cli.FileOrDash)  // list all that was inferred or set aside
+
+Command is cli.Cli
+
+const bad_records: u8 = 1
+const cannot_read: u8 = 2
+const cannot_write: u8 = 3
+
+data Stop { exit_code: u8, messages: List<Text> }
+
+fn load(file: cli.FileOrDash) -> Logbook {
+  bytes = io.reader_or_stdin(file.path()).read_all() catch e {
+    fail Stop { exit_code: cannot_read, messages: ["{e}"] }
+  }
+
+  text = bytes.utf8()
+    else fail Stop { exit_code: bad_records, messages: ["the records aren't UTF-8 text"] }
+
+  parse.logbook(text) catch e {
+    messages = e.mistakes.map(mistake => "line {mistake.line}: {mistake.text}")
+    fail Stop { exit_code: bad_records, messages }
+  }
+}
+
+fn run(command: Command) {
+  output = match command {
+    :check(file) => "{load(file).records.size.with_noun("record", "records")}\n"
+  }
+
+  io.with_stdout(add => add(output)) catch e {
+    fail Stop { exit_code: cannot_write, messages: ["the output is incomplete: {e}"] }
+  }
+}
+
+fn main() -> u8 {
+  command = cli.read<Command>("partlife") catch e { return cli.report(e) }
+  run(command) catch stop {
+    for message in stop.messages { Log.line("partlife: {system.unquoted_line(message)}") }
+    return stop.exit_code
+  }
+
+  0
+}

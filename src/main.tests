@@ -1,0 +1,30 @@
+// These tests run the real main on a simulated machine.
+import server/scenarios { CommandResult, run_command }
+import ./helpers { file_of }
+
+fn with_records(rows: [Str], scene: fn()) {
+  text = file_of(rows)
+  scenarios.run(main, autostart: false, files: [("log.csv", text)], scene)
+}
+
+test "records come from a file or from standard input" with scenarios {
+  with_records(["2026-01-01,fit,P1,battery,A,0"], () => {
+    expect run_command("check log.csv") == CommandResult { stdout: "1 record\n" }
+    expect run_command("check -", input: "date,event\n") == CommandResult { stdout: "0 records\n" }
+  })
+}
+
+test "each failure has its message and exit code" with scenarios {
+  with_records(["2026-01-01,fit,P1,battery", "2026-01-01,reading,P1"], () => {
+    expect run_command("check log.csv") == CommandResult {
+      exit_code: 1,
+      stderr: "partlife: line 2: part is missing\npartlife: line 3: hours is missing\n",
+    }
+
+    expect run_command("check -", input: [0xff])
+      == CommandResult { exit_code: 1, stderr: "partlife: the records aren't UTF-8 text\n" }
+    expect run_command("check x")
+      == CommandResult { exit_code: 2, stderr: "partlife: \"x\": no such file or folder\n" }
+    expect run_command("check").exit_code == 2
+  })
+}

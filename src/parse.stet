@@ -1,0 +1,204 @@
+// Reads the workshop's CSV file into a Logbook, or says what's wrong with each row that it can't
+// read.
+import csv
+import time
+import unicode
+import ./records { Event, Hours, Logbook, MeterHours, Note, Part, Reason, Record, Slot }
+
+pub data Unreadable { mistakes: List<Note> }
+
+data Mistake { text: Text }
+
+type Column = date | event | device | slot | part | kind | supplier | hours | reason | new_hours
+type Action = fit | remove | repair | reading | meter
+
+// A cell that its row has no use for is refused, since ignoring it could lose a failure.
+table takes(action: Action, column: Column) -> Bool {
+  _                          | :date or :event or :device or :hours => true
+  :fit or :remove or :repair | :slot or :part or :kind or :supplier => true
+  :remove or :repair         | :reason                              => true
+  :meter                     | :new_hours                           => true
+  _                          | _                                    => false
+}
+
+// The cells of a row that aren't blank.
+data Row { line: Size, cells: Map<Column, Text> }
+
+fn Row.required(self, column: Column) -> Str {
+  @cells.get(column) else fail Mistake { text: "{column.name} is missing" }
+}
+
+fn Row.date(self) -> time.Date {
+  cell = @required(:date)
+  time.Date.read(cell) else fail Mistake { text: "\"{cell}\" isn't a date like 2026-03-31" }
+}
+
+fn Row.action(self) -> Action {
+  cell = @required(:event)
+  action = Action.from_name(cell.lower_ascii())
+    else fail Mistake { text: "\"{cell}\" isn't fit, remove, repair, reading or meter" }
+
+  for column, _ in @cells {
+    if not takes(action, column) {
+      fail Mistake { text: "{column.name} has to be blank in a {action.name} row" }
+    }
+  }
+
+  action
+}
+
+fn Row.reason(self) -> Reason? {
+  cell = try @cells.get(:reason)
+  reason = Reason.from_name(cell.lower_ascii())
+    else fail Mistake { text: "\"{cell}\" isn't failed, precaution, working or unknown" }
+
+  reason
+}
+
+fn meter_hours(cell: Str) -> MeterHours? {
+  // In many countries 1.500 is fifteen hundred, so it mustn't pass for one and a half.
+  if cell.cut('.') is (_, some(fraction)) and fraction.size > 2 { return none }
+  MeterHours.of(try Hours.read(cell))
+}
+
+fn Row.hours(self, column: Column) -> MeterHours? {
+  cell = try @cells.get(column)
+  hours = meter_hours(cell)
+    else fail Mistake { text: "\"{cell}\" isn't a meter reading like 1250 or 1250.75" }
+
+  hours
+}
+
+fn Row.slot(self) -> Slot { Slot { device: @required(:device), name: @required(:slot) } }
+
+fn Row.repair(self) -> Event {
+  reason = @reason() else :failed
+  if not [Column.slot, :part, :kind, :supplier].any(column => @cells.has(column)) {
+    _ = @required(:device)
+    return :visit
+  }
+
+  part = @required(:part)
+  slot: Slot? = if @cells.has(:device) or @cells.has(:slot) { @slot() } else { none }
+
+  // Work on a part that isn't known to have broken is only servicing.
+  if reason == :failed { :repair(part, slot) } else { :visit }
+}
+
+fn Row.event(self) -> Event {
+  match @action() {
+    :fit => :fit(@required(:part), @slot())
+    :remove => :remove(@required(:part), @slot(), @reason() else :unknown)
+    :repair => @repair()
+    :reading => {
+      _ = @required(:hours)
+      :visit
+    }
+    :meter => {
+      _ = @required(:device)
+      :new_meter(@hours(:new_hours) else 0)
+    }
+  }
+}
+
+fn Row.record(self) -> Record {
+  date = @date()
+  event = @event()
+  hours = @hours(:hours)
+  if hours is not none { _ = @required(:device) }
+  Record { line: @line, date, event, device: @cells.get(:device), hours }
+}
+
+// Gives each name the spelling that it first had, so that "ACME" and "Acme" are one supplier.
+type Spellings { first: Map<(Column, Text), Text> = Map() }
+
+fn Spellings.row(edit self, line: Size, columns: [Column?], cells: [Text]) -> Row {
+  var row = Row { line, cells: Map() }
+  for position, heading in columns {
+    column = heading else continue
+    cell = unicode.trim(cells[position])
+    if cell.is_empty() { continue }
+    row.cells[column] = if column is :device | :slot | :part | :kind | :supplier {
+      @first.get_or_insert((column, unicode.name_key(cell)), cell)
+    } else {
+      cell
+    }
+  }
+
+  row
+}
+
+// What the rows have said so far about each part's kind and supplier.
+type Catalog { stated: Map<(Text, Column), Note> = Map(), first_slots: Map<Text, Text?> = Map() }
+
+fn Catalog.add(edit self, row: Row) {
+  part = row.cells.get(:part) else return
+  edit first_slot = @first_slots.get_or_insert(part, none)
+  if first_slot is none { first_slot = row.cells.get(:slot) }
+
+  for column in [Column.kind, :supplier] {
+    text = row.cells.get(column) else continue
+    first = @stated.get_or_insert((part, column), Note { line: row.line, text })
+
+    // These may be two parts with one serial number, and merging them would invent a move.
+    if first.text != text {
+      fail Mistake {
+        text: "the {column.name} of {part} is {text} here, but {first.text} on line {first.line}",
+      }
+    }
+  }
+}
+
+fn Catalog.parts(self) -> Map<Text, Part> {
+  var parts = Map<Text, Part>()
+  for part, first_slot in @first_slots {
+    kind = @stated.get((part, :kind))?.text else first_slot else "unknown"
+    parts[part] = Part { kind, supplier: @stated.get((part, :supplier))?.text }
+  }
+
+  parts
+}
+
+fn unreadable(line: Size, text: Str) -> Unreadable {
+  Unreadable { mistakes: [Note { line, text }] }
+}
+
+fn read_rows(text: Str) -> Logbook {
+  var reader = csv.named_reader(text, csv.guess_separator(text))
+  reader.rename_columns(name => unicode.name_key(name))
+  columns = reader.names.map(name => Column.from_name(name))
+  for needed in [Column.date, :event] {
+    if not columns.has(needed) { fail unreadable(1, "there's no column named {needed.name}") }
+  }
+
+  notes = reader.names
+    .filter(name => Column.from_name(name) is none and name != "note" and name != "")
+    .map(name => Note { line: 1, text: "the column \"{name}\" is ignored" })
+
+  var spellings = Spellings {}, catalog = Catalog {}
+  var entries = List<Record>(), mistakes = List<Note>()
+  loop {
+    has_row = reader.next() catch e {
+      mistakes.push(Note { line: e.line, text: "{e.kind.message()}, so reading stopped here" })
+      false
+    }
+
+    if not has_row { break }
+    row = spellings.row(reader.line, columns, reader.row)
+    if row.cells.is_empty() { continue }
+    {
+      entries.push(row.record())
+      catalog.add(row)
+    } catch mistake {
+      mistakes.push(Note { line: row.line, text: mistake.text })
+    }
+  }
+
+  if not mistakes.is_empty() { fail Unreadable { mistakes } }
+  entries.sort_by_int(record => record.date.day_number())
+  Logbook { records: entries, parts: catalog.parts(), notes }
+}
+
+pub fn logbook(text: Str) -> Logbook {
+  read_rows(text) catch csv.ParseError(e) { fail unreadable(e.line, "{e.kind.message()}") }
+}

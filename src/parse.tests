@@ -1,0 +1,91 @@
+import ./helpers { file_of, logbook_of }
+
+fn mistakes_in(text: Str) -> List<Text> {
+  _ = logbook(text) catch e {
+    return e.mistakes.map(mistake => "{mistake.line}: {mistake.text}")
+  }
+
+  []
+}
+
+fn event_of(row: Str) -> Event { logbook_of([row]).records[0].event }
+
+test "each kind of row becomes its event" {
+  slot = Slot { device: "P1", name: "battery" }
+  expect event_of("2026-01-01,fit,P1,battery,A") == :fit("A", slot)
+  expect event_of("2026-01-01,Remove,P1,battery,A,,FAILED") == :remove("A", slot, :failed)
+  expect event_of("2026-01-01,remove,P1,battery,A") == :remove("A", slot, :unknown)
+  expect event_of("2026-01-01,repair,P1,battery,A") == :repair("A", slot)
+  expect event_of("2026-01-01,repair,,,A") == :repair("A", none)
+  expect event_of("2026-01-01,repair,P1,,,12,failed") == :visit
+  expect event_of("2026-01-01,reading,P1,,,12.25") == :visit
+  expect event_of("2026-01-01,meter,P1,,,900") == :new_meter(0)
+  expect event_of("2026-01-01,meter,P1,,,,,7.5") == :new_meter(7.5)
+}
+
+test "servicing a part that didn't break is no repair" {
+  reason = each("precaution", "working", "unknown")
+  expect event_of("2026-01-01,repair,P1,battery,A,,{reason}") == :visit
+}
+
+test "records are sorted by date, and keep their order within a day" {
+  book = logbook_of(["2026-02-01,reading,P1,,,9", "2026-01-01,meter,P2", "2026-01-01,meter,P1"])
+  expect book.records.map(record => record.line) == [3, 4, 2]
+}
+
+test "a name keeps its first spelling, and any row may describe a part" {
+  book = logbook_of([
+    "2026-01-01,fit,P1,Battery,a1",
+    "2026-01-02,remove, p1 ,BATTERY,A1,,,,,Acme",
+    "2026-01-03,fit,P1,left,B,,,,Wheel,ACME",
+  ])
+
+  expect book.records[1].event == :remove("a1", Slot { device: "P1", name: "Battery" }, :unknown)
+  expect book.parts["a1"] == Part { kind: "Battery", supplier: "Acme" }
+  expect book.parts["B"] == Part { kind: "Wheel", supplier: "Acme" }
+}
+
+test "a spreadsheet's export is read, and an unknown column is pointed out" {
+  book = logbook(
+    "\u{feff}Hours;Event;Date;Device;Note;Suplier\r\n5;reading;2026-01-01;P1;x;y\r\n;;;;;\r\n"
+  )
+  expect book.records.map(record => record.hours) == [5]
+  expect book.notes == [Note { line: 1, text: "the column \"suplier\" is ignored" }]
+}
+
+test "every bad row is reported" {
+  expect mistakes_in(file_of([
+    "2026-02-30,fit,P1,battery,A",
+    "2026-01-01,swap,P1",
+    "2026-01-01,fit,P1,,A",
+    "2026-01-01,fit,P1,battery,A,,failed",
+    "2026-01-01,remove,P1,battery,A,,broken",
+    "2026-01-01,reading,P1",
+    "2026-01-01,reading,P1,,,-1",
+    "2026-01-01,reading,P1,,,1.500",
+    "2026-01-01,repair,,,A,10",
+    "2026-01-01,repair,P1,battery",
+    "2026-01-01,fit,P1,battery,B,,,,,Acme",
+    "2026-01-01,fit,P2,battery,B,,,,,Volta",
+  ]))
+    == [
+      "2: \"2026-02-30\" isn't a date like 2026-03-31",
+      "3: \"swap\" isn't fit, remove, repair, reading or meter",
+      "4: slot is missing",
+      "5: reason has to be blank in a fit row",
+      "6: \"broken\" isn't failed, precaution, working or unknown",
+      "7: hours is missing",
+      "8: \"-1\" isn't a meter reading like 1250 or 1250.75",
+      "9: \"1.500\" isn't a meter reading like 1250 or 1250.75",
+      "10: device is missing",
+      "11: part is missing",
+      "13: the supplier of B is Volta here, but Acme on line 12",
+    ]
+}
+
+test "a file that isn't a table of records is refused" {
+  expect mistakes_in("") == ["1: there's no column named date"]
+  expect mistakes_in("date,device\n") == ["1: there's no column named event"]
+  expect mistakes_in("date,event\n\"2026") == ["2: a quote isn't closed, so reading stopped here"]
+  expect mistakes_in("date,event,Date\n").size == 1
+}

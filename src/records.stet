@@ -1,0 +1,38 @@
+// What the workshop wrote down. Names are compared exactly here, since reading has already given
+// each one a single spelling.
+import time
+
+pub type Hours = Decimal(2)
+pub type MeterHours = Hours where it >= 0  // What an hour meter shows.
+
+// A place in a device that holds one part.
+pub data Slot { device: Text, name: Text }
+
+// Why a part came out.
+pub type Reason = failed | precaution | working | unknown
+
+pub type Event =
+  | fit(part: Text, slot: Slot)
+  | remove(part: Text, slot: Slot, reason: Reason)
+  | repair(part: Text, slot: Slot?)  // The part broke and was mended. With no slot, on the bench.
+  | new_meter(shows: MeterHours)
+  | visit  // No part changed, so only the meter reading matters.
+
+pub data Record {
+  line: Size,
+  date: time.Date,
+  event: Event,
+  device: Text?,
+  hours: MeterHours?,  // When a meter is replaced, this is what the old one showed.
+}
+
+pub data Part { kind: Text, supplier: Text? }
+
+// Something to tell the user about a line of the file.
+pub data Note { line: Size, text: Text }
+
+pub data Logbook {
+  records: List<Record>,  // By date, and within a day in the file's order.
+  parts: Map<Text, Part>,
+  notes: List<Note>,
+}
