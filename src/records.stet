@@ -5,6 +5,8 @@ import time
 pub type Hours = Decimal(2)
 pub type MeterHours = Hours where it >= 0  // What an hour meter shows.
 
+pub fn exact(hours: Hours) -> Text { hours.text().without_trailing_zeros() }
+
 // A place in a device that holds one part.
 pub data Slot { device: Text, name: Text }
 

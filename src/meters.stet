@@ -1,0 +1,237 @@
+// Turns a device's meter readings into one running total of hours, which carries on across new
+// meters and can be asked about any day.
+import time
+import ./records { Hours, Logbook, MeterHours, Note }
+
+// A moment in the records. `step` is a record's position in the logbook, which orders a day.
+pub data Point { step: Size, date: time.Date }
+
+// How well a number of hours is known, from best to worst.
+pub type Basis = read | estimated | unknown
+
+pub data Use { hours: Hours, basis: Basis } where hours >= 0
+
+// `meter` counts the recorded replacements before this reading. `shows` is none where the meter
+// wasn't read.
+data Reading { at: Point, line: Size, meter: Size, shows: MeterHours? }
+
+// The hours that a device ran from one reading to the next.
+type Gap =
+  | read(MeterHours)
+  | restarted(MeterHours)  // A new meter, which nobody recorded, has counted this many.
+  | unread
+
+fn days_between(earlier: Reading, later: Reading) -> Int {
+  time.days_between(earlier.at.date, later.at.date)
+}
+
+// The readings may be from the start of one day and the end of the other.
+fn had_time_for(hours: Hours, earlier: Reading, later: Reading) -> Bool {
+  hours <= Hours(24 * (days_between(earlier, later) + 1))
+}
+
+fn gap_between(earlier: Reading, later: Reading) -> Gap {
+  if earlier.meter != later.meter { return :read(0) }
+  (some(before), some(after)) = (earlier.shows, later.shows) else {
+    return if earlier.at.date == later.at.date { :read(0) } else { :unread }
+  }
+
+  if after >= before and had_time_for(after - before, earlier, later) {
+    :read(after - before)
+  } else if had_time_for(after, earlier, later) {
+    :restarted(after)
+  } else {
+    :unread
+  }
+}
+
+fn follows(earlier: Reading, later: Reading) -> Bool { gap_between(earlier, later) is :read(_) }
+
+// A reading is a slip if it can't follow the last one, while the next different reading can.
+fn is_slip(last: Reading, reading: Reading, rest: [Reading]) -> Bool {
+  if last.shows is none or follows(last, reading) { return false }
+  next = rest.first_where(other => other.meter != reading.meter or other.shows != reading.shows)
+    else return false
+
+  next.meter == last.meter and next.shows is not none and follows(last, next)
+}
+
+// Leaves out the slips, and notes each reading that doesn't follow from the one before.
+fn without_slips(device: Str, readings: [Reading], edit notes: List<Note>) -> List<Reading> {
+  var kept = List<Reading>()
+  for position, reading in readings {
+    if kept.last() is some(last)
+        and (last.shows, reading.shows) is (some(before), some(after))
+        and not follows(last, reading) {
+      is_dropped = is_slip(last, reading, readings[position + 1..])
+      verdict = if is_dropped {
+        "The next reading fits the earlier one, so this one is ignored"
+      } else if gap_between(last, reading) is :restarted(_) {
+        "It's taken to be a new meter, which started at 0"
+      } else {
+        "The hours between the two count as unread"
+      }
+
+      change = if after < before { "went back" } else { "ran faster than the clock" }
+      notes.push(Note {
+        line: reading.line,
+        text: "{device}'s meter {change}, from {records.exact(before)} on line {last.line}"
+          + " to {records.exact(after)}. {verdict}",
+      })
+
+      if is_dropped { continue }
+    }
+
+    kept.push(reading)
+  }
+
+  kept
+}
+
+// A device's usual use, over all the days for which its meter says.
+data Pace { hours: MeterHours, days: Int } where days > 0
+
+fn usual_pace(readings: [Reading]) -> Pace? {
+  var hours: MeterHours = 0, days = 0
+  for i in 1..readings.size {
+    if gap_between(readings[i - 1], readings[i]) is :read(ran) | :restarted(ran) {
+      hours += ran
+      days += days_between(readings[i - 1], readings[i])
+    }
+  }
+
+  if days <= 0 { return none }
+
+  // Readings late on one day and early on the one before would suggest more than 24 hours a day.
+  Pace { hours: min(hours, Hours(24 * days)), days }
+}
+
+fn Pace.hours_in(self, days: Size) -> MeterHours {
+  @hours.mul_div(days, @days, :down) else panic("a pace is at most 24 hours a day")
+}
+
+// The running total at a reading. `guesses` counts the gaps so far that weren't simply read.
+data Mark { at: Point, total: Hours, guesses: Size }
+
+fn running_totals(readings: [Reading], pace: Pace?) -> List<Mark> {
+  claim result.size == readings.size
+
+  // The total never goes down, whatever the meters show.
+  claim every i in 0..result.size {
+    every j in i..result.size { result[i].total <= result[j].total }
+  }
+
+  // A recorded replacement neither takes hours away nor adds any.
+  claim every i in 1..readings.size {
+    if readings[i].meter != readings[i - 1].meter { result[i].total == result[i - 1].total }
+  }
+
+  // On one meter, the total rises by just what the meter did, if the days had room for that.
+  claim every i in 1..readings.size {
+    if readings[i].meter == readings[i - 1].meter
+        and readings[i - 1].shows is some(before)
+        and readings[i].shows is some(after)
+        and 0
+          <= after.units - before.units
+          <= 2400 * (readings[i].at.date.day_number() - readings[i - 1].at.date.day_number() + 1) {
+      result[i].total - result[i - 1].total == after - before
+    }
+  }
+
+  var marks = List<Mark>()
+  for i, reading in readings {
+    var mark = Mark { at: reading.at, total: 0, guesses: 0 }
+    if i > 0 {
+      gap = gap_between(readings[i - 1], reading)
+      ran: MeterHours = match gap {
+        :read(hours) | :restarted(hours) => hours
+        :unread => pace?.hours_in(days_between(readings[i - 1], reading)) else 0
+      }
+
+      mark.total = marks[i - 1].total + ran
+      mark.guesses = marks[i - 1].guesses + if gap is :read(_) { 0 } else { 1 }
+    }
+
+    marks.push(mark)
+  }
+
+  marks
+}
+
+// One device's hours, from its first record to its last. Without a pace, nothing can be estimated.
+pub type Odometer { marks: List<Mark>, has_pace: Bool } where marks.size > 0
+
+pub fn Odometer.last_point(self) -> Point { @marks[@marks.size - 1].at }
+
+// Where a point falls among the marks. It's exact if there's a mark on the same day.
+data Position { total: Hours, guesses: Size, is_exact: Bool }
+
+// The total stands still after the device's last record.
+fn Odometer.position(self, point: Point) -> Position {
+  passed = @marks.partition_point(mark => mark.at.step <= point.step)
+  before = @marks.get(passed - 1) else panic("a device is asked about only after its first record")
+  if before.at.date == point.date or passed == @marks.size {
+    return Position { total: before.total, guesses: before.guesses, is_exact: true }
+  }
+
+  after = @marks[passed]
+  days = time.days_between(before.at.date, point.date)
+  all_days = time.days_between(before.at.date, after.at.date)
+  share = (after.total - before.total).mul_div(days, all_days, :down)
+    else panic("a share is at most the whole")
+
+  Position { total: before.total + share, guesses: after.guesses, is_exact: days == all_days }
+}
+
+pub fn Odometer.use_between(self, from: Point, to: Point) -> Use {
+  start = @position(from)
+  end = @position(to)
+  is_read = start.is_exact and end.is_exact and start.guesses == end.guesses
+  Use {
+    hours: end.total - start.total,
+    basis: if is_read { :read } else if @has_pace { :estimated } else { :unknown },
+  }
+}
+
+// A device's readings begin at its first record and end at its last, read or not.
+fn readings_by_device(book: Logbook) -> Map<Text, List<Reading>> {
+  var by_device = Map<Text, List<Reading>>()
+  var unread_ends = Map<Text, Reading?>()
+  for step, record in book.records {
+    device = record.device else continue
+    edit readings = by_device.get_or_insert(device, [])
+    meter = readings.last()?.meter else 0
+    at = Point { step, date: record.date }
+    reading = Reading { at, line: record.line, meter, shows: record.hours }
+    if record.event is :new_meter(shows) {
+      readings.extend([reading, Reading { ..reading, meter: meter + 1, shows }])
+    } else if record.hours is not none or readings.is_empty() {
+      readings.push(reading)
+    } else {
+      unread_ends[device] = reading
+      continue
+    }
+
+    unread_ends[device] = none
+  }
+
+  for device, end in unread_ends {
+    if end is some(reading) { by_device[device].push(reading) }
+  }
+
+  by_device
+}
+
+pub fn odometers(book: Logbook, edit notes: List<Note>) -> Map<Text, Odometer> {
+  var by_device = Map<Text, Odometer>()
+  for device, all_readings in readings_by_device(book) {
+    readings = without_slips(device, all_readings, edit notes)
+    pace = usual_pace(readings)
+    by_device[device] = Odometer {
+      marks: running_totals(readings, pace),
+      has_pace: pace is not none,
+    }
+  }
+
+  by_device
+}

@@ -1,0 +1,143 @@
+import ./helpers { logbook_of }
+
+// The use of P1 between two records, by their positions.
+fn use_of(rows: [Str], from: Size, to: Size) -> Use {
+  book = logbook_of(rows)
+  var notes = List<Note>()
+  odometers(book, edit notes)["P1"].use_between(
+    Point { step: from, date: book.records[from].date },
+    Point { step: to, date: book.records[to].date },
+  )
+}
+
+fn whole_use(rows: [Str]) -> Use { use_of(rows, 0, rows.size - 1) }
+
+fn notes_on(rows: [Str]) -> List<Text> {
+  var notes = List<Note>()
+  _ = odometers(logbook_of(rows), edit notes)
+  notes.map(note => "{note.line}: {note.text}")
+}
+
+test "hours carry on across two recorded replacements" {
+  rows = [
+    "2026-01-01,reading,P1,,,1000",
+    "2026-03-01,meter,P1,,,1500",
+    "2026-04-01,meter,P1,,,200.5,,9000",
+    "2026-05-01,reading,P1,,,9100",
+  ]
+
+  expect whole_use(rows) == Use { hours: 800.5, basis: :read }
+  expect notes_on(rows).is_empty()
+}
+
+test "a dead meter's last days are estimated at the device's usual pace" {
+  expect whole_use([
+    "2026-01-01,reading,P1,,,1000",
+    "2026-01-11,reading,P1,,,1100",
+    "2026-01-16,meter,P1",
+    "2026-01-26,reading,P1,,,100",
+  ]) == Use { hours: 250, basis: :estimated }
+}
+
+test "a meter that goes back and stays there is a new one" {
+  rows = [
+    "2026-01-01,reading,P1,,,0",
+    "2026-06-01,reading,P1,,,2000",
+    "2026-07-01,reading,P1,,,200",
+    "2026-08-01,reading,P1,,,500",
+  ]
+
+  expect whole_use(rows) == Use { hours: 2500, basis: :estimated }
+  expect use_of(rows, 2, 3) == Use { hours: 300, basis: :read }
+  expect notes_on(rows) == [
+    "4: P1's meter went back, from 2000 on line 3 to 200. It's taken to be a new meter, which started at 0",
+  ]
+}
+
+test "a mistyped reading is ignored, even if it was copied to the next row" {
+  typo = each("120", "12000")
+  rows = [
+    "2026-01-01,reading,P1,,,1000",
+    "2026-02-01,reading,P1,,,{typo}",
+    "2026-02-01,reading,P1,,,{typo}",
+    "2026-03-01,reading,P1,,,1400",
+  ]
+
+  expect whole_use(rows) == Use { hours: 400, basis: :read }
+  expect notes_on(rows).count(note => note.ends_with("this one is ignored")) == 2
+}
+
+test "hours that the clock had no room for are never counted" {
+  rows = ["2026-01-01,reading,P1,,,0", "2026-01-11,reading,P1,,,100", "2026-01-21,reading,P1,,,365"]
+  expect whole_use(rows) == Use { hours: 200, basis: :estimated }
+  expect notes_on(rows) == [
+    "4: P1's meter ran faster than the clock, from 100 on line 3 to 365. The hours between the two count as unread",
+  ]
+
+  expect whole_use([rows[0], rows[1], "2026-01-21,reading,P1,,,364"]).hours == 364
+}
+
+test "a replacement that was entered twice adds nothing" {
+  expect whole_use([
+    "2026-01-01,reading,P1,,,1000",
+    "2026-03-01,meter,P1,,,1500",
+    "2026-03-01,meter,P1,,,1500",
+    "2026-04-01,reading,P1,,,100",
+  ]).hours == 600
+}
+
+test "days without a reading are estimated, up to the device's last record" {
+  rows = [
+    "2026-01-01,repair,P1",
+    "2026-01-11,reading,P1,,,1000",
+    "2026-01-14,repair,P1",
+    "2026-01-21,repair,P1",
+    "2026-01-21,reading,P1,,,1100",
+    "2026-01-26,repair,P1",
+    "2026-12-01,repair,P2",
+  ]
+
+  expect use_of(rows, 0, 1) == Use { hours: 100, basis: :estimated }
+  expect use_of(rows, 1, 2) == Use { hours: 30, basis: :estimated }
+  expect use_of(rows, 1, 3) == Use { hours: 100, basis: :read }
+  expect use_of(rows, 4, 6) == Use { hours: 50, basis: :estimated }
+}
+
+test "one reading gives no pace, so the hours are unknown" {
+  expect whole_use(["2026-01-01,reading,P1,,,1000", "2026-02-01,repair,P1"]).basis == :unknown
+}
+
+test "the largest readings and dates don't overflow" {
+  expect whole_use([
+    "0001-01-01,reading,P1,,,0",
+    "5000-01-01,reading,P1,,,40000000",
+    "9999-12-31,reading,P1,,,92233720368547758.07",
+  ]).basis == :estimated
+}
+
+type Small = Int where 0 <= it <= 40
+data Visit { days_later: Small, shows: u16?, new_meter: u16? }
+
+test "whatever the meters show, hours only add up" (visits: List<Visit>) {
+  var date = time.Date { year: 2026, month: 1, day: 1 }, rows = List<Text>()
+  for visit in visits {
+    date = date.plus_days(visit.days_later) else panic("that's far from the year 9999")
+    shows = visit.shows.map(hours => "{hours}") else ""
+    rows.push(match visit.new_meter {
+      some(start) => "{date},meter,P1,,,{shows},,{start}"
+      none => "{date},repair,P1,,,{shows}"
+    })
+  }
+
+  book = logbook_of(rows.map(row => row[..]))
+  var notes = List<Note>()
+  for _, odometer in odometers(book, edit notes) {
+    first = Point { step: 0, date: book.records[0].date }
+    var so_far: Hours = 0
+    for step, record in book.records {
+      hours = odometer.use_between(first, Point { step, date: record.date }).hours
+      expect hours >= so_far
+      so_far = hours
+    }
+  }
+}
