@@ -10,6 +10,10 @@ pub fn exact(hours: Hours) -> Text { hours.text().without_trailing_zeros() }
 // A place in a device that holds one part.
 pub data Slot { device: Text, name: Text }
 
+pub Slot is Shown {
+  fn text(self) -> Text { "{@device} {@name}" }
+}
+
 // Why a part came out.
 pub type Reason = failed | precaution | working | unknown
 

@@ -76,6 +76,13 @@ pub fn Ledger.record_end(edit self, index: Size, reason: Reason) {
   @stays[index].end = End { step, reason, is_recorded: true }
 }
 
+// Gives a reason to a stay that ended without one.
+pub fn Ledger.explain(edit self, index: Size, reason: Reason) {
+  if @stays[index].end is some(end) and end.reason == :unknown {
+    @stays[index].end = End { ..end, reason }
+  }
+}
+
 // Puts a part in a slot. It has to leave where it was, and so does the slot's last part, so this
 // returns the positions of the stays that it ended.
 pub fn Ledger.put(edit self, part: Str, slot: Slot, start: Start) -> List<Size> {

@@ -1,0 +1,132 @@
+// Follows the parts through the records, and fills in what nobody wrote down.
+import time
+import ./records { Event, Note, Reason, Record, Slot }
+import ./stays { Ledger, Start, Stay }
+
+// A removal may be written down this long after the part is seen somewhere else.
+const late_paperwork_days = 7
+
+type Tracker {
+  ledger: Ledger = Ledger.new(),
+  latest_there: Map<(Text, Slot), Size> = Map(),  // Each part's latest stay in each slot.
+  mended: Set<Text> = Set(),                      // Repaired on the bench, and not fitted since.
+  inferred: Map<Size, Note> = Map(),              // By stay, until a late record withdraws it.
+  notes: List<Note> = [],
+}
+
+fn Tracker.note(edit self, record: Record, text: Str) {
+  @notes.push(Note { line: record.line, text })
+}
+
+fn Tracker.note_inferred(edit self, record: Record, index: Size, evidence: Str) {
+  stay = @ledger.stays[index]
+  text = "{stay.part} must have left {stay.slot} by {record.date}, since {evidence}"
+  @inferred[index] = Note { line: record.line, text }
+}
+
+fn Tracker.put(edit self, record: Record, part: Str, slot: Slot, start: Start) -> Size {
+  index = @ledger.stays.size
+  for ended in @ledger.put(part, slot, start) {
+    has_moved = @ledger.stays[ended].part == part
+    @note_inferred(record, ended, if has_moved { "it's in {slot}" } else { "{part} is there" })
+  }
+
+  @latest_there[(part, slot)] = index
+  _ = @mended.swap_remove(part)
+  index
+}
+
+fn Tracker.put_unrecorded(edit self, record: Record, part: Str, slot: Slot) -> Size {
+  @note(record, "{part} was in {slot} with no fitting recorded, so its hours there are unknown")
+  @put(record, part, slot, :unrecorded)
+}
+
+// Returns the part's last stay in the slot, if it ended recently enough for this record to be
+// about it.
+fn Tracker.recent_stay(self, log: [Record], date: time.Date, part: Str, slot: Slot) -> Size? {
+  index = try @latest_there.get((part, slot))
+  end = try @ledger.stays[index].end
+  is_awaited = not end.is_recorded and @ledger.latest_stay(part) == index
+  is_recent = time.days_between(log[end.step].date, date) <= late_paperwork_days
+  if is_awaited or is_recent { index } else { none }
+}
+
+fn Tracker.fit(edit self, record: Record, part: Str, slot: Slot) {
+  if @ledger.current_stay(part, slot) is not none {
+    @note(record, "{part} was already in {slot}, so it's taken to have stayed there")
+  } else {
+    _ = @put(record, part, slot, if @mended.has(part) { :fitted_after_repair } else { :fitted })
+  }
+}
+
+fn Tracker.remove_again(edit self, record: Record, index: Size, reason: Reason) {
+  stay = @ledger.stays[index]
+  end = stay.end else panic("a recent stay has ended")
+  if end.is_recorded {
+    @note(record, "{stay.part} had already left {stay.slot}, so the first reason given stands")
+    @ledger.explain(index, reason)
+  } else {
+    // The removal was inferred, and this is its paperwork.
+    _ = @inferred.swap_remove(index)
+    @ledger.record_end(index, if reason == :unknown { end.reason } else { reason })
+  }
+}
+
+fn Tracker.remove(edit self, log: [Record], record: Record, part: Str, slot: Slot, reason: Reason) {
+  if @ledger.current_stay(part, slot) is some(index) {
+    @ledger.record_end(index, reason)
+  } else if @recent_stay(log, record.date, part, slot) is some(index) {
+    @remove_again(record, index, reason)
+  } else {
+    index = @put_unrecorded(record, part, slot)
+    @ledger.record_end(index, reason)
+  }
+}
+
+fn Tracker.repair_in_place(edit self, record: Record, index: Size, part: Str, slot: Slot) {
+  @ledger.record_end(index, :failed)
+  _ = @put(record, part, slot, :repaired_in_place)
+}
+
+// The repair explains a removal that had no reason, and leaves any other reason alone.
+fn Tracker.repair_on_bench(edit self, record: Record, part: Str) {
+  _ = @mended.add(part)
+  index = @ledger.latest_stay(part) else return
+  if @ledger.infer_removal(index) { @note_inferred(record, index, "it's on the bench") }
+  @ledger.explain(index, :failed)
+}
+
+fn Tracker.repair(edit self, log: [Record], record: Record, part: Str, place: Slot?) {
+  slot = place else return @repair_on_bench(record, part)
+  if @ledger.current_stay(part, slot) is some(index) {
+    @repair_in_place(record, index, part, slot)
+  } else if @ledger.latest_stay(part) is some(index) and @ledger.stays[index].slot == slot {
+    @repair_on_bench(record, part)  // The record names the slot that the part came out of.
+  } else if @recent_stay(log, record.date, part, slot) is some(index) {
+    @ledger.explain(index, :failed)  // It has been fitted elsewhere since, and stays there.
+  } else {
+    index = @put_unrecorded(record, part, slot)
+    @repair_in_place(record, index, part, slot)
+  }
+}
+
+fn Tracker.apply(edit self, log: [Record], record: Record) {
+  match record.event {
+    :fit(part, slot) => @fit(record, part, slot)
+    :remove(part, slot, reason) => @remove(log, record, part, slot, reason)
+    :repair(part, slot) => @repair(log, record, part, slot)
+    :new_meter(_) | :visit => {}
+  }
+}
+
+pub fn follow_parts(log: [Record], edit notes: List<Note>) -> Ledger {
+  var tracker = Tracker {}
+  for record in log {
+    tracker.apply(log, record)
+    tracker.ledger.advance()
+  }
+
+  notes.extend(tracker.notes)
+  notes.extend(tracker.inferred.values())
+  tracker.ledger
+}
