@@ -13,6 +13,12 @@ pub data End { step: Size, reason: Reason, is_recorded: Bool }
 // One spell of one part in one slot. It has no end while the part is still there.
 pub data Stay { part: Text, slot: Slot, from: Size, start: Start, end: End? = none }
 
+pub fn Stay.has_failed(self) -> Bool {
+  claim result == (@end is some(end) and end.reason == :failed)
+
+  @end?.reason == :failed
+}
+
 spec fn is_over_by(stay: Stay, step: Int) -> Bool { stay.end is some(end) and end.step <= step }
 
 spec fn covers(stay: Stay, step: Int) -> Bool { stay.from <= step and not is_over_by(stay, step) }

@@ -1,7 +1,7 @@
 // Follows the parts through the records, and fills in what nobody wrote down.
 import time
 import ./records { Event, Note, Reason, Record, Slot }
-import ./stays { Ledger, Start, Stay }
+import ./stays { End, Ledger, Start, Stay }
 
 // A removal may be written down this long after the part is seen somewhere else.
 const late_paperwork_days = 7
@@ -13,6 +13,7 @@ type Tracker {
   inferred: Map<Size, Note> = Map(),              // By stay, until a late record withdraws it.
   notes: List<Note> = [],
 }
+  claim every key, i in @latest_there { i < @ledger.stays.size and @ledger.stays[i].part == key.0 }
 
 fn Tracker.note(edit self, record: Record, text: Str) {
   @notes.push(Note { line: record.line, text })
@@ -110,7 +111,43 @@ fn Tracker.repair(edit self, log: [Record], record: Record, part: Str, place: Sl
   }
 }
 
+spec fn reports_failure(event: Event, part: Str) -> Bool {
+  match event {
+    :remove(removed, _, reason) => removed == part and reason == :failed
+    :repair(repaired, _) => repaired == part
+    else => false
+  }
+}
+
 fn Tracker.apply(edit self, log: [Record], record: Record) {
+  claim @ledger.stays.size >= old @ledger.stays.size
+
+  // A stay becomes a failure only by a record that says that its part broke.
+  claim every i, stay in @ledger.stays {
+    if stay.has_failed() {
+      reports_failure(record.event, stay.part)
+        or (i < old @ledger.stays.size
+          and (old @ledger.stays)[i].has_failed()
+          and (old @ledger.stays)[i].part == stay.part)
+    }
+  }
+
+  // A removal from where the part is gets the reason that was written down.
+  claim if record.event is :remove(part, slot, reason) {
+    every i, stay in old @ledger.stays {
+      if stay.end is none and stay.part == part and stay.slot == slot {
+        @ledger.stays[i].end == End { step: @ledger.now, reason, is_recorded: true }
+      }
+    }
+  }
+
+  // No later record overrules that reason.
+  claim every i, stay in old @ledger.stays {
+    if stay.end is some(end) and end.is_recorded and end.reason != :unknown {
+      @ledger.stays[i] == stay
+    }
+  }
+
   match record.event {
     :fit(part, slot) => @fit(record, part, slot)
     :remove(part, slot, reason) => @remove(log, record, part, slot, reason)
@@ -120,8 +157,21 @@ fn Tracker.apply(edit self, log: [Record], record: Record) {
 }
 
 pub fn follow_parts(log: [Record], edit notes: List<Note>) -> Ledger {
+  // A part has no failure unless some record says that it broke.
+  claim every stay in result.stays {
+    if stay.has_failed() {
+      any record in log { reports_failure(record.event, stay.part) }
+    }
+  }
+
   var tracker = Tracker {}
   for record in log {
+    invariant every stay in tracker.ledger.stays {
+      if stay.has_failed() {
+        any other in log { reports_failure(other.event, stay.part) }
+      }
+    }
+
     tracker.apply(log, record)
     tracker.ledger.advance()
   }
