@@ -1,4 +1,5 @@
 // Helpers that several modules' tests share.
+import ./lives
 import ./parse
 import ./records { Logbook }
 
@@ -15,3 +16,5 @@ pub fn file_of(rows: [Str]) -> Text {
 }
 
 pub fn logbook_of(rows: [Str]) -> Logbook { parse.logbook(file_of(rows)) }
+
+pub fn history_of(rows: [Str]) -> lives.History { lives.rebuild(logbook_of(rows)) }

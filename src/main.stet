@@ -2,8 +2,9 @@
 import cli
 import io
 import system
+import ./listings
+import ./lives { History }
 import ./parse
-import ./records { Logbook }
 
 // Works out how long parts last, from a workshop's records in a CSV file (- for standard input).
 type Command =
@@ -17,7 +18,7 @@ const cannot_write: u8 = 3
 
 data Stop { exit_code: u8, messages: List<Text> }
 
-fn load(file: cli.FileOrDash) -> Logbook {
+fn load(file: cli.FileOrDash) -> History {
   bytes = io.reader_or_stdin(file.path()).read_all() catch e {
     fail Stop { exit_code: cannot_read, messages: ["{e}"] }
   }
@@ -25,15 +26,17 @@ fn load(file: cli.FileOrDash) -> Logbook {
   text = bytes.utf8()
     else fail Stop { exit_code: bad_records, messages: ["the records aren't UTF-8 text"] }
 
-  parse.logbook(text) catch e {
+  book = parse.logbook(text) catch e {
     messages = e.mistakes.map(mistake => "line {mistake.line}: {mistake.text}")
     fail Stop { exit_code: bad_records, messages }
   }
+
+  lives.rebuild(book)
 }
 
 fn run(command: Command) {
   output = match command {
-    :check(file) => "{load(file).records.size.with_noun("record", "records")}\n"
+    :check(file) => listings.notes(load(file))
   }
 
   io.with_stdout(add => add(output)) catch e {

@@ -7,10 +7,25 @@ fn with_records(rows: [Str], scene: fn()) {
   scenarios.run(main, autostart: false, files: [("log.csv", text)], scene)
 }
 
-test "records come from a file or from standard input" with scenarios {
-  with_records(["2026-01-01,fit,P1,battery,A,0"], () => {
-    expect run_command("check log.csv") == CommandResult { stdout: "1 record\n" }
-    expect run_command("check -", input: "date,event\n") == CommandResult { stdout: "0 records\n" }
+test "check lists the notes in the file's order" with scenarios {
+  rows = [
+    "2026-01-01,fit,P1,battery,A,500",
+    "2026-02-01,fit,P1,battery,B\u{1b},900",
+    "2026-03-01,reading,P1,,,20",
+  ]
+
+  with_records(rows, () => {
+    expect run_command("check log.csv") == CommandResult {
+      stdout: """
+        line 3: A must have left P1 battery by 2026-02-01, since B\u{fffd} is there.
+        line 4: P1's meter went back, from 900 on line 3 to 20. It's taken to be a new meter, which started at 0.
+        3 records, 2 notes.
+
+        """,
+    }
+
+    expect run_command("check -", input: "date,event\n")
+      == CommandResult { stdout: "0 records, 0 notes.\n" }
   })
 }
 

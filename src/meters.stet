@@ -9,6 +9,10 @@ pub data Point { step: Size, date: time.Date }
 // How well a number of hours is known, from best to worst.
 pub type Basis = read | estimated | unknown
 
+pub fn worse(a: Basis, b: Basis) -> Basis {
+  if Int(a) > Int(b) { a } else { b }
+}
+
 pub data Use { hours: Hours, basis: Basis } where hours >= 0
 
 // `meter` counts the recorded replacements before this reading. `shows` is none where the meter
@@ -170,8 +174,9 @@ data Position { total: Hours, guesses: Size, is_exact: Bool }
 fn Odometer.position(self, point: Point) -> Position {
   passed = @marks.partition_point(mark => mark.at.step <= point.step)
   before = @marks.get(passed - 1) else panic("a device is asked about only after its first record")
-  if before.at.date == point.date or passed == @marks.size {
-    return Position { total: before.total, guesses: before.guesses, is_exact: true }
+  is_same_day = before.at.date == point.date
+  if is_same_day or passed == @marks.size {
+    return Position { total: before.total, guesses: before.guesses, is_exact: is_same_day }
   }
 
   after = @marks[passed]

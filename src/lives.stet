@@ -1,0 +1,147 @@
+// Joins each part's stays into lives. A life runs from new, or from a repair, to a failure or to
+// the last that's known of the part.
+import time
+import ./meters { Basis, Odometer, Point, Use }
+import ./records { Hours, Logbook, Note, Part, Record }
+import ./stays { Stay }
+import ./tracking
+
+// A stay, with its dates and the hours that its device ran meanwhile.
+pub data Leg { stay: Stay, from: time.Date, to: time.Date?, use: Use }
+
+pub table Fate | label: Str {
+  in_use       | "in use"
+  failed       | "failed"
+  precaution   | "removed as a precaution"
+  working      | "removed working"
+  unexplained  | "removed unexplained"
+}
+
+pub fn Leg.fate(self) -> Fate {
+  end = @stay.end else return :in_use
+  match end.reason {
+    :failed => :failed
+    :precaution => :precaution
+    :working => :working
+    :unknown => :unexplained
+  }
+}
+
+pub data Life { part: Text, is_repaired: Bool, legs: List<Leg> } where legs.size > 0
+
+pub fn Life.last_leg(self) -> read Leg { @legs[@legs.size - 1] }
+
+pub fn Life.fate(self) -> Fate {
+  // A part that's still in its slot, or came out for any other reason, isn't a failure.
+  claim (result == :failed)
+    == (@legs[@legs.size - 1].stay.end is some(end) and end.reason == :failed)
+
+  @last_leg().fate()
+}
+
+// If the basis is unknown, these are just the hours that are known.
+pub fn Life.hours(self) -> Hours { @legs.sum(leg => leg.use.hours) }
+
+pub fn Life.basis(self) -> Basis {
+  var basis = Basis.read
+  for leg in @legs { basis = meters.worse(basis, leg.use.basis) }
+  basis
+}
+
+pub data History {
+  lives: List<Life>,  // In the order in which they began.
+  parts: Map<Text, Part>,
+  notes: List<Note>,  // By line.
+  record_count: Size,
+  last_date: time.Date?,
+}
+
+fn measure(stay: Stay, log: [Record], odometer: Odometer) -> Leg {
+  from = Point { step: stay.from, date: log[stay.from].date }
+  to = stay.end.map(end => Point { step: end.step, date: log[end.step].date })
+  var use = odometer.use_between(from, to else odometer.last_point())
+  if stay.end?.is_recorded == false { use.basis = meters.worse(use.basis, :estimated) }
+  if stay.start == :unrecorded { use.basis = :unknown }
+  Leg { stay, from: from.date, to: to?.date, use }
+}
+
+// A part that's repaired in place and comes out the same day never went back to work. Its removal,
+// or a second repair, is more paperwork for the same fault.
+fn is_same_fault(leg: Leg) -> Bool { leg.stay.start == :repaired_in_place and leg.to == leg.from }
+
+fn measure_all(book: Logbook, edit notes: List<Note>) -> List<Leg> {
+  log = book.records
+  odometers = meters.odometers(book, edit notes)
+  ledger = tracking.follow_parts(log, edit notes)
+  var legs = List<Leg>(), is_broken = Map<Text, Bool>()
+  for stay in ledger.stays {
+    line = log[stay.from].line
+    if stay.start == :fitted and is_broken.get(stay.part) == true {
+      notes.push(Note { line, text: "{stay.part} had failed, so it must have been repaired" })
+    }
+
+    is_broken[stay.part] = stay.has_failed()
+    leg = measure(stay, log, odometers[stay.slot.device])
+    if not is_same_fault(leg) {
+      legs.push(leg)
+    } else if stay.has_failed() {
+      notes.push(Note { line, text: "{stay.part} failed twice that day, which counts as once" })
+    }
+  }
+
+  legs
+}
+
+fn join_legs(legs: [Leg]) -> List<Life> {
+  // A life holds only its own part's legs, and none after a failure.
+  claim every life in result {
+    every i, leg in life.legs {
+      leg.stay.part == life.part and (i == life.legs.size - 1 or not leg.stay.has_failed())
+    }
+  }
+
+  // No failure is lost or counted twice.
+  claim result.count(life => life.legs[life.legs.size - 1].stay.has_failed())
+    == legs.count(leg => leg.stay.has_failed())
+
+  var lives = List<Life>(), latest = Map<Text, Size>()
+  for done, leg in legs {
+    invariant every part, index in latest { index < lives.size and lives[index].part == part }
+    invariant every life in lives {
+      every i, earlier in life.legs {
+        earlier.stay.part == life.part
+          and (i == life.legs.size - 1 or not earlier.stay.has_failed())
+      }
+    }
+
+    invariant lives.count(life => life.legs[life.legs.size - 1].stay.has_failed())
+      == legs[..done].count(earlier => earlier.stay.has_failed())
+
+    part = leg.stay.part
+    previous = latest.get(part)
+    is_repaired = leg.stay.start is :fitted_after_repair | :repaired_in_place
+      or (previous is some(index) and lives[index].fate() == :failed)
+
+    if previous is some(index) and not is_repaired {
+      lives[index].legs.push(leg)
+    } else {
+      latest[part] = lives.size
+      lives.push(Life { part, is_repaired, legs: [leg] })
+    }
+  }
+
+  lives
+}
+
+pub fn rebuild(book: Logbook) -> History {
+  var notes = book.notes
+  lives = join_legs(measure_all(book, edit notes))
+  notes.sort_by_int(note => note.line)
+  History {
+    lives,
+    parts: book.parts,
+    notes,
+    record_count: book.records.size,
+    last_date: book.records.last()?.date,
+  }
+}

@@ -1,0 +1,72 @@
+import ./helpers { history_of }
+
+fn lives_of(rows: [Str]) -> List<Text> {
+  history_of(rows).lives.map(life => {
+    name = if life.is_repaired { "repaired {life.part}" } else { life.part }
+    "{name} {records.exact(life.hours())} {life.basis().name} {life.fate().name}"
+  })
+}
+
+fn notes_on(rows: [Str]) -> List<Text> { history_of(rows).notes.map(note => note.text) }
+
+const fit_a = "2026-01-01,fit,P1,battery,A,1000"
+
+test "a part keeps its hours through a move and a new meter, and gains none on the shelf" {
+  expect lives_of([
+    fit_a,
+    "2026-02-01,remove,P1,battery,A,1300,precaution",
+    "2026-03-01,reading,P1,,,1700",
+    "2026-03-01,reading,P2,,,7000",
+    "2026-04-01,fit,P2,battery,A,7200",
+    "2026-05-01,meter,P2,,,7450",
+    "2026-06-01,remove,P2,battery,A,120.5,failed",
+  ]) == ["A 670.5 read failed"]
+}
+
+test "only a failure is a failure" {
+  expect lives_of([fit_a, "2026-02-01,reading,P1,,,1300"]) == ["A 300 read in_use"]
+  (reason, fate) = each(("precaution", "precaution"), ("working", "working"), ("", "unexplained"))
+  expect lives_of([fit_a, "2026-02-01,remove,P1,battery,A,1300,{reason}"]) == ["A 300 read {fate}"]
+}
+
+test "an inferred removal takes the old device's hours on that day" {
+  expect lives_of([
+    fit_a,
+    "2026-01-01,fit,P2,battery,B,0",
+    "2026-01-11,fit,P2,battery,A,50",
+    "2026-01-21,reading,P1,,,1400",
+    "2026-01-21,reading,P2,,,80",
+  ]) == ["A 230 estimated in_use", "B 50 estimated unexplained"]
+}
+
+test "hours are unknown without a fitting, or in a device that gives no pace" {
+  expect lives_of(["2026-02-01,remove,P1,battery,A,1300,failed"]) == ["A 0 unknown failed"]
+  expect lives_of([fit_a, "2026-02-01,remove,P1,battery,A,,failed"]) == ["A 0 unknown failed"]
+  expect lives_of([fit_a, "2026-06-01,fit,P2,battery,A,0", "2026-07-01,reading,P2,,,90"])
+    == ["A 90 unknown in_use"]
+}
+
+test "a repair ends one life and begins another" {
+  expect lives_of([fit_a, "2026-02-01,repair,P1,battery,A,1300", "2026-03-01,reading,P1,,,1400"])
+    == ["A 300 read failed", "repaired A 100 read in_use"]
+  expect lives_of(["2025-12-01,repair,,,A", fit_a]) == ["repaired A 0 read in_use"]
+}
+
+test "a failed part that's fitted again was repaired, on record or not" {
+  removal = "2026-02-01,remove,P1,battery,A,1300,failed"
+  refit = "2026-03-01,fit,P2,battery,A,0"
+  expected: List<Text> = ["A 300 read failed", "repaired A 0 read in_use"]
+  expect lives_of([fit_a, removal, refit]) == expected
+  expect notes_on([fit_a, removal, refit]) == ["A had failed, so it must have been repaired"]
+  expect lives_of([fit_a, removal, "2026-02-09,repair,,,A", refit]) == expected
+  expect notes_on([fit_a, removal, "2026-02-09,repair,,,A", refit]).is_empty()
+}
+
+test "a repair and a removal on one day are one failure, in either order" {
+  repair = "2026-02-01,repair,P1,battery,A,1300"
+  removal = "2026-02-01,remove,P1,battery,A,1300,failed"
+  expect lives_of([fit_a, repair, removal]) == ["A 300 read failed"]
+  expect lives_of([fit_a, removal, repair]) == ["A 300 read failed"]
+  expect lives_of([fit_a, repair, repair]) == ["A 300 read failed", "repaired A 0 read in_use"]
+  expect notes_on([fit_a, repair, removal]) == ["A failed twice that day, which counts as once"]
+}
