@@ -1,6 +1,10 @@
 // The outputs that list what was rebuilt, as opposed to summing it up.
+import csv
 import printf
-import ./lives { History }
+import unicode
+import ./lives { History, Leg, Life }
+import ./meters { Basis }
+import ./records { Hours }
 
 pub fn notes(history: History) -> Text {
   var text = ""
@@ -10,5 +14,76 @@ pub fn notes(history: History) -> Text {
 
   text.add("{history.record_count.with_noun("record", "records")}, ")
   text.add("{history.notes.size.with_noun("note", "notes")}.\n")
+  text
+}
+
+pub fn whole_hours(hours: Hours) -> Text { hours.to_int(:down).with_commas() }
+
+pub fn marked_hours(hours: Hours, basis: Basis) -> Text {
+  match basis {
+    :read => whole_hours(hours)
+    :estimated => "about {whole_hours(hours)}"
+    :unknown => if hours == 0 { "unknown" } else { "over {whole_hours(hours)}" }
+  }
+}
+
+fn start_date(leg: Leg) -> Text {
+  if leg.stay.start == :unrecorded { "" } else { "{leg.from}" }
+}
+
+fn end_date(leg: Leg) -> Text { leg.to.map(date => "{date}") else "" }
+
+pub fn lives_csv(history: History) -> Text {
+  var out = csv.Writer.for_people(',', line_ending: :lf)
+  out.write_row([
+    "part", "kind", "supplier", "condition", "from", "to", "hours", "basis", "fate", "devices",
+  ])
+
+  for life in history.lives {
+    var devices = life.legs.map(leg => leg.stay.slot.device)
+    devices.dedup()
+    out.write_row([
+      life.part,
+      history.kind_of(life),
+      history.supplier_of(life),
+      if life.is_repaired { "repaired" } else { "new" },
+      start_date(life.legs[0]),
+      end_date(life.last_leg()),
+      if life.basis() == :unknown { "" } else { records.exact(life.hours()) },
+      life.basis().name,
+      life.fate().name,
+      devices.join(" > "),
+    ])
+  }
+
+  out.take_text()
+}
+
+fn leg_row(leg: Leg) -> List<Text> {
+  is_inferred = leg.stay.end?.is_recorded == false
+  [
+    "  {leg.stay.slot}",
+    if leg.stay.start == :unrecorded { "unknown" } else { start_date(leg) },
+    if is_inferred { "by {end_date(leg)}" } else { end_date(leg) },
+    marked_hours(leg.use.hours, leg.use.basis),
+    if is_inferred { "{leg.fate().label} (removal inferred)" } else { leg.fate().label },
+  ]
+}
+
+// Returns none if no device has held the part.
+pub fn part_story(history: History, name: Str) -> Text? {
+  key = unicode.name_key(name)
+  found = history.lives.filter(life => unicode.name_key(life.part) == key)
+  first = try found.first()
+  title = "{first.part}: {history.kind_of(first)}, supplier {history.supplier_of(first)}"
+  var text = "{printf.replace_control_chars(title)}\n"
+  for life in found {
+    text.add("\n{if life.is_repaired { "After a repair" } else { "First life" }}: ")
+    text.add("{marked_hours(life.hours(), life.basis())} hours, {life.fate().label}\n")
+    var rows: List<List<Text>> = [["  slot", "from", "to", "hours", "outcome"]]
+    for leg in life.legs { rows.push(leg_row(leg)) }
+    text.add(unicode.format_table(rows, [:left, :left, :left, :right]))
+  }
+
   text
 }

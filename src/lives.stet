@@ -56,6 +56,10 @@ pub data History {
   last_date: time.Date?,
 }
 
+pub fn History.kind_of(self, life: Life) -> Str { @parts[life.part].kind }
+
+pub fn History.supplier_of(self, life: Life) -> Str { @parts[life.part].supplier else "unknown" }
+
 fn measure(stay: Stay, log: [Record], odometer: Odometer) -> Leg {
   from = Point { step: stay.from, date: log[stay.from].date }
   to = stay.end.map(end => Point { step: end.step, date: log[end.step].date })

@@ -8,7 +8,9 @@ import ./parse
 
 // Works out how long parts last, from a workshop's records in a CSV file (- for standard input).
 type Command =
-  | check(file: cli.FileOrDash)  // list all that was inferred or set aside
+  | check(file: cli.FileOrDash)             // list all that was inferred or set aside
+  | lives(file: cli.FileOrDash)             // list every life, as CSV
+  | part(file: cli.FileOrDash, name: Text)  // show where one part has been
 
 Command is cli.Cli
 
@@ -37,6 +39,11 @@ fn load(file: cli.FileOrDash) -> History {
 fn run(command: Command) {
   output = match command {
     :check(file) => listings.notes(load(file))
+    :lives(file) => listings.lives_csv(load(file))
+    :part(file, name) => listings.part_story(load(file), name) else fail Stop {
+      exit_code: bad_records,
+      messages: ["no device has held a part named {name}"],
+    }
   }
 
   io.with_stdout(add => add(output)) catch e {

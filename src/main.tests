@@ -29,6 +29,52 @@ test "check lists the notes in the file's order" with scenarios {
   })
 }
 
+const travels: [Str] = [
+  "2026-01-01,fit,P1,battery,A,1000,,,,Acme",
+  "2026-02-01,reading,P1,,,1300",
+  "2026-02-01,fit,P2,battery,A,50",
+  "2026-06-01,repair,P2,battery,A,1050.5",
+  "2026-07-01,reading,P2,,,1100",
+  "2026-07-01,remove,P3,battery,=B,70,precaution",
+]
+
+test "lives lists every life, safely for a spreadsheet" with scenarios {
+  with_records(travels, () => {
+    expect run_command("lives log.csv") == CommandResult {
+      stdout: """
+        part,kind,supplier,condition,from,to,hours,basis,fate,devices
+        A,battery,Acme,new,2026-01-01,2026-06-01,1300.5,estimated,failed,P1 > P2
+        A,battery,Acme,repaired,2026-06-01,,49.5,read,in_use,P2
+        "'=B","battery","unknown","new","","2026-07-01","","unknown","precaution","P3"
+
+        """,
+    }
+  })
+}
+
+test "part shows where a part has been" with scenarios {
+  with_records(travels, () => {
+    expect run_command("part log.csv a") == CommandResult {
+      stdout: """
+        A: battery, supplier Acme
+
+        First life: about 1,300 hours, failed
+          slot        from        to                 hours  outcome
+          P1 battery  2026-01-01  by 2026-02-01  about 300  removed unexplained (removal inferred)
+          P2 battery  2026-02-01  2026-06-01         1,000  failed
+
+        After a repair: 49 hours, in use
+          slot        from        to  hours  outcome
+          P2 battery  2026-06-01         49  in use
+
+        """,
+    }
+
+    expect run_command("part log.csv Z")
+      == CommandResult { exit_code: 1, stderr: "partlife: no device has held a part named Z\n" }
+  })
+}
+
 test "each failure has its message and exit code" with scenarios {
   with_records(["2026-01-01,fit,P1,battery", "2026-01-01,reading,P1"], () => {
     expect run_command("check log.csv") == CommandResult {
