@@ -1,0 +1,138 @@
+// Estimates the share of parts that still work after so many hours, by Kaplan and Meier's method.
+import ./records { Hours }
+
+// A life that hasn't failed says only that the part lasted at least this long.
+pub data Observation { hours: Hours, has_failed: Bool }
+
+// A number of hours at which some parts failed, of those that had got that far.
+pub data Step { hours: Hours, at_risk: Size, failures: Size } where 0 < failures <= at_risk
+
+pub fn steps_of(sample: [Observation]) -> List<Step> {
+  // Every part counts among those at risk up to its own hours, and no further.
+  claim every step in result {
+    step.at_risk == sample.count(seen => seen.hours >= step.hours)
+  }
+
+  // Each failure counts at its own hours, and nothing else counts as one.
+  claim every step in result {
+    step.failures == sample.count(seen => seen.has_failed and seen.hours == step.hours)
+  }
+
+  claim result.sum(step => step.failures) == sample.count(seen => seen.has_failed)
+  claim every i in 1..result.size { result[i - 1].hours < result[i].hours }
+
+  sorted = sample.sorted_by(seen => seen.hours)
+  var steps = List<Step>(), first = 0
+  while first < sorted.size {
+    invariant 0 <= first <= sorted.size
+    invariant first == 0 or first == sorted.size or sorted[first - 1].hours < sorted[first].hours
+    invariant every step in steps {
+      first > 0
+        and step.hours <= sorted[first - 1].hours
+        and step.at_risk == sorted.count(seen => seen.hours >= step.hours)
+        and step.failures == sorted.count(seen => seen.has_failed and seen.hours == step.hours)
+    }
+
+    invariant steps.sum(step => step.failures) == sorted[..first].count(seen => seen.has_failed)
+    invariant every i in 1..steps.size { steps[i - 1].hours < steps[i].hours }
+
+    hours = sorted[first].hours
+    end = sorted.partition_point(seen => seen.hours <= hours)
+    failures = sorted[first..end].count(seen => seen.has_failed)
+    proof counts_of_ties(sorted, first, end, hours)
+    if failures > 0 {
+      steps.push(Step { hours, at_risk: sorted.size - first, failures })
+    }
+
+    first = end
+  }
+
+  steps
+}
+
+// If the lives with these hours lie from `first` to `end`, their positions give both counts.
+proof fn counts_of_ties(sorted: [Observation], first: Int, end: Int, hours: Hours) {
+  require 0 <= first <= end <= sorted.size
+  require every i, seen in sorted { (seen.hours < hours) == (i < first) }
+  require every i, seen in sorted { (seen.hours <= hours) == (i < end) }
+
+  claim sorted.count(seen => seen.hours >= hours) == sorted.size - first
+  claim sorted.count(seen => seen.has_failed and seen.hours == hours)
+    == sorted[first..end].count(seen => seen.has_failed)
+
+  prove sorted == sorted[..first] + sorted[first..end] + sorted[end..]
+  prove sorted[..first].count(seen => seen.hours >= hours) == 0
+  prove sorted[first..].count(seen => seen.hours >= hours) == sorted.size - first
+  prove sorted[..first].count(seen => seen.has_failed and seen.hours == hours) == 0
+  prove sorted[end..].count(seen => seen.has_failed and seen.hours == hours) == 0
+
+  count_same(
+    sorted[first..end],
+    seen => seen.has_failed and seen.hours == hours,
+    seen => seen.has_failed,
+  )
+}
+
+// The share still working just after a step, and its 95% confidence interval.
+pub data Estimate { step: Step, working: F64, low: F64, high: F64 }
+
+pub data Curve { estimates: List<Estimate>, longest: Hours }
+
+const z_95 = 1.959963984540054
+
+pub fn curve_of(sample: [Observation]) -> Curve {
+  var estimates = List<Estimate>(), working = 1.0, greenwood = 0.0
+  for step in steps_of(sample) {
+    survivors = step.at_risk - step.failures
+    if survivors == 0 {
+      // The formula has no interval here, but the share can't be higher than it could be before.
+      estimates.push(Estimate {
+        step,
+        working: 0.0,
+        low: 0.0,
+        high: estimates.last()?.high else 1.0,
+      })
+
+      break
+    }
+
+    working *= F64(survivors) / F64(step.at_risk)
+    greenwood += F64(step.failures) / (F64(step.at_risk) * F64(survivors))
+
+    // Greenwood's variance on the log-log scale, which keeps the interval between 0 and 1.
+    spread = (z_95 * greenwood.sqrt() / -working.ln()).exp()
+    estimates.push(Estimate {
+      step,
+      working,
+      low: working.pow(spread),
+      high: working.pow(1.0 / spread),
+    })
+  }
+
+  Curve { estimates, longest: sample.map(seen => seen.hours).max() else 0 }
+}
+
+// Returns none past the longest life, where the records say nothing, unless every part had failed.
+pub fn Curve.working_at(self, hours: Hours) -> F64? {
+  working = @estimates.last_where(estimate => estimate.step.hours <= hours)?.working else 1.0
+  if hours <= @longest or working == 0.0 { working } else { none }
+}
+
+pub type Percent = Int where 1 <= it <= 99
+
+// The hours by which some share of parts have failed, and the 95% confidence interval of that. The
+// interval has no top if the records don't reach it.
+pub data Quantile { hours: Hours, low: Hours, high: Hours? }
+
+// A product of fractions that's exactly 0.9 can come out a little above it.
+const rounding_error = 1e-10
+
+// Returns none if fewer than that have failed so far.
+pub fn Curve.hours_until(self, failed: Percent) -> Quantile? {
+  share = F64(100 - failed) / 100.0 + rounding_error
+  Quantile {
+    hours: (try @estimates.first_where(estimate => estimate.working <= share)).step.hours,
+    low: (try @estimates.first_where(estimate => estimate.low <= share)).step.hours,
+    high: @estimates.first_where(estimate => estimate.high <= share)?.step.hours,
+  }
+}
