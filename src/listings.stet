@@ -2,6 +2,7 @@
 import csv
 import printf
 import unicode
+import ./cohorts
 import ./lives { History, Leg, Life }
 import ./meters { Basis }
 import ./records { Hours }
@@ -54,6 +55,29 @@ pub fn lives_csv(history: History) -> Text {
       life.fate().name,
       devices.join(" > "),
     ])
+  }
+
+  out.take_text()
+}
+
+pub fn curves_csv(history: History) -> Text {
+  var out = csv.Writer.for_people(',', line_ending: :lf)
+  out.write_row(["kind", "supplier", "hours", "at_risk", "failures", "working", "low", "high"])
+  for kind in cohorts.kinds_in(history) {
+    for (label, cohort) in kind.labeled() {
+      for at in cohort.curve().estimates {
+        out.write_row([
+          kind.name,
+          label,
+          records.exact(at.step.hours),
+          "{at.step.at_risk}",
+          "{at.step.failures}",
+          at.working.to_fixed(4),
+          at.low.to_fixed(4),
+          at.high.to_fixed(4),
+        ])
+      }
+    }
   }
 
   out.take_text()

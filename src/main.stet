@@ -10,6 +10,7 @@ import ./parse
 type Command =
   | check(file: cli.FileOrDash)             // list all that was inferred or set aside
   | lives(file: cli.FileOrDash)             // list every life, as CSV
+  | curves(file: cli.FileOrDash)            // list the steps of each survival curve, as CSV
   | part(file: cli.FileOrDash, name: Text)  // show where one part has been
 
 Command is cli.Cli
@@ -40,6 +41,7 @@ fn run(command: Command) {
   output = match command {
     :check(file) => listings.notes(load(file))
     :lives(file) => listings.lives_csv(load(file))
+    :curves(file) => listings.curves_csv(load(file))
     :part(file, name) => listings.part_story(load(file), name) else fail Stop {
       exit_code: bad_records,
       messages: ["no device has held a part named {name}"],

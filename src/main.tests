@@ -75,6 +75,32 @@ test "part shows where a part has been" with scenarios {
   })
 }
 
+test "curves counts survivors, and keeps repaired parts and unknown hours apart" with scenarios {
+  rows = [
+    "2026-01-01,fit,P1,battery,A,0,,,,Volta",
+    "2026-01-01,fit,P2,battery,B,0,,,,acme",
+    "2026-01-01,fit,P3,battery,C,0,,,,Volta",
+    "2026-01-01,fit,P3,rotor,R,0,,,,Volta",
+    "2026-02-01,repair,P1,battery,A,100",
+    "2026-03-01,remove,P1,battery,A,150,failed",
+    "2026-03-01,remove,P2,battery,B,200,precaution",
+    "2026-03-01,reading,P3,,,300",
+    "2026-03-01,remove,P4,battery,D,400,failed,,,Volta",
+  ]
+
+  with_records(rows, () => {
+    expect run_command("curves log.csv") == CommandResult {
+      stdout: """
+        kind,supplier,hours,at_risk,failures,working,low,high
+        battery,Volta,100,2,1,0.5000,0.0060,0.9104
+        battery,all new parts,100,3,1,0.6667,0.0541,0.9452
+        battery,repaired parts,50,1,1,0.0000,0.0000,1.0000
+
+        """,
+    }
+  })
+}
+
 test "each failure has its message and exit code" with scenarios {
   with_records(["2026-01-01,fit,P1,battery", "2026-01-01,reading,P1"], () => {
     expect run_command("check log.csv") == CommandResult {
