@@ -5,15 +5,23 @@ import system
 import ./listings
 import ./lives { History }
 import ./parse
+import ./report
+import ./survival { Percent }
 
 // Works out how long parts last, from a workshop's records in a CSV file (- for standard input).
 type Command =
-  | check(file: cli.FileOrDash)             // list all that was inferred or set aside
-  | lives(file: cli.FileOrDash)             // list every life, as CSV
-  | curves(file: cli.FileOrDash)            // list the steps of each survival curve, as CSV
-  | part(file: cli.FileOrDash, name: Text)  // show where one part has been
+  | report(file: cli.FileOrDash, ReportOptions)  // report how long parts last
+  | check(file: cli.FileOrDash)                  // list all that was inferred or set aside
+  | lives(file: cli.FileOrDash)                  // list every life, as CSV
+  | curves(file: cli.FileOrDash)                 // list the steps of each survival curve, as CSV
+  | part(file: cli.FileOrDash, name: Text)       // show where one part has been
+
+data ReportOptions {
+  risk: Percent = 10,  // the share of parts that may fail before they're replaced
+}
 
 Command is cli.Cli
+ReportOptions is cli.Cli { risk as "--risk PERCENT" }
 
 const bad_records: u8 = 1
 const cannot_read: u8 = 2
@@ -39,6 +47,7 @@ fn load(file: cli.FileOrDash) -> History {
 
 fn run(command: Command) {
   output = match command {
+    :report(file, options) => report.report(load(file), options.risk)
     :check(file) => listings.notes(load(file))
     :lives(file) => listings.lives_csv(load(file))
     :curves(file) => listings.curves_csv(load(file))

@@ -7,6 +7,18 @@ fn with_records(rows: [Str], scene: fn()) {
   scenarios.run(main, autostart: false, files: [("log.csv", text)], scene)
 }
 
+const example: [u8] = embed "../examples/pumps.csv"
+const example_report: [u8] = embed "../examples/pumps-report.txt"
+
+test "the example's report is the one that's kept beside it" with scenarios {
+  with_records([], () => {
+    expect run_command("report -", input: example)
+      == CommandResult { stdout: example_report.utf8_lossy() }
+    expect run_command("report - --risk 25", input: example).stdout.contains("25% fail by")
+    expect run_command("report - --risk 100", input: example).exit_code == 2
+  })
+}
+
 test "check lists the notes in the file's order" with scenarios {
   rows = [
     "2026-01-01,fit,P1,battery,A,500",

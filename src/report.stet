@@ -1,0 +1,161 @@
+// The report that the workshop reads: a section for each kind of part.
+import printf
+import unicode
+import ./cohorts { Cohort, Kind }
+import ./listings { whole_hours }
+import ./lives { Fate, History }
+import ./records { Hours }
+import ./suppliers { Comparison }
+import ./survival { Curve, Percent }
+
+// Lays out a titled table, in which the columns from `first_number` to `last_number` are numbers.
+fn section(title: Str, rows: [List<Text>], first_number: Size, last_number: Size) -> Text {
+  alignments = List.filled_by(rows[0].size, column => if first_number <= column <= last_number {
+    unicode.Align.right
+  } else {
+    :left
+  })
+
+  var text = "\n{title}\n"
+  for line in unicode.format_table(rows, alignments).lines() { text.add("  {line}\n") }
+  text
+}
+
+fn summary(history: History, last_date: Str) -> Text {
+  var text = "{history.record_count.with_noun("record", "records")} up to {last_date}, "
+  text.add("on {history.parts.size.with_noun("part", "parts")}.\n")
+  if not history.notes.is_empty() {
+    inferred = history.lives.sum(life => life.legs.count(leg => leg.stay.end?.is_recorded == false))
+    text.add("`partlife check` has {history.notes.size.with_noun("note", "notes")} on the records")
+    text.add(
+      if inferred == 0 {
+        ".\n"
+      } else {
+        ", including {inferred.with_noun("inferred removal", "inferred removals")}.\n"
+      }
+    )
+  }
+
+  text
+}
+
+fn fates_section(kind: Kind) -> Text {
+  var rows: List<List<Text>> = [
+    ["", "lives", "failed", "in use", "precaution", "working", "unexplained", "hours unknown"],
+  ]
+
+  for (label, cohort) in kind.labeled() {
+    var row: List<Text> = [label, cohort.fates.size.with_commas()]
+    for fate in [Fate.failed, :in_use, :precaution, :working, :unexplained] {
+      row.push(cohort.fates.count(other => other == fate).with_commas())
+    }
+
+    row.push((cohort.fates.size - cohort.sample.size).with_commas())
+    rows.push(row)
+  }
+
+  section("What became of them", rows, 1, 7)
+}
+
+fn quantile_text(curve: Curve, failed: Percent) -> Text {
+  quantile = curve.hours_until(failed) else return "not reached"
+  high = quantile.high.map(hours => whole_hours(hours)) else "?"
+  "{whole_hours(quantile.hours)} ({whole_hours(quantile.low)} to {high})"
+}
+
+fn lifetimes_section(kind: Kind, risk: Percent) -> Text {
+  var rows: List<List<Text>> = [["", "{risk}% fail by", "half fail by", "longest seen"]]
+  for (label, cohort) in kind.labeled() {
+    if cohort.sample.is_empty() { continue }
+    curve = cohort.curve()
+    rows.push([
+      label,
+      quantile_text(curve, risk),
+      quantile_text(curve, 50),
+      whole_hours(curve.longest),
+    ])
+  }
+
+  section("Hours of use, with 95% ranges", rows, 3, 3)
+}
+
+const max_columns = 8
+
+// The smallest of 1, 2, 5, 10, 20 and so on whose multiples up to `longest` fit across the page.
+fn column_step(longest: Int) -> Int {
+  var power = 1
+  loop {
+    for step in [power, 2 * power, 5 * power] {
+      if longest / step <= max_columns { return step }
+    }
+
+    power *= 10
+  }
+}
+
+// Only a curve on which nothing has failed shows 100%, and only one with nothing left shows 0%.
+fn percent_text(share: F64) -> Text {
+  if 0.99 < share < 1.0 { return ">99%" }
+  if 0.0 < share < 0.01 { return "<1%" }
+  "{(share * 100.0).to_fixed(0)}%"
+}
+
+fn survival_section(kind: Kind, longest: Int) -> Text {
+  step = column_step(longest)
+  ages = List.filled_by(longest / step, column => Hours((column + 1) * step))
+  if ages.is_empty() { return "" }
+  var rows: List<List<Text>> = [[""]]
+  rows[0].extend(ages.map(age => whole_hours(age)))
+  for (label, cohort) in kind.labeled() {
+    if cohort.sample.is_empty() { continue }
+    curve = cohort.curve()
+    var row: List<Text> = [label]
+    for age in ages {
+      row.push(curve.working_at(age).map(share => percent_text(share)) else "-")
+    }
+
+    rows.push(row)
+  }
+
+  section("Still working after this many hours", rows, 1, ages.size)
+}
+
+fn suppliers_section(comparisons: Map<Text, Comparison>) -> Text {
+  if comparisons.is_empty() { return "" }
+  var rows: List<List<Text>> = [["", "failures", "expected", "p", "verdict"]]
+  for name, found in comparisons {
+    rows.push([
+      name,
+      found.failures.with_commas(),
+      found.expected.to_fixed(1),
+      if found.verdict == :too_few {
+        "-"
+      } else if found.p_value < 0.001 {
+        "<0.001"
+      } else {
+        found.p_value.to_fixed(3)
+      },
+      found.verdict.label,
+    ])
+  }
+
+  section("Each supplier against the others, at the same ages", rows, 1, 3)
+}
+
+pub fn report(history: History, risk: Percent) -> Text {
+  last_date = history.last_date else return "There are no records.\n"
+  var text = summary(history, "{last_date}")
+  for kind in cohorts.kinds_in(history) {
+    text.add("\n== {printf.replace_control_chars(kind.name)} ==\n")
+    text.add(fates_section(kind))
+    ages = kind.by_source.flat_map(((_, cohort)) => cohort.sample.map(seen => seen.hours))
+    if ages.max() is some(longest) {
+      text.add(lifetimes_section(kind, risk))
+      text.add(survival_section(kind, longest.to_int(:down)))
+    }
+
+    text.add(suppliers_section(suppliers.compare(kind)))
+  }
+
+  text
+}

@@ -1,0 +1,26 @@
+import ./helpers { history_of }
+
+test column_step {
+  0      => 1
+  8      => 1
+  9      => 2
+  4_499  => 500
+  4_500  => 1000
+  18_000 => 5000
+}
+
+test percent_text {
+  1.0    => "100%"
+  0.9999 => ">99%"
+  0.5    => "50%"
+  0.0001 => "<1%"
+  0.0    => "0%"
+}
+
+test "a report has no estimates where the records give none" {
+  expect report(history_of([]), 10) == "There are no records.\n"
+  unmetered = report(history_of(["2026-01-01,remove,P1,battery,A,,failed"]), 10)
+  expect unmetered.contains("What became of them") and not unmetered.contains("Hours of use")
+  healthy = report(history_of(["2026-01-01,fit,P1,battery,A,0", "2026-02-01,reading,P1,,,99"]), 10)
+  expect healthy.contains("unknown supplier  not reached  not reached")
+}
