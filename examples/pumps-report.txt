@@ -25,3 +25,19 @@ Each supplier against the others, at the same ages
          failures  expected      p  verdict
   Acme         21      26.0  0.030  lasts longer
   Volta        13       8.0  0.030  fails sooner
+
+When to replace, so that about 10% fail in use
+  Acme   at 1,275 hours
+  Volta  at 923 hours
+
+Due for replacement
+  part  slot             hours  limit
+  A106  PUMP-02 battery  6,607  1,275
+  V134  PUMP-08 battery  3,039    923
+  A116  PUMP-05 battery  3,087  1,275
+  V104  PUMP-01 battery  2,623    923
+  V141  PUMP-10 battery  2,024    923
+  A144  PUMP-11 battery  2,306  1,275
+  V108  PUMP-03 battery  1,152    923
+  V154  PUMP-14 battery  1,112    923
+  V120  PUMP-06 battery  1,104    923

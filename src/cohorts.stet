@@ -45,6 +45,7 @@ pub fn Cohort.curve(self) -> Curve { survival.curve_of(@sample) }
 
 pub data Kind {
   name: Text,
+  lives: List<Life> = [],
   by_source: List<(Source, Cohort)> = [],  // The suppliers by name, and then the other sources.
   all_new: Cohort = Cohort {},
 }
@@ -63,6 +64,7 @@ pub fn kinds_in(history: History) -> List<Kind> {
   for life in history.lives {
     name = history.kind_of(life)
     edit kind = kinds.get_or_insert(name, Kind { name })
+    kind.lives.push(life)
     if not life.is_repaired { kind.all_new.add(life) }
     cohorts.get_or_insert((name, source_of(history, life)), Cohort {}).add(life)
   }

@@ -1,16 +1,17 @@
 // The report that the workshop reads: a section for each kind of part.
 import printf
 import unicode
-import ./cohorts { Cohort, Kind }
-import ./listings { whole_hours }
+import ./advice { Advice, Due }
+import ./cohorts { Kind, Source }
+import ./listings { marked_hours, whole_hours }
 import ./lives { Fate, History }
 import ./records { Hours }
 import ./suppliers { Comparison }
 import ./survival { Curve, Percent }
 
-// Lays out a titled table, in which the columns from `first_number` to `last_number` are numbers.
-fn section(title: Str, rows: [List<Text>], first_number: Size, last_number: Size) -> Text {
-  alignments = List.filled_by(rows[0].size, column => if first_number <= column <= last_number {
+// Lays out a titled table. The columns of numbers are aligned to the right.
+fn section(title: Str, rows: [List<Text>], is_number: fn(Size) -> Bool) -> Text {
+  alignments = List.filled_by(rows[0].size, column => if is_number(column) {
     unicode.Align.right
   } else {
     :left
@@ -54,7 +55,7 @@ fn fates_section(kind: Kind) -> Text {
     rows.push(row)
   }
 
-  section("What became of them", rows, 1, 7)
+  section("What became of them", rows, column => column > 0)
 }
 
 fn quantile_text(curve: Curve, failed: Percent) -> Text {
@@ -76,7 +77,7 @@ fn lifetimes_section(kind: Kind, risk: Percent) -> Text {
     ])
   }
 
-  section("Hours of use, with 95% ranges", rows, 3, 3)
+  section("Hours of use, with 95% ranges", rows, column => column == 3)
 }
 
 const max_columns = 8
@@ -117,7 +118,7 @@ fn survival_section(kind: Kind, longest: Int) -> Text {
     rows.push(row)
   }
 
-  section("Still working after this many hours", rows, 1, ages.size)
+  section("Still working after this many hours", rows, column => column > 0)
 }
 
 fn suppliers_section(comparisons: Map<Text, Comparison>) -> Text {
@@ -139,7 +140,40 @@ fn suppliers_section(comparisons: Map<Text, Comparison>) -> Text {
     ])
   }
 
-  section("Each supplier against the others, at the same ages", rows, 1, 3)
+  section("Each supplier against the others, at the same ages", rows, column => 1 <= column <= 3)
+}
+
+fn advice_text(given: Advice, risk: Percent) -> Text {
+  match given {
+    :replace_at(hours) => "at {whole_hours(hours)} hours"
+    :follow_others(hours) => "at {whole_hours(hours)} hours, going by all new parts"
+    :fails_at_once => "no schedule would help, since {risk}% fail within an hour"
+    :not_reached => "no limit yet, since fewer than {risk}% have failed"
+    :too_few => "too few failures to say"
+  }
+}
+
+fn advice_section(by_source: Map<Source, Advice>, risk: Percent) -> Text {
+  rows: List<List<Text>> =
+    by_source.map((source, given) => [source.label(), advice_text(given, risk)])
+  section("When to replace, so that about {risk}% fail in use", rows, _ => false)
+}
+
+fn due_section(due: [Due]) -> Text {
+  if due.is_empty() { return "" }
+  var rows: List<List<Text>> = [["part", "slot", "hours", "limit"]]
+  for part in due {
+    life = part.life
+    slot = life.last_leg().stay.slot
+    rows.push([
+      life.part,
+      "{slot}",
+      marked_hours(life.hours(), life.basis()),
+      whole_hours(part.limit),
+    ])
+  }
+
+  section("Due for replacement", rows, column => column >= 2)
 }
 
 pub fn report(history: History, risk: Percent) -> Text {
@@ -154,7 +188,11 @@ pub fn report(history: History, risk: Percent) -> Text {
       text.add(survival_section(kind, longest.to_int(:down)))
     }
 
-    text.add(suppliers_section(suppliers.compare(kind)))
+    comparisons = suppliers.compare(kind)
+    by_source = advice.advise(kind, comparisons, risk)
+    text.add(suppliers_section(comparisons))
+    text.add(advice_section(by_source, risk))
+    text.add(due_section(advice.due_parts(history, kind, by_source)))
   }
 
   text

@@ -1,0 +1,67 @@
+// Says when to replace parts, and which of those in use have got there.
+import ./cohorts { Cohort, Kind, Source }
+import ./lives { History, Life }
+import ./records { Hours }
+import ./suppliers { Comparison }
+import ./survival { Percent }
+
+// Fewer failures than this are too few to plan by.
+const min_failures = 3
+
+pub type Advice =
+  | replace_at(Hours)
+  | follow_others(Hours)  // It has too few failures, so this is the figure for all new parts.
+  | fails_at_once         // That many are dead on fitting, which no schedule can help.
+  | not_reached
+  | too_few
+
+pub fn Advice.limit(self) -> Hours? {
+  match self {
+    :replace_at(hours) | :follow_others(hours) => hours
+    :fails_at_once | :not_reached | :too_few => none
+  }
+}
+
+fn own_advice(cohort: Cohort, risk: Percent) -> Advice {
+  if cohort.sample.count(seen => seen.has_failed) < min_failures { return :too_few }
+  quantile = cohort.curve().hours_until(risk) else return :not_reached
+  if quantile.hours < 1 { :fails_at_once } else { :replace_at(quantile.hours) }
+}
+
+pub fn advise(
+  kind: Kind,
+  comparisons: Map<Text, Comparison>,
+  risk: Percent,
+) -> Map<Source, Advice> {
+  general = own_advice(kind.all_new, risk).limit()
+  var by_source = Map<Source, Advice>()
+  for (source, cohort) in kind.by_source {
+    own = own_advice(cohort, risk)
+
+    // A supplier may have few failures because it's better, and then the others' figure is unfair.
+    is_better = source is :supplier(name) and comparisons.get(name)?.verdict == :lasts_longer
+    by_source[source] = if own == :too_few and not is_better and general is some(hours) {
+      :follow_others(hours)
+    } else {
+      own
+    }
+  }
+
+  by_source
+}
+
+// The parts in use that need a look. A part whose hours are unknown may be past its limit too.
+pub data Due { life: Life, limit: Hours }
+
+pub fn due_parts(history: History, kind: Kind, advice: Map<Source, Advice>) -> List<Due> {
+  var due = List<Due>()
+  for life in kind.lives {
+    limit = advice[cohorts.source_of(history, life)].limit() else continue
+    if life.fate() == :in_use and (life.hours() >= limit or life.basis() == :unknown) {
+      due.push(Due { life, limit })
+    }
+  }
+
+  due.sort_by(part => part.limit - part.life.hours())
+  due
+}
