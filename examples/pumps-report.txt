@@ -41,3 +41,7 @@ Due for replacement
   V108  PUMP-03 battery  1,152    923
   V154  PUMP-14 battery  1,112    923
   V120  PUMP-06 battery  1,104    923
+
+Devices that keep wearing them out, and so shorten the lives above
+  device   failures  in hours  usual in those hours
+  PUMP-07        11    12,754                   2.4

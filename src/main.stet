@@ -7,6 +7,7 @@ import ./lives { History }
 import ./parse
 import ./report
 import ./survival { Percent }
+import ./wear { Repeats }
 
 // Works out how long parts last, from a workshop's records in a CSV file (- for standard input).
 type Command =
@@ -17,11 +18,12 @@ type Command =
   | part(file: cli.FileOrDash, name: Text)       // show where one part has been
 
 data ReportOptions {
-  risk: Percent = 10,  // the share of parts that may fail before they're replaced
+  risk: Percent = 10,    // the share of parts that may fail before they're replaced
+  repeats: Repeats = 3,  // the fewest failures of one kind of part that can flag a device
 }
 
 Command is cli.Cli
-ReportOptions is cli.Cli { risk as "--risk PERCENT" }
+ReportOptions is cli.Cli { risk as "--risk PERCENT", repeats as "--repeats N" }
 
 const bad_records: u8 = 1
 const cannot_read: u8 = 2
@@ -47,7 +49,7 @@ fn load(file: cli.FileOrDash) -> History {
 
 fn run(command: Command) {
   output = match command {
-    :report(file, options) => report.report(load(file), options.risk)
+    :report(file, options) => report.report(load(file), options.risk, options.repeats)
     :check(file) => listings.notes(load(file))
     :lives(file) => listings.lives_csv(load(file))
     :curves(file) => listings.curves_csv(load(file))

@@ -15,6 +15,7 @@ test "the example's report is the one that's kept beside it" with scenarios {
     expect run_command("report -", input: example)
       == CommandResult { stdout: example_report.utf8_lossy() }
     expect run_command("report - --risk 25", input: example).stdout.contains("25% fail by")
+    expect run_command("report - --repeats 99", input: example).stdout.contains("No device keeps")
     expect run_command("report - --risk 100", input: example).exit_code == 2
   })
 }

@@ -8,6 +8,7 @@ import ./lives { Fate, History }
 import ./records { Hours }
 import ./suppliers { Comparison }
 import ./survival { Curve, Percent }
+import ./wear { Flag, Repeats }
 
 // Lays out a titled table. The columns of numbers are aligned to the right.
 fn section(title: Str, rows: [List<Text>], is_number: fn(Size) -> Bool) -> Text {
@@ -176,7 +177,22 @@ fn due_section(due: [Due]) -> Text {
   section("Due for replacement", rows, column => column >= 2)
 }
 
-pub fn report(history: History, risk: Percent) -> Text {
+fn flags_section(flags: [Flag]) -> Text {
+  if flags.is_empty() { return "\nNo device keeps wearing them out.\n" }
+  var rows: List<List<Text>> = [["device", "failures", "in hours", "usual in those hours"]]
+  for flag in flags {
+    usual = flag.expected.map(count => count.to_fixed(1)) else "unknown"
+    rows.push([flag.device, flag.failures.with_commas(), whole_hours(flag.hours), usual])
+  }
+
+  section(
+    "Devices that keep wearing them out, and so shorten the lives above",
+    rows,
+    column => column > 0,
+  )
+}
+
+pub fn report(history: History, risk: Percent, repeats: Repeats) -> Text {
   last_date = history.last_date else return "There are no records.\n"
   var text = summary(history, "{last_date}")
   for kind in cohorts.kinds_in(history) {
@@ -193,6 +209,7 @@ pub fn report(history: History, risk: Percent) -> Text {
     text.add(suppliers_section(comparisons))
     text.add(advice_section(by_source, risk))
     text.add(due_section(advice.due_parts(history, kind, by_source)))
+    text.add(flags_section(wear.flag_devices(kind.lives, repeats)))
   }
 
   text

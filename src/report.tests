@@ -18,9 +18,10 @@ test percent_text {
 }
 
 test "a report has no estimates where the records give none" {
-  expect report(history_of([]), 10) == "There are no records.\n"
-  unmetered = report(history_of(["2026-01-01,remove,P1,battery,A,,failed"]), 10)
+  expect report(history_of([]), 10, 3) == "There are no records.\n"
+  unmetered = report(history_of(["2026-01-01,remove,P1,battery,A,,failed"]), 10, 3)
   expect unmetered.contains("What became of them") and not unmetered.contains("Hours of use")
-  healthy = report(history_of(["2026-01-01,fit,P1,battery,A,0", "2026-02-01,reading,P1,,,99"]), 10)
+  healthy =
+    report(history_of(["2026-01-01,fit,P1,battery,A,0", "2026-02-01,reading,P1,,,99"]), 10, 3)
   expect healthy.contains("unknown supplier  not reached  not reached")
 }
