@@ -15,6 +15,11 @@ Hours of use, with 95% ranges
   Volta          923 (433 to 1,177)    2,587 (1,177 to 3,044)         3,589
   all new parts  1,078 (322 to 1,291)  3,044 (1,891 to 3,758)         6,845
 
+The same, if every unexplained removal was really a failure
+                 10% fail by           half fail by
+  Volta          923 (433 to 1,177)    2,587 (1,177 to 3,044)
+  all new parts  1,078 (322 to 1,291)  3,044 (1,793 to 3,589)
+
 Still working after this many hours
                  1,000  2,000  3,000  4,000  5,000  6,000
   Acme             97%    66%    62%    41%    25%    19%

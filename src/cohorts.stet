@@ -34,11 +34,14 @@ fn observe(life: Life) -> Observation? {
 pub data Cohort {
   fates: List<Fate> = [],  // Of every life, even one that isn't in the sample.
   sample: List<Observation> = [],
+  worst_case: List<Observation> = [],  // The sample, if every unexplained removal was a failure.
 }
 
 fn Cohort.add(edit self, life: Life) {
   @fates.push(life.fate())
-  if observe(life) is some(seen) { @sample.push(seen) }
+  seen = observe(life) else return
+  @sample.push(seen)
+  @worst_case.push(Observation { ..seen, has_failed: life.fate() is :failed | :unexplained })
 }
 
 pub fn Cohort.curve(self) -> Curve { survival.curve_of(@sample) }

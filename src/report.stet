@@ -81,6 +81,19 @@ fn lifetimes_section(kind: Kind, risk: Percent) -> Text {
   section("Hours of use, with 95% ranges", rows, column => column == 3)
 }
 
+// Nothing else in the report uses these figures. They show how much the missing reasons matter.
+fn worst_case_section(kind: Kind, risk: Percent) -> Text {
+  var rows: List<List<Text>> = [["", "{risk}% fail by", "half fail by"]]
+  for (label, cohort) in kind.labeled() {
+    if cohort.worst_case == cohort.sample { continue }
+    curve = survival.curve_of(cohort.worst_case)
+    rows.push([label, quantile_text(curve, risk), quantile_text(curve, 50)])
+  }
+
+  if rows.size == 1 { return "" }
+  section("The same, if every unexplained removal was really a failure", rows, _ => false)
+}
+
 const max_columns = 8
 
 // The smallest of 1, 2, 5, 10, 20 and so on whose multiples up to `longest` fit across the page.
@@ -201,6 +214,7 @@ pub fn report(history: History, risk: Percent, repeats: Repeats) -> Text {
     ages = kind.by_source.flat_map(((_, cohort)) => cohort.sample.map(seen => seen.hours))
     if ages.max() is some(longest) {
       text.add(lifetimes_section(kind, risk))
+      text.add(worst_case_section(kind, risk))
       text.add(survival_section(kind, longest.to_int(:down)))
     }
 

@@ -25,3 +25,19 @@ test "a report has no estimates where the records give none" {
     report(history_of(["2026-01-01,fit,P1,battery,A,0", "2026-02-01,reading,P1,,,99"]), 10, 3)
   expect healthy.contains("unknown supplier  not reached  not reached")
 }
+
+test "the worst case takes in unexplained removals, and no others" {
+  fit = "2026-01-01,fit,P1,battery,A,0"
+  unexplained = report(history_of([fit, "2026-02-01,fit,P1,battery,B,99"]), 10, 3)
+  expect unexplained.contains("unknown supplier  not reached  not reached")
+  expect unexplained.contains("unknown supplier  99 (99 to ?)  99 (99 to ?)")
+
+  // A part that turns up in another device hadn't failed.
+  last = each(
+    "2026-02-01,remove,P1,battery,A,99,precaution",
+    "2026-02-01,remove,P1,battery,A,99,working",
+    "2026-01-01,fit,P2,battery,A,0",
+  )
+
+  expect not report(history_of([fit, last]), 10, 3).contains("if every unexplained")
+}
