@@ -2,6 +2,7 @@
 import cli
 import io
 import system
+import time
 import ./listings
 import ./lives { History }
 import ./parse
@@ -39,11 +40,12 @@ fn load(file: cli.FileOrDash) -> History {
   text = bytes.utf8()
     else fail Stop { exit_code: bad_records, messages: ["the records aren't UTF-8 text"] }
 
-  book = parse.logbook(text) catch e {
+  var book = parse.logbook(text) catch e {
     messages = e.mistakes.map(mistake => "line {mistake.line}: {mistake.text}")
     fail Stop { exit_code: bad_records, messages }
   }
 
+  book.note_future_dates(time.date(Clock.now()))
   lives.rebuild(book)
 }
 

@@ -42,6 +42,14 @@ test "check lists the notes in the file's order" with scenarios {
   })
 }
 
+// The simulated clock starts on 2027-03-01.
+test "a date in the future is pointed out" with scenarios {
+  with_records(["2062-01-01,repair,P1", "2027-03-02,repair,P1"], () => {
+    expect run_command("check log.csv")
+      == CommandResult { stdout: "line 2: 2062-01-01 is in the future.\n2 records, 1 note.\n" }
+  })
+}
+
 const travels: [Str] = [
   "2026-01-01,fit,P1,battery,A,1000,,,,Acme",
   "2026-02-01,reading,P1,,,1300",

@@ -42,3 +42,12 @@ pub data Logbook {
   parts: Map<Text, Part>,
   notes: List<Note>,
 }
+
+// A mistyped year would add years of estimated hours. Tomorrow is allowed, for time zones.
+pub fn Logbook.note_future_dates(edit self, today: time.Date) {
+  for record in @records {
+    if time.days_between(today, record.date) > 1 {
+      @notes.push(Note { line: record.line, text: "{record.date} is in the future" })
+    }
+  }
+}
