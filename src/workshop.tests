@@ -1,0 +1,140 @@
+// Runs a small made-up workshop, whose true history is known, and checks what's rebuilt from its
+// records. With three devices and four parts, steps often collide.
+import time
+import ./helpers { history_of }
+import ./lives { Fate, History }
+import ./records { Hours, Reason }
+import ./report
+
+type Device = Int where 0 <= it <= 2
+type PartNumber = Int where 0 <= it <= 3
+type Days = Int where 1 <= it <= 12
+type Daily = Int where 0 <= it <= 24
+
+type Action =
+  | run(Days, [Daily; 3])
+  | fit(PartNumber, Device)  // Nobody writes down the removals that this takes.
+  | remove(Device, Reason)
+  | repair(Device)
+  | new_meter(Device, u16)
+
+data TrueLife { part: PartNumber, hours: Int, fate: Fate }
+
+type Workshop {
+  date: time.Date = time.Date { year: 2020, month: 1, day: 1 },
+  meters: [Int; 3] = [0, 700, 90_000],
+  holds: [PartNumber?; 3] = [none, none, none],
+  lives: List<TrueLife> = [],
+  rows: List<Text> = [],
+}
+
+fn Workshop.life(self, part: PartNumber) -> edit TrueLife {
+  @lives.last_where(life => life.part == part) else panic("the part has been fitted")
+}
+
+fn Workshop.take_out(edit self, device: Device, fate: Fate) {
+  part = @holds[device] else return
+  @life(part).fate = fate
+  @holds[device] = none
+}
+
+fn Workshop.run(edit self, days: Days, daily: [Daily; 3]) {
+  @date = @date.plus_days(days) else panic("that's far from the year 9999")
+  for device in 0..3 {
+    @meters[device] += days * daily[device]
+    @rows.push("{@date},reading,P{device},,,{@meters[device]}")
+    if @holds[device] is some(part) { @life(part).hours += days * daily[device] }
+  }
+}
+
+fn Workshop.fit(edit self, part: PartNumber, device: Device) {
+  for other in 0..3 {
+    if other == device or @holds[other] == part { @take_out(other, :unexplained) }
+  }
+
+  if @lives.last_where(life => life.part == part)?.fate is none | some(:failed) {
+    @lives.push(TrueLife { part, hours: 0, fate: :in_use })
+  }
+
+  @life(part).fate = :in_use
+  @holds[device] = part
+  @rows.push("{@date},fit,P{device},battery,B{part}")
+}
+
+table fate_of(reason: Reason) -> Fate {
+  :failed     => :failed
+  :precaution => :precaution
+  :working    => :working
+  :unknown    => :unexplained
+}
+
+fn Workshop.act(edit self, action: Action) {
+  match action {
+    :run(days, daily) => @run(days, daily)
+    :fit(part, device) => @fit(part, device)
+    :remove(device, reason) => if @holds[device] is some(part) {
+      @take_out(device, fate_of(reason))
+      @rows.push("{@date},remove,P{device},battery,B{part},,{reason.name}")
+    }
+    :repair(device) => if @holds[device] is some(part) {
+      @life(part).fate = :failed
+      @lives.push(TrueLife { part, hours: 0, fate: :in_use })
+      @rows.push("{@date},repair,P{device},battery,B{part}")
+      @run(1, [1, 1, 1])  // It goes back to work.
+    }
+    :new_meter(device, shows) => {
+      @rows.push("{@date},meter,P{device},,,{@meters[device]},,{shows}")
+      @meters[device] = shows
+    }
+  }
+}
+
+test "the rebuilt lives are the true ones" (actions: List<Action>) {
+  var workshop = Workshop {}
+  workshop.run(1, [0, 0, 0])
+  for action in actions { workshop.act(action) }
+  history = history_of(workshop.rows.map(row => row[..]))
+  expect history.lives.map(life => (life.part, life.hours(), life.fate()))
+    == workshop.lives.map(life => ("B{life.part}", Hours(life.hours), life.fate))
+}
+
+type Day = Int where 1 <= it <= 28
+
+// Any row at all, whether or not it could be true.
+type Scribble =
+  | fit(PartNumber)
+  | remove(PartNumber, Reason)
+  | repair(PartNumber)
+  | bench(PartNumber)
+  | new_meter
+
+data Entry { day: Day, device: Device, hours: u16?, scribble: Scribble }
+
+fn Entry.row(self) -> Text {
+  date = "2026-01-{@day.zero_pad(2)}"
+  hours = @hours.map(shows => "{shows}") else ""
+  match @scribble {
+    :fit(part) => "{date},fit,P{@device},battery,B{part},{hours}"
+    :remove(part, reason) => "{date},remove,P{@device},battery,B{part},{hours},{reason.name}"
+    :repair(part) => "{date},repair,P{@device},battery,B{part},{hours}"
+    :bench(part) => "{date},repair,,,B{part}"
+    :new_meter => "{date},meter,P{@device},,,{hours}"
+  }
+}
+
+test "contradictory records still give a report, and never invent a failure" (
+  entries: List<Entry>,
+) {
+  rows = entries.map(entry => entry.row())
+  history = history_of(rows.map(row => row[..]))
+  expect not report.report(history, 10, 2).is_empty()
+  for part in 0..4 {
+    own = history.lives.filter(life => life.part == "B{part}")
+    breakdowns = entries.count(entry => {
+      entry.scribble is :remove(named, :failed) | :repair(named) | :bench(named) and named == part
+    })
+
+    expect own.count(life => life.fate() == :failed) <= breakdowns
+    expect own.count(life => life.fate() == :in_use) <= 1
+  }
+}
