@@ -5,11 +5,18 @@ SPEC.md is a short brief. These are the choices that the workshop should confirm
 
 1. **Did a part fail, if nobody wrote down why it came out?** It's taken not to have failed, since
    a working part must never count as a failure. That flatters the estimates if most such parts
-   did fail.
+   did fail, so the report shows that worst case too.
 2. **When did an unrecorded removal happen?** It's dated at the first record that shows it must
    have happened. That's the latest possible day, so the part may get hours that it didn't run.
 3. **What is a repair?** It's taken to mean that the part broke and was mended. That ends its life
    as a failure. What it runs afterwards is a new life, which isn't held against its supplier.
+4. **Is a meter that goes back a new meter, or a typing slip?** It's a slip if the next different
+   reading fits the earlier one, and otherwise a new meter. So an unrecorded new meter that has
+   passed the old one by its second reading is missed, and some hours go uncounted.
+5. **Is a part new when it's first fitted?** It's taken to be. Entering a part that's already in
+   service as a `fit` makes its life look shorter than it is.
+6. **Should a flagged device's failures count against the suppliers?** They do, and the report
+   says that they shorten the lives.
 
 ## Rules that must always hold
 1. A part is in at most one device at a time.
@@ -19,3 +26,43 @@ SPEC.md is a short brief. These are the choices that the workshop should confirm
 5. A part keeps its hours when it moves to another device, and gains none on the shelf.
 6. A part that hasn't failed yet counts as a survivor for the hours that it ran, and no longer.
 7. Whatever the program infers or sets aside, it says so, with the line of the record.
+
+## Other rules
+Records
+- A row that can't be read stops the run. So does a part with two suppliers or two kinds, since
+  it may be two parts. Rows that contradict each other in any other way get a note.
+- Cells may be separated by commas, semicolons, tabs or bars. The decimal mark is always a point.
+- An unknown column gets a note, and so does a date after tomorrow.
+
+Parts
+- A removal that's written after it was inferred supplies the reason, and doesn't move the date.
+  If the part has been fitted elsewhere since, that holds for 7 days. After that, it's taken to
+  have gone back unrecorded.
+- A second removal within 7 days, or a fitting of a part that's already there, is a repeat. The
+  first reason given stands.
+- A part that's removed or repaired in a slot to which it was never fitted displaces the part
+  that was there, and its hours are unknown.
+- A repair on the bench makes a removal with no reason a failure. It never changes a stated reason.
+- A failed part that's fitted again is taken to have been repaired.
+- A part that's repaired in place, and removed or repaired again that day, has failed once.
+
+Hours
+- A meter can gain at most 24 hours for each day from one reading to the next, counting both days.
+  A larger rise is a slip, or else those days count as unread.
+- An unrecorded new meter is taken to have started at 0. If it hasn't had time to reach its
+  reading, those days count as unread.
+- Hours between two readings are spread evenly over the days. Unread days are estimated at the
+  device's average pace, and are unknown if its readings give no pace.
+- A device gains no hours after its last record, so a part in use is as old as it was then.
+- A life with any unknown hours is on no curve. Its failure still counts toward flagging a device.
+
+The report
+- Repaired parts have their own curve. Neither they nor parts with no supplier are in the
+  comparison of suppliers.
+- A supplier gets a verdict if both it and the rest have had, or should have had, 3 failures. The
+  level is 5%, divided by the number of suppliers if there are more than two.
+- Advice on when to replace needs 3 failures. With fewer, a group follows the figure for all new
+  parts of its kind, unless it's known to last longer.
+- A part in use is due from its limit on. One with a limit and unknown hours is always listed.
+- Where there are no hours to compare, a device is flagged on its count of failures alone.
+- The report rounds hours down. The CSV outputs give them exactly.

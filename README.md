@@ -1,3 +1,72 @@
 # partlife
 
-Works out how long equipment parts last, from a workshop's records. SPEC.md has the brief.
+Works out how long equipment parts last, from a workshop's records. It follows each part from
+device to device, infers the removals that nobody wrote down, and estimates survival by hours of
+use, counting the parts that haven't failed yet. Its report compares suppliers, says when to
+replace parts and which are due, and flags devices that keep wearing out one kind of part.
+
+Build it with `stet release -o out/partlife`, and then:
+
+    out/partlife report examples/pumps.csv      # prints examples/pumps-report.txt
+    out/partlife report examples/pumps.csv --risk 5 --repeats 4
+    out/partlife check examples/pumps.csv       # all that was inferred or set aside, by line
+    out/partlife part examples/pumps.csv A147   # where one part has been
+    out/partlife lives examples/pumps.csv       # every life, as CSV
+    out/partlife curves examples/pumps.csv      # every step of the survival curves, as CSV
+
+`--risk` is the percentage of parts that may fail before they're replaced (10 unless you say), and
+`--repeats` is the fewest failures that can flag a device (3). A file named `-` is standard input.
+The exit code is 1 for rows that can't be read, which are listed, or for an unknown part. It's 2 for
+a wrong command line or an unreadable file, and 3 if output was lost.
+
+## The records
+They're one CSV file in UTF-8. Its columns may be in any order, and those that you don't use may
+be left out. Rows may be in any order too, but those of one day are taken in the file's order.
+
+    date,event,device,slot,part,supplier,hours,reason,new_hours
+    2026-01-05,fit,PUMP-1,battery,A17,Acme,1000,,
+    2026-03-02,meter,PUMP-1,,,,1400,,0
+    2026-05-11,remove,PUMP-1,battery,A17,,350,working,
+    2026-06-01,fit,PUMP-2,battery,A17,,7200,,
+    2026-09-14,reading,PUMP-2,,,,7900,,
+
+Here A17 has run 400 + 350 + 700 = 1,450 hours, and is still in use.
+
+| `event` | Needs | Means |
+|-|-|-|
+| `fit` | device, slot, part | The part went in. |
+| `remove` | device, slot, part | The part came out. Its `reason` is `failed`, `precaution`, `working`, or `unknown` if blank. |
+| `repair` | part, device or both | The part broke and was mended: in place if a device and slot are given, or else on the bench. With no part, or a `reason` other than `failed` or blank, it's only a service. |
+| `reading` | device, hours | The hour meter was read. |
+| `meter` | device | The meter was replaced. The old one showed `hours`, and the new one `new_hours` (0 if blank). |
+
+- `hours` is what the device's meter showed, to at most two decimal places. Any row with a device
+  may give it.
+- `part` is a serial number that no other part has. Any one of its rows may give its `supplier` and
+  its `kind`. Its kind is otherwise the name of its first slot.
+- Names ignore case. A `note` column is yours to use.
+
+## Reading the report
+Survival is the Kaplan-Meier estimate, with 95% ranges by Greenwood's formula. A `?` or a `-` means
+that the records don't reach that far. Suppliers are compared by the log-rank test, where `expected`
+is the number of failures that a supplier would have had if all were alike. A device is flagged if
+it has repeated failures, at twice the other devices' rate for its hours or more. NOTES.md has the
+finer rules.
+
+## What's proved, and what's tested
+These are proved for any records:
+- No part is in two slots at once, and no slot holds two parts.
+- A part is marked as failed only if one of its rows is a repair or a removal as `failed`. A removal
+  from the slot that the part is in keeps its stated reason, whatever later rows say. A life counts
+  as a failure on a curve just when its last stay ended in one, and it has no stay after a failure.
+- A device's running total of hours never goes down, and a recorded change of meter leaves it as it
+  was. Between two accepted readings of one meter, it rises by their difference if that many hours
+  fit in the days. Choosing the readings, and giving each part its share of the total, are only
+  tested.
+- At each step of a curve, the parts at risk are exactly those in its sample that ran that long,
+  failed or not, and each failure counts once. The percentages and ranges are only tested.
+
+All the rest is only tested: reading the file, the inferences and their notes, the comparison of
+suppliers, the advice, the flags and the printing. The statistics are checked against published
+figures, and the lives against made-up workshops whose true histories are known. 200,000 records
+take about a second.
