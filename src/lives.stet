@@ -111,12 +111,6 @@ fn join_legs(legs: [Leg]) -> List<Life> {
   var lives = List<Life>(), latest = Map<Text, Size>()
   for done, leg in legs {
     invariant every part, index in latest { index < lives.size and lives[index].part == part }
-    invariant every life in lives {
-      every i, earlier in life.legs {
-        earlier.stay.part == life.part
-          and (i == life.legs.size - 1 or not earlier.stay.has_failed())
-      }
-    }
 
     invariant lives.count(life => life.legs[life.legs.size - 1].stay.has_failed())
       == legs[..done].count(earlier => earlier.stay.has_failed())

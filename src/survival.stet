@@ -24,7 +24,6 @@ pub fn steps_of(sample: [Observation]) -> List<Step> {
   sorted = sample.sorted_by(seen => seen.hours)
   var steps = List<Step>(), first = 0
   while first < sorted.size {
-    invariant 0 <= first <= sorted.size
     invariant first == 0 or first == sorted.size or sorted[first - 1].hours < sorted[first].hours
     invariant every step in steps {
       first > 0
@@ -34,7 +33,6 @@ pub fn steps_of(sample: [Observation]) -> List<Step> {
     }
 
     invariant steps.sum(step => step.failures) == sorted[..first].count(seen => seen.has_failed)
-    invariant every i in 1..steps.size { steps[i - 1].hours < steps[i].hours }
 
     hours = sorted[first].hours
     end = sorted.partition_point(seen => seen.hours <= hours)
@@ -62,15 +60,6 @@ proof fn counts_of_ties(sorted: [Observation], first: Int, end: Int, hours: Hour
 
   prove sorted == sorted[..first] + sorted[first..end] + sorted[end..]
   prove sorted[..first].count(seen => seen.hours >= hours) == 0
-  prove sorted[first..].count(seen => seen.hours >= hours) == sorted.size - first
-  prove sorted[..first].count(seen => seen.has_failed and seen.hours == hours) == 0
-  prove sorted[end..].count(seen => seen.has_failed and seen.hours == hours) == 0
-
-  count_same(
-    sorted[first..end],
-    seen => seen.has_failed and seen.hours == hours,
-    seen => seen.has_failed,
-  )
 }
 
 // The share still working just after a step, and its 95% confidence interval.

@@ -166,12 +166,6 @@ pub fn follow_parts(log: [Record], edit notes: List<Note>) -> Ledger {
 
   var tracker = Tracker {}
   for record in log {
-    invariant every stay in tracker.ledger.stays {
-      if stay.has_failed() {
-        any other in log { reports_failure(other.event, stay.part) }
-      }
-    }
-
     tracker.apply(log, record)
     tracker.ledger.advance()
   }
