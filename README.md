@@ -56,9 +56,10 @@ finer rules.
 ## What's proved, and what's tested
 These are proved for any records:
 - No part is in two slots at once, and no slot holds two parts.
-- A part is marked as failed only if one of its rows is a repair or a removal as `failed`. A removal
-  from the slot that the part is in keeps its stated reason, whatever later rows say. A life counts
-  as a failure on a curve just when its last stay ended in one, and it has no stay after a failure.
+- A part is marked as failed only if one of its records is a repair or a removal as `failed`. When
+  a part is removed from its slot as failed, working or a precaution, no later record changes that.
+- A life is a failure just when its last spell in a slot ended in one, and it never goes on after a
+  failure. Sorting the lives into each curve's sample is only tested.
 - A device's running total of hours never goes down, and a recorded change of meter leaves it as it
   was. Between two accepted readings of one meter, it rises by their difference if that many hours
   fit in the days. Choosing the readings, and giving each part its share of the total, are only
