@@ -1,23 +1,5 @@
 # Notes
 
-## Open questions
-SPEC.md is a short brief. These are the choices that the workshop should confirm.
-
-1. **Did a part fail, if nobody wrote down why it came out?** It's taken not to have failed, since
-   a working part must never count as a failure. That flatters the estimates if most such parts
-   did fail, so the report shows that worst case too.
-2. **When did an unrecorded removal happen?** It's dated at the first record that shows it must
-   have happened. That's the latest possible day, so the part may get hours that it didn't run.
-3. **What is a repair?** It's taken to mean that the part broke and was mended. That ends its life
-   as a failure. What it runs afterwards is a new life, which isn't held against its supplier.
-4. **Is a meter that goes back a new meter, or a typing slip?** It's a slip if the next different
-   reading fits the earlier one, and otherwise a new meter. So an unrecorded new meter that has
-   passed the old one by its second reading is missed, and some hours go uncounted.
-5. **Is a part new when it's first fitted?** It's taken to be. Entering a part that's already in
-   service as a `fit` makes its life look shorter than it is.
-6. **Should a flagged device's failures count against the suppliers?** They do, and the report
-   says that they shorten the lives.
-
 ## Rules that must always hold
 1. A part is in at most one device at a time.
 2. A slot holds one part at a time.
@@ -35,6 +17,14 @@ Records
 - An unknown column gets a note, and so does a date after tomorrow.
 
 Parts
+- A part is new when it's first fitted. Entering one that's already in service as a `fit` makes its
+  life look shorter than it is.
+- A part hasn't failed just because nobody wrote down why it came out. That flatters the estimates
+  if most such parts did fail, so the report shows that worst case too.
+- A repair means that the part broke and was mended, which ends its life as a failure. What it runs
+  afterwards is a new life, which isn't held against its supplier.
+- An unrecorded removal is dated at the first record that shows it must have happened. That's the
+  latest possible day, so the part may get hours that it didn't run.
 - A removal that's written after it was inferred supplies the reason, and doesn't move the date.
   If the part has been fitted elsewhere since, that holds for 7 days. After that, it's taken to
   have gone back unrecorded.
@@ -49,6 +39,9 @@ Parts
 Hours
 - A meter can gain at most 24 hours for each day from one reading to the next, counting both days.
   A larger rise is a slip, or else those days count as unread.
+- A meter that goes back is a typing slip if the next different reading fits the earlier one, and
+  otherwise a new meter. So an unrecorded new meter that has passed the old one by its second
+  reading is missed, and some hours go uncounted.
 - An unrecorded new meter is taken to have started at 0. If it hasn't had time to reach its
   reading, those days count as unread.
 - Hours between two readings are spread evenly over the days. Unread days are estimated at the
@@ -65,4 +58,6 @@ The report
   parts of its kind, unless it's known to last longer.
 - A part in use is due from its limit on. One with a limit and unknown hours is always listed.
 - Where there are no hours to compare, a device is flagged on its count of failures alone.
+- A flagged device's failures count against the suppliers, and the report says that they shorten
+  the lives.
 - The report rounds hours down. The CSV outputs give them exactly.
