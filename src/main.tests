@@ -42,6 +42,40 @@ test "check lists the notes in the file's order" with scenarios {
   })
 }
 
+test "a meter that's replaced unread gets a note, which the report counts" with scenarios {
+  rows = [
+    "2025-01-01,fit,P1,battery,A,1000,,,,Acme",
+    "2025-04-11,reading,P1,,,2000",
+    "2025-05-01,meter,P1",
+    "2025-05-11,reading,P1,,,100",
+    "2025-01-01,fit,P2,battery,B,50,,,,Acme",
+    "2025-05-01,reading,P2,,,650",
+    "2025-05-01,meter,P2",
+    "2025-05-01,meter,P3",
+  ]
+
+  with_records(rows, () => {
+    expect run_command("lives log.csv") == CommandResult {
+      stdout: """
+        part,kind,supplier,condition,from,to,hours,basis,fate,devices
+        A,battery,Acme,new,2025-01-01,,1300,estimated,in_use,P1
+        B,battery,Acme,new,2025-01-01,,600,read,in_use,P2
+
+        """,
+    }
+
+    expect run_command("check log.csv") == CommandResult {
+      stdout: """
+        line 4: P1's old meter wasn't read, so its last days count as unread.
+        8 records, 1 note.
+
+        """,
+    }
+
+    expect run_command("report log.csv").stdout.contains("has 1 note on the records.\n")
+  })
+}
+
 // The simulated clock starts on 2027-03-01.
 test "a date in the future is pointed out" with scenarios {
   with_records(["2062-01-01,repair,P1", "2027-03-02,repair,P1"], () => {

@@ -39,6 +39,22 @@ test "a dead meter's last days are estimated at the device's usual pace" {
   ]) == Use { hours: 250, basis: :estimated }
 }
 
+const unread_change = "2026-02-01,meter,P1"
+
+test "an unread meter gets a note, even after an unread record that day or with no pace" {
+  earlier = each("2026-01-31,reading,P1,,,5", "2026-01-31,meter,P1", "2026-02-01,repair,P1")
+  expect notes_on([earlier, unread_change, "2026-02-01,reading,P1,,,5"])
+    == ["3: P1's old meter wasn't read, so its last days count as unread"]
+}
+
+test "an unread meter needs no note as a first record, or if it was read or put in that day" {
+  expect notes_on(["2026-03-01,reading,P1,,,5", unread_change]).is_empty()
+  expect notes_on([unread_change, unread_change]).is_empty()
+  that_day = "2026-02-01,{each("reading,P1,,,90", "fit,P1,battery,A,90", "meter,P1,,,90")}"
+  expect notes_on(["2026-01-01,reading,P1,,,5", that_day, "2026-02-01,repair,P1", unread_change])
+    .is_empty()
+}
+
 test "a meter that goes back and stays there is a new one" {
   rows = [
     "2026-01-01,reading,P1,,,0",
