@@ -134,7 +134,7 @@ test "the largest readings and dates don't overflow" {
 type Small = Int where 0 <= it <= 40
 data Visit { days_later: Small, shows: u16?, new_meter: u16? }
 
-test "whatever the meters show, hours only add up" (visits: List<Visit>) {
+fn logbook_of_visits(visits: [Visit]) -> Logbook {
   var date = time.Date { year: 2026, month: 1, day: 1 }, rows = List<Text>()
   for visit in visits {
     date = date.plus_days(visit.days_later) else panic("that's far from the year 9999")
@@ -145,7 +145,11 @@ test "whatever the meters show, hours only add up" (visits: List<Visit>) {
     })
   }
 
-  book = logbook_of(rows.map(row => row[..]))
+  logbook_of(rows.map(row => row[..]))
+}
+
+test "whatever the meters show, hours only add up" (visits: List<Visit>) {
+  book = logbook_of_visits(visits)
   var notes = List<Note>()
   for _, odometer in odometers(book, edit notes) {
     first = Point { step: 0, date: book.records[0].date }
@@ -154,6 +158,20 @@ test "whatever the meters show, hours only add up" (visits: List<Visit>) {
       hours = odometer.use_between(first, Point { step, date: record.date }).hours
       expect hours >= so_far
       so_far = hours
+    }
+  }
+}
+
+test "hours between two records of a meter are read, or else have a note" (visits: List<Visit>) {
+  book = logbook_of_visits(visits.filter(visit => (visit.shows else visit.new_meter) is not none))
+  points = List.filled_by(book.records.size, step => Point { step, date: book.records[step].date })
+  var notes = List<Note>()
+  for _, odometer in odometers(book, edit notes) {
+    var last = points[0]
+    for point in points[1..] {
+      note = notes.first_where(other => other.line == book.records[point.step].line)
+      expect note is not none or odometer.use_between(last, point).basis == :read
+      if note?.text.ends_with("this one is ignored") != true { last = point }
     }
   }
 }
