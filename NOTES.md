@@ -7,7 +7,9 @@
 4. Replacing an hour meter never erases accumulated hours.
 5. A part keeps its hours when it moves to another device, and gains none on the shelf.
 6. A part that hasn't failed yet counts as a survivor for the hours that it ran, and no longer.
-7. Whatever the program infers or sets aside, it says so, with the line of the record.
+7. Whatever the program infers or sets aside, it says so, with the line of the record. That
+   includes a meter that's replaced unread. The hours of a fitting or removal that has no reading
+   of its own get no note, since those lives are already marked as estimated or unknown.
 
 ## Other rules
 Records
@@ -44,6 +46,8 @@ Hours
   reading is missed, and some hours go uncounted.
 - An unrecorded new meter is taken to have started at 0. If it hasn't had time to reach its
   reading, those days count as unread.
+- A `meter` row with no `hours` gets a note, unless it's the device's first record, or that meter
+  was read or put in earlier the same day.
 - Hours between two readings are spread evenly over the days. Unread days are estimated at the
   device's average pace, and are unknown if its readings give no pace.
 - A device gains no hours after its last record, so a part in use is as old as it was then.

@@ -92,6 +92,21 @@ fn without_slips(device: Str, readings: [Reading], edit notes: List<Note>) -> Li
   kept
 }
 
+// Notes each meter that was replaced unread, unless it had been read or put in that day. Days
+// before a device's first record aren't counted, so that record never needs a note.
+fn note_unread_meters(device: Str, readings: [Reading], edit notes: List<Note>) {
+  for i in 1..readings.size - 1 {
+    last = readings[i - 1]
+    reading = readings[i]
+    is_replaced = readings[i + 1].meter != reading.meter
+    was_read_that_day = last.shows is not none and last.at.date == reading.at.date
+    if is_replaced and reading.shows is none and not was_read_that_day {
+      text = "{device}'s old meter wasn't read, so its last days count as unread"
+      notes.push(Note { line: reading.line, text })
+    }
+  }
+}
+
 // A device's usual use, over all the days for which its meter says.
 data Pace { hours: MeterHours, days: Int } where days > 0
 
@@ -230,6 +245,7 @@ fn readings_by_device(book: Logbook) -> Map<Text, List<Reading>> {
 pub fn odometers(book: Logbook, edit notes: List<Note>) -> Map<Text, Odometer> {
   var by_device = Map<Text, Odometer>()
   for device, all_readings in readings_by_device(book) {
+    note_unread_meters(device, all_readings, edit notes)
     readings = without_slips(device, all_readings, edit notes)
     pace = usual_pace(readings)
     by_device[device] = Odometer {
