@@ -73,7 +73,10 @@ test "a repair in place is a failure, and the part stays" {
 test "a part on the bench has left its device" {
   rows = [fit_a, "2026-02-01,repair,,,A"]
   expect stays_of(rows) == ["A in P1 0..1 failed inferred"]
-  expect notes_on(rows) == ["3: A must have left P1 battery by 2026-02-01, since it's on the bench"]
+  expect notes_on(rows) == [
+    "3: A must have left P1 battery by 2026-02-01, since it's on the bench",
+    "3: A was repaired, so it's taken to have failed in P1 battery",
+  ]
 }
 
 test "a later repair explains a removal, but never overrules its reason" {
