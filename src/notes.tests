@@ -1,6 +1,9 @@
 // What `check` says about the repairs and removals that it infers from, or sets aside.
+import time
 import ./helpers { history_of }
 import ./listings
+import ./records { Note, Reason }
+import ./stays { Stay }
 
 fn checked(rows: [Str]) -> List<Text> {
   listings.notes(history_of(rows)).lines().map(line => "{line}")
@@ -77,4 +80,94 @@ test "a repair before any device has held the part gets a note" {
     "line 2: A hasn't been in a device yet, so this repair isn't counted as a failure.",
     "2 records, 1 note.",
   ]
+}
+
+type Device = Int where 1 <= it <= 2
+
+// What a job card says about part A, whether or not it could be true.
+type Job =
+  | fit(Device)
+  | fit_another(Device)
+  | remove(Device, Reason)
+  | repair(Device?)
+  | service(Device)
+
+table Wait    | days: Int {
+  same_day    | 0
+  next_day    | 1
+  over_a_week | 8
+}
+
+data Workday { wait: Wait, jobs: List<Job> }
+
+fn Job.cells(self) -> Text {
+  match self {
+    :fit(device) => "fit,P{device},battery,A"
+    :fit_another(device) => "fit,P{device},battery,B"
+    :remove(device, reason) => "remove,P{device},battery,A,,{reason.name}"
+    :repair(some(device)) => "repair,P{device},battery,A"
+    :repair(none) => "repair,,,A"
+    :service(device) => "repair,P{device},battery,A,,precaution"
+  }
+}
+
+// Some jobs, with the stays in A's lives and the notes that were made of them.
+data Outcome { jobs: List<Job>, stays: List<Stay>, notes: List<Note> }
+
+fn outcome_of(days: [Workday]) -> Outcome {
+  var date = time.Date { year: 2020, month: 1, day: 1 }, rows = List<Text>()
+  for day in days {
+    date = date.plus_days(day.wait.days) else panic("that's far from the year 9999")
+    for job in day.jobs { rows.push("{date},{job.cells()}") }
+  }
+
+  history = history_of(rows.map(row => row[..]))
+  legs = history.lives.filter(life => life.part == "A").flat_map(life => life.legs)
+  Outcome {
+    jobs: days.flat_map(day => day.jobs),
+    stays: legs.map(leg => leg.stay),
+    notes: history.notes,
+  }
+}
+
+fn Outcome.says(self, step: Size, words: Str) -> Bool {
+  @notes.any(note => note.line == step + 2 and note.text.contains(words))
+}
+
+// The position of the last stay to have ended by this step, in the device if one is given.
+fn Outcome.last_ended(self, step: Size, device: Device?) -> Size? {
+  @stays.find_last_where(stay => {
+    is_there = device.map(number => stay.slot.device == "P{number}") else true
+    is_there and stay.end is some(end) and end.step <= step
+  })
+}
+
+// Whether a job states that this stay ended in a failure, or has a note that infers it.
+fn Outcome.accounts_for(self, step: Size, index: Size) -> Bool {
+  match @jobs[step] {
+    :remove(device, :failed) => @last_ended(step, device) == index
+    :repair(some(_)) if @stays[index].end?.step == step => true
+    :repair(device) => @last_ended(step, device) == index and @says(step, "taken to have failed")
+    else => false
+  }
+}
+
+test "every failure was written down, or else has a note" (days: List<Workday>) {
+  outcome = outcome_of(days)
+  steps = List.filled_by(outcome.jobs.size, step => step)
+  for index, stay in outcome.stays {
+    if stay.has_failed() { expect steps.any(step => outcome.accounts_for(step, index)) }
+  }
+}
+
+test "every repair has its failure, or else a note that it has none" (days: List<Workday>) {
+  outcome = outcome_of(days)
+  for step, job in outcome.jobs {
+    :repair(device) = job else continue
+    if outcome.last_ended(step, device) is some(index) and outcome.stays[index].has_failed() {
+      continue
+    }
+
+    expect outcome.says(step, "isn't counted") and not outcome.says(step, "taken to have failed")
+  }
 }

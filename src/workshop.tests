@@ -16,6 +16,7 @@ type Action =
   | fit(PartNumber, Device)  // Nobody writes down the removals that this takes.
   | remove(Device, Reason)
   | repair(Device)
+  | service(Device)
   | new_meter(Device, u16)
 
 data TrueLife { part: PartNumber, hours: Int, fate: Fate }
@@ -82,6 +83,9 @@ fn Workshop.act(edit self, action: Action) {
       @rows.push("{@date},repair,P{device},battery,B{part}")
       @run(1, [1, 1, 1])  // It goes back to work.
     }
+    :service(device) => if @holds[device] is some(part) {
+      @rows.push("{@date},repair,P{device},battery,B{part},,precaution")
+    }
     :new_meter(device, shows) => {
       @rows.push("{@date},meter,P{device},,,{@meters[device]},,{shows}")
       @meters[device] = shows
@@ -96,6 +100,28 @@ test "the rebuilt lives are the true ones" (actions: List<Action>) {
   history = history_of(workshop.rows.map(row => row[..]))
   expect history.lives.map(life => (life.part, life.hours(), life.fate()))
     == workshop.lives.map(life => ("B{life.part}", Hours(life.hours), life.fate))
+}
+
+// Writes down the removals and the repair that a fitting would otherwise leave to be inferred.
+fn Workshop.prepare_to_fit(edit self, part: PartNumber, device: Device) {
+  for other in 0..3 {
+    if other == device or @holds[other] == part { @act(:remove(other, :working)) }
+  }
+
+  if @lives.last_where(life => life.part == part)?.fate == :failed {
+    @rows.push("{@date},repair,,,B{part}")
+  }
+}
+
+test "a workshop that writes everything down gets no notes" (actions: List<Action>) {
+  var workshop = Workshop {}
+  workshop.run(1, [0, 0, 0])
+  for action in actions {
+    if action is :fit(part, device) { workshop.prepare_to_fit(part, device) }
+    workshop.act(action)
+  }
+
+  expect history_of(workshop.rows.map(row => row[..])).notes.is_empty()
 }
 
 type Day = Int where 1 <= it <= 28
