@@ -8,8 +8,10 @@
 5. A part keeps its hours when it moves to another device, and gains none on the shelf.
 6. A part that hasn't failed yet counts as a survivor for the hours that it ran, and no longer.
 7. Whatever the program infers or sets aside, it says so, with the line of the record. That
-   includes a meter that's replaced unread. The hours of a fitting or removal that has no reading
-   of its own get no note, since those lives are already marked as estimated or unknown.
+   includes an inferred failure, and a meter that's replaced unread. The hours of a fitting or
+   removal that has no reading of its own get no note, since those lives are already marked as
+   estimated or unknown.
+8. Complete records that agree with each other get no notes.
 
 ## Other rules
 Records
@@ -35,6 +37,9 @@ Parts
 - A part that's removed or repaired in a slot to which it was never fitted displaces the part
   that was there, and its hours are unknown.
 - A repair on the bench makes a removal with no reason a failure. It never changes a stated reason.
+- A repair gets a note if it makes such a failure, or if it counts as none because the part left as
+  `working` or a `precaution`, or hasn't been in a device. The note goes by the reason that stands
+  in the end. The repair of a part whose removal is already a failure gets none.
 - A failed part that's fitted again is taken to have been repaired.
 - A part that's repaired in place, and removed or repaired again that day, has failed once.
 

@@ -6,11 +6,16 @@ import ./stays { End, Ledger, Start, Stay }
 // A removal may be written down this long after the part is seen somewhere else.
 const late_paperwork_days = 7
 
+// The repair of a part that had come out, with the position of the stay that it had left.
+data LateRepair { line: Size, stay: Size }
+
 type Tracker {
   ledger: Ledger = Ledger.new(),
   latest_there: Map<(Text, Slot), Size> = Map(),  // Each part's latest stay in each slot.
   mended: Set<Text> = Set(),                      // Repaired on the bench, and not fitted since.
   inferred: Map<Size, Note> = Map(),              // By stay, until a late record withdraws it.
+  inferred_failures: Map<Size, Note> = Map(),     // The same, until a late record gives a reason.
+  late_repairs: List<LateRepair> = [],
   notes: List<Note> = [],
 }
   claim every key, i in @latest_there { i < @ledger.stays.size and @ledger.stays[i].part == key.0 }
@@ -69,6 +74,7 @@ fn Tracker.remove_again(edit self, record: Record, index: Size, reason: Reason) 
   } else {
     // The removal was inferred, and this is its paperwork.
     _ = @inferred.swap_remove(index)
+    if reason != :unknown { _ = @inferred_failures.swap_remove(index) }
     @ledger.record_end(index, if reason == :unknown { end.reason } else { reason })
   }
 }
@@ -90,11 +96,25 @@ fn Tracker.repair_in_place(edit self, record: Record, index: Size, part: Str, sl
 }
 
 // The repair explains a removal that had no reason, and leaves any other reason alone.
+fn Tracker.repair_after_removal(edit self, record: Record, index: Size) {
+  stay = @ledger.stays[index]
+  if stay.end?.reason == :unknown {
+    text = "{stay.part} was repaired, so it's taken to have failed in {stay.slot}"
+    @inferred_failures[index] = Note { line: record.line, text }
+  }
+
+  @late_repairs.push(LateRepair { line: record.line, stay: index })
+  @ledger.explain(index, :failed)
+}
+
 fn Tracker.repair_on_bench(edit self, record: Record, part: Str) {
   _ = @mended.add(part)
-  index = @ledger.latest_stay(part) else return
-  if @ledger.infer_removal(index) { @note_inferred(record, index, "it's on the bench") }
-  @ledger.explain(index, :failed)
+  if @ledger.latest_stay(part) is some(index) {
+    if @ledger.infer_removal(index) { @note_inferred(record, index, "it's on the bench") }
+    @repair_after_removal(record, index)
+  } else {
+    @note(record, "{part} hasn't been in a device yet, so this repair isn't counted as a failure")
+  }
 }
 
 fn Tracker.repair(edit self, log: [Record], record: Record, part: Str, place: Slot?) {
@@ -104,11 +124,27 @@ fn Tracker.repair(edit self, log: [Record], record: Record, part: Str, place: Sl
   } else if @ledger.latest_stay(part) is some(index) and @ledger.stays[index].slot == slot {
     @repair_on_bench(record, part)  // The record names the slot that the part came out of.
   } else if @recent_stay(log, record.date, part, slot) is some(index) {
-    @ledger.explain(index, :failed)  // It has been fitted elsewhere since, and stays there.
+    @repair_after_removal(record, index)  // It has been fitted elsewhere since, and stays there.
   } else {
     index = @put_unrecorded(record, part, slot)
     @repair_in_place(record, index, part, slot)
   }
+}
+
+// These are known only at the end, since a removal's reason may be written after the repair.
+fn Tracker.uncounted_repairs(self) -> List<Note> {
+  var notes = List<Note>()
+  for repair in @late_repairs {
+    stay = @ledger.stays[repair.stay]
+    if stay.has_failed() { continue }
+    notes.push(Note {
+      line: repair.line,
+      text: "{stay.part} left {stay.slot} for another reason,"
+        + " so this repair isn't counted as a failure",
+    })
+  }
+
+  notes
 }
 
 spec fn reports_failure(event: Event, part: Str) -> Bool {
@@ -172,5 +208,7 @@ pub fn follow_parts(log: [Record], edit notes: List<Note>) -> Ledger {
 
   notes.extend(tracker.notes)
   notes.extend(tracker.inferred.values())
+  notes.extend(tracker.inferred_failures.values())
+  notes.extend(tracker.uncounted_repairs())
   tracker.ledger
 }
