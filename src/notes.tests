@@ -82,6 +82,31 @@ test "a repair before any device has held the part gets a note" {
   ]
 }
 
+const still_failed = "A was repaired that day, so it still counts as failed."
+
+test "a removal whose reason is overruled by that day's repair gets a note" {
+  rows: [Str] = [fit_a, repair_in_p1, "{remove_a},{each("precaution", "working")}"]
+  expect history_of(rows).lives.map(life => life.fate()) == [:failed]
+  expect checked(rows) == ["line 4: {still_failed}", "3 records, 1 note."]
+}
+
+test "a repair overrules no removal on a later day, nor one without a reason" {
+  removal = each("2025-06-02,remove,P1,battery,A,2000,precaution", remove_a)
+  expect checked([fit_a, repair_in_p1, removal]) == ["3 records, 0 notes."]
+}
+
+test "an overruled reason gets its note if it's written late, but not again if it's repeated" {
+  late = "{each("2025-06-01", "2025-06-03")},remove,P1,battery,A,,working"
+  expect checked([fit_a, repair_in_p1, "2025-06-01,fit,P1,battery,B", late])
+    == ["line 5: {still_failed}", "4 records, 1 note."]
+
+  repeat = "line 5: A had already left P1 battery, so the first reason given stands."
+  expect checked([fit_a, repair_in_p1, remove_a, late])
+    == [repeat, "line 5: {still_failed}", "4 records, 2 notes."]
+  expect checked([fit_a, repair_in_p1, "{remove_a},working", late])
+    == ["line 4: {still_failed}", repeat, "4 records, 2 notes."]
+}
+
 type Device = Int where 1 <= it <= 2
 
 // What a job card says about part A, whether or not it could be true.
