@@ -196,3 +196,15 @@ test "every repair has its failure, or else a note that it has none" (days: List
     expect outcome.says(step, "isn't counted") and not outcome.says(step, "taken to have failed")
   }
 }
+
+test "every reason for a removal is in the lives, or else has a note" (days: List<Workday>) {
+  outcome = outcome_of(days)
+  for step, job in outcome.jobs {
+    if job is :remove(device, reason) and reason != :unknown {
+      kept = outcome.last_ended(step, device).map(index => outcome.stays[index])
+      expect kept?.end?.reason == reason
+        or outcome.says(step, "the first reason given stands")
+        or outcome.says(step, "still counts as failed")
+    }
+  }
+}
