@@ -41,7 +41,9 @@ Parts
   `working` or a `precaution`, or hasn't been in a device. The note goes by the reason that stands
   in the end. The repair of a part whose removal is already a failure gets none.
 - A failed part that's fitted again is taken to have been repaired.
-- A part that's repaired in place, and removed or repaired again that day, has failed once.
+- A part that's repaired in place, and removed or repaired again that day, has failed once. If that
+  removal's reason is `working` or `precaution`, the failure stands, and the row that gives the
+  reason gets a note, even if it's written up on a later day.
 
 Hours
 - A meter can gain at most 24 hours for each day from one reading to the next, counting both days.

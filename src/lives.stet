@@ -69,10 +69,6 @@ fn measure(stay: Stay, log: [Record], odometer: Odometer) -> Leg {
   Leg { stay, from: from.date, to: to?.date, use }
 }
 
-// A part that's repaired in place and comes out the same day never went back to work. Its removal,
-// or a second repair, is more paperwork for the same fault.
-fn is_same_fault(leg: Leg) -> Bool { leg.stay.start == :repaired_in_place and leg.to == leg.from }
-
 fn measure_all(book: Logbook, edit notes: List<Note>) -> List<Leg> {
   log = book.records
   odometers = meters.odometers(book, edit notes)
@@ -86,7 +82,7 @@ fn measure_all(book: Logbook, edit notes: List<Note>) -> List<Leg> {
 
     is_broken[stay.part] = stay.has_failed()
     leg = measure(stay, log, odometers[stay.slot.device])
-    if not is_same_fault(leg) {
+    if not tracking.is_same_fault(log, stay) {
       legs.push(leg)
     } else if stay.has_failed() {
       notes.push(Note { line, text: "{stay.part} failed twice that day, which counts as once" })

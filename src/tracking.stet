@@ -65,7 +65,22 @@ fn Tracker.fit(edit self, record: Record, part: Str, slot: Slot) {
   }
 }
 
-fn Tracker.remove_again(edit self, record: Record, index: Size, reason: Reason) {
+// A part that's repaired in place and comes out the same day never went back to work. Its removal,
+// or a second repair, is more paperwork for the same fault.
+pub fn is_same_fault(log: [Record], stay: Stay) -> Bool {
+  end = stay.end else return false
+  stay.start == :repaired_in_place and log[end.step].date == log[stay.from].date
+}
+
+// Notes a reason that this record has just given to a stay, if that day's repair overrules it.
+fn Tracker.note_if_overruled(edit self, log: [Record], record: Record, index: Size) {
+  stay = @ledger.stays[index]
+  if is_same_fault(log, stay) and stay.end?.reason is some(:working | :precaution) {
+    @note(record, "{stay.part} was repaired that day, so it still counts as failed")
+  }
+}
+
+fn Tracker.remove_again(edit self, log: [Record], record: Record, index: Size, reason: Reason) {
   stay = @ledger.stays[index]
   end = stay.end else panic("a recent stay has ended")
   if end.is_recorded {
@@ -77,13 +92,16 @@ fn Tracker.remove_again(edit self, record: Record, index: Size, reason: Reason) 
     if reason != :unknown { _ = @inferred_failures.swap_remove(index) }
     @ledger.record_end(index, if reason == :unknown { end.reason } else { reason })
   }
+
+  if @ledger.stays[index].end?.reason != end.reason { @note_if_overruled(log, record, index) }
 }
 
 fn Tracker.remove(edit self, log: [Record], record: Record, part: Str, slot: Slot, reason: Reason) {
   if @ledger.current_stay(part, slot) is some(index) {
     @ledger.record_end(index, reason)
+    @note_if_overruled(log, record, index)
   } else if @recent_stay(log, record.date, part, slot) is some(index) {
-    @remove_again(record, index, reason)
+    @remove_again(log, record, index, reason)
   } else {
     index = @put_unrecorded(record, part, slot)
     @ledger.record_end(index, reason)
