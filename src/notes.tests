@@ -107,6 +107,24 @@ test "an overruled reason gets its note if it's written late, but not again if i
     == ["line 4: {still_failed}", repeat, "4 records, 2 notes."]
 }
 
+test "a service in a slot that doesn't hold the part gets a note, and doesn't move it" {
+  service = "2025-06-01,repair,P2,battery,A,300,{each("precaution", "working", "unknown")}"
+  rows: [Str] = [fit_a, service, "2025-08-01,reading,P1,,,2000"]
+  expect history_of(rows).lives.map(life => (life.hours(), life.fate())) == [(1000, :in_use)]
+  expect checked(rows) == [
+    "line 3: A isn't known to be in P2 battery, and a service doesn't move it.",
+    "3 records, 1 note.",
+  ]
+}
+
+test "a service gets a note before the fitting and after the removal, but not on the bench" {
+  service = "2025-06-01,repair,P1,battery,A,,working"
+  on_bench = "2025-06-01,repair,,,A,,working"
+  note = "A isn't known to be in P1 battery, and a service doesn't move it."
+  expect checked([service, "2025-06-01,fit,P1,battery,A", service, remove_a, service, on_bench])
+    == ["line 2: {note}", "line 6: {note}", "6 records, 2 notes."]
+}
+
 type Device = Int where 1 <= it <= 2
 
 // What a job card says about part A, whether or not it could be true.
