@@ -1,9 +1,10 @@
 // What `check` says about the repairs and removals that it infers from, or sets aside.
 import time
-import ./helpers { history_of }
+import ./helpers { history_of, logbook_of }
 import ./listings
 import ./records { Note, Reason }
 import ./stays { Stay }
+import ./tracking
 
 fn checked(rows: [Str]) -> List<Text> {
   listings.notes(history_of(rows)).lines().map(line => "{line}")
@@ -154,17 +155,21 @@ fn Job.cells(self) -> Text {
   }
 }
 
-// Some jobs, with the stays in A's lives and the notes that were made of them.
-data Outcome { jobs: List<Job>, stays: List<Stay>, notes: List<Note> }
-
-fn outcome_of(days: [Workday]) -> Outcome {
+fn rows_of(days: [Workday]) -> List<Text> {
   var date = time.Date { year: 2020, month: 1, day: 1 }, rows = List<Text>()
   for day in days {
     date = date.plus_days(day.wait.days) else panic("that's far from the year 9999")
     for job in day.jobs { rows.push("{date},{job.cells()}") }
   }
 
-  history = history_of(rows.map(row => row[..]))
+  rows
+}
+
+// Some jobs, with the stays in A's lives and the notes that were made of them.
+data Outcome { jobs: List<Job>, stays: List<Stay>, notes: List<Note> }
+
+fn outcome_of(days: [Workday]) -> Outcome {
+  history = history_of(rows_of(days).map(row => row[..]))
   legs = history.lives.filter(life => life.part == "A").flat_map(life => life.legs)
   Outcome {
     jobs: days.flat_map(day => day.jobs),
@@ -224,5 +229,22 @@ test "every reason for a removal is in the lives, or else has a note" (days: Lis
         or outcome.says(step, "the first reason given stands")
         or outcome.says(step, "still counts as failed")
     }
+  }
+}
+
+test "a service has a note just when its part isn't in that slot" (days: List<Workday>) {
+  outcome = outcome_of(days)
+
+  // The lives leave out a stay from a repair to a removal that day, so this asks the ledger.
+  var notes = List<Note>()
+  ledger = tracking.follow_parts(logbook_of(rows_of(days).map(row => row[..])).records, edit notes)
+  for step, job in outcome.jobs {
+    :service(device) = job else continue
+    is_there = ledger.stays.any(stay => {
+      has_left = stay.end is some(end) and end.step < step
+      stay.part == "A" and stay.slot.device == "P{device}" and stay.from < step and not has_left
+    })
+
+    expect outcome.says(step, "isn't known to be in P{device}") == not is_there
   }
 }
