@@ -44,6 +44,7 @@ Parts
 - A part that's repaired in place, and removed or repaired again that day, has failed once. If that
   removal's reason is `working` or `precaution`, the failure stands, and the row that gives the
   reason gets a note, even if it's written up on a later day.
+- A service never moves a part. If it names a slot that the part isn't in then, it gets a note.
 
 Hours
 - A meter can gain at most 24 hours for each day from one reading to the next, counting both days.

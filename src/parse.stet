@@ -81,8 +81,8 @@ fn Row.repair(self) -> Event {
   part = @required(:part)
   slot: Slot? = if @cells.has(:device) or @cells.has(:slot) { @slot() } else { none }
 
-  // Work on a part that isn't known to have broken is only servicing.
-  if reason == :failed { :repair(part, slot) } else { :visit }
+  if reason == :failed { return :repair(part, slot) }
+  if slot is some(place) { :service(part, place) } else { :visit }
 }
 
 fn Row.event(self) -> Event {

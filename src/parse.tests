@@ -25,7 +25,9 @@ test "each kind of row becomes its event" {
 
 test "servicing a part that didn't break is no repair" {
   reason = each("precaution", "working", "unknown")
-  expect event_of("2026-01-01,repair,P1,battery,A,,{reason}") == :visit
+  expect event_of("2026-01-01,repair,P1,battery,A,,{reason}")
+    == :service("A", Slot { device: "P1", name: "battery" })
+  expect event_of("2026-01-01,repair,,,A,,{reason}") == :visit
 }
 
 test "records are sorted by date, and keep their order within a day" {

@@ -21,6 +21,7 @@ pub type Event =
   | fit(part: Text, slot: Slot)
   | remove(part: Text, slot: Slot, reason: Reason)
   | repair(part: Text, slot: Slot?)  // The part broke and was mended. With no slot, on the bench.
+  | service(part: Text, slot: Slot)  // Work on a part that isn't known to have broken.
   | new_meter(shows: MeterHours)
   | visit  // No part changed, so only the meter reading matters.
 

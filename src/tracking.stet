@@ -165,6 +165,12 @@ fn Tracker.uncounted_repairs(self) -> List<Note> {
   notes
 }
 
+fn Tracker.service(edit self, record: Record, part: Str, slot: Slot) {
+  if @ledger.current_stay(part, slot) is none {
+    @note(record, "{part} isn't known to be in {slot}, and a service doesn't move it")
+  }
+}
+
 spec fn reports_failure(event: Event, part: Str) -> Bool {
   match event {
     :remove(removed, _, reason) => removed == part and reason == :failed
@@ -206,6 +212,7 @@ fn Tracker.apply(edit self, log: [Record], record: Record) {
     :fit(part, slot) => @fit(record, part, slot)
     :remove(part, slot, reason) => @remove(log, record, part, slot, reason)
     :repair(part, slot) => @repair(log, record, part, slot)
+    :service(part, slot) => @service(record, part, slot)
     :new_meter(_) | :visit => {}
   }
 }
