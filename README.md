@@ -9,7 +9,7 @@ Build it with `stet release -o out/partlife`, and then:
 
     out/partlife report examples/pumps.csv      # prints examples/pumps-report.txt
     out/partlife report examples/pumps.csv --risk 5 --repeats 4
-    out/partlife check examples/pumps.csv       # all that was inferred or set aside, by line
+    out/partlife check examples/pumps.csv       # what was inferred or set aside, by line
     out/partlife part examples/pumps.csv A147   # where one part has been
     out/partlife lives examples/pumps.csv       # every life, as CSV
     out/partlife curves examples/pumps.csv      # every step of the survival curves, as CSV
@@ -46,6 +46,15 @@ Here A17 has run 400 + 350 + 700 = 1,450 hours, and is still in use.
   its `kind`. Its kind is otherwise the name of its first slot.
 - Names ignore case. A `note` column is yours to use.
 
+## Checking the records
+`check` says what was inferred or set aside, with the line of the record, and the report counts
+those notes. They include each failure that's inferred from a repair, and each meter that was
+replaced with its last days unread. Complete records that agree with each other get no notes.
+
+The repair of a part that was removed as `failed` needs no note. Nor do the hours of a fitting or
+removal that has no reading of its own, since `lives` and `part` already mark those lives as
+estimated or unknown.
+
 ## Reading the report
 Survival is the Kaplan-Meier estimate, with 95% ranges by Greenwood's formula. A `?` or a `-` means
 that the records don't reach that far. Suppliers are compared by the log-rank test, where `expected`
@@ -58,6 +67,7 @@ These are proved for any records:
 - No part is in two slots at once, and no slot holds two parts.
 - A part is marked as failed only if one of its records is a repair or a removal as `failed`. When
   a part is removed from its slot as failed, working or a precaution, no later record changes that.
+  (If it was repaired in place earlier that day, its life had already ended there, as a failure.)
 - A life is a failure just when its last spell in a slot ended in one, and it never goes on after a
   failure. Sorting the lives into each curve's sample is only tested.
 - A device's running total of hours never goes down, and a recorded change of meter leaves it as it
@@ -69,5 +79,5 @@ These are proved for any records:
 
 All the rest is only tested: reading the file, the inferences and their notes, the comparison of
 suppliers, the advice, the flags and the printing. The statistics are checked against published
-figures, and the lives against made-up workshops whose true histories are known. 200,000 records
-take about a second.
+figures, and the lives against made-up workshops whose true histories are known. The notes are
+checked against the lives and hours on random records. 200,000 records take about a second.

@@ -11,9 +11,11 @@ import ./survival { Percent }
 import ./wear { Repeats }
 
 // Works out how long parts last, from a workshop's records in a CSV file (- for standard input).
+// check has no note for the hours of a fitting or removal without a reading of its own, since lives
+// marks those as estimated or unknown, nor for the repair of a part that was removed as failed.
 type Command =
   | report(file: cli.FileOrDash, ReportOptions)  // report how long parts last
-  | check(file: cli.FileOrDash)                  // list all that was inferred or set aside
+  | check(file: cli.FileOrDash)                  // list what was inferred or set aside
   | lives(file: cli.FileOrDash)                  // list every life, as CSV
   | curves(file: cli.FileOrDash)                 // list the steps of each survival curve, as CSV
   | part(file: cli.FileOrDash, name: Text)       // show where one part has been
