@@ -36,7 +36,8 @@ Parts
   first reason given stands.
 - A part that's removed or repaired in a slot to which it was never fitted displaces the part
   that was there, and its hours are unknown.
-- A repair on the bench makes a removal with no reason a failure. It never changes a stated reason.
+- A repair on the bench makes a removal with no reason a failure. It never changes a stated reason,
+  and a reason that's written after it, even in a repeat of the removal, replaces that failure.
 - A repair gets a note if it makes such a failure, or if it counts as none because the part left as
   `working` or a `precaution`, or hasn't been in a device. The note goes by the reason that stands
   in the end. The repair of a part whose removal is already a failure gets none.

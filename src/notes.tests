@@ -220,14 +220,30 @@ test "every repair has its failure, or else a note that it has none" (days: List
   }
 }
 
+// Whether an earlier removal from the device gave this reason for the same stay.
+fn Outcome.was_given(self, reason: Reason, step: Size, device: Device) -> Bool {
+  any earlier in 0..step {
+    @jobs[earlier] is :remove(named, given)
+      and named == device
+      and given != :unknown
+      and given == reason
+      and @last_ended(earlier, device) == @last_ended(step, device)
+  }
+}
+
 test "every reason for a removal is in the lives, or else has a note" (days: List<Workday>) {
   outcome = outcome_of(days)
   for step, job in outcome.jobs {
     if job is :remove(device, reason) and reason != :unknown {
-      kept = outcome.last_ended(step, device).map(index => outcome.stays[index])
-      expect kept?.end?.reason == reason
-        or outcome.says(step, "the first reason given stands")
+      index = outcome.last_ended(step, device) else panic("a removal ends a stay")
+      end = outcome.stays[index].end else panic("that stay has ended")
+      if end.reason == reason { continue }
+      expect outcome.says(step, "the first reason given stands")
         or outcome.says(step, "still counts as failed")
+
+      // A note is no excuse, unless the reason that stands was written down.
+      was_repaired_there = outcome.jobs[end.step] == :repair(device)
+      expect was_repaired_there or outcome.was_given(end.reason, step, device)
     }
   }
 }

@@ -8,7 +8,14 @@ pub type Start =
   | repaired_in_place
   | unrecorded  // The part turned up in the slot, so nobody knows how long it had been there.
 
-pub data End { step: Size, reason: Reason, is_recorded: Bool }
+pub data End {
+  step: Size,
+  reason: Reason,
+  is_recorded: Bool,
+  is_reason_inferred: Bool = false,  // It's a failure only because the part was repaired later.
+}
+
+pub fn End.has_stated_reason(self) -> Bool { @reason != :unknown and not @is_reason_inferred }
 
 // One spell of one part in one slot. It has no end while the part is still there.
 pub data Stay { part: Text, slot: Slot, from: Size, start: Start, end: End? = none }
@@ -76,16 +83,20 @@ pub fn Ledger.infer_removal(edit self, index: Size) -> Bool {
   true
 }
 
-// Ends a stay for a reason that a record gives. A stay that has already ended keeps its step.
+// Ends a stay by a record. One that has already ended keeps its step, and any stated reason.
 pub fn Ledger.record_end(edit self, index: Size, reason: Reason) {
-  step = @stays[index].end?.step else @now
-  @stays[index].end = End { step, reason, is_recorded: true }
+  end = @stays[index].end else End { step: @now, reason, is_recorded: true }
+  @stays[index].end = if reason == :unknown or end.has_stated_reason() {
+    End { ..end, is_recorded: true }
+  } else {
+    End { step: end.step, reason, is_recorded: true }
+  }
 }
 
-// Gives a reason to a stay that ended without one.
-pub fn Ledger.explain(edit self, index: Size, reason: Reason) {
+// Makes a failure of a stay that ended without a reason.
+pub fn Ledger.infer_failure(edit self, index: Size) {
   if @stays[index].end is some(end) and end.reason == :unknown {
-    @stays[index].end = End { ..end, reason }
+    @stays[index].end = End { ..end, reason: :failed, is_reason_inferred: true }
   }
 }
 

@@ -85,14 +85,12 @@ fn Tracker.remove_again(edit self, log: [Record], record: Record, index: Size, r
   end = stay.end else panic("a recent stay has ended")
   if end.is_recorded {
     @note(record, "{stay.part} had already left {stay.slot}, so the first reason given stands")
-    @ledger.explain(index, reason)
   } else {
-    // The removal was inferred, and this is its paperwork.
-    _ = @inferred.swap_remove(index)
-    if reason != :unknown { _ = @inferred_failures.swap_remove(index) }
-    @ledger.record_end(index, if reason == :unknown { end.reason } else { reason })
+    _ = @inferred.swap_remove(index)  // The removal was inferred, and this is its paperwork.
   }
 
+  if reason != :unknown { _ = @inferred_failures.swap_remove(index) }
+  @ledger.record_end(index, reason)
   if @ledger.stays[index].end?.reason != end.reason { @note_if_overruled(log, record, index) }
 }
 
@@ -122,7 +120,7 @@ fn Tracker.repair_after_removal(edit self, record: Record, index: Size) {
   }
 
   @late_repairs.push(LateRepair { line: record.line, stay: index })
-  @ledger.explain(index, :failed)
+  @ledger.infer_failure(index)
 }
 
 fn Tracker.repair_on_bench(edit self, record: Record, part: Str) {
@@ -203,7 +201,7 @@ fn Tracker.apply(edit self, log: [Record], record: Record) {
 
   // No later record overrules that reason.
   claim every i, stay in old @ledger.stays {
-    if stay.end is some(end) and end.is_recorded and end.reason != :unknown {
+    if stay.end is some(end) and end.is_recorded and end.has_stated_reason() {
       @ledger.stays[i] == stay
     }
   }

@@ -87,6 +87,17 @@ test "a later repair explains a removal, but never overrules its reason" {
     == ["A in P1 0..1 {reason}"]
 }
 
+test "a reason that's written late overrules a failure that was only inferred" {
+  removal = "2026-02-01,remove,P1,battery,A"
+  repair = each("2026-02-02,repair,,,A", "2026-02-02,repair,P1,battery,A")
+  reason = each("precaution", "working", "failed")
+  rows: [Str] = [fit_a, removal, repair, "2026-02-03,remove,P1,battery,A,,{reason}"]
+  expect stays_of(rows) == ["A in P1 0..1 {reason}"]
+  expect notes_on(rows).all(note => not note.contains("taken to have failed"))
+  expect stays_of([fit_a, removal, repair, "2026-02-03,remove,P1,battery,A"])
+    == ["A in P1 0..1 failed"]
+}
+
 test "a repair that's written up after a move doesn't move the part back" {
   expect stays_of([fit_a, "2026-02-01,fit,P2,battery,A", "2026-02-02,repair,P1,battery,A"])
     == ["A in P1 0..1 failed inferred", "A in P2 1.."]
