@@ -44,7 +44,8 @@ Parts
 - A failed part that's fitted again is taken to have been repaired.
 - A part that's repaired in place, and removed or repaired again that day, has failed once. If that
   removal's reason is `working` or `precaution`, the failure stands, and the row that gives the
-  reason gets a note, even if it's written up on a later day.
+  reason gets a note, even if it's written up on a later day. Any hours that it ran between the two
+  go to its new life, unless the second is a failure too. Then they're set aside with that failure.
 - A service never moves a part. If it names a slot that the part isn't in then, it gets a note.
 
 Hours

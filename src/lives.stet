@@ -69,6 +69,11 @@ fn measure(stay: Stay, log: [Record], odometer: Odometer) -> Leg {
   Leg { stay, from: from.date, to: to?.date, use }
 }
 
+// A spell from a repair to a removal that day is no second failure, but may hold hours of use.
+fn counts_toward_life(log: [Record], leg: Leg) -> Bool {
+  not tracking.is_same_fault(log, leg.stay) or (leg.use.hours > 0 and not leg.stay.has_failed())
+}
+
 fn measure_all(book: Logbook, edit notes: List<Note>) -> List<Leg> {
   log = book.records
   odometers = meters.odometers(book, edit notes)
@@ -82,7 +87,7 @@ fn measure_all(book: Logbook, edit notes: List<Note>) -> List<Leg> {
 
     is_broken[stay.part] = stay.has_failed()
     leg = measure(stay, log, odometers[stay.slot.device])
-    if not tracking.is_same_fault(log, stay) {
+    if counts_toward_life(log, leg) {
       legs.push(leg)
     } else if stay.has_failed() {
       notes.push(Note { line, text: "{stay.part} failed twice that day, which counts as once" })

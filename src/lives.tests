@@ -70,3 +70,25 @@ test "a repair and a removal on one day are one failure, in either order" {
   expect lives_of([fit_a, repair, repair]) == ["A 300 read failed", "repaired A 0 read in_use"]
   expect notes_on([fit_a, repair, removal]) == ["A failed twice that day, which counts as once"]
 }
+
+test "a part keeps the hours that it ran between a repair and a move that day" {
+  repair = "2026-02-01,repair,P1,battery,A,1300"
+  move = "2026-02-01,fit,P2,battery,A,0"
+  reading = "2026-03-01,reading,P2,,,100"
+  expect lives_of([fit_a, repair, "2026-02-01,reading,P1,,,1310", move, reading])
+    == ["A 300 read failed", "repaired A 110 estimated in_use"]
+
+  removal = "2026-02-01,remove,P1,battery,A,1310,{each("", "working", "precaution")}"
+  expect lives_of([fit_a, repair, removal, move, reading])
+    == ["A 300 read failed", "repaired A 110 read in_use"]
+}
+
+test "a second failure on the day of a repair is the same fault, even if the part ran between" {
+  rows = [
+    fit_a,
+    "2026-02-01,repair,P1,battery,A,1300",
+    "2026-02-01,remove,P1,battery,A,1310,failed",
+  ]
+  expect lives_of(rows) == ["A 300 read failed"]
+  expect notes_on(rows) == ["A failed twice that day, which counts as once"]
+}

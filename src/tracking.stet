@@ -65,8 +65,8 @@ fn Tracker.fit(edit self, record: Record, part: Str, slot: Slot) {
   }
 }
 
-// A part that's repaired in place and comes out the same day never went back to work. Its removal,
-// or a second repair, is more paperwork for the same fault.
+// When a part is repaired in place, its removal or a second repair that day is more paperwork for
+// the same fault.
 pub fn is_same_fault(log: [Record], stay: Stay) -> Bool {
   end = stay.end else return false
   stay.start == :repaired_in_place and log[end.step].date == log[stay.from].date
