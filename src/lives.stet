@@ -1,5 +1,7 @@
 // Joins each part's stays into lives. A life runs from new, or from a repair, to a failure or to
 // the last that's known of the part.
+part proofs/lives
+
 import time
 import ./meters { Basis, Odometer, Point, Use }
 import ./records { Hours, Logbook, Note, Part, Record }
@@ -40,9 +42,16 @@ pub fn Life.fate(self) -> Fate {
 }
 
 // If the basis is unknown, these are just the hours that are known.
-pub fn Life.hours(self) -> Hours { @legs.sum(leg => leg.use.hours) }
+pub fn Life.hours(self) -> Hours {
+  claim result.units == @legs.sum(leg => leg.use.hours.units)
+
+  @legs.sum(leg => leg.use.hours)
+}
 
 pub fn Life.basis(self) -> Basis {
+  claim (result == :unknown) == @legs.any(leg => leg.use.basis == :unknown)
+  claim (result == :read) == @legs.all(leg => leg.use.basis == :read)
+
   var basis = Basis.read
   for leg in @legs { basis = meters.worse(basis, leg.use.basis) }
   basis
@@ -97,7 +106,43 @@ fn measure_all(book: Logbook, edit notes: List<Note>) -> List<Leg> {
   legs
 }
 
+spec fn follows_repair(leg: Leg) -> Bool {
+  leg.stay.start == :fitted_after_repair or leg.stay.start == :repaired_in_place
+}
+
+spec fn ended_in_failure(life: Life) -> Bool { life.legs[life.legs.size - 1].stay.has_failed() }
+
+// The legs of all of a part's lives, end to end.
+spec fn legs_of(lives: [Life], part: Str) -> [Leg] {
+  lives.flat_map(life => if life.part == part { life.legs } else { [] })
+}
+
 fn join_legs(legs: [Leg]) -> List<Life> {
+  // A part's lives hold every one of its legs, once and in order.
+  claim every part: Text {
+    legs_of(result, part) == legs.filter(leg => leg.stay.part == part)
+  }
+
+  // Only a failure or a repair begins another life, so a part that just moves keeps the one it has.
+  claim every j, life in result {
+    every i in 0..j {
+      if result[i].part == life.part and every k in i + 1..j { result[k].part != life.part } {
+        ended_in_failure(result[i]) or follows_repair(life.legs[0])
+      }
+    }
+  }
+
+  // A life is a new part's just if it's the part's first, and no repair came before it.
+  claim every j, life in result {
+    life.is_repaired
+      == (follows_repair(life.legs[0]) or any i in 0..j { result[i].part == life.part })
+  }
+
+  // No life goes on across a repair.
+  claim every life in result {
+    every i in 1..life.legs.size { not follows_repair(life.legs[i]) }
+  }
+
   // A life holds only its own part's legs, and none after a failure.
   claim every life in result {
     every i, leg in life.legs {
@@ -112,6 +157,10 @@ fn join_legs(legs: [Leg]) -> List<Life> {
   var lives = List<Life>(), latest = Map<Text, Size>()
   for done, leg in legs {
     invariant every part, index in latest { index < lives.size and lives[index].part == part }
+    invariant every i, life in lives { latest.get(life.part) is some(index) and i <= index }
+    invariant every part: Text {
+      legs_of(lives, part) == legs[..done].filter(earlier => earlier.stay.part == part)
+    }
 
     invariant lives.count(life => life.legs[life.legs.size - 1].stay.has_failed())
       == legs[..done].count(earlier => earlier.stay.has_failed())
@@ -122,7 +171,13 @@ fn join_legs(legs: [Leg]) -> List<Life> {
       or (previous is some(index) and lives[index].fate() == :failed)
 
     if previous is some(index) and not is_repaired {
+      spec before = lives
       lives[index].legs.push(leg)
+      prove every other: Text {
+        legs_of(lives, other) == legs_of(before, other) + if other == part { [leg] } else { [] }
+      } by {
+        last_life_grows(before, lives, index, leg, other)
+      }
     } else {
       latest[part] = lives.size
       lives.push(Life { part, is_repaired, legs: [leg] })
