@@ -13,7 +13,7 @@ pub data End {
   reason: Reason,
   is_recorded: Bool,
   is_reason_inferred: Bool = false,  // It's a failure only because the part was repaired later.
-}
+} where reason == :failed or not is_reason_inferred
 
 pub fn End.has_stated_reason(self) -> Bool { @reason != :unknown and not @is_reason_inferred }
 
@@ -26,7 +26,7 @@ pub fn Stay.has_failed(self) -> Bool {
   @end?.reason == :failed
 }
 
-spec fn is_over_by(stay: Stay, step: Int) -> Bool { stay.end is some(end) and end.step <= step }
+pub spec fn is_over_by(stay: Stay, step: Int) -> Bool { stay.end is some(end) and end.step <= step }
 
 spec fn covers(stay: Stay, step: Int) -> Bool { stay.from <= step and not is_over_by(stay, step) }
 
@@ -51,6 +51,9 @@ pub type Ledger {
     if stay.end is none {
       @latest_of_part.get(stay.part) == i and @latest_in_slot.get(stay.slot) == i
     }
+  }
+  claim every i, stay in @stays {
+    @latest_of_part.get(stay.part) is some(latest) and i <= latest
   }
   claim every part, i in @latest_of_part { i < @stays.size and @stays[i].part == part }
   claim every slot, i in @latest_in_slot { i < @stays.size and @stays[i].slot == slot }

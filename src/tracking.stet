@@ -1,7 +1,9 @@
 // Follows the parts through the records, and fills in what nobody wrote down.
+part tracking_rules, proofs/tracking
+
 import time
 import ./records { Event, Note, Reason, Record, Slot }
-import ./stays { End, Ledger, Start, Stay }
+import ./stays { End, Ledger, Start, Stay, is_over_by }
 
 // A removal may be written down this long after the part is seen somewhere else.
 const late_paperwork_days = 7
@@ -18,7 +20,12 @@ type Tracker {
   late_repairs: List<LateRepair> = [],
   notes: List<Note> = [],
 }
-  claim every key, i in @latest_there { i < @ledger.stays.size and @ledger.stays[i].part == key.0 }
+  claim every key, i in @latest_there {
+    i < @ledger.stays.size and @ledger.stays[i].part == key.0 and @ledger.stays[i].slot == key.1
+  }
+  claim every i, stay in @ledger.stays {
+    @latest_there.get((stay.part, stay.slot)) is some(latest) and i <= latest
+  }
 
 fn Tracker.note(edit self, record: Record, text: Str) {
   @notes.push(Note { line: record.line, text })
@@ -32,12 +39,12 @@ fn Tracker.note_inferred(edit self, record: Record, index: Size, evidence: Str) 
 
 fn Tracker.put(edit self, record: Record, part: Str, slot: Slot, start: Start) -> Size {
   index = @ledger.stays.size
+  @latest_there[(part, slot)] = index
   for ended in @ledger.put(part, slot, start) {
     has_moved = @ledger.stays[ended].part == part
     @note_inferred(record, ended, if has_moved { "it's in {slot}" } else { "{part} is there" })
   }
 
-  @latest_there[(part, slot)] = index
   _ = @mended.swap_remove(part)
   index
 }
@@ -169,15 +176,24 @@ fn Tracker.service(edit self, record: Record, part: Str, slot: Slot) {
   }
 }
 
-spec fn reports_failure(event: Event, part: Str) -> Bool {
-  match event {
-    :remove(removed, _, reason) => removed == part and reason == :failed
-    :repair(repaired, _) => repaired == part
-    else => false
-  }
-}
-
 fn Tracker.apply(edit self, log: [Record], record: Record) {
+  // This is the first record at this step.
+  proved require every stay in @ledger.stays {
+    if stay.end is some(end) { end.step < @ledger.now }
+  }
+
+  claim @ledger.now == old @ledger.now
+  claim keeps_the_past(old @ledger.stays, @ledger.stays, @ledger.now)
+
+  // Every removal is about some stay.
+  claim if record.event is :remove(_, _, _) {
+    subject(record.event, @ledger.now, @ledger.stays) is not none
+  }
+
+  claim every i in 0..@ledger.stays.size {
+    takes_reason(record.event, @ledger.now, old @ledger.stays, @ledger.stays, i)
+  }
+
   claim @ledger.stays.size >= old @ledger.stays.size
 
   // A stay becomes a failure only by a record that says that its part broke.
@@ -216,19 +232,57 @@ fn Tracker.apply(edit self, log: [Record], record: Record) {
 }
 
 pub fn follow_parts(log: [Record], edit notes: List<Note>) -> Ledger {
-  // A part has no failure unless some record says that it broke.
-  claim every stay in result.stays {
+  // A stay is a failure only if a record about that very stay says that the part broke. No record
+  // is about two stays.
+  claim every i, stay in result.stays {
     if stay.has_failed() {
-      any record in log { reports_failure(record.event, stay.part) }
+      any step, record in log {
+        reports_failure(record.event, stay.part) and subject(record.event, step, result.stays) == i
+      }
     }
   }
 
+  // Every removal is about some stay.
+  claim every step, record in log {
+    if record.event is :remove(_, _, _) { subject(record.event, step, result.stays) is not none }
+  }
+
+  claim every i in 0..result.stays.size { has_right_reason(log, result.stays, i) }
+
   var tracker = Tracker {}
-  for record in log {
+  for done, record in log {
+    invariant tracker.ledger.now == done
+    invariant every stay in tracker.ledger.stays {
+      if stay.end is some(end) { end.step < done }
+    }
+
+    invariant every step in 0..done {
+      if log[step].event is :remove(_, _, _) {
+        subject(log[step].event, step, tracker.ledger.stays) is not none
+      }
+    }
+
+    invariant every i in 0..tracker.ledger.stays.size {
+      has_right_reason(log[..done], tracker.ledger.stays, i)
+    }
+
+    spec before = tracker.ledger.stays
     tracker.apply(log, record)
+    spec after = tracker.ledger.stays
+    prove every step in 0..done {
+      subject(log[step].event, step, after) == subject(log[step].event, step, before)
+    } by {
+      past_is_settled(log[step].event, step, before, after, done)
+    }
+
+    prove every i in 0..after.size { has_right_reason(log[..done + 1], after, i) } by {
+      reason_stays_right(log, done, before, after, i)
+    }
+
     tracker.ledger.advance()
   }
 
+  prove log[..log.size] == log
   notes.extend(tracker.notes)
   notes.extend(tracker.inferred.values())
   notes.extend(tracker.inferred_failures.values())

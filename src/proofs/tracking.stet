@@ -1,0 +1,29 @@
+// Lemmas for the claims in tracking.stet.
+part of tracking
+
+// A later record doesn't change which stay an earlier one was about, or what it said of it.
+proof fn past_is_settled(event: Event, step: Int, before: [Stay], after: [Stay], now: Int) {
+  require step < now, keeps_the_past(before, after, now)
+
+  claim subject(event, step, after) == subject(event, step, before)
+  claim every i in 0..after.size {
+    reason_given(event, step, after, i) == reason_given(event, step, before, i)
+  }
+}
+
+proof fn reason_stays_right(log: [Record], now: Int, before: [Stay], after: [Stay], i: Int) {
+  require 0 <= now < log.size, 0 <= i < after.size
+  require keeps_the_past(before, after, now), takes_reason(log[now].event, now, before, after, i)
+  require i >= before.size or has_right_reason(log[..now], before, i)
+
+  claim has_right_reason(log[..now + 1], after, i)
+
+  prove every step in 0..now {
+    reason_given(log[step].event, step, after, i) == reason_given(log[step].event, step, before, i)
+      and repairs(log[step].event, step, after, i) == repairs(log[step].event, step, before, i)
+  } by {
+    past_is_settled(log[step].event, step, before, after, now)
+  }
+
+  prove has_right_reason(log[..now], before, i)
+}
