@@ -28,7 +28,9 @@ pub fn Stay.has_failed(self) -> Bool {
 
 pub spec fn is_over_by(stay: Stay, step: Int) -> Bool { stay.end is some(end) and end.step <= step }
 
-spec fn covers(stay: Stay, step: Int) -> Bool { stay.from <= step and not is_over_by(stay, step) }
+pub spec fn covers(stay: Stay, step: Int) -> Bool {
+  stay.from <= step and not is_over_by(stay, step)
+}
 
 pub type Ledger {
   pub readonly stays: List<Stay> = [],  // In the order in which they began.

@@ -3,7 +3,7 @@ part tracking_rules, proofs/tracking
 
 import time
 import ./records { Event, Note, Reason, Record, Slot }
-import ./stays { End, Ledger, Start, Stay, is_over_by }
+import ./stays { End, Ledger, Start, Stay, covers, is_over_by }
 
 // A removal may be written down this long after the part is seen somewhere else.
 const late_paperwork_days = 7
@@ -195,6 +195,26 @@ fn Tracker.apply(edit self, log: [Record], record: Record) {
   }
 
   claim @ledger.stays.size >= old @ledger.stays.size
+  claim is_obeyed(record.event, @ledger.now, @ledger.stays)
+  claim every i, stay in @ledger.stays {
+    if i >= old @ledger.stays.size {
+      can_begin(record.event, stay)
+        and if stay.start == :fitted_after_repair {
+          i == old @ledger.stays.size and (old @mended).has(stay.part)
+        }
+    }
+  }
+
+  claim every stay in @ledger.stays {
+    if stay.end?.step == @ledger.now { can_end(record.event, stay) }
+  }
+
+  // A part is waiting to be fitted as repaired only from its repair to its next stay.
+  claim every part in @mended {
+    (record.event is :repair(repaired, _) and repaired == part)
+      or ((old @mended).has(part)
+        and every i, stay in @ledger.stays { i < old @ledger.stays.size or stay.part != part })
+  }
 
   // A stay becomes a failure only by a record that says that its part broke.
   claim every i, stay in @ledger.stays {
@@ -249,6 +269,17 @@ pub fn follow_parts(log: [Record], edit notes: List<Note>) -> Ledger {
 
   claim every i in 0..result.stays.size { has_right_reason(log, result.stays, i) }
 
+  // The parts are where the records put them, and move for no other cause.
+  claim every stay in result.stays { is_on_record(log, stay) }
+  claim every step, record in log { is_obeyed(record.event, step, result.stays) }
+
+  // A fitting counts as a repaired part's only if there was a repair since its last stay began.
+  claim every i, stay in result.stays {
+    if stay.start == :fitted_after_repair {
+      was_mended(log, stay.from, result.stays[..i], stay.part)
+    }
+  }
+
   var tracker = Tracker {}
   for done, record in log {
     invariant tracker.ledger.now == done
@@ -264,6 +295,15 @@ pub fn follow_parts(log: [Record], edit notes: List<Note>) -> Ledger {
 
     invariant every i in 0..tracker.ledger.stays.size {
       has_right_reason(log[..done], tracker.ledger.stays, i)
+    }
+
+    invariant every stay in tracker.ledger.stays { is_on_record(log, stay) }
+    invariant every step in 0..done { is_obeyed(log[step].event, step, tracker.ledger.stays) }
+    invariant every part in tracker.mended { was_mended(log, done, tracker.ledger.stays, part) }
+    invariant every i, stay in tracker.ledger.stays {
+      if stay.start == :fitted_after_repair {
+        was_mended(log, stay.from, tracker.ledger.stays[..i], stay.part)
+      }
     }
 
     spec before = tracker.ledger.stays

@@ -96,3 +96,51 @@ spec fn has_right_reason(log: [Record], all_stays: [Stay], i: Int) -> Bool {
       and every step, record in log { reason_given(record.event, step, all_stays, i) == :unknown }
   }
 }
+
+spec fn can_begin(event: Event, stay: Stay) -> Bool {
+  match stay.start {
+    :fitted | :fitted_after_repair => event == :fit(stay.part, stay.slot)
+    :repaired_in_place => event == :repair(stay.part, stay.slot)
+    :unrecorded => names(event, stay) and is_over_by(stay, stay.from)
+  }
+}
+
+// Whether a record takes this stay's part out, repairs it, or shows that it can't still be there.
+spec fn can_end(event: Event, stay: Stay) -> Bool {
+  match event {
+    :fit(part, slot) => (part == stay.part) != (slot == stay.slot)
+    :remove(part, slot, _) | :repair(part, some(slot)) => part == stay.part or slot == stay.slot
+    :repair(part, none) => part == stay.part
+    else => false
+  }
+}
+
+// A stay begins and ends at records that account for that.
+pub spec fn is_on_record(log: [Record], stay: Stay) -> Bool {
+  stay.from < log.size
+    and can_begin(log[stay.from].event, stay)
+    and if stay.end is some(end) { end.step < log.size and can_end(log[end.step].event, stay) }
+}
+
+// After a fitting the part is in the slot. After a removal, or a repair on the bench, it isn't.
+spec fn is_obeyed(event: Event, step: Int, all_stays: [Stay]) -> Bool {
+  match event {
+    :fit(part, slot) => any stay in all_stays {
+      stay.part == part and stay.slot == slot and covers(stay, step)
+    }
+    :remove(_, _, _) | :repair(_, none) => every stay in all_stays {
+      not (names(event, stay) and covers(stay, step))
+    }
+    else => true
+  }
+}
+
+// Whether the part has been repaired before this step, and since the last of these stays began.
+spec fn was_mended(log: [Record], now: Int, earlier: [Stay], part: Str) -> Bool {
+  any step, record in log {
+    step < now
+      and record.event is :repair(repaired, _)
+      and repaired == part
+      and every stay in earlier { stay.part != part or stay.from <= step }
+  }
+}
