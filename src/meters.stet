@@ -1,7 +1,9 @@
 // Turns a device's meter readings into one running total of hours, which carries on across new
 // meters and can be asked about any day.
+part meter_rules, proofs/meters
+
 import time
-import ./records { Hours, Logbook, MeterHours, Note }
+import ./records { Hours, Logbook, MeterHours, Note, Record }
 
 // A moment in the records. `step` is a record's position in the logbook, which orders a day.
 pub data Point { step: Size, date: time.Date }
@@ -62,8 +64,34 @@ fn is_slip(last: Reading, reading: Reading, rest: [Reading]) -> Bool {
 
 // Leaves out the slips, and notes each reading that doesn't follow from the one before.
 fn without_slips(device: Str, readings: [Reading], edit notes: List<Note>) -> List<Reading> {
+  proved require are_in_order(readings)
+  claim are_in_order(result)
+  claim every reading in result { readings.has(reading) }
+
+  // A meter's first and last readings are always kept, so a replacement is never taken for a slip.
+  claim every i, reading in readings {
+    if readings.get(i - 1)?.meter != reading.meter or readings.get(i + 1)?.meter != reading.meter {
+      result.has(reading)
+    }
+  }
+
+  // So is a reading that agrees with the one before, if that was kept.
+  claim every i in 1..readings.size {
+    if result.has(readings[i - 1]) and not clash(readings[i - 1], readings[i]) {
+      result.has(readings[i])
+    }
+  }
+
   var kept = List<Reading>()
   for position, reading in readings {
+    invariant are_in_order(kept)
+    invariant every earlier in kept { readings[..position].has(earlier) }
+    invariant if position > 0 {
+      kept.last() is some(last)
+        and last.meter == readings[position - 1].meter
+        and (last == readings[position - 1] or not kept.has(readings[position - 1]))
+    }
+
     if kept.last() is some(last)
         and (last.shows, reading.shows) is (some(before), some(after))
         and not follows(last, reading) {
@@ -215,9 +243,41 @@ pub fn Odometer.use_between(self, from: Point, to: Point) -> Use {
 
 // A device's readings begin at its first record and end at its last, read or not.
 fn readings_by_device(book: Logbook) -> Map<Text, List<Reading>> {
+  claim every device, readings in result {
+    are_readings_of(book.records, device, book.records.size, readings)
+  }
+
+  claim every step, record in book.records {
+    if record.device is some(device) {
+      result.get(device) is some(readings)
+        and readings[0].at.step <= step <= readings[readings.size - 1].at.step
+    }
+  }
+
   var by_device = Map<Text, List<Reading>>()
   var unread_ends = Map<Text, Reading?>()
   for step, record in book.records {
+    invariant every name, readings in by_device {
+      are_readings_of(book.records, name, step, readings)
+    }
+
+    invariant every name, end in unread_ends {
+      if end is some(last) {
+        last.at.step < step and can_close(book.records, name, by_device, last)
+      }
+    }
+
+    invariant every name: Text {
+      changes_before(book.records, name, step) == (by_device.get(name)?.last()?.meter else 0)
+    }
+
+    invariant every earlier in 0..step {
+      if book.records[earlier].device is some(name) {
+        by_device.get(name) is some(readings)
+          and spans(readings, unread_ends.get(name) else none, earlier)
+      }
+    }
+
     device = record.device else continue
     edit readings = by_device.get_or_insert(device, [])
     meter = readings.last()?.meter else 0
@@ -236,6 +296,23 @@ fn readings_by_device(book: Logbook) -> Map<Text, List<Reading>> {
   }
 
   for device, end in unread_ends {
+    invariant every name, readings in by_device {
+      are_readings_of(book.records, name, book.records.size, readings)
+    }
+
+    invariant every name, waiting in unread_ends {
+      if _rest.has(name) and waiting is some(last) {
+        can_close(book.records, name, by_device, last)
+      }
+    }
+
+    invariant every step, record in book.records {
+      if record.device is some(name) {
+        waiting: Reading? = if _rest.has(name) { unread_ends.get(name) else none } else { none }
+        by_device.get(name) is some(readings) and spans(readings, waiting, step)
+      }
+    }
+
     if end is some(reading) { by_device[device].push(reading) }
   }
 

@@ -1,0 +1,76 @@
+// What the records mean for a device's hours, in the terms that meters.stet's claims use.
+part of meters
+
+spec fn changes_meter(record: Record, device: Str) -> Bool {
+  record.device == device and record.event is :new_meter(_)
+}
+
+// How many times the device's meter was replaced before this step.
+spec fn changes_before(log: [Record], device: Str, step: Int) -> Int {
+  claim result >= 0
+
+  record = log.get(step - 1) else return 0
+  changes_before(log, device, step - 1) + if changes_meter(record, device) { 1 } else { 0 }
+}
+
+// A reading is what a record of the device says about the meter that it found, or about a new one.
+spec fn is_on_record(log: [Record], device: Str, reading: Reading) -> Bool {
+  record = log.get(reading.at.step) else return false
+  found = changes_before(log, device, reading.at.step)
+  record.device == device
+    and record.date == reading.at.date
+    and if reading.meter == found {
+      reading.shows == record.hours
+    } else {
+      reading.meter == found + 1 and record.event is :new_meter(shows) and reading.shows == shows
+    }
+}
+
+// At a change of meter, the old one's reading comes first.
+spec fn comes_before(a: Reading, b: Reading) -> Bool {
+  a.at.step < b.at.step or (a.at.step == b.at.step and a.meter < b.meter)
+}
+
+spec fn are_in_order(readings: [Reading]) -> Bool {
+  every j in 0..readings.size {
+    every i in 0..j { comes_before(readings[i], readings[j]) }
+  }
+}
+
+spec fn has_reading(readings: [Reading], step: Int, meter: Int) -> Bool {
+  any reading in readings { reading.at.step == step and reading.meter == meter }
+}
+
+// Whether the readings have all that this record says of the device's meters.
+spec fn has_record(log: [Record], device: Str, step: Int, readings: [Reading]) -> Bool {
+  record = log.get(step) else return true
+  found = changes_before(log, device, step)
+  if changes_meter(record, device) {
+    has_reading(readings, step, found) and has_reading(readings, step, found + 1)
+  } else if record.device == device and record.hours is not none {
+    has_reading(readings, step, found)
+  } else {
+    true
+  }
+}
+
+// The readings are just those that the device's records before `end` give, once and in order.
+spec fn are_readings_of(log: [Record], device: Str, end: Int, readings: [Reading]) -> Bool {
+  readings.size > 0
+    and are_in_order(readings)
+    and (every reading in readings { reading.at.step < end and is_on_record(log, device, reading) })
+    and every step in 0..end { has_record(log, device, step, readings) }
+}
+
+// A meter can run for 24 hours on each day, counting both ends. Hours are in hundredths here.
+spec fn could_run(units: Int, from: time.Date, to: time.Date) -> Bool {
+  0 <= units <= 2400 * (to.day_number() - from.day_number() + 1)
+}
+
+// Two readings of one meter that can't both be right.
+spec fn clash(earlier: Reading, later: Reading) -> Bool {
+  earlier.meter == later.meter
+    and earlier.shows is some(before)
+    and later.shows is some(after)
+    and not could_run(after.units - before.units, earlier.at.date, later.at.date)
+}
