@@ -84,6 +84,8 @@ fn counts_toward_life(log: [Record], leg: Leg) -> Bool {
 }
 
 fn measure_all(book: Logbook, edit notes: List<Note>) -> List<Leg> {
+  proved require records.are_by_date(book.records)
+
   log = book.records
   odometers = meters.odometers(book, edit notes)
   ledger = tracking.follow_parts(log, edit notes)
@@ -188,6 +190,8 @@ fn join_legs(legs: [Leg]) -> List<Life> {
 }
 
 pub fn rebuild(book: Logbook) -> History {
+  proved require records.are_by_date(book.records)
+
   var notes = book.notes
   lives = join_legs(measure_all(book, edit notes))
   notes.sort_by_int(note => note.line)

@@ -74,3 +74,36 @@ spec fn clash(earlier: Reading, later: Reading) -> Bool {
     and later.shows is some(after)
     and not could_run(after.units - before.units, earlier.at.date, later.at.date)
 }
+
+// The running total, in hundredths of an hour, at a step on a date. It's that of the last mark so
+// far, plus an even share of the hours to the next mark for each day since.
+pub spec fn Odometer.total_at(self, step: Int, date: time.Date) -> Int {
+  index = @marks.find_last_where(mark => mark.at.step <= step) else return 0
+  before = @marks[index]
+  after = @marks.get(index + 1) else return before.total.units
+  days = date.day_number() - before.at.date.day_number()
+  all_days = after.at.date.day_number() - before.at.date.day_number()
+  before.total.units + share_of(after.total.units - before.total.units, days, all_days)
+}
+
+spec fn share_of(units: Int, days: Int, all_days: Int) -> Int {
+  if days == 0 or all_days == 0 { 0 } else { units * days / all_days }
+}
+
+pub spec fn Odometer.total_by(self, log: [Record], step: Int) -> Int {
+  record = log.get(step) else return 0
+  @total_at(step, record.date)
+}
+
+pub spec fn Odometer.final_total(self) -> Int { @marks[@marks.size - 1].total.units }
+
+// From the device's first record on, its total never goes down, nor past where it ends.
+pub spec fn never_goes_back(log: [Record], device: Str, odometer: Odometer) -> Bool {
+  every from, record in log {
+    every to in from..log.size {
+      if record.device == device {
+        odometer.total_by(log, from) <= odometer.total_by(log, to) <= odometer.final_total()
+      }
+    }
+  }
+}

@@ -135,9 +135,10 @@ fn note_unread_meters(device: Str, readings: [Reading], edit notes: List<Note>) 
   }
 }
 
-// A device's usual use, over all the days for which its meter says.
+// Hours that are spread evenly over some days.
 data Pace { hours: MeterHours, days: Int } where days > 0
 
+// A device's usual use, over all the days for which its meter says.
 fn usual_pace(readings: [Reading]) -> Pace? {
   var hours: MeterHours = 0, days = 0
   for i in 1..readings.size {
@@ -154,7 +155,9 @@ fn usual_pace(readings: [Reading]) -> Pace? {
 }
 
 fn Pace.hours_in(self, days: Size) -> MeterHours {
-  @hours.mul_div(days, @days, :down) else panic("a pace is at most 24 hours a day")
+  claim result.units == @hours.units * days / @days
+
+  @hours.mul_div(days, @days, :down) else panic("a pace is limited by the clock")
 }
 
 // The running total at a reading. `guesses` counts the gaps so far that weren't simply read.
@@ -162,6 +165,7 @@ data Mark { at: Point, total: Hours, guesses: Size }
 
 fn running_totals(readings: [Reading], pace: Pace?) -> List<Mark> {
   claim result.size == readings.size
+  claim every i, reading in readings { result[i].at == reading.at }
 
   // The total never goes down, whatever the meters show.
   claim every i in 0..result.size {
@@ -207,16 +211,28 @@ fn running_totals(readings: [Reading], pace: Pace?) -> List<Mark> {
 
 // One device's hours, from its first record to its last. Without a pace, nothing can be estimated.
 pub type Odometer { marks: List<Mark>, has_pace: Bool } where marks.size > 0
+  claim every j in 0..@marks.size {
+    every i in 0..j {
+      @marks[i].at.step <= @marks[j].at.step and @marks[i].total <= @marks[j].total
+    }
+  }
 
-pub fn Odometer.last_point(self) -> Point { @marks[@marks.size - 1].at }
+pub fn Odometer.last_point(self) -> Point {
+  claim @total_at(result.step, result.date) == @final_total()
+
+  @marks[@marks.size - 1].at
+}
 
 // Where a point falls among the marks. It's exact if there's a mark on the same day.
 data Position { total: Hours, guesses: Size, is_exact: Bool }
 
 // The total stands still after the device's last record.
 fn Odometer.position(self, point: Point) -> Position {
+  claim result.total.units == @total_at(point.step, point.date)
+
   passed = @marks.partition_point(mark => mark.at.step <= point.step)
   before = @marks.get(passed - 1) else panic("a device is asked about only after its first record")
+  prove @marks.find_last_where(mark => mark.at.step <= point.step) == passed - 1
   is_same_day = before.at.date == point.date
   if is_same_day or passed == @marks.size {
     return Position { total: before.total, guesses: before.guesses, is_exact: is_same_day }
@@ -225,13 +241,14 @@ fn Odometer.position(self, point: Point) -> Position {
   after = @marks[passed]
   days = time.days_between(before.at.date, point.date)
   all_days = time.days_between(before.at.date, after.at.date)
-  share = (after.total - before.total).mul_div(days, all_days, :down)
-    else panic("a share is at most the whole")
-
+  share = Pace { hours: after.total - before.total, days: all_days }.hours_in(days)
   Position { total: before.total + share, guesses: after.guesses, is_exact: days == all_days }
 }
 
 pub fn Odometer.use_between(self, from: Point, to: Point) -> Use {
+  // So parts that follow each other in a slot share all of its hours, and none twice.
+  claim result.hours.units == @total_at(to.step, to.date) - @total_at(from.step, from.date)
+
   start = @position(from)
   end = @position(to)
   is_read = start.is_exact and end.is_exact and start.guesses == end.guesses
@@ -320,15 +337,22 @@ fn readings_by_device(book: Logbook) -> Map<Text, List<Reading>> {
 }
 
 pub fn odometers(book: Logbook, edit notes: List<Note>) -> Map<Text, Odometer> {
+  proved require records.are_by_date(book.records)
+  claim every record in book.records {
+    if record.device is some(device) { result.has(device) }
+  }
+
+  claim every device, odometer in result { never_goes_back(book.records, device, odometer) }
+
   var by_device = Map<Text, Odometer>()
   for device, all_readings in readings_by_device(book) {
     note_unread_meters(device, all_readings, edit notes)
     readings = without_slips(device, all_readings, edit notes)
     pace = usual_pace(readings)
-    by_device[device] = Odometer {
-      marks: running_totals(readings, pace),
-      has_pace: pace is not none,
-    }
+    odometer = Odometer { marks: running_totals(readings, pace), has_pace: pace is not none }
+    prove readings.has(all_readings[0])
+    proof totals_only_rise(book.records, device, odometer)
+    by_device[device] = odometer
   }
 
   by_device

@@ -164,6 +164,8 @@ fn unreadable(line: Size, text: Str) -> Unreadable {
 }
 
 fn read_rows(text: Str) -> Logbook {
+  claim if succeeds { records.are_by_date(result.records) }
+
   var reader = csv.named_reader(text, csv.guess_separator(text))
   reader.rename_columns(name => unicode.name_key(name))
   columns = reader.names.map(name => Column.from_name(name))

@@ -33,6 +33,12 @@ pub data Record {
   hours: MeterHours?,  // When a meter is replaced, this is what the old one showed.
 }
 
+pub spec fn are_by_date(log: [Record]) -> Bool {
+  every j in 0..log.size {
+    every i in 0..j { log[i].date.day_number() <= log[j].date.day_number() }
+  }
+}
+
 pub data Part { kind: Text, supplier: Text? }
 
 // Something to tell the user about a line of the file.
