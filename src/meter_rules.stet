@@ -75,6 +75,20 @@ spec fn clash(earlier: Reading, later: Reading) -> Bool {
     and not could_run(after.units - before.units, earlier.at.date, later.at.date)
 }
 
+// A meter's first and last readings are always kept, so a replacement is never taken for a slip. So
+// is a reading that agrees with the one before, if that was kept.
+spec fn drops_only_slips(readings: [Reading], kept: [Reading]) -> Bool {
+  are_in_order(kept)
+    and (every reading in kept { readings.has(reading) })
+    and every i, reading in readings {
+      kept.has(reading)
+        or (0 < i < readings.size - 1
+          and readings[i - 1].meter == reading.meter
+          and readings[i + 1].meter == reading.meter
+          and (clash(readings[i - 1], reading) or not kept.has(readings[i - 1])))
+    }
+}
+
 // The running total, in hundredths of an hour, at a step on a date. It's that of the last mark so
 // far, plus an even share of the hours to the next mark for each day since.
 pub spec fn Odometer.total_at(self, step: Int, date: time.Date) -> Int {
@@ -106,4 +120,46 @@ pub spec fn never_goes_back(log: [Record], device: Str, odometer: Odometer) -> B
       }
     }
   }
+}
+
+// What the device's meter shows once this record's work is done, if the record says.
+spec fn left_showing(record: Record) -> MeterHours? {
+  if record.event is :new_meter(shows) { shows } else { record.hours }
+}
+
+spec fn is_about_meter(log: [Record], reading: Reading) -> Bool {
+  log.get(reading.at.step) is some(record) and left_showing(record) is not none
+}
+
+// Whether the record at this step was used, and not ignored as a slip.
+spec fn Odometer.accepts(self, step: Int) -> Bool {
+  any mark in @marks { mark.at.step == step }
+}
+
+// How far the meter rose between two records, if the second is the next to read it and they agree.
+spec fn rise_between(log: [Record], device: Str, from: Int, to: Int) -> Int? {
+  first = try log.get(from)
+  second = try log.get(to)
+  is_next = from < to
+    and first.device == device
+    and second.device == device
+    and every step in from + 1..to {
+      log[step].device != device or left_showing(log[step]) is none
+    }
+
+  rise = (try second.hours).units - (try left_showing(first)).units
+  if is_next and could_run(rise, first.date, second.date) { rise } else { none }
+}
+
+// Every change of meter is accepted. From an accepted record to the next that agrees with it, the
+// total gains just what the meter did. So the old meter's hours and the new one's add up.
+pub spec fn follows_the_meters(log: [Record], device: Str, odometer: Odometer) -> Bool {
+  (every step, record in log { not changes_meter(record, device) or odometer.accepts(step) })
+    and every from in 0..log.size {
+      every to in 0..log.size {
+        if odometer.accepts(from) and rise_between(log, device, from, to) is some(rise) {
+          odometer.accepts(to) and odometer.total_by(log, to) - odometer.total_by(log, from) == rise
+        }
+      }
+    }
 }

@@ -65,22 +65,7 @@ fn is_slip(last: Reading, reading: Reading, rest: [Reading]) -> Bool {
 // Leaves out the slips, and notes each reading that doesn't follow from the one before.
 fn without_slips(device: Str, readings: [Reading], edit notes: List<Note>) -> List<Reading> {
   proved require are_in_order(readings)
-  claim are_in_order(result)
-  claim every reading in result { readings.has(reading) }
-
-  // A meter's first and last readings are always kept, so a replacement is never taken for a slip.
-  claim every i, reading in readings {
-    if readings.get(i - 1)?.meter != reading.meter or readings.get(i + 1)?.meter != reading.meter {
-      result.has(reading)
-    }
-  }
-
-  // So is a reading that agrees with the one before, if that was kept.
-  claim every i in 1..readings.size {
-    if result.has(readings[i - 1]) and not clash(readings[i - 1], readings[i]) {
-      result.has(readings[i])
-    }
-  }
+  claim drops_only_slips(readings, result)
 
   var kept = List<Reading>()
   for position, reading in readings {
@@ -189,6 +174,15 @@ fn running_totals(readings: [Reading], pace: Pace?) -> List<Mark> {
     }
   }
 
+  // A meter that went back is a new one, whose hours are added if the days had room for them.
+  claim every i in 1..readings.size {
+    if clash(readings[i - 1], readings[i])
+        and readings[i].shows is some(after)
+        and could_run(after.units, readings[i - 1].at.date, readings[i].at.date) {
+      result[i].total - result[i - 1].total == after
+    }
+  }
+
   var marks = List<Mark>()
   for i, reading in readings {
     var mark = Mark { at: reading.at, total: 0, guesses: 0 }
@@ -264,6 +258,11 @@ fn readings_by_device(book: Logbook) -> Map<Text, List<Reading>> {
     are_readings_of(book.records, device, book.records.size, readings)
   }
 
+  // A record that says nothing of the meter can only be the first or the last.
+  claim every _, readings in result {
+    every i in 1..readings.size - 1 { is_about_meter(book.records, readings[i]) }
+  }
+
   claim every step, record in book.records {
     if record.device is some(device) {
       result.get(device) is some(readings)
@@ -282,6 +281,10 @@ fn readings_by_device(book: Logbook) -> Map<Text, List<Reading>> {
       if end is some(last) {
         last.at.step < step and can_close(book.records, name, by_device, last)
       }
+    }
+
+    invariant every _, readings in by_device {
+      every i in 1..readings.size { is_about_meter(book.records, readings[i]) }
     }
 
     invariant every name: Text {
@@ -317,6 +320,13 @@ fn readings_by_device(book: Logbook) -> Map<Text, List<Reading>> {
       are_readings_of(book.records, name, book.records.size, readings)
     }
 
+    invariant every name, readings in by_device {
+      every i in 1..readings.size {
+        is_about_meter(book.records, readings[i])
+          or (i == readings.size - 1 and not _rest.has(name))
+      }
+    }
+
     invariant every name, waiting in unread_ends {
       if _rest.has(name) and waiting is some(last) {
         can_close(book.records, name, by_device, last)
@@ -343,6 +353,7 @@ pub fn odometers(book: Logbook, edit notes: List<Note>) -> Map<Text, Odometer> {
   }
 
   claim every device, odometer in result { never_goes_back(book.records, device, odometer) }
+  claim every device, odometer in result { follows_the_meters(book.records, device, odometer) }
 
   var by_device = Map<Text, Odometer>()
   for device, all_readings in readings_by_device(book) {
@@ -352,6 +363,7 @@ pub fn odometers(book: Logbook, edit notes: List<Note>) -> Map<Text, Odometer> {
     odometer = Odometer { marks: running_totals(readings, pace), has_pace: pace is not none }
     prove readings.has(all_readings[0])
     proof totals_only_rise(book.records, device, odometer)
+    proof totals_follow_meters(book.records, device, all_readings, readings, odometer)
     by_device[device] = odometer
   }
 
