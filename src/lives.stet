@@ -69,6 +69,27 @@ pub fn History.kind_of(self, life: Life) -> Str { @parts[life.part].kind }
 
 pub fn History.supplier_of(self, life: Life) -> Str { @parts[life.part].supplier else "unknown" }
 
+// The hundredths of an hour that a stay's own device ran while the part was there.
+spec fn ran_during(stay: Stay, log: [Record], odometers: Map<Text, Odometer>) -> Int {
+  odometer = odometers.get(stay.slot.device) else return 0
+  last = if stay.end is some(end) {
+    odometer.total_by(log, end.step)
+  } else {
+    odometer.final_total()
+  }
+
+  last - odometer.total_by(log, stay.from)
+}
+
+// The only stay that's in no life is one from a repair in place to a removal that day, and then
+// only if it would count the fault twice, or has no hours.
+spec fn is_set_aside(stay: Stay, log: [Record], odometers: Map<Text, Odometer>) -> Bool {
+  stay.start == :repaired_in_place
+    and stay.end is some(end)
+    and log.get(end.step)?.date == log.get(stay.from)?.date
+    and (end.reason == :failed or ran_during(stay, log, odometers) == 0)
+}
+
 fn measure(stay: Stay, log: [Record], odometer: Odometer) -> Leg {
   from = Point { step: stay.from, date: log[stay.from].date }
   to = stay.end.map(end => Point { step: end.step, date: log[end.step].date })
@@ -83,14 +104,23 @@ fn counts_toward_life(log: [Record], leg: Leg) -> Bool {
   not tracking.is_same_fault(log, leg.stay) or (leg.use.hours > 0 and not leg.stay.has_failed())
 }
 
-fn measure_all(book: Logbook, edit notes: List<Note>) -> List<Leg> {
-  proved require records.are_by_date(book.records)
+fn measure_all(
+  all_stays: [Stay],
+  log: [Record],
+  odometers: Map<Text, Odometer>,
+  edit notes: List<Note>,
+) -> List<Leg> {
+  claim result.map(leg => leg.stay)
+    == all_stays.filter(stay => not is_set_aside(stay, log, odometers))
 
-  log = book.records
-  odometers = meters.odometers(book, edit notes)
-  ledger = tracking.follow_parts(log, edit notes)
+  // A part gains its device's hours while it's there, and none on the shelf.
+  claim every leg in result { leg.use.hours.units == ran_during(leg.stay, log, odometers) }
+
+  // A part that turned up in a slot never passes for one whose hours are known.
+  claim every leg in result { leg.stay.start != :unrecorded or leg.use.basis == :unknown }
+
   var legs = List<Leg>(), is_broken = Map<Text, Bool>()
-  for stay in ledger.stays {
+  for stay in all_stays {
     line = log[stay.from].line
     if stay.start == :fitted and is_broken.get(stay.part) == true {
       notes.push(Note { line, text: "{stay.part} had failed, so it must have been repaired" })
@@ -189,11 +219,45 @@ fn join_legs(legs: [Leg]) -> List<Life> {
   lives
 }
 
+spec fn are_lives_of(
+  lives: [Life],
+  all_stays: [Stay],
+  log: [Record],
+  odometers: Map<Text, Odometer>,
+) -> Bool {
+  every part: Text {
+    legs = legs_of(lives, part)
+    legs.map(leg => leg.stay)
+        == all_stays.filter(stay => stay.part == part and not is_set_aside(stay, log, odometers))
+      and every leg in legs { leg.use.hours.units == ran_during(leg.stay, log, odometers) }
+  }
+}
+
 pub fn rebuild(book: Logbook) -> History {
   proved require records.are_by_date(book.records)
 
+  // The lives are made of just the stays and the hours that these records give.
+  claim any meters.odometers(read_from, _) returned odometers {
+    any tracking.follow_parts(log, _) returned ledger {
+      log == book.records
+        and read_from.records == log
+        and are_lives_of(result.lives, ledger.stays, log, odometers)
+    }
+  }
+
   var notes = book.notes
-  lives = join_legs(measure_all(book, edit notes))
+  odometers = meters.odometers(book, edit notes)
+  ledger = tracking.follow_parts(book.records, edit notes)
+  legs = measure_all(ledger.stays, book.records, odometers, edit notes)
+  lives = join_legs(legs)
+  prove every part: Text {
+    legs_of(lives, part).map(leg => leg.stay) == ledger.stays.filter(
+      stay => stay.part == part and not is_set_aside(stay, book.records, odometers)
+    )
+  } by {
+    own_stays_are_kept(legs, ledger.stays, book.records, odometers, part)
+  }
+
   notes.sort_by_int(note => note.line)
   History {
     lives,
