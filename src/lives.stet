@@ -142,7 +142,7 @@ spec fn follows_repair(leg: Leg) -> Bool {
   leg.stay.start == :fitted_after_repair or leg.stay.start == :repaired_in_place
 }
 
-spec fn ended_in_failure(life: Life) -> Bool { life.legs[life.legs.size - 1].stay.has_failed() }
+pub spec fn ended_in_failure(life: Life) -> Bool { life.legs[life.legs.size - 1].stay.has_failed() }
 
 // The legs of all of a part's lives, end to end.
 spec fn legs_of(lives: [Life], part: Str) -> [Leg] {
