@@ -74,7 +74,11 @@ fn Cohort.add(edit self, life: Life) {
   @worst_case.push(Observation { ..seen, has_failed: life.fate() is :failed | :unexplained })
 }
 
-pub fn Cohort.curve(self) -> Curve { survival.curve_of(@sample) }
+pub fn Cohort.curve(self) -> Curve {
+  claim result.estimates.map(estimate => estimate.step) == survival.steps_of(@sample)
+
+  survival.curve_of(@sample)
+}
 
 pub data Kind {
   name: Text,

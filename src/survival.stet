@@ -70,6 +70,8 @@ pub data Curve { estimates: List<Estimate>, longest: Hours }
 const z_95 = 1.959963984540054
 
 pub fn curve_of(sample: [Observation]) -> Curve {
+  claim result.estimates.map(estimate => estimate.step) == steps_of(sample)
+
   var estimates = List<Estimate>(), working = 1.0, greenwood = 0.0
   for step in steps_of(sample) {
     survivors = step.at_risk - step.failures
@@ -82,7 +84,7 @@ pub fn curve_of(sample: [Observation]) -> Curve {
         high: estimates.last()?.high else 1.0,
       })
 
-      break
+      continue
     }
 
     working *= F64(survivors) / F64(step.at_risk)

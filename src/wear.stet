@@ -23,12 +23,33 @@ pub data Flag { device: Text, failures: Size, hours: Hours, expected: F64? }
 
 fn Flag.excess(self) -> F64 { F64(@failures) - (@expected else 0.0) }
 
+spec fn failures_in(device: Str, legs: [Leg]) -> Int {
+  legs.count(leg => leg.stay.slot.device == device and leg.stay.end?.reason == :failed)
+}
+
 // Takes the lives of one kind of part, and returns the worst device first. A device's failures
 // count even where its hours are unknown, which errs toward flagging it.
 pub fn flag_devices(lives: [Life], repeats: Repeats) -> List<Flag> {
+  // Only failures count against a device, and only those that happened in it.
+  claim every flag in result {
+    flag.failures >= repeats
+      and flag.failures == lives.sum(life => failures_in(flag.device, life.legs))
+  }
+
   var fleet = Tally {}, by_device = Map<Text, Tally>()
-  for life in lives {
-    for leg in life.legs {
+  for done, life in lives {
+    invariant every device: Text {
+      (by_device.get(device)?.failures else 0)
+        == lives[..done].sum(earlier => failures_in(device, earlier.legs))
+    }
+
+    for at, leg in life.legs {
+      invariant every device: Text {
+        (by_device.get(device)?.failures else 0)
+          == lives[..done].sum(earlier => failures_in(device, earlier.legs))
+            + failures_in(device, life.legs[..at])
+      }
+
       fleet.add(leg)
       by_device.get_or_insert(leg.stay.slot.device, Tally {}).add(leg)
     }
