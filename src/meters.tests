@@ -119,6 +119,53 @@ test "days without a reading are estimated, up to the device's last record" {
   expect use_of(rows, 4, 6) == Use { hours: 50, basis: :estimated }
 }
 
+test "hours are read only if both ends are, and no guess lies between them" {
+  rows = [
+    "2026-01-01,reading,P1,,,1000",
+    "2026-01-06,repair,P1",
+    "2026-01-11,reading,P1,,,1100",
+    "2026-01-21,repair,P1",
+    "2026-01-21,reading,P1,,,40",
+  ]
+
+  expect use_of(rows, 1, 2) == Use { hours: 50, basis: :estimated }
+  expect use_of(rows, 2, 3) == Use { hours: 40, basis: :estimated }
+  expect use_of(rows, 3, 4) == Use { hours: 0, basis: :read }
+}
+
+test "an unrecorded new meter that had no time to reach its reading counts as unread days" {
+  rows = [
+    "2026-01-01,reading,P1,,,9000",
+    "2026-01-11,reading,P1,,,9100",
+    "2026-01-21,reading,P1,,,265",
+  ]
+
+  expect whole_use(rows) == Use { hours: 200, basis: :estimated }
+  expect notes_on(rows) == [
+    "4: P1's meter went back, from 9100 on line 3 to 265. The hours between the two count as unread",
+  ]
+
+  expect whole_use([rows[0], rows[1], "2026-01-21,reading,P1,,,264"]).hours == 364
+}
+
+test "a record without hours doesn't show that a reading was a slip" {
+  rows = ["2026-01-01,reading,P1,,,1000", "2026-01-01,reading,P1,,,5", "2026-01-01,repair,P1"]
+  expect whole_use(rows).hours == 5
+}
+
+// The hours that are estimated for ten unread days after these rows.
+fn next_ten_days(rows: [Str]) -> Hours {
+  use_of(rows + ["2026-01-31,repair,P1"], rows.size - 1, rows.size).hours
+}
+
+test "the usual pace takes in an unrecorded meter, leaves out a slip, and fits in a day" {
+  first = "2026-01-01,reading,P1,,,1000"
+  expect next_ten_days([first, "2026-01-11,reading,P1,,,1100", "2026-01-21,reading,P1,,,200"])
+    == 150
+  expect next_ten_days([first, "2026-01-11,reading,P1,,,11", "2026-01-21,reading,P1,,,1200"]) == 100
+  expect next_ten_days(["2026-01-20,reading,P1,,,0", "2026-01-21,reading,P1,,,48"]) == 240
+}
+
 test "one reading gives no pace, so the hours are unknown" {
   expect whole_use(["2026-01-01,reading,P1,,,1000", "2026-02-01,repair,P1"]).basis == :unknown
 }
