@@ -58,8 +58,9 @@ test "a failed part that's fitted again was repaired, on record or not" {
   expected: List<Text> = ["A 300 read failed", "repaired A 0 read in_use"]
   expect lives_of([fit_a, removal, refit]) == expected
   expect notes_on([fit_a, removal, refit]) == ["A had failed, so it must have been repaired"]
-  expect lives_of([fit_a, removal, "2026-02-09,repair,,,A", refit]) == expected
-  expect notes_on([fit_a, removal, "2026-02-09,repair,,,A", refit]).is_empty()
+  repair = each("2026-02-09,repair,,,A", "2026-02-09,repair,P1,battery,A")
+  expect lives_of([fit_a, removal, repair, refit]) == expected
+  expect notes_on([fit_a, removal, repair, refit]).is_empty()
 }
 
 test "a repair and a removal on one day are one failure, in either order" {

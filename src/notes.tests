@@ -208,6 +208,24 @@ test "every failure was written down, or else has a note" (days: List<Workday>) 
   }
 }
 
+test "a fitting, a removal or a repair that's inferred has a note on its own line" (
+  days: List<Workday>,
+) {
+  outcome = outcome_of(days)
+  for index, stay in outcome.stays {
+    if stay.start == :unrecorded { expect outcome.says(stay.from, "with no fitting recorded") }
+    if stay.end is some(end) {
+      expect outcome.says(end.step, "A must have left {stay.slot}") == not end.is_recorded
+    }
+
+    if stay.start == :fitted and index > 0 and outcome.stays[index - 1].has_failed() {
+      failure = outcome.stays[index - 1].end else panic("a failed stay has ended")
+      expect outcome.jobs[failure.step] is :repair(_)
+        or outcome.says(stay.from, "must have been repaired")
+    }
+  }
+}
+
 test "every repair has its failure, or else a note that it has none" (days: List<Workday>) {
   outcome = outcome_of(days)
   for step, job in outcome.jobs {

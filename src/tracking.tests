@@ -57,6 +57,14 @@ test "rows that were entered twice count once" {
   ]
 }
 
+test "a second removal is a repeat for a week, and then means an unrecorded stay" {
+  removal = "2026-02-01,remove,P1,battery,A,,working"
+  expect stays_of([fit_a, removal, "2026-02-08,remove,P1,battery,A,,failed"])
+    == ["A in P1 0..1 working"]
+  expect stays_of([fit_a, removal, "2026-02-09,remove,P1,battery,A,,failed"])
+    == ["A in P1 0..1 working", "A in P1 2..2 failed"]
+}
+
 test "removing a part that was never fitted implies its fitting" {
   rows = [fit_a, "2026-02-01,remove,P1,battery,B,,failed"]
   expect stays_of(rows) == ["A in P1 0..1 unknown inferred", "B in P1 1..1 failed"]
