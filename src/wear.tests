@@ -34,6 +34,11 @@ test "with no hours to compare, the count decides" {
   expect flagged(unmetered + wearing("P2", 2, 10)) == ["P1"]
 }
 
+test "failures with unknown hours don't raise the rate that's usual" {
+  unmetered = List.filled_by(2, n => "2026-0{n + 1}-01,remove,P3,battery,X{n},,failed")
+  expect flagged(wearing("P1", 3, 500) + wearing("P2", 9, 1000) + unmetered) == ["P1"]
+}
+
 test "the worst device comes first" {
   expect flagged(wearing("P1", 3, 10) + wearing("P2", 5, 10) + wearing("P3", 9, 5000))
     == ["P2", "P1"]
