@@ -190,6 +190,8 @@ fn join_legs(legs: [Leg]) -> List<Life> {
   for done, leg in legs {
     invariant every part, index in latest { index < lives.size and lives[index].part == part }
     invariant every i, life in lives { latest.get(life.part) is some(index) and i <= index }
+
+    // No leg so far has been lost.
     invariant every part: Text {
       legs_of(lives, part) == legs[..done].filter(earlier => earlier.stay.part == part)
     }

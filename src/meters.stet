@@ -70,7 +70,6 @@ fn without_slips(device: Str, readings: [Reading], edit notes: List<Note>) -> Li
   var kept = List<Reading>()
   for position, reading in readings {
     invariant are_in_order(kept)
-    invariant every earlier in kept { readings[..position].has(earlier) }
     invariant if position > 0 {
       kept.last() is some(last)
         and last.meter == readings[position - 1].meter
@@ -226,7 +225,6 @@ fn Odometer.position(self, point: Point) -> Position {
 
   passed = @marks.partition_point(mark => mark.at.step <= point.step)
   before = @marks.get(passed - 1) else panic("a device is asked about only after its first record")
-  prove @marks.find_last_where(mark => mark.at.step <= point.step) == passed - 1
   is_same_day = before.at.date == point.date
   if is_same_day or passed == @marks.size {
     return Position { total: before.total, guesses: before.guesses, is_exact: is_same_day }

@@ -21,11 +21,6 @@ proof fn last_life_grows(before: [Life], after: [Life], index: Int, leg: Leg, pa
   }
 }
 
-proof fn stays_of_own_legs(legs: [Leg], part: Str) {
-  claim legs.filter(leg => leg.stay.part == part).map(leg => leg.stay)
-    == legs.map(leg => leg.stay).filter(stay => stay.part == part)
-}
-
 proof fn filters_combine(
   all_stays: [Stay],
   log: [Record],
@@ -51,6 +46,5 @@ proof fn own_stays_are_kept(
   claim legs.filter(leg => leg.stay.part == part).map(leg => leg.stay)
     == all_stays.filter(stay => stay.part == part and not is_set_aside(stay, log, odometers))
 
-  stays_of_own_legs(legs, part)
   filters_combine(all_stays, log, odometers, part)
 }

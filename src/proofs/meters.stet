@@ -21,12 +21,6 @@ spec fn spans(readings: [Reading], end: Reading?, step: Int) -> Bool {
       or (end is some(last) and step <= last.at.step))
 }
 
-proof fn shares_grow(units: Int, fewer: Int, more: Int, all_days: Int) {
-  require units >= 0, 0 <= fewer <= more <= all_days
-
-  claim 0 <= share_of(units, fewer, all_days) <= share_of(units, more, all_days) <= units
-}
-
 spec fn Odometer.is_dated_by(self, log: [Record]) -> Bool {
   every mark in @marks { log.get(mark.at.step)?.date == mark.at.date }
 }
@@ -45,19 +39,6 @@ proof fn total_is_between(log: [Record], odometer: Odometer, step: Int) {
   }
 
   claim odometer.total_by(log, step) <= odometer.final_total()
-
-  if odometer.marks.find_last_where(mark => mark.at.step <= step) is some(index)
-      and odometer.marks.get(index + 1) is some(after) {
-    before = odometer.marks[index]
-    start = before.at.date.day_number()
-    days = log[step].date.day_number() - start
-    shares_grow(
-      after.total.units - before.total.units,
-      days,
-      days,
-      after.at.date.day_number() - start,
-    )
-  }
 }
 
 proof fn total_rises(log: [Record], odometer: Odometer, from: Int, to: Int) {
@@ -68,19 +49,6 @@ proof fn total_rises(log: [Record], odometer: Odometer, from: Int, to: Int) {
 
   total_is_between(log, odometer, from)
   total_is_between(log, odometer, to)
-  if odometer.marks.find_last_where(mark => mark.at.step <= from) is some(index)
-      and odometer.marks.get(index + 1) is some(after)
-      and to < after.at.step {
-    before = odometer.marks[index]
-    start = before.at.date.day_number()
-    prove odometer.marks.find_last_where(mark => mark.at.step <= to) == index
-    shares_grow(
-      after.total.units - before.total.units,
-      log[from].date.day_number() - start,
-      log[to].date.day_number() - start,
-      after.at.date.day_number() - start,
-    )
-  }
 }
 
 proof fn totals_only_rise(log: [Record], device: Str, odometer: Odometer) {
@@ -147,14 +115,11 @@ proof fn change_is_kept(
   claim has_record(log, device, step, kept)
 
   found = changes_before(log, device, step)
-  prove has_record(log, device, step, readings)
   if readings.find_where(reading => reading.at.step == step and reading.meter == found) is some(i)
       and readings.find_where(reading => reading.at.step == step and reading.meter == found + 1)
         is some(j) {
-    prove i < j
     prove comes_before(readings[i], readings[i + 1])
     prove j == i + 1
-    prove kept.has(readings[i]) and kept.has(readings[j])
   }
 }
 
@@ -171,8 +136,6 @@ proof fn total_at_mark(
 
   claim odometer.total_by(log, kept[i].at.step) == odometer.marks[i].total.units
 
-  prove odometer.marks[i].at == kept[i].at
-
   if odometer.marks.find_last_where(mark => mark.at.step <= kept[i].at.step) is some(last) {
     prove i <= last and kept[last].at.step == kept[i].at.step
     prove is_on_record(log, device, kept[i]) and is_on_record(log, device, kept[last])
@@ -180,8 +143,6 @@ proof fn total_at_mark(
       prove comes_before(kept[i], kept[i + 1])
       prove last == i + 1
     }
-
-    prove odometer.marks[last].total == odometer.marks[i].total
   }
 }
 

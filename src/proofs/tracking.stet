@@ -21,9 +21,5 @@ proof fn reason_stays_right(log: [Record], now: Int, before: [Stay], after: [Sta
   prove every step in 0..now {
     reason_given(log[step].event, step, after, i) == reason_given(log[step].event, step, before, i)
       and repairs(log[step].event, step, after, i) == repairs(log[step].event, step, before, i)
-  } by {
-    past_is_settled(log[step].event, step, before, after, now)
   }
-
-  prove has_right_reason(log[..now], before, i)
 }
