@@ -353,6 +353,13 @@ pub fn odometers(book: Logbook, edit notes: List<Note>) -> Map<Text, Odometer> {
   claim every device, odometer in result { never_goes_back(book.records, device, odometer) }
   claim every device, odometer in result { follows_the_meters(book.records, device, odometer) }
 
+  // The count starts at the device's first record, so the claim above has somewhere to begin.
+  claim every device, odometer in result {
+    if book.records.find_where(record => record.device == device) is some(first) {
+      odometer.accepts(first)
+    }
+  }
+
   var by_device = Map<Text, Odometer>()
   for device, all_readings in readings_by_device(book) {
     note_unread_meters(device, all_readings, edit notes)

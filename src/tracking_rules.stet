@@ -116,7 +116,7 @@ spec fn can_end(event: Event, stay: Stay) -> Bool {
 }
 
 // A stay begins and ends at records that account for that.
-pub spec fn is_on_record(log: [Record], stay: Stay) -> Bool {
+spec fn is_on_record(log: [Record], stay: Stay) -> Bool {
   stay.from < log.size
     and can_begin(log[stay.from].event, stay)
     and if stay.end is some(end) { end.step < log.size and can_end(log[end.step].event, stay) }
