@@ -41,6 +41,7 @@ Parts
 - A repair gets a note if it makes such a failure, or if it counts as none because the part left as
   `working` or a `precaution`, or hasn't been in a device. The note goes by the reason that stands
   in the end. The repair of a part whose removal is already a failure gets none.
+- A repair that counts as no failure still begins a new life when the part is next fitted.
 - A failed part that's fitted again is taken to have been repaired.
 - A part that's repaired in place, and removed or repaired again that day, has failed once. If that
   removal's reason is `working` or `precaution`, the failure stands, and the row that gives the

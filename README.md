@@ -63,21 +63,57 @@ it has repeated failures, at twice the other devices' rate for its hours or more
 finer rules.
 
 ## What's proved, and what's tested
-These are proved for any records:
-- No part is in two slots at once, and no slot holds two parts.
-- A part is marked as failed only if one of its records is a repair or a removal as `failed`. When
-  a part is removed from its slot as failed, working or a precaution, no later record changes that.
-  (If it was repaired in place earlier that day, its life had already ended there, as a failure.)
-- A life is a failure just when its last spell in a slot ended in one, and it never goes on after a
-  failure. Sorting the lives into each curve's sample is only tested.
-- A device's running total of hours never goes down, and a recorded change of meter leaves it as it
-  was. Between two accepted readings of one meter, it rises by their difference if that many hours
-  fit in the days. Choosing the readings, and giving each part its share of the total, are only
-  tested.
-- At each step of a curve, the parts at risk are exactly those in its sample that ran that long,
-  failed or not, and each failure counts once. The percentages and ranges are only tested.
+These are proved for any records, once they've been read. A spell is one part's time in one slot.
 
-All the rest is only tested: reading the file, the inferences and their notes, the comparison of
-suppliers, the advice, the flags and the printing. The statistics are checked against published
-figures, and the lives against made-up workshops whose true histories are known. The notes are
-checked against the lives and hours on random records. 200,000 records take about a second.
+**Where the parts are**
+- No part is in two slots at once, and no slot holds two parts.
+- After a fitting the part is in that slot, after a removal it isn't, and after a repair on the
+  bench it's in none. A spell begins only at a record of that part in that slot, and ends only at a
+  fitting, removal or repair that names the part or the slot.
+
+**What counts as a failure**
+- A spell ends in a failure only if a repair or a removal as `failed` is about that very spell. Such
+  a record is about one spell at most: the last of that part to have ended, in the slot if it names
+  one.
+- A spell keeps the first reason that's written for it, even if that comes after it ended or after a
+  repair on the bench. If none is written, it's a failure just when it was repaired. (A part that
+  was repaired in place, and removed later that day, had already failed at the repair.)
+- Whether a late row is near enough to be about an earlier spell, or means a new one, is only
+  tested.
+
+**Hours**
+- A device's running total never goes down, whatever its meters show.
+- Its first record and every `meter` row are accepted, and never taken for slips. If the next
+  reading after an accepted one agrees with it, that's accepted too, and the total gains just what
+  the meter did. So an old meter's hours and a new one's add up. Two readings agree if the meter
+  didn't go back or run faster than the clock.
+- A spell has just what its device's total gained from its start to its end, or to the device's last
+  record, with the hours between readings spread evenly over the days. So a part gains none on the
+  shelf.
+- Telling a slip from an unrecorded new meter, estimating unread days, and marking hours as read,
+  estimated or unknown are only tested.
+
+**Lives**
+- A part's lives hold each of its spells once, in order, and a life's hours are the sum of theirs.
+  The only spell that's left out begins with a repair in place and ends that day, with no hours or
+  with a second failure.
+- A part begins a new life just when it has failed or a spell is marked as following a repair, and
+  none is so marked without a repair on record. So a part that only moves keeps one life. That every
+  repair on the bench marks the next fitting is only tested.
+- A life is a failure just when its last spell ended in one.
+
+**Curves and flags**
+- Each life whose hours are known is once in the sample of its kind and supplier, or of repaired
+  parts, with all of its hours, and as a failure only if it is one. A new part's life is also in the
+  sample of all new parts. The samples hold nothing else.
+- At each step of a curve, the parts at risk are exactly those in its sample that ran that long,
+  failed or not, and each failure counts once. The percentages, the ranges, the worst case and the
+  labels on the curves are only tested.
+- A flagged device's count is of just the failures that happened in it, and is at least `--repeats`.
+  Comparing its rate with the others' is only tested.
+
+The proofs are about runs that finish, so they don't rule out a crash. That and all the rest are
+only tested: reading the file (apart from putting it in order of date), the notes, the comparison of
+suppliers, the advice and the printing. The statistics are checked against published figures, and
+the lives against made-up workshops whose true histories are known. The notes are checked against
+the lives and hours on random records. 200,000 records take about a second.
