@@ -91,3 +91,8 @@ test "a file that isn't a table of records is refused" {
   expect mistakes_in("date,event\n\"2026") == ["2: a quote isn't closed, so reading stopped here"]
   expect mistakes_in("date,event,Date\n").size == 1
 }
+
+test "a kind that's taken from a slot is the same kind, whatever its case" {
+  book = logbook_of(["2026-01-01,fit,P1,battery,A", "2026-01-01,fit,P2,spare,B,,,,Battery"])
+  expect book.parts["A"].kind == "Battery" and book.parts["B"].kind == "Battery"
+}
