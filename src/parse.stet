@@ -112,6 +112,10 @@ fn Row.record(self) -> Record {
 // Gives each name the spelling that it first had, so that "ACME" and "Acme" are one supplier.
 type Spellings { first: Map<(Column, Text), Text> = Map() }
 
+fn Spellings.usual(edit self, column: Column, name: Str) -> Text {
+  @first.get_or_insert((column, unicode.name_key(name)), name)
+}
+
 fn Spellings.row(edit self, line: Size, columns: [Column?], cells: [Text]) -> Row {
   var row = Row { line, cells: Map() }
   for position, heading in columns {
@@ -119,7 +123,7 @@ fn Spellings.row(edit self, line: Size, columns: [Column?], cells: [Text]) -> Ro
     cell = unicode.trim(cells[position])
     if cell.is_empty() { continue }
     row.cells[column] = if column is :device | :slot | :part | :kind | :supplier {
-      @first.get_or_insert((column, unicode.name_key(cell)), cell)
+      @usual(column, cell)
     } else {
       cell
     }
@@ -149,11 +153,14 @@ fn Catalog.add(edit self, row: Row) {
   }
 }
 
-fn Catalog.parts(self) -> Map<Text, Part> {
+fn Catalog.parts(self, edit spellings: Spellings) -> Map<Text, Part> {
   var parts = Map<Text, Part>()
   for part, first_slot in @first_slots {
     kind = @stated.get((part, :kind))?.text else first_slot else "unknown"
-    parts[part] = Part { kind, supplier: @stated.get((part, :supplier))?.text }
+    parts[part] = Part {
+      kind: spellings.usual(:kind, kind),
+      supplier: @stated.get((part, :supplier))?.text,
+    }
   }
 
   parts
@@ -198,7 +205,7 @@ fn read_rows(text: Str) -> Logbook {
 
   if not mistakes.is_empty() { fail Unreadable { mistakes } }
   entries.sort_by_int(record => record.date.day_number())
-  Logbook { records: entries, parts: catalog.parts(), notes }
+  Logbook { records: entries, parts: catalog.parts(edit spellings), notes }
 }
 
 pub fn logbook(text: Str) -> Logbook {
