@@ -96,3 +96,8 @@ test "a kind that's taken from a slot is the same kind, whatever its case" {
   book = logbook_of(["2026-01-01,fit,P1,battery,A", "2026-01-01,fit,P2,spare,B,,,,Battery"])
   expect book.parts["A"].kind == "Battery" and book.parts["B"].kind == "Battery"
 }
+
+test "a part's kind is the slot that it was in first, wherever that row is in the file" {
+  other = each("2026-06-01,fit,P2,spare,A", "2025-06-01,repair,P2,spare,A,,working")
+  expect logbook_of([other, "2026-01-01,fit,P1,battery,A"]).parts["A"].kind == "battery"
+}
