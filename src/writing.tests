@@ -47,3 +47,19 @@ test "the case of the names changes no result" (cards: List<Card>) {
   rows = cards.map(card => card.row())
   expect results(rows) == results(rows.map(row => row.lower_ascii()))
 }
+
+test "the order of the days in the file changes no result" (cards: List<Card>) {
+  by_day = cards.sorted_by(card => card.day)
+  expect results(cards.map(card => card.row())) == results(by_day.map(card => card.row()))
+}
+
+test "a part that nobody describes is of the kind of the first slot that held it" (
+  cards: List<Card>,
+) {
+  rows = cards.map(card => Card { ..card, describes_part: false }.row())
+  history = history_of(rows.map(row => row[..]))
+  for name, part in history.parts {
+    first = history.lives.first_where(life => life.part == name) else continue
+    expect part.kind == first.legs[0].stay.slot.name
+  }
+}
