@@ -133,13 +133,11 @@ fn Spellings.row(edit self, line: Size, columns: [Column?], cells: [Text]) -> Ro
 }
 
 // What the rows have said so far about each part's kind and supplier.
-type Catalog { stated: Map<(Text, Column), Note> = Map(), first_slots: Map<Text, Text?> = Map() }
+type Catalog { stated: Map<(Text, Column), Note> = Map(), names: Set<Text> = Set() }
 
 fn Catalog.add(edit self, row: Row) {
   part = row.cells.get(:part) else return
-  edit first_slot = @first_slots.get_or_insert(part, none)
-  if first_slot is none { first_slot = row.cells.get(:slot) }
-
+  _ = @names.add(part)
   for column in [Column.kind, :supplier] {
     text = row.cells.get(column) else continue
     first = @stated.get_or_insert((part, column), Note { line: row.line, text })
@@ -153,10 +151,23 @@ fn Catalog.add(edit self, row: Row) {
   }
 }
 
-fn Catalog.parts(self, edit spellings: Spellings) -> Map<Text, Part> {
+// The name of the first slot to hold each part. A service doesn't put a part in its slot.
+fn first_slots(by_date: [Record]) -> Map<Text, Text> {
+  var names = Map<Text, Text>()
+  for record in by_date {
+    if record.event is :fit(part, slot) | :remove(part, slot, _) | :repair(part, some(slot)) {
+      if not names.has(part) { names[part] = slot.name }
+    }
+  }
+
+  names
+}
+
+fn Catalog.parts(self, by_date: [Record], edit spellings: Spellings) -> Map<Text, Part> {
+  slots = first_slots(by_date)
   var parts = Map<Text, Part>()
-  for part, first_slot in @first_slots {
-    kind = @stated.get((part, :kind))?.text else first_slot else "unknown"
+  for part in @names {
+    kind = @stated.get((part, :kind))?.text else slots.get(part) else "unknown"
     parts[part] = Part {
       kind: spellings.usual(:kind, kind),
       supplier: @stated.get((part, :supplier))?.text,
@@ -205,7 +216,8 @@ fn read_rows(text: Str) -> Logbook {
 
   if not mistakes.is_empty() { fail Unreadable { mistakes } }
   entries.sort_by_int(record => record.date.day_number())
-  Logbook { records: entries, parts: catalog.parts(edit spellings), notes }
+  parts = catalog.parts(entries, edit spellings)
+  Logbook { records: entries, parts, notes }
 }
 
 pub fn logbook(text: Str) -> Logbook {
