@@ -101,3 +101,9 @@ test "a part's kind is the slot that it was in first, wherever that row is in th
   other = each("2026-06-01,fit,P2,spare,A", "2025-06-01,repair,P2,spare,A,,working")
   expect logbook_of([other, "2026-01-01,fit,P1,battery,A"]).parts["A"].kind == "battery"
 }
+
+test "a column with no name is pointed out, unless it's empty" {
+  header = "date,event,device,slot,part,,"
+  expect logbook("{header}\n2026-01-01,remove,P1,battery,A, ,failed\n").notes
+    == [Note { line: 1, text: "column 7 has no name, so it's ignored" }]
+}
