@@ -107,3 +107,13 @@ test "a column with no name is pointed out, unless it's empty" {
   expect logbook("{header}\n2026-01-01,remove,P1,battery,A, ,failed\n").notes
     == [Note { line: 1, text: "column 7 has no name, so it's ignored" }]
 }
+
+test "a cell is read, refused or pointed out, under any heading but note" {
+  var headings: List<Text> = ["", " ", "\u{a0}", "cost"]
+  for column in Column.all { headings.push(column.name) }
+  start = "date,event,device,slot,part,{headings[each(0..headings.size)]}\n"
+    + "2026-01-01,remove,P1,battery,A,"
+
+  book = logbook(start + "failed") catch _ { return }
+  expect not book.notes.is_empty() or book != logbook(start)
+}
