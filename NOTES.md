@@ -18,7 +18,7 @@ Records
 - A row that can't be read stops the run. So does a part with two suppliers or two kinds, since
   it may be two parts. Rows that contradict each other in any other way get a note.
 - Cells may be separated by commas, semicolons, tabs or bars. The decimal mark is always a point.
-- An unknown column gets a note, and so does a date after tomorrow.
+- An unknown column gets a note, unless it's empty and has no name. So does a date after tomorrow.
 
 Parts
 - A part is new when it's first fitted. Entering one that's already in service as a `fit` makes its

@@ -181,6 +181,22 @@ fn unreadable(line: Size, text: Str) -> Unreadable {
   Unreadable { mistakes: [Note { line, text }] }
 }
 
+// Spreadsheets export empty columns with no name, and those are worth no note.
+fn ignored_columns(names: [Text], is_used: [Bool]) -> List<Text> {
+  var remarks = List<Text>()
+  for position, name in names {
+    if name.is_empty() {
+      if is_used[position] {
+        remarks.push("column {position + 1} has no name, so it's ignored")
+      }
+    } else if Column.from_name(name) is none and name != "note" {
+      remarks.push("the column \"{name}\" is ignored")
+    }
+  }
+
+  remarks
+}
+
 fn read_rows(text: Str) -> Logbook {
   claim if succeeds { records.are_by_date(result.records) }
 
@@ -191,12 +207,9 @@ fn read_rows(text: Str) -> Logbook {
     if not columns.has(needed) { fail unreadable(1, "there's no column named {needed.name}") }
   }
 
-  notes = reader.names
-    .filter(name => Column.from_name(name) is none and name != "note" and name != "")
-    .map(name => Note { line: 1, text: "the column \"{name}\" is ignored" })
-
   var spellings = Spellings {}, catalog = Catalog {}
   var entries = List<Record>(), mistakes = List<Note>()
+  var is_used = List.filled(columns.size, false)
   loop {
     has_row = reader.next() catch e {
       mistakes.push(Note { line: e.line, text: "{e.kind.message()}, so reading stopped here" })
@@ -204,6 +217,10 @@ fn read_rows(text: Str) -> Logbook {
     }
 
     if not has_row { break }
+    for position, cell in reader.row {
+      if not cell.is_blank() { is_used[position] = true }
+    }
+
     row = spellings.row(reader.line, columns, reader.row)
     if row.cells.is_empty() { continue }
     {
@@ -217,6 +234,7 @@ fn read_rows(text: Str) -> Logbook {
   if not mistakes.is_empty() { fail Unreadable { mistakes } }
   entries.sort_by_int(record => record.date.day_number())
   parts = catalog.parts(entries, edit spellings)
+  notes = ignored_columns(reader.names, is_used).map(remark => Note { line: 1, text: remark })
   Logbook { records: entries, parts, notes }
 }
 
