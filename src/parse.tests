@@ -117,3 +117,8 @@ test "a cell is read, refused or pointed out, under any heading but note" {
   book = logbook(start + "failed") catch _ { return }
   expect not book.notes.is_empty() or book != logbook(start)
 }
+
+test "a note or a mistake in the header has the header's line" {
+  expect logbook("\n\ndate,event,cost\n").notes.map(note => note.line) == [3]
+  expect mistakes_in("\n\ndate\n") == ["3: there's no column named event"]
+}
