@@ -202,9 +202,12 @@ fn read_rows(text: Str) -> Logbook {
 
   var reader = csv.named_reader(text, csv.guess_separator(text))
   reader.rename_columns(name => unicode.name_key(name))
+  header_line = reader.line
   columns = reader.names.map(name => Column.from_name(name))
   for needed in [Column.date, :event] {
-    if not columns.has(needed) { fail unreadable(1, "there's no column named {needed.name}") }
+    if not columns.has(needed) {
+      fail unreadable(header_line, "there's no column named {needed.name}")
+    }
   }
 
   var spellings = Spellings {}, catalog = Catalog {}
@@ -234,7 +237,8 @@ fn read_rows(text: Str) -> Logbook {
   if not mistakes.is_empty() { fail Unreadable { mistakes } }
   entries.sort_by_int(record => record.date.day_number())
   parts = catalog.parts(entries, edit spellings)
-  notes = ignored_columns(reader.names, is_used).map(remark => Note { line: 1, text: remark })
+  notes =
+    ignored_columns(reader.names, is_used).map(remark => Note { line: header_line, text: remark })
   Logbook { records: entries, parts, notes }
 }
 
