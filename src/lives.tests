@@ -93,3 +93,23 @@ test "a second failure on the day of a repair is the same fault, even if the par
   expect lives_of(rows) == ["A 300 read failed"]
   expect notes_on(rows) == ["A failed twice that day, which counts as once"]
 }
+
+test "a repair on the bench begins a new life, even if the next fitting wasn't written down" {
+  rows = [
+    fit_a,
+    "2026-02-01,remove,P1,battery,A,1300,precaution",
+    "2026-02-05,repair,,,A",
+    "2026-09-01,remove,P2,battery,A,900,failed",
+  ]
+
+  expect lives_of(rows) == ["A 300 read precaution", "repaired A 0 unknown failed"]
+  expect lives_of(rows[2..]) == ["repaired A 0 unknown failed"]
+}
+
+test "a failed part that turns up in a slot gets the note of its repair" {
+  removal = "2026-02-01,remove,P1,battery,A,1300,failed"
+  found = "2026-09-01,remove,P2,battery,A,900,working"
+  note = "A had failed, so it must have been repaired"
+  expect notes_on([fit_a, removal, found]).has(note)
+  expect not notes_on([fit_a, removal, "2026-02-05,repair,,,A", found]).has(note)
+}
