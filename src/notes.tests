@@ -226,6 +226,19 @@ test "a fitting, a removal or a repair that's inferred has a note on its own lin
   }
 }
 
+test "a part that's used after it failed has a repair on record, or else a note" (
+  days: List<Workday>,
+) {
+  outcome = outcome_of(days)
+  for index in 1..outcome.stays.size {
+    stay = outcome.stays[index]
+    if outcome.stays[index - 1].end is some(end) and end.reason == :failed {
+      expect outcome.jobs[end.step..stay.from + 1].any(job => job is :repair(_))
+        or outcome.says(stay.from, "must have been repaired")
+    }
+  }
+}
+
 test "every repair has its failure, or else a note that it has none" (days: List<Workday>) {
   outcome = outcome_of(days)
   for step, job in outcome.jobs {

@@ -26,6 +26,8 @@ pub fn Stay.has_failed(self) -> Bool {
   @end?.reason == :failed
 }
 
+pub fn Stay.follows_repair(self) -> Bool { @start is :fitted_after_repair | :repaired_in_place }
+
 pub spec fn is_over_by(stay: Stay, step: Int) -> Bool { stay.end is some(end) and end.step <= step }
 
 pub spec fn covers(stay: Stay, step: Int) -> Bool {

@@ -280,6 +280,11 @@ pub fn follow_parts(log: [Record], edit notes: List<Note>) -> Ledger {
     }
   }
 
+  // A part's next stay after the bench is a repaired part's, however that stay begins.
+  claim every i, stay in result.stays {
+    if was_on_bench(log, stay.from, result.stays[..i], stay.part) { stay.follows_repair() }
+  }
+
   var tracker = Tracker {}
   for done, record in log {
     invariant tracker.ledger.now == done

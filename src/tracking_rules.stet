@@ -145,3 +145,14 @@ spec fn was_mended(log: [Record], now: Int, earlier: [Stay], part: Str) -> Bool 
       and every stay in earlier { stay.part != part or stay.from <= step }
   }
 }
+
+// Whether the part has been repaired on the bench before this step, and since the last of these
+// stays began.
+spec fn was_on_bench(log: [Record], now: Int, earlier: [Stay], part: Str) -> Bool {
+  any step, record in log {
+    step < now
+      and record.event is :repair(repaired, none)
+      and repaired == part
+      and every stay in earlier { stay.part != part or stay.from <= step }
+  }
+}
