@@ -122,7 +122,7 @@ fn measure_all(
   var legs = List<Leg>(), is_broken = Map<Text, Bool>()
   for stay in all_stays {
     line = log[stay.from].line
-    if stay.start == :fitted and is_broken.get(stay.part) == true {
+    if not stay.follows_repair() and is_broken.get(stay.part) == true {
       notes.push(Note { line, text: "{stay.part} had failed, so it must have been repaired" })
     }
 
@@ -139,7 +139,7 @@ fn measure_all(
 }
 
 spec fn follows_repair(leg: Leg) -> Bool {
-  leg.stay.start == :fitted_after_repair or leg.stay.start == :repaired_in_place
+  leg.stay.is_mended or leg.stay.start == :repaired_in_place
 }
 
 pub spec fn ended_in_failure(life: Life) -> Bool { life.legs[life.legs.size - 1].stay.has_failed() }
@@ -201,8 +201,8 @@ fn join_legs(legs: [Leg]) -> List<Life> {
 
     part = leg.stay.part
     previous = latest.get(part)
-    is_repaired = leg.stay.start is :fitted_after_repair | :repaired_in_place
-      or (previous is some(index) and lives[index].fate() == :failed)
+    is_repaired =
+      leg.stay.follows_repair() or (previous is some(index) and lives[index].fate() == :failed)
 
     if previous is some(index) and not is_repaired {
       spec before = lives

@@ -218,7 +218,7 @@ test "a fitting, a removal or a repair that's inferred has a note on its own lin
       expect outcome.says(end.step, "A must have left {stay.slot}") == not end.is_recorded
     }
 
-    if stay.start == :fitted and index > 0 and outcome.stays[index - 1].has_failed() {
+    if not stay.follows_repair() and index > 0 and outcome.stays[index - 1].has_failed() {
       failure = outcome.stays[index - 1].end else panic("a failed stay has ended")
       expect outcome.jobs[failure.step] is :repair(_)
         or outcome.says(stay.from, "must have been repaired")

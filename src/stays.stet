@@ -4,7 +4,6 @@ import ./records { Reason, Slot }
 
 pub type Start =
   | fitted
-  | fitted_after_repair
   | repaired_in_place
   | unrecorded  // The part turned up in the slot, so nobody knows how long it had been there.
 
@@ -18,7 +17,14 @@ pub data End {
 pub fn End.has_stated_reason(self) -> Bool { @reason != :unknown and not @is_reason_inferred }
 
 // One spell of one part in one slot. It has no end while the part is still there.
-pub data Stay { part: Text, slot: Slot, from: Size, start: Start, end: End? = none }
+pub data Stay {
+  part: Text,
+  slot: Slot,
+  from: Size,
+  start: Start,
+  is_mended: Bool,  // The part was repaired on the bench since its last stay.
+  end: End? = none,
+}
 
 pub fn Stay.has_failed(self) -> Bool {
   claim result == (@end is some(end) and end.reason == :failed)
@@ -26,7 +32,7 @@ pub fn Stay.has_failed(self) -> Bool {
   @end?.reason == :failed
 }
 
-pub fn Stay.follows_repair(self) -> Bool { @start is :fitted_after_repair | :repaired_in_place }
+pub fn Stay.follows_repair(self) -> Bool { @is_mended or @start == :repaired_in_place }
 
 pub spec fn is_over_by(stay: Stay, step: Int) -> Bool { stay.end is some(end) and end.step <= step }
 
@@ -109,9 +115,15 @@ pub fn Ledger.infer_failure(edit self, index: Size) {
 
 // Puts a part in a slot. It has to leave where it was, and so does the slot's last part, so this
 // returns the positions of the stays that it ended.
-pub fn Ledger.put(edit self, part: Str, slot: Slot, start: Start) -> List<Size> {
+pub fn Ledger.put(
+  edit self,
+  part: Str,
+  slot: Slot,
+  start: Start,
+  is_mended: Bool = false,
+) -> List<Size> {
   claim @stays.size == old @stays.size + 1
-  claim @stays[@stays.size - 1] == Stay { part, slot, from: @now, start }
+  claim @stays[@stays.size - 1] == Stay { part, slot, from: @now, start, is_mended }
 
   // It ends just the stays that are in the way, and never as failures.
   claim every i, stay in old @stays {
@@ -128,6 +140,6 @@ pub fn Ledger.put(edit self, part: Str, slot: Slot, start: Start) -> List<Size> 
   if @latest_in_slot.get(slot) is some(index) and @infer_removal(index) { ended.push(index) }
   @latest_of_part[part] = @stays.size
   @latest_in_slot[slot] = @stays.size
-  @stays.push(Stay { part, slot, from: @now, start })
+  @stays.push(Stay { part, slot, from: @now, start, is_mended })
   ended
 }

@@ -40,12 +40,12 @@ fn Tracker.note_inferred(edit self, record: Record, index: Size, evidence: Str) 
 fn Tracker.put(edit self, record: Record, part: Str, slot: Slot, start: Start) -> Size {
   index = @ledger.stays.size
   @latest_there[(part, slot)] = index
-  for ended in @ledger.put(part, slot, start) {
+  is_mended = @mended.swap_remove(part)
+  for ended in @ledger.put(part, slot, start, is_mended) {
     has_moved = @ledger.stays[ended].part == part
     @note_inferred(record, ended, if has_moved { "it's in {slot}" } else { "{part} is there" })
   }
 
-  _ = @mended.swap_remove(part)
   index
 }
 
@@ -68,7 +68,7 @@ fn Tracker.fit(edit self, record: Record, part: Str, slot: Slot) {
   if @ledger.current_stay(part, slot) is not none {
     @note(record, "{part} was already in {slot}, so it's taken to have stayed there")
   } else {
-    _ = @put(record, part, slot, if @mended.has(part) { :fitted_after_repair } else { :fitted })
+    _ = @put(record, part, slot, :fitted)
   }
 }
 
@@ -199,9 +199,7 @@ fn Tracker.apply(edit self, log: [Record], record: Record) {
   claim every i, stay in @ledger.stays {
     if i >= old @ledger.stays.size {
       can_begin(record.event, stay)
-        and if stay.start == :fitted_after_repair {
-          i == old @ledger.stays.size and (old @mended).has(stay.part)
-        }
+        and if stay.is_mended { i == old @ledger.stays.size and (old @mended).has(stay.part) }
     }
   }
 
@@ -214,6 +212,16 @@ fn Tracker.apply(edit self, log: [Record], record: Record) {
     (record.event is :repair(repaired, _) and repaired == part)
       or ((old @mended).has(part)
         and every i, stay in @ledger.stays { i < old @ledger.stays.size or stay.part != part })
+  }
+
+  // It waits for all of that time, and then that stay is marked.
+  claim if record.event is :repair(part, none) { @mended.has(part) }
+  claim every part in old @mended {
+    if @ledger.stays.get(old @ledger.stays.size) is some(stay) and stay.part == part {
+      stay.is_mended
+    } else {
+      @mended.has(part)
+    }
   }
 
   // A stay becomes a failure only by a record that says that its part broke.
@@ -273,16 +281,14 @@ pub fn follow_parts(log: [Record], edit notes: List<Note>) -> Ledger {
   claim every stay in result.stays { is_on_record(log, stay) }
   claim every step, record in log { is_obeyed(record.event, step, result.stays) }
 
-  // A fitting counts as a repaired part's only if there was a repair since its last stay began.
+  // A stay counts as a repaired part's only if there was a repair since its last stay began.
   claim every i, stay in result.stays {
-    if stay.start == :fitted_after_repair {
-      was_mended(log, stay.from, result.stays[..i], stay.part)
-    }
+    if stay.is_mended { was_mended(log, stay.from, result.stays[..i], stay.part) }
   }
 
   // A part's next stay after the bench is a repaired part's, however that stay begins.
   claim every i, stay in result.stays {
-    if was_on_bench(log, stay.from, result.stays[..i], stay.part) { stay.follows_repair() }
+    if was_on_bench(log, stay.from, result.stays[..i], stay.part) { stay.is_mended }
   }
 
   var tracker = Tracker {}
@@ -306,9 +312,17 @@ pub fn follow_parts(log: [Record], edit notes: List<Note>) -> Ledger {
     invariant every step in 0..done { is_obeyed(log[step].event, step, tracker.ledger.stays) }
     invariant every part in tracker.mended { was_mended(log, done, tracker.ledger.stays, part) }
     invariant every i, stay in tracker.ledger.stays {
-      if stay.start == :fitted_after_repair {
+      if stay.is_mended {
         was_mended(log, stay.from, tracker.ledger.stays[..i], stay.part)
       }
+    }
+
+    invariant every part: Text {
+      if was_on_bench(log, done, tracker.ledger.stays, part) { tracker.mended.has(part) }
+    }
+
+    invariant every i, stay in tracker.ledger.stays {
+      if was_on_bench(log, stay.from, tracker.ledger.stays[..i], stay.part) { stay.is_mended }
     }
 
     spec before = tracker.ledger.stays

@@ -99,7 +99,7 @@ spec fn has_right_reason(log: [Record], all_stays: [Stay], i: Int) -> Bool {
 
 spec fn can_begin(event: Event, stay: Stay) -> Bool {
   match stay.start {
-    :fitted | :fitted_after_repair => event == :fit(stay.part, stay.slot)
+    :fitted => event == :fit(stay.part, stay.slot)
     :repaired_in_place => event == :repair(stay.part, stay.slot)
     :unrecorded =>
       names(event, stay) and event is not :repair(_, none) and is_over_by(stay, stay.from)
