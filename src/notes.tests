@@ -295,3 +295,13 @@ test "a service has a note just when its part isn't in that slot" (days: List<Wo
     expect outcome.says(step, "isn't known to be in P{device}") == not is_there
   }
 }
+
+test "a removal that's over a week after the part must have left gets a note" {
+  displaced = "2025-02-01,fit,P1,battery,B,1200"
+  expect checked([fit_a, displaced, "2025-02-08,remove,P1,battery,A,,failed"])
+    == ["3 records, 0 notes."]
+  expect checked([fit_a, displaced, "2025-02-09,remove,P1,battery,A,1300,failed"]) == [
+    "line 4: A was out of P1 battery by 2025-02-01, going by line 3, so this date is set aside.",
+    "3 records, 1 note.",
+  ]
+}
