@@ -2,6 +2,7 @@
 import time
 import ./helpers { history_of, logbook_of }
 import ./listings
+import ./lives
 import ./records { Note, Reason }
 import ./stays { Stay }
 import ./tracking
@@ -166,13 +167,15 @@ fn rows_of(days: [Workday]) -> List<Text> {
 }
 
 // Some jobs, with the stays in A's lives and the notes that were made of them.
-data Outcome { jobs: List<Job>, stays: List<Stay>, notes: List<Note> }
+data Outcome { jobs: List<Job>, dates: List<time.Date>, stays: List<Stay>, notes: List<Note> }
 
 fn outcome_of(days: [Workday]) -> Outcome {
-  history = history_of(rows_of(days).map(row => row[..]))
+  book = logbook_of(rows_of(days).map(row => row[..]))
+  history = lives.rebuild(book)
   legs = history.lives.filter(life => life.part == "A").flat_map(life => life.legs)
   Outcome {
     jobs: days.flat_map(day => day.jobs),
+    dates: book.records.map(record => record.date),
     stays: legs.map(leg => leg.stay),
     notes: history.notes,
   }
@@ -180,6 +183,10 @@ fn outcome_of(days: [Workday]) -> Outcome {
 
 fn Outcome.says(self, step: Size, words: Str) -> Bool {
   @notes.any(note => note.line == step + 2 and note.text.contains(words))
+}
+
+fn Outcome.is_within_a_week(self, earlier: Size, later: Size) -> Bool {
+  time.days_between(@dates[earlier], @dates[later]) <= 7
 }
 
 // The position of the last stay to have ended by this step, in the device if one is given.
@@ -304,4 +311,16 @@ test "a removal that's over a week after the part must have left gets a note" {
     "line 4: A was out of P1 battery by 2025-02-01, going by line 3, so this date is set aside.",
     "3 records, 1 note.",
   ]
+}
+
+test "every removal ends a stay within a week of its date, or else has a note" (
+  days: List<Workday>,
+) {
+  outcome = outcome_of(days)
+  for step, job in outcome.jobs {
+    :remove(device, _) = job else continue
+    index = outcome.last_ended(step, device) else panic("a removal ends a stay")
+    end = outcome.stays[index].end else panic("that stay has ended")
+    expect outcome.says(step, "date is set aside") == not outcome.is_within_a_week(end.step, step)
+  }
 }
