@@ -8,6 +8,10 @@ import ./stays { End, Ledger, Start, Stay, covers, is_over_by }
 // A removal may be written down this long after the part is seen somewhere else.
 const late_paperwork_days = 7
 
+fn is_soon_after(event: time.Date, written: time.Date) -> Bool {
+  time.days_between(event, written) <= late_paperwork_days
+}
+
 // The repair of a part that had come out, with the position of the stay that it had left.
 data LateRepair { line: Size, stay: Size }
 
@@ -60,8 +64,7 @@ fn Tracker.recent_stay(self, log: [Record], date: time.Date, part: Str, slot: Sl
   index = try @latest_there.get((part, slot))
   end = try @ledger.stays[index].end
   is_awaited = not end.is_recorded and @ledger.latest_stay(part) == index
-  is_recent = time.days_between(log[end.step].date, date) <= late_paperwork_days
-  if is_awaited or is_recent { index } else { none }
+  if is_awaited or is_soon_after(log[end.step].date, date) { index } else { none }
 }
 
 fn Tracker.fit(edit self, record: Record, part: Str, slot: Slot) {
@@ -94,6 +97,15 @@ fn Tracker.remove_again(edit self, log: [Record], record: Record, index: Size, r
     @note(record, "{stay.part} had already left {stay.slot}, so the first reason given stands")
   } else {
     _ = @inferred.swap_remove(index)  // The removal was inferred, and this is its paperwork.
+  }
+
+  evidence = log[end.step]
+  if not is_soon_after(evidence.date, record.date) {
+    @note(
+      record,
+      "{stay.part} was out of {stay.slot} by {evidence.date}, going by line {evidence.line},"
+        + " so this date is set aside",
+    )
   }
 
   if reason != :unknown { _ = @inferred_failures.swap_remove(index) }

@@ -34,10 +34,11 @@ test "two slots of a device are separate" {
 }
 
 test "a removal that's written after the next fitting gives its reason" {
-  date = each("2026-02-01", "2026-09-01")
+  (date, note_count) = each(("2026-02-01", 0), ("2026-09-01", 1))
   rows = [fit_a, "2026-02-01,fit,P1,battery,B", "{date},remove,P1,battery,A,,failed"]
   expect stays_of(rows) == ["A in P1 0..1 failed", "B in P1 1.."]
-  expect notes_on(rows).is_empty()
+  expect notes_on(rows).size == note_count
+  expect notes_on(rows).all(note => note.ends_with("this date is set aside"))
 }
 
 test "after a move, a removal is late paperwork for a week, and then means a move back" {
