@@ -324,3 +324,13 @@ test "every removal ends a stay within a week of its date, or else has a note" (
     expect outcome.says(step, "date is set aside") == not outcome.is_within_a_week(end.step, step)
   }
 }
+
+test "another repair over a week later, with no fitting between, gets a note" {
+  start: [Str] = [fit_a, "{remove_a},failed", bench_a]
+  again = each("repair,,,A", "repair,P1,battery,A")
+  expect checked(start + ["2025-06-12,{again}"]) == ["4 records, 0 notes."]
+  expect checked(start + ["2025-06-13,{again}"]) == [
+    "line 5: A hasn't been fitted since its repair on line 4, so this repair isn't counted as a failure.",
+    "4 records, 1 note.",
+  ]
+}
