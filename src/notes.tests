@@ -181,6 +181,13 @@ fn outcome_of(days: [Workday]) -> Outcome {
   }
 }
 
+// The lives leave out a stay from a repair to a removal that day, so this asks the ledger for A's.
+fn all_stays_of(days: [Workday]) -> List<Stay> {
+  var notes = List<Note>()
+  ledger = tracking.follow_parts(logbook_of(rows_of(days).map(row => row[..])).records, edit notes)
+  ledger.stays.filter(stay => stay.part == "A")
+}
+
 fn Outcome.says(self, step: Size, words: Str) -> Bool {
   @notes.any(note => note.line == step + 2 and note.text.contains(words))
 }
@@ -288,15 +295,12 @@ test "every reason for a removal is in the lives, or else has a note" (days: Lis
 
 test "a service has a note just when its part isn't in that slot" (days: List<Workday>) {
   outcome = outcome_of(days)
-
-  // The lives leave out a stay from a repair to a removal that day, so this asks the ledger.
-  var notes = List<Note>()
-  ledger = tracking.follow_parts(logbook_of(rows_of(days).map(row => row[..])).records, edit notes)
+  stays = all_stays_of(days)
   for step, job in outcome.jobs {
     :service(device) = job else continue
-    is_there = ledger.stays.any(stay => {
+    is_there = stays.any(stay => {
       has_left = stay.end is some(end) and end.step < step
-      stay.part == "A" and stay.slot.device == "P{device}" and stay.from < step and not has_left
+      stay.slot.device == "P{device}" and stay.from < step and not has_left
     })
 
     expect outcome.says(step, "isn't known to be in P{device}") == not is_there
@@ -333,4 +337,17 @@ test "another repair over a week later, with no fitting between, gets a note" {
     "line 5: A hasn't been fitted since its repair on line 4, so this repair isn't counted as a failure.",
     "4 records, 1 note.",
   ]
+}
+
+test "repairs over a week apart never share a failure without a note" (days: List<Workday>) {
+  outcome = Outcome { ..outcome_of(days), stays: all_stays_of(days) }
+  for later, job in outcome.jobs {
+    :repair(device) = job else continue
+    for earlier, other in outcome.jobs[..later] {
+      :repair(other_device) = other else continue
+      expect outcome.last_ended(earlier, other_device) != outcome.last_ended(later, device)
+        or outcome.is_within_a_week(earlier, later)
+        or outcome.says(later, "isn't counted")
+    }
+  }
 }
