@@ -13,7 +13,7 @@ fn is_soon_after(event: time.Date, written: time.Date) -> Bool {
 }
 
 // The repair of a part that had come out, with the position of the stay that it had left.
-data LateRepair { line: Size, stay: Size }
+data LateRepair { line: Size, date: time.Date, stay: Size }
 
 type Tracker {
   ledger: Ledger = Ledger.new(),
@@ -138,7 +138,7 @@ fn Tracker.repair_after_removal(edit self, record: Record, index: Size) {
     @inferred_failures[index] = Note { line: record.line, text }
   }
 
-  @late_repairs.push(LateRepair { line: record.line, stay: index })
+  @late_repairs.push(LateRepair { line: record.line, date: record.date, stay: index })
   @ledger.infer_failure(index)
 }
 
@@ -168,14 +168,20 @@ fn Tracker.repair(edit self, log: [Record], record: Record, part: Str, place: Sl
 
 // These are known only at the end, since a removal's reason may be written after the repair.
 fn Tracker.uncounted_repairs(self) -> List<Note> {
-  var notes = List<Note>()
+  var notes = List<Note>(), firsts = Map<Size, LateRepair>()
   for repair in @late_repairs {
     stay = @ledger.stays[repair.stay]
-    if stay.has_failed() { continue }
+    first = firsts.get_or_insert(repair.stay, repair)
+    if stay.has_failed() and is_soon_after(first.date, repair.date) { continue }
+    cause = if stay.has_failed() {
+      "hasn't been fitted since its repair on line {first.line}"
+    } else {
+      "left {stay.slot} for another reason"
+    }
+
     notes.push(Note {
       line: repair.line,
-      text: "{stay.part} left {stay.slot} for another reason,"
-        + " so this repair isn't counted as a failure",
+      text: "{stay.part} {cause}, so this repair isn't counted as a failure",
     })
   }
 
