@@ -91,7 +91,10 @@ test "a second failure on the day of a repair is the same fault, even if the par
     "2026-02-01,remove,P1,battery,A,1310,failed",
   ]
   expect lives_of(rows) == ["A 300 read failed"]
-  expect notes_on(rows) == ["A failed twice that day, which counts as once"]
+  expect notes_on(rows) == [
+    "A failed twice that day, which counts as once",
+    "A's hours since that day's repair are set aside: 10",
+  ]
 }
 
 test "a repair on the bench begins a new life, even if the next fitting wasn't written down" {
