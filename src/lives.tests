@@ -116,3 +116,30 @@ test "a failed part that turns up in a slot gets the note of its repair" {
   expect notes_on([fit_a, removal, found]).has(note)
   expect not notes_on([fit_a, removal, "2026-02-05,repair,,,A", found]).has(note)
 }
+
+type FewHours = Int where 0 <= it <= 3
+
+// A runs for some hours. Then it's taken out for this reason and put back, or else repaired.
+data Shift { is_next_day: Bool, ran: FewHours, removal: records.Reason? }
+
+test "every hour that a part ran is in its lives, or else in a note" (shifts: List<Shift>) {
+  var date = time.Date { year: 2026, month: 1, day: 1 }, shows = 0
+  var rows: List<Text> = ["{date},fit,P1,battery,A,0"]
+  for shift in shifts {
+    if shift.is_next_day {
+      date = date.plus_days(1) else panic("that's far from the year 9999")
+    }
+
+    shows += shift.ran
+    if shift.removal is some(reason) {
+      rows.push("{date},remove,P1,battery,A,{shows},{reason.name}")
+      rows.push("{date},fit,P1,battery,A,{shows}")
+    } else {
+      rows.push("{date},repair,P1,battery,A,{shows}")
+    }
+  }
+
+  history = history_of(rows.map(row => row[..]))
+  set_aside = history.notes.filter_map(note => note.text.cut_text("set aside: ").1?.to_int())
+  expect history.lives.sum(life => life.hours()) == Hours(shows - set_aside.sum())
+}
