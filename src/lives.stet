@@ -104,6 +104,21 @@ fn counts_toward_life(log: [Record], leg: Leg) -> Bool {
   not tracking.is_same_fault(log, leg.stay) or (leg.use.hours > 0 and not leg.stay.has_failed())
 }
 
+fn note_second_failure(log: [Record], leg: Leg, edit notes: List<Note>) {
+  stay = leg.stay
+  end = stay.end else panic("a failed stay has ended")
+  notes.push(Note {
+    line: log[stay.from].line,
+    text: "{stay.part} failed twice that day, which counts as once",
+  })
+
+  if leg.use.hours > 0 {
+    hours = records.exact(leg.use.hours)
+    text = "{stay.part}'s hours since that day's repair are set aside: {hours}"
+    notes.push(Note { line: log[end.step].line, text })
+  }
+}
+
 fn measure_all(
   all_stays: [Stay],
   log: [Record],
@@ -131,7 +146,7 @@ fn measure_all(
     if counts_toward_life(log, leg) {
       legs.push(leg)
     } else if stay.has_failed() {
-      notes.push(Note { line, text: "{stay.part} failed twice that day, which counts as once" })
+      note_second_failure(log, leg, edit notes)
     }
   }
 
