@@ -41,3 +41,13 @@ test "the worst case takes in unexplained removals, and no others" {
 
   expect not report(history_of([fit, last]), 10, 3).contains("if every unexplained")
 }
+
+test "the summary counts a removal that's inferred on the day of a repair" {
+  history = history_of([
+    "2026-01-01,fit,P1,battery,A,0",
+    "2026-02-01,repair,P1,battery,A,99",
+    "2026-02-01,fit,P1,battery,B,99",
+  ])
+
+  expect report(history, 10, 3).contains("1 note on the records, including 1 inferred removal.")
+}
