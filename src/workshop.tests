@@ -164,3 +164,12 @@ test "contradictory records still give a report, and never invent a failure" (
     expect own.count(life => life.fate() == :in_use) <= 1
   }
 }
+
+test "the report counts just the inferred removals that check lists" (entries: List<Entry>) {
+  // With only two days, repairs and removals often fall on the same one.
+  rows = entries.map(entry => Entry { ..entry, day: 1 + entry.day % 2 }.row())
+  history = history_of(rows.map(row => row[..]))
+  (_, rest) = report.report(history, 10, 2).cut_text(", including ")
+  counted = rest?.cut(' ').0.to_int() else 0
+  expect counted == history.notes.count(note => note.text.contains("must have left"))
+}
