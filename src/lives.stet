@@ -62,6 +62,7 @@ pub data History {
   parts: Map<Text, Part>,
   notes: List<Note>,  // By line.
   record_count: Size,
+  inferred_removals: Size,  // Some end a stay that's in no life.
   last_date: time.Date?,
 }
 
@@ -281,6 +282,7 @@ pub fn rebuild(book: Logbook) -> History {
     parts: book.parts,
     notes,
     record_count: book.records.size,
+    inferred_removals: ledger.stays.count(stay => stay.end?.is_recorded == false),
     last_date: book.records.last()?.date,
   }
 }

@@ -27,7 +27,7 @@ fn summary(history: History, last_date: Str) -> Text {
   var text = "{history.record_count.with_noun("record", "records")} up to {last_date}, "
   text.add("on {history.parts.size.with_noun("part", "parts")}.\n")
   if not history.notes.is_empty() {
-    inferred = history.lives.sum(life => life.legs.count(leg => leg.stay.end?.is_recorded == false))
+    inferred = history.inferred_removals
     text.add("`partlife check` has {history.notes.size.with_noun("note", "notes")} on the records")
     text.add(
       if inferred == 0 {
