@@ -1,0 +1,29 @@
+#!/usr/bin/env python3
+"""Checks that the time stays in step with the records, when they're all about one device or part."""
+import datetime
+import os
+import resource
+import subprocess
+
+ROWS = 200_000
+HEADER = "date,event,device,slot,part,hours"
+
+SHAPES = {
+    "a slip that's copied": lambda n: "reading,P,,,0",
+}
+
+
+def seconds_for(shape):
+    rows = ["fit,P,battery,A,1000", *map(shape, range(ROWS)), "reading,P,,,1010"]
+    start = datetime.date(2010, 1, 1)
+    lines = [f"{start + datetime.timedelta(n // 100)},{row}" for n, row in enumerate(rows)]
+    before = resource.getrusage(resource.RUSAGE_CHILDREN).ru_utime
+    command = [os.environ["PROGRAM"], "report", "-"]
+    subprocess.check_output(command, input="\n".join([HEADER, *lines]), text=True)
+    return resource.getrusage(resource.RUSAGE_CHILDREN).ru_utime - before
+
+
+usual = seconds_for(lambda n: f"fit,P{n},battery,A{n},0")
+for name, shape in SHAPES.items():
+    seconds = seconds_for(shape)
+    assert seconds < 5 * usual, f"{name} took {seconds:.1f} s, and a whole fleet {usual:.1f} s"
