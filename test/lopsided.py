@@ -9,11 +9,21 @@ ROWS = 200_000
 HEADER = "date,event,device,slot,part,hours"
 
 SHAPES = {
+    "a meter that's stuck": lambda n: "reading,P,,,1000",
     "a slip that's copied": lambda n: "reading,P,,,0",
+    "a slip in every other row": lambda n: f"reading,P,,,{n % 2 * 1000}",
+    "new meters": lambda n: "meter,P,,,",
+    "unread visits": lambda n: "repair,P,,,",
+    "one part that moves": lambda n: f"fit,P{n % 2},battery,A,",
+    "one slot that's refilled": lambda n: f"fit,P,battery,A{n},",
+    "repeated removals": lambda n: "remove,P,battery,A,",
+    "repairs in place": lambda n: "repair,P,battery,A,",
+    "repairs on the bench": lambda n: "repair,,,A,",
 }
 
 
 def seconds_for(shape):
+    """Returns the processor time of a report, which other work on the machine hardly changes."""
     rows = ["fit,P,battery,A,1000", *map(shape, range(ROWS)), "reading,P,,,1010"]
     start = datetime.date(2010, 1, 1)
     lines = [f"{start + datetime.timedelta(n // 100)},{row}" for n, row in enumerate(rows)]
