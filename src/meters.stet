@@ -54,12 +54,18 @@ fn gap_between(earlier: Reading, later: Reading) -> Gap {
 fn follows(earlier: Reading, later: Reading) -> Bool { gap_between(earlier, later) is :read(_) }
 
 // A reading is a slip if it can't follow the last one, while the next different reading can.
-fn is_slip(last: Reading, reading: Reading, rest: [Reading]) -> Bool {
+fn is_slip(last: Reading, reading: Reading, next_different: Reading?) -> Bool {
   if last.shows is none or follows(last, reading) { return false }
-  next = rest.first_where(other => other.meter != reading.meter or other.shows != reading.shows)
-    else return false
-
+  next = next_different else return false
   next.meter == last.meter and next.shows is not none and follows(last, next)
+}
+
+// The position just past the reading at `start` and any repeats of it.
+fn end_of_repeats(readings: [Reading], start: Size) -> Size {
+  first = readings[start]
+  rest = readings[start..]
+  count = rest.find_where(other => other.meter != first.meter or other.shows != first.shows)
+  start + (count else rest.size)
 }
 
 // Leaves out the slips, and notes each reading that doesn't follow from the one before.
@@ -67,7 +73,7 @@ fn without_slips(device: Str, readings: [Reading], edit notes: List<Note>) -> Li
   proved require are_in_order(readings)
   claim drops_only_slips(readings, result)
 
-  var kept = List<Reading>()
+  var kept = List<Reading>(), next_different = 0
   for position, reading in readings {
     invariant are_in_order(kept)
     invariant if position > 0 {
@@ -76,10 +82,14 @@ fn without_slips(device: Str, readings: [Reading], edit notes: List<Note>) -> Li
         and (last == readings[position - 1] or not kept.has(readings[position - 1]))
     }
 
+    invariant position <= next_different <= readings.size
+    invariant every i in position..next_different { readings[i].meter == readings[position].meter }
+
+    if position == next_different { next_different = end_of_repeats(readings, position) }
     if kept.last() is some(last)
         and (last.shows, reading.shows) is (some(before), some(after))
         and not follows(last, reading) {
-      is_dropped = is_slip(last, reading, readings[position + 1..])
+      is_dropped = is_slip(last, reading, readings.get(next_different))
       verdict = if is_dropped {
         "The next reading fits the earlier one, so this one is ignored"
       } else if gap_between(last, reading) is :restarted(_) {
