@@ -27,28 +27,59 @@ spec fn failures_in(device: Str, legs: [Leg]) -> Int {
   legs.count(leg => leg.stay.slot.device == device and leg.stay.end?.reason == :failed)
 }
 
+// Whether a leg's hours are known, and are this device's. With no device, any will do.
+spec fn is_timed_in(device: Text?, leg: Leg) -> Bool {
+  leg.use.basis != :unknown and (device is none or device == leg.stay.slot.device)
+}
+
+spec fn hours_in(device: Text?, legs: [Leg]) -> Int {
+  legs.sum(leg => if is_timed_in(device, leg) { leg.use.hours.units } else { 0 })
+}
+
+spec fn timed_failures_in(device: Text?, legs: [Leg]) -> Int {
+  legs.count(leg => is_timed_in(device, leg) and leg.stay.end?.reason == :failed)
+}
+
+spec fn legs_of(lives: [Life]) -> [Leg] { lives.flat_map(life => life.legs) }
+
+spec fn Tally.is_of(self, device: Text?, legs: [Leg]) -> Bool {
+  @hours.units == hours_in(device, legs) and @timed_failures == timed_failures_in(device, legs)
+}
+
+spec fn are_tallies_of(legs: [Leg], fleet: Tally, by_device: Map<Text, Tally>) -> Bool {
+  fleet.is_of(none, legs) and every device: Text {
+    own = by_device.get(device) else Tally {}
+    own.is_of(device, legs) and own.failures == failures_in(device, legs)
+  }
+}
+
+// Where either side has no hours to compare, the count alone decides.
+spec fn wears_out(device: Text, legs: [Leg], repeats: Int) -> Bool {
+  other_hours = hours_in(none, legs) - hours_in(device, legs)
+  other_failures = timed_failures_in(none, legs) - timed_failures_in(device, legs)
+  failures_in(device, legs) >= repeats
+    and failures_in(device, legs) * other_hours >= 2 * other_failures * hours_in(device, legs)
+}
+
 // Takes the lives of one kind of part, and returns the worst device first. A device's failures
 // count even where its hours are unknown, which errs toward flagging it.
 pub fn flag_devices(lives: [Life], repeats: Repeats) -> List<Flag> {
   // Only failures count against a device, and only those that happened in it.
   claim every flag in result {
-    flag.failures >= repeats
-      and flag.failures == lives.sum(life => failures_in(flag.device, life.legs))
+    flag.failures >= repeats and flag.failures == failures_in(flag.device, legs_of(lives))
+  }
+
+  // No device that keeps wearing parts out is missed, and no other is blamed.
+  claim every device: Text {
+    result.any(flag => flag.device == device) == wears_out(device, legs_of(lives), repeats)
   }
 
   var fleet = Tally {}, by_device = Map<Text, Tally>()
   for done, life in lives {
-    invariant every device: Text {
-      (by_device.get(device)?.failures else 0)
-        == lives[..done].sum(earlier => failures_in(device, earlier.legs))
-    }
+    invariant are_tallies_of(legs_of(lives[..done]), fleet, by_device)
 
     for at, leg in life.legs {
-      invariant every device: Text {
-        (by_device.get(device)?.failures else 0)
-          == lives[..done].sum(earlier => failures_in(device, earlier.legs))
-            + failures_in(device, life.legs[..at])
-      }
+      invariant are_tallies_of(legs_of(lives[..done]) + life.legs[..at], fleet, by_device)
 
       fleet.add(leg)
       by_device.get_or_insert(leg.stay.slot.device, Tally {}).add(leg)
@@ -57,6 +88,13 @@ pub fn flag_devices(lives: [Life], repeats: Repeats) -> List<Flag> {
 
   var flags = List<Flag>()
   for device, own in by_device {
+    invariant every flag in flags { wears_out(flag.device, legs_of(lives), repeats) }
+    invariant every other: Text {
+      if wears_out(other, legs_of(lives), repeats) {
+        _rest.has(other) or flags.any(flag => flag.device == other)
+      }
+    }
+
     other_hours = fleet.hours - own.hours
     other_failures = fleet.timed_failures - own.timed_failures
     expected: F64? = if own.hours > 0 and other_hours > 0 {
@@ -65,7 +103,9 @@ pub fn flag_devices(lives: [Life], repeats: Repeats) -> List<Flag> {
       none
     }
 
-    is_usual = expected is some(usual) and F64(own.failures) < F64(min_ratio) * usual
+    is_usual = i128(own.failures) * i128(other_hours.units)
+      < i128(min_ratio * other_failures) * i128(own.hours.units)
+
     if own.failures >= repeats and not is_usual {
       flags.push(Flag { device, failures: own.failures, hours: own.hours, expected })
     }
