@@ -54,6 +54,20 @@ pub fn advise(
 pub data Due { life: Life, limit: Hours }
 
 pub fn due_parts(history: History, kind: Kind, advice: Map<Source, Advice>) -> List<Due> {
+  // A part that's still in a device is never left off the list once it may have reached its limit.
+  claim every life in kind.lives {
+    if life.legs[life.legs.size - 1].stay.end is none
+        and advice.get(cohorts.source_of(history, life))
+          is some(:replace_at(limit) | :follow_others(limit))
+        and (life.legs.sum(leg => leg.use.hours.units) >= limit.units
+          or life.legs.any(leg => leg.use.basis == :unknown)) {
+      result.has(Due { life, limit })
+    }
+  }
+
+  // Nor is a part that has come out ever on it.
+  claim every part in result { part.life.legs[part.life.legs.size - 1].stay.end is none }
+
   var due = List<Due>()
   for life in kind.lives {
     limit = advice[cohorts.source_of(history, life)].limit() else continue
