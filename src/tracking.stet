@@ -312,21 +312,11 @@ pub fn follow_parts(log: [Record], edit notes: List<Note>) -> Ledger {
   var tracker = Tracker {}
   for done, record in log {
     invariant tracker.ledger.now == done
-    invariant every stay in tracker.ledger.stays {
-      if stay.end is some(end) { end.step < done }
-    }
-
-    invariant every step in 0..done {
-      if log[step].event is :remove(_, _, _) {
-        subject(log[step].event, step, tracker.ledger.stays) is not none
-      }
-    }
 
     invariant every i in 0..tracker.ledger.stays.size {
       has_right_reason(log[..done], tracker.ledger.stays, i)
     }
 
-    invariant every stay in tracker.ledger.stays { is_on_record(log, stay) }
     invariant every step in 0..done { is_obeyed(log[step].event, step, tracker.ledger.stays) }
     invariant every part in tracker.mended { was_mended(log, done, tracker.ledger.stays, part) }
     invariant every i, stay in tracker.ledger.stays {
@@ -349,6 +339,7 @@ pub fn follow_parts(log: [Record], edit notes: List<Note>) -> Ledger {
     prove every step in 0..done {
       subject(log[step].event, step, after) == subject(log[step].event, step, before)
     } by {
+      // This record doesn't change which stay an earlier one was about.
       past_is_settled(log[step].event, step, before, after, done)
     }
 
@@ -359,7 +350,6 @@ pub fn follow_parts(log: [Record], edit notes: List<Note>) -> Ledger {
     tracker.ledger.advance()
   }
 
-  prove log[..log.size] == log
   notes.extend(tracker.notes)
   notes.extend(tracker.inferred.values())
   notes.extend(tracker.inferred_failures.values())

@@ -21,18 +21,6 @@ proof fn last_life_grows(before: [Life], after: [Life], index: Int, leg: Leg, pa
   }
 }
 
-proof fn filters_combine(
-  all_stays: [Stay],
-  log: [Record],
-  odometers: Map<Text, Odometer>,
-  part: Str,
-) {
-  claim all_stays
-      .filter(stay => not is_set_aside(stay, log, odometers))
-      .filter(stay => stay.part == part)
-    == all_stays.filter(stay => stay.part == part and not is_set_aside(stay, log, odometers))
-}
-
 proof fn own_stays_are_kept(
   legs: [Leg],
   all_stays: [Stay],
@@ -45,6 +33,4 @@ proof fn own_stays_are_kept(
 
   claim legs.filter(leg => leg.stay.part == part).map(leg => leg.stay)
     == all_stays.filter(stay => stay.part == part and not is_set_aside(stay, log, odometers))
-
-  filters_combine(all_stays, log, odometers, part)
 }

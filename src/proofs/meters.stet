@@ -47,6 +47,7 @@ proof fn total_rises(log: [Record], odometer: Odometer, from: Int, to: Int) {
 
   claim odometer.total_by(log, from) <= odometer.total_by(log, to) <= odometer.final_total()
 
+  // Both totals lie between those of their neighboring marks.
   total_is_between(log, odometer, from)
   total_is_between(log, odometer, to)
 }
@@ -118,7 +119,6 @@ proof fn change_is_kept(
   if readings.find_where(reading => reading.at.step == step and reading.meter == found) is some(i)
       and readings.find_where(reading => reading.at.step == step and reading.meter == found + 1)
         is some(j) {
-    prove comes_before(readings[i], readings[i + 1])
     prove j == i + 1
   }
 }
