@@ -43,3 +43,7 @@ test "the worst device comes first" {
   expect flagged(wearing("P1", 3, 10) + wearing("P2", 5, 10) + wearing("P3", 9, 5000))
     == ["P2", "P1"]
 }
+
+test "a part that's dead on fitting gives no rate to compare with" {
+  expect flagged(wearing("P1", 3, 1000) + wearing("P2", 1, 0)) == ["P1"]
+}
