@@ -58,7 +58,8 @@ spec fn wears_out(device: Text, legs: [Leg], repeats: Int) -> Bool {
   other_hours = hours_in(none, legs) - hours_in(device, legs)
   other_failures = timed_failures_in(none, legs) - timed_failures_in(device, legs)
   failures_in(device, legs) >= repeats
-    and failures_in(device, legs) * other_hours >= 2 * other_failures * hours_in(device, legs)
+    and (other_hours == 0
+      or failures_in(device, legs) * other_hours >= 2 * other_failures * hours_in(device, legs))
 }
 
 // Takes the lives of one kind of part, and returns the worst device first. A device's failures
