@@ -104,8 +104,9 @@ pub fn flag_devices(lives: [Life], repeats: Repeats) -> List<Flag> {
       none
     }
 
-    is_usual = i128(own.failures) * i128(other_hours.units)
-      < i128(min_ratio * other_failures) * i128(own.hours.units)
+    is_usual = other_hours != 0
+      and i128(own.failures) * i128(other_hours.units)
+        < i128(min_ratio * other_failures) * i128(own.hours.units)
 
     if own.failures >= repeats and not is_usual {
       flags.push(Flag { device, failures: own.failures, hours: own.hours, expected })
