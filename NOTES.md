@@ -1,5 +1,28 @@
 # Notes
 
+## Open questions
+SPEC.md doesn't settle these. Each says what's built, and what else could be.
+
+1. **How long did a part run, if it left after its device's last record?** It gets no hours past
+   that record. So a part that's fitted in January and repaired on the bench in December, with no
+   later row for its device, fails at "about 0" hours. In a small fleet, that one life changes the
+   advice to "no schedule would help", and empties the due list. Those days could instead be
+   estimated at the device's pace, or the life's hours called unknown.
+2. **Should a part be listed as due if its device hasn't been read for a long time?** It's as old as
+   it was at the device's last record, so it may never come due. The list could instead estimate
+   its hours up to today, or name such devices.
+3. **Should a repair that counts as no failure start a part's hours again?** It does. A part that
+   came out as a `precaution` at 5,000 hours, and was repaired on the bench, goes back at 0 and
+   isn't due. It could instead keep its life, as it does after a service.
+4. **Should a part with some unknown hours count as a survivor for those that are known?** It's on
+   no curve, so one that ran 5,000 read hours drops out if it moves to a device that's never read.
+   Rule 6 could be taken to keep it for those 5,000.
+5. **Did a part go back unrecorded, if a repair names the slot that it left months ago?** The repair
+   is taken to be on the bench, and adds no failure if the part left as `working` or has been
+   repaired already. It gets a note. A removal that late does mean that the part went back.
+6. **How early a date is a slip?** Only dates in the future get a note. A fitting in 0025 for 2025,
+   with no reading, gives its part millions of estimated hours and no note.
+
 ## Rules that must always hold
 1. A part is in at most one device at a time.
 2. A slot holds one part at a time.
@@ -31,7 +54,7 @@ Parts
   latest possible day, so the part may get hours that it didn't run.
 - A removal that's written after it was inferred supplies the reason, and doesn't move the date.
   If the part has been fitted elsewhere since, that holds for 7 days. After that, it's taken to
-  have gone back unrecorded.
+  have gone back unrecorded. A removal that's dated back by more than 7 days gets a note.
 - A second removal within 7 days, or a fitting of a part that's already there, is a repeat. The
   first reason given stands.
 - A part that's removed or repaired in a slot to which it was never fitted displaces the part
@@ -40,13 +63,17 @@ Parts
   and a reason that's written after it, even in a repeat of the removal, replaces that failure.
 - A repair gets a note if it makes such a failure, or if it counts as none because the part left as
   `working` or a `precaution`, or hasn't been in a device. The note goes by the reason that stands
-  in the end. The repair of a part whose removal is already a failure gets none.
-- A repair that counts as no failure still begins a new life when the part is next fitted.
-- A failed part that's fitted again is taken to have been repaired.
+  in the end. The repair of a part whose removal is already a failure gets none, unless it comes
+  more than 7 days after the first repair since that removal.
+- A repair that names the slot that its part last left is on the bench. If the part has been fitted
+  elsewhere since, that holds for 7 days, and the part stays where it is.
+- A repair that counts as no failure still begins a new life when the part is next in a slot, even
+  with no fitting recorded. It doesn't if the part had already been fitted elsewhere.
+- A failed part that's in a slot again is taken to have been repaired.
 - A part that's repaired in place, and removed or repaired again that day, has failed once. If that
   removal's reason is `working` or `precaution`, the failure stands, and the row that gives the
   reason gets a note, even if it's written up on a later day. Any hours that it ran between the two
-  go to its new life, unless the second is a failure too. Then they're set aside with that failure.
+  go to its new life, unless the second is a failure too. Then they're set aside, with a note.
 - A service never moves a part. If it names a slot that the part isn't in then, it gets a note.
 
 Hours
@@ -55,8 +82,9 @@ Hours
 - A meter that goes back is a typing slip if the next different reading fits the earlier one, and
   otherwise a new meter. So an unrecorded new meter that has passed the old one by its second
   reading is missed, and some hours go uncounted.
-- An unrecorded new meter is taken to have started at 0. If it hasn't had time to reach its
-  reading, those days count as unread.
+- An unrecorded new meter is taken to have started at 0, and the old one to have run no more after
+  its last reading. If the new one hasn't had time to reach its reading, those days count as unread.
+- A `meter` row that's entered twice is two replacements, which can add up to 24 hours.
 - A `meter` row with no `hours` gets a note, unless it's the device's first record, or that meter
   was read or put in earlier the same day.
 - Hours between two readings are spread evenly over the days. Unread days are estimated at the

@@ -17,7 +17,7 @@ Build it with `stet release -o out/partlife`, and then:
 `--risk` is the percentage of parts that may fail before they're replaced (10 unless you say), and
 `--repeats` is the fewest failures that can flag a device (3). A file named `-` is standard input.
 The exit code is 1 for rows that can't be read, which are listed, or for an unknown part. It's 2 for
-a wrong command line or an unreadable file, and 3 if output was lost.
+a wrong command line or an unreadable file, and 3 if output was lost. A closed pipe gives 141.
 
 ## The records
 They're one CSV file in UTF-8. Its columns may be in any order, and those that you don't use may
@@ -36,14 +36,14 @@ Here A17 has run 400 + 350 + 700 = 1,450 hours, and is still in use.
 |-|-|-|
 | `fit` | device, slot, part | The part went in. |
 | `remove` | device, slot, part | The part came out. Its `reason` is `failed`, `precaution`, `working`, or `unknown` if blank. |
-| `repair` | part, device or both | The part broke and was mended: in place if a device and slot are given, or else on the bench. With no part, or a `reason` other than `failed` or blank, it's only a service. |
+| `repair` | part, device, or both and slot | The part broke and was mended: in place if a device and slot are given, or else on the bench. With just a device, or a `reason` other than `failed` or blank, it's only a service. |
 | `reading` | device, hours | The hour meter was read. |
 | `meter` | device | The meter was replaced. The old one showed `hours`, and the new one `new_hours` (0 if blank). |
 
 - `hours` is what the device's meter showed, to at most two decimal places. Any row with a device
   may give it.
 - `part` is a serial number that no other part has. Any one of its rows may give its `supplier` and
-  its `kind`. Its kind is otherwise the name of its first slot.
+  its `kind`. Its kind is otherwise the name of the first slot that held it.
 - Names ignore case. A `note` column is yours to use.
 
 ## Checking the records
@@ -98,19 +98,24 @@ These are proved for any records, once they've been read. A spell is one part's 
   The only spell that's left out begins with a repair in place and ends that day, with no hours or
   with a second failure.
 - A part begins a new life just when it has failed or a spell is marked as following a repair, and
-  none is so marked without a repair on record. So a part that only moves keeps one life. That every
-  repair on the bench marks the next fitting is only tested.
+  none is so marked without a repair on record. So a part that only moves keeps one life. After a
+  repair with no slot, the part's next spell is always so marked. That's only tested for a repair
+  that names the slot that the part had left.
 - A life is a failure just when its last spell ended in one.
 
-**Curves and flags**
+**Curves, flags and parts that are due**
 - Each life whose hours are known is once in the sample of its kind and supplier, or of repaired
   parts, with all of its hours, and as a failure only if it is one. A new part's life is also in the
   sample of all new parts. The samples hold nothing else.
 - At each step of a curve, the parts at risk are exactly those in its sample that ran that long,
   failed or not, and each failure counts once. The percentages, the ranges, the worst case and the
   labels on the curves are only tested.
-- A flagged device's count is of just the failures that happened in it, and is at least `--repeats`.
-  Comparing its rate with the others' is only tested.
+- A flagged device's count is of just the failures that happened in it. A device is flagged just
+  when that count is at least `--repeats`, and at least twice what the others have in as many known
+  hours, if they have any. Its own count includes failures whose hours are unknown.
+- Given the limits, a part in use is due if it has reached its limit, or has one and unknown hours.
+  A part that has come out never is. Choosing the limits, and leaving younger parts off the list,
+  are only tested.
 
 The proofs are about runs that finish, so they don't rule out a crash. That and all the rest are
 only tested: reading the file (apart from putting it in order of date), the notes, the comparison of
