@@ -39,6 +39,18 @@ test "an inferred removal takes the old device's hours on that day" {
   ]) == ["A 230 estimated in_use", "B 50 estimated unexplained"]
 }
 
+test "after a device's last record, only a part that leaves it gains hours, and only at a pace" {
+  expect lives_of([
+    "2025-01-01,fit,P1,battery,A,1000",
+    "2025-01-01,fit,P1,motor,M,1000",
+    "2025-01-31,reading,P1,,,1200",
+    "2025-02-10,fit,P2,battery,A,500",
+    "2025-06-01,remove,P2,battery,A,900,failed",
+    "2025-03-01,fit,P3,battery,B,70",
+    "2025-07-01,repair,,,B",
+  ]) == ["A 666.66 estimated failed", "M 200 read in_use", "B 0 unknown failed"]
+}
+
 test "hours are unknown without a fitting, or in a device that gives no pace" {
   expect lives_of(["2026-02-01,remove,P1,battery,A,1300,failed"]) == ["A 0 unknown failed"]
   expect lives_of([fit_a, "2026-02-01,remove,P1,battery,A,,failed"]) == ["A 0 unknown failed"]

@@ -51,3 +51,46 @@ test "the summary counts a removal that's inferred on the day of a repair" {
 
   expect report(history, 10, 3).contains("1 note on the records, including 1 inferred removal.")
 }
+
+test "a repair long after its device's last record leaves the advice and the due list standing" {
+  history = history_of([
+    "2024-09-23,reading,P1,,,0",
+    "2025-01-01,fit,P1,battery,A,1000,,,,Acme",
+    "2025-10-28,repair,,,A",
+    "2025-01-01,fit,P2,battery,B,0,,,,Acme",
+    "2025-09-01,remove,P2,battery,B,2000,failed",
+    "2025-01-01,fit,P3,battery,C,0,,,,Acme",
+    "2025-09-01,remove,P3,battery,C,2500,failed",
+    "2025-01-01,fit,P4,battery,D,0,,,,Acme",
+    "2025-10-28,reading,P4,,,2400",
+  ])
+
+  expect report(history, 10, 3) == """
+    9 records up to 2025-10-28, on 4 parts.
+    `partlife check` has 2 notes on the records, including 1 inferred removal.
+
+    == battery ==
+
+    What became of them
+            lives  failed  in use  precaution  working  unexplained  hours unknown
+      Acme      4       3       1           0        0            0              0
+
+    Hours of use, with 95% ranges
+            10% fail by             half fail by        longest seen
+      Acme  2,000 (2,000 to 2,500)  2,500 (2,000 to ?)         3,000
+
+    Still working after this many hours
+             500  1,000  1,500  2,000  2,500  3,000
+      Acme  100%   100%   100%    75%    38%     0%
+
+    When to replace, so that about 10% fail in use
+      Acme  at 2,000 hours
+
+    Due for replacement
+      part  slot        hours  limit
+      D     P4 battery  2,400  2,000
+
+    No device keeps wearing them out.
+
+    """
+}
