@@ -173,3 +173,29 @@ test "the report counts just the inferred removals that check lists" (entries: L
   counted = rest?.cut(' ').0.to_int() else 0
   expect counted == history.notes.count(note => note.text.contains("must have left"))
 }
+
+test "in steady use, a part has hours for all of its days, however few were recorded" (
+  daily: [Daily; 3],
+  scribbled: List<Entry>,
+) {
+  // Each device keeps one meter, which gains the same hours every day.
+  entries = scribbled.filter(entry => entry.scribble != :new_meter).map(entry => {
+    Entry { ..entry, hours: entry.hours.map(_ => u16(entry.day * daily[entry.device])) }
+  })
+
+  rows = entries.map(entry => entry.row())
+  for leg in history_of(rows.map(row => row[..])).lives.flat_map(life => life.legs) {
+    own = entries.filter(entry => {
+      entry.scribble is not :bench(_) and "P{entry.device}" == leg.stay.slot.device
+    })
+
+    if leg.use.basis == :unknown {
+      days_read = own.filter(entry => entry.hours is not none).map(entry => entry.day)
+      expect leg.stay.start == :unrecorded or days_read.min() == days_read.max()
+    } else {
+      last = own.max_by(entry => entry.day) else panic("a stay begins at a record of its device")
+      days = (leg.to?.day else last.day) - leg.from.day
+      expect leg.use.hours == Hours(days * daily[last.device])
+    }
+  }
+}
