@@ -3,11 +3,6 @@
 ## Open questions
 SPEC.md doesn't settle these. Each says what's built, and what else could be.
 
-1. **How long did a part run, if it left after its device's last record?** It gets no hours past
-   that record. So a part that's fitted in January and repaired on the bench in December, with no
-   later row for its device, fails at "about 0" hours. In a small fleet, that one life changes the
-   advice to "no schedule would help", and empties the due list. Those days could instead be
-   estimated at the device's pace, or the life's hours called unknown.
 2. **Should a part be listed as due if its device hasn't been read for a long time?** It's as old as
    it was at the device's last record, so it may never come due. The list could instead estimate
    its hours up to today, or name such devices.
@@ -35,6 +30,8 @@ SPEC.md doesn't settle these. Each says what's built, and what else could be.
    removal that has no reading of its own get no note, since those lives are already marked as
    estimated or unknown.
 8. Complete records that agree with each other get no notes.
+9. A part whose removal is inferred has hours for all of its days up to that removal, or else its
+   hours are unknown.
 
 ## Other rules
 Records
@@ -89,7 +86,9 @@ Hours
   was read or put in earlier the same day.
 - Hours between two readings are spread evenly over the days. Unread days are estimated at the
   device's average pace, and are unknown if its readings give no pace.
-- A device gains no hours after its last record, so a part in use is as old as it was then.
+- The days from a device's last record to an inferred removal are estimated in the same way, rounded
+  down to a hundredth of an hour, with no note of their own. Only the part that left gains those
+  hours. One that's still in the device is as old as it was at the last record.
 - A life with any unknown hours is on no curve. Its failure still counts toward flagging a device.
 
 The report

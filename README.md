@@ -87,11 +87,13 @@ These are proved for any records, once they've been read. A spell is one part's 
   reading after an accepted one agrees with it, that's accepted too, and the total gains just what
   the meter did. So an old meter's hours and a new one's add up. Two readings agree if the meter
   didn't go back or run faster than the clock.
-- A spell has just what its device's total gained from its start to its end, or to the device's last
-  record, with the hours between readings spread evenly over the days. So a part gains none on the
-  shelf.
-- Telling a slip from an unrecorded new meter, estimating unread days, and marking hours as read,
-  estimated or unknown are only tested.
+- A spell has just what its device's total gained from its start to its end, with the hours between
+  readings spread evenly over the days. So a part gains none on the shelf. A spell that hasn't ended
+  is counted to the device's last record.
+- After that record, the total goes on at the device's pace, rounded down to a hundredth of an hour.
+  So a part whose removal is inferred later has hours for those days too.
+- Telling a slip from an unrecorded new meter, working out the pace, estimating unread days before
+  the last record, and marking hours as read, estimated or unknown are only tested.
 
 **Lives**
 - A part's lives hold each of its spells once, in order, and a life's hours are the sum of theirs.

@@ -90,18 +90,24 @@ spec fn drops_only_slips(readings: [Reading], kept: [Reading]) -> Bool {
 }
 
 // The running total, in hundredths of an hour, at a step on a date. It's that of the last mark so
-// far, plus an even share of the hours to the next mark for each day since.
+// far, plus an even share of the hours to the next mark for each day since. With no next mark,
+// those days go at the device's pace.
 pub spec fn Odometer.total_at(self, step: Int, date: time.Date) -> Int {
   index = @marks.find_last_where(mark => mark.at.step <= step) else return 0
   before = @marks[index]
-  after = @marks.get(index + 1) else return before.total.units
   days = date.day_number() - before.at.date.day_number()
+  after = @marks.get(index + 1) else return before.total.units + @at_pace(days)
   all_days = after.at.date.day_number() - before.at.date.day_number()
   before.total.units + share_of(after.total.units - before.total.units, days, all_days)
 }
 
 spec fn share_of(units: Int, days: Int, all_days: Int) -> Int {
   if days == 0 or all_days == 0 { 0 } else { units * days / all_days }
+}
+
+spec fn Odometer.at_pace(self, days: Int) -> Int {
+  pace = @pace else return 0
+  share_of(pace.hours.units, days, pace.days)
 }
 
 pub spec fn Odometer.total_by(self, log: [Record], step: Int) -> Int {
@@ -111,14 +117,20 @@ pub spec fn Odometer.total_by(self, log: [Record], step: Int) -> Int {
 
 pub spec fn Odometer.final_total(self) -> Int { @marks[@marks.size - 1].total.units }
 
-// From the device's first record on, its total never goes down, nor past where it ends.
+// From the device's first record on, its total never goes down.
 pub spec fn never_goes_back(log: [Record], device: Str, odometer: Odometer) -> Bool {
-  every from, record in log {
-    every to in from..log.size {
-      if record.device == device {
-        odometer.total_by(log, from) <= odometer.total_by(log, to) <= odometer.final_total()
-      }
-    }
+  first = log.find_where(record => record.device == device) else return true
+  every from in first..log.size {
+    every to in from..log.size { odometer.total_by(log, from) <= odometer.total_by(log, to) }
+  }
+}
+
+// The final total is that at the device's last record, and each later day adds to it at the pace.
+spec fn goes_on_at_pace(log: [Record], device: Str, odometer: Odometer) -> Bool {
+  last = log.find_last_where(record => record.device == device) else return true
+  every step in last..log.size {
+    days = log[step].date.day_number() - log[last].date.day_number()
+    odometer.total_by(log, step) == odometer.final_total() + odometer.at_pace(days)
   }
 }
 

@@ -212,8 +212,8 @@ fn running_totals(readings: [Reading], pace: Pace?) -> List<Mark> {
   marks
 }
 
-// One device's hours, from its first record to its last. Without a pace, nothing can be estimated.
-pub type Odometer { marks: List<Mark>, has_pace: Bool } where marks.size > 0
+// One device's hours, from its first record on. Without a pace, nothing can be estimated.
+pub type Odometer { marks: List<Mark>, pace: Pace? } where marks.size > 0
   claim every j in 0..@marks.size {
     every i in 0..j {
       @marks[i].at.step <= @marks[j].at.step and @marks[i].total <= @marks[j].total
@@ -229,19 +229,22 @@ pub fn Odometer.last_point(self) -> Point {
 // Where a point falls among the marks. It's exact if there's a mark on the same day.
 data Position { total: Hours, guesses: Size, is_exact: Bool }
 
-// The total stands still after the device's last record.
+// After the device's last record, the total goes on at its usual pace.
 fn Odometer.position(self, point: Point) -> Position {
   claim result.total.units == @total_at(point.step, point.date)
 
   passed = @marks.partition_point(mark => mark.at.step <= point.step)
   before = @marks.get(passed - 1) else panic("a device is asked about only after its first record")
-  is_same_day = before.at.date == point.date
-  if is_same_day or passed == @marks.size {
-    return Position { total: before.total, guesses: before.guesses, is_exact: is_same_day }
+  days = time.days_between(before.at.date, point.date)
+  if days == 0 {
+    return Position { total: before.total, guesses: before.guesses, is_exact: true }
   }
 
-  after = @marks[passed]
-  days = time.days_between(before.at.date, point.date)
+  after = @marks.get(passed) else {
+    estimate = @pace?.hours_in(days) else 0
+    return Position { total: before.total + estimate, guesses: before.guesses, is_exact: false }
+  }
+
   all_days = time.days_between(before.at.date, after.at.date)
   share = Pace { hours: after.total - before.total, days: all_days }.hours_in(days)
   Position { total: before.total + share, guesses: after.guesses, is_exact: days == all_days }
@@ -256,7 +259,7 @@ pub fn Odometer.use_between(self, from: Point, to: Point) -> Use {
   is_read = start.is_exact and end.is_exact and start.guesses == end.guesses
   Use {
     hours: end.total - start.total,
-    basis: if is_read { :read } else if @has_pace { :estimated } else { :unknown },
+    basis: if is_read { :read } else if @pace is not none { :estimated } else { :unknown },
   }
 }
 
@@ -362,6 +365,7 @@ pub fn odometers(book: Logbook, edit notes: List<Note>) -> Map<Text, Odometer> {
 
   claim every device, odometer in result { never_goes_back(book.records, device, odometer) }
   claim every device, odometer in result { follows_the_meters(book.records, device, odometer) }
+  claim every device, odometer in result { goes_on_at_pace(book.records, device, odometer) }
 
   // The count starts at the device's first record, so the claim above has somewhere to begin.
   claim every device, odometer in result {
@@ -375,8 +379,10 @@ pub fn odometers(book: Logbook, edit notes: List<Note>) -> Map<Text, Odometer> {
     note_unread_meters(device, all_readings, edit notes)
     readings = without_slips(device, all_readings, edit notes)
     pace = usual_pace(readings)
-    odometer = Odometer { marks: running_totals(readings, pace), has_pace: pace is not none }
+    odometer = Odometer { marks: running_totals(readings, pace), pace }
     prove readings.has(all_readings[0])
+    prove readings.has(all_readings[all_readings.size - 1])
+    proof totals_go_on(book.records, device, odometer)
     proof totals_only_rise(book.records, device, odometer)
     proof totals_follow_meters(book.records, device, all_readings, readings, odometer)
     by_device[device] = odometer

@@ -102,7 +102,7 @@ test "a replacement that was entered twice adds nothing" {
   ]).hours == 600
 }
 
-test "days without a reading are estimated, up to the device's last record" {
+test "days without a reading are estimated, even after the device's last record" {
   rows = [
     "2026-01-01,repair,P1",
     "2026-01-11,reading,P1,,,1000",
@@ -116,7 +116,8 @@ test "days without a reading are estimated, up to the device's last record" {
   expect use_of(rows, 0, 1) == Use { hours: 100, basis: :estimated }
   expect use_of(rows, 1, 2) == Use { hours: 30, basis: :estimated }
   expect use_of(rows, 1, 3) == Use { hours: 100, basis: :read }
-  expect use_of(rows, 4, 6) == Use { hours: 50, basis: :estimated }
+  expect use_of(rows, 4, 5) == Use { hours: 50, basis: :estimated }
+  expect use_of(rows, 4, 6) == Use { hours: 3140, basis: :estimated }
 }
 
 test "hours are read only if both ends are, and no guess lies between them" {

@@ -37,15 +37,13 @@ proof fn total_is_between(log: [Record], odometer: Odometer, step: Int) {
       odometer.total_by(log, step) <= mark.total.units
     }
   }
-
-  claim odometer.total_by(log, step) <= odometer.final_total()
 }
 
 proof fn total_rises(log: [Record], odometer: Odometer, from: Int, to: Int) {
   require records.are_by_date(log), odometer.is_dated_by(log)
   require odometer.marks[0].at.step <= from <= to < log.size
 
-  claim odometer.total_by(log, from) <= odometer.total_by(log, to) <= odometer.final_total()
+  claim odometer.total_by(log, from) <= odometer.total_by(log, to)
 
   // Both totals lie between those of their neighboring marks.
   total_is_between(log, odometer, from)
@@ -59,12 +57,17 @@ proof fn totals_only_rise(log: [Record], device: Str, odometer: Odometer) {
   claim never_goes_back(log, device, odometer)
 
   prove every from in odometer.marks[0].at.step..log.size {
-    every to in from..log.size {
-      odometer.total_by(log, from) <= odometer.total_by(log, to) <= odometer.final_total()
-    }
+    every to in from..log.size { odometer.total_by(log, from) <= odometer.total_by(log, to) }
   } by {
     total_rises(log, odometer, from, to)
   }
+}
+
+proof fn totals_go_on(log: [Record], device: Str, odometer: Odometer) {
+  require odometer.is_dated_by(log)
+  require log.find_last_where(record => record.device == device) == odometer.marks.last()?.at.step
+
+  claim goes_on_at_pace(log, device, odometer)
 }
 
 proof fn changes_add_up(log: [Record], device: Str, from: Int, to: Int) {
