@@ -91,9 +91,10 @@ These are proved for any records, once they've been read. A spell is one part's 
   readings spread evenly over the days. So a part gains none on the shelf. A spell that hasn't ended
   is counted to the device's last record.
 - After that record, the total goes on at the device's pace, rounded down to a hundredth of an hour.
-  So a part whose removal is inferred later has hours for those days too.
+  So a part whose removal is inferred on a later day has hours for those days too. If the device has
+  no pace, that part's hours are unknown.
 - Telling a slip from an unrecorded new meter, working out the pace, estimating unread days before
-  the last record, and marking hours as read, estimated or unknown are only tested.
+  the last record, and marking other hours as read, estimated or unknown are only tested.
 
 **Lives**
 - A part's lives hold each of its spells once, in order, and a life's hours are the sum of theirs.

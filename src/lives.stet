@@ -82,6 +82,15 @@ spec fn ran_during(stay: Stay, log: [Record], odometers: Map<Text, Odometer>) ->
   last - odometer.total_by(log, stay.from)
 }
 
+// Days that can't be estimated never pass for days without use.
+spec fn is_counted_or_unknown(leg: Leg, log: [Record], odometers: Map<Text, Odometer>) -> Bool {
+  end = leg.stay.end else return true
+  leg.use.basis == :unknown
+    or (odometers.get(leg.stay.slot.device) is some(odometer)
+      and log.get(end.step) is some(record)
+      and odometer.can_tell(record.date))
+}
+
 // The only stay that's in no life is one from a repair in place to a removal that day, and then
 // only if it would count the fault twice, or has no hours.
 spec fn is_set_aside(stay: Stay, log: [Record], odometers: Map<Text, Odometer>) -> Bool {
@@ -131,6 +140,7 @@ fn measure_all(
 
   // A part gains its device's hours while it's there, and none on the shelf.
   claim every leg in result { leg.use.hours.units == ran_during(leg.stay, log, odometers) }
+  claim every leg in result { is_counted_or_unknown(leg, log, odometers) }
 
   // A part that turned up in a slot never passes for one whose hours are known.
   claim every leg in result { leg.stay.start != :unrecorded or leg.use.basis == :unknown }
@@ -247,7 +257,10 @@ spec fn are_lives_of(
     legs = legs_of(lives, part)
     legs.map(leg => leg.stay)
         == all_stays.filter(stay => stay.part == part and not is_set_aside(stay, log, odometers))
-      and every leg in legs { leg.use.hours.units == ran_during(leg.stay, log, odometers) }
+      and every leg in legs {
+        leg.use.hours.units == ran_during(leg.stay, log, odometers)
+          and is_counted_or_unknown(leg, log, odometers)
+      }
   }
 }
 

@@ -117,6 +117,11 @@ pub spec fn Odometer.total_by(self, log: [Record], step: Int) -> Int {
 
 pub spec fn Odometer.final_total(self) -> Int { @marks[@marks.size - 1].total.units }
 
+// Without a pace, the total is known only on a day that has a mark.
+pub spec fn Odometer.can_tell(self, date: time.Date) -> Bool {
+  @pace is not none or any mark in @marks { mark.at.date == date }
+}
+
 // From the device's first record on, its total never goes down.
 pub spec fn never_goes_back(log: [Record], device: Str, odometer: Odometer) -> Bool {
   first = log.find_where(record => record.device == device) else return true

@@ -253,6 +253,7 @@ fn Odometer.position(self, point: Point) -> Position {
 pub fn Odometer.use_between(self, from: Point, to: Point) -> Use {
   // So parts that follow each other in a slot share all of its hours, and none twice.
   claim result.hours.units == @total_at(to.step, to.date) - @total_at(from.step, from.date)
+  claim result.basis == :unknown or (@can_tell(from.date) and @can_tell(to.date))
 
   start = @position(from)
   end = @position(to)
@@ -367,7 +368,13 @@ pub fn odometers(book: Logbook, edit notes: List<Note>) -> Map<Text, Odometer> {
   claim every device, odometer in result { follows_the_meters(book.records, device, odometer) }
   claim every device, odometer in result { goes_on_at_pace(book.records, device, odometer) }
 
-  // The count starts at the device's first record, so the claim above has somewhere to begin.
+  // Each mark is at a record of its own device.
+  claim every device, odometer in result {
+    odometer.is_dated_by(book.records)
+      and every mark in odometer.marks { book.records.get(mark.at.step)?.device == device }
+  }
+
+  // The count starts at the device's first record, so follows_the_meters has somewhere to begin.
   claim every device, odometer in result {
     if book.records.find_where(record => record.device == device) is some(first) {
       odometer.accepts(first)
