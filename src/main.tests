@@ -84,6 +84,37 @@ test "a date in the future is pointed out" with scenarios {
   })
 }
 
+test "a date before 1980 can't be read, and is listed with the other mistakes" with scenarios {
+  rows = [
+    "0025-01-01,fit,P1,battery,A,,,,,Acme",
+    "2025-06-01,reading,P1,,,1000",
+    "2025-09-01,remove,P1,battery,A,2000,failed",
+  ]
+
+  with_records(rows, () => {
+    expect run_command("check log.csv")
+      == CommandResult { exit_code: 1, stderr: "partlife: line 2: 0025-01-01 is before 1980\n" }
+
+    two_mistakes = file_of(["1979-12-31,fit,P1,battery,A", rows[1], "2025-09-01,reading,P1"])
+    expect run_command("lives -", input: two_mistakes) == CommandResult {
+      exit_code: 1,
+      stderr: "partlife: line 2: 1979-12-31 is before 1980\npartlife: line 4: hours is missing\n",
+    }
+  })
+}
+
+test "the first day of 1980 is read" with scenarios {
+  with_records(["1980-01-01,fit,P1,battery,A,0,,,,Acme", "1980-02-01,reading,P1,,,300"], () => {
+    expect run_command("lives log.csv") == CommandResult {
+      stdout: """
+        part,kind,supplier,condition,from,to,hours,basis,fate,devices
+        A,battery,Acme,new,1980-01-01,,300,read,in_use,P1
+
+        """,
+    }
+  })
+}
+
 const travels: [Str] = [
   "2026-01-01,fit,P1,battery,A,1000,,,,Acme",
   "2026-02-01,reading,P1,,,1300",
