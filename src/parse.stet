@@ -199,6 +199,9 @@ fn ignored_columns(names: [Text], is_used: [Bool]) -> List<Text> {
 
 fn read_rows(text: Str) -> Logbook {
   claim if succeeds { records.are_by_date(result.records) }
+  claim if succeeds {
+    every record in result.records { record.date.year >= 1980 }
+  }
 
   var reader = csv.named_reader(text, csv.guess_separator(text))
   reader.rename_columns(name => unicode.name_key(name))

@@ -85,6 +85,21 @@ test "every bad row is reported" {
     ]
 }
 
+test "a row of any kind is refused for its date just if that's before 1980" (date: time.Date) {
+  row = each(
+    "fit,P1,battery,A",
+    "remove,P1,battery,A",
+    "repair,,,A",
+    "repair,P1",
+    "reading,P1,,,5",
+    "meter,P1",
+  )
+
+  is_early = date < time.Date { year: 1980, month: 1, day: 1 }
+  expected: List<Text> = if is_early { ["2: {date} is before 1980"] } else { [] }
+  expect mistakes_in(file_of(["{date},{row}"])) == expected
+}
+
 test "a file that isn't a table of records is refused" {
   expect mistakes_in("") == ["1: there's no column named date"]
   expect mistakes_in("date,device\n") == ["1: there's no column named event"]
