@@ -15,8 +15,6 @@ SPEC.md doesn't settle these. Each says what's built, and what else could be.
 5. **Did a part go back unrecorded, if a repair names the slot that it left months ago?** The repair
    is taken to be on the bench, and adds no failure if the part left as `working` or has been
    repaired already. It gets a note. A removal that late does mean that the part went back.
-6. **How early a date is a slip?** Only dates in the future get a note. A fitting in 0025 for 2025,
-   with no reading, gives its part millions of estimated hours and no note.
 
 ## Rules that must always hold
 1. A part is in at most one device at a time.
@@ -39,6 +37,7 @@ Records
   it may be two parts. Rows that contradict each other in any other way get a note.
 - Cells may be separated by commas, semicolons, tabs or bars. The decimal mark is always a point.
 - An unknown column gets a note, unless it's empty and has no name. So does a date after tomorrow.
+- A date before 1980-01-01 makes a row that can't be read.
 
 Parts
 - A part is new when it's first fitted. Entering one that's already in service as a `fit` makes its

@@ -40,6 +40,8 @@ Here A17 has run 400 + 350 + 700 = 1,450 hours, and is still in use.
 | `reading` | device, hours | The hour meter was read. |
 | `meter` | device | The meter was replaced. The old one showed `hours`, and the new one `new_hours` (0 if blank). |
 
+- A row whose `date` is before 1980 can't be read, and one that's dated after tomorrow gets a note.
+  A wrong year from 1980 to today isn't caught.
 - `hours` is what the device's meter showed, to at most two decimal places. Any row with a device
   may give it.
 - `part` is a serial number that no other part has. Any one of its rows may give its `supplier` and
@@ -121,7 +123,8 @@ These are proved for any records, once they've been read. A spell is one part's 
   are only tested.
 
 The proofs are about runs that finish, so they don't rule out a crash. That and all the rest are
-only tested: reading the file (apart from putting it in order of date), the notes, the comparison of
-suppliers, the advice and the printing. The statistics are checked against published figures, and
-the lives against made-up workshops whose true histories are known. The notes are checked against
-the lives and hours on random records. 200,000 records take about a second.
+only tested: reading the file (apart from putting it in order of date, and letting in no date before
+1980), the notes, the comparison of suppliers, the advice and the printing. The statistics are
+checked against published figures, and the lives against made-up workshops whose true histories are
+known. The notes are checked against the lives and hours on random records. 200,000 records take
+about a second.

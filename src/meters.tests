@@ -173,8 +173,8 @@ test "one reading gives no pace, so the hours are unknown" {
 
 test "the largest readings and dates don't overflow" {
   expect whole_use([
-    "0001-01-01,reading,P1,,,0",
-    "5000-01-01,reading,P1,,,40000000",
+    "1980-01-01,reading,P1,,,0",
+    "6979-01-01,reading,P1,,,40000000",
     "9999-12-31,reading,P1,,,92233720368547758.07",
   ]).basis == :estimated
 }

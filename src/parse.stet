@@ -28,9 +28,14 @@ fn Row.required(self, column: Column) -> Str {
   @cells.get(column) else fail Mistake { text: "{column.name} is missing" }
 }
 
+// An earlier year is a slip, which would add years of estimated hours.
+const earliest_year = 1980
+
 fn Row.date(self) -> time.Date {
   cell = @required(:date)
-  time.Date.read(cell) else fail Mistake { text: "\"{cell}\" isn't a date like 2026-03-31" }
+  date = time.Date.read(cell) else fail Mistake { text: "\"{cell}\" isn't a date like 2026-03-31" }
+  if date.year < earliest_year { fail Mistake { text: "{date} is before {earliest_year}" } }
+  date
 }
 
 fn Row.action(self) -> Action {
