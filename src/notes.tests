@@ -127,6 +127,21 @@ test "a service gets a note before the fitting and after the removal, but not on
     == ["line 2: {note}", "line 6: {note}", "6 records, 2 notes."]
 }
 
+test "a failure that names no part is only a service, and gets a note" {
+  rows = [
+    "2025-01-01,fit,P1,battery,A,0,,,,Acme",
+    "2025-03-01,repair,{each("P1,,,200,failed", "p1,,,,FAILED")}",
+    "2025-04-01,repair,P1,,,300",
+    "2025-05-01,repair,P1,,,400,{each("precaution", "working", "unknown")}",
+  ]
+
+  expect history_of(rows).lives.map(life => (life.hours(), life.fate())) == [(400, :in_use)]
+  expect checked(rows) == [
+    "line 3: No part is named, so this repair of P1 isn't counted as a failure.",
+    "4 records, 1 note.",
+  ]
+}
+
 type Device = Int where 1 <= it <= 2
 
 // What a job card says about part A, whether or not it could be true.
