@@ -142,6 +142,16 @@ test "a failure that names no part is only a service, and gets a note" {
   ]
 }
 
+test "a row that says failed is refused, counted or noted, whichever of its cells are blank" {
+  event = each("fit", "remove", "repair", "reading", "meter")
+  about = "{each("", "P1")},{each("", "battery")},{each("", "A", "B")}"
+  row = "2025-06-01,{event},{about},{each("", "2000")},failed,,,{each("", "Acme")}"
+  earlier = each("2025-06-01,reading,P1,,,2000", "{remove_a},working")
+  history = history_of([fit_a, earlier, row]) catch _ { return }
+  expect history.lives.any(life => life.fate() == :failed)
+    or history.notes.any(note => note.line == 4)
+}
+
 type Device = Int where 1 <= it <= 2
 
 // What a job card says about part A, whether or not it could be true.
