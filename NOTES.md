@@ -71,6 +71,8 @@ Parts
   reason gets a note, even if it's written up on a later day. Any hours that it ran between the two
   go to its new life, unless the second is a failure too. Then they're set aside, with a note.
 - A service never moves a part. If it names a slot that the part isn't in then, it gets a note.
+- A repair of a device that names no part is a service. It gets a note if its reason is `failed`,
+  and none for any other reason or a blank.
 
 Hours
 - A meter can gain at most 24 hours for each day from one reading to the next, counting both days.

@@ -50,8 +50,9 @@ Here A17 has run 400 + 350 + 700 = 1,450 hours, and is still in use.
 
 ## Checking the records
 `check` says what was inferred or set aside, with the line of the record, and the report counts
-those notes. They include each failure that's inferred from a repair, and each meter that was
-replaced with its last days unread. Complete records that agree with each other get no notes.
+those notes. They include each failure that's inferred from a repair, each `failed` that isn't
+counted because it names no part, and each meter that was replaced with its last days unread.
+Complete records that agree with each other get no notes.
 
 The repair of a part that was removed as `failed` needs no note. Nor do the hours of a fitting or
 removal that has no reading of its own, since `lives` and `part` already mark those lives as

@@ -114,6 +114,14 @@ fn Row.record(self) -> Record {
   Record { line: @line, date, event, device: @cells.get(:device), hours }
 }
 
+// Of the rows that can be read, only a device's repair can say that it failed and name no part.
+fn Row.note_unnamed_failure(self, edit notes: List<Note>) {
+  if not @cells.has(:part) and @reason() == :failed {
+    text = "No part is named, so this repair of {@required(:device)} isn't counted as a failure"
+    notes.push(Note { line: @line, text })
+  }
+}
+
 // Gives each name the spelling that it first had, so that "ACME" and "Acme" are one supplier.
 type Spellings { first: Map<(Column, Text), Text> = Map() }
 
@@ -219,7 +227,7 @@ fn read_rows(text: Str) -> Logbook {
   }
 
   var spellings = Spellings {}, catalog = Catalog {}
-  var entries = List<Record>(), mistakes = List<Note>()
+  var entries = List<Record>(), mistakes = List<Note>(), notes = List<Note>()
   var is_used = List.filled(columns.size, false)
   loop {
     has_row = reader.next() catch e {
@@ -237,6 +245,7 @@ fn read_rows(text: Str) -> Logbook {
     {
       entries.push(row.record())
       catalog.add(row)
+      row.note_unnamed_failure(edit notes)
     } catch mistake {
       mistakes.push(Note { line: row.line, text: mistake.text })
     }
@@ -245,8 +254,10 @@ fn read_rows(text: Str) -> Logbook {
   if not mistakes.is_empty() { fail Unreadable { mistakes } }
   entries.sort_by_int(record => record.date.day_number())
   parts = catalog.parts(entries, edit spellings)
-  notes =
-    ignored_columns(reader.names, is_used).map(remark => Note { line: header_line, text: remark })
+  for remark in ignored_columns(reader.names, is_used) {
+    notes.push(Note { line: header_line, text: remark })
+  }
+
   Logbook { records: entries, parts, notes }
 }
 
