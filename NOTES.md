@@ -1,20 +1,7 @@
 # Notes
 
 ## Open questions
-SPEC.md doesn't settle these. Each says what's built, and what else could be.
-
-2. **Should a part be listed as due if its device hasn't been read for a long time?** It's as old as
-   it was at the device's last record, so it may never come due. The list could instead estimate
-   its hours up to today, or name such devices.
-3. **Should a repair that counts as no failure start a part's hours again?** It does. A part that
-   came out as a `precaution` at 5,000 hours, and was repaired on the bench, goes back at 0 and
-   isn't due. It could instead keep its life, as it does after a service.
-4. **Should a part with some unknown hours count as a survivor for those that are known?** It's on
-   no curve, so one that ran 5,000 read hours drops out if it moves to a device that's never read.
-   Rule 6 could be taken to keep it for those 5,000.
-5. **Did a part go back unrecorded, if a repair names the slot that it left months ago?** The repair
-   is taken to be on the bench, and adds no failure if the part left as `working` or has been
-   repaired already. It gets a note. A removal that late does mean that the part went back.
+None.
 
 ## Rules that must always hold
 1. A part is in at most one device at a time.
@@ -30,6 +17,9 @@ SPEC.md doesn't settle these. Each says what's built, and what else could be.
 8. Complete records that agree with each other get no notes.
 9. A part whose removal is inferred has hours for all of its days up to that removal, or else its
    hours are unknown.
+10. A part in use that has a limit, in a device with no record for over a year, is on exactly one
+    of the two lists: those that are due, and those that may be.
+11. A part's hours never start again without a failure or a note.
 
 ## Other rules
 Records
@@ -61,10 +51,14 @@ Parts
   `working` or a `precaution`, or hasn't been in a device. The note goes by the reason that stands
   in the end. The repair of a part whose removal is already a failure gets none, unless it comes
   more than 7 days after the first repair since that removal.
-- A repair that names the slot that its part last left is on the bench. If the part has been fitted
-  elsewhere since, that holds for 7 days, and the part stays where it is.
+- A repair that names the slot that its part last left is on the bench, however long ago it left, and
+  doesn't mean that the part went back. If the part has been fitted elsewhere since, that holds for
+  7 days, and the part stays where it is.
 - A repair that counts as no failure still begins a new life when the part is next in a slot, even
-  with no fitting recorded. It doesn't if the part had already been fitted elsewhere.
+  with no fitting recorded, since that's how a battery with new cells is entered. It doesn't if the
+  part had already been fitted elsewhere.
+- When a part begins another life and its last one didn't end in a failure, the row that begins it
+  gets a note. The repair keeps its own note.
 - A failed part that's in a slot again is taken to have been repaired.
 - A part that's repaired in place, and removed or repaired again that day, has failed once. If that
   removal's reason is `working` or `precaution`, the failure stands, and the row that gives the
@@ -90,7 +84,8 @@ Hours
 - The days from a device's last record to an inferred removal are estimated in the same way, rounded
   down to a hundredth of an hour, with no note of their own. Only the part that left gains those
   hours. One that's still in the device is as old as it was at the last record.
-- A life with any unknown hours is on no curve. Its failure still counts toward flagging a device.
+- A life with any unknown hours is on no curve, not even as a survivor for the hours that are known.
+  Its failure still counts toward flagging a device.
 
 The report
 - Repaired parts have their own curve. Neither they nor parts with no supplier are in the
@@ -100,6 +95,9 @@ The report
 - Advice on when to replace needs 3 failures. With fewer, a group follows the figure for all new
   parts of its kind, unless it's known to last longer.
 - A part in use is due from its limit on. One with a limit and unknown hours is always listed.
+- A part in use that has a limit and isn't due is listed as one that may be, if the last row that
+  names its device is more than 365 days before the file's last date. The oldest record comes first,
+  and ties go in the order of `lives`. With no such part there's no table, and it adds no note.
 - Where there are no hours to compare, a device is flagged on its count of failures alone.
 - A flagged device's failures count against the suppliers, and the report says that they shorten
   the lives.
