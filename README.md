@@ -65,6 +65,9 @@ is the number of failures that a supplier would have had if all were alike. A de
 it has repeated failures, at twice the other devices' rate for its hours or more. NOTES.md has the
 finer rules.
 
+A part in use is as old as it was at its device's last record. So after the parts that are due, the
+report lists the others with a limit whose device has had no record for over a year.
+
 ## What's proved, and what's tested
 These are proved for any records, once they've been read. A spell is one part's time in one slot.
 

@@ -1,4 +1,5 @@
 // Says when to replace parts, and which of those in use have got there.
+import time
 import ./cohorts { Cohort, Kind, Source }
 import ./lives { History, Life }
 import ./records { Hours }
@@ -50,8 +51,11 @@ pub fn advise(
   by_source
 }
 
-// The parts in use that need a look. A part whose hours are unknown may be past its limit too.
+// The parts in use that need a look.
 pub data Due { life: Life, limit: Hours }
+
+// A part whose hours are unknown may be past its limit too.
+fn is_due(life: Life, limit: Hours) -> Bool { life.hours() >= limit or life.basis() == :unknown }
 
 pub fn due_parts(history: History, kind: Kind, advice: Map<Source, Advice>) -> List<Due> {
   // A part that's still in a device is never left off the list once it may have reached its limit.
@@ -71,11 +75,31 @@ pub fn due_parts(history: History, kind: Kind, advice: Map<Source, Advice>) -> L
   var due = List<Due>()
   for life in kind.lives {
     limit = advice[cohorts.source_of(history, life)].limit() else continue
-    if life.fate() == :in_use and (life.hours() >= limit or life.basis() == :unknown) {
-      due.push(Due { life, limit })
-    }
+    if life.fate() == :in_use and is_due(life, limit) { due.push(Due { life, limit }) }
   }
 
   due.sort_by(part => part.limit - part.life.hours())
   due
+}
+
+const days_in_a_year = 365
+
+// A part that isn't due by its hours, but those stop at a record that's over a year old.
+pub data Unseen { life: Life, limit: Hours, last_record: time.Date }
+
+// Returns the oldest record first, with ties in the order of the lives.
+pub fn unseen_parts(history: History, kind: Kind, advice: Map<Source, Advice>) -> List<Unseen> {
+  last_date = history.last_date else return []
+  var unseen = List<Unseen>()
+  for life in kind.lives {
+    limit = advice[cohorts.source_of(history, life)].limit() else continue
+    if life.fate() != :in_use or is_due(life, limit) { continue }
+    last_record = history.last_seen[life.last_leg().stay.slot.device]
+    if time.days_between(last_record, last_date) > days_in_a_year {
+      unseen.push(Unseen { life, limit, last_record })
+    }
+  }
+
+  unseen.sort_by_int(part => part.last_record.day_number())
+  unseen
 }

@@ -41,3 +41,47 @@ test "parts in use are due from their limit on, or if their hours are unknown" {
   due = due_parts(history, cohorts.kinds_in(history)[0], limits)
   expect due.map(part => part.life.part) == ["worn", "just", "unread"]
 }
+
+// The parts that may be due, if those with no supplier have a limit of 100 hours.
+fn unseen_in(rows: [Str]) -> List<Text> {
+  history = history_of(rows + ["2026-01-01,repair,,,on the bench"])
+  limits = Map.of_pairs([
+    (Source.unknown_supplier, Advice.replace_at(100)),
+    (Source.supplier("Acme"), Advice.not_reached),
+  ])
+
+  unseen_parts(history, cohorts.kinds_in(history)[0], limits).map(part => part.life.part)
+}
+
+test "a part may be due only if it's in use, has a limit and isn't due already" {
+  expect unseen_in([
+    "2023-01-01,fit,P1,battery,young,0",
+    "2023-01-01,fit,P2,battery,due,0",
+    "2023-01-01,fit,P3,battery,out,0",
+    "2023-01-01,fit,P4,battery,unread",
+    "2023-01-01,fit,P5,battery,no limit,0,,,,Acme",
+    "2023-02-01,reading,P1,,,99.99",
+    "2023-02-01,reading,P2,,,100",
+    "2023-02-01,remove,P3,battery,out,50,working",
+    "2023-02-01,repair,P4",
+  ]) == ["young"]
+}
+
+test "any row that names a device is a record of it" {
+  row = each("reading,P1,,,0", "repair,P1", "meter,P1", "fit,P1,motor,M", "remove,P1,motor,M")
+  start: [Str] = ["2023-01-01,fit,P1,battery,A,0", "2023-02-01,reading,P1,,,0"]
+  expect unseen_in(start + ["2024-12-31,{row}"]) == ["A"]
+  expect unseen_in(start + ["2025-01-01,{row}"]).is_empty()
+}
+
+test "the oldest record comes first, and ties go in the order of the lives" {
+  expect unseen_in([
+    "2023-01-03,fit,P1,battery,B,0",
+    "2023-01-02,fit,P2,battery,A,0",
+    "2023-01-01,fit,P3,battery,C,0",
+    "2023-01-04,fit,P4,battery,D,0",
+    "2023-02-01,reading,P1,,,10",
+    "2023-02-01,reading,P2,,,30",
+    "2023-02-01,reading,P3,,,20",
+  ]) == ["D", "C", "A", "B"]
+}

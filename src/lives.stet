@@ -64,6 +64,7 @@ pub data History {
   record_count: Size,
   inferred_removals: Size,  // Some end a stay that's in no life.
   last_date: time.Date?,
+  last_seen: Map<Text, time.Date>,  // The date of the last row that names each device.
 }
 
 pub fn History.kind_of(self, life: Life) -> Str { @parts[life.part].kind }
@@ -276,6 +277,11 @@ pub fn rebuild(book: Logbook) -> History {
     }
   }
 
+  claim result.last_date == book.records.last()?.date
+  claim every device: Text {
+    result.last_seen.get(device) == records.last_row_date(book.records, device)
+  }
+
   var notes = book.notes
   odometers = meters.odometers(book, edit notes)
   ledger = tracking.follow_parts(book.records, edit notes)
@@ -297,5 +303,6 @@ pub fn rebuild(book: Logbook) -> History {
     record_count: book.records.size,
     inferred_removals: ledger.stays.count(stay => stay.end?.is_recorded == false),
     last_date: book.records.last()?.date,
+    last_seen: book.last_seen(),
   }
 }

@@ -58,3 +58,20 @@ pub fn Logbook.note_future_dates(edit self, today: time.Date) {
     }
   }
 }
+
+pub spec fn last_row_date(log: [Record], device: Str) -> time.Date? {
+  log[try log.find_last_where(record => record.device == device)].date
+}
+
+pub fn Logbook.last_seen(self) -> Map<Text, time.Date> {
+  claim every device: Text { result.get(device) == last_row_date(@records, device) }
+
+  var by_device = Map<Text, time.Date>()
+  for done, record in @records {
+    invariant every name: Text { by_device.get(name) == last_row_date(@records[..done], name) }
+
+    if record.device is some(device) { by_device[device] = record.date }
+  }
+
+  by_device
+}

@@ -1,7 +1,7 @@
 // The report that the workshop reads: a section for each kind of part.
 import printf
 import unicode
-import ./advice { Advice, Due }
+import ./advice { Advice, Due, Unseen }
 import ./cohorts { Kind, Source }
 import ./listings { marked_hours, whole_hours }
 import ./lives { Fate, History }
@@ -190,6 +190,23 @@ fn due_section(due: [Due]) -> Text {
   section("Due for replacement", rows, column => column >= 2)
 }
 
+fn unseen_section(unseen: [Unseen]) -> Text {
+  if unseen.is_empty() { return "" }
+  var rows: List<List<Text>> = [["part", "slot", "last record", "hours", "limit"]]
+  for part in unseen {
+    life = part.life
+    rows.push([
+      life.part,
+      "{life.last_leg().stay.slot}",
+      "{part.last_record}",
+      marked_hours(life.hours(), life.basis()),
+      whole_hours(part.limit),
+    ])
+  }
+
+  section("No record for over a year, so these may be due too", rows, column => column >= 3)
+}
+
 fn flags_section(flags: [Flag]) -> Text {
   if flags.is_empty() { return "\nNo device keeps wearing them out.\n" }
   var rows: List<List<Text>> = [["device", "failures", "in hours", "usual in those hours"]]
@@ -223,6 +240,7 @@ pub fn report(history: History, risk: Percent, repeats: Repeats) -> Text {
     text.add(suppliers_section(comparisons))
     text.add(advice_section(by_source, risk))
     text.add(due_section(advice.due_parts(history, kind, by_source)))
+    text.add(unseen_section(advice.unseen_parts(history, kind, by_source)))
     text.add(flags_section(wear.flag_devices(kind.lives, repeats)))
   }
 

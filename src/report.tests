@@ -94,3 +94,74 @@ test "a repair long after its device's last record leaves the advice and the due
 
     """
 }
+
+const three_failures: [Str] = [
+  "2025-01-01,fit,P2,battery,B,0,,,,Acme",
+  "2025-09-01,remove,P2,battery,B,2000,failed",
+  "2025-01-01,fit,P3,battery,C,0,,,,Acme",
+  "2025-09-01,remove,P3,battery,C,2500,failed",
+  "2025-01-01,fit,P4,battery,D,0,,,,Acme",
+  "2025-10-28,remove,P4,battery,D,2400,failed",
+]
+
+test "parts that aren't due are listed if their device has had no record for over 365 days" {
+  others: [Str] = [
+    "2022-06-01,fit,P5,battery,E,0,,,,Acme",
+    "2024-10-27,reading,P5,,,1500",
+    "2023-01-01,fit,P1,battery,A,1000,,,,Acme",
+    "2024-01-01,fit,P6,battery,F,0,,,,Acme",
+    "2024-10-28,reading,P6,,,1500",
+    "2023-01-01,fit,P7,battery,G,0,,,,Acme",
+    "2024-01-01,reading,P7,,,2100",
+  ]
+
+  expect report(history_of(three_failures + others), 10, 3) == """
+    13 records up to 2025-10-28, on 7 parts.
+
+    == battery ==
+
+    What became of them
+            lives  failed  in use  precaution  working  unexplained  hours unknown
+      Acme      7       3       4           0        0            0              0
+
+    Hours of use, with 95% ranges
+            10% fail by             half fail by        longest seen
+      Acme  2,000 (2,000 to 2,400)  2,400 (2,000 to ?)         2,500
+
+    Still working after this many hours
+             500  1,000  1,500  2,000  2,500
+      Acme  100%   100%   100%    75%     0%
+
+    When to replace, so that about 10% fail in use
+      Acme  at 2,000 hours
+
+    Due for replacement
+      part  slot        hours  limit
+      G     P7 battery  2,100  2,000
+
+    No record for over a year, so these may be due too
+      part  slot        last record  hours  limit
+      A     P1 battery  2023-01-01       0  2,000
+      E     P5 battery  2024-10-27   1,500  2,000
+
+    No device keeps wearing them out.
+
+    """
+}
+
+test "that list needs no due list before it, and marks hours that are estimated" {
+  others: [Str] = [
+    "2023-01-01,fit,P1,battery,A,0,,,,Volta",
+    "2023-01-11,reading,P1,,,100",
+    "2023-01-21,repair,P1",
+  ]
+
+  expect report(history_of(three_failures + others), 10, 3).contains("""
+      Volta  at 2,000 hours, going by all new parts
+
+    No record for over a year, so these may be due too
+      part  slot        last record      hours  limit
+      A     P1 battery  2023-01-21   about 200  2,000
+
+    """)
+}
