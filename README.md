@@ -122,9 +122,11 @@ These are proved for any records, once they've been read. A spell is one part's 
 - A flagged device's count is of just the failures that happened in it. A device is flagged just
   when that count is at least `--repeats`, and at least twice what the others have in as many known
   hours, if they have any. Its own count includes failures whose hours are unknown.
-- Given the limits, a part in use is due if it has reached its limit, or has one and unknown hours.
-  A part that has come out never is. Choosing the limits, and leaving younger parts off the list,
-  are only tested.
+- Given the limits, a part in use is due just if it has reached its limit, or has one and unknown
+  hours. A part that has come out never is.
+- A part in use that has a limit, in a device with no record for over a year, is on exactly one of
+  the two lists: those that are due, and those that may be. No other part is on the second. Choosing
+  the limits, and the order of the lists, are only tested.
 
 The proofs are about runs that finish, so they don't rule out a crash. That and all the rest are
 only tested: reading the file (apart from putting it in order of date, and letting in no date before

@@ -55,22 +55,44 @@ pub fn advise(
 pub data Due { life: Life, limit: Hours }
 
 // A part whose hours are unknown may be past its limit too.
-fn is_due(life: Life, limit: Hours) -> Bool { life.hours() >= limit or life.basis() == :unknown }
+fn is_due(life: Life, limit: Hours) -> Bool {
+  claim result != is_younger(life, limit)
 
-pub fn due_parts(history: History, kind: Kind, advice: Map<Source, Advice>) -> List<Due> {
+  life.hours() >= limit or life.basis() == :unknown
+}
+
+spec fn has_limit(history: History, advice: Map<Source, Advice>, life: Life, limit: Hours) -> Bool {
+  any source, given in advice {
+    cohorts.is_from(history, life, source)
+      and given is :replace_at(hours) | :follow_others(hours)
+      and hours == limit
+  }
+}
+
+spec fn is_younger(life: Life, limit: Hours) -> Bool {
+  life.legs.sum(leg => leg.use.hours.units) < limit.units
+    and life.legs.all(leg => leg.use.basis != :unknown)
+}
+
+fn due_parts(history: History, kind: Kind, advice: Map<Source, Advice>) -> List<Due> {
   // A part that's still in a device is never left off the list once it may have reached its limit.
   claim every life in kind.lives {
-    if life.legs[life.legs.size - 1].stay.end is none
-        and advice.get(cohorts.source_of(history, life))
-          is some(:replace_at(limit) | :follow_others(limit))
-        and (life.legs.sum(leg => leg.use.hours.units) >= limit.units
-          or life.legs.any(leg => leg.use.basis == :unknown)) {
-      result.has(Due { life, limit })
+    every limit: Hours {
+      if life.legs[life.legs.size - 1].stay.end is none
+          and has_limit(history, advice, life, limit)
+          and not is_younger(life, limit) {
+        result.has(Due { life, limit })
+      }
     }
   }
 
   // Nor is a part that has come out ever on it.
   claim every part in result { part.life.legs[part.life.legs.size - 1].stay.end is none }
+
+  // Nor one that's known to be younger than its limit.
+  claim every part in result {
+    has_limit(history, advice, part.life, part.limit) and not is_younger(part.life, part.limit)
+  }
 
   var due = List<Due>()
   for life in kind.lives {
@@ -87,11 +109,37 @@ const days_in_a_year = 365
 // A part that isn't due by its hours, but those stop at a record that's over a year old.
 pub data Unseen { life: Life, limit: Hours, last_record: time.Date }
 
+// The last record of the device that a part is still in, if that's over a year old.
+spec fn unseen_since(history: History, life: Life) -> time.Date? {
+  stay = life.legs[life.legs.size - 1].stay
+  last_record = try history.last_seen.get(stay.slot.device)
+  days = (try history.last_date).day_number() - last_record.day_number()
+  if stay.end is none and days > 365 { last_record } else { none }
+}
+
+spec fn may_be_due(history: History, advice: Map<Source, Advice>, part: Unseen) -> Bool {
+  has_limit(history, advice, part.life, part.limit)
+    and is_younger(part.life, part.limit)
+    and unseen_since(history, part.life) == part.last_record
+}
+
 // Returns the oldest record first, with ties in the order of the lives.
-pub fn unseen_parts(history: History, kind: Kind, advice: Map<Source, Advice>) -> List<Unseen> {
+fn unseen_parts(history: History, kind: Kind, advice: Map<Source, Advice>) -> List<Unseen> {
+  claim every part in result { may_be_due(history, advice, part) }
+  claim every part: Unseen {
+    if kind.lives.has(part.life) and may_be_due(history, advice, part) { result.has(part) }
+  }
+
   last_date = history.last_date else return []
   var unseen = List<Unseen>()
-  for life in kind.lives {
+  for done, life in kind.lives {
+    invariant every part in unseen { may_be_due(history, advice, part) }
+    invariant every part: Unseen {
+      if kind.lives[..done].has(part.life) and may_be_due(history, advice, part) {
+        unseen.has(part)
+      }
+    }
+
     limit = advice[cohorts.source_of(history, life)].limit() else continue
     if life.fate() != :in_use or is_due(life, limit) { continue }
     last_record = history.last_seen[life.last_leg().stay.slot.device]
@@ -102,4 +150,21 @@ pub fn unseen_parts(history: History, kind: Kind, advice: Map<Source, Advice>) -
 
   unseen.sort_by_int(part => part.last_record.day_number())
   unseen
+}
+
+pub data Watchlist { due: List<Due>, unseen: List<Unseen> }
+
+pub fn watchlist(history: History, kind: Kind, advice: Map<Source, Advice>) -> Watchlist {
+  // A part with a limit, in a device that the workshop has lost sight of, is on exactly one list.
+  claim every life in kind.lives {
+    every limit: Hours {
+      if has_limit(history, advice, life, limit)
+          and unseen_since(history, life) is some(last_record) {
+        result.due.has(Due { life, limit })
+          != result.unseen.has(Unseen { life, limit, last_record })
+      }
+    }
+  }
+
+  Watchlist { due: due_parts(history, kind, advice), unseen: unseen_parts(history, kind, advice) }
 }

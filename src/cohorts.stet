@@ -14,7 +14,7 @@ pub fn Source.label(self) -> Text {
   }
 }
 
-spec fn is_from(history: History, life: Life, source: Source) -> Bool {
+pub spec fn is_from(history: History, life: Life, source: Source) -> Bool {
   supplier = history.parts.get(life.part)?.supplier
   match source {
     :supplier(name) => not life.is_repaired and supplier == name

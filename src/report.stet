@@ -237,10 +237,11 @@ pub fn report(history: History, risk: Percent, repeats: Repeats) -> Text {
 
     comparisons = suppliers.compare(kind)
     by_source = advice.advise(kind, comparisons, risk)
+    watchlist = advice.watchlist(history, kind, by_source)
     text.add(suppliers_section(comparisons))
     text.add(advice_section(by_source, risk))
-    text.add(due_section(advice.due_parts(history, kind, by_source)))
-    text.add(unseen_section(advice.unseen_parts(history, kind, by_source)))
+    text.add(due_section(watchlist.due))
+    text.add(unseen_section(watchlist.unseen))
     text.add(flags_section(wear.flag_devices(kind.lives, repeats)))
   }
 
