@@ -46,6 +46,8 @@ Here A17 has run 400 + 350 + 700 = 1,450 hours, and is still in use.
   may give it.
 - `part` is a serial number that no other part has. Any one of its rows may give its `supplier` and
   its `kind`. Its kind is otherwise the name of the first slot that held it.
+- A repair starts a part's hours again, even if it counts as no failure, as when a battery that came
+  out as a `precaution` is given new cells. You then get a note. A service keeps the hours.
 - Names ignore case. A `note` column is yours to use.
 
 ## Checking the records
@@ -111,6 +113,8 @@ These are proved for any records, once they've been read. A spell is one part's 
   repair with no slot, the part's next spell is always so marked. That's only tested for a repair
   that names the slot that the part had left.
 - A life is a failure just when its last spell ended in one.
+- A part's hours never start again unless its last life ended in a failure, or the row that begins
+  the new one has a note that says so.
 
 **Curves, flags and parts that are due**
 - Each life whose hours are known is once in the sample of its kind and supplier, or of repaired
@@ -130,7 +134,7 @@ These are proved for any records, once they've been read. A spell is one part's 
 
 The proofs are about runs that finish, so they don't rule out a crash. That and all the rest are
 only tested: reading the file (apart from putting it in order of date, and letting in no date before
-1980), the notes, the comparison of suppliers, the advice and the printing. The statistics are
+1980), the other notes, the comparison of suppliers, the advice and the printing. The statistics are
 checked against published figures, and the lives against made-up workshops whose true histories are
 known. The notes are checked against the lives and hours on random records. 200,000 records take
 about a second.

@@ -176,7 +176,25 @@ spec fn legs_of(lives: [Life], part: Str) -> [Leg] {
   lives.flat_map(life => if life.part == part { life.legs } else { [] })
 }
 
-fn join_legs(legs: [Leg]) -> List<Life> {
+fn restart_text(part: Str) -> Text {
+  "{part} was repaired without having failed, so its hours start again"
+}
+
+// A part's hours never start again without a failure, or a note on the row where they do.
+spec fn restarts_are_told(lives: [Life], log: [Record], notes: [Note]) -> Bool {
+  every j, life in lives {
+    every i in 0..j {
+      if lives[i].part == life.part and every k in i + 1..j { lives[k].part != life.part } {
+        ended_in_failure(lives[i]) or any note in notes {
+          log.get(life.legs[0].stay.from)?.line == note.line
+            and note.text == restart_text(life.part)
+        }
+      }
+    }
+  }
+}
+
+fn join_legs(legs: [Leg], log: [Record], edit notes: List<Note>) -> List<Life> {
   // A part's lives hold every one of its legs, once and in order.
   claim every part: Text {
     legs_of(result, part) == legs.filter(leg => leg.stay.part == part)
@@ -190,6 +208,8 @@ fn join_legs(legs: [Leg]) -> List<Life> {
       }
     }
   }
+
+  claim restarts_are_told(result, log, notes)
 
   // A life is a new part's just if it's the part's first, and no repair came before it.
   claim every j, life in result {
@@ -217,6 +237,7 @@ fn join_legs(legs: [Leg]) -> List<Life> {
   for done, leg in legs {
     invariant every part, index in latest { index < lives.size and lives[index].part == part }
     invariant every i, life in lives { latest.get(life.part) is some(index) and i <= index }
+    invariant restarts_are_told(lives, log, notes)
 
     // No leg so far has been lost.
     invariant every part: Text {
@@ -240,6 +261,10 @@ fn join_legs(legs: [Leg]) -> List<Life> {
         last_life_grows(before, lives, index, leg, other)
       }
     } else {
+      if previous is some(index) and lives[index].fate() != :failed {
+        notes.push(Note { line: log[leg.stay.from].line, text: restart_text(part) })
+      }
+
       latest[part] = lives.size
       lives.push(Life { part, is_repaired, legs: [leg] })
     }
@@ -277,6 +302,7 @@ pub fn rebuild(book: Logbook) -> History {
     }
   }
 
+  claim restarts_are_told(result.lives, book.records, result.notes)
   claim result.last_date == book.records.last()?.date
   claim every device: Text {
     result.last_seen.get(device) == records.last_row_date(book.records, device)
@@ -286,7 +312,7 @@ pub fn rebuild(book: Logbook) -> History {
   odometers = meters.odometers(book, edit notes)
   ledger = tracking.follow_parts(book.records, edit notes)
   legs = measure_all(ledger.stays, book.records, odometers, edit notes)
-  lives = join_legs(legs)
+  lives = join_legs(legs, book.records, edit notes)
   prove every part: Text {
     legs_of(lives, part).map(leg => leg.stay) == ledger.stays.filter(
       stay => stay.part == part and not is_set_aside(stay, book.records, odometers)

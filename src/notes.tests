@@ -152,6 +152,32 @@ test "a row that says failed is refused, counted or noted, whichever of its cell
     or history.notes.any(note => note.line == 4)
 }
 
+const restarted = "A was repaired without having failed, so its hours start again."
+
+test "hours that start again with no failure get a note, and a service keeps them" {
+  rows = [
+    "2024-01-01,fit,P1,battery,A,0,,,,Acme",
+    "2025-01-01,remove,P1,battery,A,5000,precaution",
+    "2025-01-05,repair,,,A",
+    "2025-02-01,fit,P2,battery,A,0",
+    "2024-01-01,fit,P3,battery,B,0,,,,Acme",
+    "2025-01-01,remove,P3,battery,B,4000,precaution",
+    "2025-01-05,repair,,,B,,precaution",
+    "2025-02-01,fit,P3,battery,B,4000",
+  ]
+
+  expect history_of(rows).lives.map(life => life.hours()) == [5000, 4000, 0]
+  expect checked(rows) == ["line 4: {not_counted}", "line 5: {restarted}", "8 records, 2 notes."]
+}
+
+test "the note that hours start again goes by a reason that's written after the fitting" {
+  start: [Str] = [fit_a, bench_a, "2025-06-06,fit,P2,battery,A,0"]
+  late = "2025-06-07,remove,P1,battery,A,2000"
+  expect checked(start + ["{late},failed"]) == ["4 records, 0 notes."]
+  expect checked(start + ["{late},working"])
+    == ["line 3: {not_counted}", "line 4: {restarted}", "4 records, 2 notes."]
+}
+
 type Device = Int where 1 <= it <= 2
 
 // What a job card says about part A, whether or not it could be true.
@@ -375,4 +401,17 @@ test "repairs over a week apart never share a failure without a note" (days: Lis
         or outcome.says(later, "isn't counted")
     }
   }
+}
+
+test "a row notes that hours start again just if it begins a life after one that didn't fail" (
+  days: List<Workday>,
+) {
+  history = history_of(rows_of(days).map(row => row[..]))
+  own = history.lives.filter(life => life.part == "A")
+  var lines = List<Size>()
+  for index in 1..own.size {
+    if own[index - 1].fate() != :failed { lines.push(own[index].legs[0].stay.from + 2) }
+  }
+
+  expect history.notes.filter(note => "{note.text}." == restarted).map(note => note.line) == lines
 }
