@@ -313,6 +313,7 @@ pub fn follow_parts(log: [Record], edit notes: List<Note>) -> Ledger {
   for done, record in log {
     invariant tracker.ledger.now == done
 
+    // Each stay has the reason that the records so far give it.
     invariant every i in 0..tracker.ledger.stays.size {
       has_right_reason(log[..done], tracker.ledger.stays, i)
     }
