@@ -1,7 +1,9 @@
 # Notes
 
 ## Open questions
-None.
+- Should a later fitting get the "already on record" note if its `earlier_use` is just what the
+  records give for that part? Rule 8 could be read as saying no. It does get it, since the value is
+  set aside without being compared, and rule 7 says to tell.
 
 ## Rules that must always hold
 1. A part is in at most one device at a time.
@@ -9,17 +11,23 @@ None.
 3. A part that's still working, or was removed as a precaution, never counts as a failure.
 4. Replacing an hour meter never erases accumulated hours.
 5. A part keeps its hours when it moves to another device, and gains none on the shelf.
-6. A part that hasn't failed yet counts as a survivor for the hours that it ran, and no longer.
+6. A part that hasn't failed yet counts as a survivor for the hours that it was watched, and no
+   longer.
 7. Whatever the program infers or sets aside, it says so, with the line of the record. That
    includes an inferred failure, and a meter that's replaced unread. The hours of a fitting or
    removal that has no reading of its own get no note, since those lives are already marked as
-   estimated or unknown.
+   estimated or unknown. Nor do earlier hours that are estimated from a date.
 8. Complete records that agree with each other get no notes.
 9. A part whose removal is inferred has hours for all of its days up to that removal, or else its
    hours are unknown.
 10. A part in use that has a limit, in a device with no record for over a year, is on exactly one
     of the two lists: those that are due, and those that may be.
 11. A part's hours never start again without a failure or a note.
+12. A part counts on a curve, and for or against its supplier, only at ages at which it was watched:
+    from its earlier hours to its total, both included.
+13. Earlier hours count once, in the part's first life, and never as a device's.
+14. Records without `earlier_use` give the answers that they gave before there was such a column,
+    apart from `earlier_hours`.
 
 ## Other rules
 Records
@@ -27,11 +35,14 @@ Records
   it may be two parts. Rows that contradict each other in any other way get a note.
 - Cells may be separated by commas, semicolons, tabs or bars. The decimal mark is always a point.
 - An unknown column gets a note, unless it's empty and has no name. So does a date after tomorrow.
-- A date before 1980-01-01 makes a row that can't be read.
+- A date before 1980-01-01 makes a row that can't be read. That goes for one in `earlier_use` too,
+  and so does one there that's after its fitting.
 
 Parts
-- A part is new when it's first fitted. Entering one that's already in service as a `fit` makes its
-  life look shorter than it is.
+- A part is new when it's first fitted, unless that row's `earlier_use` says otherwise.
+- An `earlier_use` counts only if no fitting, removal or repair of the part comes before it, by date
+  and then in the file's order. A service doesn't matter. Any other value, even 0, is set aside with
+  a note, and the rest of its row stands.
 - A part hasn't failed just because nobody wrote down why it came out. That flatters the estimates
   if most such parts did fail, so the report shows that worst case too.
 - A repair means that the part broke and was mended, which ends its life as a failure. What it runs
@@ -84,12 +95,22 @@ Hours
 - The days from a device's last record to an inferred removal are estimated in the same way, rounded
   down to a hundredth of an hour, with no note of their own. Only the part that left gains those
   hours. One that's still in the device is as old as it was at the last record.
+- The days from a label's date to the fitting go at the pace of the device that the part was fitted
+  to, rounded down to a hundredth of an hour. At a pace of 0 that's "about 0", and not a new part.
+- `part` and `earlier_hours` mark the earlier hours by how well those are known, whatever the rest
+  of the life is.
 - A life with any unknown hours is on no curve, not even as a survivor for the hours that are known.
   Its failure still counts toward flagging a device.
 
 The report
 - Repaired parts have their own curve. Neither they nor parts with no supplier are in the
   comparison of suppliers.
+- A curve that has reached 0 stays there. Its later steps have their own counts, and repeat that
+  step's `working`, `low` and `high`.
+- "Still working" has `-` below the youngest age at which that curve watched a part. In a later gap
+  it keeps the last figure.
+- A curve's unwatched hours are totaled from 0 to its longest life, and listed from one hour on.
+  With no such curve there's no table.
 - A supplier gets a verdict if both it and the rest have had, or should have had, 3 failures. The
   level is 5%, divided by the number of suppliers if there are more than two.
 - Advice on when to replace needs 3 failures. With fewer, a group follows the figure for all new
