@@ -4,16 +4,20 @@ import ./parse
 import ./records { Logbook }
 
 pub const header = "date,event,device,slot,part,hours,reason,new_hours,kind,supplier"
+const used_header = "date,event,device,slot,part,supplier,hours,reason,earlier_use"
 
 // Makes a file of these rows, so the first is on line 2. A row may leave off its last cells.
-pub fn file_of(rows: [Str]) -> Text {
-  var text = "{header}\n"
+pub fn file_of(rows: [Str], columns: Str = header) -> Text {
+  var text = "{columns}\n"
   for row in rows {
-    text.add("{row}{",".repeat(header.count(",") - row.count(","))}\n")
+    text.add("{row}{",".repeat(columns.count(",") - row.count(","))}\n")
   }
 
   text
 }
+
+// The same, with the columns for parts that were already in use.
+pub fn used_file_of(rows: [Str]) -> Text { file_of(rows, used_header) }
 
 pub fn logbook_of(rows: [Str]) -> Logbook { parse.logbook(file_of(rows)) }
 

@@ -3,13 +3,25 @@
 import csv
 import time
 import unicode
-import ./records { Event, Hours, Logbook, MeterHours, Note, Part, Reason, Record, Slot }
+import ./records { EarlierUse, Event, Hours, Logbook, MeterHours, Note, Part, Reason, Record, Slot }
 
 pub data Unreadable { mistakes: List<Note> }
 
 data Mistake { text: Text }
 
-type Column = date | event | device | slot | part | kind | supplier | hours | reason | new_hours
+type Column =
+  | date
+  | event
+  | device
+  | slot
+  | part
+  | kind
+  | supplier
+  | hours
+  | reason
+  | new_hours
+  | earlier_use
+
 type Action = fit | remove | repair | reading | meter
 
 // A cell that its row has no use for is refused, since ignoring it could lose a failure.
@@ -18,6 +30,7 @@ table takes(action: Action, column: Column) -> Bool {
   :fit or :remove or :repair | :slot or :part or :kind or :supplier => true
   :remove or :repair         | :reason                              => true
   :meter                     | :new_hours                           => true
+  :fit                       | :earlier_use                         => true
   _                          | _                                    => false
 }
 
@@ -31,10 +44,14 @@ fn Row.required(self, column: Column) -> Str {
 // An earlier year is a slip, which would add years of estimated hours.
 const earliest_year = 1980
 
+fn refuse_if_early(date: time.Date) {
+  if date.year < earliest_year { fail Mistake { text: "{date} is before {earliest_year}" } }
+}
+
 fn Row.date(self) -> time.Date {
   cell = @required(:date)
   date = time.Date.read(cell) else fail Mistake { text: "\"{cell}\" isn't a date like 2026-03-31" }
-  if date.year < earliest_year { fail Mistake { text: "{date} is before {earliest_year}" } }
+  refuse_if_early(date)
   date
 }
 
@@ -74,6 +91,18 @@ fn Row.hours(self, column: Column) -> MeterHours? {
   hours
 }
 
+fn Row.earlier_use(self) -> EarlierUse? {
+  cell = try @cells.get(:earlier_use)
+  if cell.lower_ascii() == "unknown" { return :unknown }
+  if meter_hours(cell) is some(hours) { return :hours(hours) }
+  date = time.Date.read(cell)
+    else fail Mistake { text: "\"{cell}\" isn't hours, a date or unknown" }
+
+  refuse_if_early(date)
+  if date > @date() { fail Mistake { text: "{date} is after the fitting" } }
+  :since(date)
+}
+
 fn Row.slot(self) -> Slot { Slot { device: @required(:device), name: @required(:slot) } }
 
 fn Row.repair(self) -> Event {
@@ -92,7 +121,7 @@ fn Row.repair(self) -> Event {
 
 fn Row.event(self) -> Event {
   match @action() {
-    :fit => :fit(@required(:part), @slot())
+    :fit => :fit(@required(:part), @slot(), @earlier_use())
     :remove => :remove(@required(:part), @slot(), @reason() else :unknown)
     :repair => @repair()
     :reading => {
@@ -168,7 +197,7 @@ fn Catalog.add(edit self, row: Row) {
 fn first_slots(by_date: [Record]) -> Map<Text, Text> {
   var names = Map<Text, Text>()
   for record in by_date {
-    if record.event is :fit(part, slot) | :remove(part, slot, _) | :repair(part, some(slot)) {
+    if record.event is :fit(part, slot, _) | :remove(part, slot, _) | :repair(part, some(slot)) {
       if not names.has(part) { names[part] = slot.name }
     }
   }

@@ -1,4 +1,4 @@
-import ./helpers { file_of, logbook_of }
+import ./helpers { file_of, logbook_of, used_file_of }
 
 fn mistakes_in(text: Str) -> List<Text> {
   _ = logbook(text) catch e {
@@ -12,7 +12,7 @@ fn event_of(row: Str) -> Event { logbook_of([row]).records[0].event }
 
 test "each kind of row becomes its event" {
   slot = Slot { device: "P1", name: "battery" }
-  expect event_of("2026-01-01,fit,P1,battery,A") == :fit("A", slot)
+  expect event_of("2026-01-01,fit,P1,battery,A") == :fit("A", slot, none)
   expect event_of("2026-01-01,Remove,P1,battery,A,,FAILED") == :remove("A", slot, :failed)
   expect event_of("2026-01-01,remove,P1,battery,A") == :remove("A", slot, :unknown)
   expect event_of("2026-01-01,repair,P1,battery,A") == :repair("A", slot)
@@ -136,4 +136,46 @@ test "a cell is read, refused or pointed out, under any heading but note" {
 test "a note or a mistake in the header has the header's line" {
   expect logbook("\n\ndate,event,cost\n").notes.map(note => note.line) == [3]
   expect mistakes_in("\n\ndate\n") == ["3: there's no column named event"]
+}
+
+fn earlier_use_in(cell: Str) -> EarlierUse? {
+  book = logbook(used_file_of(["2025-01-01,fit,P1,battery,A,,0,,{cell}"]))
+  :fit(_, _, earlier_use) = book.records[0].event else panic("that row is a fitting")
+  earlier_use
+}
+
+test earlier_use_in {
+  " "          => none
+  "0"          => :hours(0)
+  "1200.5"     => :hours(1200.5)
+  "2024"       => :hours(2024)
+  "1980-01-01" => :since(time.Date { year: 1980, month: 1, day: 1 })
+  "2025-01-01" => :since(time.Date { year: 2025, month: 1, day: 1 })
+  " UnKnown"   => :unknown
+}
+
+test "earlier use is hours, a date from 1980 to the fitting, or unknown" {
+  (cell, mistake) = each(
+    ("old", "\"old\" isn't hours, a date or unknown"),
+    ("-1", "\"-1\" isn't hours, a date or unknown"),
+    ("1.500", "\"1.500\" isn't hours, a date or unknown"),
+    ("2024-02-30", "\"2024-02-30\" isn't hours, a date or unknown"),
+    ("1979-12-31", "1979-12-31 is before 1980"),
+    ("2025-01-02", "2025-01-02 is after the fitting"),
+    ("2025-03-01", "2025-03-01 is after the fitting"),
+  )
+
+  expect mistakes_in(used_file_of(["2025-01-01,fit,P1,battery,A,,0,,{cell}"])) == ["2: {mistake}"]
+}
+
+test "only a fitting may give earlier use" {
+  (event, rest) = each(
+    ("remove", "P1,battery,A,,100,failed,500"),
+    ("repair", "P1,battery,A,,100,,0"),
+    ("reading", "P1,,,,100,,unknown"),
+    ("meter", "P1,,,,100,,2024-01-01"),
+  )
+
+  expect mistakes_in(used_file_of(["2025-02-01,{event},{rest}"]))
+    == ["2: earlier_use has to be blank in a {event} row"]
 }

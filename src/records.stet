@@ -17,8 +17,14 @@ pub Slot is Shown {
 // Why a part came out.
 pub type Reason = failed | precaution | working | unknown
 
+// What a part had run before a fitting.
+pub type EarlierUse =
+  | hours(MeterHours)
+  | since(time.Date)  // The day on which it went into use.
+  | unknown
+
 pub type Event =
-  | fit(part: Text, slot: Slot)
+  | fit(part: Text, slot: Slot, earlier_use: EarlierUse?)
   | remove(part: Text, slot: Slot, reason: Reason)
   | repair(part: Text, slot: Slot?)  // The part broke and was mended. With no slot, on the bench.
   | service(part: Text, slot: Slot)  // Work on a part that isn't known to have broken.

@@ -269,7 +269,7 @@ fn Tracker.apply(edit self, log: [Record], record: Record) {
   }
 
   match record.event {
-    :fit(part, slot) => @fit(record, part, slot)
+    :fit(part, slot, _) => @fit(record, part, slot)
     :remove(part, slot, reason) => @remove(log, record, part, slot, reason)
     :repair(part, slot) => @repair(log, record, part, slot)
     :service(part, slot) => @service(record, part, slot)

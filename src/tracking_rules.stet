@@ -99,7 +99,7 @@ spec fn has_right_reason(log: [Record], all_stays: [Stay], i: Int) -> Bool {
 
 spec fn can_begin(event: Event, stay: Stay) -> Bool {
   match stay.start {
-    :fitted => event == :fit(stay.part, stay.slot)
+    :fitted => event is :fit(part, slot, _) and part == stay.part and slot == stay.slot
     :repaired_in_place => event == :repair(stay.part, stay.slot)
     :unrecorded =>
       names(event, stay) and event is not :repair(_, none) and is_over_by(stay, stay.from)
@@ -109,7 +109,7 @@ spec fn can_begin(event: Event, stay: Stay) -> Bool {
 // Whether a record takes this stay's part out, repairs it, or shows that it can't still be there.
 spec fn can_end(event: Event, stay: Stay) -> Bool {
   match event {
-    :fit(part, slot) => (part == stay.part) != (slot == stay.slot)
+    :fit(part, slot, _) => (part == stay.part) != (slot == stay.slot)
     :remove(part, slot, _) | :repair(part, some(slot)) => part == stay.part or slot == stay.slot
     :repair(part, none) => part == stay.part
     else => false
@@ -126,7 +126,7 @@ spec fn is_on_record(log: [Record], stay: Stay) -> Bool {
 // After a fitting the part is in the slot. After a removal, or a repair on the bench, it isn't.
 spec fn is_obeyed(event: Event, step: Int, all_stays: [Stay]) -> Bool {
   match event {
-    :fit(part, slot) => any stay in all_stays {
+    :fit(part, slot, _) => any stay in all_stays {
       stay.part == part and stay.slot == slot and covers(stay, step)
     }
     :remove(_, _, _) | :repair(_, none) => every stay in all_stays {
