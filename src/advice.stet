@@ -70,7 +70,8 @@ spec fn has_limit(history: History, advice: Map<Source, Advice>, life: Life, lim
 }
 
 spec fn is_younger(life: Life, limit: Hours) -> Bool {
-  life.legs.sum(leg => leg.use.hours.units) < limit.units
+  life.earlier.hours.units + life.legs.sum(leg => leg.use.hours.units) < limit.units
+    and life.earlier.basis != :unknown
     and life.legs.all(leg => leg.use.basis != :unknown)
 }
 

@@ -1,4 +1,4 @@
-import ./helpers { history_of }
+import ./helpers { history_of, used_history_of }
 import ./trial { sample_of }
 
 // Advises on a supplier with this sample, beside one whose parts fail at 10, 20, 30 and 40 hours.
@@ -40,6 +40,20 @@ test "parts in use are due from their limit on, or if their hours are unknown" {
   limits = Map.of_pairs([(Source.unknown_supplier, Advice.replace_at(100))])
   due = due_parts(history, cohorts.kinds_in(history)[0], limits)
   expect due.map(part => part.life.part) == ["worn", "just", "unread"]
+}
+
+test "earlier hours count toward being due" {
+  history = used_history_of([
+    "2026-01-01,fit,P1,battery,young,,0,,89.99",
+    "2026-01-01,fit,P2,battery,just,,0,,90",
+    "2026-01-01,fit,P3,battery,unlabeled,,0,,unknown",
+    "2026-02-01,reading,P1,,,,10",
+    "2026-02-01,reading,P2,,,,10",
+  ])
+
+  limits = Map.of_pairs([(Source.unknown_supplier, Advice.replace_at(100))])
+  due = due_parts(history, cohorts.kinds_in(history)[0], limits)
+  expect due.map(part => part.life.part) == ["just", "unlabeled"]
 }
 
 // The parts that may be due, if those with no supplier have a limit of 100 hours.

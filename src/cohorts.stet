@@ -50,12 +50,12 @@ pub data Cohort {
 
 // An observation has all of its life's hours, and is a failure just if the life ended in one.
 spec fn describes(seen: Observation, life: Life) -> Bool {
-  seen.hours.units == life.legs.sum(leg => leg.use.hours.units)
+  seen.hours.units == life.earlier.hours.units + life.legs.sum(leg => leg.use.hours.units)
     and seen.has_failed == lives.ended_in_failure(life)
 }
 
 spec fn is_timed(life: Life) -> Bool {
-  every leg in life.legs { leg.use.basis != :unknown }
+  life.earlier.basis != :unknown and every leg in life.legs { leg.use.basis != :unknown }
 }
 
 // The sample has one observation for each of these lives whose hours are known, and no others.

@@ -22,3 +22,7 @@ pub fn used_file_of(rows: [Str]) -> Text { file_of(rows, used_header) }
 pub fn logbook_of(rows: [Str]) -> Logbook { parse.logbook(file_of(rows)) }
 
 pub fn history_of(rows: [Str]) -> lives.History { lives.rebuild(logbook_of(rows)) }
+
+pub fn used_history_of(rows: [Str]) -> lives.History {
+  lives.rebuild(parse.logbook(used_file_of(rows)))
+}

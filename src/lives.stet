@@ -3,7 +3,8 @@
 part proofs/lives
 
 import time
-import ./meters { Basis, Odometer, Point, Use }
+import ./earlier_use
+import ./meters { Basis, Odometer, Point, Use, no_use }
 import ./records { Hours, Logbook, Note, Part, Record }
 import ./stays { Stay }
 import ./tracking
@@ -29,7 +30,8 @@ pub fn Leg.fate(self) -> Fate {
   }
 }
 
-pub data Life { part: Text, is_repaired: Bool, legs: List<Leg> } where legs.size > 0
+// `earlier` is what the part ran before the records began. It's in no leg, since no device ran it.
+pub data Life { part: Text, is_repaired: Bool, earlier: Use, legs: List<Leg> } where legs.size > 0
 
 pub fn Life.last_leg(self) -> read Leg { @legs[@legs.size - 1] }
 
@@ -43,16 +45,17 @@ pub fn Life.fate(self) -> Fate {
 
 // If the basis is unknown, these are just the hours that are known.
 pub fn Life.hours(self) -> Hours {
-  claim result.units == @legs.sum(leg => leg.use.hours.units)
+  claim result.units == @earlier.hours.units + @legs.sum(leg => leg.use.hours.units)
 
-  @legs.sum(leg => leg.use.hours)
+  @earlier.hours + @legs.sum(leg => leg.use.hours)
 }
 
 pub fn Life.basis(self) -> Basis {
-  claim (result == :unknown) == @legs.any(leg => leg.use.basis == :unknown)
-  claim (result == :read) == @legs.all(leg => leg.use.basis == :read)
+  claim (result == :unknown)
+    == (@earlier.basis == :unknown or @legs.any(leg => leg.use.basis == :unknown))
+  claim (result == :read) == (@earlier.basis == :read and @legs.all(leg => leg.use.basis == :read))
 
-  var basis = Basis.read
+  var basis = @earlier.basis
   for leg in @legs { basis = meters.worse(basis, leg.use.basis) }
   basis
 }
@@ -176,6 +179,11 @@ spec fn legs_of(lives: [Life], part: Str) -> [Leg] {
   lives.flat_map(life => if life.part == part { life.legs } else { [] })
 }
 
+// Whether the life at this position is its part's first.
+spec fn is_first(lives: [Life], j: Int) -> Bool {
+  lives.get(j) is some(life) and every i in 0..j { lives[i].part != life.part }
+}
+
 fn restart_text(part: Str) -> Text {
   "{part} was repaired without having failed, so its hours start again"
 }
@@ -194,7 +202,12 @@ spec fn restarts_are_told(lives: [Life], log: [Record], notes: [Note]) -> Bool {
   }
 }
 
-fn join_legs(legs: [Leg], log: [Record], edit notes: List<Note>) -> List<Life> {
+fn join_legs(
+  legs: [Leg],
+  earlier_uses: Map<Text, Use>,
+  log: [Record],
+  edit notes: List<Note>,
+) -> List<Life> {
   // A part's lives hold every one of its legs, once and in order.
   claim every part: Text {
     legs_of(result, part) == legs.filter(leg => leg.stay.part == part)
@@ -215,6 +228,12 @@ fn join_legs(legs: [Leg], log: [Record], edit notes: List<Note>) -> List<Life> {
   claim every j, life in result {
     life.is_repaired
       == (follows_repair(life.legs[0]) or any i in 0..j { result[i].part == life.part })
+  }
+
+  // Earlier use counts once, in the part's first life.
+  claim every j, life in result {
+    life.earlier
+      == if is_first(result, j) { earlier_uses.get(life.part) else no_use } else { no_use }
   }
 
   // No life goes on across a repair.
@@ -265,8 +284,9 @@ fn join_legs(legs: [Leg], log: [Record], edit notes: List<Note>) -> List<Life> {
         notes.push(Note { line: log[leg.stay.from].line, text: restart_text(part) })
       }
 
+      earlier = if previous is none { earlier_uses.get(part) else no_use } else { no_use }
       latest[part] = lives.size
-      lives.push(Life { part, is_repaired, legs: [leg] })
+      lives.push(Life { part, is_repaired, earlier, legs: [leg] })
     }
   }
 
@@ -290,6 +310,21 @@ spec fn are_lives_of(
   }
 }
 
+// A part's first life has the earlier use that the records give, and its other lives have none.
+spec fn count_earlier_use_once(
+  lives: [Life],
+  log: [Record],
+  odometers: Map<Text, Odometer>,
+) -> Bool {
+  every j, life in lives {
+    if is_first(lives, j) {
+      earlier_use.is_of(life.part, log, odometers, life.earlier)
+    } else {
+      life.earlier.hours == 0 and life.earlier.basis == :read
+    }
+  }
+}
+
 pub fn rebuild(book: Logbook) -> History {
   proved require records.are_by_date(book.records)
 
@@ -299,6 +334,7 @@ pub fn rebuild(book: Logbook) -> History {
       log == book.records
         and read_from.records == log
         and are_lives_of(result.lives, ledger.stays, log, odometers)
+        and count_earlier_use_once(result.lives, log, odometers)
     }
   }
 
@@ -312,7 +348,8 @@ pub fn rebuild(book: Logbook) -> History {
   odometers = meters.odometers(book, edit notes)
   ledger = tracking.follow_parts(book.records, edit notes)
   legs = measure_all(ledger.stays, book.records, odometers, edit notes)
-  lives = join_legs(legs, book.records, edit notes)
+  earlier_uses = earlier_use.by_part(book.records, odometers, edit notes)
+  lives = join_legs(legs, earlier_uses, book.records, edit notes)
   prove every part: Text {
     legs_of(lives, part).map(leg => leg.stay) == ledger.stays.filter(
       stay => stay.part == part and not is_set_aside(stay, book.records, odometers)

@@ -110,6 +110,12 @@ spec fn Odometer.at_pace(self, days: Int) -> Int {
   share_of(pace.hours.units, days, pace.days)
 }
 
+// Whether this use is that many days at the device's pace, or is unknown for want of a pace.
+pub spec fn Odometer.estimates(self, days: Int, use: Use) -> Bool {
+  use.hours.units == @at_pace(days)
+    and if @pace is none { use.basis == :unknown } else { use.basis == :estimated }
+}
+
 pub spec fn Odometer.total_by(self, log: [Record], step: Int) -> Int {
   record = log.get(step) else return 0
   @total_at(step, record.date)

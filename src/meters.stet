@@ -17,6 +17,9 @@ pub fn worse(a: Basis, b: Basis) -> Basis {
 
 pub data Use { hours: Hours, basis: Basis } where hours >= 0
 
+pub const no_use = Use { hours: 0, basis: :read }
+pub const unknown_use = Use { hours: 0, basis: :unknown }
+
 // `meter` counts the recorded replacements before this reading. `shows` is none where the meter
 // wasn't read.
 data Reading { at: Point, line: Size, meter: Size, shows: MeterHours? }
@@ -262,6 +265,14 @@ pub fn Odometer.use_between(self, from: Point, to: Point) -> Use {
     hours: end.total - start.total,
     basis: if is_read { :read } else if @pace is not none { :estimated } else { :unknown },
   }
+}
+
+// What the device usually runs in this many days.
+pub fn Odometer.estimate(self, days: Size) -> Use {
+  claim @estimates(days, result)
+
+  pace = @pace else return unknown_use
+  Use { hours: pace.hours_in(days), basis: :estimated }
 }
 
 // A device's readings begin at its first record and end at its last, read or not.

@@ -3,8 +3,10 @@
 import time
 import ./helpers { history_of }
 import ./lives { Fate, History }
+import ./parse
 import ./records { Hours, Reason }
 import ./report
+import ./wear
 
 type Device = Int where 0 <= it <= 2
 type PartNumber = Int where 0 <= it <= 3
@@ -198,4 +200,35 @@ test "in steady use, a part has hours for all of its days, however few were reco
       expect leg.use.hours == Hours(days * daily[last.device])
     }
   }
+}
+
+type Label = blank | hours(u16) | since(Day) | unknown
+
+// The history of these rows, with each fitting's label as its earlier use.
+fn labeled_history(entries: [(Entry, Label)]) -> History {
+  rows = entries.map(((entry, label)) => {
+    cell = match label {
+      :blank => ""
+      :hours(hours) => "{hours}"
+      :since(day) => "2025-12-{day.zero_pad(2)}"
+      :unknown => "unknown"
+    }
+
+    if entry.scribble is :fit(_) { "{entry.row()},,,,,{cell}" } else { entry.row() }
+  })
+
+  file = helpers.file_of(rows.map(row => row[..]), "{helpers.header},earlier_use")
+  lives.rebuild(parse.logbook(file))
+}
+
+test "earlier use changes no device's hours or flag, and no repaired life" (
+  entries: List<(Entry, Label)>,
+) {
+  rows = entries.map(((entry, _)) => entry.row())
+  plain = history_of(rows.map(row => row[..])).lives
+  labeled = labeled_history(entries)
+  expect labeled.lives.map(life => life.legs) == plain.map(life => life.legs)
+  expect wear.flag_devices(labeled.lives, 2) == wear.flag_devices(plain, 2)
+  expect labeled.lives.filter(life => life.is_repaired) == plain.filter(life => life.is_repaired)
+  expect not report.report(labeled, 10, 2).is_empty()
 }
