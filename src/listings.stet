@@ -4,7 +4,7 @@ import printf
 import unicode
 import ./cohorts
 import ./lives { History, Leg, Life }
-import ./meters { Basis }
+import ./meters { Basis, no_use }
 import ./records { Hours }
 
 pub fn notes(history: History) -> Text {
@@ -34,10 +34,15 @@ fn start_date(leg: Leg) -> Text {
 
 fn end_date(leg: Leg) -> Text { leg.to.map(date => "{date}") else "" }
 
+fn hours_cell(hours: Hours, basis: Basis) -> Text {
+  if basis == :unknown { "" } else { records.exact(hours) }
+}
+
 pub fn lives_csv(history: History) -> Text {
   var out = csv.Writer.for_people(',', line_ending: :lf)
   out.write_row([
     "part", "kind", "supplier", "condition", "from", "to", "hours", "basis", "fate", "devices",
+    "earlier_hours",
   ])
 
   for life in history.lives {
@@ -50,10 +55,11 @@ pub fn lives_csv(history: History) -> Text {
       if life.is_repaired { "repaired" } else { "new" },
       start_date(life.legs[0]),
       end_date(life.last_leg()),
-      if life.basis() == :unknown { "" } else { records.exact(life.hours()) },
+      hours_cell(life.hours(), life.basis()),
       life.basis().name,
       life.fate().name,
       devices.join(" > "),
+      hours_cell(life.earlier.hours, life.earlier.basis),
     ])
   }
 
@@ -104,6 +110,11 @@ pub fn part_story(history: History, name: Str) -> Text? {
   for life in found {
     text.add("\n{if life.is_repaired { "After a repair" } else { "First life" }}: ")
     text.add("{marked_hours(life.hours(), life.basis())} hours, {life.fate().label}\n")
+    if life.earlier != no_use {
+      earlier = marked_hours(life.earlier.hours, life.earlier.basis)
+      text.add("  before the records: {earlier} hours\n")
+    }
+
     var rows: List<List<Text>> = [["  slot", "from", "to", "hours", "outcome"]]
     for leg in life.legs { rows.push(leg_row(leg)) }
     text.add(unicode.format_table(rows, [:left, :left, :left, :right]))

@@ -1,6 +1,6 @@
 // These tests run the real main on a simulated machine.
 import server/scenarios { CommandResult, run_command }
-import ./helpers { file_of }
+import ./helpers { file_of, used_file_of }
 
 fn with_records(rows: [Str], scene: fn()) {
   text = file_of(rows)
@@ -57,9 +57,9 @@ test "a meter that's replaced unread gets a note, which the report counts" with 
   with_records(rows, () => {
     expect run_command("lives log.csv") == CommandResult {
       stdout: """
-        part,kind,supplier,condition,from,to,hours,basis,fate,devices
-        A,battery,Acme,new,2025-01-01,,1300,estimated,in_use,P1
-        B,battery,Acme,new,2025-01-01,,600,read,in_use,P2
+        part,kind,supplier,condition,from,to,hours,basis,fate,devices,earlier_hours
+        A,battery,Acme,new,2025-01-01,,1300,estimated,in_use,P1,0
+        B,battery,Acme,new,2025-01-01,,600,read,in_use,P2,0
 
         """,
     }
@@ -107,8 +107,8 @@ test "the first day of 1980 is read" with scenarios {
   with_records(["1980-01-01,fit,P1,battery,A,0,,,,Acme", "1980-02-01,reading,P1,,,300"], () => {
     expect run_command("lives log.csv") == CommandResult {
       stdout: """
-        part,kind,supplier,condition,from,to,hours,basis,fate,devices
-        A,battery,Acme,new,1980-01-01,,300,read,in_use,P1
+        part,kind,supplier,condition,from,to,hours,basis,fate,devices,earlier_hours
+        A,battery,Acme,new,1980-01-01,,300,read,in_use,P1,0
 
         """,
     }
@@ -128,10 +128,10 @@ test "lives lists every life, safely for a spreadsheet" with scenarios {
   with_records(travels, () => {
     expect run_command("lives log.csv") == CommandResult {
       stdout: """
-        part,kind,supplier,condition,from,to,hours,basis,fate,devices
-        A,battery,Acme,new,2026-01-01,2026-06-01,1300.5,estimated,failed,P1 > P2
-        A,battery,Acme,repaired,2026-06-01,,49.5,read,in_use,P2
-        "'=B","battery","unknown","new","","2026-07-01","","unknown","precaution","P3"
+        part,kind,supplier,condition,from,to,hours,basis,fate,devices,earlier_hours
+        A,battery,Acme,new,2026-01-01,2026-06-01,1300.5,estimated,failed,P1 > P2,0
+        A,battery,Acme,repaired,2026-06-01,,49.5,read,in_use,P2,0
+        "'=B","battery","unknown","new","","2026-07-01","","unknown","precaution","P3","0"
 
         """,
     }
@@ -158,6 +158,63 @@ test "part shows where a part has been" with scenarios {
 
     expect run_command("part log.csv Z")
       == CommandResult { exit_code: 1, stderr: "partlife: no device has held a part named Z\n" }
+  })
+}
+
+const used_parts: [Str] = [
+  "2025-01-01,fit,P1,battery,A,Acme,500,,1200.5",
+  "2025-01-01,fit,P2,battery,B,Acme,0,,2024-12-01",
+  "2025-01-01,fit,P3,battery,C,Acme,70,,Unknown",
+  "2025-01-01,fit,P4,battery,D,Acme,90,,2024-12-01",
+  "2025-01-01,fit,P5,battery,E,Acme,40,,2025-01-01",
+  "2025-01-31,remove,P1,battery,A,,800,working",
+  "2025-01-31,repair,P2,battery,B,,200",
+  "2025-01-31,remove,P3,battery,C,,370,failed",
+  "2025-01-31,fit,P3,battery,A,,370",
+  "2025-03-02,reading,P2,,,,400",
+  "2025-03-02,reading,P3,,,,470",
+]
+
+test "lives gives each life's earlier hours" with scenarios {
+  with_records([], () => {
+    expect run_command("lives -", input: used_file_of(used_parts)) == CommandResult {
+      stdout: """
+        part,kind,supplier,condition,from,to,hours,basis,fate,devices,earlier_hours
+        A,battery,Acme,new,2025-01-01,,1600.5,read,in_use,P1 > P3,1200.5
+        B,battery,Acme,new,2025-01-01,2025-01-31,406.66,estimated,failed,P2,206.66
+        C,battery,Acme,new,2025-01-01,2025-01-31,,unknown,failed,P3,
+        D,battery,Acme,new,2025-01-01,,,unknown,in_use,P4,
+        E,battery,Acme,new,2025-01-01,,0,read,in_use,P5,0
+        B,battery,Acme,repaired,2025-01-31,,200,read,in_use,P2,0
+
+        """,
+    }
+  })
+}
+
+test "part shows what a part had run before the records, unless it was new" with scenarios {
+  input = used_file_of(used_parts)
+  with_records([], () => {
+    expect run_command("part - B", input: input) == CommandResult {
+      stdout: """
+        B: battery, supplier Acme
+
+        First life: about 406 hours, failed
+          before the records: about 206 hours
+          slot        from        to          hours  outcome
+          P2 battery  2025-01-01  2025-01-31    200  failed
+
+        After a repair: 200 hours, in use
+          slot        from        to  hours  outcome
+          P2 battery  2025-01-31        200  in use
+
+        """,
+    }
+
+    expect run_command("part - A", input: input).stdout.contains("records: 1,200 hours\n")
+    expect run_command("part - C", input: input).stdout
+      .contains("over 300 hours, failed\n  before the records: unknown hours\n")
+    expect run_command("part - E", input: input).stdout.contains("0 hours, in use\n  slot")
   })
 }
 
