@@ -1,5 +1,6 @@
 import ./helpers { used_history_of }
 import ./listings
+import ./report
 
 // Each life's part, its earlier hours and its total.
 fn lives_of(rows: [Str]) -> List<Text> {
@@ -79,4 +80,19 @@ test "any value counts or is noted, going by date and then by the file's order" 
   is_new = cell is "0" | "2025-01-02"
   expect history.notes.count(note => note.text.contains("already on record")) == Int(is_set_aside)
   expect (history.lives == used_history_of(blank).lives) == (is_set_aside or is_new)
+}
+
+test "the largest earlier use doesn't overflow" {
+  rows = [
+    "1980-01-01,fit,P1,battery,A,,0,,90000000000000000",
+    "1980-01-02,reading,P1,,,,24",
+    "9999-12-31,fit,P1,battery,B,,,,1980-01-01",
+  ]
+
+  expect lives_of(rows) == [
+    "A: 90000000000000000 read, 90000000070301856 estimated",
+    "B: 70301856 estimated, 70301856 estimated",
+  ]
+
+  expect report.report(used_history_of(rows), 10, 3).contains("90,000,000,070,301,856")
 }

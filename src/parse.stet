@@ -91,10 +91,13 @@ fn Row.hours(self, column: Column) -> MeterHours? {
   hours
 }
 
+// This is nearly all that Hours can hold. The rest is room for what the part goes on to run.
+const max_earlier_hours: Hours = 90_000_000_000_000_000
+
 fn Row.earlier_use(self) -> EarlierUse? {
   cell = try @cells.get(:earlier_use)
   if cell.lower_ascii() == "unknown" { return :unknown }
-  if meter_hours(cell) is some(hours) { return :hours(hours) }
+  if meter_hours(cell) is some(hours) and hours <= max_earlier_hours { return :hours(hours) }
   date = time.Date.read(cell)
     else fail Mistake { text: "\"{cell}\" isn't hours, a date or unknown" }
 

@@ -159,6 +159,7 @@ test "earlier use is hours, a date from 1980 to the fitting, or unknown" {
     ("old", "\"old\" isn't hours, a date or unknown"),
     ("-1", "\"-1\" isn't hours, a date or unknown"),
     ("1.500", "\"1.500\" isn't hours, a date or unknown"),
+    ("92233720368547758.07", "\"92233720368547758.07\" isn't hours, a date or unknown"),
     ("2024-02-30", "\"2024-02-30\" isn't hours, a date or unknown"),
     ("1979-12-31", "1979-12-31 is before 1980"),
     ("2025-01-02", "2025-01-02 is after the fitting"),
