@@ -34,12 +34,13 @@ pub fn source_of(history: History, life: Life) -> Source {
 fn observe(life: Life) -> Observation? {
   claim (result is none) == (life.basis() == :unknown)
   claim if result is some(seen) {
-    seen.hours == life.hours()
+    seen.from == life.earlier.hours
+      and seen.hours == life.hours()
       and seen.has_failed == (life.last_leg().stay.end is some(end) and end.reason == :failed)
   }
 
   if life.basis() == :unknown { return none }
-  Observation { hours: life.hours(), has_failed: life.fate() == :failed }
+  Observation { from: life.earlier.hours, hours: life.hours(), has_failed: life.fate() == :failed }
 }
 
 pub data Cohort {
@@ -48,9 +49,11 @@ pub data Cohort {
   worst_case: List<Observation> = [],  // The sample, if every unexplained removal was a failure.
 }
 
-// An observation has all of its life's hours, and is a failure just if the life ended in one.
+// An observation runs from its life's earlier hours to its total, and is a failure just if the life
+// ended in one.
 spec fn describes(seen: Observation, life: Life) -> Bool {
-  seen.hours.units == life.earlier.hours.units + life.legs.sum(leg => leg.use.hours.units)
+  seen.from == life.earlier.hours
+    and seen.hours.units == life.earlier.hours.units + life.legs.sum(leg => leg.use.hours.units)
     and seen.has_failed == lives.ended_in_failure(life)
 }
 

@@ -1,7 +1,8 @@
 // Helpers that several modules' tests share.
 import ./lives
 import ./parse
-import ./records { Logbook }
+import ./records { Hours, Logbook }
+import ./survival { Observation }
 
 pub const header = "date,event,device,slot,part,hours,reason,new_hours,kind,supplier"
 const used_header = "date,event,device,slot,part,supplier,hours,reason,earlier_use"
@@ -25,4 +26,15 @@ pub fn history_of(rows: [Str]) -> lives.History { lives.rebuild(logbook_of(rows)
 
 pub fn used_history_of(rows: [Str]) -> lives.History {
   lives.rebuild(parse.logbook(used_file_of(rows)))
+}
+
+pub type FewHours = Int where 0 <= it <= 5
+
+// A life that's so short that generated ones often tie, touch or leave gaps.
+pub data ShortLife { earlier: FewHours, ran: FewHours, has_failed: Bool }
+
+pub fn ShortLife.total(self) -> Int { @earlier + @ran }
+
+pub fn ShortLife.observation(self) -> Observation {
+  Observation { from: Hours(@earlier), hours: Hours(@total()), has_failed: @has_failed }
 }

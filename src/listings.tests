@@ -31,3 +31,29 @@ test "earlier hours are marked by how well they're known, and not by the rest of
     and story.contains("First life: about ")
     and story.contains("  before the records: {shown} hours\n")
 }
+
+test "a part is at risk from its earlier hours on, and a curve that has reached 0 stays there" {
+  history = used_history_of([
+    "2025-01-01,fit,P1,battery,A,Acme,0",
+    "2025-01-01,fit,P2,battery,B,Acme,0,,0",
+    "2025-01-01,fit,P3,battery,C,Acme,0,,1000",
+    "2025-01-01,fit,P4,battery,D,Acme,0,,1000.01",
+    "2025-01-01,fit,P5,battery,E,Acme,0,,2500",
+    "2025-01-01,fit,P6,battery,F,Acme,0,,2500",
+    "2025-06-01,remove,P1,battery,A,,1000,failed",
+    "2025-06-01,reading,P2,,,,1500",
+    "2025-06-01,remove,P3,battery,C,,500,failed",
+    "2025-06-01,remove,P4,battery,D,,999.99,failed",
+    "2025-06-01,remove,P5,battery,E,,500,failed",
+    "2025-06-01,reading,P6,,,,800",
+  ])
+
+  expect curves_csv(history) == """
+    kind,supplier,hours,at_risk,failures,working,low,high
+    battery,Acme,1000,3,1,0.6667,0.0541,0.9452
+    battery,Acme,1500,3,1,0.4444,0.0379,0.8180
+    battery,Acme,2000,1,1,0.0000,0.0000,0.8180
+    battery,Acme,3000,2,1,0.0000,0.0000,0.8180
+
+    """
+}

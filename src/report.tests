@@ -1,4 +1,4 @@
-import ./helpers { history_of }
+import ./helpers { history_of, used_history_of }
 
 test column_step {
   0      => 1
@@ -40,6 +40,17 @@ test "the worst case takes in unexplained removals, and no others" {
   )
 
   expect not report(history_of([fit, last]), 10, 3).contains("if every unexplained")
+}
+
+test "a used part doesn't dilute the worst case at ages before it was watched" {
+  history = used_history_of([
+    "2026-01-01,fit,P1,battery,A,Acme,0",
+    "2026-01-01,fit,P2,battery,B,Acme,0,,100",
+    "2026-01-01,fit,P3,battery,C,Acme,0,,100",
+    "2026-02-01,remove,P1,battery,A,,99",
+  ])
+
+  expect report(history, 10, 3).contains("Acme  99 (99 to ?)  99 (99 to ?)\n")
 }
 
 test "the summary counts a removal that's inferred on the day of a repair" {

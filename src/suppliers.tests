@@ -1,4 +1,5 @@
 import ./cohorts { Cohort, Source }
+import ./helpers { ShortLife }
 import ./trial { sample_of }
 
 fn compare_samples(samples: [(Source, List<Observation>)]) -> Map<Text, Comparison> {
@@ -45,4 +46,33 @@ test "with more suppliers, it takes more to stand out" {
 test "repaired parts and unknown suppliers aren't compared" {
   other = each(Source.repaired, :unknown_supplier)
   expect compare_samples([(:supplier("A"), trial.treated()), (other, trial.untreated())]).is_empty()
+}
+
+test "a supplier isn't praised for a youth that nobody watched" {
+  old_parts = sample_of([40, 50, 60], [70, 80])
+  expect compare_two(old_parts, trial.untreated())["A"].verdict == :lasts_longer
+
+  found = compare_two(old_parts.map(seen => Observation { ..seen, from: 30 }), trial.untreated())
+  expect found["A"].expected == 3.0 and found["B"].expected == 21.0
+  expect found["A"].verdict == :too_few and found["B"].verdict == :too_few
+}
+
+test "each failure is shared among the parts that were watched at its age" (
+  own: List<ShortLife>,
+  others: List<ShortLife>,
+) {
+  found = compare_two(own.map(life => life.observation()), others.map(life => life.observation()))
+  if own.is_empty() or others.is_empty() {
+    expect found.is_empty()
+    return
+  }
+
+  var expected = 0.0
+  for failed in (own + others).filter(life => life.has_failed) {
+    age = failed.total()
+    expected += F64(own.count(life => life.earlier <= age <= life.total()))
+      / F64((own + others).count(life => life.earlier <= age <= life.total()))
+  }
+
+  expect (found["A"].expected - expected).abs() < 1e-9
 }

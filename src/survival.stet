@@ -1,16 +1,42 @@
 // Estimates the share of parts that still work after so many hours, by Kaplan and Meier's method.
 import ./records { Hours }
 
-// A life that hasn't failed says only that the part lasted at least this long.
-pub data Observation { hours: Hours, has_failed: Bool }
+// A life that hasn't failed says only that the part lasted at least this long. Nor does a life say
+// anything of the ages before `from`, since the parts that failed by then aren't in the records.
+pub data Observation { from: Hours, hours: Hours, has_failed: Bool } where 0 <= from <= hours
 
-// A number of hours at which some parts failed, of those that had got that far.
+// The ages at which a sample's lives came under watch, and those at which they left it.
+pub type Watch { starts: List<Hours>, ends: List<Hours> }
+  claim @starts.is_sorted() and @ends.is_sorted()
+
+pub fn Watch.of(sample: [Observation]) -> Watch {
+  claim every age: Hours {
+    result.open_at(age) == sample.count(seen => seen.from <= age <= seen.hours)
+  }
+
+  Watch {
+    starts: sample.map(seen => seen.from).sorted(),
+    ends: sample.map(seen => seen.hours).sorted(),
+  }
+}
+
+pub spec fn Watch.open_at(self, age: Hours) -> Int {
+  @starts.count(start => start <= age) - @ends.count(end => end < age)
+}
+
+pub fn Watch.at_risk(self, age: Hours) -> Size {
+  claim result == @open_at(age)
+
+  @starts.partition_point(start => start <= age) - @ends.partition_point(end => end < age)
+}
+
+// A number of hours at which some parts failed, of those that were watched at that age.
 pub data Step { hours: Hours, at_risk: Size, failures: Size } where 0 < failures <= at_risk
 
 pub fn steps_of(sample: [Observation]) -> List<Step> {
-  // Every part counts among those at risk up to its own hours, and no further.
+  // Every part counts among those at risk at just the ages at which it was watched.
   claim every step in result {
-    step.at_risk == sample.count(seen => seen.hours >= step.hours)
+    step.at_risk == sample.count(seen => seen.from <= step.hours <= seen.hours)
   }
 
   // Each failure counts at its own hours, and nothing else counts as one.
@@ -22,13 +48,14 @@ pub fn steps_of(sample: [Observation]) -> List<Step> {
   claim every i in 1..result.size { result[i - 1].hours < result[i].hours }
 
   sorted = sample.sorted_by(seen => seen.hours)
+  watch = Watch.of(sorted)
   var steps = List<Step>(), first = 0
   while first < sorted.size {
     invariant first == 0 or first == sorted.size or sorted[first - 1].hours < sorted[first].hours
     invariant every step in steps {
       first > 0
         and step.hours <= sorted[first - 1].hours
-        and step.at_risk == sorted.count(seen => seen.hours >= step.hours)
+        and step.at_risk == watch.open_at(step.hours)
         and step.failures == sorted.count(seen => seen.has_failed and seen.hours == step.hours)
     }
 
@@ -39,7 +66,7 @@ pub fn steps_of(sample: [Observation]) -> List<Step> {
     failures = sorted[first..end].count(seen => seen.has_failed)
     proof counts_of_ties(sorted, first, end, hours)
     if failures > 0 {
-      steps.push(Step { hours, at_risk: sorted.size - first, failures })
+      steps.push(Step { hours, at_risk: watch.at_risk(hours), failures })
     }
 
     first = end
@@ -48,18 +75,16 @@ pub fn steps_of(sample: [Observation]) -> List<Step> {
   steps
 }
 
-// If the lives with these hours lie from `first` to `end`, their positions give both counts.
+// If the lives with these hours lie from `first` to `end`, so do the failures with these hours.
 proof fn counts_of_ties(sorted: [Observation], first: Int, end: Int, hours: Hours) {
   require 0 <= first <= end <= sorted.size
   require every i, seen in sorted { (seen.hours < hours) == (i < first) }
   require every i, seen in sorted { (seen.hours <= hours) == (i < end) }
 
-  claim sorted.count(seen => seen.hours >= hours) == sorted.size - first
   claim sorted.count(seen => seen.has_failed and seen.hours == hours)
     == sorted[first..end].count(seen => seen.has_failed)
 
   prove sorted == sorted[..first] + sorted[first..end] + sorted[end..]
-  prove sorted[..first].count(seen => seen.hours >= hours) == 0
 }
 
 // The share still working just after a step, and its 95% confidence interval.
@@ -74,6 +99,12 @@ pub fn curve_of(sample: [Observation]) -> Curve {
 
   var estimates = List<Estimate>(), working = 1.0, greenwood = 0.0
   for step in steps_of(sample) {
+    // An older part may join a curve that has reached 0, and can't bring it back.
+    if estimates.last() is some(last) and last.working == 0.0 {
+      estimates.push(Estimate { ..last, step })
+      continue
+    }
+
     survivors = step.at_risk - step.failures
     if survivors == 0 {
       // The formula has no interval here, but the share can't be higher than it could be before.

@@ -1,3 +1,4 @@
+import ./helpers { ShortLife }
 import ./trial { sample_of }
 
 test "the curve and its intervals are the published ones" {
@@ -41,5 +42,17 @@ test "the curve matches the definition" (failed: List<Few>, survived: List<Few>)
     if at_risk == 0 { break }
     expected *= 1.0 - F64(failed.count(n => n == hours)) / F64(at_risk)
     expect curve.working_at(Hours(hours)) is some(working) and (working - expected).abs() < 1e-12
+  }
+}
+
+test "with used parts, each step matches the definition" (lives: List<ShortLife>) {
+  curve = curve_of(lives.map(life => life.observation()))
+  var expected = 1.0
+  for age in 0..=10 {
+    failures = lives.count(life => life.has_failed and life.total() == age)
+    if failures == 0 { continue }
+    at_risk = lives.count(life => life.earlier <= age <= life.total())
+    expected *= 1.0 - F64(failures) / F64(at_risk)
+    expect curve.working_at(Hours(age)) is some(working) and (working - expected).abs() < 1e-12
   }
 }

@@ -3,8 +3,8 @@ import ./records { Hours }
 import ./survival { Observation }
 
 pub fn sample_of(failed: [Int], survived: [Int]) -> List<Observation> {
-  failed.map(hours => Observation { hours: Hours(hours), has_failed: true })
-    + survived.map(hours => Observation { hours: Hours(hours), has_failed: false })
+  failed.map(hours => Observation { from: 0, hours: Hours(hours), has_failed: true })
+    + survived.map(hours => Observation { from: 0, hours: Hours(hours), has_failed: false })
 }
 
 pub fn treated() -> List<Observation> {
