@@ -81,6 +81,19 @@ fn lifetimes_section(kind: Kind, risk: Percent) -> Text {
   section("Hours of use, with 95% ranges", rows, column => column == 3)
 }
 
+fn unwatched_section(kind: Kind) -> Text {
+  var rows = List<List<Text>>()
+  for (label, cohort) in kind.labeled() {
+    unwatched = survival.unwatched_hours(cohort.sample)
+    if unwatched < 1 { continue }
+    longest = cohort.curve().longest
+    rows.push([label, "{whole_hours(unwatched)} of the first {whole_hours(longest)} hours"])
+  }
+
+  if rows.is_empty() { return "" }
+  section("Ages at which no part was watched, so failures there are missed", rows, _ => false)
+}
+
 // Nothing else in the report uses these figures. They show how much the missing reasons matter.
 fn worst_case_section(kind: Kind, risk: Percent) -> Text {
   var rows: List<List<Text>> = [["", "{risk}% fail by", "half fail by"]]
@@ -231,6 +244,7 @@ pub fn report(history: History, risk: Percent, repeats: Repeats) -> Text {
     ages = kind.by_source.flat_map(((_, cohort)) => cohort.sample.map(seen => seen.hours))
     if ages.max() is some(longest) {
       text.add(lifetimes_section(kind, risk))
+      text.add(unwatched_section(kind))
       text.add(worst_case_section(kind, risk))
       text.add(survival_section(kind, longest.to_int(:down)))
     }

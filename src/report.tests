@@ -176,3 +176,134 @@ test "that list needs no due list before it, and marks hours that are estimated"
 
     """)
 }
+
+test "a report on used parts says at which ages none was watched" {
+  history = used_history_of([
+    "2025-01-01,fit,P1,battery,A1,Acme,0,,1500",
+    "2025-01-01,fit,P2,battery,A2,Acme,0,,1500",
+    "2025-01-01,fit,P3,battery,A3,Acme,0,,2000",
+    "2025-01-01,fit,P4,battery,A4,Acme,0,,3400",
+    "2025-01-01,fit,P5,battery,A5,Acme,0,,unknown",
+    "2025-01-01,fit,P6,battery,V1,Volta,0",
+    "2025-01-01,fit,P7,battery,V2,Volta,0",
+    "2025-01-01,fit,P8,battery,V3,Volta,0",
+    "2025-09-01,remove,P1,battery,A1,,1000,failed",
+    "2025-09-01,remove,P2,battery,A2,,400",
+    "2025-09-01,reading,P3,,,,1000",
+    "2025-09-01,reading,P4,,,,100",
+    "2025-09-01,reading,P5,,,,300",
+    "2025-09-01,remove,P6,battery,V1,,800,failed",
+    "2025-09-01,remove,P7,battery,V2,,1600,failed",
+    "2025-09-01,remove,P8,battery,V3,,2200,failed",
+  ])
+
+  expect report(history, 10, 3) == """
+    16 records up to 2025-09-01, on 8 parts.
+
+    == battery ==
+
+    What became of them
+                     lives  failed  in use  precaution  working  unexplained  hours unknown
+      Acme               5       1       3           0        0            1              1
+      Volta              3       3       0           0        0            0              0
+      all new parts      8       4       3           0        0            1              1
+
+    Hours of use, with 95% ranges
+                     10% fail by         half fail by        longest seen
+      Acme           2,500 (2,500 to ?)  2,500 (2,500 to ?)         3,500
+      Volta          800 (800 to 1,600)  1,600 (800 to ?)           2,200
+      all new parts  800 (800 to 1,600)  1,600 (800 to ?)           3,500
+
+    Ages at which no part was watched, so failures there are missed
+      Acme           1,900 of the first 3,500 hours
+      all new parts  400 of the first 3,500 hours
+
+    The same, if every unexplained removal was really a failure
+                     10% fail by             half fail by
+      Acme           1,900 (1,900 to 2,500)  1,900 (1,900 to ?)
+      all new parts  800 (800 to 1,600)      1,600 (800 to 2,500)
+
+    Still working after this many hours
+                      500  1,000  1,500  2,000  2,500  3,000  3,500
+      Acme              -      -   100%   100%    50%    50%    50%
+      Volta          100%    67%    67%    33%     0%     0%     0%
+      all new parts  100%    67%    67%    50%    17%    17%    17%
+
+    Each supplier against the others, at the same ages
+             failures  expected  p  verdict
+      Acme          1       2.2  -  too few failures to say
+      Volta         3       1.8  -  too few failures to say
+
+    When to replace, so that about 10% fail in use
+      Acme   at 800 hours, going by all new parts
+      Volta  at 800 hours
+
+    Due for replacement
+      part  slot           hours  limit
+      A4    P4 battery     3,500    800
+      A3    P3 battery     3,000    800
+      A5    P5 battery  over 300    800
+
+    No device keeps wearing them out.
+
+    """
+}
+
+test "a device is flagged by its own hours, whatever its parts had run before" {
+  history = used_history_of([
+    "2025-01-01,fit,P1,battery,A,Acme,0,,5000",
+    "2025-01-01,fit,P2,battery,D,Acme,0,,unknown",
+    "2025-02-01,remove,P1,battery,A,,100,failed",
+    "2025-02-01,fit,P1,battery,B,Acme,100,,unknown",
+    "2025-03-01,remove,P1,battery,B,,300,failed",
+    "2025-03-01,fit,P1,battery,C,Acme,300",
+    "2025-04-01,remove,P1,battery,C,,600,failed",
+    "2025-09-01,remove,P2,battery,D,,3000,failed",
+  ])
+
+  expect report(history, 10, 3) == """
+    8 records up to 2025-09-01, on 4 parts.
+
+    == battery ==
+
+    What became of them
+            lives  failed  in use  precaution  working  unexplained  hours unknown
+      Acme      4       4       0           0        0            0              2
+
+    Hours of use, with 95% ranges
+            10% fail by     half fail by    longest seen
+      Acme  300 (300 to ?)  300 (300 to ?)         5,100
+
+    Ages at which no part was watched, so failures there are missed
+      Acme  4,700 of the first 5,100 hours
+
+    Still working after this many hours
+            1,000  2,000  3,000  4,000  5,000
+      Acme     0%     0%     0%     0%     0%
+
+    When to replace, so that about 10% fail in use
+      Acme  too few failures to say
+
+    Devices that keep wearing them out, and so shorten the lives above
+      device  failures  in hours  usual in those hours
+      P1             3       600                   0.2
+
+    """
+}
+
+fn report_on_one_part(earlier_use: Str) -> Text {
+  report(
+    used_history_of([
+      "2026-01-01,fit,P1,battery,A,Acme,0,,{earlier_use}",
+      "2026-02-01,reading,P1,,,,99",
+    ]),
+    10,
+    3,
+  )
+}
+
+test "unwatched hours are listed from one hour on, and rounded down" {
+  expect not report_on_one_part("0.99").contains("no part was watched")
+  expect report_on_one_part(each("1", "1.99"))
+    .contains("missed\n  Acme  1 of the first 100 hours\n")
+}

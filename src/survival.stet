@@ -90,7 +90,8 @@ proof fn counts_of_ties(sorted: [Observation], first: Int, end: Int, hours: Hour
 // The share still working just after a step, and its 95% confidence interval.
 pub data Estimate { step: Step, working: F64, low: F64, high: F64 }
 
-pub data Curve { estimates: List<Estimate>, longest: Hours }
+// `youngest` and `longest` are the first and last ages at which a part was watched.
+pub data Curve { estimates: List<Estimate>, youngest: Hours, longest: Hours }
 
 const z_95 = 1.959963984540054
 
@@ -131,11 +132,28 @@ pub fn curve_of(sample: [Observation]) -> Curve {
     })
   }
 
-  Curve { estimates, longest: sample.map(seen => seen.hours).max() else 0 }
+  Curve {
+    estimates,
+    youngest: sample.map(seen => seen.from).min() else 0,
+    longest: sample.map(seen => seen.hours).max() else 0,
+  }
 }
 
-// Returns none past the longest life, where the records say nothing, unless every part had failed.
+// The hours from 0 to the longest life at which no life was watched.
+pub fn unwatched_hours(sample: [Observation]) -> Hours {
+  var unwatched: Hours = 0, reached: Hours = 0
+  for seen in sample.sorted_by(seen => seen.from) {
+    if seen.from > reached { unwatched += seen.from - reached }
+    reached = max(reached, seen.hours)
+  }
+
+  unwatched
+}
+
+// Returns none where the records say nothing: before the youngest age that was watched, and past
+// the longest life, unless the curve has reached 0.
 pub fn Curve.working_at(self, hours: Hours) -> F64? {
+  if hours < @youngest { return none }
   working = @estimates.last_where(estimate => estimate.step.hours <= hours)?.working else 1.0
   if hours <= @longest or working == 0.0 { working } else { none }
 }

@@ -56,3 +56,18 @@ test "with used parts, each step matches the definition" (lives: List<ShortLife>
     expect curve.working_at(Hours(age)) is some(working) and (working - expected).abs() < 1e-12
   }
 }
+
+test "the curve starts at the youngest age that was watched" {
+  curve = curve_of([Observation { from: 10, hours: 20, has_failed: false }])
+  expect curve.working_at(9.99) is none and curve.working_at(10) == 1.0
+}
+
+test "an hour is unwatched if some life outlasts it and none covers it" (lives: List<ShortLife>) {
+  var expected = 0
+  for hour in 0..10 {
+    outlasting = lives.filter(life => life.total() > hour)
+    if not outlasting.is_empty() and outlasting.all(life => life.earlier > hour) { expected += 1 }
+  }
+
+  expect unwatched_hours(lives.map(life => life.observation())) == Hours(expected)
+}
