@@ -1,33 +1,36 @@
 // Estimates the share of parts that still work after so many hours, by Kaplan and Meier's method.
-import ./records { Hours }
+import ./records { Hours, MeterHours }
 
 // A life that hasn't failed says only that the part lasted at least this long. Nor does a life say
 // anything of the ages before `from`, since the parts that failed by then aren't in the records.
 pub data Observation { from: Hours, hours: Hours, has_failed: Bool } where 0 <= from <= hours
 
-// The ages at which a sample's lives came under watch, and those at which they left it.
-pub type Watch { starts: List<Hours>, ends: List<Hours> }
-  claim @starts.is_sorted() and @ends.is_sorted()
+// The ages at which a sample's lives came under watch, if that was after 0, and those at which they
+// left it.
+pub type Watch { late_starts: List<Hours>, ends: List<Hours> }
+  claim @late_starts.is_sorted() and @ends.is_sorted()
 
 pub fn Watch.of(sample: [Observation]) -> Watch {
-  claim every age: Hours {
+  claim every age: MeterHours {
     result.open_at(age) == sample.count(seen => seen.from <= age <= seen.hours)
   }
 
   Watch {
-    starts: sample.map(seen => seen.from).sorted(),
+    late_starts: sample.map(seen => seen.from).filter(start => start > 0).sorted(),
     ends: sample.map(seen => seen.hours).sorted(),
   }
 }
 
 pub spec fn Watch.open_at(self, age: Hours) -> Int {
-  @starts.count(start => start <= age) - @ends.count(end => end < age)
+  @ends.count(end => end >= age) - @late_starts.count(start => start > age)
 }
 
 pub fn Watch.at_risk(self, age: Hours) -> Size {
   claim result == @open_at(age)
 
-  @starts.partition_point(start => start <= age) - @ends.partition_point(end => end < age)
+  ended = @ends.partition_point(end => end < age)
+  not_started = @late_starts.size - @late_starts.partition_point(start => start <= age)
+  @ends.size - ended - not_started
 }
 
 // A number of hours at which some parts failed, of those that were watched at that age.
