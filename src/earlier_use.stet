@@ -28,6 +28,22 @@ pub spec fn is_of(part: Str, log: [Record], odometers: Map<Text, Odometer>, use:
   is_given_by(log[first], odometers, use)
 }
 
+fn set_aside_text(part: Str) -> Text {
+  "{part} is already on record, so this earlier use is set aside"
+}
+
+// Each value for a part that's already on record has a note on its row.
+spec fn late_values_are_told(log: [Record], notes: [Note]) -> Bool {
+  every step, record in log {
+    if record.event is :fit(part, _, some(_))
+        and any i in 0..step { puts_on_record(log[i].event, part) } {
+      any note in notes {
+        note.line == record.line and note.text == set_aside_text(part)
+      }
+    }
+  }
+}
+
 fn measure(given: EarlierUse, fitted: time.Date, odometer: Odometer) -> Use {
   match given {
     :hours(hours) => Use { hours, basis: :read }
@@ -44,13 +60,23 @@ pub fn by_part(
   edit notes: List<Note>,
 ) -> Map<Text, Use> {
   claim every part: Text { is_of(part, log, odometers, result.get(part) else no_use) }
+  claim late_values_are_told(log, notes)
 
   var uses = Map<Text, Use>(), on_record = Set<Text>()
-  for record in log {
+  for done, record in log {
+    invariant every part: Text {
+      on_record.has(part) == log[..done].any(before => puts_on_record(before.event, part))
+    }
+
+    invariant every part: Text {
+      is_of(part, log[..done], odometers, uses.get(part) else no_use)
+    }
+
+    invariant late_values_are_told(log[..done], notes)
+
     if record.event is :fit(part, slot, some(given)) {
       if on_record.has(part) {
-        text = "{part} is already on record, so this earlier use is set aside"
-        notes.push(Note { line: record.line, text })
+        notes.push(Note { line: record.line, text: set_aside_text(part) })
       } else {
         uses[part] = measure(given, record.date, odometers[slot.device])
       }
