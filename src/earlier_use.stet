@@ -62,6 +62,9 @@ pub fn by_part(
   claim every part: Text { is_of(part, log, odometers, result.get(part) else no_use) }
   claim late_values_are_told(log, notes)
 
+  // Records that give no earlier use needn't pay for a set of all their parts.
+  if not log.any(record => record.event is :fit(_, _, some(_))) { return Map() }
+
   var uses = Map<Text, Use>(), on_record = Set<Text>()
   for done, record in log {
     invariant every part: Text {
