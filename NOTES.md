@@ -37,6 +37,7 @@ Records
 - An unknown column gets a note, unless it's empty and has no name. So does a date after tomorrow.
 - A date before 1980-01-01 makes a row that can't be read. That goes for one in `earlier_use` too,
   and so does one there that's after its fitting.
+- Earlier hours above 90,000,000,000,000,000 can't be read, since the life's total might not fit.
 
 Parts
 - A part is new when it's first fitted, unless that row's `earlier_use` says otherwise.

@@ -34,7 +34,7 @@ Here A17 has run 400 + 350 + 700 = 1,450 hours, and is still in use.
 
 | `event` | Needs | Means |
 |-|-|-|
-| `fit` | device, slot, part | The part went in. |
+| `fit` | device, slot, part | The part went in. If it wasn't new, give its `earlier_use`. |
 | `remove` | device, slot, part | The part came out. Its `reason` is `failed`, `precaution`, `working`, or `unknown` if blank. |
 | `repair` | part, device, or both and slot | The part broke and was mended: in place if a device and slot are given, or else on the bench. With just a device, or a `reason` other than `failed` or blank, it's only a service. |
 | `reading` | device, hours | The hour meter was read. |
@@ -50,6 +50,37 @@ Here A17 has run 400 + 350 + 700 = 1,450 hours, and is still in use.
   out as a `precaution` is given new cells. You then get a note. A service keeps the hours.
 - Names ignore case. A `note` column is yours to use.
 
+## Parts that were already in use
+Enter such a part as a `fit` on the day that your records of it begin, and say in `earlier_use` what
+it had run by then:
+
+    date,event,device,slot,part,supplier,hours,earlier_use
+    2026-01-05,fit,PUMP-3,battery,A20,Acme,5200,1200.5
+    2026-01-05,fit,PUMP-4,battery,A21,Acme,8100,2025-03-01
+    2026-01-05,fit,PUMP-5,battery,A22,Acme,640,unknown
+
+| `earlier_use` | Means |
+|-|-|
+| Hours, like a meter reading | They count as read. |
+| The date that it went into use, from its label | The days up to the fitting are estimated at that device's pace. They're unknown until its readings give a pace. The date can't be before 1980, or after the fitting. |
+| `unknown` | The life is on no curve, and the part is always listed as due if it has a limit. |
+| Blank, 0 or the fitting's own date | The part is new. |
+
+The cell has to be blank outside `fit` rows. It counts only if no fitting, removal or repair of that
+part comes before it, and otherwise gets a note. Earlier hours are part of the first life's hours,
+and count toward its being due, but are no device's. `lives` has them as `earlier_hours`, which is
+blank if they're unknown, and `part` shows them as "before the records".
+
+The parts that failed before your records began aren't in the file, so a used part is no evidence
+that parts survive their youth. A life is *watched* from its earlier hours to its total, and counts
+on the curves, and for or against its supplier, only at those ages.
+
+- **Don't back-date the `fit`** to the day that the part went in. That flatters the curves, since it
+  counts as a survivor at ages at which the parts that failed went unrecorded.
+- **One failure moves a curve far where few parts were watched,** and every later figure with it,
+  including the advice. If the only part that's watched at some age fails, the curve stays at 0 from
+  there on. Look at `at_risk` in `curves` before you trust a sudden drop.
+
 ## Checking the records
 `check` says what was inferred or set aside, with the line of the record, and the report counts
 those notes. They include each failure that's inferred from a repair, each `failed` that isn't
@@ -62,10 +93,14 @@ estimated or unknown.
 
 ## Reading the report
 Survival is the Kaplan-Meier estimate, with 95% ranges by Greenwood's formula. A `?` or a `-` means
-that the records don't reach that far. Suppliers are compared by the log-rank test, where `expected`
+that the records don't reach that age. Suppliers are compared by the log-rank test, where `expected`
 is the number of failures that a supplier would have had if all were alike. A device is flagged if
 it has repeated failures, at twice the other devices' rate for its hours or more. NOTES.md has the
 finer rules.
+
+"Still working" also has a `-` below the youngest age at which a part was watched. If a curve has an
+hour or more at which none was, the report totals those hours. Failures at those ages are missed, so
+the parts may not last as long as that curve says.
 
 A part in use is as old as it was at its device's last record. So after the parts that are due, the
 report lists the others with a limit whose device has had no record for over a year.
@@ -105,9 +140,13 @@ These are proved for any records, once they've been read. A spell is one part's 
   the last record, and marking other hours as read, estimated or unknown are only tested.
 
 **Lives**
-- A part's lives hold each of its spells once, in order, and a life's hours are the sum of theirs.
-  The only spell that's left out begins with a repair in place and ends that day, with no hours or
-  with a second failure.
+- A part's lives hold each of its spells once, in order, and a life's hours are the sum of theirs
+  and its earlier hours. The only spell that's left out begins with a repair in place and ends that
+  day, with no hours or with a second failure.
+- A part's first life has the earlier hours that its first fitting, removal or repair gives, and no
+  later life has any. A date gives its days at that device's pace, or unknown hours if it has none.
+  If they're estimated or unknown, the life is no better known. A value on a later fitting gets its
+  note, though keeping that note for `check`, and giving no other value one, are only tested.
 - A part begins a new life just when it has failed or a spell is marked as following a repair, and
   none is so marked without a repair on record. So a part that only moves keeps one life. After a
   repair with no slot, the part's next spell is always so marked. That's only tested for a repair
@@ -118,14 +157,16 @@ These are proved for any records, once they've been read. A spell is one part's 
 
 **Curves, flags and parts that are due**
 - Each life whose hours are known is once in the sample of its kind and supplier, or of repaired
-  parts, with all of its hours, and as a failure only if it is one. A new part's life is also in the
-  sample of all new parts. The samples hold nothing else.
-- At each step of a curve, the parts at risk are exactly those in its sample that ran that long,
-  failed or not, and each failure counts once. The percentages, the ranges, the worst case and the
-  labels on the curves are only tested.
+  parts, from its earlier hours to its total, and as a failure only if it is one. Unless it follows a
+  repair, it's also in the sample of all new parts. The samples hold nothing else.
+- At each step of a curve, the parts at risk are exactly those in its sample that were watched at
+  that age, failed or not, and each failure counts once. The percentages, the ranges, the worst case,
+  the unwatched hours and the labels on the curves are only tested. So is the use of that count in
+  the comparison of suppliers.
 - A flagged device's count is of just the failures that happened in it. A device is flagged just
   when that count is at least `--repeats`, and at least twice what the others have in as many known
-  hours, if they have any. Its own count includes failures whose hours are unknown.
+  hours, if they have any. Its own count includes failures whose hours are unknown. Those are
+  the hours of spells, so earlier use plays no part.
 - Given the limits, a part in use is due just if it has reached its limit, or has one and unknown
   hours. A part that has come out never is.
 - A part in use that has a limit, in a device with no record for over a year, is on exactly one of
