@@ -86,8 +86,6 @@ proof fn counts_of_ties(sorted: [Observation], first: Int, end: Int, hours: Hour
 
   claim sorted.count(seen => seen.has_failed and seen.hours == hours)
     == sorted[first..end].count(seen => seen.has_failed)
-
-  prove sorted == sorted[..first] + sorted[first..end] + sorted[end..]
 }
 
 // The share still working just after a step, and its 95% confidence interval.
