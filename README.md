@@ -157,12 +157,12 @@ These are proved for any records, once they've been read. A spell is one part's 
 
 **Curves, flags and parts that are due**
 - Each life whose hours are known is once in the sample of its kind and supplier, or of repaired
-  parts, from its earlier hours to its total, and as a failure only if it is one. Unless it follows a
-  repair, it's also in the sample of all new parts. The samples hold nothing else.
+  parts, from its earlier hours to its total, and as a failure only if it is one. Unless it follows
+  a repair, it's also in the sample of all new parts. The samples hold nothing else.
 - At each step of a curve, the parts at risk are exactly those in its sample that were watched at
-  that age, failed or not, and each failure counts once. The percentages, the ranges, the worst case,
-  the unwatched hours and the labels on the curves are only tested. So is the use of that count in
-  the comparison of suppliers.
+  that age, failed or not, and each failure counts once. The percentages, the ranges, the worst
+  case, the unwatched hours and the labels on the curves are only tested. So is the use of that
+  count in the comparison of suppliers.
 - A flagged device's count is of just the failures that happened in it. A device is flagged just
   when that count is at least `--repeats`, and at least twice what the others have in as many known
   hours, if they have any. Its own count includes failures whose hours are unknown. Those are
