@@ -1,9 +1,9 @@
 # Notes
 
 ## Open questions
-- Should a later fitting get the "already on record" note if its `earlier_use` is just what the
-  records give for that part? Rule 8 could be read as saying no. It does get it, since the value is
-  set aside without being compared, and rule 7 says to tell.
+- With `--by`, should the table of parts that may be due show their hours at that date? The ticket
+  changes only the table of those that are due. So this one keeps the hours at the last record,
+  whose date is beside them.
 
 ## Rules that must always hold
 1. A part is in at most one device at a time.
@@ -17,17 +17,21 @@
    includes an inferred failure, and a meter that's replaced unread. The hours of a fitting or
    removal that has no reading of its own get no note, since those lives are already marked as
    estimated or unknown. Nor do earlier hours that are estimated from a date.
-8. Complete records that agree with each other get no notes.
+8. Complete records that agree with each other get no notes. But a later fitting's `earlier_use`
+   gets its note even if it matches the records.
 9. A part whose removal is inferred has hours for all of its days up to that removal, or else its
    hours are unknown.
 10. A part in use that has a limit, in a device with no record for over a year, is on exactly one
-    of the two lists: those that are due, and those that may be.
+    of the two lists: those that are due, and those that may be. That holds with `--by` too.
 11. A part's hours never start again without a failure or a note.
 12. A part counts on a curve, and for or against its supplier, only at ages at which it was watched:
     from its earlier hours to its total, both included.
 13. Earlier hours count once, in the part's first life, and never as a device's.
 14. Records without `earlier_use` give the answers that they gave before there was such a column,
     apart from `earlier_hours`.
+15. A part in use that will have reached its limit by the date of `--by`, at its device's pace, is
+    listed as due.
+16. Without `--by`, every answer is what it was before there was such an option.
 
 ## Other rules
 Records
@@ -95,7 +99,7 @@ Hours
   device's average pace, and are unknown if its readings give no pace.
 - The days from a device's last record to an inferred removal are estimated in the same way, rounded
   down to a hundredth of an hour, with no note of their own. Only the part that left gains those
-  hours. One that's still in the device is as old as it was at the last record.
+  hours. One that's still in the device is as old as it was at the last record, except with `--by`.
 - The days from a label's date to the fitting go at the pace of the device that the part was fitted
   to, rounded down to a hundredth of an hour. At a pace of 0 that's "about 0", and not a new part.
 - `part` and `earlier_hours` mark the earlier hours by how well those are known, whatever the rest
@@ -117,6 +121,14 @@ The report
 - Advice on when to replace needs 3 failures. With fewer, a group follows the figure for all new
   parts of its kind, unless it's known to last longer.
 - A part in use is due from its limit on. One with a limit and unknown hours is always listed.
+- With `--by`, a part in use gains the days from its device's last record to that date, at that
+  device's pace, rounded down to a hundredth of an hour. Its hours are then estimated, even at a
+  pace of 0, or unknown if they already were or the device has no pace. If the last record is on
+  that date, its hours and their mark stay as they are.
+- Those hours decide which parts are due, and their order, and nothing else. A part that's due by
+  then leaves the list of those that may be, whose year is still counted to the file's last date.
+- `--by` can't be before the file's last date, even if that's in the future. With no records, any
+  date will do.
 - A part in use that has a limit and isn't due is listed as one that may be, if the last row that
   names its device is more than 365 days before the file's last date. The oldest record comes first,
   and ties go in the order of `lives`. With no such part there's no table, and it adds no note.
