@@ -1,4 +1,5 @@
 // Helpers that several modules' tests share.
+import time
 import ./lives
 import ./parse
 import ./records { Hours, Logbook }
@@ -27,6 +28,8 @@ pub fn history_of(rows: [Str]) -> lives.History { lives.rebuild(logbook_of(rows)
 pub fn used_history_of(rows: [Str]) -> lives.History {
   lives.rebuild(parse.logbook(used_file_of(rows)))
 }
+
+pub fn date_of(text: Str) -> time.Date { time.Date.read(text) else panic("that isn't a date") }
 
 pub type FewHours = Int where 0 <= it <= 5
 

@@ -68,6 +68,7 @@ pub data History {
   inferred_removals: Size,  // Some end a stay that's in no life.
   last_date: time.Date?,
   last_seen: Map<Text, time.Date>,  // The date of the last row that names each device.
+  odometers: Map<Text, Odometer>,
 }
 
 pub fn History.kind_of(self, life: Life) -> Str { @parts[life.part].kind }
@@ -333,6 +334,7 @@ pub fn rebuild(book: Logbook) -> History {
     any tracking.follow_parts(log, _) returned ledger {
       log == book.records
         and read_from.records == log
+        and identical(result.odometers, odometers)
         and are_lives_of(result.lives, ledger.stays, log, odometers)
         and count_earlier_use_once(result.lives, log, odometers)
     }
@@ -367,5 +369,6 @@ pub fn rebuild(book: Logbook) -> History {
     inferred_removals: ledger.stays.count(stay => stay.end?.is_recorded == false),
     last_date: book.records.last()?.date,
     last_seen: book.last_seen(),
+    odometers,
   }
 }

@@ -105,7 +105,9 @@ spec fn share_of(units: Int, days: Int, all_days: Int) -> Int {
   if days == 0 or all_days == 0 { 0 } else { units * days / all_days }
 }
 
-spec fn Odometer.at_pace(self, days: Int) -> Int {
+pub spec fn Odometer.has_pace(self) -> Bool { @pace is not none }
+
+pub spec fn Odometer.at_pace(self, days: Int) -> Int {
   pace = @pace else return 0
   share_of(pace.hours.units, days, pace.days)
 }

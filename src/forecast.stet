@@ -1,0 +1,52 @@
+// Works out what a part in use will have run by a date, if its device keeps its pace. With no date,
+// a part is as old as it was at its device's last record.
+import time
+import ./lives { History, Life }
+import ./meters { Use }
+
+spec fn device_of(life: Life) -> Text { life.legs[life.legs.size - 1].stay.slot.device }
+
+spec fn days_ahead(history: History, life: Life, until: time.Date?) -> Int {
+  date = until else return 0
+  last_record = history.last_seen.get(device_of(life)) else return 0
+  date.day_number() - last_record.day_number()
+}
+
+// Hours are in hundredths here.
+spec fn ran_so_far(life: Life) -> Int {
+  life.earlier.hours.units + life.legs.sum(leg => leg.use.hours.units)
+}
+
+pub spec fn ran_by(history: History, life: Life, until: time.Date?) -> Int {
+  odometer = history.odometers.get(device_of(life)) else return ran_so_far(life)
+  ran_so_far(life) + odometer.at_pace(days_ahead(history, life, until))
+}
+
+pub spec fn is_known_by(history: History, life: Life, until: time.Date?) -> Bool {
+  life.earlier.basis != :unknown
+    and life.legs.all(leg => leg.use.basis != :unknown)
+    and (days_ahead(history, life, until) == 0
+      or (history.odometers.get(device_of(life)) is some(odometer) and odometer.has_pace()))
+}
+
+// The date can't be before the device's last record.
+pub fn use_by(history: History, life: Life, until: time.Date?) -> Use {
+  claim result.hours.units == ran_by(history, life, until)
+  claim (result.basis != :unknown) == is_known_by(history, life, until)
+
+  // With no days to add, nothing changes. Days that are added never pass for read.
+  claim if days_ahead(history, life, until) == 0 {
+    result.hours == life.hours() and result.basis == life.basis()
+  } else {
+    result.basis != :read
+  }
+
+  so_far = Use { hours: life.hours(), basis: life.basis() }
+  date = until else return so_far
+  device = life.last_leg().stay.slot.device
+  days = time.days_between(history.last_seen[device], date)
+  if days == 0 { return so_far }
+
+  ahead = history.odometers[device].estimate(days)
+  Use { hours: so_far.hours + ahead.hours, basis: meters.worse(so_far.basis, ahead.basis) }
+}
