@@ -1,7 +1,9 @@
 // Says when to replace parts, and which of those in use have got there.
 import time
 import ./cohorts { Cohort, Kind, Source }
+import ./forecast
 import ./lives { History, Life }
+import ./meters { Use }
 import ./records { Hours }
 import ./suppliers { Comparison }
 import ./survival { Percent }
@@ -51,15 +53,11 @@ pub fn advise(
   by_source
 }
 
-// The parts in use that need a look.
-pub data Due { life: Life, limit: Hours }
+// A part in use that needs a look. `use` is what it will have run by the date that was asked about.
+pub data Due { life: Life, use: Use, limit: Hours }
 
 // A part whose hours are unknown may be past its limit too.
-fn is_due(life: Life, limit: Hours) -> Bool {
-  claim result != is_younger(life, limit)
-
-  life.hours() >= limit or life.basis() == :unknown
-}
+fn is_due(use: Use, limit: Hours) -> Bool { use.hours >= limit or use.basis == :unknown }
 
 spec fn has_limit(history: History, advice: Map<Source, Advice>, life: Life, limit: Hours) -> Bool {
   any source, given in advice {
@@ -69,20 +67,27 @@ spec fn has_limit(history: History, advice: Map<Source, Advice>, life: Life, lim
   }
 }
 
-spec fn is_younger(life: Life, limit: Hours) -> Bool {
-  life.earlier.hours.units + life.legs.sum(leg => leg.use.hours.units) < limit.units
-    and life.earlier.basis != :unknown
-    and life.legs.all(leg => leg.use.basis != :unknown)
+spec fn is_younger(history: History, life: Life, limit: Hours, until: time.Date?) -> Bool {
+  forecast.ran_by(history, life, until) < limit.units and forecast.is_known_by(history, life, until)
 }
 
-fn due_parts(history: History, kind: Kind, advice: Map<Source, Advice>) -> List<Due> {
+spec fn is_listed(due: [Due], life: Life, limit: Hours) -> Bool {
+  any part in due { part.life == life and part.limit == limit }
+}
+
+fn due_parts(
+  history: History,
+  kind: Kind,
+  advice: Map<Source, Advice>,
+  until: time.Date?,
+) -> List<Due> {
   // A part that's still in a device is never left off the list once it may have reached its limit.
   claim every life in kind.lives {
     every limit: Hours {
       if life.legs[life.legs.size - 1].stay.end is none
           and has_limit(history, advice, life, limit)
-          and not is_younger(life, limit) {
-        result.has(Due { life, limit })
+          and not is_younger(history, life, limit, until) {
+        is_listed(result, life, limit)
       }
     }
   }
@@ -92,22 +97,31 @@ fn due_parts(history: History, kind: Kind, advice: Map<Source, Advice>) -> List<
 
   // Nor one that's known to be younger than its limit.
   claim every part in result {
-    has_limit(history, advice, part.life, part.limit) and not is_younger(part.life, part.limit)
+    has_limit(history, advice, part.life, part.limit)
+      and not is_younger(history, part.life, part.limit, until)
+  }
+
+  // Each is listed with the hours that it will have by then.
+  claim every part in result {
+    part.use.hours.units == forecast.ran_by(history, part.life, until)
+      and (part.use.basis != :unknown) == forecast.is_known_by(history, part.life, until)
   }
 
   var due = List<Due>()
   for life in kind.lives {
     limit = advice[cohorts.source_of(history, life)].limit() else continue
-    if life.fate() == :in_use and is_due(life, limit) { due.push(Due { life, limit }) }
+    if life.fate() != :in_use { continue }
+    use = forecast.use_by(history, life, until)
+    if is_due(use, limit) { due.push(Due { life, use, limit }) }
   }
 
-  due.sort_by(part => part.limit - part.life.hours())
+  due.sort_by(part => part.limit - part.use.hours)
   due
 }
 
 const days_in_a_year = 365
 
-// A part that isn't due by its hours, but those stop at a record that's over a year old.
+// A part that isn't due by its hours, but those rest on a record that's over a year old.
 pub data Unseen { life: Life, limit: Hours, last_record: time.Date }
 
 // The last record of the device that a part is still in, if that's over a year old.
@@ -118,31 +132,41 @@ spec fn unseen_since(history: History, life: Life) -> time.Date? {
   if stay.end is none and days > 365 { last_record } else { none }
 }
 
-spec fn may_be_due(history: History, advice: Map<Source, Advice>, part: Unseen) -> Bool {
+spec fn may_be_due(
+  history: History,
+  advice: Map<Source, Advice>,
+  part: Unseen,
+  until: time.Date?,
+) -> Bool {
   has_limit(history, advice, part.life, part.limit)
-    and is_younger(part.life, part.limit)
+    and is_younger(history, part.life, part.limit, until)
     and unseen_since(history, part.life) == part.last_record
 }
 
 // Returns the oldest record first, with ties in the order of the lives.
-fn unseen_parts(history: History, kind: Kind, advice: Map<Source, Advice>) -> List<Unseen> {
-  claim every part in result { may_be_due(history, advice, part) }
+fn unseen_parts(
+  history: History,
+  kind: Kind,
+  advice: Map<Source, Advice>,
+  until: time.Date?,
+) -> List<Unseen> {
+  claim every part in result { may_be_due(history, advice, part, until) }
   claim every part: Unseen {
-    if kind.lives.has(part.life) and may_be_due(history, advice, part) { result.has(part) }
+    if kind.lives.has(part.life) and may_be_due(history, advice, part, until) { result.has(part) }
   }
 
   last_date = history.last_date else return []
   var unseen = List<Unseen>()
   for done, life in kind.lives {
-    invariant every part in unseen { may_be_due(history, advice, part) }
+    invariant every part in unseen { may_be_due(history, advice, part, until) }
     invariant every part: Unseen {
-      if kind.lives[..done].has(part.life) and may_be_due(history, advice, part) {
+      if kind.lives[..done].has(part.life) and may_be_due(history, advice, part, until) {
         unseen.has(part)
       }
     }
 
     limit = advice[cohorts.source_of(history, life)].limit() else continue
-    if life.fate() != :in_use or is_due(life, limit) { continue }
+    if life.fate() != :in_use or is_due(forecast.use_by(history, life, until), limit) { continue }
     last_record = history.last_seen[life.last_leg().stay.slot.device]
     if time.days_between(last_record, last_date) > days_in_a_year {
       unseen.push(Unseen { life, limit, last_record })
@@ -155,17 +179,24 @@ fn unseen_parts(history: History, kind: Kind, advice: Map<Source, Advice>) -> Li
 
 pub data Watchlist { due: List<Due>, unseen: List<Unseen> }
 
-pub fn watchlist(history: History, kind: Kind, advice: Map<Source, Advice>) -> Watchlist {
+pub fn watchlist(
+  history: History,
+  kind: Kind,
+  advice: Map<Source, Advice>,
+  until: time.Date?,
+) -> Watchlist {
   // A part with a limit, in a device that the workshop has lost sight of, is on exactly one list.
   claim every life in kind.lives {
     every limit: Hours {
       if has_limit(history, advice, life, limit)
           and unseen_since(history, life) is some(last_record) {
-        result.due.has(Due { life, limit })
-          != result.unseen.has(Unseen { life, limit, last_record })
+        is_listed(result.due, life, limit) != result.unseen.has(Unseen { life, limit, last_record })
       }
     }
   }
 
-  Watchlist { due: due_parts(history, kind, advice), unseen: unseen_parts(history, kind, advice) }
+  Watchlist {
+    due: due_parts(history, kind, advice, until),
+    unseen: unseen_parts(history, kind, advice, until),
+  }
 }

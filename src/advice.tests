@@ -1,4 +1,4 @@
-import ./helpers { history_of, used_history_of }
+import ./helpers { date_of, history_of, used_history_of }
 import ./trial { sample_of }
 
 // Advises on a supplier with this sample, beside one whose parts fail at 10, 20, 30 and 40 hours.
@@ -38,7 +38,7 @@ test "parts in use are due from their limit on, or if their hours are unknown" {
   ])
 
   limits = Map.of_pairs([(Source.unknown_supplier, Advice.replace_at(100))])
-  due = due_parts(history, cohorts.kinds_in(history)[0], limits)
+  due = due_parts(history, cohorts.kinds_in(history)[0], limits, none)
   expect due.map(part => part.life.part) == ["worn", "just", "unread"]
 }
 
@@ -52,7 +52,7 @@ test "earlier hours count toward being due" {
   ])
 
   limits = Map.of_pairs([(Source.unknown_supplier, Advice.replace_at(100))])
-  due = due_parts(history, cohorts.kinds_in(history)[0], limits)
+  due = due_parts(history, cohorts.kinds_in(history)[0], limits, none)
   expect due.map(part => part.life.part) == ["just", "unlabeled"]
 }
 
@@ -64,7 +64,7 @@ fn unseen_in(rows: [Str]) -> List<Text> {
     (Source.supplier("Acme"), Advice.not_reached),
   ])
 
-  unseen_parts(history, cohorts.kinds_in(history)[0], limits).map(part => part.life.part)
+  unseen_parts(history, cohorts.kinds_in(history)[0], limits, none).map(part => part.life.part)
 }
 
 test "a part may be due only if it's in use, has a limit and isn't due already" {
@@ -98,4 +98,51 @@ test "the oldest record comes first, and ties go in the order of the lives" {
     "2023-02-01,reading,P2,,,30",
     "2023-02-01,reading,P3,,,20",
   ]) == ["D", "C", "A", "B"]
+}
+
+// The parts that are due by this date and those that may be, if the limit is 100 hours.
+fn lists_by(rows: [Str], date: Str) -> (List<Text>, List<Text>) {
+  history = history_of(rows)
+  limits = Map.of_pairs([
+    (Source.unknown_supplier, Advice.replace_at(100)),
+    (Source.supplier("Acme"), Advice.not_reached),
+  ])
+
+  lists = watchlist(history, cohorts.kinds_in(history)[0], limits, date_of(date))
+  (lists.due.map(part => part.life.part), lists.unseen.map(part => part.life.part))
+}
+
+test "parts are due from the day that they reach their limit, in the order of their hours then" {
+  rows: [Str] = [
+    "2026-01-01,fit,P1,battery,slow,0",
+    "2026-03-31,fit,P2,battery,fast,0",
+    "2026-03-31,fit,P3,battery,out,0",
+    "2026-03-31,fit,P4,battery,no limit,0,,,,Acme",
+    "2026-04-01,reading,P1,,,90",
+    "2026-04-01,reading,P2,,,5",
+    "2026-04-01,remove,P3,battery,out,20,working",
+  ]
+
+  expect lists_by(rows, "2026-04-10").0.is_empty()
+  expect lists_by(rows, "2026-04-11").0 == ["slow"]
+  expect lists_by(rows, "2026-04-20").0 == ["slow", "fast"]
+  expect lists_by(rows, each("2026-04-23", "9999-12-31")).0 == ["fast", "slow"]
+}
+
+test "a part in a device with no pace is due from the day after its last record" {
+  rows: [Str] = ["2026-01-01,fit,P1,battery,A,0"]
+  expect lists_by(rows, "2026-01-01").0.is_empty()
+  expect lists_by(rows, "2026-01-02").0 == ["A"]
+}
+
+test "a date moves parts off the list of those that may be due, and never onto it" {
+  rows: [Str] = [
+    "2023-01-01,fit,P1,battery,lost,0",
+    "2023-04-11,reading,P1,,,10",
+    "2024-12-01,fit,P2,battery,idle,0",
+    "2025-01-01,reading,P2,,,0",
+  ]
+
+  expect lists_by(rows, "2025-09-26") == ([], ["lost"])
+  expect lists_by(rows, each("2025-09-27", "2030-01-01")) == (["lost"], [])
 }

@@ -1,5 +1,6 @@
 // The report that the workshop reads: a section for each kind of part.
 import printf
+import time
 import unicode
 import ./advice { Advice, Due, Unseen }
 import ./cohorts { Kind, Source }
@@ -186,7 +187,7 @@ fn advice_section(by_source: Map<Source, Advice>, risk: Percent) -> Text {
   section("When to replace, so that about {risk}% fail in use", rows, _ => false)
 }
 
-fn due_section(due: [Due]) -> Text {
+fn due_section(due: [Due], until: time.Date?) -> Text {
   if due.is_empty() { return "" }
   var rows: List<List<Text>> = [["part", "slot", "hours", "limit"]]
   for part in due {
@@ -195,12 +196,13 @@ fn due_section(due: [Due]) -> Text {
     rows.push([
       life.part,
       "{slot}",
-      marked_hours(life.hours(), life.basis()),
+      marked_hours(part.use.hours, part.use.basis),
       whole_hours(part.limit),
     ])
   }
 
-  section("Due for replacement", rows, column => column >= 2)
+  by_date = until.map(date => " by {date}") else ""
+  section("Due for replacement{by_date}", rows, column => column >= 2)
 }
 
 fn unseen_section(unseen: [Unseen]) -> Text {
@@ -235,7 +237,8 @@ fn flags_section(flags: [Flag]) -> Text {
   )
 }
 
-pub fn report(history: History, risk: Percent, repeats: Repeats) -> Text {
+// `until` is the date by which parts are due. It can't be before the last record.
+pub fn report(history: History, risk: Percent, repeats: Repeats, until: time.Date? = none) -> Text {
   last_date = history.last_date else return "There are no records.\n"
   var text = summary(history, "{last_date}")
   for kind in cohorts.kinds_in(history) {
@@ -251,10 +254,10 @@ pub fn report(history: History, risk: Percent, repeats: Repeats) -> Text {
 
     comparisons = suppliers.compare(kind)
     by_source = advice.advise(kind, comparisons, risk)
-    watchlist = advice.watchlist(history, kind, by_source)
+    watchlist = advice.watchlist(history, kind, by_source, until)
     text.add(suppliers_section(comparisons))
     text.add(advice_section(by_source, risk))
-    text.add(due_section(watchlist.due))
+    text.add(due_section(watchlist.due, until))
     text.add(unseen_section(watchlist.unseen))
     text.add(flags_section(wear.flag_devices(kind.lives, repeats)))
   }

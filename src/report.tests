@@ -1,4 +1,4 @@
-import ./helpers { history_of, used_history_of }
+import ./helpers { date_of, history_of, used_history_of }
 
 test column_step {
   0      => 1
@@ -175,6 +175,34 @@ test "that list needs no due list before it, and marks hours that are estimated"
       A     P1 battery  2023-01-21   about 200  2,000
 
     """)
+}
+
+test "a date gives its hours to the parts that are due, and not to those that may be" {
+  others: [Str] = [
+    "2023-01-01,fit,P1,battery,A,1000,,,,Acme",
+    "2023-01-01,fit,P5,battery,E,0,,,,Acme",
+    "2023-01-11,reading,P5,,,10",
+    "2023-01-01,fit,P6,battery,F,0,,,,Acme",
+    "2023-01-11,reading,P6,,,20",
+  ]
+
+  expect report(history_of(three_failures + others), 10, 3, date_of("2026-01-01")).contains("""
+    Due for replacement by 2026-01-01
+      part  slot              hours  limit
+      F     P6 battery  about 2,192  2,000
+      A     P1 battery      unknown  2,000
+
+    No record for over a year, so these may be due too
+      part  slot        last record  hours  limit
+      E     P5 battery  2023-01-11      10  2,000
+
+    """)
+}
+
+test "there's no table if no part will be due by the date" {
+  others: [Str] = ["2025-10-01,fit,P1,battery,A,0,,,,Acme", "2025-10-11,reading,P1,,,10"]
+  history = history_of(three_failures + others)
+  expect report(history, 10, 3, date_of("2026-01-01")) == report(history, 10, 3)
 }
 
 test "a report on used parts says at which ages none was watched" {

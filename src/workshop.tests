@@ -232,3 +232,19 @@ test "earlier use changes no device's hours or flag, and no repaired life" (
   expect labeled.lives.filter(life => life.is_repaired) == plain.filter(life => life.is_repaired)
   expect not report.report(labeled, 10, 2).is_empty()
 }
+
+fn without_watchlist(text: Str) -> List<Text> {
+  text.split_text("\n\n")
+    .filter(section => not section.starts_with("Due for") and not section.starts_with("No record"))
+    .map(section => "{section}")
+}
+
+test "a date changes nothing in a report but the parts that are due, or may be" (
+  entries: List<(Entry, Label)>,
+  days: u16,
+) {
+  history = labeled_history(entries)
+  until = history.last_date?.plus_days(days)
+  expect without_watchlist(report.report(history, 10, 2, until))
+    == without_watchlist(report.report(history, 10, 2))
+}
