@@ -23,12 +23,17 @@ type Command =
 data ReportOptions {
   risk: Percent = 10,    // the share of parts that may fail before they're replaced
   repeats: Repeats = 3,  // the fewest failures of one kind of part that can flag a device
+  until: time.Date?,     // list the parts due by this date, if each device keeps its average pace
 }
 
 Command is cli.Cli
-ReportOptions is cli.Cli { risk as "--risk PERCENT", repeats as "--repeats N" }
+
+ReportOptions is cli.Cli {
+  risk as "--risk PERCENT", repeats as "--repeats N", until as "--by DATE"
+}
 
 const bad_records: u8 = 1
+const bad_option: u8 = 2
 const cannot_read: u8 = 2
 const cannot_write: u8 = 3
 
@@ -51,9 +56,18 @@ fn load(file: cli.FileOrDash) -> History {
   lives.rebuild(book)
 }
 
+fn report_on(history: History, options: ReportOptions) -> Text {
+  if (options.until, history.last_date) is (some(until), some(last_date)) and until < last_date {
+    message = "--by can't be before the last record, {last_date}"
+    fail Stop { exit_code: bad_option, messages: [message] }
+  }
+
+  report.report(history, options.risk, options.repeats, options.until)
+}
+
 fn run(command: Command) {
   output = match command {
-    :report(file, options) => report.report(load(file), options.risk, options.repeats)
+    :report(file, options) => report_on(load(file), options)
     :check(file) => listings.notes(load(file))
     :lives(file) => listings.lives_csv(load(file))
     :curves(file) => listings.curves_csv(load(file))

@@ -258,3 +258,189 @@ test "each failure has its message and exit code" with scenarios {
     expect run_command("check").exit_code == 2
   })
 }
+
+const fleet: [Str] = [
+  "2023-01-01,fit,P1,battery,A1,Acme,0",
+  "2023-01-01,fit,P2,battery,A2,Acme,0",
+  "2023-01-01,fit,P3,battery,A3,Acme,0",
+  "2024-01-01,repair,P1,battery,A1,,1000",
+  "2024-01-01,remove,P2,battery,A2,,2000,failed",
+  "2024-01-01,remove,P3,battery,A3,,3000,failed",
+  "2024-01-01,fit,P5,battery,A4,Acme,0",
+  "2024-02-01,repair,,,A2",
+  "2025-01-01,remove,P1,battery,A1,,3000,precaution",
+  "2025-01-01,fit,P4,battery,A2,,0",
+  "2025-01-01,fit,P6,battery,A5,Acme,0",
+  "2025-03-02,reading,P6,,,,1080",
+  "2025-04-01,reading,P4,,,,900",
+  "2025-04-01,reading,P5,,,,1140",
+]
+
+fn fleet_report(due_table: Str) -> CommandResult {
+  CommandResult {
+    stdout: """
+      14 records up to 2025-04-01, on 5 parts.
+
+      == battery ==
+
+      What became of them
+                        lives  failed  in use  precaution  working  unexplained  hours unknown
+        Acme                5       3       2           0        0            0              0
+        repaired parts      2       0       1           1        0            0              0
+
+      Hours of use, with 95% ranges
+                        10% fail by             half fail by        longest seen
+        Acme            1,000 (1,000 to 2,000)  2,000 (1,000 to ?)         3,000
+        repaired parts  not reached             not reached                2,000
+
+      Still working after this many hours
+                         500  1,000  1,500  2,000  2,500  3,000
+        Acme            100%    80%    80%    40%    40%     0%
+        repaired parts  100%   100%   100%   100%      -      -
+
+      When to replace, so that about 10% fail in use
+        Acme            at 1,000 hours
+        repaired parts  at 1,000 hours, going by all new parts
+
+      {due_table}
+
+      No device keeps wearing them out.
+
+      """,
+  }
+}
+
+test "without --by, a part is as old as it was at its device's last record" with scenarios {
+  input = used_file_of(fleet)
+  with_records([], () => {
+    expect run_command("report -", input: input) == fleet_report("""
+      Due for replacement
+        part  slot        hours  limit
+        A4    P5 battery  1,140  1,000
+        A5    P6 battery  1,080  1,000
+      """)
+  })
+}
+
+test "--by lists a part from the day that it will reach its limit" with scenarios {
+  input = used_file_of(fleet)
+  with_records([], () => {
+    expect run_command("report - --by 2025-04-11", input: input) == fleet_report("""
+      Due for replacement by 2025-04-11
+        part  slot              hours  limit
+        A5    P6 battery  about 1,800  1,000
+        A4    P5 battery  about 1,165  1,000
+        A2    P4 battery  about 1,000  1,000
+      """)
+
+    expect run_command("report - --by 2025-04-10", input: input) == fleet_report("""
+      Due for replacement by 2025-04-10
+        part  slot              hours  limit
+        A5    P6 battery  about 1,782  1,000
+        A4    P5 battery  about 1,162  1,000
+      """)
+  })
+}
+
+test "--by leaves a part as it is if its device's last record is on that date" with scenarios {
+  input = used_file_of(fleet)
+  with_records([], () => {
+    expect run_command("report - --by 2025-04-01", input: input) == fleet_report("""
+      Due for replacement by 2025-04-01
+        part  slot              hours  limit
+        A5    P6 battery  about 1,620  1,000
+        A4    P5 battery        1,140  1,000
+      """)
+  })
+}
+
+test "--by rounds down, so a part at 999.99 hours isn't due" with scenarios {
+  input = used_file_of(fleet).replace(",900,", ",989.01,")
+  with_records([], () => {
+    expect run_command("report - --by 2025-04-02", input: input) == fleet_report("""
+      Due for replacement by 2025-04-02
+        part  slot              hours  limit
+        A5    P6 battery  about 1,638  1,000
+        A4    P5 battery  about 1,142  1,000
+      """)
+  })
+}
+
+test "--by works with --risk, --repeats and earlier use" with scenarios {
+  used: [Str] = [
+    "2025-03-02,fit,P7,battery,A6,Acme,500,,2100",
+    "2025-03-02,fit,P8,battery,A7,Acme,500,,unknown",
+    "2025-03-22,reading,P7,,,,600",
+    "2025-03-22,reading,P8,,,,540",
+  ]
+
+  input = used_file_of(fleet + used)
+  repeats = each("", " --repeats 2")
+  with_records([], () => {
+    expect run_command("report - --risk 50 --by 2025-04-11{repeats}", input: input)
+      == CommandResult {
+        stdout: """
+          18 records up to 2025-04-01, on 7 parts.
+
+          == battery ==
+
+          What became of them
+                            lives  failed  in use  precaution  working  unexplained  hours unknown
+            Acme                7       3       4           0        0            0              1
+            repaired parts      2       0       1           1        0            0              0
+
+          Hours of use, with 95% ranges
+                            50% fail by         half fail by        longest seen
+            Acme            2,000 (1,000 to ?)  2,000 (1,000 to ?)         3,000
+            repaired parts  not reached         not reached                2,000
+
+          Still working after this many hours
+                             500  1,000  1,500  2,000  2,500  3,000
+            Acme            100%    80%    80%    40%    40%     0%
+            repaired parts  100%   100%   100%   100%      -      -
+
+          When to replace, so that about 50% fail in use
+            Acme            at 2,000 hours
+            repaired parts  at 2,000 hours, going by all new parts
+
+          Due for replacement by 2025-04-11
+            part  slot              hours  limit
+            A6    P7 battery  about 2,300  2,000
+            A7    P8 battery      over 80  2,000
+
+          No device keeps wearing them out.
+
+          """,
+      }
+  })
+}
+
+test "--by can't be before the last record, if there is one" with scenarios {
+  input = used_file_of(fleet)
+  date = each("2025-03-31", "1979-12-31")
+  with_records([], () => {
+    expect run_command("report - --by {date}", input: input) == CommandResult {
+      exit_code: 2,
+      stderr: "partlife: --by can't be before the last record, 2025-04-01\n",
+    }
+
+    expect run_command("report log.csv --by {date}")
+      == CommandResult { stdout: "There are no records.\n" }
+  })
+}
+
+test "--by takes only a date that's written as in the records" with scenarios {
+  date = each("2025-04-31", "2025-4-11", "11/04/2025", "2025-04-11T00:00:00Z", "20250", "")
+  with_records([], () => {
+    refusal = run_command("report log.csv --by={date}")
+    expect refusal.exit_code == 2 and refusal.stdout == "" and refusal.stderr.contains("--by")
+  })
+}
+
+test "no other command takes --by" with scenarios {
+  command = each("check log.csv", "lives log.csv", "curves log.csv", "part log.csv A")
+  with_records([], () => {
+    expect run_command("{command} --by 2025-04-11")
+      == CommandResult { exit_code: 2, stderr: "partlife: unknown option --by (see --help)\n" }
+  })
+}
