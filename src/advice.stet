@@ -177,6 +177,16 @@ fn unseen_parts(
   unseen
 }
 
+// Whether a part in use will have run what's left of its limit by this date, with no rounding.
+spec fn will_reach(history: History, life: Life, limit: Hours, date: time.Date) -> Bool {
+  stay = life.legs[life.legs.size - 1].stay
+  odometer = history.odometers.get(stay.slot.device) else return false
+  last_record = history.last_seen.get(stay.slot.device) else return false
+  left = limit.units - life.earlier.hours.units - life.legs.sum(leg => leg.use.hours.units)
+  days = date.day_number() - last_record.day_number()
+  stay.end is none and days >= 0 and (left <= 0 or odometer.would_run(left, days))
+}
+
 pub data Watchlist { due: List<Due>, unseen: List<Unseen> }
 
 pub fn watchlist(
@@ -185,6 +195,17 @@ pub fn watchlist(
   advice: Map<Source, Advice>,
   until: time.Date?,
 ) -> Watchlist {
+  // No part runs past its limit before the date without having been listed.
+  claim every life in kind.lives {
+    every limit: Hours {
+      if until is some(date)
+          and has_limit(history, advice, life, limit)
+          and will_reach(history, life, limit, date) {
+        is_listed(result.due, life, limit)
+      }
+    }
+  }
+
   // A part with a limit, in a device that the workshop has lost sight of, is on exactly one list.
   claim every life in kind.lives {
     every limit: Hours {

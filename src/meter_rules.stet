@@ -112,6 +112,11 @@ pub spec fn Odometer.at_pace(self, days: Int) -> Int {
   share_of(pace.hours.units, days, pace.days)
 }
 
+// Whether these days are enough for this many hundredths of an hour, at the exact pace.
+pub spec fn Odometer.would_run(self, units: Int, days: Int) -> Bool {
+  @pace is some(pace) and units * pace.days <= pace.hours.units * days
+}
+
 // Whether this use is that many days at the device's pace, or is unknown for want of a pace.
 pub spec fn Odometer.estimates(self, days: Int, use: Use) -> Bool {
   use.hours.units == @at_pace(days)
