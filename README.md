@@ -9,13 +9,16 @@ Build it with `stet release -o out/partlife`, and then:
 
     out/partlife report examples/pumps.csv      # prints examples/pumps-report.txt
     out/partlife report examples/pumps.csv --risk 5 --repeats 4
+    out/partlife report examples/pumps.csv --by 2027-07-01
     out/partlife check examples/pumps.csv       # what was inferred or set aside, by line
     out/partlife part examples/pumps.csv A147   # where one part has been
     out/partlife lives examples/pumps.csv       # every life, as CSV
     out/partlife curves examples/pumps.csv      # every step of the survival curves, as CSV
 
 `--risk` is the percentage of parts that may fail before they're replaced (10 unless you say), and
-`--repeats` is the fewest failures that can flag a device (3). A file named `-` is standard input.
+`--repeats` is the fewest failures that can flag a device (3). `--by` lists the parts that will be
+due by a date. A file named `-` is standard input.
+
 The exit code is 1 for rows that can't be read, which are listed, or for an unknown part. It's 2 for
 a wrong command line or an unreadable file, and 3 if output was lost. A closed pipe gives 141.
 
@@ -102,8 +105,28 @@ finer rules.
 hour or more at which none was, the report totals those hours. Failures at those ages are missed, so
 the parts may not last as long as that curve says.
 
-A part in use is as old as it was at its device's last record. So after the parts that are due, the
-report lists the others with a limit whose device has had no record for over a year.
+Without `--by`, a part in use is as old as it was at its device's last record. So after the parts
+that are due, the report lists the others with a limit whose device has had no record for over a
+year.
+
+## What will be due by the next service round
+With `report --by DATE`, each part in use keeps running from its device's last record until that
+date. It's due if those hours reach its limit, or if it has a limit and they're unknown. For the
+example above, the table begins:
+
+    Due for replacement by 2027-07-01
+      part  slot                   hours  limit
+      A106  PUMP-02 battery  about 8,086  1,275
+      V134  PUMP-08 battery  about 4,293    923
+
+**This assumes that each device keeps its average pace,** over all the days that its readings cover.
+If a device has become busier, its parts will be due sooner than this says. If its readings give no
+pace, their hours are unknown from the day after its last record.
+
+Write the date as in the records. It can't be before the file's last date, and that date itself
+gives the parts that are past their limit already. The curves, the limits and the flags don't
+change. A part that's due by then leaves the list of those with no record for over a year, which
+still shows the others' hours at that record.
 
 ## What's proved, and what's tested
 These are proved for any records, once they've been read. A spell is one part's time in one slot.
@@ -169,6 +192,11 @@ These are proved for any records, once they've been read. A spell is one part's 
   the hours of spells, so earlier use plays no part.
 - Given the limits, a part in use is due just if it has reached its limit, or has one and unknown
   hours. A part that has come out never is.
+- With `--by`, those hours are its own, plus the days from its device's last record at that device's
+  pace, rounded down to a hundredth of an hour. That rounding never leaves out a part that will
+  reach its limit. With no days to add, the hours and their mark stay as they are. Otherwise they're
+  estimated, or unknown if they already were or the device has no pace. Reading the date, refusing
+  an early one and working out the pace are only tested.
 - A part in use that has a limit, in a device with no record for over a year, is on exactly one of
   the two lists: those that are due, and those that may be. No other part is on the second. Choosing
   the limits, and the order of the lists, are only tested.
