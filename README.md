@@ -111,8 +111,8 @@ year.
 
 ## What will be due by the next service round
 With `report --by DATE`, each part in use keeps running from its device's last record until that
-date. It's due if those hours reach its limit, or if it has a limit and they're unknown. For the
-example above, the table begins:
+date. It's due if those hours reach its limit, or if it has a limit and they're unknown. For
+examples/pumps.csv, the table begins:
 
     Due for replacement by 2027-07-01
       part  slot                   hours  limit
