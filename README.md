@@ -129,81 +129,85 @@ change. A part that's due by then leaves the list of those with no record for ov
 still shows the others' hours at that record.
 
 ## What's proved, and what's tested
-These are proved for any records, once they've been read. A spell is one part's time in one slot.
+These rules are proved for any records, once they've been read. The jobs that are only tested are
+listed after them. A *spell* is one part's time in one slot.
 
 **Where the parts are**
 - No part is in two slots at once, and no slot holds two parts.
-- After a fitting the part is in that slot, after a removal it isn't, and after a repair on the
-  bench it's in none. A spell begins only at a record of that part in that slot, and ends only at a
-  fitting, removal or repair that names the part or the slot.
+- After a fitting the part is in that slot, after a removal it isn't, and after a repair that names
+  no slot it's in none.
+- A spell begins only at a record of that part in that slot. It ends only at a fitting, removal or
+  repair that names the part or the slot.
 
 **What counts as a failure**
-- A spell ends in a failure only if a repair or a removal as `failed` is about that very spell. Such
-  a record is about one spell at most: the last of that part to have ended, in the slot if it names
-  one.
-- A spell keeps the first reason that's written for it, even if that comes after it ended or after a
-  repair on the bench. If none is written, it's a failure just when it was repaired. (A part that
-  was repaired in place, and removed later that day, had already failed at the repair.)
-- Whether a late row is near enough to be about an earlier spell, or means a new one, is only
-  tested.
+- A spell ends in a failure only if a repair, or a removal as `failed`, is about that very spell. No
+  row is about two spells.
+- A spell keeps the first reason that's written for it, however late. If it has ended and none is
+  written, a later repair makes it a failure.
 
 **Hours**
 - A device's running total never goes down, whatever its meters show.
-- Its first record and every `meter` row are accepted, and never taken for slips. If the next
-  reading after an accepted one agrees with it, that's accepted too, and the total gains just what
-  the meter did. So an old meter's hours and a new one's add up. Two readings agree if the meter
-  didn't go back or run faster than the clock.
-- A spell has just what its device's total gained from its start to its end, with the hours between
-  readings spread evenly over the days. So a part gains none on the shelf. A spell that hasn't ended
-  is counted to the device's last record.
-- After that record, the total goes on at the device's pace, rounded down to a hundredth of an hour.
-  So a part whose removal is inferred on a later day has hours for those days too. If the device has
-  no pace, that part's hours are unknown.
-- Telling a slip from an unrecorded new meter, working out the pace, estimating unread days before
-  the last record, and marking other hours as read, estimated or unknown are only tested.
+- Its first record and its `meter` rows are never ignored as slips. From a reading that's kept to
+  the next, the total gains just what the meter did, unless the meter went back or ran faster than
+  the clock. So an old meter's hours and a new one's add up, if a `meter` row gives both readings.
+- A spell has just the hours that its device's total gained meanwhile, so a part gains none on the
+  shelf. Hours between readings are spread evenly over the days. A part that's still in a device is
+  counted to that device's last record.
+- A part whose removal is inferred after that record gains the days between, at the device's pace.
+  If there's no pace, its hours are unknown.
 
 **Lives**
-- A part's lives hold each of its spells once, in order, and a life's hours are the sum of theirs
-  and its earlier hours. The only spell that's left out begins with a repair in place and ends that
-  day, with no hours or with a second failure.
-- A part's first life has the earlier hours that its first fitting, removal or repair gives, and no
-  later life has any. A date gives its days at that device's pace, or unknown hours if it has none.
-  If they're estimated or unknown, the life is no better known. A value on a later fitting gets its
-  note, though keeping that note for `check`, and giving no other value one, are only tested.
-- A part begins a new life just when it has failed or a spell is marked as following a repair, and
-  none is so marked without a repair on record. So a part that only moves keeps one life. After a
-  repair with no slot, the part's next spell is always so marked. That's only tested for a repair
-  that names the slot that the part had left.
-- A life is a failure just when its last spell ended in one.
-- A part's hours never start again unless its last life ended in a failure, or the row that begins
-  the new one has a note that says so.
+- A part's lives hold each of its spells once, in order. The only spell that's left out begins with
+  a repair in place and ends that day, with no hours or with a second failure.
+- A life's hours are its spells' hours plus its earlier hours. It's a failure just when its last
+  spell ended in one.
+- Earlier hours count only in a part's first life, and only if no fitting, removal or repair of it
+  comes before the row that gives them. A date gives its days at that device's pace, or unknown
+  hours if it has none. If the earlier hours are estimated or unknown, the life is no better known.
+- Only a failure or a repair starts a part's hours again, so a part that just moves keeps one life.
+  After a failure, or a repair that names no slot, its next spell always begins a new life.
+- If a part's hours start again without a failure, the row that begins the new life has a note.
 
-**Curves, flags and parts that are due**
-- Each life whose hours are known is once in the sample of its kind and supplier, or of repaired
-  parts, from its earlier hours to its total, and as a failure only if it is one. Unless it follows
-  a repair, it's also in the sample of all new parts. The samples hold nothing else.
-- At each step of a curve, the parts at risk are exactly those in its sample that were watched at
-  that age, failed or not, and each failure counts once. The percentages, the ranges, the worst
-  case, the unwatched hours and the labels on the curves are only tested. So is the use of that
-  count in the comparison of suppliers.
-- A flagged device's count is of just the failures that happened in it. A device is flagged just
-  when that count is at least `--repeats`, and at least twice what the others have in as many known
-  hours, if they have any. Its own count includes failures whose hours are unknown. Those are
-  the hours of spells, so earlier use plays no part.
-- Given the limits, a part in use is due just if it has reached its limit, or has one and unknown
-  hours. A part that has come out never is.
-- With `--by`, those hours are its own, plus the days from its device's last record at that device's
-  pace, rounded down to a hundredth of an hour. That rounding never leaves out a part that will
-  reach its limit. With no days to add, the hours and their mark stay as they are. Otherwise they're
-  estimated, or unknown if they already were or the device has no pace. Reading the date, refusing
-  an early one and working out the pace are only tested.
+**Curves and flags**
+- Each life whose hours are known counts once on the curve of its kind and supplier, or of repaired
+  parts, and as a failure only if it is one. Unless it follows a repair, it also counts on the curve
+  of all new parts. Nothing else counts on those curves.
+- At each step of a curve, the parts at risk are exactly those of its lives that were watched at
+  that age, failed or not. Each failure counts once.
+- A device is flagged just when the failures of one kind of part in it reach `--repeats`, and are at
+  least twice what the other devices have in as many hours. If they have no known hours, the count
+  alone decides. Its own count includes failures whose hours are unknown, and theirs doesn't.
+  Earlier hours play no part.
+
+**Parts that are due**
+- A part in use is due just when it has reached its limit, or has a limit and unknown hours. A part
+  that's taken to have come out never is.
+- With `--by`, a part gains the days from its device's last record to that date, at that device's
+  pace. Its hours are then estimated, or unknown if they already were or the device has no pace.
+  With no days to add, nothing changes.
+- A part that will reach its limit by that date is listed, going by its hours at that last record.
+  Estimates are rounded down to a hundredth of an hour, so if those hours are estimated, a part that
+  only just reaches its limit can be missed.
 - A part in use that has a limit, in a device with no record for over a year, is on exactly one of
-  the two lists: those that are due, and those that may be. No other part is on the second. Choosing
-  the limits, and the order of the lists, are only tested.
+  the two lists: those that are due, and those that may be. No other part is on the second.
 
-The proofs are about runs that finish, so they don't rule out a crash. That and all the rest are
-only tested: reading the file (apart from putting it in order of date, and letting in no date before
-1980), the other notes, the comparison of suppliers, the advice and the printing. The statistics are
-checked against published figures, and the lives against made-up workshops whose true histories are
-known. The notes are checked against the lives and hours on random records. 200,000 records take
-about a second.
+**Only tested**
+- Reading the options and the file. It's proved just that the rows are put in order of date, and
+  that no row's `date` is before 1980.
+- Telling whether a late or repeated row is about an earlier spell, or means that the part went
+  back. A wrong choice can count a failure twice, and take a working part off the due list
+  (REVIEWS.md has a case).
+- What a repair that names a slot does: that one in place ends the spell as a failure and leaves the
+  part there, and that one after a removal starts the hours again.
+- Telling a slip from an unrecorded new meter, and which readings are kept after a slip.
+- Working out a device's pace, and estimating the unread days before its last record.
+- Marking hours as read, estimated or unknown, apart from the cases above. That decides which lives
+  are on the curves.
+- The curves' percentages, ranges and labels, the worst case and the unwatched hours.
+- Comparing suppliers, and choosing the limits at which parts are due.
+- All other notes, the order of the lists, and the printing.
+- That the program doesn't crash. The proofs are about runs that finish.
+
+The statistics are checked against published figures, and the lives against made-up workshops whose
+true histories are known. The notes are checked against the lives and hours on random records.
+200,000 records take about a second.
