@@ -83,3 +83,90 @@ Each of these was seen, and could hurt, but README.md and NOTES.md allow it.
    `20240301`, copied from a label, is that many hours. A supplier typed as `unknown` is compared as
    a real one. Two ditto marks (`"`) in the `note` column make one quoted cell, which swallows the
    second one's row.
+
+## 2027-01-07, a second review, of commit 6fa3cfd
+Tried what the review above didn't: whole days and files that are entered twice, late rows that give
+a reading, stuck and dead meters, the order of one day's rows, files that are cut short, and flags
+in fleets of like pumps. On 3,000 random fleets, the hours by which parts fail, their ranges, the
+worst case, the suppliers' figures and verdicts, and the `--by` list all matched a separate
+calculation. A report on 200,000 records took 1.1 seconds with 100,000 kinds, 1.8 with 2,000
+suppliers, and 9 with 20,000.
+
+The inputs have the same header as above.
+
+### Bugs, worst first
+**1. A late removal's date is "set aside", yet still dates its reading, so the next part loses its
+hours.** A's removal is written up in September, with what the meter showed when it came out:
+
+    2026-01-01,fit,P1,battery,A,Acme,0,
+    2026-03-02,fit,P1,battery,B,Acme,600,
+    2026-09-01,remove,P1,battery,A,,600,failed
+    2026-09-18,reading,P1,,,,2600,
+
+- Right answer: B has run 2,000 hours, from 600 to 2600 on one meter in 200 days. That's the answer
+  if the removal's `hours` is blank. NOTES.md says that such a removal "supplies the reason, and
+  doesn't move the date", and `check` says of it, "this date is set aside".
+- What it did: B has an estimated 41.97 hours. `check` says that the meter "ran faster than the
+  clock" from line 4, whose date it has just set aside. Add three Acme failures at 1,000 hours, so
+  that the limit is 600, and B is on neither list, even with `--by 2027-01-01`. Without the last
+  row, B has 0 hours, marked `read`, and there's no note about the meter.
+- Paperwork that's only 7 days late does it too. On a pump that runs 20 hours a day, a life of 600
+  hours became 411.94.
+
+**2. A day's rows that are entered twice invent a failure at 0 hours, with no note, and can empty
+the due list.**
+
+    2026-01-01,fit,P1,battery,A,Acme,0,
+    2026-03-02,remove,P1,battery,A,,600,failed
+    2026-03-02,repair,,,A,,,
+    2026-03-02,fit,P1,battery,A,,600,
+    2026-03-02,remove,P1,battery,A,,600,failed
+    2026-03-02,repair,,,A,,,
+    2026-03-02,fit,P1,battery,A,,600,
+    2026-12-01,reading,P1,,,,3000,
+
+- Right answer: A failed once. NOTES.md says that a second removal within 7 days is a repeat. It
+  also counts two failures on one day as one, where the repair is in place.
+- What it did: A has an extra, repaired life that failed at 0 hours, and `check` says "0 notes".
+  With three such pumps, repaired parts get "no schedule would help", and there's no due list.
+  Without the repeats, all three are due, at 2,400 hours against a limit of 600.
+- It breaks rule 3 too. Remove A as a `precaution`, and eight days later enter its repair on the
+  bench and its fitting to P2, and then both again. A, which no row calls `failed`, is "taken to
+  have failed in P2". That one has notes. Appending a file's rows to itself gives the same lives.
+
+**3. Minor: a supplier that should have had exactly 3 failures can get "too few failures to say".**
+Three Volta parts and three Acme parts are in use at 5,000 hours. Seven more Acme parts, with an
+`earlier_use` of 0, 100 and so on to 600, each fail 50 hours after their fitting.
+
+- Right answer: Volta "lasts longer", at p = 0.022, and so has no limit. It has 3 of the 7 parts at
+  risk at each of 7 failures, so it should have had the 3 that NOTES.md asks for.
+- What it did: its row reads `0  3.0  -  too few failures to say`, and its three parts are due, at
+  a limit of 50 hours. With 3 of 5 at each of 5 failures, it does get its verdict.
+
+### For the owner to decide
+Each of these was seen, and could hurt, but README.md and NOTES.md allow it.
+
+1. **A stuck meter passes for an idle pump.** A battery is fitted at 600, and fails eight months
+   later at 600, on the day that the meter is replaced. That's a failure at 0 hours, marked `read`,
+   with no note. Among five parts, it turned a limit of 1,000 into "no schedule would help".
+2. **A dead meter that shows 0 loses its last months.** A pump reads 0 and 300 in January, and its
+   `meter` row in December has `hours` of 0. Its battery has about 300 hours, against about 3,340 if
+   that cell is blank, and isn't due. There's a note. Should a 0 there count as unread?
+3. **A repair in the slot that a part has left gets no note.** A is removed as `failed`, and 21
+   months later has a `failed` repair in that device and slot, at 4,400 more hours. There's no second
+   failure, A isn't in use, and `check` says "0 notes". README.md's table calls that a repair in
+   place, and only NOTES.md says that it's on the bench.
+4. **Two rows of one day in the wrong order take a working part out of use,** so it's never due.
+   That happens if a repair on the bench is written below the refitting, which also adds a failure.
+   It happens too if the removal of a part with no recorded fitting is written below the new part's
+   fitting. There are notes. Should the report list the slots that it takes to be empty?
+5. **Sound pumps get flagged.** Of 200 like pumps over two years, with lives drawn from one Weibull
+   curve (shape 2, scale 5,000 hours), 4 to 22 were flagged by chance in each of 20 runs. And five
+   pumps with the same records, each with three failures of which two had unknown hours, were all
+   flagged, at three times the "usual". The report says that they "shorten the lives".
+6. **A `meter` row that's entered again later adds more than NOTES.md's 24 hours.** One with `hours`
+   of 3000 added 63.82 hours when it was repeated 5 days later. Repeated 131 days later, it added
+   3,000, marked `read`, with no note.
+7. **A pump whose meter was never read looks new.** A part that's fitted with no reading, on its
+   pump's only row, has 0 hours, marked `read`. Without `--by`, it's on neither list for a year.
+   Readings whose `PUMP 1` is pasted with a no-break space go to another pump, with no note.
