@@ -3,6 +3,8 @@ import ./helpers { file_of }
 import ./listings
 import ./lives { History }
 import ./parse
+import ./records { Note, Reason }
+import ./report
 
 const columns = "date,event,device,slot,part,supplier,hours,reason,note"
 
@@ -61,4 +63,53 @@ test "a copy's only note names the first such row, whatever its case" {
     9 records, 6 notes.
 
     """
+}
+
+type Number = Int where 1 <= it <= 2
+
+type Job = fit | remove(Reason) | repair(Reason) | bench | unnamed_failure | reading | new_meter
+
+// Any row at all. There are few days, devices and parts, so that rows often meet.
+data Card { month: Number, device: Number, part: Number, hours: u8, job: Job }
+
+fn Card.row(self) -> Text {
+  about = "P{@device},battery,B{@part},Acme,{@hours}"
+  cells = match @job {
+    :fit => "fit,{about},"
+    :remove(reason) => "remove,{about},{reason.name}"
+    :repair(reason) => "repair,{about},{reason.name}"
+    :bench => "repair,,,B{@part},,,"
+    :unnamed_failure => "repair,P{@device},,,,,failed"
+    :reading => "reading,P{@device},,,,{@hours},"
+    :new_meter => "meter,P{@device},,,,{@hours},"
+  }
+
+  "2026-0{@month}-01,{cells}"
+}
+
+// All that's printed, apart from the notes and the report's count of records and notes.
+fn results(history: History) -> List<Text> {
+  (_, kinds) = report.report(history, 10, 2).cut_text("\n\n")
+  [listings.lives_csv(history), listings.curves_csv(history), "{kinds else ""}"]
+}
+
+test "copies of any rows add to the count of records, get one note each, and do nothing else" (
+  cards: List<Card>,
+  copies: List<(u8, Bool)>,
+) {
+  if cards.is_empty() { return }
+  var rows = List.filled_by(cards.size, position => "{cards[position].row()},job {position}")
+  original = history_of(rows.map(row => row[..]))
+  var notes = copy original.notes
+  for (choice, is_upper) in copies {
+    position = Int(choice) % cards.size
+    rows.push(if is_upper { rows[position].upper_ascii() } else { rows[position] })
+    text = "This row is a copy of line {position + 2}, so it's set aside"
+    notes.push(Note { line: rows.size + 1, text })
+  }
+
+  history = history_of(rows.map(row => row[..]))
+  expect results(history) == results(original)
+  expect history.notes == notes
+  expect history.record_count == rows.size
 }
