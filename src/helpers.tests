@@ -18,10 +18,16 @@ pub fn file_of(rows: [Str], columns: Str = header) -> Text {
   text
 }
 
-// The same, with the columns for parts that were already in use.
-pub fn used_file_of(rows: [Str]) -> Text { file_of(rows, used_header) }
+// The same, but each row has a note of its own, so that none is a copy of another.
+pub fn numbered_file_of(rows: [Str], columns: Str = header) -> Text {
+  numbered = List.filled_by(rows.size, position => "{position},{rows[position]}")
+  file_of(numbered.map(row => row[..]), "note,{columns}")
+}
 
-pub fn logbook_of(rows: [Str]) -> Logbook { parse.logbook(file_of(rows)) }
+// The same, with the columns for parts that were already in use.
+pub fn used_file_of(rows: [Str]) -> Text { numbered_file_of(rows, used_header) }
+
+pub fn logbook_of(rows: [Str]) -> Logbook { parse.logbook(numbered_file_of(rows)) }
 
 pub fn history_of(rows: [Str]) -> lives.History { lives.rebuild(logbook_of(rows)) }
 

@@ -93,7 +93,7 @@ test "hours that the clock had no room for are never counted" {
   expect whole_use([rows[0], rows[1], "2026-01-21,reading,P1,,,364"]).hours == 364
 }
 
-test "a replacement that was entered twice adds nothing" {
+test "a replacement that's written up twice adds nothing" {
   expect whole_use([
     "2026-01-01,reading,P1,,,1000",
     "2026-03-01,meter,P1,,,1500",

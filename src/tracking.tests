@@ -49,7 +49,7 @@ test "after a move, a removal is late paperwork for a week, and then means a mov
     == ["A in P1 0..1 unknown inferred", "A in P2 1..2 unknown inferred", "A in P1 2..2 working"]
 }
 
-test "rows that were entered twice count once" {
+test "a fitting or a removal that's written up twice counts once" {
   removal = "2026-02-01,remove,P1,battery,A,,failed"
   expect stays_of([fit_a, fit_a, removal, removal]) == ["A in P1 0..2 failed"]
   expect notes_on([fit_a, fit_a, removal, removal]) == [

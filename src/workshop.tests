@@ -217,7 +217,7 @@ fn labeled_history(entries: [(Entry, Label)]) -> History {
     if entry.scribble is :fit(_) { "{entry.row()},,,,,{cell}" } else { entry.row() }
   })
 
-  file = helpers.file_of(rows.map(row => row[..]), "{helpers.header},earlier_use")
+  file = helpers.numbered_file_of(rows.map(row => row[..]), "{helpers.header},earlier_use")
   lives.rebuild(parse.logbook(file))
 }
 

@@ -6,7 +6,7 @@ import resource
 import subprocess
 
 ROWS = 200_000
-HEADER = "date,event,device,slot,part,hours"
+HEADER = "date,event,device,slot,part,hours,note"
 
 SHAPES = {
     "a meter that's stuck": lambda n: "reading,P,,,1000",
@@ -26,7 +26,8 @@ def seconds_for(shape):
     """Returns the processor time of a report, which other work on the machine hardly changes."""
     rows = ["fit,P,battery,A,1000", *map(shape, range(ROWS)), "reading,P,,,1010"]
     start = datetime.date(2010, 1, 1)
-    lines = [f"{start + datetime.timedelta(n // 100)},{row}" for n, row in enumerate(rows)]
+    # Each row has a note of its own, so that none is set aside as a copy.
+    lines = [f"{start + datetime.timedelta(n // 100)},{row},{n}" for n, row in enumerate(rows)]
     before = resource.getrusage(resource.RUSAGE_CHILDREN).ru_utime
     command = [os.environ["PROGRAM"], "report", "-"]
     subprocess.check_output(command, input="\n".join([HEADER, *lines]), text=True)
