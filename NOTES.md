@@ -18,7 +18,7 @@
    removal that has no reading of its own get no note, since those lives are already marked as
    estimated or unknown. Nor do earlier hours that are estimated from a date.
 8. Complete records that agree with each other get no notes. But a later fitting's `earlier_use`
-   gets its note even if it matches the records.
+   gets its note even if it matches the records, and so does a copy of a row.
 9. A part whose removal is inferred has hours for all of its days up to that removal, or else its
    hours are unknown.
 10. A part in use that has a limit, in a device with no record for over a year, is on exactly one
@@ -27,16 +27,20 @@
 12. A part counts on a curve, and for or against its supplier, only at ages at which it was watched:
     from its earlier hours to its total, both included.
 13. Earlier hours count once, in the part's first life, and never as a device's.
-14. Records without `earlier_use` give the answers that they gave before there was such a column,
-    apart from `earlier_hours`.
+14. The rules for `earlier_use` change no answer for records that don't give any, apart from
+    `earlier_hours`.
 15. A part in use that will have reached its limit by the date of `--by`, at its device's pace, is
     listed as due.
-16. Without `--by`, every answer is what it was before there was such an option.
+16. The rules for `--by` change no answer unless that option is given.
+17. Adding copies of any rows to the end of a file changes no life, curve, limit or list.
 
 ## Other rules
 Records
 - A row that can't be read stops the run. So does a part with two suppliers or two kinds, since
   it may be two parts. Rows that contradict each other in any other way get a note.
+- A copy has to match in every column, even one that's ignored. Spaces around a cell don't matter,
+  but `600` and `600.0` differ. Its only note names the first such row. If that row can't be read,
+  its copies are listed as mistakes too.
 - Cells may be separated by commas, semicolons, tabs or bars. The decimal mark is always a point.
 - An unknown column gets a note, unless it's empty and has no name. So does a date after tomorrow.
 - A date before 1980-01-01 makes a row that can't be read. That goes for one in `earlier_use` too,
@@ -92,7 +96,7 @@ Hours
   reading is missed, and some hours go uncounted.
 - An unrecorded new meter is taken to have started at 0, and the old one to have run no more after
   its last reading. If the new one hasn't had time to reach its reading, those days count as unread.
-- A `meter` row that's entered twice is two replacements, which can add up to 24 hours.
+- Two `meter` rows of one day are two replacements unless one is a copy, and can add up to 24 hours.
 - A `meter` row with no `hours` gets a note, unless it's the device's first record, or that meter
   was read or put in earlier the same day.
 - Hours between two readings are spread evenly over the days. Unread days are estimated at the

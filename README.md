@@ -52,6 +52,9 @@ Here A17 has run 400 + 350 + 700 = 1,450 hours, and is still in use.
 - A repair starts a part's hours again, even if it counts as no failure, as when a battery that came
   out as a `precaution` is given new cells. You then get a note. A service keeps the hours.
 - Names ignore case. A `note` column is yours to use.
+- A row whose cells all match an earlier row's, ignoring case, is a copy. It counts among the
+  records, but is set aside with a note. So **two real events need rows that differ,** if only in
+  `note`, as when a part is fitted, taken out and fitted again on one day.
 
 ## Parts that were already in use
 Enter such a part as a `fit` on the day that your records of it begin, and say in `earlier_use` what
@@ -192,8 +195,8 @@ listed after them. A *spell* is one part's time in one slot.
   the two lists: those that are due, and those that may be. No other part is on the second.
 
 **Only tested**
-- Reading the options and the file. It's proved just that the rows are put in order of date, and
-  that no row's `date` is before 1980.
+- Reading the options and the file, and setting copies aside. It's proved just that the rows are put
+  in order of date, and that no row's `date` is before 1980.
 - Telling whether a late or repeated row is about an earlier spell, or means that the part went
   back. A wrong choice can count a failure twice, and take a working part off the due list
   (REVIEWS.md has a case).

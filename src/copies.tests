@@ -113,3 +113,28 @@ test "copies of any rows add to the count of records, get one note each, and do 
   expect history.notes == notes
   expect history.record_count == rows.size
 }
+
+test "rows that differ in any one cell are two records, even if that cell is otherwise ignored" {
+  first: [Str] = ["2026-01-01", "repair", "P1", "battery", "A", "5", "failed", "1", "1", "1"]
+  other: [Str] = ["2026-01-02", "remove", "P2", "spare", "B", "5.0", "", "11", "", "2"]
+  changed = each(0..first.size)
+  second = List.filled_by(first.size, i => if i == changed { other[i] } else { first[i] })
+  header = "date,event,device,slot,part,hours,reason,note,cost,"
+  expect parse.logbook(file_of([first.join(","), second.join(",")], header)).records.size == 2
+}
+
+test "cells are matched one by one, and as names are" {
+  reading = "2026-01-01,reading,P1,5"
+  header = "date,event,device,hours,note,cost"
+  expect parse.logbook(file_of(["{reading},1,2", "{reading},12,"], header)).copies == 0
+  expect parse.logbook(file_of(["{reading},été", "{reading}, ÉTÉ "], header)).copies == 1
+}
+
+test "a row that's no record has no copies" {
+  expect listings.notes(history_of([",,,,,,,,checked", ",,,,,,,,checked"]))
+    == "0 records, 0 notes.\n"
+
+  bad = "2026-01-01,reading,P1"
+  mistakes = [2, 3].map(line => Note { line, text: "hours is missing" })
+  expect history_of([bad, bad]) fails parse.Unreadable { mistakes }
+}

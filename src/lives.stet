@@ -365,7 +365,7 @@ pub fn rebuild(book: Logbook) -> History {
     lives,
     parts: book.parts,
     notes,
-    record_count: book.records.size,
+    record_count: book.records.size + book.copies,
     inferred_removals: ledger.stays.count(stay => stay.end?.is_recorded == false),
     last_date: book.records.last()?.date,
     last_seen: book.last_seen(),

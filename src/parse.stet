@@ -242,6 +242,18 @@ fn ignored_columns(names: [Text], is_used: [Bool]) -> List<Text> {
   remarks
 }
 
+// Two rows have the same key just if all their cells match, ignoring case. That includes the cells
+// that are otherwise ignored, such as a note.
+fn row_key(cells: [Text]) -> Text {
+  var key = ""
+  for cell in cells {
+    name = unicode.name_key(cell)
+    key.add("{name.size}:{name}")
+  }
+
+  key
+}
+
 fn read_rows(text: Str) -> Logbook {
   claim if succeeds { records.are_by_date(result.records) }
   claim if succeeds {
@@ -261,6 +273,7 @@ fn read_rows(text: Str) -> Logbook {
   var spellings = Spellings {}, catalog = Catalog {}
   var entries = List<Record>(), mistakes = List<Note>(), notes = List<Note>()
   var is_used = List.filled(columns.size, false)
+  var first_lines = Map<Text, Size>(), copies: Size = 0
   loop {
     has_row = reader.next() catch e {
       mistakes.push(Note { line: e.line, text: "{e.kind.message()}, so reading stopped here" })
@@ -274,10 +287,19 @@ fn read_rows(text: Str) -> Logbook {
 
     row = spellings.row(reader.line, columns, reader.row)
     if row.cells.is_empty() { continue }
+    key = row_key(reader.row)
+    if first_lines.get(key) is some(first) {
+      remark = "This row is a copy of line {first}, so it's set aside"
+      notes.push(Note { line: row.line, text: remark })
+      copies += 1
+      continue
+    }
+
     {
       entries.push(row.record())
       catalog.add(row)
       row.note_unnamed_failure(edit notes)
+      first_lines[key] = row.line
     } catch mistake {
       mistakes.push(Note { line: row.line, text: mistake.text })
     }
@@ -290,7 +312,7 @@ fn read_rows(text: Str) -> Logbook {
     notes.push(Note { line: header_line, text: remark })
   }
 
-  Logbook { records: entries, parts, notes }
+  Logbook { records: entries, copies, parts, notes }
 }
 
 pub fn logbook(text: Str) -> Logbook {

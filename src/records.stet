@@ -52,6 +52,7 @@ pub data Note { line: Size, text: Text }
 
 pub data Logbook {
   records: List<Record>,  // By date, and within a day in the file's order.
+  copies: Size,  // The rows that were set aside as copies, and so aren't among the records.
   parts: Map<Text, Part>,
   notes: List<Note>,
 }

@@ -75,3 +75,10 @@ for step in csv.DictReader(io.StringIO(run("curves"))):
 report = run("report")
 assert re.search(r"Acme .* lasts longer\n +Volta .* fails sooner\n", report)
 assert re.search(r"usual in those hours\n +P0 .*\n\Z", report), "only the harsh pump is flagged"
+
+# With every row entered twice, only the counts of records and notes change.
+with open("log.csv", "a", newline="") as file:
+    csv.writer(file).writerows(rows)
+rows *= 2
+assert run("report").partition("\n\n")[2] == report.partition("\n\n")[2]
+assert run("check").endswith(f"\n{len(rows):,} records, {len(rows) // 2:,} notes.\n")
