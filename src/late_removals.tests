@@ -1,6 +1,10 @@
 // A removal that's written up after its part left gives its reason, and changes nothing else.
-import ./helpers { used_history_of }
+import time
+import ./helpers { history_of, used_history_of }
 import ./listings
+import ./lives { History }
+import ./records { Note, Reason }
+import ./tracking
 
 test "a removal's reading counts on the day that the part left, and not after" {
   history = used_history_of([
@@ -45,4 +49,61 @@ test "a late removal gets a note for its reading, if it gives one" {
     7 records, 1 note.
 
     """
+}
+
+type Number = Int where 1 <= it <= 2
+type Wait = Int where 0 <= it <= 9
+type Job = fit | remove(Reason) | repair | bench
+
+// Any row about one of two parts, some days after the last row.
+data Card { wait: Wait, job: Job, device: Number, part: Number, hours: u8? }
+
+fn Card.cells(self) -> Text {
+  about = "P{@device},battery,B{@part},{@hours.map(hours => "{hours}") else ""}"
+  match @job {
+    :fit => "fit,{about}"
+    :remove(reason) => "remove,{about},{reason.name}"
+    :repair => "repair,{about}"
+    :bench => "repair,,,B{@part}"
+  }
+}
+
+fn date_at(cards: [Card], step: Size) -> time.Date {
+  time.Date { year: 2020, month: 1, day: 1 }.plus_days(cards[..step + 1].sum(card => card.wait))
+    else panic("that's far from the year 9999")
+}
+
+fn history_from(cards: [Card]) -> History {
+  rows = List.filled_by(cards.size, step => "{date_at(cards, step)},{cards[step].cells()}")
+  history_of(rows.map(row => row[..]))
+}
+
+// The step at which the last spell that this removal names had ended.
+fn left_at(cards: [Card], step: Size) -> Size {
+  rows = List.filled_by(step + 1, i => "{date_at(cards, i)},{cards[i].cells()}")
+  var notes = List<Note>()
+  ledger = tracking.follow_parts(helpers.logbook_of(rows.map(row => row[..])).records, edit notes)
+  ledger.stays.last_where(stay => {
+    stay.part == "B{cards[step].part}" and stay.slot.device == "P{cards[step].device}"
+  })?.end?.step else panic("a removal ends a stay")
+}
+
+test "a reading on a removal is as if blank, with a last note, just if its part had left before" (
+  cards: List<Card>,
+) {
+  var blanked = copy cards, set_aside = List<Note>()
+  for step, card in cards {
+    if card.job is :remove(_)
+        and card.hours is not none
+        and date_at(cards, left_at(cards, step)) < date_at(cards, step) {
+      blanked[step].hours = none
+      text = "B{card.part} had left before this date, so this reading is set aside"
+      set_aside.push(Note { line: step + 2, text })
+    }
+  }
+
+  history = history_from(cards)
+  expected = history_from(blanked)
+  expect history.lives == expected.lives
+  expect history.notes == (expected.notes + set_aside).sorted_by(note => note.line)
 }
