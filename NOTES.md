@@ -4,6 +4,9 @@
 - With `--by`, should the table of parts that may be due show their hours at that date? The ticket
   changes only the table of those that are due. So this one keeps the hours at the last record,
   whose date is beside them.
+- Should a late repair's reading be set aside, as a late removal's is? A repair that names the slot
+  that its part has left may also give what the meter showed back then, and so take hours from the
+  next part. The ticket names only removals, so a repair's reading still counts on its own date.
 
 ## Rules that must always hold
 1. A part is in at most one device at a time.
@@ -18,7 +21,8 @@
    removal that has no reading of its own get no note, since those lives are already marked as
    estimated or unknown. Nor do earlier hours that are estimated from a date.
 8. Complete records that agree with each other get no notes. But a later fitting's `earlier_use`
-   gets its note even if it matches the records, and so does a copy of a row.
+   gets its note even if it matches the records, and so do a copy of a row and a late removal's
+   reading.
 9. A part whose removal is inferred has hours for all of its days up to that removal, or else its
    hours are unknown.
 10. A part in use that has a limit, in a device with no record for over a year, is on exactly one
@@ -33,6 +37,7 @@
     listed as due.
 16. The rules for `--by` change no answer unless that option is given.
 17. Adding copies of any rows to the end of a file changes no life, curve, limit or list.
+18. A reading on a removal that's dated after its part left changes no part's hours.
 
 ## Other rules
 Records
@@ -89,6 +94,8 @@ Parts
   and none for any other reason or a blank.
 
 Hours
+- A removal whose reading is set aside is still a record of its device, like any row with blank
+  `hours`. The note on its reading comes after its others.
 - A meter can gain at most 24 hours for each day from one reading to the next, counting both days.
   A larger rise is a slip, or else those days count as unread.
 - A meter that goes back is a typing slip if the next different reading fits the earlier one, and

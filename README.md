@@ -47,6 +47,9 @@ Here A17 has run 400 + 350 + 700 = 1,450 hours, and is still in use.
   A wrong year from 1980 to today isn't caught.
 - `hours` is what the device's meter showed, to at most two decimal places. Any row with a device
   may give it.
+- **A removal's `hours` count only on the day that its part left.** If the removal is dated later,
+  because it's late or a repeat, nobody can tell when the meter was read. Its `hours` are then taken
+  as blank, with a note. To keep that reading, date the removal on the day that the part came out.
 - `part` is a serial number that no other part has. Any one of its rows may give its `supplier` and
   its `kind`. Its kind is otherwise the name of the first slot that held it.
 - A repair starts a part's hours again, even if it counts as no failure, as when a battery that came
@@ -149,6 +152,8 @@ listed after them. A *spell* is one part's time in one slot.
   written, a later repair makes it a failure.
 
 **Hours**
+- Hours are worked out from the records as they're written, except that a removal has no reading if
+  it's dated after the day that its spell ended.
 - A device's running total never goes down, whatever its meters show.
 - Its first record and its `meter` rows are never ignored as slips. From a reading that's kept to
   the next, the total gains just what the meter did, unless the meter went back or ran faster than

@@ -82,8 +82,8 @@ fn history_from(cards: [Card]) -> History {
 fn left_at(cards: [Card], step: Size) -> Size {
   rows = List.filled_by(step + 1, i => "{date_at(cards, i)},{cards[i].cells()}")
   var notes = List<Note>()
-  ledger = tracking.follow_parts(helpers.logbook_of(rows.map(row => row[..])).records, edit notes)
-  ledger.stays.last_where(stay => {
+  tracks = tracking.follow_parts(helpers.logbook_of(rows.map(row => row[..])).records, edit notes)
+  tracks.ledger.stays.last_where(stay => {
     stay.part == "B{cards[step].part}" and stay.slot.device == "P{cards[step].device}"
   })?.end?.step else panic("a removal ends a stay")
 }

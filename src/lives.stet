@@ -326,29 +326,44 @@ spec fn count_earlier_use_once(
   }
 }
 
-pub fn rebuild(book: Logbook) -> History {
+// The records are as they were written, except that a removal has no reading if it's dated after
+// its part left.
+spec fn lacks_just_late_readings(log: [Record], written: [Record], all_stays: [Stay]) -> Bool {
+  log.size == written.size and every step, record in written {
+    is_late = tracking.is_late_reading(written, record, step, all_stays)
+    log[step] == if is_late { Record { ..record, hours: none } } else { record }
+  }
+}
+
+pub fn rebuild(take book: Logbook) -> History {
   proved require records.are_by_date(book.records)
 
   // The lives are made of just the stays and the hours that these records give.
   claim any meters.odometers(read_from, _) returned odometers {
-    any tracking.follow_parts(log, _) returned ledger {
-      log == book.records
-        and read_from.records == log
+    any tracking.follow_parts(written, _) returned tracks {
+      log = read_from.records
+      written == old book.records
+        and lacks_just_late_readings(log, written, tracks.ledger.stays)
         and identical(result.odometers, odometers)
-        and are_lives_of(result.lives, ledger.stays, log, odometers)
+        and are_lives_of(result.lives, tracks.ledger.stays, log, odometers)
         and count_earlier_use_once(result.lives, log, odometers)
     }
   }
 
-  claim restarts_are_told(result.lives, book.records, result.notes)
-  claim result.last_date == book.records.last()?.date
+  claim restarts_are_told(result.lives, old book.records, result.notes)
+  claim result.last_date == (old book.records).last()?.date
   claim every device: Text {
-    result.last_seen.get(device) == records.last_row_date(book.records, device)
+    result.last_seen.get(device) == records.last_row_date(old book.records, device)
   }
+
+  var tracking_notes = List<Note>()
+  tracks = tracking.follow_parts(book.records, edit tracking_notes)
+  ledger = tracks.ledger
+  book.blank_hours(tracks.late_readings)
 
   var notes = book.notes
   odometers = meters.odometers(book, edit notes)
-  ledger = tracking.follow_parts(book.records, edit notes)
+  notes.append(tracking_notes)  // A row's notes about its meter come first.
   legs = measure_all(ledger.stays, book.records, odometers, edit notes)
   earlier_uses = earlier_use.by_part(book.records, odometers, edit notes)
   lives = join_legs(legs, earlier_uses, book.records, edit notes)

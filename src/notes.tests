@@ -173,9 +173,10 @@ test "hours that start again with no failure get a note, and a service keeps the
 test "the note that hours start again goes by a reason that's written after the fitting" {
   start: [Str] = [fit_a, bench_a, "2025-06-06,fit,P2,battery,A,0"]
   late = "2025-06-07,remove,P1,battery,A,2000"
-  expect checked(start + ["{late},failed"]) == ["4 records, 0 notes."]
+  reading = "line 5: A had left before this date, so this reading is set aside."
+  expect checked(start + ["{late},failed"]) == [reading, "4 records, 1 note."]
   expect checked(start + ["{late},working"])
-    == ["line 3: {not_counted}", "line 4: {restarted}", "4 records, 2 notes."]
+    == ["line 3: {not_counted}", "line 4: {restarted}", reading, "4 records, 3 notes."]
 }
 
 type Device = Int where 1 <= it <= 2
@@ -235,8 +236,8 @@ fn outcome_of(days: [Workday]) -> Outcome {
 // The lives leave out a stay from a repair to a removal that day, so this asks the ledger for A's.
 fn all_stays_of(days: [Workday]) -> List<Stay> {
   var notes = List<Note>()
-  ledger = tracking.follow_parts(logbook_of(rows_of(days).map(row => row[..])).records, edit notes)
-  ledger.stays.filter(stay => stay.part == "A")
+  tracks = tracking.follow_parts(logbook_of(rows_of(days).map(row => row[..])).records, edit notes)
+  tracks.ledger.stays.filter(stay => stay.part == "A")
 }
 
 fn Outcome.says(self, step: Size, words: Str) -> Bool {
@@ -364,7 +365,8 @@ test "a removal that's over a week after the part must have left gets a note" {
     == ["3 records, 0 notes."]
   expect checked([fit_a, displaced, "2025-02-09,remove,P1,battery,A,1300,failed"]) == [
     "line 4: A was out of P1 battery by 2025-02-01, going by line 3, so this date is set aside.",
-    "3 records, 1 note.",
+    "line 4: A had left before this date, so this reading is set aside.",
+    "3 records, 2 notes.",
   ]
 }
 

@@ -66,6 +66,15 @@ pub fn Logbook.note_future_dates(edit self, today: time.Date) {
   }
 }
 
+pub fn Logbook.blank_hours(edit self, steps: [Size]) {
+  claim @records.size == old @records.size
+  claim every step, record in old @records {
+    @records[step] == if steps.has(step) { Record { ..record, hours: none } } else { record }
+  }
+
+  for step in steps { @records[step].hours = none }
+}
+
 pub spec fn last_row_date(log: [Record], device: Str) -> time.Date? {
   log[try log.find_last_where(record => record.device == device)].date
 }

@@ -22,6 +22,7 @@ type Tracker {
   inferred: Map<Size, Note> = Map(),              // By stay, until a late record withdraws it.
   inferred_failures: Map<Size, Note> = Map(),     // The same, until a late record gives a reason.
   late_repairs: List<LateRepair> = [],
+  late_readings: List<Size> = [],
   notes: List<Note> = [],
 }
   claim every key, i in @latest_there {
@@ -111,6 +112,12 @@ fn Tracker.remove_again(edit self, log: [Record], record: Record, index: Size, r
   if reason != :unknown { _ = @inferred_failures.swap_remove(index) }
   @ledger.record_end(index, reason)
   if @ledger.stays[index].end?.reason != end.reason { @note_if_overruled(log, record, index) }
+
+  // The meter may have been read when the part came out, or when this was written.
+  if record.hours is not none and record.date > evidence.date {
+    @late_readings.push(@ledger.now)
+    @note(record, "{stay.part} had left before this date, so this reading is set aside")
+  }
 }
 
 fn Tracker.remove(edit self, log: [Record], record: Record, part: Str, slot: Slot, reason: Reason) {
@@ -195,6 +202,8 @@ fn Tracker.service(edit self, record: Record, part: Str, slot: Slot) {
 }
 
 fn Tracker.apply(edit self, log: [Record], record: Record) {
+  proved require log.get(@ledger.now)?.date == record.date
+
   // This is the first record at this step.
   proved require every stay in @ledger.stays {
     if stay.end is some(end) { end.step < @ledger.now }
@@ -268,6 +277,13 @@ fn Tracker.apply(edit self, log: [Record], record: Record) {
     }
   }
 
+  claim @late_readings
+    == if is_late_reading(log, record, @ledger.now, @ledger.stays) {
+      old @late_readings + [@ledger.now]
+    } else {
+      old @late_readings
+    }
+
   match record.event {
     :fit(part, slot, _) => @fit(record, part, slot)
     :remove(part, slot, reason) => @remove(log, record, part, slot, reason)
@@ -277,36 +293,49 @@ fn Tracker.apply(edit self, log: [Record], record: Record) {
   }
 }
 
-pub fn follow_parts(log: [Record], edit notes: List<Note>) -> Ledger {
+// `late_readings` has the step of each removal whose reading can't be dated, and so mustn't be
+// used.
+pub data Tracks { ledger: Ledger, late_readings: List<Size> }
+
+pub fn follow_parts(log: [Record], edit notes: List<Note>) -> Tracks {
   // A stay is a failure only if a record about that very stay says that the part broke. No record
   // is about two stays.
-  claim every i, stay in result.stays {
+  claim every i, stay in result.ledger.stays {
     if stay.has_failed() {
       any step, record in log {
-        reports_failure(record.event, stay.part) and subject(record.event, step, result.stays) == i
+        reports_failure(record.event, stay.part)
+          and subject(record.event, step, result.ledger.stays) == i
       }
     }
   }
 
   // Every removal is about some stay.
   claim every step, record in log {
-    if record.event is :remove(_, _, _) { subject(record.event, step, result.stays) is not none }
+    if record.event is :remove(_, _, _) {
+      subject(record.event, step, result.ledger.stays) is not none
+    }
   }
 
-  claim every i in 0..result.stays.size { has_right_reason(log, result.stays, i) }
+  claim every i in 0..result.ledger.stays.size { has_right_reason(log, result.ledger.stays, i) }
 
   // The parts are where the records put them, and move for no other cause.
-  claim every stay in result.stays { is_on_record(log, stay) }
-  claim every step, record in log { is_obeyed(record.event, step, result.stays) }
+  claim every stay in result.ledger.stays { is_on_record(log, stay) }
+  claim every step, record in log { is_obeyed(record.event, step, result.ledger.stays) }
 
   // A stay counts as a repaired part's only if there was a repair since its last stay began.
-  claim every i, stay in result.stays {
-    if stay.is_mended { was_mended(log, stay.from, result.stays[..i], stay.part) }
+  claim every i, stay in result.ledger.stays {
+    if stay.is_mended {
+      was_mended(log, stay.from, result.ledger.stays[..i], stay.part)
+    }
   }
 
   // A part's next stay after the bench is a repaired part's, however that stay begins.
-  claim every i, stay in result.stays {
-    if was_on_bench(log, stay.from, result.stays[..i], stay.part) { stay.is_mended }
+  claim every i, stay in result.ledger.stays {
+    if was_on_bench(log, stay.from, result.ledger.stays[..i], stay.part) { stay.is_mended }
+  }
+
+  claim every step, record in log {
+    result.late_readings.has(step) == is_late_reading(log, record, step, result.ledger.stays)
   }
 
   var tracker = Tracker {}
@@ -334,6 +363,11 @@ pub fn follow_parts(log: [Record], edit notes: List<Note>) -> Ledger {
       if was_on_bench(log, stay.from, tracker.ledger.stays[..i], stay.part) { stay.is_mended }
     }
 
+    invariant every step in tracker.late_readings { step < done }
+    invariant every step in 0..done {
+      tracker.late_readings.has(step) == is_late_reading(log, log[step], step, tracker.ledger.stays)
+    }
+
     spec before = tracker.ledger.stays
     tracker.apply(log, record)
     spec after = tracker.ledger.stays
@@ -355,5 +389,5 @@ pub fn follow_parts(log: [Record], edit notes: List<Note>) -> Ledger {
   notes.extend(tracker.inferred.values())
   notes.extend(tracker.inferred_failures.values())
   notes.extend(tracker.uncounted_repairs())
-  tracker.ledger
+  Tracks { ledger: tracker.ledger, late_readings: tracker.late_readings }
 }

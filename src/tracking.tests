@@ -8,7 +8,7 @@ fn summary(stay: Stay) -> Text {
 
 fn stays_of(rows: [Str]) -> List<Text> {
   var notes = List<Note>()
-  follow_parts(logbook_of(rows).records, edit notes).stays.map(stay => summary(stay))
+  follow_parts(logbook_of(rows).records, edit notes).ledger.stays.map(stay => summary(stay))
 }
 
 fn notes_on(rows: [Str]) -> List<Text> {

@@ -23,6 +23,16 @@ spec fn subject(event: Event, step: Int, all_stays: [Stay]) -> Int? {
   all_stays.find_last_where(stay => names(event, stay) and is_over_by(stay, step))
 }
 
+// Whether this is a removal that gives a reading, and is dated after the day that its part left.
+pub spec fn is_late_reading(log: [Record], record: Record, step: Int, all_stays: [Stay]) -> Bool {
+  record.event is :remove(_, _, _)
+    and record.hours is not none
+    and subject(record.event, step, all_stays) is some(i)
+    and all_stays[i].end is some(end)
+    and log.get(end.step) is some(left)
+    and left.date < record.date
+}
+
 // A stay has no reason until it has ended.
 spec fn reason_of(all_stays: [Stay], i: Int) -> Reason {
   all_stays.get(i)?.end?.reason else :unknown

@@ -181,12 +181,19 @@ test "in steady use, a part has hours for all of its days, however few were reco
   scribbled: List<Entry>,
 ) {
   // Each device keeps one meter, which gains the same hours every day.
-  entries = scribbled.filter(entry => entry.scribble != :new_meter).map(entry => {
+  var entries = scribbled.filter(entry => entry.scribble != :new_meter).map(entry => {
     Entry { ..entry, hours: entry.hours.map(_ => u16(entry.day * daily[entry.device])) }
   })
 
   rows = entries.map(entry => entry.row())
-  for leg in history_of(rows.map(row => row[..])).lives.flat_map(life => life.legs) {
+  history = history_of(rows.map(row => row[..]))
+
+  // A late removal's reading gives no pace.
+  for note in history.notes {
+    if note.text.ends_with("this reading is set aside") { entries[note.line - 2].hours = none }
+  }
+
+  for leg in history.lives.flat_map(life => life.legs) {
     own = entries.filter(entry => {
       entry.scribble is not :bench(_) and "P{entry.device}" == leg.stay.slot.device
     })
