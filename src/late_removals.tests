@@ -51,6 +51,30 @@ test "a late removal gets a note for its reading, if it gives one" {
     """
 }
 
+test "a late removal that's written again within a week fails once, and leaves the next part in" {
+  history = used_history_of([
+    "2026-01-01,fit,P1,battery,A,Acme,0",
+    "2026-03-01,fit,P1,battery,B,Acme,600",
+    "2026-03-06,remove,P1,battery,A,,,failed",
+    "2026-03-09,remove,P1,battery,A,,,failed",
+    "2026-12-01,reading,P1,,,,3000",
+    "2026-01-01,fit,P2,battery,C,Acme,0",
+    "2026-03-01,fit,P2,battery,D,Acme,600",
+    "2026-06-01,remove,P2,battery,C,,,precaution",
+    "2026-06-08,remove,P2,battery,C,,600,failed",
+    "2026-12-01,reading,P2,,,,3000",
+  ])
+
+  expect listings.lives_csv(history) == """
+    part,kind,supplier,condition,from,to,hours,basis,fate,devices,earlier_hours
+    A,battery,Acme,new,2026-01-01,2026-03-01,600,read,failed,P1,0
+    C,battery,Acme,new,2026-01-01,2026-03-01,600,read,precaution,P2,0
+    B,battery,Acme,new,2026-03-01,,2400,read,in_use,P1,0
+    D,battery,Acme,new,2026-03-01,,2400,read,in_use,P2,0
+
+    """
+}
+
 type Number = Int where 1 <= it <= 2
 type Wait = Int where 0 <= it <= 9
 type Job = fit | remove(Reason) | repair | bench
