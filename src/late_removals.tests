@@ -1,9 +1,10 @@
 // A removal that's written up after its part left gives its reason, and changes nothing else.
 import time
-import ./helpers { history_of, used_history_of }
+import ./helpers { history_of, logbook_of, used_history_of }
 import ./listings
 import ./lives { History }
 import ./records { Note, Reason }
+import ./stays { Stay }
 import ./tracking
 
 test "a removal's reading counts on the day that the part left, and not after" {
@@ -92,34 +93,45 @@ fn Card.cells(self) -> Text {
   }
 }
 
+fn Card.names(self, stay: Stay) -> Bool {
+  stay.part == "B{@part}" and stay.slot.device == "P{@device}"
+}
+
 fn date_at(cards: [Card], step: Size) -> time.Date {
   time.Date { year: 2020, month: 1, day: 1 }.plus_days(cards[..step + 1].sum(card => card.wait))
     else panic("that's far from the year 9999")
 }
 
-fn history_from(cards: [Card]) -> History {
-  rows = List.filled_by(cards.size, step => "{date_at(cards, step)},{cards[step].cells()}")
-  history_of(rows.map(row => row[..]))
+fn rows_of(cards: [Card]) -> List<Text> {
+  List.filled_by(cards.size, step => "{date_at(cards, step)},{cards[step].cells()}")
 }
 
-// The step at which the last spell that this removal names had ended.
-fn left_at(cards: [Card], step: Size) -> Size {
-  rows = List.filled_by(step + 1, i => "{date_at(cards, i)},{cards[i].cells()}")
+fn history_from(cards: [Card]) -> History { history_of(rows_of(cards).map(row => row[..])) }
+
+fn stays_from(cards: [Card]) -> List<Stay> {
   var notes = List<Note>()
-  tracks = tracking.follow_parts(helpers.logbook_of(rows.map(row => row[..])).records, edit notes)
-  tracks.ledger.stays.last_where(stay => {
-    stay.part == "B{cards[step].part}" and stay.slot.device == "P{cards[step].device}"
-  })?.end?.step else panic("a removal ends a stay")
+  book = logbook_of(rows_of(cards).map(row => row[..]))
+  tracking.follow_parts(book.records, edit notes).ledger.stays
+}
+
+// The spell that a removal is about, and the day on which it ended.
+fn spell_of(cards: [Card], removal: Size, spells: [Stay]) -> (Size, time.Date) {
+  index = spells.find_last_where(spell => cards[removal].names(spell) and spell.from <= removal)
+    else panic("a removal is about a spell")
+
+  end = spells[index].end else panic("a removal ends its spell")
+  (index, date_at(cards, end.step))
 }
 
 test "a reading on a removal is as if blank, with a last note, just if its part had left before" (
   cards: List<Card>,
 ) {
+  spells = stays_from(cards)
   var blanked = copy cards, set_aside = List<Note>()
   for step, card in cards {
     if card.job is :remove(_)
         and card.hours is not none
-        and date_at(cards, left_at(cards, step)) < date_at(cards, step) {
+        and spell_of(cards, step, spells).1 < date_at(cards, step) {
       blanked[step].hours = none
       text = "B{card.part} had left before this date, so this reading is set aside"
       set_aside.push(Note { line: step + 2, text })
@@ -130,4 +142,22 @@ test "a reading on a removal is as if blank, with a last note, just if its part 
   expected = history_from(blanked)
   expect history.lives == expected.lives
   expect history.notes == (expected.notes + set_aside).sorted_by(note => note.line)
+}
+
+test "after a spell's first removal, another is a repeat for 7 days, and then means a move back" (
+  cards: List<Card>,
+) {
+  spells = stays_from(cards)
+  var first_removals = Map<Size, time.Date>()
+  for step, card in cards {
+    if card.job is not :remove(_) { continue }
+    date = date_at(cards, step)
+    (index, _) = spell_of(cards, step, spells)
+    if spells.find_last_where(spell => card.names(spell) and spell.from < step) is some(last)
+        and first_removals.get(last) is some(first) {
+      expect (index == last) == (time.days_between(first, date) <= 7)
+    }
+
+    _ = first_removals.get_or_insert(index, date)
+  }
 }
