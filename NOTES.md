@@ -66,8 +66,9 @@ Parts
 - A removal that's written after it was inferred supplies the reason, and doesn't move the date.
   If the part has been fitted elsewhere since, that holds for 7 days. After that, it's taken to
   have gone back unrecorded. A removal that's dated back by more than 7 days gets a note.
-- A second removal within 7 days, or a fitting of a part that's already there, is a repeat. The
-  first reason given stands.
+- A removal within 7 days of the first one written for that spell is a repeat, however late that
+  first one was. The first reason given stands. A repeat doesn't begin another 7 days.
+- A fitting of a part that's already there is a repeat too.
 - A part that's removed or repaired in a slot to which it was never fitted displaces the part
   that was there, and its hours are unknown.
 - A repair on the bench makes a removal with no reason a failure. It never changes a stated reason,

@@ -203,8 +203,7 @@ listed after them. A *spell* is one part's time in one slot.
 - Reading the options and the file, and setting copies aside. It's proved just that the rows are put
   in order of date, and that no row's `date` is before 1980.
 - Telling whether a late or repeated row is about an earlier spell, or means that the part went
-  back. A wrong choice can count a failure twice, and take a working part off the due list
-  (REVIEWS.md has a case).
+  back. A wrong choice can count a failure twice, and take a working part off the due list.
 - What a repair that names a slot does: that one in place ends the spell as a failure and leaves the
   part there, and that one after a removal starts the hours again.
 - Telling a slip from an unrecorded new meter, and which readings are kept after a slip.

@@ -76,6 +76,38 @@ test "a late removal that's written again within a week fails once, and leaves t
     """
 }
 
+const late_removal: [Str] = [
+  "2026-01-01,fit,P1,battery,A,0",
+  "2026-03-01,fit,P1,battery,B,600",
+  "2026-06-01,remove,P1,battery,A,,failed",
+]
+
+test "a late removal's repeat gets the usual notes, and doesn't begin another week" {
+  rows = late_removal + ["2026-06-08,remove,P1,battery,A,600,working"]
+  expect listings.notes(history_of(rows)) == """
+    line 4: A was out of P1 battery by 2026-03-01, going by line 3, so this date is set aside.
+    line 5: A had already left P1 battery, so the first reason given stands.
+    line 5: A was out of P1 battery by 2026-03-01, going by line 3, so this date is set aside.
+    line 5: A had left before this date, so this reading is set aside.
+    4 records, 4 notes.
+
+    """
+
+  history = history_of(rows + ["2026-06-09,remove,P1,battery,A,,working"])
+  expect history.lives.map(life => life.fate()) == [:failed, :unexplained, :working]
+}
+
+test "a late removal gives a repair no more time to be about that spell" {
+  history = history_of([
+    "2026-01-01,fit,P1,battery,A,0",
+    "2026-03-01,fit,P2,battery,A,0",
+    "2026-03-06,remove,P1,battery,A,,working",
+    "2026-03-09,repair,P1,battery,A",
+  ])
+
+  expect history.lives[0].legs.map(leg => leg.stay.slot.device) == ["P1", "P2", "P1"]
+}
+
 type Number = Int where 1 <= it <= 2
 type Wait = Int where 0 <= it <= 9
 type Job = fit | remove(Reason) | repair | bench

@@ -21,6 +21,7 @@ type Tracker {
   mended: Set<Text> = Set(),                      // Repaired on the bench, and not fitted since.
   inferred: Map<Size, Note> = Map(),              // By stay, until a late record withdraws it.
   inferred_failures: Map<Size, Note> = Map(),     // The same, until a late record gives a reason.
+  late_removals: Map<Size, time.Date> = Map(),    // By stay, if its first removal was written late.
   late_repairs: List<LateRepair> = [],
   late_readings: List<Size> = [],
   notes: List<Note> = [],
@@ -68,6 +69,13 @@ fn Tracker.recent_stay(self, log: [Record], date: time.Date, part: Str, slot: Sl
   if is_awaited or is_soon_after(log[end.step].date, date) { index } else { none }
 }
 
+// The same for a removal, which may also repeat the stay's first one, however late that was.
+fn Tracker.removed_stay(self, log: [Record], date: time.Date, part: Str, slot: Slot) -> Size? {
+  index = try @latest_there.get((part, slot))
+  if @late_removals.get(index) is some(first) and is_soon_after(first, date) { return index }
+  @recent_stay(log, date, part, slot)
+}
+
 fn Tracker.fit(edit self, record: Record, part: Str, slot: Slot) {
   if @ledger.current_stay(part, slot) is not none {
     @note(record, "{part} was already in {slot}, so it's taken to have stayed there")
@@ -98,6 +106,7 @@ fn Tracker.remove_again(edit self, log: [Record], record: Record, index: Size, r
     @note(record, "{stay.part} had already left {stay.slot}, so the first reason given stands")
   } else {
     _ = @inferred.swap_remove(index)  // The removal was inferred, and this is its paperwork.
+    @late_removals[index] = record.date
   }
 
   evidence = log[end.step]
@@ -124,7 +133,7 @@ fn Tracker.remove(edit self, log: [Record], record: Record, part: Str, slot: Slo
   if @ledger.current_stay(part, slot) is some(index) {
     @ledger.record_end(index, reason)
     @note_if_overruled(log, record, index)
-  } else if @recent_stay(log, record.date, part, slot) is some(index) {
+  } else if @removed_stay(log, record.date, part, slot) is some(index) {
     @remove_again(log, record, index, reason)
   } else {
     index = @put_unrecorded(record, part, slot)
