@@ -335,3 +335,120 @@ test "unwatched hours are listed from one hour on, and rounded down" {
   expect report_on_one_part(each("1", "1.99"))
     .contains("missed\n  Acme  1 of the first 100 hours\n")
 }
+
+const one_dud: [Str] = [
+  "2025-01-01,fit,P1,battery,A1,Acme,0,,500",
+  "2025-01-01,fit,P2,battery,A2,Acme,0,,500",
+  "2025-01-01,fit,P3,battery,A3,Acme,0,,500",
+  "2025-01-01,fit,P4,battery,A4,Acme,0,,500",
+  "2025-01-01,fit,P5,battery,V1,Volta,0,,500",
+  "2025-09-01,remove,P1,battery,A1,,1000,failed",
+  "2025-09-01,remove,P2,battery,A2,,1100,failed",
+  "2025-09-01,remove,P3,battery,A3,,1200,failed",
+  "2025-09-01,reading,P4,,,,1500",
+  "2025-09-01,reading,P5,,,,1050",
+  "2025-09-01,fit,P1,battery,A5,Acme,1000",
+  "2025-09-01,remove,P1,battery,A5,,1000,failed",
+]
+
+test "one dud is left out of the advice, which says so, and stays in every other figure" {
+  expect report(used_history_of(one_dud), 10, 3) == """
+    12 records up to 2025-09-01, on 6 parts.
+
+    == battery ==
+
+    What became of them
+                     lives  failed  in use  precaution  working  unexplained  hours unknown
+      Acme               5       4       1           0        0            0              0
+      Volta              1       0       1           0        0            0              0
+      all new parts      6       4       2           0        0            0              0
+
+    Hours of use, with 95% ranges
+                     10% fail by  half fail by  longest seen
+      Acme           0 (0 to ?)   0 (0 to ?)           2,000
+      Volta          not reached  not reached          1,550
+      all new parts  0 (0 to ?)   0 (0 to ?)           2,000
+
+    Ages at which no part was watched, so failures there are missed
+      Acme           500 of the first 2,000 hours
+      Volta          500 of the first 1,550 hours
+      all new parts  500 of the first 2,000 hours
+
+    Still working after this many hours
+                      500  1,000  1,500  2,000
+      Acme             0%     0%     0%     0%
+      Volta          100%   100%   100%      -
+      all new parts    0%     0%     0%     0%
+
+    Each supplier against the others, at the same ages
+             failures  expected  p  verdict
+      Acme          4       3.8  -  too few failures to say
+      Volta         0       0.2  -  too few failures to say
+
+    When to replace, so that about 10% fail in use
+      Acme   at 1,500 hours, leaving out 1 failure within an hour
+      Volta  at 1,500 hours, going by all new parts, leaving out 1 failure within an hour
+
+    Due for replacement
+      part  slot        hours  limit
+      A4    P4 battery  2,000  1,500
+      V1    P5 battery  1,550  1,500
+
+    No device keeps wearing them out.
+
+    """
+}
+
+test "three duds among all new parts give no figure for a supplier to go by" {
+  others: [Str] = [
+    "2025-09-01,fit,P2,battery,V2,Volta,1100",
+    "2025-09-01,remove,P2,battery,V2,,1100.5,failed",
+    "2025-09-01,fit,P3,battery,V3,Volta,1200",
+    "2025-09-01,remove,P3,battery,V3,,1200.99,failed",
+  ]
+
+  expect report(used_history_of(one_dud + others), 10, 3) == """
+    16 records up to 2025-09-01, on 8 parts.
+
+    == battery ==
+
+    What became of them
+                     lives  failed  in use  precaution  working  unexplained  hours unknown
+      Acme               5       4       1           0        0            0              0
+      Volta              3       2       1           0        0            0              0
+      all new parts      8       6       2           0        0            0              0
+
+    Hours of use, with 95% ranges
+                     10% fail by  half fail by  longest seen
+      Acme           0 (0 to ?)   0 (0 to ?)           2,000
+      Volta          0 (0 to ?)   0 (0 to ?)           1,550
+      all new parts  0 (0 to 0)   0 (0 to ?)           2,000
+
+    Ages at which no part was watched, so failures there are missed
+      Acme           500 of the first 2,000 hours
+      Volta          499 of the first 1,550 hours
+      all new parts  499 of the first 2,000 hours
+
+    Still working after this many hours
+                     500  1,000  1,500  2,000
+      Acme            0%     0%     0%     0%
+      Volta           0%     0%     0%     0%
+      all new parts   0%     0%     0%     0%
+
+    Each supplier against the others, at the same ages
+             failures  expected  p  verdict
+      Acme          4       3.1  -  too few failures to say
+      Volta         2       2.9  -  too few failures to say
+
+    When to replace, so that about 10% fail in use
+      Acme   at 1,500 hours, leaving out 1 failure within an hour
+      Volta  too few failures to say
+
+    Due for replacement
+      part  slot        hours  limit
+      A4    P4 battery  2,000  1,500
+
+    No device keeps wearing them out.
+
+    """
+}
