@@ -31,11 +31,22 @@ fn own_advice(cohort: Cohort, risk: Percent) -> Advice {
   if quantile.hours < 1 { :fails_at_once } else { :replace_at(quantile.hours) }
 }
 
+spec fn failures_within_an_hour(cohort: Cohort) -> Int {
+  cohort.sample.count(seen => seen.has_failed and seen.hours < 1)
+}
+
 pub fn advise(
   kind: Kind,
   comparisons: Map<Text, Comparison>,
   risk: Percent,
 ) -> Map<Source, Advice> {
+  // One or two duds are never enough to say that no schedule would help.
+  claim every source, given in result {
+    if given == :fails_at_once {
+      any row in kind.by_source { row.0 == source and failures_within_an_hour(row.1) >= 3 }
+    }
+  }
+
   general = own_advice(kind.all_new, risk).limit()
   var by_source = Map<Source, Advice>()
   for (source, cohort) in kind.by_source {

@@ -1,4 +1,4 @@
-import ./helpers { date_of, history_of, used_history_of }
+import ./helpers { ShortLife, date_of, history_of, used_history_of }
 import ./trial { sample_of }
 
 // Advises on a supplier with this sample, beside one whose parts fail at 10, 20, 30 and 40 hours.
@@ -21,6 +21,16 @@ test advice_for {
   [0, 60, 70], []                   => :fails_at_once
   [15, 25], []                      => :follow_others(10)
   [], List.filled(20, 99)           => :too_few
+}
+
+type Duds = Int where 1 <= it <= 2
+
+test "one or two duds never take a limit away" (lives: List<ShortLife>, duds: Duds, risk: Percent) {
+  sound = lives.filter(life => life.total() > 0).map(life => life.observation())
+  with_duds = sound + sample_of(List.filled(duds, 0), [])
+  if own_advice(Cohort { sample: sound }, risk).limit() is not none {
+    expect own_advice(Cohort { sample: with_duds }, risk).limit() is not none
+  }
 }
 
 test "parts in use are due from their limit on, or if their hours are unknown" {
