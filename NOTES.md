@@ -132,6 +132,10 @@ The report
   level is 5%, divided by the number of suppliers if there are more than two.
 - Advice on when to replace needs 3 failures. With fewer, a group follows the figure for all new
   parts of its kind, unless it's known to last longer.
+- Duds that are left out of a group's advice, or out of the figure for all new parts, don't count
+  toward those 3 failures. They're left out only where the advice would otherwise be that no
+  schedule would help. A group that goes by all new parts takes that figure's "leaving out" ending,
+  or lack of one, in place of its own.
 - A part in use is due from its limit on. One with a limit and unknown hours is always listed.
 - With `--by`, a part in use gains the days from its device's last record to that date, at that
   device's pace, rounded down to a hundredth of an hour. Its hours are then estimated, even at a

@@ -87,8 +87,9 @@ on the curves, and for or against its supplier, only at those ages.
 - **Don't back-date the `fit`** to the day that the part went in. That flatters the curves, since it
   counts as a survivor at ages at which the parts that failed went unrecorded.
 - **One failure moves a curve far where few parts were watched,** and every later figure with it,
-  including the advice. If the only part that's watched at some age fails, the curve stays at 0 from
-  there on. Look at `at_risk` in `curves` before you trust a sudden drop.
+  including the advice, unless it's a dud (see below). If the only part that's watched at some age
+  fails, the curve stays at 0 from there on. Look at `at_risk` in `curves` before you trust a sudden
+  drop.
 
 ## Checking the records
 `check` says what was inferred or set aside, with the line of the record, and the report counts
@@ -110,6 +111,10 @@ finer rules.
 "Still working" also has a `-` below the youngest age at which a part was watched. If a curve has an
 hour or more at which none was, the report totals those hours. Failures at those ages are missed, so
 the parts may not last as long as that curve says.
+
+"No schedule would help" needs 3 duds, which are failures at under one hour. Where a group would get
+that advice with fewer, its advice is worked out again without them, and ends with "leaving out 1
+failure within an hour", or 2. The curves and all other figures keep them.
 
 Without `--by`, a part in use is as old as it was at its device's last record. So after the parts
 that are due, the report lists the others with a limit whose device has had no record for over a
@@ -188,6 +193,7 @@ listed after them. A *spell* is one part's time in one slot.
   Earlier hours play no part.
 
 **Parts that are due**
+- No group is told that no schedule would help unless 3 of its lives failed at under one hour.
 - A part in use is due just when it has reached its limit, or has a limit and unknown hours. A part
   that's taken to have come out never is.
 - With `--by`, a part gains the days from its device's last record to that date, at that device's
@@ -211,7 +217,7 @@ listed after them. A *spell* is one part's time in one slot.
 - Marking hours as read, estimated or unknown, apart from the cases above. That decides which lives
   are on the curves.
 - The curves' percentages, ranges and labels, the worst case and the unwatched hours.
-- Comparing suppliers, and choosing the limits at which parts are due.
+- Comparing suppliers, and choosing the limits at which parts are due, with or without the duds.
 - All other notes, the order of the lists, and the printing.
 - That the program doesn't crash. The proofs are about runs that finish.
 

@@ -15,12 +15,18 @@ fn advice_for(failed: [Int], survived: [Int]) -> Advice {
 }
 
 test advice_for {
-  [50, 60, 70], []                  => :replace_at(50)
-  [50, 60, 70], List.filled(17, 99) => :replace_at(60)
-  [50, 60, 70], List.filled(28, 99) => :not_reached
-  [0, 60, 70], []                   => :fails_at_once
-  [15, 25], []                      => :follow_others(10)
-  [], List.filled(20, 99)           => :too_few
+  [50, 60, 70], []                     => Advice { plan: :replace_at(50), left_out: 0 }
+  [50, 60, 70], List.filled(17, 99)    => Advice { plan: :replace_at(60), left_out: 0 }
+  [50, 60, 70], List.filled(28, 99)    => Advice { plan: :not_reached, left_out: 0 }
+  [15, 25], []                         => Advice { plan: :follow_others(10), left_out: 0 }
+  [], List.filled(20, 99)              => Advice { plan: :too_few, left_out: 0 }
+  [0, 0, 0], []                        => Advice { plan: :fails_at_once, left_out: 0 }
+  [1, 60, 70], []                      => Advice { plan: :replace_at(1), left_out: 0 }
+  [0, 0, 50, 60, 70], []               => Advice { plan: :replace_at(50), left_out: 2 }
+  [0, 50, 60, 70], [0]                 => Advice { plan: :replace_at(50), left_out: 1 }
+  [0, 50, 60, 70], List.filled(16, 99) => Advice { plan: :replace_at(50), left_out: 0 }
+  [0, 60, 70], []                      => Advice { plan: :follow_others(10), left_out: 1 }
+  [0, 60, 70], List.filled(4, 5)       => Advice { plan: :follow_others(10), left_out: 0 }
 }
 
 type Duds = Int where 1 <= it <= 2
@@ -47,7 +53,7 @@ test "parts in use are due from their limit on, or if their hours are unknown" {
     "2026-02-01,repair,P5",
   ])
 
-  limits = Map.of_pairs([(Source.unknown_supplier, Advice.replace_at(100))])
+  limits = Map.of_pairs([(Source.unknown_supplier, Advice { plan: :replace_at(100) })])
   due = due_parts(history, cohorts.kinds_in(history)[0], limits, none)
   expect due.map(part => part.life.part) == ["worn", "just", "unread"]
 }
@@ -61,7 +67,7 @@ test "earlier hours count toward being due" {
     "2026-02-01,reading,P2,,,,10",
   ])
 
-  limits = Map.of_pairs([(Source.unknown_supplier, Advice.replace_at(100))])
+  limits = Map.of_pairs([(Source.unknown_supplier, Advice { plan: :replace_at(100) })])
   due = due_parts(history, cohorts.kinds_in(history)[0], limits, none)
   expect due.map(part => part.life.part) == ["just", "unlabeled"]
 }
@@ -70,8 +76,8 @@ test "earlier hours count toward being due" {
 fn unseen_in(rows: [Str]) -> List<Text> {
   history = history_of(rows + ["2026-01-01,repair,,,on the bench"])
   limits = Map.of_pairs([
-    (Source.unknown_supplier, Advice.replace_at(100)),
-    (Source.supplier("Acme"), Advice.not_reached),
+    (Source.unknown_supplier, Advice { plan: :replace_at(100) }),
+    (Source.supplier("Acme"), Advice { plan: :not_reached }),
   ])
 
   unseen_parts(history, cohorts.kinds_in(history)[0], limits, none).map(part => part.life.part)
@@ -114,8 +120,8 @@ test "the oldest record comes first, and ties go in the order of the lives" {
 fn lists_by(rows: [Str], date: Str) -> (List<Text>, List<Text>) {
   history = history_of(rows)
   limits = Map.of_pairs([
-    (Source.unknown_supplier, Advice.replace_at(100)),
-    (Source.supplier("Acme"), Advice.not_reached),
+    (Source.unknown_supplier, Advice { plan: :replace_at(100) }),
+    (Source.supplier("Acme"), Advice { plan: :not_reached }),
   ])
 
   lists = watchlist(history, cohorts.kinds_in(history)[0], limits, date_of(date))

@@ -2,7 +2,7 @@
 import printf
 import time
 import unicode
-import ./advice { Advice, Due, Unseen }
+import ./advice { Advice, Due, Plan, Unseen }
 import ./cohorts { Kind, Source }
 import ./listings { marked_hours, whole_hours }
 import ./lives { Fate, History }
@@ -171,14 +171,20 @@ fn suppliers_section(comparisons: Map<Text, Comparison>) -> Text {
   section("Each supplier against the others, at the same ages", rows, column => 1 <= column <= 3)
 }
 
-fn advice_text(given: Advice, risk: Percent) -> Text {
-  match given {
+fn plan_text(plan: Plan, risk: Percent) -> Text {
+  match plan {
     :replace_at(hours) => "at {whole_hours(hours)} hours"
     :follow_others(hours) => "at {whole_hours(hours)} hours, going by all new parts"
     :fails_at_once => "no schedule would help, since {risk}% fail within an hour"
     :not_reached => "no limit yet, since fewer than {risk}% have failed"
     :too_few => "too few failures to say"
   }
+}
+
+fn advice_text(given: Advice, risk: Percent) -> Text {
+  text = plan_text(given.plan, risk)
+  if given.left_out == 0 { return text }
+  "{text}, leaving out {given.left_out.with_noun("failure", "failures")} within an hour"
 }
 
 fn advice_section(by_source: Map<Source, Advice>, risk: Percent) -> Text {

@@ -452,3 +452,30 @@ test "three duds among all new parts give no figure for a supplier to go by" {
 
     """
 }
+
+// The advice for a supplier with this many duds, and these many used parts that fail or go on.
+fn advice_on(duds: Int, failed: Int, in_use: Int) -> Text {
+  var rows = List<Text>()
+  for n in 0..duds + failed + in_use {
+    (earlier, ran) = if n < duds { (0, "0.99") } else { (500, "100") }
+    rows.push("2025-01-01,fit,P{n},battery,A{n},Acme,0,,{earlier}")
+    rows.push(
+      if n < duds + failed {
+        "2025-02-01,remove,P{n},battery,A{n},,{ran},failed"
+      } else {
+        "2025-02-01,reading,P{n},,,,{ran}"
+      }
+    )
+  }
+
+  text = report(used_history_of(rows.map(row => row[..])), 10, 3)
+  (text.cut_text("fail in use\n  Acme  ").1 else panic("a report has advice")).lines()[0]
+}
+
+test advice_on {
+  1, 1, 0  => "too few failures to say"
+  1, 2, 0  => "too few failures to say, leaving out 1 failure within an hour"
+  2, 3, 0  => "at 600 hours, leaving out 2 failures within an hour"
+  1, 3, 28 => "no limit yet, since fewer than 10% have failed, leaving out 1 failure within an hour"
+  3, 3, 0  => "no schedule would help, since 10% fail within an hour"
+}
