@@ -479,3 +479,49 @@ test advice_on {
   1, 3, 28 => "no limit yet, since fewer than 10% have failed, leaving out 1 failure within an hour"
   3, 3, 0  => "no schedule would help, since 10% fail within an hour"
 }
+
+test "in a device with no pace, a part is due only if 24 hours a day would reach its limit" {
+  history = used_history_of([
+    "2025-01-01,fit,P1,battery,A1,Acme,0",
+    "2025-01-01,fit,P2,battery,A2,Acme,0",
+    "2025-01-01,fit,P3,battery,A3,Acme,0",
+    "2025-09-01,remove,P1,battery,A1,,1000,failed",
+    "2025-09-01,remove,P2,battery,A2,,1100,failed",
+    "2025-09-01,remove,P3,battery,A3,,1200,failed",
+    "2025-09-01,fit,P4,battery,A4,Acme,0",
+    "2025-09-01,fit,P5,battery,A5,Acme,0,,807.99",
+    "2025-09-01,fit,P6,battery,A6,Acme,0,,808",
+    "2025-09-01,fit,P7,battery,A7,Acme,0,,unknown",
+    "2025-07-01,fit,P8,battery,A8,Acme,0",
+  ])
+
+  expect report(history, 10, 3, date_of("2025-09-08")) == """
+    11 records up to 2025-09-01, on 8 parts.
+
+    == battery ==
+
+    What became of them
+            lives  failed  in use  precaution  working  unexplained  hours unknown
+      Acme      8       3       5           0        0            0              1
+
+    Hours of use, with 95% ranges
+            10% fail by             half fail by        longest seen
+      Acme  1,000 (1,000 to 1,100)  1,100 (1,000 to ?)         1,200
+
+    Still working after this many hours
+             200   400   600   800  1,000  1,200
+      Acme  100%  100%  100%  100%    67%     0%
+
+    When to replace, so that about 10% fail in use
+      Acme  at 1,000 hours
+
+    Due for replacement by 2025-09-08
+      part  slot           hours  limit
+      A6    P6 battery  over 808  1,000
+      A8    P8 battery   unknown  1,000
+      A7    P7 battery   unknown  1,000
+
+    No device keeps wearing them out.
+
+    """
+}
