@@ -234,6 +234,11 @@ pub fn watchlist(
     }
   }
 
+  // Nobody is told to replace a part that can't have reached its limit.
+  claim every part in result.due {
+    not forecast.cannot_reach(history, part.life, part.limit, until)
+  }
+
   // A part with a limit, in a device that the workshop has lost sight of, is on exactly one list.
   claim every life in kind.lives {
     every limit: Hours {

@@ -3,6 +3,7 @@
 import time
 import ./lives { History, Life }
 import ./meters { Use }
+import ./records { Hours }
 
 spec fn device_of(life: Life) -> Text { life.legs[life.legs.size - 1].stay.slot.device }
 
@@ -22,9 +23,19 @@ pub spec fn ran_by(history: History, life: Life, until: time.Date?) -> Int {
   ran_so_far(life) + odometer.at_pace(days_ahead(history, life, until))
 }
 
+spec fn is_known_so_far(life: Life) -> Bool {
+  life.earlier.basis != :unknown and life.legs.all(leg => leg.use.basis != :unknown)
+}
+
+// Whether a part's hours are known, and would stay under this limit even if its device ran all day
+// and night, from the start of the day of its last record to the end of this date.
+pub spec fn cannot_reach(history: History, life: Life, limit: Hours, until: time.Date?) -> Bool {
+  is_known_so_far(life)
+    and ran_so_far(life) + 2400 * (days_ahead(history, life, until) + 1) < limit.units
+}
+
 pub spec fn is_known_by(history: History, life: Life, until: time.Date?) -> Bool {
-  life.earlier.basis != :unknown
-    and life.legs.all(leg => leg.use.basis != :unknown)
+  is_known_so_far(life)
     and (days_ahead(history, life, until) == 0
       or (history.odometers.get(device_of(life)) is some(odometer) and odometer.has_pace()))
 }
