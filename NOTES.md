@@ -1,9 +1,6 @@
 # Notes
 
 ## Open questions
-- With `--by`, should the table of parts that may be due show their hours at that date? The ticket
-  changes only the table of those that are due. So this one keeps the hours at the last record,
-  whose date is beside them.
 - Should a late repair's reading be set aside, as a late removal's is? A repair that names the slot
   that its part has left may also give what the meter showed back then, and so take hours from the
   next part. The ticket names only removals, so a repair's reading still counts on its own date.
@@ -38,6 +35,7 @@
 16. The rules for `--by` change no answer unless that option is given.
 17. Adding copies of any rows to the end of a file changes no life, curve, limit or list.
 18. A reading on a removal that's dated after its part left changes no part's hours.
+19. With `--by`, a part with known hours isn't due if 24 hours a day couldn't bring it to its limit.
 
 ## Other rules
 Records
@@ -136,13 +134,17 @@ The report
   toward those 3 failures. They're left out only where the advice would otherwise be that no
   schedule would help. A group that goes by all new parts takes that figure's "leaving out" ending,
   or lack of one, in place of its own.
-- A part in use is due from its limit on. One with a limit and unknown hours is always listed.
+- A part in use is due from its limit on. One with a limit is always listed if its hours at its
+  device's last record are unknown.
 - With `--by`, a part in use gains the days from its device's last record to that date, at that
   device's pace, rounded down to a hundredth of an hour. Its hours are then estimated, even at a
   pace of 0, or unknown if they already were or the device has no pace. If the last record is on
   that date, its hours and their mark stay as they are.
 - Those hours decide which parts are due, and their order, and nothing else. A part that's due by
-  then leaves the list of those that may be, whose year is still counted to the file's last date.
+  then leaves the list of those that may be, whose year is still counted to the file's last date,
+  and whose table keeps the hours at the last record.
+- The 24 hours a day that are allowed in a device with no pace only decide whether a part is due.
+  They aren't added to the hours that are shown, or that order the list.
 - `--by` can't be before the file's last date, even if that's in the future. With no records, any
   date will do.
 - A part in use that has a limit and isn't due is listed as one that may be, if the last row that

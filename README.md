@@ -122,7 +122,7 @@ year.
 
 ## What will be due by the next service round
 With `report --by DATE`, each part in use keeps running from its device's last record until that
-date. It's due if those hours reach its limit, or if it has a limit and they're unknown. For
+date. It's due if those hours reach its limit, or if they're unknown and could have. For
 examples/pumps.csv, the table begins:
 
     Due for replacement by 2027-07-01
@@ -132,7 +132,9 @@ examples/pumps.csv, the table begins:
 
 **This assumes that each device keeps its average pace,** over all the days that its readings cover.
 If a device has become busier, its parts will be due sooner than this says. If its readings give no
-pace, their hours are unknown from the day after its last record.
+pace, their hours are unknown from the day after its last record. A part whose hours were known at
+that record is then due only if 24 hours a day would bring it to its limit, counting both that day
+and the date.
 
 Write the date as in the records. It can't be before the file's last date, and that date itself
 gives the parts that are past their limit already. The curves, the limits and the flags don't
@@ -194,11 +196,13 @@ listed after them. A *spell* is one part's time in one slot.
 
 **Parts that are due**
 - No group is told that no schedule would help unless 3 of its lives failed at under one hour.
-- A part in use is due just when it has reached its limit, or has a limit and unknown hours. A part
-  that's taken to have come out never is.
+- A part in use is due just when it has reached its limit, or has a limit and unknown hours, with the
+  one exception below. A part that's taken to have come out never is.
 - With `--by`, a part gains the days from its device's last record to that date, at that device's
   pace. Its hours are then estimated, or unknown if they already were or the device has no pace.
   With no days to add, nothing changes.
+- The exception: a part whose hours are known at that last record isn't due if 24 hours for each day
+  from then to the date, counting both, couldn't bring it to its limit.
 - A part that will reach its limit by that date is listed, going by its hours at that last record.
   Estimates are rounded down to a hundredth of an hour, so if those hours are estimated, a part that
   only just reaches its limit can be missed.

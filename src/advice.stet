@@ -84,8 +84,11 @@ pub fn advise(
 // A part in use that needs a look. `use` is what it will have run by the date that was asked about.
 pub data Due { life: Life, use: Use, limit: Hours }
 
-// A part whose hours are unknown may be past its limit too.
-fn is_due(use: Use, limit: Hours) -> Bool { use.hours >= limit or use.basis == :unknown }
+// A part whose hours are unknown may be past its limit too, unless it hasn't had the time.
+fn is_due(history: History, life: Life, use: Use, limit: Hours, until: time.Date?) -> Bool {
+  use.hours >= limit
+    or (use.basis == :unknown and forecast.could_reach(history, life, limit, until))
+}
 
 spec fn has_limit(history: History, advice: Map<Source, Advice>, life: Life, limit: Hours) -> Bool {
   any source, given in advice {
@@ -96,7 +99,9 @@ spec fn has_limit(history: History, advice: Map<Source, Advice>, life: Life, lim
 }
 
 spec fn is_younger(history: History, life: Life, limit: Hours, until: time.Date?) -> Bool {
-  forecast.ran_by(history, life, until) < limit.units and forecast.is_known_by(history, life, until)
+  forecast.ran_by(history, life, until) < limit.units
+    and (forecast.is_known_by(history, life, until)
+      or forecast.cannot_reach(history, life, limit, until))
 }
 
 spec fn is_listed(due: [Due], life: Life, limit: Hours) -> Bool {
@@ -129,6 +134,11 @@ fn due_parts(
       and not is_younger(history, part.life, part.limit, until)
   }
 
+  // Nor one that can't have reached its limit, whatever its device's pace.
+  claim every part in result {
+    not forecast.cannot_reach(history, part.life, part.limit, until)
+  }
+
   // Each is listed with the hours that it will have by then.
   claim every part in result {
     part.use.hours.units == forecast.ran_by(history, part.life, until)
@@ -140,7 +150,7 @@ fn due_parts(
     limit = advice[cohorts.source_of(history, life)].limit() else continue
     if life.fate() != :in_use { continue }
     use = forecast.use_by(history, life, until)
-    if is_due(use, limit) { due.push(Due { life, use, limit }) }
+    if is_due(history, life, use, limit, until) { due.push(Due { life, use, limit }) }
   }
 
   due.sort_by(part => part.limit - part.use.hours)
@@ -194,7 +204,8 @@ fn unseen_parts(
     }
 
     limit = advice[cohorts.source_of(history, life)].limit() else continue
-    if life.fate() != :in_use or is_due(forecast.use_by(history, life, until), limit) { continue }
+    if life.fate() != :in_use { continue }
+    if is_due(history, life, forecast.use_by(history, life, until), limit, until) { continue }
     last_record = history.last_seen[life.last_leg().stay.slot.device]
     if time.days_between(last_record, last_date) > days_in_a_year {
       unseen.push(Unseen { life, limit, last_record })
@@ -232,11 +243,6 @@ pub fn watchlist(
         is_listed(result.due, life, limit)
       }
     }
-  }
-
-  // Nobody is told to replace a part that can't have reached its limit.
-  claim every part in result.due {
-    not forecast.cannot_reach(history, part.life, part.limit, until)
   }
 
   // A part with a limit, in a device that the workshop has lost sight of, is on exactly one list.

@@ -145,10 +145,29 @@ test "parts are due from the day that they reach their limit, in the order of th
   expect lists_by(rows, each("2026-04-23", "9999-12-31")).0 == ["fast", "slow"]
 }
 
-test "a part in a device with no pace is due from the day after its last record" {
+test "a part in a device with no pace is due once 24 hours a day could reach its limit" {
   rows: [Str] = ["2026-01-01,fit,P1,battery,A,0"]
+  expect lists_by(rows, each("2026-01-01", "2026-01-02", "2026-01-04")).0.is_empty()
+  expect lists_by(rows, "2026-01-05").0 == ["A"]
+}
+
+test "with no pace, a part gets no hours for the day of its last record until a later date" {
+  rows: [Str] = [
+    "2025-01-01,fit,P1,battery,A,0",
+    "2025-02-01,remove,P1,battery,A,99,working",
+    "2026-01-01,fit,P2,battery,A,0",
+  ]
+
   expect lists_by(rows, "2026-01-01").0.is_empty()
   expect lists_by(rows, "2026-01-02").0 == ["A"]
+}
+
+test "a part that can't be due yet may be, if its device has had no record for over a year" {
+  history = history_of(["2024-01-01,fit,P1,battery,A,0", "2025-01-01,repair,P2"])
+  (limit, can_reach) = each((Hours(24 * 367), true), (Hours(24 * 367 + 1), false))
+  limits = Map.of_pairs([(Source.unknown_supplier, Advice { plan: :replace_at(limit) })])
+  lists = watchlist(history, cohorts.kinds_in(history)[0], limits, history.last_date)
+  expect (lists.due.size, lists.unseen.size) == if can_reach { (1, 0) } else { (0, 1) }
 }
 
 test "a date moves parts off the list of those that may be due, and never onto it" {

@@ -40,6 +40,11 @@ pub spec fn is_known_by(history: History, life: Life, until: time.Date?) -> Bool
       or (history.odometers.get(device_of(life)) is some(odometer) and odometer.has_pace()))
 }
 
+fn days_to_add(history: History, life: Life, until: time.Date?) -> Int {
+  date = until else return 0
+  time.days_between(history.last_seen[life.last_leg().stay.slot.device], date)
+}
+
 // The date can't be before the device's last record.
 pub fn use_by(history: History, life: Life, until: time.Date?) -> Use {
   claim result.hours.units == ran_by(history, life, until)
@@ -53,11 +58,15 @@ pub fn use_by(history: History, life: Life, until: time.Date?) -> Use {
   }
 
   so_far = Use { hours: life.hours(), basis: life.basis() }
-  date = until else return so_far
-  device = life.last_leg().stay.slot.device
-  days = time.days_between(history.last_seen[device], date)
+  days = days_to_add(history, life, until)
   if days == 0 { return so_far }
 
-  ahead = history.odometers[device].estimate(days)
+  ahead = history.odometers[life.last_leg().stay.slot.device].estimate(days)
   Use { hours: so_far.hours + ahead.hours, basis: meters.worse(so_far.basis, ahead.basis) }
+}
+
+// Whether a part could have run this many hours by the date, if its device never stopped.
+pub fn could_reach(history: History, life: Life, limit: Hours, until: time.Date?) -> Bool {
+  life.basis() == :unknown
+    or life.hours() + meters.most_hours(days_to_add(history, life, until)) >= limit
 }

@@ -34,9 +34,11 @@ fn days_between(earlier: Reading, later: Reading) -> Int {
   time.days_between(earlier.at.date, later.at.date)
 }
 
-// The readings may be from the start of one day and the end of the other.
+// The most that a device can run from the start of one day to the end of another, `days` later.
+pub fn most_hours(days: Int) -> Hours { Hours(24 * (days + 1)) }
+
 fn had_time_for(hours: Hours, earlier: Reading, later: Reading) -> Bool {
-  hours <= Hours(24 * (days_between(earlier, later) + 1))
+  hours <= most_hours(days_between(earlier, later))
 }
 
 fn gap_between(earlier: Reading, later: Reading) -> Gap {
@@ -137,6 +139,8 @@ data Pace { hours: MeterHours, days: Int } where days > 0
 
 // A device's usual use, over all the days for which its meter says.
 fn usual_pace(readings: [Reading]) -> Pace? {
+  claim if result is some(pace) { pace.hours.units <= 2400 * pace.days }
+
   var hours: MeterHours = 0, days = 0
   for i in 1..readings.size {
     if gap_between(readings[i - 1], readings[i]) is :read(ran) | :restarted(ran) {
@@ -217,6 +221,7 @@ fn running_totals(readings: [Reading], pace: Pace?) -> List<Mark> {
 
 // One device's hours, from its first record on. Without a pace, nothing can be estimated.
 pub type Odometer { marks: List<Mark>, pace: Pace? } where marks.size > 0
+  claim if @pace is some(pace) { pace.hours.units <= 2400 * pace.days }
   claim every j in 0..@marks.size {
     every i in 0..j {
       @marks[i].at.step <= @marks[j].at.step and @marks[i].total <= @marks[j].total
@@ -270,6 +275,7 @@ pub fn Odometer.use_between(self, from: Point, to: Point) -> Use {
 // What the device usually runs in this many days.
 pub fn Odometer.estimate(self, days: Size) -> Use {
   claim @estimates(days, result)
+  claim result.hours.units <= 2400 * days
 
   pace = @pace else return unknown_use
   Use { hours: pace.hours_in(days), basis: :estimated }
