@@ -196,8 +196,8 @@ listed after them. A *spell* is one part's time in one slot.
 
 **Parts that are due**
 - No group is told that no schedule would help unless 3 of its lives failed at under one hour.
-- A part in use is due just when it has reached its limit, or has a limit and unknown hours, with the
-  one exception below. A part that's taken to have come out never is.
+- A part in use is due just when it has reached its limit, or has a limit and unknown hours, with
+  the one exception below. A part that's taken to have come out never is.
 - With `--by`, a part gains the days from its device's last record to that date, at that device's
   pace. Its hours are then estimated, or unknown if they already were or the device has no pace.
   With no days to add, nothing changes.

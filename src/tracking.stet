@@ -302,8 +302,7 @@ fn Tracker.apply(edit self, log: [Record], record: Record) {
   }
 }
 
-// `late_readings` has the step of each removal whose reading can't be dated, and so mustn't be
-// used.
+// `late_readings` has the step of each removal whose reading is set aside.
 pub data Tracks { ledger: Ledger, late_readings: List<Size> }
 
 pub fn follow_parts(log: [Record], edit notes: List<Note>) -> Tracks {
@@ -343,6 +342,7 @@ pub fn follow_parts(log: [Record], edit notes: List<Note>) -> Tracks {
     if was_on_bench(log, stay.from, result.ledger.stays[..i], stay.part) { stay.is_mended }
   }
 
+  // A removal's reading is set aside just if it's dated after the day that its part left.
   claim every step, record in log {
     result.late_readings.has(step) == is_late_reading(log, record, step, result.ledger.stays)
   }

@@ -17,6 +17,7 @@ SHAPES = {
     "one part that moves": lambda n: f"fit,P{n % 2},battery,A,",
     "one slot that's refilled": lambda n: f"fit,P,battery,A{n},",
     "repeated removals": lambda n: "remove,P,battery,A,",
+    "late removals with readings": lambda n: f"remove,P,battery,A,{n}",
     "repairs in place": lambda n: "repair,P,battery,A,",
     "repairs on the bench": lambda n: "repair,,,A,",
 }
