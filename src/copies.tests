@@ -99,7 +99,7 @@ test "copies of any rows add to the count of records, get one note each, and do 
 ) {
   if cards.is_empty() { return }
   var rows = List.filled_by(cards.size, position => "{cards[position].row()},job {position}")
-  original = history_of(rows.map(row => row[..]))
+  original = history_of(rows)
   var notes = copy original.notes
   for (choice, is_upper) in copies {
     position = Int(choice) % cards.size
@@ -108,7 +108,7 @@ test "copies of any rows add to the count of records, get one note each, and do 
     notes.push(Note { line: rows.size + 1, text })
   }
 
-  history = history_of(rows.map(row => row[..]))
+  history = history_of(rows)
   expect results(history) == results(original)
   expect history.notes == notes
   expect history.record_count == rows.size

@@ -75,7 +75,7 @@ test "any value counts or is noted, going by date and then by the file's order" 
     blank.reverse()
   }
 
-  history = used_history_of(rows.map(row => row[..]))
+  history = used_history_of(rows)
   is_set_aside = not is_service and (day == 1 or (day == 2 and is_above))
   is_new = cell is "0" | "2025-01-02"
   expect history.notes.count(note => note.text.contains("already on record")) == Int(is_set_aside)

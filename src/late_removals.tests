@@ -138,11 +138,11 @@ fn rows_of(cards: [Card]) -> List<Text> {
   List.filled_by(cards.size, step => "{date_at(cards, step)},{cards[step].cells()}")
 }
 
-fn history_from(cards: [Card]) -> History { history_of(rows_of(cards).map(row => row[..])) }
+fn history_from(cards: [Card]) -> History { history_of(rows_of(cards)) }
 
 fn stays_from(cards: [Card]) -> List<Stay> {
   var notes = List<Note>()
-  book = logbook_of(rows_of(cards).map(row => row[..]))
+  book = logbook_of(rows_of(cards))
   tracking.follow_parts(book.records, edit notes).ledger.stays
 }
 

@@ -151,7 +151,7 @@ test "every hour that a part ran is in its lives, or else in a note" (shifts: Li
     }
   }
 
-  history = history_of(rows.map(row => row[..]))
+  history = history_of(rows)
   set_aside = history.notes.filter_map(note => note.text.cut_text("set aside: ").1?.to_int())
   expect history.lives.sum(life => life.hours()) == Hours(shows - set_aside.sum())
 }

@@ -193,7 +193,7 @@ fn logbook_of_visits(visits: [Visit]) -> Logbook {
     })
   }
 
-  logbook_of(rows.map(row => row[..]))
+  logbook_of(rows)
 }
 
 test "whatever the meters show, hours only add up" (visits: List<Visit>) {

@@ -222,7 +222,7 @@ fn rows_of(days: [Workday]) -> List<Text> {
 data Outcome { jobs: List<Job>, dates: List<time.Date>, stays: List<Stay>, notes: List<Note> }
 
 fn outcome_of(days: [Workday]) -> Outcome {
-  book = logbook_of(rows_of(days).map(row => row[..]))
+  book = logbook_of(rows_of(days))
   history = lives.rebuild(book)
   legs = history.lives.filter(life => life.part == "A").flat_map(life => life.legs)
   Outcome {
@@ -236,7 +236,7 @@ fn outcome_of(days: [Workday]) -> Outcome {
 // The lives leave out a stay from a repair to a removal that day, so this asks the ledger for A's.
 fn all_stays_of(days: [Workday]) -> List<Stay> {
   var notes = List<Note>()
-  tracks = tracking.follow_parts(logbook_of(rows_of(days).map(row => row[..])).records, edit notes)
+  tracks = tracking.follow_parts(logbook_of(rows_of(days)).records, edit notes)
   tracks.ledger.stays.filter(stay => stay.part == "A")
 }
 
@@ -408,7 +408,7 @@ test "repairs over a week apart never share a failure without a note" (days: Lis
 test "a row notes that hours start again just if it begins a life after one that didn't fail" (
   days: List<Workday>,
 ) {
-  history = history_of(rows_of(days).map(row => row[..]))
+  history = history_of(rows_of(days))
   own = history.lives.filter(life => life.part == "A")
   var lines = List<Size>()
   for index in 1..own.size {

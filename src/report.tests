@@ -18,7 +18,7 @@ test percent_text {
 }
 
 test "a report has no estimates where the records give none" {
-  expect report(history_of([]), 10, 3) == "There are no records.\n"
+  expect report(history_of(List<Text>()), 10, 3) == "There are no records.\n"
   unmetered = report(history_of(["2026-01-01,remove,P1,battery,A,,failed"]), 10, 3)
   expect unmetered.contains("What became of them") and not unmetered.contains("Hours of use")
   healthy =
@@ -468,7 +468,7 @@ fn advice_on(duds: Int, failed: Int, in_use: Int) -> Text {
     )
   }
 
-  text = report(used_history_of(rows.map(row => row[..])), 10, 3)
+  text = report(used_history_of(rows), 10, 3)
   (text.cut_text("fail in use\n  Acme  ").1 else panic("a report has advice")).lines()[0]
 }
 

@@ -12,7 +12,7 @@ fn wearing(device: Str, count: Size, hours: Int, reason: Str = "failed") -> List
 }
 
 fn flagged(rows: [Text], repeats: Repeats = 3) -> List<Text> {
-  flag_devices(history_of(rows.map(row => row[..])).lives, repeats).map(flag => flag.device)
+  flag_devices(history_of(rows).lives, repeats).map(flag => flag.device)
 }
 
 test "a device is flagged from twice the others' rate" {

@@ -99,7 +99,7 @@ test "the rebuilt lives are the true ones" (actions: List<Action>) {
   var workshop = Workshop {}
   workshop.run(1, [0, 0, 0])
   for action in actions { workshop.act(action) }
-  history = history_of(workshop.rows.map(row => row[..]))
+  history = history_of(workshop.rows)
   expect history.lives.map(life => (life.part, life.hours(), life.fate()))
     == workshop.lives.map(life => ("B{life.part}", Hours(life.hours), life.fate))
 }
@@ -123,7 +123,7 @@ test "a workshop that writes everything down gets no notes" (actions: List<Actio
     workshop.act(action)
   }
 
-  expect history_of(workshop.rows.map(row => row[..])).notes.is_empty()
+  expect history_of(workshop.rows).notes.is_empty()
 }
 
 type Day = Int where 1 <= it <= 28
@@ -154,7 +154,7 @@ test "contradictory records still give a report, and never invent a failure" (
   entries: List<Entry>,
 ) {
   rows = entries.map(entry => entry.row())
-  history = history_of(rows.map(row => row[..]))
+  history = history_of(rows)
   expect not report.report(history, 10, 2).is_empty()
   for part in 0..4 {
     own = history.lives.filter(life => life.part == "B{part}")
@@ -170,7 +170,7 @@ test "contradictory records still give a report, and never invent a failure" (
 test "the report counts just the inferred removals that check lists" (entries: List<Entry>) {
   // With only two days, repairs and removals often fall on the same one.
   rows = entries.map(entry => Entry { ..entry, day: 1 + entry.day % 2 }.row())
-  history = history_of(rows.map(row => row[..]))
+  history = history_of(rows)
   (_, rest) = report.report(history, 10, 2).cut_text(", including ")
   counted = rest?.cut(' ').0.to_int() else 0
   expect counted == history.notes.count(note => note.text.contains("must have left"))
@@ -186,7 +186,7 @@ test "in steady use, a part has hours for all of its days, however few were reco
   })
 
   rows = entries.map(entry => entry.row())
-  history = history_of(rows.map(row => row[..]))
+  history = history_of(rows)
 
   // A late removal's reading gives no pace.
   for note in history.notes {
@@ -224,7 +224,7 @@ fn labeled_history(entries: [(Entry, Label)]) -> History {
     if entry.scribble is :fit(_) { "{entry.row()},,,,,{cell}" } else { entry.row() }
   })
 
-  file = helpers.numbered_file_of(rows.map(row => row[..]), "{helpers.header},earlier_use")
+  file = helpers.numbered_file_of(rows, "{helpers.header},earlier_use")
   lives.rebuild(parse.logbook(file))
 }
 
@@ -232,7 +232,7 @@ test "earlier use changes no device's hours or flag, and no repaired life" (
   entries: List<(Entry, Label)>,
 ) {
   rows = entries.map(((entry, _)) => entry.row())
-  plain = history_of(rows.map(row => row[..])).lives
+  plain = history_of(rows).lives
   labeled = labeled_history(entries)
   expect labeled.lives.map(life => life.legs) == plain.map(life => life.legs)
   expect wear.flag_devices(labeled.lives, 2) == wear.flag_devices(plain, 2)

@@ -39,7 +39,7 @@ fn Card.row(self) -> Text {
 }
 
 fn results(rows: [Text]) -> Text {
-  history = history_of(rows.map(row => row[..]))
+  history = history_of(rows)
   (listings.lives_csv(history) + report.report(history, 10, 2)).lower_ascii()
 }
 
@@ -57,7 +57,7 @@ test "a part that nobody describes is of the kind of the first slot that held it
   cards: List<Card>,
 ) {
   rows = cards.map(card => Card { ..card, describes_part: false }.row())
-  history = history_of(rows.map(row => row[..]))
+  history = history_of(rows)
   for name, part in history.parts {
     first = history.lives.first_where(life => life.part == name) else continue
     expect part.kind == first.legs[0].stay.slot.name
