@@ -16,17 +16,17 @@ fn samples_of(rows: [Str]) -> List<Text> {
 
 test "each curve has its own lives, and only unexplained removals fail in the worst case" {
   expect samples_of([
-    "2026-01-01,fit,P1,motor,M,0,,,Motor,Volta",
-    "2026-01-01,fit,P1,battery,N,0",
-    "2026-01-01,fit,P2,battery,V,0,,,,Volta",
-    "2026-01-01,fit,P3,spare,A,0,,,battery,acme",
-    "2026-01-01,fit,P4,battery,B,0,,,,acme",
-    "2026-02-01,remove,P1,battery,N,10,working",
-    "2026-02-01,repair,P2,battery,V,20",
-    "2026-02-01,remove,P3,spare,A,30,precaution",
-    "2026-02-01,remove,P4,battery,B,40",
-    "2026-02-01,remove,P5,battery,never fitted,50,failed,,,acme",
-    "2026-03-01,reading,P2,,,25",
+    "2026-01-01,fit,P1,motor,M,Volta,0,,,,Motor",
+    "2026-01-01,fit,P1,battery,N,,0",
+    "2026-01-01,fit,P2,battery,V,Volta,0",
+    "2026-01-01,fit,P3,spare,A,acme,0,,,,battery",
+    "2026-01-01,fit,P4,battery,B,acme,0",
+    "2026-02-01,remove,P1,battery,N,,10,working",
+    "2026-02-01,repair,P2,battery,V,,20",
+    "2026-02-01,remove,P3,spare,A,,30,precaution",
+    "2026-02-01,remove,P4,battery,B,,40",
+    "2026-02-01,remove,P5,battery,never fitted,acme,50,failed",
+    "2026-03-01,reading,P2,,,,25",
   ])
     == [
       "battery, acme: 30+ 40+ / 30+ 40",

@@ -6,12 +6,13 @@ import ./parse
 import ./records { Note, Reason }
 import ./report
 
-const columns = "date,event,device,slot,part,supplier,hours,reason,note"
-
-fn history_of(rows: [Str]) -> History { lives.rebuild(parse.logbook(file_of(rows, columns))) }
+// The shared helpers make every row differ, and this doesn't.
+fn history_as_written<Row: Shown>(rows: [Row]) -> History {
+  lives.rebuild(parse.logbook(file_of(rows)))
+}
 
 test "a day that's entered twice adds no failure and no hours, but a row with a note is its own" {
-  history = history_of([
+  history = history_as_written([
     "2026-01-01,fit,P1,battery,A,Acme,0",
     "2026-03-02,remove,P1,battery,A,,600,failed",
     "2026-03-02,repair,,,A",
@@ -22,7 +23,7 @@ test "a day that's entered twice adds no failure and no hours, but a row with a 
     "2026-12-01,reading,P1,,,,3000",
     "2026-01-01,fit,P2,battery,B,Acme,100",
     "2026-01-01,remove,P2,battery,B,,100,working",
-    "2026-01-01,fit,P2,battery,B,Acme,100,,put back after a test",
+    "2026-01-01,fit,P2,battery,B,Acme,100,,,,,put back after a test",
     "2026-12-01,reading,P2,,,,900",
     "2026-01-01,fit,P3,battery,C,Acme,0",
     "2026-01-03,meter,P3,,,,20",
@@ -41,7 +42,7 @@ test "a day that's entered twice adds no failure and no hours, but a row with a 
 }
 
 test "a copy's only note names the first such row, whatever its case" {
-  history = history_of([
+  history = history_as_written([
     "2026-01-01,fit,P1,battery,A,Acme,0",
     "2026-03-02,remove,P1,battery,A,,600,precaution",
     "2026-03-10,repair,,,A",
@@ -98,8 +99,8 @@ test "copies of any rows add to the count of records, get one note each, and do 
   copies: List<(u8, Bool)>,
 ) {
   if cards.is_empty() { return }
-  var rows = List.filled_by(cards.size, position => "{cards[position].row()},job {position}")
-  original = history_of(rows)
+  var rows = List.filled_by(cards.size, position => "{cards[position].row()},,,,job {position}")
+  original = history_as_written(rows)
   var notes = copy original.notes
   for (choice, is_upper) in copies {
     position = Int(choice) % cards.size
@@ -108,7 +109,7 @@ test "copies of any rows add to the count of records, get one note each, and do 
     notes.push(Note { line: rows.size + 1, text })
   }
 
-  history = history_of(rows)
+  history = history_as_written(rows)
   expect results(history) == results(original)
   expect history.notes == notes
   expect history.record_count == rows.size
@@ -120,21 +121,21 @@ test "rows that differ in any one cell are two records, even if that cell is oth
   changed = each(0..first.size)
   second = List.filled_by(first.size, i => if i == changed { other[i] } else { first[i] })
   header = "date,event,device,slot,part,hours,reason,note,cost,"
-  expect parse.logbook(file_of([first.join(","), second.join(",")], header)).records.size == 2
+  expect parse.logbook("{header}\n{first.join(",")}\n{second.join(",")}").records.size == 2
 }
 
 test "cells are matched one by one, and as names are" {
   reading = "2026-01-01,reading,P1,5"
   header = "date,event,device,hours,note,cost"
-  expect parse.logbook(file_of(["{reading},1,2", "{reading},12,"], header)).copies == 0
-  expect parse.logbook(file_of(["{reading},été", "{reading}, ÉTÉ "], header)).copies == 1
+  expect parse.logbook("{header}\n{reading},1,2\n{reading},12,").copies == 0
+  expect parse.logbook("{header}\n{reading},été,\n{reading}, ÉTÉ ,").copies == 1
 }
 
 test "a row that's no record has no copies" {
-  expect listings.notes(history_of([",,,,,,,,checked", ",,,,,,,,checked"]))
+  expect listings.notes(history_as_written([",,,,,,,,,,,checked", ",,,,,,,,,,,checked"]))
     == "0 records, 0 notes.\n"
 
   bad = "2026-01-01,reading,P1"
   mistakes = [2, 3].map(line => Note { line, text: "hours is missing" })
-  expect history_of([bad, bad]) fails parse.Unreadable { mistakes }
+  expect history_as_written([bad, bad]) fails parse.Unreadable { mistakes }
 }

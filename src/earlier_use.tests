@@ -1,10 +1,10 @@
-import ./helpers { used_history_of }
+import ./helpers { history_of }
 import ./listings
 import ./report
 
 // Each life's part, its earlier hours and its total.
 fn lives_of(rows: [Str]) -> List<Text> {
-  used_history_of(rows).lives.map(life => {
+  history_of(rows).lives.map(life => {
     "{life.part}: {records.exact(life.earlier.hours)} {life.earlier.basis.name}, "
       + "{records.exact(life.hours())} {life.basis().name}"
   })
@@ -45,7 +45,7 @@ test "earlier use is set aside after a fitting or a repair, but not after a serv
 
   expect lives_of(rows)
     == ["A: 900 read, 1200 read", "B: 0 read, 0 read", "C: 0 unknown, 0 unknown"]
-  expect listings.notes(used_history_of(rows)) == """
+  expect listings.notes(history_of(rows)) == """
     line 3: B hasn't been in a device yet, so this repair isn't counted as a failure.
     line 5: B is already on record, so this earlier use is set aside.
     line 7: A is already on record, so this earlier use is set aside.
@@ -75,11 +75,11 @@ test "any value counts or is noted, going by date and then by the file's order" 
     blank.reverse()
   }
 
-  history = used_history_of(rows)
+  history = history_of(rows)
   is_set_aside = not is_service and (day == 1 or (day == 2 and is_above))
   is_new = cell is "0" | "2025-01-02"
   expect history.notes.count(note => note.text.contains("already on record")) == Int(is_set_aside)
-  expect (history.lives == used_history_of(blank).lives) == (is_set_aside or is_new)
+  expect (history.lives == history_of(blank).lives) == (is_set_aside or is_new)
 }
 
 test "the largest earlier use doesn't overflow" {
@@ -94,5 +94,5 @@ test "the largest earlier use doesn't overflow" {
     "B: 70301856 estimated, 70301856 estimated",
   ]
 
-  expect report.report(used_history_of(rows), 10, 3).contains("90,000,000,070,301,856")
+  expect report.report(history_of(rows), 10, 3).contains("90,000,000,070,301,856")
 }

@@ -1,9 +1,9 @@
-import ./helpers { date_of, used_history_of }
+import ./helpers { date_of, history_of }
 import ./records
 
 // What the first part in these rows will have run by this date.
 fn forecast_of(rows: [Str], date: Str) -> Text {
-  history = used_history_of(rows)
+  history = history_of(rows)
   use = use_by(history, history.lives[0], date_of(date))
   "{records.exact(use.hours)} {use.basis.name}"
 }

@@ -1,6 +1,6 @@
 // A removal that's written up after its part left gives its reason, and changes nothing else.
 import time
-import ./helpers { history_of, logbook_of, used_history_of }
+import ./helpers { history_of, logbook_of }
 import ./listings
 import ./lives { History }
 import ./records { Note, Reason }
@@ -8,7 +8,7 @@ import ./stays { Stay }
 import ./tracking
 
 test "a removal's reading counts on the day that the part left, and not after" {
-  history = used_history_of([
+  history = history_of([
     "2026-01-01,fit,P1,battery,A,Acme,0",
     "2026-03-02,fit,P1,battery,B,Acme,600",
     "2026-09-01,remove,P1,battery,A,,600,failed",
@@ -35,7 +35,7 @@ test "a removal's reading counts on the day that the part left, and not after" {
 }
 
 test "a late removal gets a note for its reading, if it gives one" {
-  history = used_history_of([
+  history = history_of([
     "2026-01-01,fit,P1,battery,A,Acme,0",
     "2026-01-31,fit,P1,battery,B,Acme,600",
     "2026-02-07,remove,P1,battery,A,,600,failed",
@@ -53,7 +53,7 @@ test "a late removal gets a note for its reading, if it gives one" {
 }
 
 test "a late removal that's written again within a week fails once, and leaves the next part in" {
-  history = used_history_of([
+  history = history_of([
     "2026-01-01,fit,P1,battery,A,Acme,0",
     "2026-03-01,fit,P1,battery,B,Acme,600",
     "2026-03-06,remove,P1,battery,A,,,failed",
@@ -77,13 +77,13 @@ test "a late removal that's written again within a week fails once, and leaves t
 }
 
 const late_removal: [Str] = [
-  "2026-01-01,fit,P1,battery,A,0",
-  "2026-03-01,fit,P1,battery,B,600",
-  "2026-06-01,remove,P1,battery,A,,failed",
+  "2026-01-01,fit,P1,battery,A,,0",
+  "2026-03-01,fit,P1,battery,B,,600",
+  "2026-06-01,remove,P1,battery,A,,,failed",
 ]
 
 test "a late removal's repeat gets the usual notes, and doesn't begin another week" {
-  rows = late_removal + ["2026-06-08,remove,P1,battery,A,600,working"]
+  rows = late_removal + ["2026-06-08,remove,P1,battery,A,,600,working"]
   expect listings.notes(history_of(rows)) == """
     line 4: A was out of P1 battery by 2026-03-01, going by line 3, so this date is set aside.
     line 5: A had already left P1 battery, so the first reason given stands.
@@ -93,15 +93,15 @@ test "a late removal's repeat gets the usual notes, and doesn't begin another we
 
     """
 
-  history = history_of(rows + ["2026-06-09,remove,P1,battery,A,,working"])
+  history = history_of(rows + ["2026-06-09,remove,P1,battery,A,,,working"])
   expect history.lives.map(life => life.fate()) == [:failed, :unexplained, :working]
 }
 
 test "a late removal gives a repair no more time to be about that spell" {
   history = history_of([
-    "2026-01-01,fit,P1,battery,A,0",
-    "2026-03-01,fit,P2,battery,A,0",
-    "2026-03-06,remove,P1,battery,A,,working",
+    "2026-01-01,fit,P1,battery,A,,0",
+    "2026-03-01,fit,P2,battery,A,,0",
+    "2026-03-06,remove,P1,battery,A,,,working",
     "2026-03-09,repair,P1,battery,A",
   ])
 
@@ -116,7 +116,7 @@ type Job = fit | remove(Reason) | repair | bench
 data Card { wait: Wait, job: Job, device: Number, part: Number, hours: u8? }
 
 fn Card.cells(self) -> Text {
-  about = "P{@device},battery,B{@part},{@hours.map(hours => "{hours}") else ""}"
+  about = "P{@device},battery,B{@part},,{@hours.map(hours => "{hours}") else ""}"
   match @job {
     :fit => "fit,{about}"
     :remove(reason) => "remove,{about},{reason.name}"

@@ -1,4 +1,4 @@
-import ./helpers { history_of, used_history_of }
+import ./helpers { history_of }
 
 test marked_hours {
   1200.99, :read      => "1,200"
@@ -9,10 +9,10 @@ test marked_hours {
 
 test "a part that came out without failing is a survivor in the curves" {
   history = history_of([
-    "2026-01-01,fit,P1,battery,A,0",
-    "2026-01-01,fit,P2,battery,B,0",
-    "2026-02-01,remove,P1,battery,A,100,failed",
-    "2026-02-01,remove,P2,battery,B,100,{each("", "working", "precaution")}",
+    "2026-01-01,fit,P1,battery,A,,0",
+    "2026-01-01,fit,P2,battery,B,,0",
+    "2026-02-01,remove,P1,battery,A,,100,failed",
+    "2026-02-01,remove,P2,battery,B,,100,{each("", "working", "precaution")}",
   ])
 
   steps = curves_csv(history).lines()[1..].map(line => line.split(',').list()[2..6].join(" "))
@@ -21,7 +21,7 @@ test "a part that came out without failing is a survivor in the curves" {
 
 test "earlier hours are marked by how well they're known, and not by the rest of the life" {
   (cell, shown) = each(("700", "700"), ("2025-01-01", "about 0"))
-  idle = used_history_of([
+  idle = history_of([
     "2026-01-01,fit,P1,battery,A,,50,,{cell}",
     "2026-02-01,reading,P1,,,,50",
     "2026-03-01,remove,P1,battery,A,,,failed",
@@ -33,7 +33,7 @@ test "earlier hours are marked by how well they're known, and not by the rest of
 }
 
 test "a part is at risk from its earlier hours on, and a curve that has reached 0 stays there" {
-  history = used_history_of([
+  history = history_of([
     "2025-01-01,fit,P1,battery,A,Acme,0",
     "2025-01-01,fit,P2,battery,B,Acme,0,,0",
     "2025-01-01,fit,P3,battery,C,Acme,0,,1000",

@@ -9,64 +9,64 @@ fn lives_of(rows: [Str]) -> List<Text> {
 
 fn notes_on(rows: [Str]) -> List<Text> { history_of(rows).notes.map(note => note.text) }
 
-const fit_a = "2026-01-01,fit,P1,battery,A,1000"
+const fit_a = "2026-01-01,fit,P1,battery,A,,1000"
 
 test "a part keeps its hours through a move and a new meter, and gains none on the shelf" {
   expect lives_of([
     fit_a,
-    "2026-02-01,remove,P1,battery,A,1300,precaution",
-    "2026-03-01,reading,P1,,,1700",
-    "2026-03-01,reading,P2,,,7000",
-    "2026-04-01,fit,P2,battery,A,7200",
-    "2026-05-01,meter,P2,,,7450",
-    "2026-06-01,remove,P2,battery,A,120.5,failed",
+    "2026-02-01,remove,P1,battery,A,,1300,precaution",
+    "2026-03-01,reading,P1,,,,1700",
+    "2026-03-01,reading,P2,,,,7000",
+    "2026-04-01,fit,P2,battery,A,,7200",
+    "2026-05-01,meter,P2,,,,7450",
+    "2026-06-01,remove,P2,battery,A,,120.5,failed",
   ]) == ["A 670.5 read failed"]
 }
 
 test "only a failure is a failure" {
-  expect lives_of([fit_a, "2026-02-01,reading,P1,,,1300"]) == ["A 300 read in_use"]
+  expect lives_of([fit_a, "2026-02-01,reading,P1,,,,1300"]) == ["A 300 read in_use"]
   (reason, fate) = each(("precaution", "precaution"), ("working", "working"), ("", "unexplained"))
-  expect lives_of([fit_a, "2026-02-01,remove,P1,battery,A,1300,{reason}"]) == ["A 300 read {fate}"]
+  expect lives_of([fit_a, "2026-02-01,remove,P1,battery,A,,1300,{reason}"]) == ["A 300 read {fate}"]
 }
 
 test "an inferred removal takes the old device's hours on that day" {
   expect lives_of([
     fit_a,
-    "2026-01-01,fit,P2,battery,B,0",
-    "2026-01-11,fit,P2,battery,A,50",
-    "2026-01-21,reading,P1,,,1400",
-    "2026-01-21,reading,P2,,,80",
+    "2026-01-01,fit,P2,battery,B,,0",
+    "2026-01-11,fit,P2,battery,A,,50",
+    "2026-01-21,reading,P1,,,,1400",
+    "2026-01-21,reading,P2,,,,80",
   ]) == ["A 230 estimated in_use", "B 50 estimated unexplained"]
 }
 
 test "after a device's last record, only a part that leaves it gains hours, and only at a pace" {
   expect lives_of([
-    "2025-01-01,fit,P1,battery,A,1000",
-    "2025-01-01,fit,P1,motor,M,1000",
-    "2025-01-31,reading,P1,,,1200",
-    "2025-02-10,fit,P2,battery,A,500",
-    "2025-06-01,remove,P2,battery,A,900,failed",
-    "2025-03-01,fit,P3,battery,B,70",
+    "2025-01-01,fit,P1,battery,A,,1000",
+    "2025-01-01,fit,P1,motor,M,,1000",
+    "2025-01-31,reading,P1,,,,1200",
+    "2025-02-10,fit,P2,battery,A,,500",
+    "2025-06-01,remove,P2,battery,A,,900,failed",
+    "2025-03-01,fit,P3,battery,B,,70",
     "2025-07-01,repair,,,B",
   ]) == ["A 666.66 estimated failed", "M 200 read in_use", "B 0 unknown failed"]
 }
 
 test "hours are unknown without a fitting, or in a device that gives no pace" {
-  expect lives_of(["2026-02-01,remove,P1,battery,A,1300,failed"]) == ["A 0 unknown failed"]
-  expect lives_of([fit_a, "2026-02-01,remove,P1,battery,A,,failed"]) == ["A 0 unknown failed"]
-  expect lives_of([fit_a, "2026-06-01,fit,P2,battery,A,0", "2026-07-01,reading,P2,,,90"])
+  expect lives_of(["2026-02-01,remove,P1,battery,A,,1300,failed"]) == ["A 0 unknown failed"]
+  expect lives_of([fit_a, "2026-02-01,remove,P1,battery,A,,,failed"]) == ["A 0 unknown failed"]
+  expect lives_of([fit_a, "2026-06-01,fit,P2,battery,A,,0", "2026-07-01,reading,P2,,,,90"])
     == ["A 90 unknown in_use"]
 }
 
 test "a repair ends one life and begins another" {
-  expect lives_of([fit_a, "2026-02-01,repair,P1,battery,A,1300", "2026-03-01,reading,P1,,,1400"])
+  expect lives_of([fit_a, "2026-02-01,repair,P1,battery,A,,1300", "2026-03-01,reading,P1,,,,1400"])
     == ["A 300 read failed", "repaired A 100 read in_use"]
   expect lives_of(["2025-12-01,repair,,,A", fit_a]) == ["repaired A 0 read in_use"]
 }
 
 test "a failed part that's fitted again was repaired, on record or not" {
-  removal = "2026-02-01,remove,P1,battery,A,1300,failed"
-  refit = "2026-03-01,fit,P2,battery,A,0"
+  removal = "2026-02-01,remove,P1,battery,A,,1300,failed"
+  refit = "2026-03-01,fit,P2,battery,A,,0"
   expected: List<Text> = ["A 300 read failed", "repaired A 0 read in_use"]
   expect lives_of([fit_a, removal, refit]) == expected
   expect notes_on([fit_a, removal, refit]) == ["A had failed, so it must have been repaired"]
@@ -76,8 +76,8 @@ test "a failed part that's fitted again was repaired, on record or not" {
 }
 
 test "a repair and a removal on one day are one failure, in either order" {
-  repair = "2026-02-01,repair,P1,battery,A,1300"
-  removal = "2026-02-01,remove,P1,battery,A,1300,failed"
+  repair = "2026-02-01,repair,P1,battery,A,,1300"
+  removal = "2026-02-01,remove,P1,battery,A,,1300,failed"
   expect lives_of([fit_a, repair, removal]) == ["A 300 read failed"]
   expect lives_of([fit_a, removal, repair]) == ["A 300 read failed"]
   expect lives_of([fit_a, repair, repair]) == ["A 300 read failed", "repaired A 0 read in_use"]
@@ -85,13 +85,13 @@ test "a repair and a removal on one day are one failure, in either order" {
 }
 
 test "a part keeps the hours that it ran between a repair and a move that day" {
-  repair = "2026-02-01,repair,P1,battery,A,1300"
-  move = "2026-02-01,fit,P2,battery,A,0"
-  reading = "2026-03-01,reading,P2,,,100"
-  expect lives_of([fit_a, repair, "2026-02-01,reading,P1,,,1310", move, reading])
+  repair = "2026-02-01,repair,P1,battery,A,,1300"
+  move = "2026-02-01,fit,P2,battery,A,,0"
+  reading = "2026-03-01,reading,P2,,,,100"
+  expect lives_of([fit_a, repair, "2026-02-01,reading,P1,,,,1310", move, reading])
     == ["A 300 read failed", "repaired A 110 estimated in_use"]
 
-  removal = "2026-02-01,remove,P1,battery,A,1310,{each("", "working", "precaution")}"
+  removal = "2026-02-01,remove,P1,battery,A,,1310,{each("", "working", "precaution")}"
   expect lives_of([fit_a, repair, removal, move, reading])
     == ["A 300 read failed", "repaired A 110 read in_use"]
 }
@@ -99,8 +99,8 @@ test "a part keeps the hours that it ran between a repair and a move that day" {
 test "a second failure on the day of a repair is the same fault, even if the part ran between" {
   rows = [
     fit_a,
-    "2026-02-01,repair,P1,battery,A,1300",
-    "2026-02-01,remove,P1,battery,A,1310,failed",
+    "2026-02-01,repair,P1,battery,A,,1300",
+    "2026-02-01,remove,P1,battery,A,,1310,failed",
   ]
   expect lives_of(rows) == ["A 300 read failed"]
   expect notes_on(rows) == [
@@ -112,9 +112,9 @@ test "a second failure on the day of a repair is the same fault, even if the par
 test "a repair on the bench begins a new life, even if the next fitting wasn't written down" {
   rows = [
     fit_a,
-    "2026-02-01,remove,P1,battery,A,1300,precaution",
+    "2026-02-01,remove,P1,battery,A,,1300,precaution",
     "2026-02-05,repair,,,A",
-    "2026-09-01,remove,P2,battery,A,900,failed",
+    "2026-09-01,remove,P2,battery,A,,900,failed",
   ]
 
   expect lives_of(rows) == ["A 300 read precaution", "repaired A 0 unknown failed"]
@@ -122,8 +122,8 @@ test "a repair on the bench begins a new life, even if the next fitting wasn't w
 }
 
 test "a failed part that turns up in a slot gets the note of its repair" {
-  removal = "2026-02-01,remove,P1,battery,A,1300,failed"
-  found = "2026-09-01,remove,P2,battery,A,900,working"
+  removal = "2026-02-01,remove,P1,battery,A,,1300,failed"
+  found = "2026-09-01,remove,P2,battery,A,,900,working"
   note = "A had failed, so it must have been repaired"
   expect notes_on([fit_a, removal, found]).has(note)
   expect not notes_on([fit_a, removal, "2026-02-05,repair,,,A", found]).has(note)
@@ -136,7 +136,7 @@ data Shift { is_next_day: Bool, ran: FewHours, removal: records.Reason? }
 
 test "every hour that a part ran is in its lives, or else in a note" (shifts: List<Shift>) {
   var date = time.Date { year: 2026, month: 1, day: 1 }, shows = 0
-  var rows: List<Text> = ["{date},fit,P1,battery,A,0"]
+  var rows: List<Text> = ["{date},fit,P1,battery,A,,0"]
   for shift in shifts {
     if shift.is_next_day {
       date = date.plus_days(1) else panic("that's far from the year 9999")
@@ -144,10 +144,10 @@ test "every hour that a part ran is in its lives, or else in a note" (shifts: Li
 
     shows += shift.ran
     if shift.removal is some(reason) {
-      rows.push("{date},remove,P1,battery,A,{shows},{reason.name}")
-      rows.push("{date},fit,P1,battery,A,{shows}")
+      rows.push("{date},remove,P1,battery,A,,{shows},{reason.name}")
+      rows.push("{date},fit,P1,battery,A,,{shows}")
     } else {
-      rows.push("{date},repair,P1,battery,A,{shows}")
+      rows.push("{date},repair,P1,battery,A,,{shows}")
     }
   }
 

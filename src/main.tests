@@ -1,6 +1,6 @@
 // These tests run the real main on a simulated machine.
 import server/scenarios { CommandResult, run_command }
-import ./helpers { file_of, used_file_of }
+import ./helpers { file_of }
 
 fn with_records(rows: [Str], scene: fn()) {
   text = file_of(rows)
@@ -22,9 +22,9 @@ test "the example's report is the one that's kept beside it" with scenarios {
 
 test "check lists the notes in the file's order" with scenarios {
   rows = [
-    "2026-01-01,fit,P1,battery,A,500",
-    "2026-02-01,fit,P1,battery,B\u{1b},900",
-    "2026-03-01,reading,P1,,,20",
+    "2026-01-01,fit,P1,battery,A,,500",
+    "2026-02-01,fit,P1,battery,B\u{1b},,900",
+    "2026-03-01,reading,P1,,,,20",
   ]
 
   with_records(rows, () => {
@@ -44,12 +44,12 @@ test "check lists the notes in the file's order" with scenarios {
 
 test "a meter that's replaced unread gets a note, which the report counts" with scenarios {
   rows = [
-    "2025-01-01,fit,P1,battery,A,1000,,,,Acme",
-    "2025-04-11,reading,P1,,,2000",
+    "2025-01-01,fit,P1,battery,A,Acme,1000",
+    "2025-04-11,reading,P1,,,,2000",
     "2025-05-01,meter,P1",
-    "2025-05-11,reading,P1,,,100",
-    "2025-01-01,fit,P2,battery,B,50,,,,Acme",
-    "2025-05-01,reading,P2,,,650",
+    "2025-05-11,reading,P1,,,,100",
+    "2025-01-01,fit,P2,battery,B,Acme,50",
+    "2025-05-01,reading,P2,,,,650",
     "2025-05-01,meter,P2",
     "2025-05-01,meter,P3",
   ]
@@ -86,9 +86,9 @@ test "a date in the future is pointed out" with scenarios {
 
 test "a date before 1980 can't be read, and is listed with the other mistakes" with scenarios {
   rows = [
-    "0025-01-01,fit,P1,battery,A,,,,,Acme",
-    "2025-06-01,reading,P1,,,1000",
-    "2025-09-01,remove,P1,battery,A,2000,failed",
+    "0025-01-01,fit,P1,battery,A,Acme",
+    "2025-06-01,reading,P1,,,,1000",
+    "2025-09-01,remove,P1,battery,A,,2000,failed",
   ]
 
   with_records(rows, () => {
@@ -104,7 +104,7 @@ test "a date before 1980 can't be read, and is listed with the other mistakes" w
 }
 
 test "the first day of 1980 is read" with scenarios {
-  with_records(["1980-01-01,fit,P1,battery,A,0,,,,Acme", "1980-02-01,reading,P1,,,300"], () => {
+  with_records(["1980-01-01,fit,P1,battery,A,Acme,0", "1980-02-01,reading,P1,,,,300"], () => {
     expect run_command("lives log.csv") == CommandResult {
       stdout: """
         part,kind,supplier,condition,from,to,hours,basis,fate,devices,earlier_hours
@@ -116,12 +116,12 @@ test "the first day of 1980 is read" with scenarios {
 }
 
 const travels: [Str] = [
-  "2026-01-01,fit,P1,battery,A,1000,,,,Acme",
-  "2026-02-01,reading,P1,,,1300",
-  "2026-02-01,fit,P2,battery,A,50",
-  "2026-06-01,repair,P2,battery,A,1050.5",
-  "2026-07-01,reading,P2,,,1100",
-  "2026-07-01,remove,P3,battery,=B,70,precaution",
+  "2026-01-01,fit,P1,battery,A,Acme,1000",
+  "2026-02-01,reading,P1,,,,1300",
+  "2026-02-01,fit,P2,battery,A,,50",
+  "2026-06-01,repair,P2,battery,A,,1050.5",
+  "2026-07-01,reading,P2,,,,1100",
+  "2026-07-01,remove,P3,battery,=B,,70,precaution",
 ]
 
 test "lives lists every life, safely for a spreadsheet" with scenarios {
@@ -177,7 +177,7 @@ const used_parts: [Str] = [
 
 test "lives gives each life's earlier hours" with scenarios {
   with_records([], () => {
-    expect run_command("lives -", input: used_file_of(used_parts)) == CommandResult {
+    expect run_command("lives -", input: file_of(used_parts)) == CommandResult {
       stdout: """
         part,kind,supplier,condition,from,to,hours,basis,fate,devices,earlier_hours
         A,battery,Acme,new,2025-01-01,,1600.5,read,in_use,P1 > P3,1200.5
@@ -193,7 +193,7 @@ test "lives gives each life's earlier hours" with scenarios {
 }
 
 test "part shows what a part had run before the records, unless it was new" with scenarios {
-  input = used_file_of(used_parts)
+  input = file_of(used_parts)
   with_records([], () => {
     expect run_command("part - B", input: input) == CommandResult {
       stdout: """
@@ -220,15 +220,15 @@ test "part shows what a part had run before the records, unless it was new" with
 
 test "curves counts survivors, and keeps repaired parts and unknown hours apart" with scenarios {
   rows = [
-    "2026-01-01,fit,P1,battery,A,0,,,,Volta",
-    "2026-01-01,fit,P2,battery,B,0,,,,acme",
-    "2026-01-01,fit,P3,battery,C,0,,,,Volta",
-    "2026-01-01,fit,P3,rotor,R,0,,,,Volta",
-    "2026-02-01,repair,P1,battery,A,100",
-    "2026-03-01,remove,P1,battery,A,150,failed",
-    "2026-03-01,remove,P2,battery,B,200,precaution",
-    "2026-03-01,reading,P3,,,300",
-    "2026-03-01,remove,P4,battery,D,400,failed,,,Volta",
+    "2026-01-01,fit,P1,battery,A,Volta,0",
+    "2026-01-01,fit,P2,battery,B,acme,0",
+    "2026-01-01,fit,P3,battery,C,Volta,0",
+    "2026-01-01,fit,P3,rotor,R,Volta,0",
+    "2026-02-01,repair,P1,battery,A,,100",
+    "2026-03-01,remove,P1,battery,A,,150,failed",
+    "2026-03-01,remove,P2,battery,B,,200,precaution",
+    "2026-03-01,reading,P3,,,,300",
+    "2026-03-01,remove,P4,battery,D,Volta,400,failed",
   ]
 
   with_records(rows, () => {
@@ -311,7 +311,7 @@ fn fleet_report(due_table: Str) -> CommandResult {
 }
 
 test "without --by, a part is as old as it was at its device's last record" with scenarios {
-  input = used_file_of(fleet)
+  input = file_of(fleet)
   with_records([], () => {
     expect run_command("report -", input: input) == fleet_report("""
       Due for replacement
@@ -323,7 +323,7 @@ test "without --by, a part is as old as it was at its device's last record" with
 }
 
 test "--by lists a part from the day that it will reach its limit" with scenarios {
-  input = used_file_of(fleet)
+  input = file_of(fleet)
   with_records([], () => {
     expect run_command("report - --by 2025-04-11", input: input) == fleet_report("""
       Due for replacement by 2025-04-11
@@ -343,7 +343,7 @@ test "--by lists a part from the day that it will reach its limit" with scenario
 }
 
 test "--by leaves a part as it is if its device's last record is on that date" with scenarios {
-  input = used_file_of(fleet)
+  input = file_of(fleet)
   with_records([], () => {
     expect run_command("report - --by 2025-04-01", input: input) == fleet_report("""
       Due for replacement by 2025-04-01
@@ -355,7 +355,7 @@ test "--by leaves a part as it is if its device's last record is on that date" w
 }
 
 test "--by rounds down, so a part at 999.99 hours isn't due" with scenarios {
-  input = used_file_of(fleet).replace(",900,", ",989.01,")
+  input = file_of(fleet).replace(",900,", ",989.01,")
   with_records([], () => {
     expect run_command("report - --by 2025-04-02", input: input) == fleet_report("""
       Due for replacement by 2025-04-02
@@ -374,7 +374,7 @@ test "--by works with --risk, --repeats and earlier use" with scenarios {
     "2025-03-22,reading,P8,,,,540",
   ]
 
-  input = used_file_of(fleet + used)
+  input = file_of(fleet + used)
   repeats = each("", " --repeats 2")
   with_records([], () => {
     expect run_command("report - --risk 50 --by 2025-04-11{repeats}", input: input)
@@ -416,7 +416,7 @@ test "--by works with --risk, --repeats and earlier use" with scenarios {
 }
 
 test "--by can't be before the last record, if there is one" with scenarios {
-  input = used_file_of(fleet)
+  input = file_of(fleet)
   date = each("2025-03-31", "1979-12-31")
   with_records([], () => {
     expect run_command("report - --by {date}", input: input) == CommandResult {

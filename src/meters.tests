@@ -20,10 +20,10 @@ fn notes_on(rows: [Str]) -> List<Text> {
 
 test "hours carry on across two recorded replacements" {
   rows = [
-    "2026-01-01,reading,P1,,,1000",
-    "2026-03-01,meter,P1,,,1500",
-    "2026-04-01,meter,P1,,,200.5,,9000",
-    "2026-05-01,reading,P1,,,9100",
+    "2026-01-01,reading,P1,,,,1000",
+    "2026-03-01,meter,P1,,,,1500",
+    "2026-04-01,meter,P1,,,,200.5,,,9000",
+    "2026-05-01,reading,P1,,,,9100",
   ]
 
   expect whole_use(rows) == Use { hours: 800.5, basis: :read }
@@ -32,35 +32,35 @@ test "hours carry on across two recorded replacements" {
 
 test "a dead meter's last days are estimated at the device's usual pace" {
   expect whole_use([
-    "2026-01-01,reading,P1,,,1000",
-    "2026-01-11,reading,P1,,,1100",
+    "2026-01-01,reading,P1,,,,1000",
+    "2026-01-11,reading,P1,,,,1100",
     "2026-01-16,meter,P1",
-    "2026-01-26,reading,P1,,,100",
+    "2026-01-26,reading,P1,,,,100",
   ]) == Use { hours: 250, basis: :estimated }
 }
 
 const unread_change = "2026-02-01,meter,P1"
 
 test "an unread meter gets a note, even after an unread record that day or with no pace" {
-  earlier = each("2026-01-31,reading,P1,,,5", "2026-01-31,meter,P1", "2026-02-01,repair,P1")
-  expect notes_on([earlier, unread_change, "2026-02-01,reading,P1,,,5"])
+  earlier = each("2026-01-31,reading,P1,,,,5", "2026-01-31,meter,P1", "2026-02-01,repair,P1")
+  expect notes_on([earlier, unread_change, "2026-02-01,reading,P1,,,,5"])
     == ["3: P1's old meter wasn't read, so its last days count as unread"]
 }
 
 test "an unread meter needs no note as a first record, or if it was read or put in that day" {
-  expect notes_on(["2026-03-01,reading,P1,,,5", unread_change]).is_empty()
+  expect notes_on(["2026-03-01,reading,P1,,,,5", unread_change]).is_empty()
   expect notes_on([unread_change, unread_change]).is_empty()
-  that_day = "2026-02-01,{each("reading,P1,,,90", "fit,P1,battery,A,90", "meter,P1,,,90")}"
-  expect notes_on(["2026-01-01,reading,P1,,,5", that_day, "2026-02-01,repair,P1", unread_change])
+  that_day = "2026-02-01,{each("reading,P1,,,,90", "fit,P1,battery,A,,90", "meter,P1,,,,90")}"
+  expect notes_on(["2026-01-01,reading,P1,,,,5", that_day, "2026-02-01,repair,P1", unread_change])
     .is_empty()
 }
 
 test "a meter that goes back and stays there is a new one" {
   rows = [
-    "2026-01-01,reading,P1,,,0",
-    "2026-06-01,reading,P1,,,2000",
-    "2026-07-01,reading,P1,,,200",
-    "2026-08-01,reading,P1,,,500",
+    "2026-01-01,reading,P1,,,,0",
+    "2026-06-01,reading,P1,,,,2000",
+    "2026-07-01,reading,P1,,,,200",
+    "2026-08-01,reading,P1,,,,500",
   ]
 
   expect whole_use(rows) == Use { hours: 2500, basis: :estimated }
@@ -73,10 +73,10 @@ test "a meter that goes back and stays there is a new one" {
 test "a mistyped reading is ignored, even if it was copied to the next row" {
   typo = each("120", "12000")
   rows = [
-    "2026-01-01,reading,P1,,,1000",
-    "2026-02-01,reading,P1,,,{typo}",
-    "2026-02-01,reading,P1,,,{typo}",
-    "2026-03-01,reading,P1,,,1400",
+    "2026-01-01,reading,P1,,,,1000",
+    "2026-02-01,reading,P1,,,,{typo}",
+    "2026-02-01,reading,P1,,,,{typo}",
+    "2026-03-01,reading,P1,,,,1400",
   ]
 
   expect whole_use(rows) == Use { hours: 400, basis: :read }
@@ -84,31 +84,33 @@ test "a mistyped reading is ignored, even if it was copied to the next row" {
 }
 
 test "hours that the clock had no room for are never counted" {
-  rows = ["2026-01-01,reading,P1,,,0", "2026-01-11,reading,P1,,,100", "2026-01-21,reading,P1,,,365"]
+  rows = [
+    "2026-01-01,reading,P1,,,,0", "2026-01-11,reading,P1,,,,100", "2026-01-21,reading,P1,,,,365",
+  ]
   expect whole_use(rows) == Use { hours: 200, basis: :estimated }
   expect notes_on(rows) == [
     "4: P1's meter ran faster than the clock, from 100 on line 3 to 365. The hours between the two count as unread",
   ]
 
-  expect whole_use([rows[0], rows[1], "2026-01-21,reading,P1,,,364"]).hours == 364
+  expect whole_use([rows[0], rows[1], "2026-01-21,reading,P1,,,,364"]).hours == 364
 }
 
 test "a replacement that's written up twice adds nothing" {
   expect whole_use([
-    "2026-01-01,reading,P1,,,1000",
-    "2026-03-01,meter,P1,,,1500",
-    "2026-03-01,meter,P1,,,1500",
-    "2026-04-01,reading,P1,,,100",
+    "2026-01-01,reading,P1,,,,1000",
+    "2026-03-01,meter,P1,,,,1500",
+    "2026-03-01,meter,P1,,,,1500",
+    "2026-04-01,reading,P1,,,,100",
   ]).hours == 600
 }
 
 test "days without a reading are estimated, even after the device's last record" {
   rows = [
     "2026-01-01,repair,P1",
-    "2026-01-11,reading,P1,,,1000",
+    "2026-01-11,reading,P1,,,,1000",
     "2026-01-14,repair,P1",
     "2026-01-21,repair,P1",
-    "2026-01-21,reading,P1,,,1100",
+    "2026-01-21,reading,P1,,,,1100",
     "2026-01-26,repair,P1",
     "2026-12-01,repair,P2",
   ]
@@ -122,11 +124,11 @@ test "days without a reading are estimated, even after the device's last record"
 
 test "hours are read only if both ends are, and no guess lies between them" {
   rows = [
-    "2026-01-01,reading,P1,,,1000",
+    "2026-01-01,reading,P1,,,,1000",
     "2026-01-06,repair,P1",
-    "2026-01-11,reading,P1,,,1100",
+    "2026-01-11,reading,P1,,,,1100",
     "2026-01-21,repair,P1",
-    "2026-01-21,reading,P1,,,40",
+    "2026-01-21,reading,P1,,,,40",
   ]
 
   expect use_of(rows, 1, 2) == Use { hours: 50, basis: :estimated }
@@ -136,9 +138,9 @@ test "hours are read only if both ends are, and no guess lies between them" {
 
 test "an unrecorded new meter that had no time to reach its reading counts as unread days" {
   rows = [
-    "2026-01-01,reading,P1,,,9000",
-    "2026-01-11,reading,P1,,,9100",
-    "2026-01-21,reading,P1,,,265",
+    "2026-01-01,reading,P1,,,,9000",
+    "2026-01-11,reading,P1,,,,9100",
+    "2026-01-21,reading,P1,,,,265",
   ]
 
   expect whole_use(rows) == Use { hours: 200, basis: :estimated }
@@ -146,11 +148,11 @@ test "an unrecorded new meter that had no time to reach its reading counts as un
     "4: P1's meter went back, from 9100 on line 3 to 265. The hours between the two count as unread",
   ]
 
-  expect whole_use([rows[0], rows[1], "2026-01-21,reading,P1,,,264"]).hours == 364
+  expect whole_use([rows[0], rows[1], "2026-01-21,reading,P1,,,,264"]).hours == 364
 }
 
 test "a record without hours doesn't show that a reading was a slip" {
-  rows = ["2026-01-01,reading,P1,,,1000", "2026-01-01,reading,P1,,,5", "2026-01-01,repair,P1"]
+  rows = ["2026-01-01,reading,P1,,,,1000", "2026-01-01,reading,P1,,,,5", "2026-01-01,repair,P1"]
   expect whole_use(rows).hours == 5
 }
 
@@ -160,22 +162,23 @@ fn next_ten_days(rows: [Str]) -> Hours {
 }
 
 test "the usual pace takes in an unrecorded meter, leaves out a slip, and fits in a day" {
-  first = "2026-01-01,reading,P1,,,1000"
-  expect next_ten_days([first, "2026-01-11,reading,P1,,,1100", "2026-01-21,reading,P1,,,200"])
+  first = "2026-01-01,reading,P1,,,,1000"
+  expect next_ten_days([first, "2026-01-11,reading,P1,,,,1100", "2026-01-21,reading,P1,,,,200"])
     == 150
-  expect next_ten_days([first, "2026-01-11,reading,P1,,,11", "2026-01-21,reading,P1,,,1200"]) == 100
-  expect next_ten_days(["2026-01-20,reading,P1,,,0", "2026-01-21,reading,P1,,,48"]) == 240
+  expect next_ten_days([first, "2026-01-11,reading,P1,,,,11", "2026-01-21,reading,P1,,,,1200"])
+    == 100
+  expect next_ten_days(["2026-01-20,reading,P1,,,,0", "2026-01-21,reading,P1,,,,48"]) == 240
 }
 
 test "one reading gives no pace, so the hours are unknown" {
-  expect whole_use(["2026-01-01,reading,P1,,,1000", "2026-02-01,repair,P1"]).basis == :unknown
+  expect whole_use(["2026-01-01,reading,P1,,,,1000", "2026-02-01,repair,P1"]).basis == :unknown
 }
 
 test "the largest readings and dates don't overflow" {
   expect whole_use([
-    "1980-01-01,reading,P1,,,0",
-    "6979-01-01,reading,P1,,,40000000",
-    "9999-12-31,reading,P1,,,92233720368547758.07",
+    "1980-01-01,reading,P1,,,,0",
+    "6979-01-01,reading,P1,,,,40000000",
+    "9999-12-31,reading,P1,,,,92233720368547758.07",
   ]).basis == :estimated
 }
 
@@ -188,8 +191,8 @@ fn logbook_of_visits(visits: [Visit]) -> Logbook {
     date = date.plus_days(visit.days_later) else panic("that's far from the year 9999")
     shows = visit.shows.map(hours => "{hours}") else ""
     rows.push(match visit.new_meter {
-      some(start) => "{date},meter,P1,,,{shows},,{start}"
-      none => "{date},repair,P1,,,{shows}"
+      some(start) => "{date},meter,P1,,,,{shows},,,{start}"
+      none => "{date},repair,P1,,,,{shows}"
     })
   }
 

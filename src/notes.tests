@@ -11,9 +11,9 @@ fn checked(rows: [Str]) -> List<Text> {
   listings.notes(history_of(rows)).lines().map(line => "{line}")
 }
 
-const fit_a = "2025-01-01,fit,P1,battery,A,1000"
-const remove_a = "2025-06-01,remove,P1,battery,A,2000"
-const repair_in_p1 = "2025-06-01,repair,P1,battery,A,2000"
+const fit_a = "2025-01-01,fit,P1,battery,A,,1000"
+const remove_a = "2025-06-01,remove,P1,battery,A,,2000"
+const repair_in_p1 = "2025-06-01,repair,P1,battery,A,,2000"
 const bench_a = "2025-06-05,repair,,,A"
 
 const taken_as_failed = "A was repaired, so it's taken to have failed in P1 battery."
@@ -24,12 +24,12 @@ const not_counted =
 test "complete records that agree get no notes" {
   expect checked([
     fit_a,
-    "2025-03-01,repair,P1,battery,A,1400,precaution",
-    "2025-04-01,meter,P1,,,1600,,0",
-    "2025-06-01,remove,P1,battery,A,400,failed",
+    "2025-03-01,repair,P1,battery,A,,1400,precaution",
+    "2025-04-01,meter,P1,,,,1600,,,0",
+    "2025-06-01,remove,P1,battery,A,,400,failed",
     bench_a,
     "2025-07-01,fit,P1,battery,A",
-    "2025-08-01,reading,P1,,,700",
+    "2025-08-01,reading,P1,,,,700",
   ]) == ["7 records, 0 notes."]
 }
 
@@ -38,8 +38,8 @@ test "a repair that turns a recorded or an inferred removal into a failure gets 
     fit_a,
     remove_a,
     bench_a,
-    "2025-06-05,fit,P1,battery,B,2000",
-    "2025-09-01,fit,P1,battery,C,2500",
+    "2025-06-05,fit,P1,battery,B,,2000",
+    "2025-09-01,fit,P1,battery,C,,2500",
     "2025-09-03,repair,,,B",
   ])
     == [
@@ -59,7 +59,7 @@ test "the repair of a part that left for another reason gets a note" {
 }
 
 test "a repair that's written up after a move names the slot that the part left" {
-  move = "2025-06-01,fit,P2,battery,A,0"
+  move = "2025-06-01,fit,P2,battery,A,,0"
   expect checked([fit_a, "{remove_a},working", move, repair_in_p1])
     == ["line 5: {not_counted}", "4 records, 1 note."]
   expect checked([fit_a, remove_a, move, repair_in_p1]) == [
@@ -70,7 +70,7 @@ test "a repair that's written up after a move names the slot that the part left"
 }
 
 test "a repair's note goes by the reason in a removal that's written after it" {
-  late = "2025-06-05,remove,P1,battery,A,2000"
+  late = "2025-06-05,remove,P1,battery,A,,2000"
   expect checked([fit_a, bench_a, late]) == ["line 3: {taken_as_failed}", "3 records, 1 note."]
   expect checked([fit_a, bench_a, "{late},failed"]) == ["3 records, 0 notes."]
   expect checked([fit_a, bench_a, bench_a, "{late},precaution"])
@@ -93,12 +93,12 @@ test "a removal whose reason is overruled by that day's repair gets a note" {
 }
 
 test "a repair overrules no removal on a later day, nor one without a reason" {
-  removal = each("2025-06-02,remove,P1,battery,A,2000,precaution", remove_a)
+  removal = each("2025-06-02,remove,P1,battery,A,,2000,precaution", remove_a)
   expect checked([fit_a, repair_in_p1, removal]) == ["3 records, 0 notes."]
 }
 
 test "an overruled reason gets its note if it's written late, but not again if it's repeated" {
-  late = "{each("2025-06-01", "2025-06-03")},remove,P1,battery,A,,working"
+  late = "{each("2025-06-01", "2025-06-03")},remove,P1,battery,A,,,working"
   expect checked([fit_a, repair_in_p1, "2025-06-01,fit,P1,battery,B", late])
     == ["line 5: {still_failed}", "4 records, 1 note."]
 
@@ -110,8 +110,8 @@ test "an overruled reason gets its note if it's written late, but not again if i
 }
 
 test "a service in a slot that doesn't hold the part gets a note, and doesn't move it" {
-  service = "2025-06-01,repair,P2,battery,A,300,{each("precaution", "working", "unknown")}"
-  rows: [Str] = [fit_a, service, "2025-08-01,reading,P1,,,2000"]
+  service = "2025-06-01,repair,P2,battery,A,,300,{each("precaution", "working", "unknown")}"
+  rows: [Str] = [fit_a, service, "2025-08-01,reading,P1,,,,2000"]
   expect history_of(rows).lives.map(life => (life.hours(), life.fate())) == [(1000, :in_use)]
   expect checked(rows) == [
     "line 3: A isn't known to be in P2 battery, and a service doesn't move it.",
@@ -120,8 +120,8 @@ test "a service in a slot that doesn't hold the part gets a note, and doesn't mo
 }
 
 test "a service gets a note before the fitting and after the removal, but not on the bench" {
-  service = "2025-06-01,repair,P1,battery,A,,working"
-  on_bench = "2025-06-01,repair,,,A,,working"
+  service = "2025-06-01,repair,P1,battery,A,,,working"
+  on_bench = "2025-06-01,repair,,,A,,,working"
   note = "A isn't known to be in P1 battery, and a service doesn't move it."
   expect checked([service, "2025-06-01,fit,P1,battery,A", service, remove_a, service, on_bench])
     == ["line 2: {note}", "line 6: {note}", "6 records, 2 notes."]
@@ -129,10 +129,10 @@ test "a service gets a note before the fitting and after the removal, but not on
 
 test "a failure that names no part is only a service, and gets a note" {
   rows = [
-    "2025-01-01,fit,P1,battery,A,0,,,,Acme",
-    "2025-03-01,repair,{each("P1,,,200,failed", "p1,,,,FAILED")}",
-    "2025-04-01,repair,P1,,,300",
-    "2025-05-01,repair,P1,,,400,{each("precaution", "working", "unknown")}",
+    "2025-01-01,fit,P1,battery,A,Acme,0",
+    "2025-03-01,repair,{each("P1,,,,200,failed", "p1,,,,,FAILED")}",
+    "2025-04-01,repair,P1,,,,300",
+    "2025-05-01,repair,P1,,,,400,{each("precaution", "working", "unknown")}",
   ]
 
   expect history_of(rows).lives.map(life => (life.hours(), life.fate())) == [(400, :in_use)]
@@ -145,8 +145,8 @@ test "a failure that names no part is only a service, and gets a note" {
 test "a row that says failed is refused, counted or noted, whichever of its cells are blank" {
   event = each("fit", "remove", "repair", "reading", "meter")
   about = "{each("", "P1")},{each("", "battery")},{each("", "A", "B")}"
-  row = "2025-06-01,{event},{about},{each("", "2000")},failed,,,{each("", "Acme")}"
-  earlier = each("2025-06-01,reading,P1,,,2000", "{remove_a},working")
+  row = "2025-06-01,{event},{about},{each("", "Acme")},{each("", "2000")},failed"
+  earlier = each("2025-06-01,reading,P1,,,,2000", "{remove_a},working")
   history = history_of([fit_a, earlier, row]) catch _ { return }
   expect history.lives.any(life => life.fate() == :failed)
     or history.notes.any(note => note.line == 4)
@@ -156,14 +156,14 @@ const restarted = "A was repaired without having failed, so its hours start agai
 
 test "hours that start again with no failure get a note, and a service keeps them" {
   rows = [
-    "2024-01-01,fit,P1,battery,A,0,,,,Acme",
-    "2025-01-01,remove,P1,battery,A,5000,precaution",
+    "2024-01-01,fit,P1,battery,A,Acme,0",
+    "2025-01-01,remove,P1,battery,A,,5000,precaution",
     "2025-01-05,repair,,,A",
-    "2025-02-01,fit,P2,battery,A,0",
-    "2024-01-01,fit,P3,battery,B,0,,,,Acme",
-    "2025-01-01,remove,P3,battery,B,4000,precaution",
-    "2025-01-05,repair,,,B,,precaution",
-    "2025-02-01,fit,P3,battery,B,4000",
+    "2025-02-01,fit,P2,battery,A,,0",
+    "2024-01-01,fit,P3,battery,B,Acme,0",
+    "2025-01-01,remove,P3,battery,B,,4000,precaution",
+    "2025-01-05,repair,,,B,,,precaution",
+    "2025-02-01,fit,P3,battery,B,,4000",
   ]
 
   expect history_of(rows).lives.map(life => life.hours()) == [5000, 4000, 0]
@@ -171,8 +171,8 @@ test "hours that start again with no failure get a note, and a service keeps the
 }
 
 test "the note that hours start again goes by a reason that's written after the fitting" {
-  start: [Str] = [fit_a, bench_a, "2025-06-06,fit,P2,battery,A,0"]
-  late = "2025-06-07,remove,P1,battery,A,2000"
+  start: [Str] = [fit_a, bench_a, "2025-06-06,fit,P2,battery,A,,0"]
+  late = "2025-06-07,remove,P1,battery,A,,2000"
   reading = "line 5: A had left before this date, so this reading is set aside."
   expect checked(start + ["{late},failed"]) == [reading, "4 records, 1 note."]
   expect checked(start + ["{late},working"])
@@ -201,10 +201,10 @@ fn Job.cells(self) -> Text {
   match self {
     :fit(device) => "fit,P{device},battery,A"
     :fit_another(device) => "fit,P{device},battery,B"
-    :remove(device, reason) => "remove,P{device},battery,A,,{reason.name}"
+    :remove(device, reason) => "remove,P{device},battery,A,,,{reason.name}"
     :repair(some(device)) => "repair,P{device},battery,A"
     :repair(none) => "repair,,,A"
-    :service(device) => "repair,P{device},battery,A,,precaution"
+    :service(device) => "repair,P{device},battery,A,,,precaution"
   }
 }
 
@@ -360,10 +360,10 @@ test "a service has a note just when its part isn't in that slot" (days: List<Wo
 }
 
 test "a removal that's over a week after the part must have left gets a note" {
-  displaced = "2025-02-01,fit,P1,battery,B,1200"
-  expect checked([fit_a, displaced, "2025-02-08,remove,P1,battery,A,,failed"])
+  displaced = "2025-02-01,fit,P1,battery,B,,1200"
+  expect checked([fit_a, displaced, "2025-02-08,remove,P1,battery,A,,,failed"])
     == ["3 records, 0 notes."]
-  expect checked([fit_a, displaced, "2025-02-09,remove,P1,battery,A,1300,failed"]) == [
+  expect checked([fit_a, displaced, "2025-02-09,remove,P1,battery,A,,1300,failed"]) == [
     "line 4: A was out of P1 battery by 2025-02-01, going by line 3, so this date is set aside.",
     "line 4: A had left before this date, so this reading is set aside.",
     "3 records, 2 notes.",

@@ -1,4 +1,4 @@
-import ./helpers { file_of, logbook_of, used_file_of }
+import ./helpers { file_of, logbook_of }
 
 fn mistakes_in(text: Str) -> List<Text> {
   _ = logbook(text) catch e {
@@ -13,33 +13,33 @@ fn event_of(row: Str) -> Event { logbook_of([row]).records[0].event }
 test "each kind of row becomes its event" {
   slot = Slot { device: "P1", name: "battery" }
   expect event_of("2026-01-01,fit,P1,battery,A") == :fit("A", slot, none)
-  expect event_of("2026-01-01,Remove,P1,battery,A,,FAILED") == :remove("A", slot, :failed)
+  expect event_of("2026-01-01,Remove,P1,battery,A,,,FAILED") == :remove("A", slot, :failed)
   expect event_of("2026-01-01,remove,P1,battery,A") == :remove("A", slot, :unknown)
   expect event_of("2026-01-01,repair,P1,battery,A") == :repair("A", slot)
   expect event_of("2026-01-01,repair,,,A") == :repair("A", none)
-  expect event_of("2026-01-01,repair,P1,,,12,failed") == :visit
-  expect event_of("2026-01-01,reading,P1,,,12.25") == :visit
-  expect event_of("2026-01-01,meter,P1,,,900") == :new_meter(0)
-  expect event_of("2026-01-01,meter,P1,,,,,7.5") == :new_meter(7.5)
+  expect event_of("2026-01-01,repair,P1,,,,12,failed") == :visit
+  expect event_of("2026-01-01,reading,P1,,,,12.25") == :visit
+  expect event_of("2026-01-01,meter,P1,,,,900") == :new_meter(0)
+  expect event_of("2026-01-01,meter,P1,,,,,,,7.5") == :new_meter(7.5)
 }
 
 test "servicing a part that didn't break is no repair" {
   reason = each("precaution", "working", "unknown")
-  expect event_of("2026-01-01,repair,P1,battery,A,,{reason}")
+  expect event_of("2026-01-01,repair,P1,battery,A,,,{reason}")
     == :service("A", Slot { device: "P1", name: "battery" })
-  expect event_of("2026-01-01,repair,,,A,,{reason}") == :visit
+  expect event_of("2026-01-01,repair,,,A,,,{reason}") == :visit
 }
 
 test "records are sorted by date, and keep their order within a day" {
-  book = logbook_of(["2026-02-01,reading,P1,,,9", "2026-01-01,meter,P2", "2026-01-01,meter,P1"])
+  book = logbook_of(["2026-02-01,reading,P1,,,,9", "2026-01-01,meter,P2", "2026-01-01,meter,P1"])
   expect book.records.map(record => record.line) == [3, 4, 2]
 }
 
 test "a name keeps its first spelling, and any row may describe a part" {
   book = logbook_of([
     "2026-01-01,fit,P1,Battery,a1",
-    "2026-01-02,remove, p1 ,BATTERY,A1,,,,,Acme",
-    "2026-01-03,fit,P1,left,B,,,,Wheel,ACME",
+    "2026-01-02,remove, p1 ,BATTERY,A1,Acme",
+    "2026-01-03,fit,P1,left,B,ACME,,,,,Wheel",
   ])
 
   expect book.records[1].event == :remove("a1", Slot { device: "P1", name: "Battery" }, :unknown)
@@ -60,15 +60,15 @@ test "every bad row is reported" {
     "2026-02-30,fit,P1,battery,A",
     "2026-01-01,swap,P1",
     "2026-01-01,fit,P1,,A",
-    "2026-01-01,fit,P1,battery,A,,failed",
-    "2026-01-01,remove,P1,battery,A,,broken",
+    "2026-01-01,fit,P1,battery,A,,,failed",
+    "2026-01-01,remove,P1,battery,A,,,broken",
     "2026-01-01,reading,P1",
-    "2026-01-01,reading,P1,,,-1",
-    "2026-01-01,reading,P1,,,1.500",
-    "2026-01-01,repair,,,A,10",
+    "2026-01-01,reading,P1,,,,-1",
+    "2026-01-01,reading,P1,,,,1.500",
+    "2026-01-01,repair,,,A,,10",
     "2026-01-01,repair,P1,battery",
-    "2026-01-01,fit,P1,battery,B,,,,,Acme",
-    "2026-01-01,fit,P2,battery,B,,,,,Volta",
+    "2026-01-01,fit,P1,battery,B,Acme",
+    "2026-01-01,fit,P2,battery,B,Volta",
   ]))
     == [
       "2: \"2026-02-30\" isn't a date like 2026-03-31",
@@ -91,7 +91,7 @@ test "a row of any kind is refused for its date just if that's before 1980" (dat
     "remove,P1,battery,A",
     "repair,,,A",
     "repair,P1",
-    "reading,P1,,,5",
+    "reading,P1,,,,5",
     "meter,P1",
   )
 
@@ -108,12 +108,12 @@ test "a file that isn't a table of records is refused" {
 }
 
 test "a kind that's taken from a slot is the same kind, whatever its case" {
-  book = logbook_of(["2026-01-01,fit,P1,battery,A", "2026-01-01,fit,P2,spare,B,,,,Battery"])
+  book = logbook_of(["2026-01-01,fit,P1,battery,A", "2026-01-01,fit,P2,spare,B,,,,,,Battery"])
   expect book.parts["A"].kind == "Battery" and book.parts["B"].kind == "Battery"
 }
 
 test "a part's kind is the slot that it was in first, wherever that row is in the file" {
-  other = each("2026-06-01,fit,P2,spare,A", "2025-06-01,repair,P2,spare,A,,working")
+  other = each("2026-06-01,fit,P2,spare,A", "2025-06-01,repair,P2,spare,A,,,working")
   expect logbook_of([other, "2026-01-01,fit,P1,battery,A"]).parts["A"].kind == "battery"
 }
 
@@ -139,7 +139,7 @@ test "a note or a mistake in the header has the header's line" {
 }
 
 fn earlier_use_in(cell: Str) -> EarlierUse? {
-  book = logbook(used_file_of(["2025-01-01,fit,P1,battery,A,,0,,{cell}"]))
+  book = logbook(file_of(["2025-01-01,fit,P1,battery,A,,0,,{cell}"]))
   :fit(_, _, earlier_use) = book.records[0].event else panic("that row is a fitting")
   earlier_use
 }
@@ -166,7 +166,7 @@ test "earlier use is hours, a date from 1980 to the fitting, or unknown" {
     ("2025-03-01", "2025-03-01 is after the fitting"),
   )
 
-  expect mistakes_in(used_file_of(["2025-01-01,fit,P1,battery,A,,0,,{cell}"])) == ["2: {mistake}"]
+  expect mistakes_in(file_of(["2025-01-01,fit,P1,battery,A,,0,,{cell}"])) == ["2: {mistake}"]
 }
 
 test "only a fitting may give earlier use" {
@@ -177,6 +177,6 @@ test "only a fitting may give earlier use" {
     ("meter", "P1,,,,100,,2024-01-01"),
   )
 
-  expect mistakes_in(used_file_of(["2025-02-01,{event},{rest}"]))
+  expect mistakes_in(file_of(["2025-02-01,{event},{rest}"]))
     == ["2: earlier_use has to be blank in a {event} row"]
 }

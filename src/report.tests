@@ -1,4 +1,4 @@
-import ./helpers { date_of, history_of, used_history_of }
+import ./helpers { date_of, history_of }
 
 test column_step {
   0      => 1
@@ -19,31 +19,31 @@ test percent_text {
 
 test "a report has no estimates where the records give none" {
   expect report(history_of(List<Text>()), 10, 3) == "There are no records.\n"
-  unmetered = report(history_of(["2026-01-01,remove,P1,battery,A,,failed"]), 10, 3)
+  unmetered = report(history_of(["2026-01-01,remove,P1,battery,A,,,failed"]), 10, 3)
   expect unmetered.contains("What became of them") and not unmetered.contains("Hours of use")
   healthy =
-    report(history_of(["2026-01-01,fit,P1,battery,A,0", "2026-02-01,reading,P1,,,99"]), 10, 3)
+    report(history_of(["2026-01-01,fit,P1,battery,A,,0", "2026-02-01,reading,P1,,,,99"]), 10, 3)
   expect healthy.contains("unknown supplier  not reached  not reached")
 }
 
 test "the worst case takes in unexplained removals, and no others" {
-  fit = "2026-01-01,fit,P1,battery,A,0"
-  unexplained = report(history_of([fit, "2026-02-01,fit,P1,battery,B,99"]), 10, 3)
+  fit = "2026-01-01,fit,P1,battery,A,,0"
+  unexplained = report(history_of([fit, "2026-02-01,fit,P1,battery,B,,99"]), 10, 3)
   expect unexplained.contains("unknown supplier  not reached  not reached")
   expect unexplained.contains("unknown supplier  99 (99 to ?)  99 (99 to ?)")
 
   // A part that turns up in another device hadn't failed.
   last = each(
-    "2026-02-01,remove,P1,battery,A,99,precaution",
-    "2026-02-01,remove,P1,battery,A,99,working",
-    "2026-01-01,fit,P2,battery,A,0",
+    "2026-02-01,remove,P1,battery,A,,99,precaution",
+    "2026-02-01,remove,P1,battery,A,,99,working",
+    "2026-01-01,fit,P2,battery,A,,0",
   )
 
   expect not report(history_of([fit, last]), 10, 3).contains("if every unexplained")
 }
 
 test "a used part doesn't dilute the worst case at ages before it was watched" {
-  history = used_history_of([
+  history = history_of([
     "2026-01-01,fit,P1,battery,A,Acme,0",
     "2026-01-01,fit,P2,battery,B,Acme,0,,100",
     "2026-01-01,fit,P3,battery,C,Acme,0,,100",
@@ -55,9 +55,9 @@ test "a used part doesn't dilute the worst case at ages before it was watched" {
 
 test "the summary counts a removal that's inferred on the day of a repair" {
   history = history_of([
-    "2026-01-01,fit,P1,battery,A,0",
-    "2026-02-01,repair,P1,battery,A,99",
-    "2026-02-01,fit,P1,battery,B,99",
+    "2026-01-01,fit,P1,battery,A,,0",
+    "2026-02-01,repair,P1,battery,A,,99",
+    "2026-02-01,fit,P1,battery,B,,99",
   ])
 
   expect report(history, 10, 3).contains("1 note on the records, including 1 inferred removal.")
@@ -65,15 +65,15 @@ test "the summary counts a removal that's inferred on the day of a repair" {
 
 test "a repair long after its device's last record leaves the advice and the due list standing" {
   history = history_of([
-    "2024-09-23,reading,P1,,,0",
-    "2025-01-01,fit,P1,battery,A,1000,,,,Acme",
+    "2024-09-23,reading,P1,,,,0",
+    "2025-01-01,fit,P1,battery,A,Acme,1000",
     "2025-10-28,repair,,,A",
-    "2025-01-01,fit,P2,battery,B,0,,,,Acme",
-    "2025-09-01,remove,P2,battery,B,2000,failed",
-    "2025-01-01,fit,P3,battery,C,0,,,,Acme",
-    "2025-09-01,remove,P3,battery,C,2500,failed",
-    "2025-01-01,fit,P4,battery,D,0,,,,Acme",
-    "2025-10-28,reading,P4,,,2400",
+    "2025-01-01,fit,P2,battery,B,Acme,0",
+    "2025-09-01,remove,P2,battery,B,,2000,failed",
+    "2025-01-01,fit,P3,battery,C,Acme,0",
+    "2025-09-01,remove,P3,battery,C,,2500,failed",
+    "2025-01-01,fit,P4,battery,D,Acme,0",
+    "2025-10-28,reading,P4,,,,2400",
   ])
 
   expect report(history, 10, 3) == """
@@ -107,23 +107,23 @@ test "a repair long after its device's last record leaves the advice and the due
 }
 
 const three_failures: [Str] = [
-  "2025-01-01,fit,P2,battery,B,0,,,,Acme",
-  "2025-09-01,remove,P2,battery,B,2000,failed",
-  "2025-01-01,fit,P3,battery,C,0,,,,Acme",
-  "2025-09-01,remove,P3,battery,C,2500,failed",
-  "2025-01-01,fit,P4,battery,D,0,,,,Acme",
-  "2025-10-28,remove,P4,battery,D,2400,failed",
+  "2025-01-01,fit,P2,battery,B,Acme,0",
+  "2025-09-01,remove,P2,battery,B,,2000,failed",
+  "2025-01-01,fit,P3,battery,C,Acme,0",
+  "2025-09-01,remove,P3,battery,C,,2500,failed",
+  "2025-01-01,fit,P4,battery,D,Acme,0",
+  "2025-10-28,remove,P4,battery,D,,2400,failed",
 ]
 
 test "parts that aren't due are listed if their device has had no record for over 365 days" {
   others: [Str] = [
-    "2022-06-01,fit,P5,battery,E,0,,,,Acme",
-    "2024-10-27,reading,P5,,,1500",
-    "2023-01-01,fit,P1,battery,A,1000,,,,Acme",
-    "2024-01-01,fit,P6,battery,F,0,,,,Acme",
-    "2024-10-28,reading,P6,,,1500",
-    "2023-01-01,fit,P7,battery,G,0,,,,Acme",
-    "2024-01-01,reading,P7,,,2100",
+    "2022-06-01,fit,P5,battery,E,Acme,0",
+    "2024-10-27,reading,P5,,,,1500",
+    "2023-01-01,fit,P1,battery,A,Acme,1000",
+    "2024-01-01,fit,P6,battery,F,Acme,0",
+    "2024-10-28,reading,P6,,,,1500",
+    "2023-01-01,fit,P7,battery,G,Acme,0",
+    "2024-01-01,reading,P7,,,,2100",
   ]
 
   expect report(history_of(three_failures + others), 10, 3) == """
@@ -162,8 +162,8 @@ test "parts that aren't due are listed if their device has had no record for ove
 
 test "that list needs no due list before it, and marks hours that are estimated" {
   others: [Str] = [
-    "2023-01-01,fit,P1,battery,A,0,,,,Volta",
-    "2023-01-11,reading,P1,,,100",
+    "2023-01-01,fit,P1,battery,A,Volta,0",
+    "2023-01-11,reading,P1,,,,100",
     "2023-01-21,repair,P1",
   ]
 
@@ -179,11 +179,11 @@ test "that list needs no due list before it, and marks hours that are estimated"
 
 test "a date gives its hours to the parts that are due, and not to those that may be" {
   others: [Str] = [
-    "2023-01-01,fit,P1,battery,A,1000,,,,Acme",
-    "2023-01-01,fit,P5,battery,E,0,,,,Acme",
-    "2023-01-11,reading,P5,,,10",
-    "2023-01-01,fit,P6,battery,F,0,,,,Acme",
-    "2023-01-11,reading,P6,,,20",
+    "2023-01-01,fit,P1,battery,A,Acme,1000",
+    "2023-01-01,fit,P5,battery,E,Acme,0",
+    "2023-01-11,reading,P5,,,,10",
+    "2023-01-01,fit,P6,battery,F,Acme,0",
+    "2023-01-11,reading,P6,,,,20",
   ]
 
   expect report(history_of(three_failures + others), 10, 3, date_of("2026-01-01")).contains("""
@@ -200,13 +200,13 @@ test "a date gives its hours to the parts that are due, and not to those that ma
 }
 
 test "there's no table if no part will be due by the date" {
-  others: [Str] = ["2025-10-01,fit,P1,battery,A,0,,,,Acme", "2025-10-11,reading,P1,,,10"]
+  others: [Str] = ["2025-10-01,fit,P1,battery,A,Acme,0", "2025-10-11,reading,P1,,,,10"]
   history = history_of(three_failures + others)
   expect report(history, 10, 3, date_of("2026-01-01")) == report(history, 10, 3)
 }
 
 test "a report on used parts says at which ages none was watched" {
-  history = used_history_of([
+  history = history_of([
     "2025-01-01,fit,P1,battery,A1,Acme,0,,1500",
     "2025-01-01,fit,P2,battery,A2,Acme,0,,1500",
     "2025-01-01,fit,P3,battery,A3,Acme,0,,2000",
@@ -278,7 +278,7 @@ test "a report on used parts says at which ages none was watched" {
 }
 
 test "a device is flagged by its own hours, whatever its parts had run before" {
-  history = used_history_of([
+  history = history_of([
     "2025-01-01,fit,P1,battery,A,Acme,0,,5000",
     "2025-01-01,fit,P2,battery,D,Acme,0,,unknown",
     "2025-02-01,remove,P1,battery,A,,100,failed",
@@ -321,7 +321,7 @@ test "a device is flagged by its own hours, whatever its parts had run before" {
 
 fn report_on_one_part(earlier_use: Str) -> Text {
   report(
-    used_history_of([
+    history_of([
       "2026-01-01,fit,P1,battery,A,Acme,0,,{earlier_use}",
       "2026-02-01,reading,P1,,,,99",
     ]),
@@ -352,7 +352,7 @@ const one_dud: [Str] = [
 ]
 
 test "one dud is left out of the advice, which says so, and stays in every other figure" {
-  expect report(used_history_of(one_dud), 10, 3) == """
+  expect report(history_of(one_dud), 10, 3) == """
     12 records up to 2025-09-01, on 6 parts.
 
     == battery ==
@@ -407,7 +407,7 @@ test "three duds among all new parts give no figure for a supplier to go by" {
     "2025-09-01,remove,P3,battery,V3,,1200.99,failed",
   ]
 
-  expect report(used_history_of(one_dud + others), 10, 3) == """
+  expect report(history_of(one_dud + others), 10, 3) == """
     16 records up to 2025-09-01, on 8 parts.
 
     == battery ==
@@ -468,7 +468,7 @@ fn advice_on(duds: Int, failed: Int, in_use: Int) -> Text {
     )
   }
 
-  text = report(used_history_of(rows), 10, 3)
+  text = report(history_of(rows), 10, 3)
   (text.cut_text("fail in use\n  Acme  ").1 else panic("a report has advice")).lines()[0]
 }
 
@@ -481,7 +481,7 @@ test advice_on {
 }
 
 test "in a device with no pace, a part is due only if 24 hours a day would reach its limit" {
-  history = used_history_of([
+  history = history_of([
     "2025-01-01,fit,P1,battery,A1,Acme,0",
     "2025-01-01,fit,P2,battery,A2,Acme,0",
     "2025-01-01,fit,P3,battery,A3,Acme,0",

@@ -35,7 +35,7 @@ test "two slots of a device are separate" {
 
 test "a removal that's written after the next fitting gives its reason" {
   (date, note_count) = each(("2026-02-01", 0), ("2026-09-01", 1))
-  rows = [fit_a, "2026-02-01,fit,P1,battery,B", "{date},remove,P1,battery,A,,failed"]
+  rows = [fit_a, "2026-02-01,fit,P1,battery,B", "{date},remove,P1,battery,A,,,failed"]
   expect stays_of(rows) == ["A in P1 0..1 failed", "B in P1 1.."]
   expect notes_on(rows).size == note_count
   expect notes_on(rows).all(note => note.ends_with("this date is set aside"))
@@ -43,14 +43,14 @@ test "a removal that's written after the next fitting gives its reason" {
 
 test "after a move, a removal is late paperwork for a week, and then means a move back" {
   moved = "2026-02-01,fit,P2,battery,A"
-  expect stays_of([fit_a, moved, "2026-02-08,remove,P1,battery,A,,working"])
+  expect stays_of([fit_a, moved, "2026-02-08,remove,P1,battery,A,,,working"])
     == ["A in P1 0..1 working", "A in P2 1.."]
-  expect stays_of([fit_a, moved, "2026-02-09,remove,P1,battery,A,,working"])
+  expect stays_of([fit_a, moved, "2026-02-09,remove,P1,battery,A,,,working"])
     == ["A in P1 0..1 unknown inferred", "A in P2 1..2 unknown inferred", "A in P1 2..2 working"]
 }
 
 test "a fitting or a removal that's written up twice counts once" {
-  removal = "2026-02-01,remove,P1,battery,A,,failed"
+  removal = "2026-02-01,remove,P1,battery,A,,,failed"
   expect stays_of([fit_a, fit_a, removal, removal]) == ["A in P1 0..2 failed"]
   expect notes_on([fit_a, fit_a, removal, removal]) == [
     "3: A was already in P1 battery, so it's taken to have stayed there",
@@ -59,15 +59,15 @@ test "a fitting or a removal that's written up twice counts once" {
 }
 
 test "a second removal is a repeat for a week, and then means an unrecorded stay" {
-  removal = "2026-02-01,remove,P1,battery,A,,working"
-  expect stays_of([fit_a, removal, "2026-02-08,remove,P1,battery,A,,failed"])
+  removal = "2026-02-01,remove,P1,battery,A,,,working"
+  expect stays_of([fit_a, removal, "2026-02-08,remove,P1,battery,A,,,failed"])
     == ["A in P1 0..1 working"]
-  expect stays_of([fit_a, removal, "2026-02-09,remove,P1,battery,A,,failed"])
+  expect stays_of([fit_a, removal, "2026-02-09,remove,P1,battery,A,,,failed"])
     == ["A in P1 0..1 working", "A in P1 2..2 failed"]
 }
 
 test "removing a part that was never fitted implies its fitting" {
-  rows = [fit_a, "2026-02-01,remove,P1,battery,B,,failed"]
+  rows = [fit_a, "2026-02-01,remove,P1,battery,B,,,failed"]
   expect stays_of(rows) == ["A in P1 0..1 unknown inferred", "B in P1 1..1 failed"]
   expect notes_on(rows)[0]
     == "3: B was in P1 battery with no fitting recorded, so its hours there are unknown"
@@ -92,7 +92,7 @@ test "a later repair explains a removal, but never overrules its reason" {
   repair = each("2026-03-01,repair,,,A", "2026-03-01,repair,P1,battery,A")
   expect stays_of([fit_a, "2026-02-01,remove,P1,battery,A", repair]) == ["A in P1 0..1 failed"]
   reason = each("precaution", "working", "failed")
-  expect stays_of([fit_a, "2026-02-01,remove,P1,battery,A,,{reason}", repair])
+  expect stays_of([fit_a, "2026-02-01,remove,P1,battery,A,,,{reason}", repair])
     == ["A in P1 0..1 {reason}"]
 }
 
@@ -100,7 +100,7 @@ test "a reason that's written late overrules a failure that was only inferred" {
   removal = "2026-02-01,remove,P1,battery,A"
   repair = each("2026-02-02,repair,,,A", "2026-02-02,repair,P1,battery,A")
   reason = each("precaution", "working", "failed")
-  rows: [Str] = [fit_a, removal, repair, "2026-02-03,remove,P1,battery,A,,{reason}"]
+  rows: [Str] = [fit_a, removal, repair, "2026-02-03,remove,P1,battery,A,,,{reason}"]
   expect stays_of(rows) == ["A in P1 0..1 {reason}"]
   expect notes_on(rows).all(note => not note.contains("taken to have failed"))
   expect stays_of([fit_a, removal, repair, "2026-02-03,remove,P1,battery,A"])

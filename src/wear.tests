@@ -4,8 +4,8 @@ import ./helpers { history_of }
 fn wearing(device: Str, count: Size, hours: Int, reason: Str = "failed") -> List<Text> {
   var rows = List<Text>()
   for n in 0..count {
-    rows.push("{2000 + n}-01-01,fit,{device},battery,{device}-{n},{n * hours}")
-    rows.push("{2000 + n}-12-01,remove,{device},battery,{device}-{n},{(n + 1) * hours},{reason}")
+    rows.push("{2000 + n}-01-01,fit,{device},battery,{device}-{n},,{n * hours}")
+    rows.push("{2000 + n}-12-01,remove,{device},battery,{device}-{n},,{(n + 1) * hours},{reason}")
   }
 
   rows
@@ -30,12 +30,12 @@ test "it takes repeated failures, and other removals don't count" {
 
 test "with no hours to compare, the count decides" {
   expect flagged(wearing("P1", 3, 1000)) == ["P1"]
-  unmetered = List.filled_by(3, n => "2026-0{n + 1}-01,remove,P1,battery,X{n},,failed")
+  unmetered = List.filled_by(3, n => "2026-0{n + 1}-01,remove,P1,battery,X{n},,,failed")
   expect flagged(unmetered + wearing("P2", 2, 10)) == ["P1"]
 }
 
 test "failures with unknown hours don't raise the rate that's usual" {
-  unmetered = List.filled_by(2, n => "2026-0{n + 1}-01,remove,P3,battery,X{n},,failed")
+  unmetered = List.filled_by(2, n => "2026-0{n + 1}-01,remove,P3,battery,X{n},,,failed")
   expect flagged(wearing("P1", 3, 500) + wearing("P2", 9, 1000) + unmetered) == ["P1"]
 }
 

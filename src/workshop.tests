@@ -3,7 +3,6 @@
 import time
 import ./helpers { history_of }
 import ./lives { Fate, History }
-import ./parse
 import ./records { Hours, Reason }
 import ./report
 import ./wear
@@ -45,7 +44,7 @@ fn Workshop.run(edit self, days: Days, daily: [Daily; 3]) {
   @date = @date.plus_days(days) else panic("that's far from the year 9999")
   for device in 0..3 {
     @meters[device] += days * daily[device]
-    @rows.push("{@date},reading,P{device},,,{@meters[device]}")
+    @rows.push("{@date},reading,P{device},,,,{@meters[device]}")
     if @holds[device] is some(part) { @life(part).hours += days * daily[device] }
   }
 }
@@ -77,7 +76,7 @@ fn Workshop.act(edit self, action: Action) {
     :fit(part, device) => @fit(part, device)
     :remove(device, reason) => if @holds[device] is some(part) {
       @take_out(device, fate_of(reason))
-      @rows.push("{@date},remove,P{device},battery,B{part},,{reason.name}")
+      @rows.push("{@date},remove,P{device},battery,B{part},,,{reason.name}")
     }
     :repair(device) => if @holds[device] is some(part) {
       @life(part).fate = :failed
@@ -86,10 +85,10 @@ fn Workshop.act(edit self, action: Action) {
       @run(1, [1, 1, 1])  // It goes back to work.
     }
     :service(device) => if @holds[device] is some(part) {
-      @rows.push("{@date},repair,P{device},battery,B{part},,precaution")
+      @rows.push("{@date},repair,P{device},battery,B{part},,,precaution")
     }
     :new_meter(device, shows) => {
-      @rows.push("{@date},meter,P{device},,,{@meters[device]},,{shows}")
+      @rows.push("{@date},meter,P{device},,,,{@meters[device]},,,{shows}")
       @meters[device] = shows
     }
   }
@@ -142,11 +141,11 @@ fn Entry.row(self) -> Text {
   date = "2026-01-{@day.zero_pad(2)}"
   hours = @hours.map(shows => "{shows}") else ""
   match @scribble {
-    :fit(part) => "{date},fit,P{@device},battery,B{part},{hours}"
-    :remove(part, reason) => "{date},remove,P{@device},battery,B{part},{hours},{reason.name}"
-    :repair(part) => "{date},repair,P{@device},battery,B{part},{hours}"
+    :fit(part) => "{date},fit,P{@device},battery,B{part},,{hours}"
+    :remove(part, reason) => "{date},remove,P{@device},battery,B{part},,{hours},{reason.name}"
+    :repair(part) => "{date},repair,P{@device},battery,B{part},,{hours}"
     :bench(part) => "{date},repair,,,B{part}"
-    :new_meter => "{date},meter,P{@device},,,{hours}"
+    :new_meter => "{date},meter,P{@device},,,,{hours}"
   }
 }
 
@@ -221,11 +220,10 @@ fn labeled_history(entries: [(Entry, Label)]) -> History {
       :unknown => "unknown"
     }
 
-    if entry.scribble is :fit(_) { "{entry.row()},,,,,{cell}" } else { entry.row() }
+    if entry.scribble is :fit(_) { "{entry.row()},,{cell}" } else { entry.row() }
   })
 
-  file = helpers.numbered_file_of(rows, "{helpers.header},earlier_use")
-  lives.rebuild(parse.logbook(file))
+  history_of(rows)
 }
 
 test "earlier use changes no device's hours or flag, and no repaired life" (

@@ -35,7 +35,7 @@ fn Card.row(self) -> Text {
   }
 
   about = if @describes_part { "{@part}" } else { "" }
-  "2026-01-0{@day},{event},{@device},{@slot},{@part},{10 * @day},{reason},,{about},{about}"
+  "2026-01-0{@day},{event},{@device},{@slot},{@part},{about},{10 * @day},{reason},,,{about}"
 }
 
 fn results(rows: [Text]) -> Text {
