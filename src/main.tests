@@ -444,3 +444,277 @@ test "no other command takes --by" with scenarios {
       == CommandResult { exit_code: 2, stderr: "partlife: unknown option --by (see --help)\n" }
   })
 }
+
+test "a slip, an unrecorded new meter and too fast a rise are told apart" with scenarios {
+  rows = [
+    "2026-01-01,fit,P1,battery,A,Acme,1000",
+    "2026-02-01,reading,P1,,,,12000",
+    "2026-03-01,reading,P1,,,,1400",
+    "2026-01-01,fit,P2,battery,B,Acme,0",
+    "2026-06-01,reading,P2,,,,2000",
+    "2026-07-01,fit,P2,battery,C,Acme,200",
+    "2026-08-01,reading,P2,,,,500",
+    "2026-01-01,fit,P3,battery,D,Acme,0",
+    "2026-01-11,reading,P3,,,,100",
+    "2026-01-21,reading,P3,,,,365",
+  ]
+
+  with_records(rows, () => {
+    expect run_command("check log.csv") == CommandResult {
+      stdout: """
+        line 3: P1's meter ran faster than the clock, from 1000 on line 2 to 12000. The next reading fits the earlier one, so this one is ignored.
+        line 7: P2's meter went back, from 2000 on line 6 to 200. It's taken to be a new meter, which started at 0.
+        line 7: B must have left P2 battery by 2026-07-01, since C is there.
+        line 11: P3's meter ran faster than the clock, from 100 on line 10 to 365. The hours between the two count as unread.
+        10 records, 4 notes.
+
+        """,
+    }
+
+    expect run_command("lives log.csv") == CommandResult {
+      stdout: """
+        part,kind,supplier,condition,from,to,hours,basis,fate,devices,earlier_hours
+        A,battery,Acme,new,2026-01-01,,400,read,in_use,P1,0
+        B,battery,Acme,new,2026-01-01,2026-07-01,2200,estimated,unexplained,P2,0
+        D,battery,Acme,new,2026-01-01,,200,estimated,in_use,P3,0
+        C,battery,Acme,new,2026-07-01,,300,read,in_use,P2,0
+
+        """,
+    }
+  })
+}
+
+test "check notes each repeat and each inferred repair" with scenarios {
+  rows = [
+    "2026-01-01,fit,P1,battery,A,Acme,0",
+    "2026-01-02,fit,P1,battery,A",
+    "2026-03-01,remove,P1,battery,A,,600,failed",
+    "2026-03-03,remove,P1,battery,A,,,working",
+    "2026-04-01,fit,P2,battery,A,,0",
+    "2026-05-01,repair,P2,battery,A,,300",
+    "2026-05-01,remove,P2,battery,A,,305,failed",
+    "2026-06-01,remove,P3,battery,B,Acme,900,failed",
+    "2026-06-02,repair,,,B",
+    "2026-06-10,repair,,,B",
+  ]
+
+  with_records(rows, () => {
+    expect run_command("check log.csv") == CommandResult {
+      stdout: """
+        line 3: A was already in P1 battery, so it's taken to have stayed there.
+        line 5: A had already left P1 battery, so the first reason given stands.
+        line 6: A had failed, so it must have been repaired.
+        line 7: A failed twice that day, which counts as once.
+        line 8: A's hours since that day's repair are set aside: 5.
+        line 9: B was in P3 battery with no fitting recorded, so its hours there are unknown.
+        line 11: B hasn't been fitted since its repair on line 10, so this repair isn't counted as a failure.
+        10 records, 7 notes.
+
+        """,
+    }
+  })
+}
+
+test "part shows the estimated hours up to an inferred removal" with scenarios {
+  rows = [
+    "2026-01-01,fit,P1,battery,A,Acme,1000",
+    "2026-01-31,reading,P1,,,,1300",
+    "2026-02-10,fit,P2,battery,A,,50",
+    "2026-06-01,remove,P2,battery,A,,850,precaution",
+  ]
+
+  with_records(rows, () => {
+    expect run_command("part log.csv a") == CommandResult {
+      stdout: """
+        A: battery, supplier Acme
+
+        First life: about 1,200 hours, removed as a precaution
+          slot        from        to                 hours  outcome
+          P1 battery  2026-01-01  by 2026-02-10  about 400  removed unexplained (removal inferred)
+          P2 battery  2026-02-10  2026-06-01           800  removed as a precaution
+
+        """,
+    }
+
+    expect run_command("part log.csv Z")
+      == CommandResult { exit_code: 1, stderr: "partlife: no device has held a part named Z\n" }
+  })
+}
+
+test "a repair's reading counts on its own date, even after its part left" with scenarios {
+  rows = [
+    "2026-01-01,fit,P1,battery,A,Acme,0",
+    "2026-03-02,remove,P1,battery,A,,600,failed",
+    "2026-03-02,fit,P1,battery,B,Acme,600",
+    "2026-04-01,repair,P1,battery,A,,750",
+  ]
+
+  with_records(rows, () => {
+    expect run_command("lives log.csv") == CommandResult {
+      stdout: """
+        part,kind,supplier,condition,from,to,hours,basis,fate,devices,earlier_hours
+        A,battery,Acme,new,2026-01-01,2026-03-02,600,read,failed,P1,0
+        B,battery,Acme,new,2026-03-02,,150,read,in_use,P1,0
+
+        """,
+    }
+  })
+}
+
+test "report has a section for each kind, and no limit for a better supplier" with scenarios {
+  rows = [
+    "2025-01-01,fit,P1,battery,V1,Volta,0",
+    "2025-06-01,remove,P1,battery,V1,,500,failed",
+    "2025-01-01,fit,P2,battery,V2,Volta,0",
+    "2025-06-01,remove,P2,battery,V2,,600,failed",
+    "2025-01-01,fit,P3,battery,V3,Volta,0",
+    "2025-06-01,remove,P3,battery,V3,,700,failed",
+    "2025-01-01,fit,P4,battery,V4,Volta,0",
+    "2025-06-01,remove,P4,battery,V4,,800,failed",
+    "2025-01-01,fit,P5,battery,V5,Volta,0",
+    "2025-06-01,remove,P5,battery,V5,,900,failed",
+    "2025-01-01,fit,P6,battery,A6,Acme,0",
+    "2025-09-01,reading,P6,,,,2000",
+    "2025-01-01,fit,P7,battery,A7,Acme,0",
+    "2025-09-01,reading,P7,,,,2000",
+    "2025-01-01,fit,P8,battery,A8,Acme,0",
+    "2025-09-01,reading,P8,,,,2000",
+    "2025-01-01,fit,P9,battery,A9,Acme,0",
+    "2025-09-01,reading,P9,,,,2000",
+    "2025-01-01,fit,P10,battery,A10,Acme,0",
+    "2025-09-01,reading,P10,,,,2000",
+    "2025-06-01,fit,P1,battery,U,,500",
+    "2025-09-01,reading,P1,,,,1100",
+    "2025-01-01,fit,P6,motor,M,Acme,0",
+  ]
+
+  with_records(rows, () => {
+    expect run_command("report log.csv") == CommandResult {
+      stdout: """
+        23 records up to 2025-09-01, on 12 parts.
+
+        == battery ==
+
+        What became of them
+                            lives  failed  in use  precaution  working  unexplained  hours unknown
+          Acme                  5       0       5           0        0            0              0
+          Volta                 5       5       0           0        0            0              0
+          unknown supplier      1       0       1           0        0            0              0
+          all new parts        11       5       6           0        0            0              0
+
+        Hours of use, with 95% ranges
+                            10% fail by       half fail by    longest seen
+          Acme              not reached       not reached            2,000
+          Volta             500 (500 to 600)  700 (500 to ?)           900
+          unknown supplier  not reached       not reached              600
+          all new parts     600 (500 to 700)  not reached            2,000
+
+        Still working after this many hours
+                             500  1,000  1,500  2,000
+          Acme              100%   100%   100%   100%
+          Volta              80%     0%     0%     0%
+          unknown supplier  100%      -      -      -
+          all new parts      91%    51%    51%    51%
+
+        Each supplier against the others, at the same ages
+                 failures  expected      p  verdict
+          Acme          0       3.2  0.002  lasts longer
+          Volta         5       1.8  0.002  fails sooner
+
+        When to replace, so that about 10% fail in use
+          Acme              too few failures to say
+          Volta             at 500 hours
+          unknown supplier  at 600 hours, going by all new parts
+
+        Due for replacement
+          part  slot        hours  limit
+          U     P1 battery    600    600
+
+        No device keeps wearing them out.
+
+        == motor ==
+
+        What became of them
+                lives  failed  in use  precaution  working  unexplained  hours unknown
+          Acme      1       0       1           0        0            0              0
+
+        Hours of use, with 95% ranges
+                10% fail by  half fail by  longest seen
+          Acme  not reached  not reached          2,000
+
+        Still working after this many hours
+                 500  1,000  1,500  2,000
+          Acme  100%   100%   100%   100%
+
+        When to replace, so that about 10% fail in use
+          Acme  too few failures to say
+
+        No device keeps wearing them out.
+
+        """,
+    }
+  })
+}
+
+test "two duds are left out of the advice, and three rule out a schedule" with scenarios {
+  rows = [
+    "2025-01-01,fit,P1,battery,B1,Acme,0",
+    "2025-01-01,remove,P1,battery,B1,,0,failed",
+    "2025-01-01,fit,P2,battery,B2,Acme,0",
+    "2025-01-01,remove,P2,battery,B2,,0.5,failed",
+    "2025-01-01,fit,P3,battery,B3,Acme,0",
+    "2025-06-01,remove,P3,battery,B3,,900,failed",
+    "2025-01-01,fit,P4,battery,B4,Acme,0",
+    "2025-06-01,remove,P4,battery,B4,,1000,failed",
+    "2025-01-01,fit,P5,battery,B5,Acme,0",
+    "2025-06-01,remove,P5,battery,B5,,1100,failed",
+    "2025-01-01,fit,P6,battery,B6,Acme,0",
+    "2025-06-01,remove,P6,battery,B6,,1200,failed",
+    "2025-01-01,fit,P7,battery,B7,Volta,0",
+    "2025-01-01,remove,P7,battery,B7,,0,failed",
+    "2025-01-01,fit,P8,battery,B8,Volta,0",
+    "2025-01-01,remove,P8,battery,B8,,0,failed",
+    "2025-01-01,fit,P9,battery,B9,Volta,0",
+    "2025-01-01,remove,P9,battery,B9,,0.99,failed",
+  ]
+
+  with_records(rows, () => {
+    expect run_command("report log.csv") == CommandResult {
+      stdout: """
+        18 records up to 2025-06-01, on 9 parts.
+
+        == battery ==
+
+        What became of them
+                         lives  failed  in use  precaution  working  unexplained  hours unknown
+          Acme               6       6       0           0        0            0              0
+          Volta              3       3       0           0        0            0              0
+          all new parts      9       9       0           0        0            0              0
+
+        Hours of use, with 95% ranges
+                         10% fail by   half fail by    longest seen
+          Acme           0 (0 to 900)  900 (0 to ?)           1,200
+          Volta          0 (0 to 0)    0 (0 to ?)                 0
+          all new parts  0 (0 to 0)    0 (0 to 1,100)         1,200
+
+        Still working after this many hours
+                         200  400  600  800  1,000  1,200
+          Acme           67%  67%  67%  67%    33%     0%
+          Volta           0%   0%   0%   0%     0%     0%
+          all new parts  44%  44%  44%  44%    22%     0%
+
+        Each supplier against the others, at the same ages
+                 failures  expected      p  verdict
+          Acme          6       7.6  0.068  no clear difference
+          Volta         3       1.4  0.068  no clear difference
+
+        When to replace, so that about 10% fail in use
+          Acme   at 900 hours, leaving out 2 failures within an hour
+          Volta  no schedule would help, since 10% fail within an hour
+
+        No device keeps wearing them out.
+
+        """,
+    }
+  })
+}
