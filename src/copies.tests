@@ -1,5 +1,6 @@
 // A row that's entered twice counts once.
-import ./helpers { file_of }
+import ./cards { Card, Deck, Draw, Job, removals }
+import ./helpers { file_of, numbered }
 import ./listings
 import ./lives { History }
 import ./parse
@@ -66,26 +67,19 @@ test "a copy's only note names the first such row, whatever its case" {
     """
 }
 
-type Number = Int where 1 <= it <= 2
-
-type Job = fit | remove(Reason) | repair(Reason) | bench | unnamed_failure | reading | new_meter
-
-// Any row at all. There are few days, devices and parts, so that rows often meet.
-data Card { month: Number, device: Number, part: Number, hours: u8, job: Job }
-
-fn Card.row(self) -> Text {
-  about = "P{@device},battery,B{@part},Acme,{@hours}"
-  cells = match @job {
-    :fit => "fit,{about},"
-    :remove(reason) => "remove,{about},{reason.name}"
-    :repair(reason) => "repair,{about},{reason.name}"
-    :bench => "repair,,,B{@part},,,"
-    :unnamed_failure => "repair,P{@device},,,,,failed"
-    :reading => "reading,P{@device},,,,{@hours},"
-    :new_meter => "meter,P{@device},,,,{@hours},"
-  }
-
-  "2026-0{@month}-01,{cells}"
+// Any row at all, on one of two days.
+const deck = Deck {
+  jobs: [
+    [:fit],
+    removals,
+    Reason.all.map(reason => Job.repair(reason)),
+    [:bench],
+    [:unnamed_failure],
+    [:reading],
+    [:new_meter],
+  ],
+  dates: :any_of([0, 31]),
+  readings: :all_cards(255),
 }
 
 // All that's printed, apart from the notes and the report's count of records and notes.
@@ -95,15 +89,15 @@ fn results(history: History) -> List<Text> {
 }
 
 test "copies of any rows add to the count of records, get one note each, and do nothing else" (
-  cards: List<Card>,
+  draws: List<Draw>,
   copies: List<(u8, Bool)>,
 ) {
-  if cards.is_empty() { return }
-  var rows = List.filled_by(cards.size, position => "{cards[position].row()},,,,job {position}")
+  if draws.is_empty() { return }
+  var rows = numbered(deck.deal(draws).map(card => Card { ..card, supplier: "Acme" }))
   original = history_as_written(rows)
   var notes = copy original.notes
   for (choice, is_upper) in copies {
-    position = Int(choice) % cards.size
+    position = Int(choice) % draws.size
     rows.push(if is_upper { rows[position].upper_ascii() } else { rows[position] })
     text = "This row is a copy of line {position + 2}, so it's set aside"
     notes.push(Note { line: rows.size + 1, text })

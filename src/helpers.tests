@@ -2,8 +2,10 @@
 import time
 import ./lives
 import ./parse
-import ./records { Hours, Logbook }
+import ./records { Hours, Logbook, Note }
+import ./stays { Stay }
 import ./survival { Observation }
+import ./tracking
 
 // The columns of all the rows in the tests. The first eight are in README.md's order.
 const header = "date,event,device,slot,part,supplier,hours,reason,earlier_use,new_hours,kind,note"
@@ -11,7 +13,7 @@ const header = "date,event,device,slot,part,supplier,hours,reason,earlier_use,ne
 // A row may leave off its last cells.
 fn padded(row: Str) -> Text { row + ",".repeat(header.count(",") - row.count(",")) }
 
-// Makes a file of these rows, so the first is on line 2. A row may be a Str or a Text.
+// Makes a file of these rows, so the first is on line 2. A row may be a Str, a Text or a Card.
 pub fn file_of<Row: Shown>(rows: [Row]) -> Text {
   var text = "{header}\n"
   for row in rows { text.add("{padded("{row}")}\n") }
@@ -19,11 +21,19 @@ pub fn file_of<Row: Shown>(rows: [Row]) -> Text {
 }
 
 // Gives each row a note of its own, so that none is a copy of another.
-pub fn logbook_of<Row: Shown>(rows: [Row]) -> Logbook {
-  parse.logbook(file_of(List.filled_by(rows.size, i => "{padded("{rows[i]}")}job {i}")))
+pub fn numbered<Row: Shown>(rows: [Row]) -> List<Text> {
+  List.filled_by(rows.size, i => "{padded("{rows[i]}")}job {i}")
 }
 
+pub fn logbook_of<Row: Shown>(rows: [Row]) -> Logbook { parse.logbook(file_of(numbered(rows))) }
+
 pub fn history_of<Row: Shown>(rows: [Row]) -> lives.History { lives.rebuild(logbook_of(rows)) }
+
+// These include the stays that are in no life.
+pub fn all_stays_of<Row: Shown>(rows: [Row]) -> List<Stay> {
+  var notes = List<Note>()
+  tracking.follow_parts(logbook_of(rows).records, edit notes).ledger.stays
+}
 
 pub fn date_of(text: Str) -> time.Date { time.Date.read(text) else panic("that isn't a date") }
 

@@ -1,11 +1,10 @@
 // A removal that's written up after its part left gives its reason, and changes nothing else.
 import time
-import ./helpers { history_of, logbook_of }
+import ./cards { Card, Deck, Draw, removals }
+import ./helpers { all_stays_of, history_of }
 import ./listings
-import ./lives { History }
-import ./records { Note, Reason }
+import ./records { Note }
 import ./stays { Stay }
-import ./tracking
 
 test "a removal's reading counts on the day that the part left, and not after" {
   history = history_of([
@@ -108,42 +107,11 @@ test "a late removal gives a repair no more time to be about that spell" {
   expect history.lives[0].legs.map(leg => leg.stay.slot.device) == ["P1", "P2", "P1"]
 }
 
-type Number = Int where 1 <= it <= 2
-type Wait = Int where 0 <= it <= 9
-type Job = fit | remove(Reason) | repair | bench
-
-// Any row about one of two parts, some days after the last row.
-data Card { wait: Wait, job: Job, device: Number, part: Number, hours: u8? }
-
-fn Card.cells(self) -> Text {
-  about = "P{@device},battery,B{@part},,{@hours.map(hours => "{hours}") else ""}"
-  match @job {
-    :fit => "fit,{about}"
-    :remove(reason) => "remove,{about},{reason.name}"
-    :repair => "repair,{about}"
-    :bench => "repair,,,B{@part}"
-  }
-}
-
-fn Card.names(self, stay: Stay) -> Bool {
-  stay.part == "B{@part}" and stay.slot.device == "P{@device}"
-}
-
-fn date_at(cards: [Card], step: Size) -> time.Date {
-  time.Date { year: 2020, month: 1, day: 1 }.plus_days(cards[..step + 1].sum(card => card.wait))
-    else panic("that's far from the year 9999")
-}
-
-fn rows_of(cards: [Card]) -> List<Text> {
-  List.filled_by(cards.size, step => "{date_at(cards, step)},{cards[step].cells()}")
-}
-
-fn history_from(cards: [Card]) -> History { history_of(rows_of(cards)) }
-
-fn stays_from(cards: [Card]) -> List<Stay> {
-  var notes = List<Note>()
-  book = logbook_of(rows_of(cards))
-  tracking.follow_parts(book.records, edit notes).ledger.stays
+// Any row about one of two parts, up to 9 days after the last row.
+const deck = Deck {
+  jobs: [[:fit], removals, [:repair(none)], [:bench]],
+  dates: :apart_by(List.filled_by(10, days => days)),
+  readings: :some_cards(255),
 }
 
 // The spell that a removal is about, and the day on which it ended.
@@ -152,44 +120,45 @@ fn spell_of(cards: [Card], removal: Size, spells: [Stay]) -> (Size, time.Date) {
     else panic("a removal is about a spell")
 
   end = spells[index].end else panic("a removal ends its spell")
-  (index, date_at(cards, end.step))
+  (index, cards[end.step].date)
 }
 
 test "a reading on a removal is as if blank, with a last note, just if its part had left before" (
-  cards: List<Card>,
+  draws: List<Draw>,
 ) {
-  spells = stays_from(cards)
+  cards = deck.deal(draws)
+  spells = all_stays_of(cards)
   var blanked = copy cards, set_aside = List<Note>()
   for step, card in cards {
     if card.job is :remove(_)
         and card.hours is not none
-        and spell_of(cards, step, spells).1 < date_at(cards, step) {
+        and spell_of(cards, step, spells).1 < card.date {
       blanked[step].hours = none
-      text = "B{card.part} had left before this date, so this reading is set aside"
+      text = "{card.part} had left before this date, so this reading is set aside"
       set_aside.push(Note { line: step + 2, text })
     }
   }
 
-  history = history_from(cards)
-  expected = history_from(blanked)
+  history = history_of(cards)
+  expected = history_of(blanked)
   expect history.lives == expected.lives
   expect history.notes == (expected.notes + set_aside).sorted_by(note => note.line)
 }
 
 test "after a spell's first removal, another is a repeat for 7 days, and then means a move back" (
-  cards: List<Card>,
+  draws: List<Draw>,
 ) {
-  spells = stays_from(cards)
+  cards = deck.deal(draws)
+  spells = all_stays_of(cards)
   var first_removals = Map<Size, time.Date>()
   for step, card in cards {
     if card.job is not :remove(_) { continue }
-    date = date_at(cards, step)
     (index, _) = spell_of(cards, step, spells)
     if spells.find_last_where(spell => card.names(spell) and spell.from < step) is some(last)
         and first_removals.get(last) is some(first) {
-      expect (index == last) == (time.days_between(first, date) <= 7)
+      expect (index == last) == (time.days_between(first, card.date) <= 7)
     }
 
-    _ = first_removals.get_or_insert(index, date)
+    _ = first_removals.get_or_insert(index, card.date)
   }
 }
