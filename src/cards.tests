@@ -1,5 +1,6 @@
-// Random rows for the generated tests. A test takes some Draws as a parameter, and its own Deck
-// turns them into Cards, each of which is one row.
+// Random rows for the generated tests. A test takes some Jobs as a parameter, and its own Deck
+// deals a Card for each, which is one row.
+import sim { one_of }
 import time
 import ./helpers { date_of }
 import ./records { Reason }
@@ -7,6 +8,7 @@ import ./stays { Stay }
 
 pub type Job =
   | fit
+  | fit_another  // It fits a part that no other job names, in place of the card's.
   | remove(Reason)
   | repair(Reason?)  // It names a slot. With a reason other than `failed`, it's a service.
   | bench
@@ -25,6 +27,8 @@ pub data Card {
   part: Text,
   supplier: Text = "",
   hours: Int?,
+  earlier_use: Text = "",
+  kind: Text = "",
 }
 
 // The row leaves out the cells that its job has no use for.
@@ -33,9 +37,10 @@ pub Card is Shown {
     hours = @hours.map(shows => "{shows}") else ""
     about = "{@device},{@slot},{@part},{@supplier},{hours}"
     cells = match @job {
-      :fit => "fit,{about}"
-      :remove(reason) => "remove,{about},{reason.name}"
-      :repair(reason) => "repair,{about},{reason?.name else ""}"
+      :fit => "fit,{about},,{@earlier_use},,{@kind}"
+      :fit_another => "fit,{@device},{@slot},another,,{hours}"
+      :remove(reason) => "remove,{about},{reason.name},,,{@kind}"
+      :repair(reason) => "repair,{about},{reason?.name else ""},,,{@kind}"
       :bench => "repair,,,{@part}"
       :unnamed_failure => "repair,{@device},,,,,failed"
       :reading => "reading,{@device},,,,{hours}"
@@ -45,6 +50,8 @@ pub Card is Shown {
     "{@date},{cells}"
   }
 }
+
+pub fn Card.is_repair(self) -> Bool { @job is :repair(none | some(:failed)) | :bench }
 
 // Whether a removal or a repair names this stay's part, and its device if it gives one.
 pub fn Card.names(self, stay: Stay) -> Bool {
@@ -56,7 +63,7 @@ pub type Dates =
   | apart_by(List<Int>)  // Each card is this many days after the one before.
 
 // Which cards give a reading, and the most that it can be.
-pub type Readings = no_cards | some_cards(u16) | all_cards(u16)
+pub type Readings = no_cards | half_of_cards(Int) | all_cards(Int)
 
 // What a test's cards are chosen from. The fewer the choices, the more often its rows meet.
 pub data Deck {
@@ -68,53 +75,51 @@ pub data Deck {
   readings: Readings = :no_cards,
 }
 
-// The size of each list in a deck divides 420, so no choice is favored.
-pub type Pick = Int where 0 <= it < 420
-
-fn pick<T: Copy>(choices: [T], drawn: Pick) -> T { choices[drawn % choices.size] }
-
-// The job isn't just a Pick, since Stet draws much shorter lists of values that hold no variant.
-pub data Draw {
-  days: Pick,
-  job: Job,
-  other_job: (Pick, Pick),  // For a deck that doesn't have that job.
-  device: Pick,
-  slot: Pick,
-  part: Pick,
-  hours: u16,
-  is_unread: Bool,
+// Half of the choices repeat the last card's, so that rows meet more often than by chance.
+fn or_last<T: Copy>(choice: T, last: T?) -> T {
+  if last is some(repeated) and Sim.below(2) == 0 { repeated } else { choice }
 }
 
-fn Readings.of(self, draw: Draw) -> Int? {
+fn Dates.next(self, last: time.Date?) -> time.Date {
+  start = date_of("2026-01-01")
+  date = match self {
+    :any_of(days) => start.plus_days(one_of(days))
+    :apart_by(days) => (last else start).plus_days(one_of(days))
+  }
+
+  or_last(date else panic("that's far from the year 9999"), last)
+}
+
+fn Readings.next(self, scale: Int, last: Int?) -> Int? {
   match self {
     :no_cards => none
-    :some_cards(_) if draw.is_unread => none
-    :some_cards(most) | :all_cards(most) => Int(draw.hours) % (Int(most) + 1)
+    :half_of_cards(_) if Sim.below(2) == 0 => none
+    :half_of_cards(most) | :all_cards(most) => or_last(Sim.below(min(most, scale) + 1), last)
   }
 }
 
-fn Deck.job_for(self, draw: Draw) -> Job {
-  if @jobs.any(list => list.has(draw.job)) { return draw.job }
-  pick(pick(@jobs, draw.other_job.0), draw.other_job.1)
-}
-
-pub fn Deck.deal(self, draws: [Draw]) -> List<Card> {
-  var cards = List<Card>(), days = 0
-  for draw in draws {
-    days = match @dates {
-      :any_of(choices) => pick(choices, draw.days)
-      :apart_by(choices) => days + pick(choices, draw.days)
-    }
+// A job that the deck doesn't have is swapped for one that it does.
+pub fn Deck.deal(self, jobs: [Job]) -> List<Card> {
+  scale = one_of([3, 12, 40, 255, 65_535])  // Only small readings often agree with each other.
+  var cards = List<Card>()
+  for job in jobs {
+    last = cards.last()
+    is_in_deck = @jobs.any(sort => sort.has(job))
+    (device, slot, part) = or_last(
+      (one_of(@devices), one_of(@slots), one_of(@parts)),
+      last.map(card => (card.device, card.slot, card.part)),
+    )
 
     cards.push(Card {
-      date: date_of("2026-01-01").plus_days(days) else panic("that's far from the year 9999"),
-      job: @job_for(draw),
-      device: pick(@devices, draw.device),
-      slot: pick(@slots, draw.slot),
-      part: pick(@parts, draw.part),
-      hours: @readings.of(draw),
+      date: @dates.next(last?.date),
+      job: if is_in_deck { job } else { or_last(one_of(one_of(@jobs)), last?.job) },
+      device,
+      slot,
+      part,
+      hours: @readings.next(scale, last?.hours),
     })
   }
 
+  trace(cards.map(card => "{card}"))  // So that a failing test shows its rows.
   cards
 }

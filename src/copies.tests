@@ -1,5 +1,5 @@
 // A row that's entered twice counts once.
-import ./cards { Card, Deck, Draw, Job, removals }
+import ./cards { Card, Deck, Job, removals }
 import ./helpers { file_of, numbered }
 import ./listings
 import ./lives { History }
@@ -89,15 +89,15 @@ fn results(history: History) -> List<Text> {
 }
 
 test "copies of any rows add to the count of records, get one note each, and do nothing else" (
-  draws: List<Draw>,
+  jobs: List<Job>,
   copies: List<(u8, Bool)>,
 ) {
-  if draws.is_empty() { return }
-  var rows = numbered(deck.deal(draws).map(card => Card { ..card, supplier: "Acme" }))
+  if jobs.is_empty() { return }
+  var rows = numbered(deck.deal(jobs).map(card => Card { ..card, supplier: "Acme" }))
   original = history_as_written(rows)
   var notes = copy original.notes
   for (choice, is_upper) in copies {
-    position = Int(choice) % draws.size
+    position = Int(choice) % jobs.size
     rows.push(if is_upper { rows[position].upper_ascii() } else { rows[position] })
     text = "This row is a copy of line {position + 2}, so it's set aside"
     notes.push(Note { line: rows.size + 1, text })

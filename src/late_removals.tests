@@ -1,6 +1,6 @@
 // A removal that's written up after its part left gives its reason, and changes nothing else.
 import time
-import ./cards { Card, Deck, Draw, removals }
+import ./cards { Card, Deck, Job, removals }
 import ./helpers { all_stays_of, history_of }
 import ./listings
 import ./records { Note }
@@ -111,7 +111,7 @@ test "a late removal gives a repair no more time to be about that spell" {
 const deck = Deck {
   jobs: [[:fit], removals, [:repair(none)], [:bench]],
   dates: :apart_by(List.filled_by(10, days => days)),
-  readings: :some_cards(255),
+  readings: :half_of_cards(255),
 }
 
 // The spell that a removal is about, and the day on which it ended.
@@ -124,9 +124,9 @@ fn spell_of(cards: [Card], removal: Size, spells: [Stay]) -> (Size, time.Date) {
 }
 
 test "a reading on a removal is as if blank, with a last note, just if its part had left before" (
-  draws: List<Draw>,
+  jobs: List<Job>,
 ) {
-  cards = deck.deal(draws)
+  cards = deck.deal(jobs)
   spells = all_stays_of(cards)
   var blanked = copy cards, set_aside = List<Note>()
   for step, card in cards {
@@ -146,9 +146,9 @@ test "a reading on a removal is as if blank, with a last note, just if its part 
 }
 
 test "after a spell's first removal, another is a repeat for 7 days, and then means a move back" (
-  draws: List<Draw>,
+  jobs: List<Job>,
 ) {
-  cards = deck.deal(draws)
+  cards = deck.deal(jobs)
   spells = all_stays_of(cards)
   var first_removals = Map<Size, time.Date>()
   for step, card in cards {

@@ -1,11 +1,11 @@
 // What `check` says about the repairs and removals that it infers from, or sets aside.
+import sim
 import time
-import ./helpers { history_of, logbook_of }
+import ./cards { Card, Deck, Job, removals }
+import ./helpers { all_stays_of, history_of }
 import ./listings
-import ./lives
 import ./records { Note, Reason }
 import ./stays { Stay }
-import ./tracking
 
 fn checked(rows: [Str]) -> List<Text> {
   listings.notes(history_of(rows)).lines().map(line => "{line}")
@@ -179,65 +179,34 @@ test "the note that hours start again goes by a reason that's written after the 
     == ["line 3: {not_counted}", "line 4: {restarted}", reading, "4 records, 3 notes."]
 }
 
-type Device = Int where 1 <= it <= 2
+const service_job = Job.repair(:precaution)
 
-// What a job card says about part A, whether or not it could be true.
-type Job =
-  | fit(Device)
-  | fit_another(Device)
-  | remove(Device, Reason)
-  | repair(Device?)
-  | service(Device)
-
-table Wait    | days: Int {
-  same_day    | 0
-  next_day    | 1
-  over_a_week | 8
-}
-
-data Workday { wait: Wait, jobs: List<Job> }
-
-fn Job.cells(self) -> Text {
-  match self {
-    :fit(device) => "fit,P{device},battery,A"
-    :fit_another(device) => "fit,P{device},battery,B"
-    :remove(device, reason) => "remove,P{device},battery,A,,,{reason.name}"
-    :repair(some(device)) => "repair,P{device},battery,A"
-    :repair(none) => "repair,,,A"
-    :service(device) => "repair,P{device},battery,A,,,precaution"
-  }
-}
-
-fn rows_of(days: [Workday]) -> List<Text> {
-  var date = time.Date { year: 2020, month: 1, day: 1 }, rows = List<Text>()
-  for day in days {
-    date = date.plus_days(day.wait.days) else panic("that's far from the year 9999")
-    for job in day.jobs { rows.push("{date},{job.cells()}") }
+// Any jobs on part A, on days that are a day or just over a week apart. They come in several lists
+// because Stet then draws many more of them.
+fn cards_for(batches: [List<Job>]) -> List<Card> {
+  same_day = List.filled(sim.one_of([4, 60, 120, 240]), 0)
+  deck = Deck {
+    jobs: [[:fit], [:fit_another], removals, [:repair(none), :bench], [service_job]],
+    dates: :apart_by(same_day + [1, 8]),
+    parts: ["A"],
   }
 
-  rows
+  deck.deal(batches.join([]))
 }
 
-// Some jobs, with the stays in A's lives and the notes that were made of them.
-data Outcome { jobs: List<Job>, dates: List<time.Date>, stays: List<Stay>, notes: List<Note> }
+// Some cards, with the stays in A's lives and the notes that were made of them.
+data Outcome { cards: List<Card>, stays: List<Stay>, notes: List<Note> }
 
-fn outcome_of(days: [Workday]) -> Outcome {
-  book = logbook_of(rows_of(days))
-  history = lives.rebuild(book)
+fn outcome_of(batches: [List<Job>]) -> Outcome {
+  cards = cards_for(batches)
+  history = history_of(cards)
   legs = history.lives.filter(life => life.part == "A").flat_map(life => life.legs)
-  Outcome {
-    jobs: days.flat_map(day => day.jobs),
-    dates: book.records.map(record => record.date),
-    stays: legs.map(leg => leg.stay),
-    notes: history.notes,
-  }
+  Outcome { cards, stays: legs.map(leg => leg.stay), notes: history.notes }
 }
 
-// The lives leave out a stay from a repair to a removal that day, so this asks the ledger for A's.
-fn all_stays_of(days: [Workday]) -> List<Stay> {
-  var notes = List<Note>()
-  tracks = tracking.follow_parts(logbook_of(rows_of(days)).records, edit notes)
-  tracks.ledger.stays.filter(stay => stay.part == "A")
+// The lives leave out a stay from a repair to a removal that day, and this doesn't.
+fn Outcome.with_all_stays(self) -> Outcome {
+  Outcome { ..self, stays: all_stays_of(@cards).filter(stay => stay.part == "A") }
 }
 
 fn Outcome.says(self, step: Size, words: Str) -> Bool {
@@ -245,39 +214,38 @@ fn Outcome.says(self, step: Size, words: Str) -> Bool {
 }
 
 fn Outcome.is_within_a_week(self, earlier: Size, later: Size) -> Bool {
-  time.days_between(@dates[earlier], @dates[later]) <= 7
+  time.days_between(@cards[earlier].date, @cards[later].date) <= 7
 }
 
-// The position of the last stay to have ended by this step, in the device if one is given.
-fn Outcome.last_ended(self, step: Size, device: Device?) -> Size? {
+// The position of the last stay to have ended by this step, of those that its card names.
+fn Outcome.last_ended(self, step: Size) -> Size? {
   @stays.find_last_where(stay => {
-    is_there = device.map(number => stay.slot.device == "P{number}") else true
-    is_there and stay.end is some(end) and end.step <= step
+    stay.end is some(end) and end.step <= step and @cards[step].names(stay)
   })
 }
 
-// Whether a job states that this stay ended in a failure, or has a note that infers it.
+// Whether a card states that this stay ended in a failure, or has a note that infers it.
 fn Outcome.accounts_for(self, step: Size, index: Size) -> Bool {
-  match @jobs[step] {
-    :remove(device, :failed) => @last_ended(step, device) == index
-    :repair(some(_)) if @stays[index].end?.step == step => true
-    :repair(device) => @last_ended(step, device) == index and @says(step, "taken to have failed")
+  match @cards[step].job {
+    :remove(:failed) => @last_ended(step) == index
+    :repair(none) if @stays[index].end?.step == step => true
+    :repair(none) | :bench => @last_ended(step) == index and @says(step, "taken to have failed")
     else => false
   }
 }
 
-test "every failure was written down, or else has a note" (days: List<Workday>) {
-  outcome = outcome_of(days)
-  steps = List.filled_by(outcome.jobs.size, step => step)
+test "every failure was written down, or else has a note" (batches: List<List<Job>>) {
+  outcome = outcome_of(batches)
+  steps = List.filled_by(outcome.cards.size, step => step)
   for index, stay in outcome.stays {
     if stay.has_failed() { expect steps.any(step => outcome.accounts_for(step, index)) }
   }
 }
 
 test "a fitting, a removal or a repair that's inferred has a note on its own line" (
-  days: List<Workday>,
+  batches: List<List<Job>>,
 ) {
-  outcome = outcome_of(days)
+  outcome = outcome_of(batches)
   for index, stay in outcome.stays {
     if stay.start == :unrecorded { expect outcome.says(stay.from, "with no fitting recorded") }
     if stay.end is some(end) {
@@ -286,76 +254,70 @@ test "a fitting, a removal or a repair that's inferred has a note on its own lin
 
     if not stay.follows_repair() and index > 0 and outcome.stays[index - 1].has_failed() {
       failure = outcome.stays[index - 1].end else panic("a failed stay has ended")
-      expect outcome.jobs[failure.step] is :repair(_)
+      expect outcome.cards[failure.step].is_repair()
         or outcome.says(stay.from, "must have been repaired")
     }
   }
 }
 
 test "a part that's used after it failed has a repair on record, or else a note" (
-  days: List<Workday>,
+  batches: List<List<Job>>,
 ) {
-  outcome = outcome_of(days)
+  outcome = outcome_of(batches)
   for index in 1..outcome.stays.size {
     stay = outcome.stays[index]
     if outcome.stays[index - 1].end is some(end) and end.reason == :failed {
-      expect outcome.jobs[end.step..stay.from + 1].any(job => job is :repair(_))
+      expect outcome.cards[end.step..stay.from + 1].any(card => card.is_repair())
         or outcome.says(stay.from, "must have been repaired")
     }
   }
 }
 
-test "every repair has its failure, or else a note that it has none" (days: List<Workday>) {
-  outcome = outcome_of(days)
-  for step, job in outcome.jobs {
-    :repair(device) = job else continue
-    if outcome.last_ended(step, device) is some(index) and outcome.stays[index].has_failed() {
-      continue
-    }
+test "every repair has its failure, or else a note that it has none" (batches: List<List<Job>>) {
+  outcome = outcome_of(batches)
+  for step, card in outcome.cards {
+    if not card.is_repair() { continue }
+    if outcome.last_ended(step) is some(index) and outcome.stays[index].has_failed() { continue }
 
     expect outcome.says(step, "isn't counted") and not outcome.says(step, "taken to have failed")
   }
 }
 
-// Whether an earlier removal from the device gave this reason for the same stay.
-fn Outcome.was_given(self, reason: Reason, step: Size, device: Device) -> Bool {
-  any earlier in 0..step {
-    @jobs[earlier] is :remove(named, given)
-      and named == device
-      and given != :unknown
-      and given == reason
-      and @last_ended(earlier, device) == @last_ended(step, device)
+// Whether an earlier removal gave this reason for the same stay.
+fn Outcome.was_given(self, reason: Reason, step: Size) -> Bool {
+  reason != :unknown and any earlier in 0..step {
+    @cards[earlier].job == :remove(reason) and @last_ended(earlier) == @last_ended(step)
   }
 }
 
-test "every reason for a removal is in the lives, or else has a note" (days: List<Workday>) {
-  outcome = outcome_of(days)
-  for step, job in outcome.jobs {
-    if job is :remove(device, reason) and reason != :unknown {
-      index = outcome.last_ended(step, device) else panic("a removal ends a stay")
+test "every reason for a removal is in the lives, or else has a note" (batches: List<List<Job>>) {
+  outcome = outcome_of(batches)
+  for step, card in outcome.cards {
+    if card.job is :remove(reason) and reason != :unknown {
+      index = outcome.last_ended(step) else panic("a removal ends a stay")
       end = outcome.stays[index].end else panic("that stay has ended")
       if end.reason == reason { continue }
       expect outcome.says(step, "the first reason given stands")
         or outcome.says(step, "still counts as failed")
 
       // A note is no excuse, unless the reason that stands was written down.
-      was_repaired_there = outcome.jobs[end.step] == :repair(device)
-      expect was_repaired_there or outcome.was_given(end.reason, step, device)
+      ending = outcome.cards[end.step]
+      was_repaired_there = ending.job == :repair(none) and ending.device == card.device
+      expect was_repaired_there or outcome.was_given(end.reason, step)
     }
   }
 }
 
-test "a service has a note just when its part isn't in that slot" (days: List<Workday>) {
-  outcome = outcome_of(days)
-  stays = all_stays_of(days)
-  for step, job in outcome.jobs {
-    :service(device) = job else continue
-    is_there = stays.any(stay => {
+test "a service has a note just when its part isn't in that slot" (batches: List<List<Job>>) {
+  outcome = outcome_of(batches).with_all_stays()
+  for step, card in outcome.cards {
+    if card.job != service_job { continue }
+    is_there = outcome.stays.any(stay => {
       has_left = stay.end is some(end) and end.step < step
-      stay.slot.device == "P{device}" and stay.from < step and not has_left
+      stay.slot.device == card.device and stay.from < step and not has_left
     })
 
-    expect outcome.says(step, "isn't known to be in P{device}") == not is_there
+    expect outcome.says(step, "isn't known to be in {card.device}") == not is_there
   }
 }
 
@@ -371,12 +333,12 @@ test "a removal that's over a week after the part must have left gets a note" {
 }
 
 test "every removal ends a stay within a week of its date, or else has a note" (
-  days: List<Workday>,
+  batches: List<List<Job>>,
 ) {
-  outcome = outcome_of(days)
-  for step, job in outcome.jobs {
-    :remove(device, _) = job else continue
-    index = outcome.last_ended(step, device) else panic("a removal ends a stay")
+  outcome = outcome_of(batches)
+  for step, card in outcome.cards {
+    if card.job is not :remove(_) { continue }
+    index = outcome.last_ended(step) else panic("a removal ends a stay")
     end = outcome.stays[index].end else panic("that stay has ended")
     expect outcome.says(step, "date is set aside") == not outcome.is_within_a_week(end.step, step)
   }
@@ -392,13 +354,13 @@ test "another repair over a week later, with no fitting between, gets a note" {
   ]
 }
 
-test "repairs over a week apart never share a failure without a note" (days: List<Workday>) {
-  outcome = Outcome { ..outcome_of(days), stays: all_stays_of(days) }
-  for later, job in outcome.jobs {
-    :repair(device) = job else continue
-    for earlier, other in outcome.jobs[..later] {
-      :repair(other_device) = other else continue
-      expect outcome.last_ended(earlier, other_device) != outcome.last_ended(later, device)
+test "repairs over a week apart never share a failure without a note" (batches: List<List<Job>>) {
+  outcome = outcome_of(batches).with_all_stays()
+  for later, card in outcome.cards {
+    if not card.is_repair() { continue }
+    for earlier, other in outcome.cards[..later] {
+      if not other.is_repair() { continue }
+      expect outcome.last_ended(earlier) != outcome.last_ended(later)
         or outcome.is_within_a_week(earlier, later)
         or outcome.says(later, "isn't counted")
     }
@@ -406,9 +368,9 @@ test "repairs over a week apart never share a failure without a note" (days: Lis
 }
 
 test "a row notes that hours start again just if it begins a life after one that didn't fail" (
-  days: List<Workday>,
+  batches: List<List<Job>>,
 ) {
-  history = history_of(rows_of(days))
+  history = history_of(cards_for(batches))
   own = history.lives.filter(life => life.part == "A")
   var lines = List<Size>()
   for index in 1..own.size {

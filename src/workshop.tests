@@ -1,6 +1,8 @@
 // Runs a small made-up workshop, whose true history is known, and checks what's rebuilt from its
 // records. With three devices and four parts, steps often collide.
+import sim
 import time
+import ./cards { Card, Deck, Job, removals }
 import ./helpers { history_of }
 import ./lives { Fate, History }
 import ./records { Hours, Reason }
@@ -125,113 +127,79 @@ test "a workshop that writes everything down gets no notes" (actions: List<Actio
   expect history_of(workshop.rows).notes.is_empty()
 }
 
-type Day = Int where 1 <= it <= 28
-
-// Any row at all, whether or not it could be true.
-type Scribble =
-  | fit(PartNumber)
-  | remove(PartNumber, Reason)
-  | repair(PartNumber)
-  | bench(PartNumber)
-  | new_meter
-
-data Entry { day: Day, device: Device, hours: u16?, scribble: Scribble }
-
-fn Entry.row(self) -> Text {
-  date = "2026-01-{@day.zero_pad(2)}"
-  hours = @hours.map(shows => "{shows}") else ""
-  match @scribble {
-    :fit(part) => "{date},fit,P{@device},battery,B{part},,{hours}"
-    :remove(part, reason) => "{date},remove,P{@device},battery,B{part},,{hours},{reason.name}"
-    :repair(part) => "{date},repair,P{@device},battery,B{part},,{hours}"
-    :bench(part) => "{date},repair,,,B{part}"
-    :new_meter => "{date},meter,P{@device},,,,{hours}"
-  }
+// Any row at all in one month, whether or not it could be true.
+const deck = Deck {
+  jobs: [[:fit], removals, [:repair(none)], [:bench], [:new_meter]],
+  dates: :any_of(List.filled_by(28, days => days)),
+  devices: ["P0", "P1", "P2"],
+  parts: ["A", "B", "C", "D"],
+  readings: :half_of_cards(65_535),
 }
 
-test "contradictory records still give a report, and never invent a failure" (
-  entries: List<Entry>,
-) {
-  rows = entries.map(entry => entry.row())
-  history = history_of(rows)
+test "contradictory records still give a report, and never invent a failure" (jobs: List<Job>) {
+  cards = deck.deal(jobs)
+  history = history_of(cards)
   expect not report.report(history, 10, 2).is_empty()
-  for part in 0..4 {
-    own = history.lives.filter(life => life.part == "B{part}")
-    breakdowns = entries.count(entry => {
-      entry.scribble is :remove(named, :failed) | :repair(named) | :bench(named) and named == part
-    })
+  for part in deck.parts {
+    own = history.lives.filter(life => life.part == part)
+    breakdowns =
+      cards.count(card => card.part == part and (card.job == :remove(:failed) or card.is_repair()))
 
     expect own.count(life => life.fate() == :failed) <= breakdowns
     expect own.count(life => life.fate() == :in_use) <= 1
   }
 }
 
-test "the report counts just the inferred removals that check lists" (entries: List<Entry>) {
+test "the report counts just the inferred removals that check lists" (jobs: List<Job>) {
   // With only two days, repairs and removals often fall on the same one.
-  rows = entries.map(entry => Entry { ..entry, day: 1 + entry.day % 2 }.row())
-  history = history_of(rows)
+  history = history_of(Deck { ..deck, dates: :any_of([0, 1]) }.deal(jobs))
   (_, rest) = report.report(history, 10, 2).cut_text(", including ")
   counted = rest?.cut(' ').0.to_int() else 0
   expect counted == history.notes.count(note => note.text.contains("must have left"))
 }
 
 test "in steady use, a part has hours for all of its days, however few were recorded" (
-  daily: [Daily; 3],
-  scribbled: List<Entry>,
+  paces: [Daily; 3],
+  jobs: List<Job>,
 ) {
   // Each device keeps one meter, which gains the same hours every day.
-  var entries = scribbled.filter(entry => entry.scribble != :new_meter).map(entry => {
-    Entry { ..entry, hours: entry.hours.map(_ => u16(entry.day * daily[entry.device])) }
+  daily = Map.of_pairs(List.filled_by(3, i => (deck.devices[i], paces[i])))
+  var cards = deck.deal(jobs).filter(card => card.job != :new_meter).map(card => {
+    Card { ..card, hours: card.hours.map(_ => card.date.day * daily[card.device]) }
   })
 
-  rows = entries.map(entry => entry.row())
-  history = history_of(rows)
+  history = history_of(cards)
 
   // A late removal's reading gives no pace.
   for note in history.notes {
-    if note.text.ends_with("this reading is set aside") { entries[note.line - 2].hours = none }
+    if note.text.ends_with("this reading is set aside") { cards[note.line - 2].hours = none }
   }
 
   for leg in history.lives.flat_map(life => life.legs) {
-    own = entries.filter(entry => {
-      entry.scribble is not :bench(_) and "P{entry.device}" == leg.stay.slot.device
-    })
-
+    device = leg.stay.slot.device
+    own = cards.filter(card => card.job != :bench and card.device == device)
     if leg.use.basis == :unknown {
-      days_read = own.filter(entry => entry.hours is not none).map(entry => entry.day)
+      days_read = own.filter(card => card.hours is not none).map(card => card.date.day)
       expect leg.stay.start == :unrecorded or days_read.min() == days_read.max()
     } else {
-      last = own.max_by(entry => entry.day) else panic("a stay begins at a record of its device")
-      days = (leg.to?.day else last.day) - leg.from.day
-      expect leg.use.hours == Hours(days * daily[last.device])
+      last = own.max_by(card => card.date) else panic("a stay begins at a record of its device")
+      days = (leg.to else last.date).day - leg.from.day
+      expect leg.use.hours == Hours(days * daily[device])
     }
   }
 }
 
-type Label = blank | hours(u16) | since(Day) | unknown
-
-// The history of these rows, with each fitting's label as its earlier use.
-fn labeled_history(entries: [(Entry, Label)]) -> History {
-  rows = entries.map(((entry, label)) => {
-    cell = match label {
-      :blank => ""
-      :hours(hours) => "{hours}"
-      :since(day) => "2025-12-{day.zero_pad(2)}"
-      :unknown => "unknown"
-    }
-
-    if entry.scribble is :fit(_) { "{entry.row()},,{cell}" } else { entry.row() }
-  })
-
-  history_of(rows)
+// Gives a fitting any kind of earlier use, or none.
+fn with_label(card: Card) -> Card {
+  hours = Sim.below(sim.one_of([4, 256, 65_536]))
+  date = "2025-12-{(1 + Sim.below(28)).zero_pad(2)}"
+  Card { ..card, earlier_use: sim.one_of(["", "{hours}", date, "unknown"]) }
 }
 
-test "earlier use changes no device's hours or flag, and no repaired life" (
-  entries: List<(Entry, Label)>,
-) {
-  rows = entries.map(((entry, _)) => entry.row())
-  plain = history_of(rows).lives
-  labeled = labeled_history(entries)
+test "earlier use changes no device's hours or flag, and no repaired life" (jobs: List<Job>) {
+  cards = deck.deal(jobs)
+  plain = history_of(cards).lives
+  labeled = history_of(cards.map(card => with_label(card)))
   expect labeled.lives.map(life => life.legs) == plain.map(life => life.legs)
   expect wear.flag_devices(labeled.lives, 2) == wear.flag_devices(plain, 2)
   expect labeled.lives.filter(life => life.is_repaired) == plain.filter(life => life.is_repaired)
@@ -245,10 +213,10 @@ fn without_watchlist(text: Str) -> List<Text> {
 }
 
 test "a date changes nothing in a report but the parts that are due, or may be" (
-  entries: List<(Entry, Label)>,
+  jobs: List<Job>,
   days: u16,
 ) {
-  history = labeled_history(entries)
+  history = history_of(deck.deal(jobs).map(card => with_label(card)))
   until = history.last_date?.plus_days(days)
   expect without_watchlist(report.report(history, 10, 2, until))
     == without_watchlist(report.report(history, 10, 2))
