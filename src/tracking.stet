@@ -5,25 +5,34 @@ import time
 import ./records { Event, Note, Reason, Record, Slot }
 import ./stays { End, Ledger, Start, Stay, covers, is_over_by }
 
-// A removal may be written down this long after the part is seen somewhere else.
-const late_paperwork_days = 7
+// How far apart two records of one event may be. For this long:
+// - after a stay ends, a removal or a repair is about it, even if the part is elsewhere by then;
+// - after a stay ends, its removal gets no note that the date is set aside;
+// - after a stay's first removal, another is a repeat;
+// - after the first repair of a part that was removed and has failed, another gets no note.
+const paperwork_days = 7
 
 fn is_soon_after(event: time.Date, written: time.Date) -> Bool {
-  time.days_between(event, written) <= late_paperwork_days
+  time.days_between(event, written) <= paperwork_days
 }
 
-// The repair of a part that had come out, with the position of the stay that it had left.
-data LateRepair { line: Size, date: time.Date, stay: Size }
+// `stay` is the position of the stay that the part had left.
+data RepairAfterRemoval { line: Size, date: time.Date, stay: Size }
 
 type Tracker {
   ledger: Ledger = Ledger.new(),
   latest_there: Map<(Text, Slot), Size> = Map(),  // Each part's latest stay in each slot.
   mended: Set<Text> = Set(),                      // Repaired on the bench, and not fitted since.
-  inferred: Map<Size, Note> = Map(),              // By stay, until a late record withdraws it.
-  inferred_failures: Map<Size, Note> = Map(),     // The same, until a late record gives a reason.
-  late_removals: Map<Size, time.Date> = Map(),    // By stay, if its first removal was written late.
-  late_repairs: List<LateRepair> = [],
-  late_readings: List<Size> = [],
+
+  // By stay, the date of the row that confirmed its inferred removal.
+  confirmed_on: Map<Size, time.Date> = Map(),
+  repairs_after_removal: List<RepairAfterRemoval> = [],
+  late_readings: List<Size> = [],  // As in Tracks.
+
+  // The first two are by stay, so that a row that gives the removal or its reason can withdraw
+  // them.
+  inferred_removal_notes: Map<Size, Note> = Map(),
+  inferred_failure_notes: Map<Size, Note> = Map(),
   notes: List<Note> = [],
 }
   claim every key, i in @latest_there {
@@ -40,7 +49,7 @@ fn Tracker.note(edit self, record: Record, text: Str) {
 fn Tracker.note_inferred(edit self, record: Record, index: Size, evidence: Str) {
   stay = @ledger.stays[index]
   text = "{stay.part} must have left {stay.slot} by {record.date}, since {evidence}"
-  @inferred[index] = Note { line: record.line, text }
+  @inferred_removal_notes[index] = Note { line: record.line, text }
 }
 
 fn Tracker.put(edit self, record: Record, part: Str, slot: Slot, start: Start) -> Size {
@@ -60,20 +69,33 @@ fn Tracker.put_unrecorded(edit self, record: Record, part: Str, slot: Slot) -> S
   @put(record, part, slot, :unrecorded)
 }
 
-// Returns the part's last stay in the slot, if it ended recently enough for this record to be
-// about it.
-fn Tracker.recent_stay(self, log: [Record], date: time.Date, part: Str, slot: Slot) -> Size? {
+// Returns the stay that a removal is about, if that has already ended. An inferred removal waits
+// for its row until the part is in another slot.
+fn Tracker.ended_stay_for_removal(
+  self,
+  log: [Record],
+  date: time.Date,
+  part: Str,
+  slot: Slot,
+) -> Size? {
   index = try @latest_there.get((part, slot))
   end = try @ledger.stays[index].end
   is_awaited = not end.is_recorded and @ledger.latest_stay(part) == index
-  if is_awaited or is_soon_after(log[end.step].date, date) { index } else { none }
+  removed_on = @confirmed_on.get(index) else log[end.step].date
+  if is_awaited or is_soon_after(removed_on, date) { index } else { none }
 }
 
-// The same for a removal, which may also repeat the stay's first one, however late that was.
-fn Tracker.removed_stay(self, log: [Record], date: time.Date, part: Str, slot: Slot) -> Size? {
+// Returns the stay that a repair is about, if the part has only just moved on from that slot.
+fn Tracker.ended_stay_for_repair(
+  self,
+  log: [Record],
+  date: time.Date,
+  part: Str,
+  slot: Slot,
+) -> Size? {
   index = try @latest_there.get((part, slot))
-  if @late_removals.get(index) is some(first) and is_soon_after(first, date) { return index }
-  @recent_stay(log, date, part, slot)
+  end = try @ledger.stays[index].end
+  if is_soon_after(log[end.step].date, date) { index } else { none }
 }
 
 fn Tracker.fit(edit self, record: Record, part: Str, slot: Slot) {
@@ -91,50 +113,58 @@ pub fn is_same_fault(log: [Record], stay: Stay) -> Bool {
   stay.start == :repaired_in_place and log[end.step].date == log[stay.from].date
 }
 
-// Notes a reason that this record has just given to a stay, if that day's repair overrules it.
-fn Tracker.note_if_overruled(edit self, log: [Record], record: Record, index: Size) {
+// Records a removal's reason, and notes it if that day's repair overrules it.
+fn Tracker.settle_reason(edit self, log: [Record], record: Record, index: Size, reason: Reason) {
+  reason_before = @ledger.stays[index].end?.reason
+  if reason != :unknown { _ = @inferred_failure_notes.swap_remove(index) }
+  @ledger.record_end(index, reason)
+
   stay = @ledger.stays[index]
-  if is_same_fault(log, stay) and stay.end?.reason is some(:working | :precaution) {
+  is_overruled = is_same_fault(log, stay) and stay.end?.reason is some(:working | :precaution)
+  if is_overruled and stay.end?.reason != reason_before {
     @note(record, "{stay.part} was repaired that day, so it still counts as failed")
   }
 }
 
-fn Tracker.remove_again(edit self, log: [Record], record: Record, index: Size, reason: Reason) {
+// The removal of a stay that has ended is either the first row to say so, or a repeat.
+fn Tracker.confirm_or_repeat(edit self, record: Record, index: Size) {
   stay = @ledger.stays[index]
-  end = stay.end else panic("a recent stay has ended")
-  if end.is_recorded {
+  if stay.end?.is_recorded == true {
     @note(record, "{stay.part} had already left {stay.slot}, so the first reason given stands")
   } else {
-    _ = @inferred.swap_remove(index)  // The removal was inferred, and this is its paperwork.
-    @late_removals[index] = record.date
+    _ = @inferred_removal_notes.swap_remove(index)
+    @confirmed_on[index] = record.date
   }
+}
 
-  evidence = log[end.step]
-  if not is_soon_after(evidence.date, record.date) {
-    @note(
-      record,
-      "{stay.part} was out of {stay.slot} by {evidence.date}, going by line {evidence.line},"
-        + " so this date is set aside",
-    )
-  }
+// A stay keeps the date of `ending`, the record at which it ended.
+fn Tracker.settle_date(edit self, record: Record, index: Size, ending: Record) {
+  if is_soon_after(ending.date, record.date) { return }
+  stay = @ledger.stays[index]
+  @note(
+    record,
+    "{stay.part} was out of {stay.slot} by {ending.date}, going by line {ending.line},"
+      + " so this date is set aside",
+  )
+}
 
-  if reason != :unknown { _ = @inferred_failures.swap_remove(index) }
-  @ledger.record_end(index, reason)
-  if @ledger.stays[index].end?.reason != end.reason { @note_if_overruled(log, record, index) }
-
-  // The meter may have been read when the part came out, or when this was written.
-  if record.hours is not none and record.date > evidence.date {
+// The meter may have been read when the part came out, or when this was written.
+fn Tracker.settle_reading(edit self, record: Record, part: Str, ending: Record) {
+  if record.hours is not none and record.date > ending.date {
     @late_readings.push(@ledger.now)
-    @note(record, "{stay.part} had left before this date, so this reading is set aside")
+    @note(record, "{part} had left before this date, so this reading is set aside")
   }
 }
 
 fn Tracker.remove(edit self, log: [Record], record: Record, part: Str, slot: Slot, reason: Reason) {
   if @ledger.current_stay(part, slot) is some(index) {
-    @ledger.record_end(index, reason)
-    @note_if_overruled(log, record, index)
-  } else if @removed_stay(log, record.date, part, slot) is some(index) {
-    @remove_again(log, record, index, reason)
+    @settle_reason(log, record, index, reason)
+  } else if @ended_stay_for_removal(log, record.date, part, slot) is some(index) {
+    end = @ledger.stays[index].end else panic("that stay has ended")
+    @confirm_or_repeat(record, index)
+    @settle_date(record, index, log[end.step])
+    @settle_reason(log, record, index, reason)
+    @settle_reading(record, part, log[end.step])
   } else {
     index = @put_unrecorded(record, part, slot)
     @ledger.record_end(index, reason)
@@ -151,10 +181,15 @@ fn Tracker.repair_after_removal(edit self, record: Record, index: Size) {
   stay = @ledger.stays[index]
   if stay.end?.reason == :unknown {
     text = "{stay.part} was repaired, so it's taken to have failed in {stay.slot}"
-    @inferred_failures[index] = Note { line: record.line, text }
+    @inferred_failure_notes[index] = Note { line: record.line, text }
   }
 
-  @late_repairs.push(LateRepair { line: record.line, date: record.date, stay: index })
+  @repairs_after_removal.push(RepairAfterRemoval {
+    line: record.line,
+    date: record.date,
+    stay: index,
+  })
+
   @ledger.infer_failure(index)
 }
 
@@ -174,7 +209,7 @@ fn Tracker.repair(edit self, log: [Record], record: Record, part: Str, place: Sl
     @repair_in_place(record, index, part, slot)
   } else if @ledger.latest_stay(part) is some(index) and @ledger.stays[index].slot == slot {
     @repair_on_bench(record, part)  // The record names the slot that the part came out of.
-  } else if @recent_stay(log, record.date, part, slot) is some(index) {
+  } else if @ended_stay_for_repair(log, record.date, part, slot) is some(index) {
     @repair_after_removal(record, index)  // It has been fitted elsewhere since, and stays there.
   } else {
     index = @put_unrecorded(record, part, slot)
@@ -184,8 +219,8 @@ fn Tracker.repair(edit self, log: [Record], record: Record, part: Str, place: Sl
 
 // These are known only at the end, since a removal's reason may be written after the repair.
 fn Tracker.uncounted_repairs(self) -> List<Note> {
-  var notes = List<Note>(), firsts = Map<Size, LateRepair>()
-  for repair in @late_repairs {
+  var notes = List<Note>(), firsts = Map<Size, RepairAfterRemoval>()
+  for repair in @repairs_after_removal {
     stay = @ledger.stays[repair.stay]
     first = firsts.get_or_insert(repair.stay, repair)
     if stay.has_failed() and is_soon_after(first.date, repair.date) { continue }
@@ -302,7 +337,8 @@ fn Tracker.apply(edit self, log: [Record], record: Record) {
   }
 }
 
-// `late_readings` has the step of each removal whose reading is set aside.
+// `late_readings` has the step of each removal whose reading is set aside, because it's dated after
+// the day that its part left.
 pub data Tracks { ledger: Ledger, late_readings: List<Size> }
 
 pub fn follow_parts(log: [Record], edit notes: List<Note>) -> Tracks {
@@ -395,8 +431,8 @@ pub fn follow_parts(log: [Record], edit notes: List<Note>) -> Tracks {
   }
 
   notes.extend(tracker.notes)
-  notes.extend(tracker.inferred.values())
-  notes.extend(tracker.inferred_failures.values())
+  notes.extend(tracker.inferred_removal_notes.values())
+  notes.extend(tracker.inferred_failure_notes.values())
   notes.extend(tracker.uncounted_repairs())
   Tracks { ledger: tracker.ledger, late_readings: tracker.late_readings }
 }
