@@ -7,14 +7,14 @@ import ./records { Hours }
 
 spec fn device_of(life: Life) -> Text { life.legs[life.legs.size - 1].stay.slot.device }
 
-spec fn days_ahead(history: History, life: Life, until: time.Date?) -> Int {
+pub spec fn days_ahead(history: History, life: Life, until: time.Date?) -> Int {
   date = until else return 0
   last_record = history.last_seen.get(device_of(life)) else return 0
   date.day_number() - last_record.day_number()
 }
 
 // Hours are in hundredths here.
-spec fn ran_so_far(life: Life) -> Int {
+pub spec fn ran_so_far(life: Life) -> Int {
   life.earlier.hours.units + life.legs.sum(leg => leg.use.hours.units)
 }
 
@@ -23,15 +23,8 @@ pub spec fn ran_by(history: History, life: Life, until: time.Date?) -> Int {
   ran_so_far(life) + odometer.at_pace(days_ahead(history, life, until))
 }
 
-spec fn is_known_so_far(life: Life) -> Bool {
+pub spec fn is_known_so_far(life: Life) -> Bool {
   life.earlier.basis != :unknown and life.legs.all(leg => leg.use.basis != :unknown)
-}
-
-// Whether a part's hours are known, and would stay under this limit even if its device ran all day
-// and night, from the start of the day of its last record to the end of this date.
-pub spec fn cannot_reach(history: History, life: Life, limit: Hours, until: time.Date?) -> Bool {
-  is_known_so_far(life)
-    and ran_so_far(life) + 2400 * (days_ahead(history, life, until) + 1) < limit.units
 }
 
 pub spec fn is_known_by(history: History, life: Life, until: time.Date?) -> Bool {
@@ -65,8 +58,7 @@ pub fn use_by(history: History, life: Life, until: time.Date?) -> Use {
   Use { hours: so_far.hours + ahead.hours, basis: meters.worse(so_far.basis, ahead.basis) }
 }
 
-// Whether a part could have run this many hours by the date, if its device never stopped.
-pub fn could_reach(history: History, life: Life, limit: Hours, until: time.Date?) -> Bool {
-  life.basis() == :unknown
-    or life.hours() + meters.most_hours(days_to_add(history, life, until)) >= limit
+// What a part would have run by the date, if its device never stopped.
+pub fn most_hours_by(history: History, life: Life, until: time.Date?) -> Hours {
+  life.hours() + meters.most_hours(days_to_add(history, life, until))
 }

@@ -2,8 +2,9 @@
 import printf
 import time
 import unicode
-import ./advice { Advice, Due, Plan, Unseen }
+import ./advice { Advice, Plan }
 import ./cohorts { Kind, Source }
+import ./due { Due, Unseen, due_lists }
 import ./listings { marked_hours, whole_hours }
 import ./lives { Fate, History }
 import ./records { Hours }
@@ -260,11 +261,11 @@ pub fn report(history: History, risk: Percent, repeats: Repeats, until: time.Dat
 
     comparisons = suppliers.compare(kind)
     by_source = advice.advise(kind, comparisons, risk)
-    watchlist = advice.watchlist(history, kind, by_source, until)
+    lists = due_lists(history, kind, by_source, until)
     text.add(suppliers_section(comparisons))
     text.add(advice_section(by_source, risk))
-    text.add(due_section(watchlist.due, until))
-    text.add(unseen_section(watchlist.unseen))
+    text.add(due_section(lists.due, until))
+    text.add(unseen_section(lists.unseen))
     text.add(flags_section(wear.flag_devices(kind.lives, repeats)))
   }
 
