@@ -10,7 +10,13 @@ import ./stays { Stay }
 import ./tracking
 
 // A stay, with its dates and the hours that its device ran meanwhile.
-pub data Leg { stay: Stay, from: time.Date, to: time.Date?, use: Use }
+pub data Leg {
+  stay: Stay,
+  from: time.Date,
+  to: time.Date?,
+  use: Use,
+  is_after_repair: Bool = false,  // The repair may be on record, or inferred from a failure.
+}
 
 pub table Fate | label: Str {
   in_use       | "in use"
@@ -134,7 +140,26 @@ fn note_second_failure(log: [Record], leg: Leg, edit notes: List<Note>) {
   }
 }
 
-fn measure_all(
+// Whether the last of these legs that's this part's ended in a failure.
+spec fn last_failed(legs: [Leg], part: Str) -> Bool {
+  legs.find_last_where(leg => leg.stay.part == part) is some(last) and legs[last].stay.has_failed()
+}
+
+spec fn are_repairs_marked(legs: [Leg]) -> Bool {
+  every i, leg in legs {
+    leg.is_after_repair == (follows_repair(leg) or last_failed(legs[..i], leg.stay.part))
+  }
+}
+
+// How a part's legs so far have left it.
+type Condition =
+  | sound
+  | broken
+  | mended  // It failed, and the leg that followed its repair was set aside.
+
+// Returns the legs that the lives are made of, and marks those that come after a repair. A part
+// that has failed and is in a slot again must have been repaired.
+fn settle_repairs(
   all_stays: [Stay],
   log: [Record],
   odometers: Map<Text, Odometer>,
@@ -149,24 +174,29 @@ fn measure_all(
 
   // A part that turned up in a slot never passes for one whose hours are known.
   claim every leg in result { leg.stay.start != :unrecorded or leg.use.basis == :unknown }
+  claim are_repairs_marked(result)
 
-  var legs = List<Leg>(), is_broken = Map<Text, Bool>()
+  var kept = List<Leg>(), conditions = Map<Text, Condition>()
   for stay in all_stays {
-    line = log[stay.from].line
-    if not stay.follows_repair() and is_broken.get(stay.part) == true {
-      notes.push(Note { line, text: "{stay.part} had failed, so it must have been repaired" })
-    }
-
-    is_broken[stay.part] = stay.has_failed()
     leg = measure(stay, log, odometers[stay.slot.device])
+    edit condition = conditions.get_or_insert(stay.part, :sound)
     if counts_toward_life(log, leg) {
-      legs.push(leg)
+      if condition == :broken and not stay.follows_repair() {
+        text = "{stay.part} had failed, so it must have been repaired"
+        notes.push(Note { line: log[stay.from].line, text })
+      }
+
+      is_after_repair = condition != :sound or stay.follows_repair()
+      condition = if stay.has_failed() { :broken } else { :sound }
+      kept.push(Leg { ..leg, is_after_repair })
     } else if stay.has_failed() {
       note_second_failure(log, leg, edit notes)
+    } else if condition == :broken {
+      condition = :mended
     }
   }
 
-  legs
+  kept
 }
 
 spec fn follows_repair(leg: Leg) -> Bool {
@@ -209,6 +239,8 @@ fn join_legs(
   log: [Record],
   edit notes: List<Note>,
 ) -> List<Life> {
+  proved require are_repairs_marked(legs)
+
   // A part's lives hold every one of its legs, once and in order.
   claim every part: Text {
     legs_of(result, part) == legs.filter(leg => leg.stay.part == part)
@@ -269,10 +301,7 @@ fn join_legs(
 
     part = leg.stay.part
     previous = latest.get(part)
-    is_repaired =
-      leg.stay.follows_repair() or (previous is some(index) and lives[index].fate() == :failed)
-
-    if previous is some(index) and not is_repaired {
+    if previous is some(index) and not leg.is_after_repair {
       spec before = lives
       lives[index].legs.push(leg)
       prove every other: Text {
@@ -287,7 +316,7 @@ fn join_legs(
 
       earlier = if previous is none { earlier_uses.get(part) else no_use } else { no_use }
       latest[part] = lives.size
-      lives.push(Life { part, is_repaired, earlier, legs: [leg] })
+      lives.push(Life { part, is_repaired: leg.is_after_repair, earlier, legs: [leg] })
     }
   }
 
@@ -335,36 +364,38 @@ spec fn lacks_just_late_readings(log: [Record], written: [Record], all_stays: [S
   }
 }
 
-pub fn rebuild(take book: Logbook) -> History {
-  proved require records.are_by_date(book.records)
+pub fn rebuild(take written: Logbook) -> History {
+  proved require records.are_by_date(written.records)
 
   // The lives are made of just the stays and the hours that these records give.
   claim any meters.odometers(read_from, _) returned odometers {
-    any tracking.follow_parts(written, _) returned tracks {
+    any tracking.follow_parts(followed, _) returned tracks {
       log = read_from.records
-      written == old book.records
-        and lacks_just_late_readings(log, written, tracks.ledger.stays)
+      followed == old written.records
+        and lacks_just_late_readings(log, followed, tracks.ledger.stays)
         and identical(result.odometers, odometers)
         and are_lives_of(result.lives, tracks.ledger.stays, log, odometers)
         and count_earlier_use_once(result.lives, log, odometers)
     }
   }
 
-  claim restarts_are_told(result.lives, old book.records, result.notes)
-  claim result.last_date == (old book.records).last()?.date
+  claim restarts_are_told(result.lives, old written.records, result.notes)
+  claim result.last_date == (old written.records).last()?.date
   claim every device: Text {
-    result.last_seen.get(device) == records.last_row_date(old book.records, device)
+    result.last_seen.get(device) == records.last_row_date(old written.records, device)
   }
 
+  // The parts are followed before the meters are read, since a removal's reading counts only on the
+  // day that its part left, and it takes the stays to tell that day. No reading moves a part.
   var tracking_notes = List<Note>()
-  tracks = tracking.follow_parts(book.records, edit tracking_notes)
+  tracks = tracking.follow_parts(written.records, edit tracking_notes)
   ledger = tracks.ledger
-  book.blank_hours(tracks.late_readings)
+  book = written.without_readings(tracks.late_readings)
 
   var notes = book.notes
   odometers = meters.odometers(book, edit notes)
   notes.append(tracking_notes)  // A row's notes about its meter come first.
-  legs = measure_all(ledger.stays, book.records, odometers, edit notes)
+  legs = settle_repairs(ledger.stays, book.records, odometers, edit notes)
   earlier_uses = earlier_use.by_part(book.records, odometers, edit notes)
   lives = join_legs(legs, earlier_uses, book.records, edit notes)
   prove every part: Text {

@@ -129,6 +129,16 @@ test "a failed part that turns up in a slot gets the note of its repair" {
   expect not notes_on([fit_a, removal, "2026-02-05,repair,,,A", found]).has(note)
 }
 
+test "a repair in place covers the next fitting, unless the part failed again that day" {
+  start: [Str] = [fit_a, "2026-02-01,repair,P1,battery,A,,1300"]
+  removal = "2026-02-01,remove,P1,battery,A,,1300"
+  refit = "2026-03-01,fit,P2,battery,A,,0"
+  reason = each("working", "failed")
+  rows = start + ["{removal},{reason}", refit]
+  expect lives_of(rows) == ["A 300 read failed", "repaired A 0 read in_use"]
+  expect notes_on(rows).has("A had failed, so it must have been repaired") == (reason == "failed")
+}
+
 type FewHours = Int where 0 <= it <= 3
 
 // A runs for some hours. Then it's taken out for this reason and put back, or else repaired.

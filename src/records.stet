@@ -66,13 +66,14 @@ pub fn Logbook.note_future_dates(edit self, today: time.Date) {
   }
 }
 
-pub fn Logbook.blank_hours(edit self, steps: [Size]) {
-  claim @records.size == old @records.size
+pub fn Logbook.without_readings(take self, steps: [Size]) -> Logbook {
+  claim result.records.size == old @records.size
   claim every step, record in old @records {
-    @records[step] == if steps.has(step) { Record { ..record, hours: none } } else { record }
+    result.records[step] == if steps.has(step) { Record { ..record, hours: none } } else { record }
   }
 
   for step in steps { @records[step].hours = none }
+  self
 }
 
 pub spec fn last_row_date(log: [Record], device: Str) -> time.Date? {
