@@ -177,20 +177,23 @@ fn Spellings.row(edit self, line: Size, columns: [Column?], cells: [Text]) -> Ro
   row
 }
 
+// A part's kind or supplier, and the line that first gave it.
+data Stated { name: Text, line: Size }
+
 // What the rows have said so far about each part's kind and supplier.
-type Catalog { stated: Map<(Text, Column), Note> = Map(), names: Set<Text> = Set() }
+type Catalog { stated: Map<(Text, Column), Stated> = Map(), names: Set<Text> = Set() }
 
 fn Catalog.add(edit self, row: Row) {
   part = row.cells.get(:part) else return
   _ = @names.add(part)
   for column in [Column.kind, :supplier] {
-    text = row.cells.get(column) else continue
-    first = @stated.get_or_insert((part, column), Note { line: row.line, text })
+    name = row.cells.get(column) else continue
+    first = @stated.get_or_insert((part, column), Stated { name, line: row.line })
 
     // These may be two parts with one serial number, and merging them would invent a move.
-    if first.text != text {
+    if first.name != name {
       fail Mistake {
-        text: "the {column.name} of {part} is {text} here, but {first.text} on line {first.line}",
+        text: "the {column.name} of {part} is {name} here, but {first.name} on line {first.line}",
       }
     }
   }
@@ -212,10 +215,10 @@ fn Catalog.parts(self, by_date: [Record], edit spellings: Spellings) -> Map<Text
   slots = first_slots(by_date)
   var parts = Map<Text, Part>()
   for part in @names {
-    kind = @stated.get((part, :kind))?.text else slots.get(part) else "unknown"
+    kind = @stated.get((part, :kind))?.name else slots.get(part) else "unknown"
     parts[part] = Part {
       kind: spellings.usual(:kind, kind),
-      supplier: @stated.get((part, :supplier))?.text,
+      supplier: @stated.get((part, :supplier))?.name,
     }
   }
 
@@ -226,20 +229,45 @@ fn unreadable(line: Size, text: Str) -> Unreadable {
   Unreadable { mistakes: [Note { line, text }] }
 }
 
+// The file's first row. `columns` has none for a name that means nothing here.
+type Header {
+  line: Size,
+  names: List<Text>,
+  columns: List<Column?>,
+  is_used: List<Bool>,  // Whether any row so far has filled in each column.
+}
+
+fn Header.new(line: Size, names: [Text]) -> Header {
+  columns = names.map(name => Column.from_name(name))
+  for needed in [Column.date, :event] {
+    if not columns.has(needed) {
+      fail unreadable(line, "there's no column named {needed.name}")
+    }
+  }
+
+  Header { line, names, columns, is_used: List.filled(names.size, false) }
+}
+
+fn Header.mark_used(edit self, cells: [Text]) {
+  for position, cell in cells {
+    if not cell.is_blank() { @is_used[position] = true }
+  }
+}
+
 // Spreadsheets export empty columns with no name, and those are worth no note.
-fn ignored_columns(names: [Text], is_used: [Bool]) -> List<Text> {
+fn Header.ignored_columns(self) -> List<Note> {
   var remarks = List<Text>()
-  for position, name in names {
+  for position, name in @names {
     if name.is_empty() {
-      if is_used[position] {
+      if @is_used[position] {
         remarks.push("column {position + 1} has no name, so it's ignored")
       }
-    } else if Column.from_name(name) is none and name != "note" {
+    } else if @columns[position] is none and name != "note" {
       remarks.push("the column \"{name}\" is ignored")
     }
   }
 
-  remarks
+  remarks.map(text => Note { line: @line, text })
 }
 
 // Two rows have the same key just if all their cells match, ignoring case. That includes the cells
@@ -254,6 +282,48 @@ fn row_key(cells: [Text]) -> Text {
   key
 }
 
+// What has been made of the rows so far.
+type Draft {
+  header: Header,
+  spellings: Spellings = Spellings {},
+  catalog: Catalog = Catalog {},
+  first_lines: Map<Text, Size> = Map(),  // By row_key, for the rows that could be read.
+  records: List<Record> = [],
+  copies: Size = 0,
+  notes: List<Note> = [],
+  mistakes: List<Note> = [],
+}
+
+fn Draft.add_copy(edit self, line: Size, first_line: Size) {
+  @notes.push(Note { line, text: "This row is a copy of line {first_line}, so it's set aside" })
+  @copies += 1
+}
+
+fn Draft.add_record(edit self, row: Row, take key: Text) {
+  @records.push(row.record())
+  @catalog.add(row)
+  row.note_unnamed_failure(edit @notes)
+  @first_lines[key] = row.line
+}
+
+// A row is blank, a copy, a record or a mistake.
+fn Draft.add_row(edit self, line: Size, cells: [Text]) {
+  @header.mark_used(cells)
+  row = @spellings.row(line, @header.columns, cells)
+  if row.cells.is_empty() { return }
+  key = row_key(cells)
+  if @first_lines.get(key) is some(first_line) { return @add_copy(line, first_line) }
+  @add_record(row, key) catch mistake { @mistakes.push(Note { line, text: mistake.text }) }
+}
+
+fn Draft.finish(take self) -> Logbook {
+  if not @mistakes.is_empty() { fail Unreadable { mistakes: @mistakes } }
+  @records.sort_by_int(record => record.date.day_number())
+  parts = @catalog.parts(@records, edit @spellings)
+  @notes.append(@header.ignored_columns())
+  Logbook { records: @records, copies: @copies, parts, notes: @notes }
+}
+
 fn read_rows(text: Str) -> Logbook {
   claim if succeeds { records.are_by_date(result.records) }
   claim if succeeds {
@@ -262,57 +332,20 @@ fn read_rows(text: Str) -> Logbook {
 
   var reader = csv.named_reader(text, csv.guess_separator(text))
   reader.rename_columns(name => unicode.name_key(name))
-  header_line = reader.line
-  columns = reader.names.map(name => Column.from_name(name))
-  for needed in [Column.date, :event] {
-    if not columns.has(needed) {
-      fail unreadable(header_line, "there's no column named {needed.name}")
-    }
-  }
-
-  var spellings = Spellings {}, catalog = Catalog {}
-  var entries = List<Record>(), mistakes = List<Note>(), notes = List<Note>()
-  var is_used = List.filled(columns.size, false)
-  var first_lines = Map<Text, Size>(), copies: Size = 0
+  var draft = Draft { header: Header(reader.line, reader.names) }
   loop {
     has_row = reader.next() catch e {
-      mistakes.push(Note { line: e.line, text: "{e.kind.message()}, so reading stopped here" })
+      draft.mistakes.push(Note {
+        line: e.line,
+        text: "{e.kind.message()}, so reading stopped here",
+      })
+
       false
     }
 
-    if not has_row { break }
-    for position, cell in reader.row {
-      if not cell.is_blank() { is_used[position] = true }
-    }
-
-    row = spellings.row(reader.line, columns, reader.row)
-    if row.cells.is_empty() { continue }
-    key = row_key(reader.row)
-    if first_lines.get(key) is some(first) {
-      remark = "This row is a copy of line {first}, so it's set aside"
-      notes.push(Note { line: row.line, text: remark })
-      copies += 1
-      continue
-    }
-
-    {
-      entries.push(row.record())
-      catalog.add(row)
-      row.note_unnamed_failure(edit notes)
-      first_lines[key] = row.line
-    } catch mistake {
-      mistakes.push(Note { line: row.line, text: mistake.text })
-    }
+    if not has_row { return draft.finish() }
+    draft.add_row(reader.line, reader.row)
   }
-
-  if not mistakes.is_empty() { fail Unreadable { mistakes } }
-  entries.sort_by_int(record => record.date.day_number())
-  parts = catalog.parts(entries, edit spellings)
-  for remark in ignored_columns(reader.names, is_used) {
-    notes.push(Note { line: header_line, text: remark })
-  }
-
-  Logbook { records: entries, copies, parts, notes }
 }
 
 pub fn logbook(text: Str) -> Logbook {
