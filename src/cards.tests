@@ -4,7 +4,7 @@ import sim { one_of }
 import time
 import ./helpers { date_of }
 import ./records { Reason }
-import ./stays { Stay }
+import ./spells { Spell }
 
 pub type Job =
   | fit
@@ -53,9 +53,9 @@ pub Card is Shown {
 
 pub fn Card.is_repair(self) -> Bool { @job is :repair(none | some(:failed)) | :bench }
 
-// Whether a removal or a repair names this stay's part, and its device if it gives one.
-pub fn Card.names(self, stay: Stay) -> Bool {
-  stay.part == @part and (@job == :bench or stay.slot.device == @device)
+// Whether a removal or a repair names this spell's part, and its device if it gives one.
+pub fn Card.names(self, spell: Spell) -> Bool {
+  spell.part == @part and (@job == :bench or spell.slot.device == @device)
 }
 
 pub type Dates =

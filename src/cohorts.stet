@@ -36,7 +36,7 @@ fn observe(life: Life) -> Observation? {
   claim if result is some(seen) {
     seen.from == life.earlier.hours
       and seen.hours == life.hours()
-      and seen.has_failed == (life.last_leg().stay.end is some(end) and end.reason == :failed)
+      and seen.has_failed == (life.last_leg().spell.end is some(end) and end.reason == :failed)
   }
 
   if life.basis() == :unknown { return none }

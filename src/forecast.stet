@@ -5,7 +5,7 @@ import ./lives { History, Life }
 import ./meters { Use }
 import ./records { Hours }
 
-spec fn device_of(life: Life) -> Text { life.legs[life.legs.size - 1].stay.slot.device }
+spec fn device_of(life: Life) -> Text { life.legs[life.legs.size - 1].spell.slot.device }
 
 pub spec fn days_ahead(history: History, life: Life, until: time.Date?) -> Int {
   date = until else return 0
@@ -35,7 +35,7 @@ pub spec fn is_known_by(history: History, life: Life, until: time.Date?) -> Bool
 
 fn days_to_add(history: History, life: Life, until: time.Date?) -> Int {
   date = until else return 0
-  time.days_between(history.last_seen[life.last_leg().stay.slot.device], date)
+  time.days_between(history.last_seen[life.last_leg().spell.slot.device], date)
 }
 
 // The date can't be before the device's last record.
@@ -54,7 +54,7 @@ pub fn use_by(history: History, life: Life, until: time.Date?) -> Use {
   days = days_to_add(history, life, until)
   if days == 0 { return so_far }
 
-  ahead = history.odometers[life.last_leg().stay.slot.device].estimate(days)
+  ahead = history.odometers[life.last_leg().spell.slot.device].estimate(days)
   Use { hours: so_far.hours + ahead.hours, basis: meters.worse(so_far.basis, ahead.basis) }
 }
 

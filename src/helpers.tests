@@ -3,7 +3,7 @@ import time
 import ./lives
 import ./parse
 import ./records { Hours, Logbook, Note }
-import ./stays { Stay }
+import ./spells { Spell }
 import ./survival { Observation }
 import ./tracking
 
@@ -29,10 +29,10 @@ pub fn logbook_of<Row: Shown>(rows: [Row]) -> Logbook { parse.logbook(file_of(nu
 
 pub fn history_of<Row: Shown>(rows: [Row]) -> lives.History { lives.rebuild(logbook_of(rows)) }
 
-// These include the stays that are in no life.
-pub fn all_stays_of<Row: Shown>(rows: [Row]) -> List<Stay> {
+// These include the spells that are in no life.
+pub fn all_spells_of<Row: Shown>(rows: [Row]) -> List<Spell> {
   var notes = List<Note>()
-  tracking.follow_parts(logbook_of(rows).records, edit notes).ledger.stays
+  tracking.follow_parts(logbook_of(rows).records, edit notes).ledger.spells
 }
 
 pub fn date_of(text: Str) -> time.Date { time.Date.read(text) else panic("that isn't a date") }

@@ -1,10 +1,10 @@
 // A removal that's written up after its part left gives its reason, and changes nothing else.
 import time
 import ./cards { Card, Deck, Job, removals }
-import ./helpers { all_stays_of, history_of }
+import ./helpers { all_spells_of, history_of }
 import ./listings
 import ./records { Note }
-import ./stays { Stay }
+import ./spells as spells { Spell }
 
 test "a removal's reading counts on the day that the part left, and not after" {
   history = history_of([
@@ -104,7 +104,7 @@ test "a late removal gives a repair no more time to be about that spell" {
     "2026-03-09,repair,P1,battery,A",
   ])
 
-  expect history.lives[0].legs.map(leg => leg.stay.slot.device) == ["P1", "P2", "P1"]
+  expect history.lives[0].legs.map(leg => leg.spell.slot.device) == ["P1", "P2", "P1"]
 }
 
 // Any row about one of two parts, up to 9 days after the last row.
@@ -115,7 +115,7 @@ const deck = Deck {
 }
 
 // The spell that a removal is about, and the day on which it ended.
-fn spell_of(cards: [Card], removal: Size, spells: [Stay]) -> (Size, time.Date) {
+fn spell_of(cards: [Card], removal: Size, spells: [Spell]) -> (Size, time.Date) {
   index = spells.find_last_where(spell => cards[removal].names(spell) and spell.from <= removal)
     else panic("a removal is about a spell")
 
@@ -127,7 +127,7 @@ test "a reading on a removal is as if blank, with a last note, just if its part 
   jobs: List<Job>,
 ) {
   cards = deck.deal(jobs)
-  spells = all_stays_of(cards)
+  spells = all_spells_of(cards)
   var blanked = copy cards, set_aside = List<Note>()
   for step, card in cards {
     if card.job is :remove(_)
@@ -149,7 +149,7 @@ test "after a spell's first removal, another is a repeat for 7 days, and then me
   jobs: List<Job>,
 ) {
   cards = deck.deal(jobs)
-  spells = all_stays_of(cards)
+  spells = all_spells_of(cards)
   var first_removals = Map<Size, time.Date>()
   for step, card in cards {
     if card.job is not :remove(_) { continue }

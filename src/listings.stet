@@ -29,7 +29,7 @@ pub fn marked_hours(hours: Hours, basis: Basis) -> Text {
 }
 
 fn start_date(leg: Leg) -> Text {
-  if leg.stay.start == :unrecorded { "" } else { "{leg.from}" }
+  if leg.spell.start == :unrecorded { "" } else { "{leg.from}" }
 }
 
 fn end_date(leg: Leg) -> Text { leg.to.map(date => "{date}") else "" }
@@ -46,7 +46,7 @@ pub fn lives_csv(history: History) -> Text {
   ])
 
   for life in history.lives {
-    var devices = life.legs.map(leg => leg.stay.slot.device)
+    var devices = life.legs.map(leg => leg.spell.slot.device)
     devices.dedup()
     out.write_row([
       life.part,
@@ -90,10 +90,10 @@ pub fn curves_csv(history: History) -> Text {
 }
 
 fn leg_row(leg: Leg) -> List<Text> {
-  is_inferred = leg.stay.end?.is_recorded == false
+  is_inferred = leg.spell.end?.is_recorded == false
   [
-    "  {leg.stay.slot}",
-    if leg.stay.start == :unrecorded { "unknown" } else { start_date(leg) },
+    "  {leg.spell.slot}",
+    if leg.spell.start == :unrecorded { "unknown" } else { start_date(leg) },
     if is_inferred { "by {end_date(leg)}" } else { end_date(leg) },
     marked_hours(leg.use.hours, leg.use.basis),
     if is_inferred { "{leg.fate().label} (removal inferred)" } else { leg.fate().label },

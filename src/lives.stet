@@ -1,4 +1,4 @@
-// Joins each part's stays into lives. A life runs from new, or from a repair, to a failure or to
+// Joins each part's spells into lives. A life runs from new, or from a repair, to a failure or to
 // the last that's known of the part.
 part proofs/lives
 
@@ -6,12 +6,12 @@ import time
 import ./earlier_use
 import ./meters { Basis, Odometer, Point, Use, no_use }
 import ./records { Hours, Logbook, Note, Part, Record }
-import ./stays { Stay }
+import ./spells { Spell }
 import ./tracking
 
-// A stay, with its dates and the hours that its device ran meanwhile.
+// A spell, with its dates and the hours that its device ran meanwhile.
 pub data Leg {
-  stay: Stay,
+  spell: Spell,
   from: time.Date,
   to: time.Date?,
   use: Use,
@@ -27,7 +27,7 @@ pub table Fate | label: Str {
 }
 
 pub fn Leg.fate(self) -> Fate {
-  end = @stay.end else return :in_use
+  end = @spell.end else return :in_use
   match end.reason {
     :failed => :failed
     :precaution => :precaution
@@ -44,7 +44,7 @@ pub fn Life.last_leg(self) -> read Leg { @legs[@legs.size - 1] }
 pub fn Life.fate(self) -> Fate {
   // A part that's still in its slot, or came out for any other reason, isn't a failure.
   claim (result == :failed)
-    == (@legs[@legs.size - 1].stay.end is some(end) and end.reason == :failed)
+    == (@legs[@legs.size - 1].spell.end is some(end) and end.reason == :failed)
 
   @last_leg().fate()
 }
@@ -71,7 +71,7 @@ pub data History {
   parts: Map<Text, Part>,
   notes: List<Note>,  // By line.
   record_count: Size,
-  inferred_removals: Size,  // Some end a stay that's in no life.
+  inferred_removals: Size,  // Some end a spell that's in no life.
   last_date: time.Date?,
   last_seen: Map<Text, time.Date>,  // The date of the last row that names each device.
   odometers: Map<Text, Odometer>,
@@ -81,73 +81,74 @@ pub fn History.kind_of(self, life: Life) -> Str { @parts[life.part].kind }
 
 pub fn History.supplier_of(self, life: Life) -> Str { @parts[life.part].supplier else "unknown" }
 
-// The hundredths of an hour that a stay's own device ran while the part was there.
-spec fn ran_during(stay: Stay, log: [Record], odometers: Map<Text, Odometer>) -> Int {
-  odometer = odometers.get(stay.slot.device) else return 0
-  last = if stay.end is some(end) {
+// The hundredths of an hour that a spell's own device ran while the part was there.
+spec fn ran_during(spell: Spell, log: [Record], odometers: Map<Text, Odometer>) -> Int {
+  odometer = odometers.get(spell.slot.device) else return 0
+  last = if spell.end is some(end) {
     odometer.total_by(log, end.step)
   } else {
     odometer.final_total()
   }
 
-  last - odometer.total_by(log, stay.from)
+  last - odometer.total_by(log, spell.from)
 }
 
 // Days that can't be estimated never pass for days without use.
 spec fn is_counted_or_unknown(leg: Leg, log: [Record], odometers: Map<Text, Odometer>) -> Bool {
-  end = leg.stay.end else return true
+  end = leg.spell.end else return true
   leg.use.basis == :unknown
-    or (odometers.get(leg.stay.slot.device) is some(odometer)
+    or (odometers.get(leg.spell.slot.device) is some(odometer)
       and log.get(end.step) is some(record)
       and odometer.can_tell(record.date))
 }
 
-// The only stay that's in no life is one from a repair in place to a removal that day, and then
+// The only spell that's in no life is one from a repair in place to a removal that day, and then
 // only if it would count the fault twice, or has no hours.
-spec fn is_set_aside(stay: Stay, log: [Record], odometers: Map<Text, Odometer>) -> Bool {
-  stay.start == :repaired_in_place
-    and stay.end is some(end)
-    and log.get(end.step)?.date == log.get(stay.from)?.date
-    and (end.reason == :failed or ran_during(stay, log, odometers) == 0)
+spec fn is_set_aside(spell: Spell, log: [Record], odometers: Map<Text, Odometer>) -> Bool {
+  spell.start == :repaired_in_place
+    and spell.end is some(end)
+    and log.get(end.step)?.date == log.get(spell.from)?.date
+    and (end.reason == :failed or ran_during(spell, log, odometers) == 0)
 }
 
-fn measure(stay: Stay, log: [Record], odometer: Odometer) -> Leg {
-  from = Point { step: stay.from, date: log[stay.from].date }
-  to = stay.end.map(end => Point { step: end.step, date: log[end.step].date })
+fn measure(spell: Spell, log: [Record], odometer: Odometer) -> Leg {
+  from = Point { step: spell.from, date: log[spell.from].date }
+  to = spell.end.map(end => Point { step: end.step, date: log[end.step].date })
   var use = odometer.use_between(from, to else odometer.last_point())
-  if stay.end?.is_recorded == false { use.basis = meters.worse(use.basis, :estimated) }
-  if stay.start == :unrecorded { use.basis = :unknown }
-  Leg { stay, from: from.date, to: to?.date, use }
+  if spell.end?.is_recorded == false { use.basis = meters.worse(use.basis, :estimated) }
+  if spell.start == :unrecorded { use.basis = :unknown }
+  Leg { spell, from: from.date, to: to?.date, use }
 }
 
 // A spell from a repair to a removal that day is no second failure, but may hold hours of use.
 fn counts_toward_life(log: [Record], leg: Leg) -> Bool {
-  not tracking.is_same_fault(log, leg.stay) or (leg.use.hours > 0 and not leg.stay.has_failed())
+  not tracking.is_same_fault(log, leg.spell) or (leg.use.hours > 0 and not leg.spell.has_failed())
 }
 
 fn note_second_failure(log: [Record], leg: Leg, edit notes: List<Note>) {
-  stay = leg.stay
-  end = stay.end else panic("a failed stay has ended")
+  spell = leg.spell
+  end = spell.end else panic("a failed spell has ended")
   notes.push(Note {
-    line: log[stay.from].line,
-    text: "{stay.part} failed twice that day, which counts as once",
+    line: log[spell.from].line,
+    text: "{spell.part} failed twice that day, which counts as once",
   })
 
   if leg.use.hours > 0 {
     hours = records.exact(leg.use.hours)
-    text = "{stay.part}'s hours since that day's repair are set aside: {hours}"
+    text = "{spell.part}'s hours since that day's repair are set aside: {hours}"
     notes.push(Note { line: log[end.step].line, text })
   }
 }
 
 // Whether the last of these legs that's this part's ended in a failure.
 spec fn last_failed(legs: [Leg], part: Str) -> Bool {
-  legs.find_last_where(leg => leg.stay.part == part) is some(last) and legs[last].stay.has_failed()
+  legs.find_last_where(leg => leg.spell.part == part) is some(last)
+    and legs[last].spell.has_failed()
 }
 
 spec fn are_repairs_marked(legs: [Leg]) -> Bool {
   every i, leg in legs {
-    leg.is_after_repair == (follows_repair(leg) or last_failed(legs[..i], leg.stay.part))
+    leg.is_after_repair == (follows_repair(leg) or last_failed(legs[..i], leg.spell.part))
   }
 }
 
@@ -160,36 +161,36 @@ type Condition =
 // Returns the legs that the lives are made of, and marks those that come after a repair. A part
 // that has failed and is in a slot again must have been repaired.
 fn settle_repairs(
-  all_stays: [Stay],
+  all_spells: [Spell],
   log: [Record],
   odometers: Map<Text, Odometer>,
   edit notes: List<Note>,
 ) -> List<Leg> {
-  claim result.map(leg => leg.stay)
-    == all_stays.filter(stay => not is_set_aside(stay, log, odometers))
+  claim result.map(leg => leg.spell)
+    == all_spells.filter(spell => not is_set_aside(spell, log, odometers))
 
   // A part gains its device's hours while it's there, and none on the shelf.
-  claim every leg in result { leg.use.hours.units == ran_during(leg.stay, log, odometers) }
+  claim every leg in result { leg.use.hours.units == ran_during(leg.spell, log, odometers) }
   claim every leg in result { is_counted_or_unknown(leg, log, odometers) }
 
   // A part that turned up in a slot never passes for one whose hours are known.
-  claim every leg in result { leg.stay.start != :unrecorded or leg.use.basis == :unknown }
+  claim every leg in result { leg.spell.start != :unrecorded or leg.use.basis == :unknown }
   claim are_repairs_marked(result)
 
   var kept = List<Leg>(), conditions = Map<Text, Condition>()
-  for stay in all_stays {
-    leg = measure(stay, log, odometers[stay.slot.device])
-    edit condition = conditions.get_or_insert(stay.part, :sound)
+  for spell in all_spells {
+    leg = measure(spell, log, odometers[spell.slot.device])
+    edit condition = conditions.get_or_insert(spell.part, :sound)
     if counts_toward_life(log, leg) {
-      if condition == :broken and not stay.follows_repair() {
-        text = "{stay.part} had failed, so it must have been repaired"
-        notes.push(Note { line: log[stay.from].line, text })
+      if condition == :broken and not spell.follows_repair() {
+        text = "{spell.part} had failed, so it must have been repaired"
+        notes.push(Note { line: log[spell.from].line, text })
       }
 
-      is_after_repair = condition != :sound or stay.follows_repair()
-      condition = if stay.has_failed() { :broken } else { :sound }
+      is_after_repair = condition != :sound or spell.follows_repair()
+      condition = if spell.has_failed() { :broken } else { :sound }
       kept.push(Leg { ..leg, is_after_repair })
-    } else if stay.has_failed() {
+    } else if spell.has_failed() {
       note_second_failure(log, leg, edit notes)
     } else if condition == :broken {
       condition = :mended
@@ -200,10 +201,12 @@ fn settle_repairs(
 }
 
 spec fn follows_repair(leg: Leg) -> Bool {
-  leg.stay.is_mended or leg.stay.start == :repaired_in_place
+  leg.spell.is_mended or leg.spell.start == :repaired_in_place
 }
 
-pub spec fn ended_in_failure(life: Life) -> Bool { life.legs[life.legs.size - 1].stay.has_failed() }
+pub spec fn ended_in_failure(life: Life) -> Bool {
+  life.legs[life.legs.size - 1].spell.has_failed()
+}
 
 // The legs of all of a part's lives, end to end.
 spec fn legs_of(lives: [Life], part: Str) -> [Leg] {
@@ -225,7 +228,7 @@ spec fn restarts_are_told(lives: [Life], log: [Record], notes: [Note]) -> Bool {
     every i in 0..j {
       if lives[i].part == life.part and every k in i + 1..j { lives[k].part != life.part } {
         ended_in_failure(lives[i]) or any note in notes {
-          log.get(life.legs[0].stay.from)?.line == note.line
+          log.get(life.legs[0].spell.from)?.line == note.line
             and note.text == restart_text(life.part)
         }
       }
@@ -243,7 +246,7 @@ fn join_legs(
 
   // A part's lives hold every one of its legs, once and in order.
   claim every part: Text {
-    legs_of(result, part) == legs.filter(leg => leg.stay.part == part)
+    legs_of(result, part) == legs.filter(leg => leg.spell.part == part)
   }
 
   // Only a failure or a repair begins another life, so a part that just moves keeps the one it has.
@@ -277,13 +280,13 @@ fn join_legs(
   // A life holds only its own part's legs, and none after a failure.
   claim every life in result {
     every i, leg in life.legs {
-      leg.stay.part == life.part and (i == life.legs.size - 1 or not leg.stay.has_failed())
+      leg.spell.part == life.part and (i == life.legs.size - 1 or not leg.spell.has_failed())
     }
   }
 
   // No failure is lost or counted twice.
-  claim result.count(life => life.legs[life.legs.size - 1].stay.has_failed())
-    == legs.count(leg => leg.stay.has_failed())
+  claim result.count(life => life.legs[life.legs.size - 1].spell.has_failed())
+    == legs.count(leg => leg.spell.has_failed())
 
   var lives = List<Life>(), latest = Map<Text, Size>()
   for done, leg in legs {
@@ -293,13 +296,13 @@ fn join_legs(
 
     // No leg so far has been lost.
     invariant every part: Text {
-      legs_of(lives, part) == legs[..done].filter(earlier => earlier.stay.part == part)
+      legs_of(lives, part) == legs[..done].filter(earlier => earlier.spell.part == part)
     }
 
-    invariant lives.count(life => life.legs[life.legs.size - 1].stay.has_failed())
-      == legs[..done].count(earlier => earlier.stay.has_failed())
+    invariant lives.count(life => life.legs[life.legs.size - 1].spell.has_failed())
+      == legs[..done].count(earlier => earlier.spell.has_failed())
 
-    part = leg.stay.part
+    part = leg.spell.part
     previous = latest.get(part)
     if previous is some(index) and not leg.is_after_repair {
       spec before = lives
@@ -311,7 +314,7 @@ fn join_legs(
       }
     } else {
       if previous is some(index) and lives[index].fate() != :failed {
-        notes.push(Note { line: log[leg.stay.from].line, text: restart_text(part) })
+        notes.push(Note { line: log[leg.spell.from].line, text: restart_text(part) })
       }
 
       earlier = if previous is none { earlier_uses.get(part) else no_use } else { no_use }
@@ -325,16 +328,17 @@ fn join_legs(
 
 spec fn are_lives_of(
   lives: [Life],
-  all_stays: [Stay],
+  all_spells: [Spell],
   log: [Record],
   odometers: Map<Text, Odometer>,
 ) -> Bool {
   every part: Text {
     legs = legs_of(lives, part)
-    legs.map(leg => leg.stay)
-        == all_stays.filter(stay => stay.part == part and not is_set_aside(stay, log, odometers))
+    legs.map(leg => leg.spell) == all_spells.filter(
+      spell => spell.part == part and not is_set_aside(spell, log, odometers)
+    )
       and every leg in legs {
-        leg.use.hours.units == ran_during(leg.stay, log, odometers)
+        leg.use.hours.units == ran_during(leg.spell, log, odometers)
           and is_counted_or_unknown(leg, log, odometers)
       }
   }
@@ -357,9 +361,9 @@ spec fn count_earlier_use_once(
 
 // The records are as they were written, except that a removal has no reading if it's dated after
 // its part left.
-spec fn lacks_just_late_readings(log: [Record], written: [Record], all_stays: [Stay]) -> Bool {
+spec fn lacks_just_late_readings(log: [Record], written: [Record], all_spells: [Spell]) -> Bool {
   log.size == written.size and every step, record in written {
-    is_late = tracking.is_late_reading(written, record, step, all_stays)
+    is_late = tracking.is_late_reading(written, record, step, all_spells)
     log[step] == if is_late { Record { ..record, hours: none } } else { record }
   }
 }
@@ -367,14 +371,14 @@ spec fn lacks_just_late_readings(log: [Record], written: [Record], all_stays: [S
 pub fn rebuild(take written: Logbook) -> History {
   proved require records.are_by_date(written.records)
 
-  // The lives are made of just the stays and the hours that these records give.
+  // The lives are made of just the spells and the hours that these records give.
   claim any meters.odometers(read_from, _) returned odometers {
     any tracking.follow_parts(followed, _) returned tracks {
       log = read_from.records
       followed == old written.records
-        and lacks_just_late_readings(log, followed, tracks.ledger.stays)
+        and lacks_just_late_readings(log, followed, tracks.ledger.spells)
         and identical(result.odometers, odometers)
-        and are_lives_of(result.lives, tracks.ledger.stays, log, odometers)
+        and are_lives_of(result.lives, tracks.ledger.spells, log, odometers)
         and count_earlier_use_once(result.lives, log, odometers)
     }
   }
@@ -386,7 +390,7 @@ pub fn rebuild(take written: Logbook) -> History {
   }
 
   // The parts are followed before the meters are read, since a removal's reading counts only on the
-  // day that its part left, and it takes the stays to tell that day. No reading moves a part.
+  // day that its part left, and it takes the spells to tell that day. No reading moves a part.
   var tracking_notes = List<Note>()
   tracks = tracking.follow_parts(written.records, edit tracking_notes)
   ledger = tracks.ledger
@@ -395,15 +399,15 @@ pub fn rebuild(take written: Logbook) -> History {
   var notes = book.notes
   odometers = meters.odometers(book, edit notes)
   notes.append(tracking_notes)  // A row's notes about its meter come first.
-  legs = settle_repairs(ledger.stays, book.records, odometers, edit notes)
+  legs = settle_repairs(ledger.spells, book.records, odometers, edit notes)
   earlier_uses = earlier_use.by_part(book.records, odometers, edit notes)
   lives = join_legs(legs, earlier_uses, book.records, edit notes)
   prove every part: Text {
-    legs_of(lives, part).map(leg => leg.stay) == ledger.stays.filter(
-      stay => stay.part == part and not is_set_aside(stay, book.records, odometers)
+    legs_of(lives, part).map(leg => leg.spell) == ledger.spells.filter(
+      spell => spell.part == part and not is_set_aside(spell, book.records, odometers)
     )
   } by {
-    own_stays_are_kept(legs, ledger.stays, book.records, odometers, part)
+    own_spells_are_kept(legs, ledger.spells, book.records, odometers, part)
   }
 
   notes.sort_by_int(note => note.line)
@@ -412,7 +416,7 @@ pub fn rebuild(take written: Logbook) -> History {
     parts: book.parts,
     notes,
     record_count: book.records.size + book.copies,
-    inferred_removals: ledger.stays.count(stay => stay.end?.is_recorded == false),
+    inferred_removals: ledger.spells.count(spell => spell.end?.is_recorded == false),
     last_date: book.records.last()?.date,
     last_seen: book.last_seen(),
     odometers,

@@ -2,10 +2,10 @@
 import sim
 import time
 import ./cards { Card, Deck, Job, removals }
-import ./helpers { all_stays_of, history_of }
+import ./helpers { all_spells_of, history_of }
 import ./listings
 import ./records { Note, Reason }
-import ./stays { Stay }
+import ./spells { Spell }
 
 fn checked(rows: [Str]) -> List<Text> {
   listings.notes(history_of(rows)).lines().map(line => "{line}")
@@ -194,19 +194,19 @@ fn cards_for(batches: [List<Job>]) -> List<Card> {
   deck.deal(batches.join([]))
 }
 
-// Some cards, with the stays in A's lives and the notes that were made of them.
-data Outcome { cards: List<Card>, stays: List<Stay>, notes: List<Note> }
+// Some cards, with the spells in A's lives and the notes that were made of them.
+data Outcome { cards: List<Card>, spells: List<Spell>, notes: List<Note> }
 
 fn outcome_of(batches: [List<Job>]) -> Outcome {
   cards = cards_for(batches)
   history = history_of(cards)
   legs = history.lives.filter(life => life.part == "A").flat_map(life => life.legs)
-  Outcome { cards, stays: legs.map(leg => leg.stay), notes: history.notes }
+  Outcome { cards, spells: legs.map(leg => leg.spell), notes: history.notes }
 }
 
-// The lives leave out a stay from a repair to a removal that day, and this doesn't.
-fn Outcome.with_all_stays(self) -> Outcome {
-  Outcome { ..self, stays: all_stays_of(@cards).filter(stay => stay.part == "A") }
+// The lives leave out a spell from a repair to a removal that day, and this doesn't.
+fn Outcome.with_all_spells(self) -> Outcome {
+  Outcome { ..self, spells: all_spells_of(@cards).filter(spell => spell.part == "A") }
 }
 
 fn Outcome.says(self, step: Size, words: Str) -> Bool {
@@ -217,18 +217,18 @@ fn Outcome.is_within_a_week(self, earlier: Size, later: Size) -> Bool {
   time.days_between(@cards[earlier].date, @cards[later].date) <= 7
 }
 
-// The position of the last stay to have ended by this step, of those that its card names.
+// The position of the last spell to have ended by this step, of those that its card names.
 fn Outcome.last_ended(self, step: Size) -> Size? {
-  @stays.find_last_where(stay => {
-    stay.end is some(end) and end.step <= step and @cards[step].names(stay)
+  @spells.find_last_where(spell => {
+    spell.end is some(end) and end.step <= step and @cards[step].names(spell)
   })
 }
 
-// Whether a card states that this stay ended in a failure, or has a note that infers it.
+// Whether a card states that this spell ended in a failure, or has a note that infers it.
 fn Outcome.accounts_for(self, step: Size, index: Size) -> Bool {
   match @cards[step].job {
     :remove(:failed) => @last_ended(step) == index
-    :repair(none) if @stays[index].end?.step == step => true
+    :repair(none) if @spells[index].end?.step == step => true
     :repair(none) | :bench => @last_ended(step) == index and @says(step, "taken to have failed")
     else => false
   }
@@ -237,8 +237,8 @@ fn Outcome.accounts_for(self, step: Size, index: Size) -> Bool {
 test "every failure was written down, or else has a note" (batches: List<List<Job>>) {
   outcome = outcome_of(batches)
   steps = List.filled_by(outcome.cards.size, step => step)
-  for index, stay in outcome.stays {
-    if stay.has_failed() { expect steps.any(step => outcome.accounts_for(step, index)) }
+  for index, spell in outcome.spells {
+    if spell.has_failed() { expect steps.any(step => outcome.accounts_for(step, index)) }
   }
 }
 
@@ -246,16 +246,16 @@ test "a fitting, a removal or a repair that's inferred has a note on its own lin
   batches: List<List<Job>>,
 ) {
   outcome = outcome_of(batches)
-  for index, stay in outcome.stays {
-    if stay.start == :unrecorded { expect outcome.says(stay.from, "with no fitting recorded") }
-    if stay.end is some(end) {
-      expect outcome.says(end.step, "A must have left {stay.slot}") == not end.is_recorded
+  for index, spell in outcome.spells {
+    if spell.start == :unrecorded { expect outcome.says(spell.from, "with no fitting recorded") }
+    if spell.end is some(end) {
+      expect outcome.says(end.step, "A must have left {spell.slot}") == not end.is_recorded
     }
 
-    if not stay.follows_repair() and index > 0 and outcome.stays[index - 1].has_failed() {
-      failure = outcome.stays[index - 1].end else panic("a failed stay has ended")
+    if not spell.follows_repair() and index > 0 and outcome.spells[index - 1].has_failed() {
+      failure = outcome.spells[index - 1].end else panic("a failed spell has ended")
       expect outcome.cards[failure.step].is_repair()
-        or outcome.says(stay.from, "must have been repaired")
+        or outcome.says(spell.from, "must have been repaired")
     }
   }
 }
@@ -264,11 +264,11 @@ test "a part that's used after it failed has a repair on record, or else a note"
   batches: List<List<Job>>,
 ) {
   outcome = outcome_of(batches)
-  for index in 1..outcome.stays.size {
-    stay = outcome.stays[index]
-    if outcome.stays[index - 1].end is some(end) and end.reason == :failed {
-      expect outcome.cards[end.step..stay.from + 1].any(card => card.is_repair())
-        or outcome.says(stay.from, "must have been repaired")
+  for index in 1..outcome.spells.size {
+    spell = outcome.spells[index]
+    if outcome.spells[index - 1].end is some(end) and end.reason == :failed {
+      expect outcome.cards[end.step..spell.from + 1].any(card => card.is_repair())
+        or outcome.says(spell.from, "must have been repaired")
     }
   }
 }
@@ -277,13 +277,13 @@ test "every repair has its failure, or else a note that it has none" (batches: L
   outcome = outcome_of(batches)
   for step, card in outcome.cards {
     if not card.is_repair() { continue }
-    if outcome.last_ended(step) is some(index) and outcome.stays[index].has_failed() { continue }
+    if outcome.last_ended(step) is some(index) and outcome.spells[index].has_failed() { continue }
 
     expect outcome.says(step, "isn't counted") and not outcome.says(step, "taken to have failed")
   }
 }
 
-// Whether an earlier removal gave this reason for the same stay.
+// Whether an earlier removal gave this reason for the same spell.
 fn Outcome.was_given(self, reason: Reason, step: Size) -> Bool {
   reason != :unknown and any earlier in 0..step {
     @cards[earlier].job == :remove(reason) and @last_ended(earlier) == @last_ended(step)
@@ -294,8 +294,8 @@ test "every reason for a removal is in the lives, or else has a note" (batches: 
   outcome = outcome_of(batches)
   for step, card in outcome.cards {
     if card.job is :remove(reason) and reason != :unknown {
-      index = outcome.last_ended(step) else panic("a removal ends a stay")
-      end = outcome.stays[index].end else panic("that stay has ended")
+      index = outcome.last_ended(step) else panic("a removal ends a spell")
+      end = outcome.spells[index].end else panic("that spell has ended")
       if end.reason == reason { continue }
       expect outcome.says(step, "the first reason given stands")
         or outcome.says(step, "still counts as failed")
@@ -309,12 +309,12 @@ test "every reason for a removal is in the lives, or else has a note" (batches: 
 }
 
 test "a service has a note just when its part isn't in that slot" (batches: List<List<Job>>) {
-  outcome = outcome_of(batches).with_all_stays()
+  outcome = outcome_of(batches).with_all_spells()
   for step, card in outcome.cards {
     if card.job != service_job { continue }
-    is_there = outcome.stays.any(stay => {
-      has_left = stay.end is some(end) and end.step < step
-      stay.slot.device == card.device and stay.from < step and not has_left
+    is_there = outcome.spells.any(spell => {
+      has_left = spell.end is some(end) and end.step < step
+      spell.slot.device == card.device and spell.from < step and not has_left
     })
 
     expect outcome.says(step, "isn't known to be in {card.device}") == not is_there
@@ -332,14 +332,14 @@ test "a removal that's over a week after the part must have left gets a note" {
   ]
 }
 
-test "every removal ends a stay within a week of its date, or else has a note" (
+test "every removal ends a spell within a week of its date, or else has a note" (
   batches: List<List<Job>>,
 ) {
   outcome = outcome_of(batches)
   for step, card in outcome.cards {
     if card.job is not :remove(_) { continue }
-    index = outcome.last_ended(step) else panic("a removal ends a stay")
-    end = outcome.stays[index].end else panic("that stay has ended")
+    index = outcome.last_ended(step) else panic("a removal ends a spell")
+    end = outcome.spells[index].end else panic("that spell has ended")
     expect outcome.says(step, "date is set aside") == not outcome.is_within_a_week(end.step, step)
   }
 }
@@ -355,7 +355,7 @@ test "another repair over a week later, with no fitting between, gets a note" {
 }
 
 test "repairs over a week apart never share a failure without a note" (batches: List<List<Job>>) {
-  outcome = outcome_of(batches).with_all_stays()
+  outcome = outcome_of(batches).with_all_spells()
   for later, card in outcome.cards {
     if not card.is_repair() { continue }
     for earlier, other in outcome.cards[..later] {
@@ -374,7 +374,7 @@ test "a row notes that hours start again just if it begins a life after one that
   own = history.lives.filter(life => life.part == "A")
   var lines = List<Size>()
   for index in 1..own.size {
-    if own[index - 1].fate() != :failed { lines.push(own[index].legs[0].stay.from + 2) }
+    if own[index - 1].fate() != :failed { lines.push(own[index].legs[0].spell.from + 2) }
   }
 
   expect history.notes.filter(note => "{note.text}." == restarted).map(note => note.line) == lines

@@ -155,13 +155,13 @@ fn Row.note_unnamed_failure(self, edit notes: List<Note>) {
 }
 
 // Gives each name the spelling that it first had, so that "ACME" and "Acme" are one supplier.
-type Spellings { first: Map<(Column, Text), Text> = Map() }
+type KnownNames { first: Map<(Column, Text), Text> = Map() }
 
-fn Spellings.usual(edit self, column: Column, name: Str) -> Text {
+fn KnownNames.usual(edit self, column: Column, name: Str) -> Text {
   @first.get_or_insert((column, unicode.name_key(name)), name)
 }
 
-fn Spellings.row(edit self, line: Size, columns: [Column?], cells: [Text]) -> Row {
+fn KnownNames.row(edit self, line: Size, columns: [Column?], cells: [Text]) -> Row {
   var row = Row { line, cells: Map() }
   for position, heading in columns {
     column = heading else continue
@@ -211,13 +211,13 @@ fn first_slots(by_date: [Record]) -> Map<Text, Text> {
   names
 }
 
-fn Catalog.parts(self, by_date: [Record], edit spellings: Spellings) -> Map<Text, Part> {
+fn Catalog.parts(self, by_date: [Record], edit known_names: KnownNames) -> Map<Text, Part> {
   slots = first_slots(by_date)
   var parts = Map<Text, Part>()
   for part in @names {
     kind = @stated.get((part, :kind))?.name else slots.get(part) else "unknown"
     parts[part] = Part {
-      kind: spellings.usual(:kind, kind),
+      kind: known_names.usual(:kind, kind),
       supplier: @stated.get((part, :supplier))?.name,
     }
   }
@@ -285,7 +285,7 @@ fn row_key(cells: [Text]) -> Text {
 // What has been made of the rows so far.
 type Draft {
   header: Header,
-  spellings: Spellings = Spellings {},
+  known_names: KnownNames = KnownNames {},
   catalog: Catalog = Catalog {},
   first_lines: Map<Text, Size> = Map(),  // By row_key, for the rows that could be read.
   records: List<Record> = [],
@@ -309,7 +309,7 @@ fn Draft.add_record(edit self, row: Row, take key: Text) {
 // A row is blank, a copy, a record or a mistake.
 fn Draft.add_row(edit self, line: Size, cells: [Text]) {
   @header.mark_used(cells)
-  row = @spellings.row(line, @header.columns, cells)
+  row = @known_names.row(line, @header.columns, cells)
   if row.cells.is_empty() { return }
   key = row_key(cells)
   if @first_lines.get(key) is some(first_line) { return @add_copy(line, first_line) }
@@ -319,7 +319,7 @@ fn Draft.add_row(edit self, line: Size, cells: [Text]) {
 fn Draft.finish(take self) -> Logbook {
   if not @mistakes.is_empty() { fail Unreadable { mistakes: @mistakes } }
   @records.sort_by_int(record => record.date.day_number())
-  parts = @catalog.parts(@records, edit @spellings)
+  parts = @catalog.parts(@records, edit @known_names)
   @notes.append(@header.ignored_columns())
   Logbook { records: @records, copies: @copies, parts, notes: @notes }
 }

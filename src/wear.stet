@@ -12,9 +12,9 @@ data Tally { failures: Size = 0, timed_failures: Size = 0, hours: Hours = 0 }
 
 // A failure is the device's in which it happened, wherever else the part had been.
 fn Tally.add(edit self, leg: Leg) {
-  if leg.stay.has_failed() { @failures += 1 }
+  if leg.spell.has_failed() { @failures += 1 }
   if leg.use.basis == :unknown { return }
-  if leg.stay.has_failed() { @timed_failures += 1 }
+  if leg.spell.has_failed() { @timed_failures += 1 }
   @hours += leg.use.hours
 }
 
@@ -24,12 +24,12 @@ pub data Flag { device: Text, failures: Size, hours: Hours, expected: F64? }
 fn Flag.excess(self) -> F64 { F64(@failures) - (@expected else 0.0) }
 
 spec fn failures_in(device: Str, legs: [Leg]) -> Int {
-  legs.count(leg => leg.stay.slot.device == device and leg.stay.end?.reason == :failed)
+  legs.count(leg => leg.spell.slot.device == device and leg.spell.end?.reason == :failed)
 }
 
 // Whether a leg's hours are known, and are this device's. With no device, any will do.
 spec fn is_timed_in(device: Text?, leg: Leg) -> Bool {
-  leg.use.basis != :unknown and (device is none or device == leg.stay.slot.device)
+  leg.use.basis != :unknown and (device is none or device == leg.spell.slot.device)
 }
 
 spec fn hours_in(device: Text?, legs: [Leg]) -> Int {
@@ -37,7 +37,7 @@ spec fn hours_in(device: Text?, legs: [Leg]) -> Int {
 }
 
 spec fn timed_failures_in(device: Text?, legs: [Leg]) -> Int {
-  legs.count(leg => is_timed_in(device, leg) and leg.stay.end?.reason == :failed)
+  legs.count(leg => is_timed_in(device, leg) and leg.spell.end?.reason == :failed)
 }
 
 spec fn legs_of(lives: [Life]) -> [Leg] { lives.flat_map(life => life.legs) }
@@ -83,7 +83,7 @@ pub fn flag_devices(lives: [Life], repeats: Repeats) -> List<Flag> {
       invariant are_tallies_of(legs_of(lives[..done]) + life.legs[..at], fleet, by_device)
 
       fleet.add(leg)
-      by_device.get_or_insert(leg.stay.slot.device, Tally {}).add(leg)
+      by_device.get_or_insert(leg.spell.slot.device, Tally {}).add(leg)
     }
   }
 

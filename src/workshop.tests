@@ -176,13 +176,13 @@ test "in steady use, a part has hours for all of its days, however few were reco
   }
 
   for leg in history.lives.flat_map(life => life.legs) {
-    device = leg.stay.slot.device
+    device = leg.spell.slot.device
     own = cards.filter(card => card.job != :bench and card.device == device)
     if leg.use.basis == :unknown {
       days_read = own.filter(card => card.hours is not none).map(card => card.date.day)
-      expect leg.stay.start == :unrecorded or days_read.min() == days_read.max()
+      expect leg.spell.start == :unrecorded or days_read.min() == days_read.max()
     } else {
-      last = own.max_by(card => card.date) else panic("a stay begins at a record of its device")
+      last = own.max_by(card => card.date) else panic("a spell begins at a record of its device")
       days = (leg.to else last.date).day - leg.from.day
       expect leg.use.hours == Hours(days * daily[device])
     }

@@ -21,16 +21,16 @@ proof fn last_life_grows(before: [Life], after: [Life], index: Int, leg: Leg, pa
   }
 }
 
-proof fn own_stays_are_kept(
+proof fn own_spells_are_kept(
   legs: [Leg],
-  all_stays: [Stay],
+  all_spells: [Spell],
   log: [Record],
   odometers: Map<Text, Odometer>,
   part: Str,
 ) {
-  require legs.map(leg => leg.stay)
-    == all_stays.filter(stay => not is_set_aside(stay, log, odometers))
+  require legs.map(leg => leg.spell)
+    == all_spells.filter(spell => not is_set_aside(spell, log, odometers))
 
-  claim legs.filter(leg => leg.stay.part == part).map(leg => leg.stay)
-    == all_stays.filter(stay => stay.part == part and not is_set_aside(stay, log, odometers))
+  claim legs.filter(leg => leg.spell.part == part).map(leg => leg.spell)
+    == all_spells.filter(spell => spell.part == part and not is_set_aside(spell, log, odometers))
 }

@@ -1,8 +1,8 @@
 // Lemmas for the claims in tracking.stet.
 part of tracking
 
-// A later record doesn't change which stay an earlier one was about, or what it said of it.
-proof fn past_is_settled(event: Event, step: Int, before: [Stay], after: [Stay], now: Int) {
+// A later record doesn't change which spell an earlier one was about, or what it said of it.
+proof fn past_is_settled(event: Event, step: Int, before: [Spell], after: [Spell], now: Int) {
   require step < now, keeps_the_past(before, after, now)
 
   claim subject(event, step, after) == subject(event, step, before)
@@ -11,7 +11,7 @@ proof fn past_is_settled(event: Event, step: Int, before: [Stay], after: [Stay],
   }
 }
 
-proof fn reason_stays_right(log: [Record], now: Int, before: [Stay], after: [Stay], i: Int) {
+proof fn reason_spells_right(log: [Record], now: Int, before: [Spell], after: [Spell], i: Int) {
   require 0 <= now < log.size, 0 <= i < after.size
   require keeps_the_past(before, after, now), takes_reason(log[now].event, now, before, after, i)
   require i >= before.size or has_right_reason(log[..now], before, i)
