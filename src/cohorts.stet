@@ -36,7 +36,7 @@ fn observe(life: Life) -> Observation? {
   claim if result is some(seen) {
     seen.from == life.earlier.hours
       and seen.hours == life.hours()
-      and seen.has_failed == (life.last_leg().spell.end is some(end) and end.reason == :failed)
+      and seen.has_failed == (life.last_spell().tracked.end is some(end) and end.reason == :failed)
   }
 
   if life.basis() == :unknown { return none }
@@ -53,12 +53,13 @@ pub data Cohort {
 // ended in one.
 spec fn describes(seen: Observation, life: Life) -> Bool {
   seen.from == life.earlier.hours
-    and seen.hours.units == life.earlier.hours.units + life.legs.sum(leg => leg.use.hours.units)
+    and seen.hours.units
+      == life.earlier.hours.units + life.spells.sum(spell => spell.use.hours.units)
     and seen.has_failed == lives.ended_in_failure(life)
 }
 
 spec fn is_timed(life: Life) -> Bool {
-  life.earlier.basis != :unknown and every leg in life.legs { leg.use.basis != :unknown }
+  life.earlier.basis != :unknown and every spell in life.spells { spell.use.basis != :unknown }
 }
 
 // The sample has one observation for each of these lives whose hours are known, and no others.

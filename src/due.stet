@@ -50,16 +50,16 @@ pub data Unseen { life: Life, limit: Hours, last_record: time.Date }
 // Returns the date of the last record of a part's device, if that's over a year old.
 fn stale_record(history: History, life: Life) -> time.Date? {
   last_date = try history.last_date
-  last_record = history.last_seen[life.last_leg().spell.slot.device]
+  last_record = history.last_seen[life.last_spell().tracked.slot.device]
   if time.days_between(last_record, last_date) > days_in_a_year { last_record } else { none }
 }
 
 // The last record of the device that a part is still in, if that's over a year old.
 spec fn unseen_since(history: History, life: Life) -> time.Date? {
-  spell = life.legs[life.legs.size - 1].spell
-  last_record = try history.last_seen.get(spell.slot.device)
+  tracked = life.spells[life.spells.size - 1].tracked
+  last_record = try history.last_seen.get(tracked.slot.device)
   days = (try history.last_date).day_number() - last_record.day_number()
-  if spell.end is none and days > 365 { last_record } else { none }
+  if tracked.end is none and days > 365 { last_record } else { none }
 }
 
 spec fn may_be_due(
@@ -75,12 +75,12 @@ spec fn may_be_due(
 
 // Whether a part in use will have run what's left of its limit by this date, with no rounding.
 spec fn will_reach(history: History, life: Life, limit: Hours, date: time.Date) -> Bool {
-  spell = life.legs[life.legs.size - 1].spell
-  odometer = history.odometers.get(spell.slot.device) else return false
-  last_record = history.last_seen.get(spell.slot.device) else return false
-  left = limit.units - life.earlier.hours.units - life.legs.sum(leg => leg.use.hours.units)
+  tracked = life.spells[life.spells.size - 1].tracked
+  odometer = history.odometers.get(tracked.slot.device) else return false
+  last_record = history.last_seen.get(tracked.slot.device) else return false
+  left = limit.units - life.earlier.hours.units - life.spells.sum(spell => spell.use.hours.units)
   days = date.day_number() - last_record.day_number()
-  spell.end is none and days >= 0 and (left <= 0 or odometer.would_run(left, days))
+  tracked.end is none and days >= 0 and (left <= 0 or odometer.would_run(left, days))
 }
 
 pub data DueLists {
@@ -97,7 +97,7 @@ pub fn due_lists(
   // A part that's still in a device is on the due list once it may have reached its limit.
   claim every life in kind.lives {
     every limit: Hours {
-      if life.legs[life.legs.size - 1].spell.end is none
+      if life.spells[life.spells.size - 1].tracked.end is none
           and has_limit(history, advice, life, limit)
           and not is_younger(history, life, limit, until) {
         is_listed(result.due, life, limit)
@@ -106,7 +106,9 @@ pub fn due_lists(
   }
 
   // A part that has come out is never on it.
-  claim every part in result.due { part.life.legs[part.life.legs.size - 1].spell.end is none }
+  claim every part in result.due {
+    part.life.spells[part.life.spells.size - 1].tracked.end is none
+  }
 
   // Nor is one that's known to be younger than its limit.
   claim every part in result.due {

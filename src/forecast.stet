@@ -5,7 +5,7 @@ import ./lives { History, Life }
 import ./meters { Use }
 import ./records { Hours }
 
-spec fn device_of(life: Life) -> Text { life.legs[life.legs.size - 1].spell.slot.device }
+spec fn device_of(life: Life) -> Text { life.spells[life.spells.size - 1].tracked.slot.device }
 
 pub spec fn days_ahead(history: History, life: Life, until: time.Date?) -> Int {
   date = until else return 0
@@ -15,7 +15,7 @@ pub spec fn days_ahead(history: History, life: Life, until: time.Date?) -> Int {
 
 // Hours are in hundredths here.
 pub spec fn ran_so_far(life: Life) -> Int {
-  life.earlier.hours.units + life.legs.sum(leg => leg.use.hours.units)
+  life.earlier.hours.units + life.spells.sum(spell => spell.use.hours.units)
 }
 
 pub spec fn ran_by(history: History, life: Life, until: time.Date?) -> Int {
@@ -24,7 +24,7 @@ pub spec fn ran_by(history: History, life: Life, until: time.Date?) -> Int {
 }
 
 pub spec fn is_known_so_far(life: Life) -> Bool {
-  life.earlier.basis != :unknown and life.legs.all(leg => leg.use.basis != :unknown)
+  life.earlier.basis != :unknown and life.spells.all(spell => spell.use.basis != :unknown)
 }
 
 pub spec fn is_known_by(history: History, life: Life, until: time.Date?) -> Bool {
@@ -35,7 +35,7 @@ pub spec fn is_known_by(history: History, life: Life, until: time.Date?) -> Bool
 
 fn days_to_add(history: History, life: Life, until: time.Date?) -> Int {
   date = until else return 0
-  time.days_between(history.last_seen[life.last_leg().spell.slot.device], date)
+  time.days_between(history.last_seen[life.last_spell().tracked.slot.device], date)
 }
 
 // The date can't be before the device's last record.
@@ -54,7 +54,7 @@ pub fn use_by(history: History, life: Life, until: time.Date?) -> Use {
   days = days_to_add(history, life, until)
   if days == 0 { return so_far }
 
-  ahead = history.odometers[life.last_leg().spell.slot.device].estimate(days)
+  ahead = history.odometers[life.last_spell().tracked.slot.device].estimate(days)
   Use { hours: so_far.hours + ahead.hours, basis: meters.worse(so_far.basis, ahead.basis) }
 }
 

@@ -104,7 +104,7 @@ test "a late removal gives a repair no more time to be about that spell" {
     "2026-03-09,repair,P1,battery,A",
   ])
 
-  expect history.lives[0].legs.map(leg => leg.spell.slot.device) == ["P1", "P2", "P1"]
+  expect history.lives[0].spells.map(spell => spell.tracked.slot.device) == ["P1", "P2", "P1"]
 }
 
 // Any row about one of two parts, up to 9 days after the last row.

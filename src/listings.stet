@@ -3,7 +3,7 @@ import csv
 import printf
 import unicode
 import ./cohorts
-import ./lives { History, Leg, Life }
+import ./lives { History, MeasuredSpell, Life }
 import ./meters { Basis, no_use }
 import ./records { Hours }
 
@@ -28,11 +28,11 @@ pub fn marked_hours(hours: Hours, basis: Basis) -> Text {
   }
 }
 
-fn start_date(leg: Leg) -> Text {
-  if leg.spell.start == :unrecorded { "" } else { "{leg.from}" }
+fn start_date(spell: MeasuredSpell) -> Text {
+  if spell.tracked.start == :unrecorded { "" } else { "{spell.from}" }
 }
 
-fn end_date(leg: Leg) -> Text { leg.to.map(date => "{date}") else "" }
+fn end_date(spell: MeasuredSpell) -> Text { spell.to.map(date => "{date}") else "" }
 
 fn hours_cell(hours: Hours, basis: Basis) -> Text {
   if basis == :unknown { "" } else { records.exact(hours) }
@@ -46,15 +46,15 @@ pub fn lives_csv(history: History) -> Text {
   ])
 
   for life in history.lives {
-    var devices = life.legs.map(leg => leg.spell.slot.device)
+    var devices = life.spells.map(spell => spell.tracked.slot.device)
     devices.dedup()
     out.write_row([
       life.part,
       history.kind_of(life),
       history.supplier_of(life),
       if life.is_repaired { "repaired" } else { "new" },
-      start_date(life.legs[0]),
-      end_date(life.last_leg()),
+      start_date(life.spells[0]),
+      end_date(life.last_spell()),
       hours_cell(life.hours(), life.basis()),
       life.basis().name,
       life.fate().name,
@@ -89,14 +89,14 @@ pub fn curves_csv(history: History) -> Text {
   out.take_text()
 }
 
-fn leg_row(leg: Leg) -> List<Text> {
-  is_inferred = leg.spell.end?.is_recorded == false
+fn spell_row(spell: MeasuredSpell) -> List<Text> {
+  is_inferred = spell.tracked.end?.is_recorded == false
   [
-    "  {leg.spell.slot}",
-    if leg.spell.start == :unrecorded { "unknown" } else { start_date(leg) },
-    if is_inferred { "by {end_date(leg)}" } else { end_date(leg) },
-    marked_hours(leg.use.hours, leg.use.basis),
-    if is_inferred { "{leg.fate().label} (removal inferred)" } else { leg.fate().label },
+    "  {spell.tracked.slot}",
+    if spell.tracked.start == :unrecorded { "unknown" } else { start_date(spell) },
+    if is_inferred { "by {end_date(spell)}" } else { end_date(spell) },
+    marked_hours(spell.use.hours, spell.use.basis),
+    if is_inferred { "{spell.fate().label} (removal inferred)" } else { spell.fate().label },
   ]
 }
 
@@ -116,7 +116,7 @@ pub fn part_story(history: History, name: Str) -> Text? {
     }
 
     var rows: List<List<Text>> = [["  slot", "from", "to", "hours", "outcome"]]
-    for leg in life.legs { rows.push(leg_row(leg)) }
+    for spell in life.spells { rows.push(spell_row(spell)) }
     text.add(unicode.format_table(rows, [:left, :left, :left, :right]))
   }
 

@@ -9,9 +9,9 @@ import ./records { Hours, Logbook, Note, Part, Record }
 import ./spells { Spell }
 import ./tracking
 
-// A spell, with its dates and the hours that its device ran meanwhile.
-pub data Leg {
-  spell: Spell,
+// A spell as it was tracked, with its dates and the hours that its device ran meanwhile.
+pub data MeasuredSpell {
+  tracked: Spell,
   from: time.Date,
   to: time.Date?,
   use: Use,
@@ -26,8 +26,8 @@ pub table Fate | label: Str {
   unexplained  | "removed unexplained"
 }
 
-pub fn Leg.fate(self) -> Fate {
-  end = @spell.end else return :in_use
+pub fn MeasuredSpell.fate(self) -> Fate {
+  end = @tracked.end else return :in_use
   match end.reason {
     :failed => :failed
     :precaution => :precaution
@@ -36,33 +36,36 @@ pub fn Leg.fate(self) -> Fate {
   }
 }
 
-// `earlier` is what the part ran before the records began. It's in no leg, since no device ran it.
-pub data Life { part: Text, is_repaired: Bool, earlier: Use, legs: List<Leg> } where legs.size > 0
+// `earlier` is what the part ran before the records began. It's in no spell, since no device ran
+// it.
+pub data Life { part: Text, is_repaired: Bool, earlier: Use, spells: List<MeasuredSpell> }
+  where spells.size > 0
 
-pub fn Life.last_leg(self) -> read Leg { @legs[@legs.size - 1] }
+pub fn Life.last_spell(self) -> read MeasuredSpell { @spells[@spells.size - 1] }
 
 pub fn Life.fate(self) -> Fate {
   // A part that's still in its slot, or came out for any other reason, isn't a failure.
   claim (result == :failed)
-    == (@legs[@legs.size - 1].spell.end is some(end) and end.reason == :failed)
+    == (@spells[@spells.size - 1].tracked.end is some(end) and end.reason == :failed)
 
-  @last_leg().fate()
+  @last_spell().fate()
 }
 
 // If the basis is unknown, these are just the hours that are known.
 pub fn Life.hours(self) -> Hours {
-  claim result.units == @earlier.hours.units + @legs.sum(leg => leg.use.hours.units)
+  claim result.units == @earlier.hours.units + @spells.sum(spell => spell.use.hours.units)
 
-  @earlier.hours + @legs.sum(leg => leg.use.hours)
+  @earlier.hours + @spells.sum(spell => spell.use.hours)
 }
 
 pub fn Life.basis(self) -> Basis {
   claim (result == :unknown)
-    == (@earlier.basis == :unknown or @legs.any(leg => leg.use.basis == :unknown))
-  claim (result == :read) == (@earlier.basis == :read and @legs.all(leg => leg.use.basis == :read))
+    == (@earlier.basis == :unknown or @spells.any(spell => spell.use.basis == :unknown))
+  claim (result == :read)
+    == (@earlier.basis == :read and @spells.all(spell => spell.use.basis == :read))
 
   var basis = @earlier.basis
-  for leg in @legs { basis = meters.worse(basis, leg.use.basis) }
+  for spell in @spells { basis = meters.worse(basis, spell.use.basis) }
   basis
 }
 
@@ -94,10 +97,14 @@ spec fn ran_during(spell: Spell, log: [Record], odometers: Map<Text, Odometer>) 
 }
 
 // Days that can't be estimated never pass for days without use.
-spec fn is_counted_or_unknown(leg: Leg, log: [Record], odometers: Map<Text, Odometer>) -> Bool {
-  end = leg.spell.end else return true
-  leg.use.basis == :unknown
-    or (odometers.get(leg.spell.slot.device) is some(odometer)
+spec fn is_counted_or_unknown(
+  spell: MeasuredSpell,
+  log: [Record],
+  odometers: Map<Text, Odometer>,
+) -> Bool {
+  end = spell.tracked.end else return true
+  spell.use.basis == :unknown
+    or (odometers.get(spell.tracked.slot.device) is some(odometer)
       and log.get(end.step) is some(record)
       and odometer.can_tell(record.date))
 }
@@ -111,87 +118,94 @@ spec fn is_set_aside(spell: Spell, log: [Record], odometers: Map<Text, Odometer>
     and (end.reason == :failed or ran_during(spell, log, odometers) == 0)
 }
 
-fn measure(spell: Spell, log: [Record], odometer: Odometer) -> Leg {
-  from = Point { step: spell.from, date: log[spell.from].date }
-  to = spell.end.map(end => Point { step: end.step, date: log[end.step].date })
+fn measure(tracked: Spell, log: [Record], odometer: Odometer) -> MeasuredSpell {
+  from = Point { step: tracked.from, date: log[tracked.from].date }
+  to = tracked.end.map(end => Point { step: end.step, date: log[end.step].date })
   var use = odometer.use_between(from, to else odometer.last_point())
-  if spell.end?.is_recorded == false { use.basis = meters.worse(use.basis, :estimated) }
-  if spell.start == :unrecorded { use.basis = :unknown }
-  Leg { spell, from: from.date, to: to?.date, use }
+  if tracked.end?.is_recorded == false { use.basis = meters.worse(use.basis, :estimated) }
+  if tracked.start == :unrecorded { use.basis = :unknown }
+  MeasuredSpell { tracked, from: from.date, to: to?.date, use }
 }
 
 // A spell from a repair to a removal that day is no second failure, but may hold hours of use.
-fn counts_toward_life(log: [Record], leg: Leg) -> Bool {
-  not tracking.is_same_fault(log, leg.spell) or (leg.use.hours > 0 and not leg.spell.has_failed())
+fn counts_toward_life(log: [Record], spell: MeasuredSpell) -> Bool {
+  not tracking.is_same_fault(log, spell.tracked)
+    or (spell.use.hours > 0 and not spell.tracked.has_failed())
 }
 
-fn note_second_failure(log: [Record], leg: Leg, edit notes: List<Note>) {
-  spell = leg.spell
-  end = spell.end else panic("a failed spell has ended")
+fn note_second_failure(log: [Record], spell: MeasuredSpell, edit notes: List<Note>) {
+  tracked = spell.tracked
+  end = tracked.end else panic("a failed spell has ended")
   notes.push(Note {
-    line: log[spell.from].line,
-    text: "{spell.part} failed twice that day, which counts as once",
+    line: log[tracked.from].line,
+    text: "{tracked.part} failed twice that day, which counts as once",
   })
 
-  if leg.use.hours > 0 {
-    hours = records.exact(leg.use.hours)
-    text = "{spell.part}'s hours since that day's repair are set aside: {hours}"
+  if spell.use.hours > 0 {
+    hours = records.exact(spell.use.hours)
+    text = "{tracked.part}'s hours since that day's repair are set aside: {hours}"
     notes.push(Note { line: log[end.step].line, text })
   }
 }
 
-// Whether the last of these legs that's this part's ended in a failure.
-spec fn last_failed(legs: [Leg], part: Str) -> Bool {
-  legs.find_last_where(leg => leg.spell.part == part) is some(last)
-    and legs[last].spell.has_failed()
+// Whether the last of these spells that's this part's ended in a failure.
+spec fn last_failed(spells: [MeasuredSpell], part: Str) -> Bool {
+  spells.find_last_where(spell => spell.tracked.part == part) is some(last)
+    and spells[last].tracked.has_failed()
 }
 
-spec fn are_repairs_marked(legs: [Leg]) -> Bool {
-  every i, leg in legs {
-    leg.is_after_repair == (follows_repair(leg) or last_failed(legs[..i], leg.spell.part))
+spec fn are_repairs_marked(spells: [MeasuredSpell]) -> Bool {
+  every i, spell in spells {
+    spell.is_after_repair == (follows_repair(spell) or last_failed(spells[..i], spell.tracked.part))
   }
 }
 
-// How a part's legs so far have left it.
+// How a part's spells so far have left it.
 type Condition =
   | sound
   | broken
-  | mended  // It failed, and the leg that followed its repair was set aside.
+  | mended  // It failed, and the spell that followed its repair was set aside.
 
-// Returns the legs that the lives are made of, and marks those that come after a repair. A part
+// Returns the spells that the lives are made of, and marks those that come after a repair. A part
 // that has failed and is in a slot again must have been repaired.
 fn settle_repairs(
   all_spells: [Spell],
   log: [Record],
   odometers: Map<Text, Odometer>,
   edit notes: List<Note>,
-) -> List<Leg> {
-  claim result.map(leg => leg.spell)
+) -> List<MeasuredSpell> {
+  claim result.map(spell => spell.tracked)
     == all_spells.filter(spell => not is_set_aside(spell, log, odometers))
 
   // A part gains its device's hours while it's there, and none on the shelf.
-  claim every leg in result { leg.use.hours.units == ran_during(leg.spell, log, odometers) }
-  claim every leg in result { is_counted_or_unknown(leg, log, odometers) }
+  claim every spell in result {
+    spell.use.hours.units == ran_during(spell.tracked, log, odometers)
+  }
+
+  claim every spell in result { is_counted_or_unknown(spell, log, odometers) }
 
   // A part that turned up in a slot never passes for one whose hours are known.
-  claim every leg in result { leg.spell.start != :unrecorded or leg.use.basis == :unknown }
+  claim every spell in result {
+    spell.tracked.start != :unrecorded or spell.use.basis == :unknown
+  }
+
   claim are_repairs_marked(result)
 
-  var kept = List<Leg>(), conditions = Map<Text, Condition>()
-  for spell in all_spells {
-    leg = measure(spell, log, odometers[spell.slot.device])
-    edit condition = conditions.get_or_insert(spell.part, :sound)
-    if counts_toward_life(log, leg) {
-      if condition == :broken and not spell.follows_repair() {
-        text = "{spell.part} had failed, so it must have been repaired"
-        notes.push(Note { line: log[spell.from].line, text })
+  var kept = List<MeasuredSpell>(), conditions = Map<Text, Condition>()
+  for tracked in all_spells {
+    spell = measure(tracked, log, odometers[tracked.slot.device])
+    edit condition = conditions.get_or_insert(tracked.part, :sound)
+    if counts_toward_life(log, spell) {
+      if condition == :broken and not tracked.follows_repair() {
+        text = "{tracked.part} had failed, so it must have been repaired"
+        notes.push(Note { line: log[tracked.from].line, text })
       }
 
-      is_after_repair = condition != :sound or spell.follows_repair()
-      condition = if spell.has_failed() { :broken } else { :sound }
-      kept.push(Leg { ..leg, is_after_repair })
-    } else if spell.has_failed() {
-      note_second_failure(log, leg, edit notes)
+      is_after_repair = condition != :sound or tracked.follows_repair()
+      condition = if tracked.has_failed() { :broken } else { :sound }
+      kept.push(MeasuredSpell { ..spell, is_after_repair })
+    } else if tracked.has_failed() {
+      note_second_failure(log, spell, edit notes)
     } else if condition == :broken {
       condition = :mended
     }
@@ -200,17 +214,17 @@ fn settle_repairs(
   kept
 }
 
-spec fn follows_repair(leg: Leg) -> Bool {
-  leg.spell.is_mended or leg.spell.start == :repaired_in_place
+spec fn follows_repair(spell: MeasuredSpell) -> Bool {
+  spell.tracked.is_mended or spell.tracked.start == :repaired_in_place
 }
 
 pub spec fn ended_in_failure(life: Life) -> Bool {
-  life.legs[life.legs.size - 1].spell.has_failed()
+  life.spells[life.spells.size - 1].tracked.has_failed()
 }
 
-// The legs of all of a part's lives, end to end.
-spec fn legs_of(lives: [Life], part: Str) -> [Leg] {
-  lives.flat_map(life => if life.part == part { life.legs } else { [] })
+// The spells of all of a part's lives, end to end.
+spec fn spells_of(lives: [Life], part: Str) -> [MeasuredSpell] {
+  lives.flat_map(life => if life.part == part { life.spells } else { [] })
 }
 
 // Whether the life at this position is its part's first.
@@ -228,7 +242,7 @@ spec fn restarts_are_told(lives: [Life], log: [Record], notes: [Note]) -> Bool {
     every i in 0..j {
       if lives[i].part == life.part and every k in i + 1..j { lives[k].part != life.part } {
         ended_in_failure(lives[i]) or any note in notes {
-          log.get(life.legs[0].spell.from)?.line == note.line
+          log.get(life.spells[0].tracked.from)?.line == note.line
             and note.text == restart_text(life.part)
         }
       }
@@ -236,24 +250,24 @@ spec fn restarts_are_told(lives: [Life], log: [Record], notes: [Note]) -> Bool {
   }
 }
 
-fn join_legs(
-  legs: [Leg],
+fn join_spells(
+  spells: [MeasuredSpell],
   earlier_uses: Map<Text, Use>,
   log: [Record],
   edit notes: List<Note>,
 ) -> List<Life> {
-  proved require are_repairs_marked(legs)
+  proved require are_repairs_marked(spells)
 
-  // A part's lives hold every one of its legs, once and in order.
+  // A part's lives hold every one of its spells, once and in order.
   claim every part: Text {
-    legs_of(result, part) == legs.filter(leg => leg.spell.part == part)
+    spells_of(result, part) == spells.filter(spell => spell.tracked.part == part)
   }
 
   // Only a failure or a repair begins another life, so a part that just moves keeps the one it has.
   claim every j, life in result {
     every i in 0..j {
       if result[i].part == life.part and every k in i + 1..j { result[k].part != life.part } {
-        ended_in_failure(result[i]) or follows_repair(life.legs[0])
+        ended_in_failure(result[i]) or follows_repair(life.spells[0])
       }
     }
   }
@@ -263,7 +277,7 @@ fn join_legs(
   // A life is a new part's just if it's the part's first, and no repair came before it.
   claim every j, life in result {
     life.is_repaired
-      == (follows_repair(life.legs[0]) or any i in 0..j { result[i].part == life.part })
+      == (follows_repair(life.spells[0]) or any i in 0..j { result[i].part == life.part })
   }
 
   // Earlier use counts once, in the part's first life.
@@ -274,52 +288,54 @@ fn join_legs(
 
   // No life goes on across a repair.
   claim every life in result {
-    every i in 1..life.legs.size { not follows_repair(life.legs[i]) }
+    every i in 1..life.spells.size { not follows_repair(life.spells[i]) }
   }
 
-  // A life holds only its own part's legs, and none after a failure.
+  // A life holds only its own part's spells, and none after a failure.
   claim every life in result {
-    every i, leg in life.legs {
-      leg.spell.part == life.part and (i == life.legs.size - 1 or not leg.spell.has_failed())
+    every i, spell in life.spells {
+      spell.tracked.part == life.part
+        and (i == life.spells.size - 1 or not spell.tracked.has_failed())
     }
   }
 
   // No failure is lost or counted twice.
-  claim result.count(life => life.legs[life.legs.size - 1].spell.has_failed())
-    == legs.count(leg => leg.spell.has_failed())
+  claim result.count(life => life.spells[life.spells.size - 1].tracked.has_failed())
+    == spells.count(spell => spell.tracked.has_failed())
 
   var lives = List<Life>(), latest = Map<Text, Size>()
-  for done, leg in legs {
+  for done, spell in spells {
     invariant every part, index in latest { index < lives.size and lives[index].part == part }
     invariant every i, life in lives { latest.get(life.part) is some(index) and i <= index }
     invariant restarts_are_told(lives, log, notes)
 
-    // No leg so far has been lost.
+    // No spell so far has been lost.
     invariant every part: Text {
-      legs_of(lives, part) == legs[..done].filter(earlier => earlier.spell.part == part)
+      spells_of(lives, part) == spells[..done].filter(earlier => earlier.tracked.part == part)
     }
 
-    invariant lives.count(life => life.legs[life.legs.size - 1].spell.has_failed())
-      == legs[..done].count(earlier => earlier.spell.has_failed())
+    invariant lives.count(life => life.spells[life.spells.size - 1].tracked.has_failed())
+      == spells[..done].count(earlier => earlier.tracked.has_failed())
 
-    part = leg.spell.part
+    part = spell.tracked.part
     previous = latest.get(part)
-    if previous is some(index) and not leg.is_after_repair {
+    if previous is some(index) and not spell.is_after_repair {
       spec before = lives
-      lives[index].legs.push(leg)
+      lives[index].spells.push(spell)
       prove every other: Text {
-        legs_of(lives, other) == legs_of(before, other) + if other == part { [leg] } else { [] }
+        spells_of(lives, other)
+          == spells_of(before, other) + if other == part { [spell] } else { [] }
       } by {
-        last_life_grows(before, lives, index, leg, other)
+        last_life_grows(before, lives, index, spell, other)
       }
     } else {
       if previous is some(index) and lives[index].fate() != :failed {
-        notes.push(Note { line: log[leg.spell.from].line, text: restart_text(part) })
+        notes.push(Note { line: log[spell.tracked.from].line, text: restart_text(part) })
       }
 
       earlier = if previous is none { earlier_uses.get(part) else no_use } else { no_use }
       latest[part] = lives.size
-      lives.push(Life { part, is_repaired: leg.is_after_repair, earlier, legs: [leg] })
+      lives.push(Life { part, is_repaired: spell.is_after_repair, earlier, spells: [spell] })
     }
   }
 
@@ -333,13 +349,13 @@ spec fn are_lives_of(
   odometers: Map<Text, Odometer>,
 ) -> Bool {
   every part: Text {
-    legs = legs_of(lives, part)
-    legs.map(leg => leg.spell) == all_spells.filter(
+    spells = spells_of(lives, part)
+    spells.map(spell => spell.tracked) == all_spells.filter(
       spell => spell.part == part and not is_set_aside(spell, log, odometers)
     )
-      and every leg in legs {
-        leg.use.hours.units == ran_during(leg.spell, log, odometers)
-          and is_counted_or_unknown(leg, log, odometers)
+      and every spell in spells {
+        spell.use.hours.units == ran_during(spell.tracked, log, odometers)
+          and is_counted_or_unknown(spell, log, odometers)
       }
   }
 }
@@ -399,15 +415,15 @@ pub fn rebuild(take written: Logbook) -> History {
   var notes = book.notes
   odometers = meters.odometers(book, edit notes)
   notes.append(tracking_notes)  // A row's notes about its meter come first.
-  legs = settle_repairs(ledger.spells, book.records, odometers, edit notes)
+  spells = settle_repairs(ledger.spells, book.records, odometers, edit notes)
   earlier_uses = earlier_use.by_part(book.records, odometers, edit notes)
-  lives = join_legs(legs, earlier_uses, book.records, edit notes)
+  lives = join_spells(spells, earlier_uses, book.records, edit notes)
   prove every part: Text {
-    legs_of(lives, part).map(leg => leg.spell) == ledger.spells.filter(
+    spells_of(lives, part).map(spell => spell.tracked) == ledger.spells.filter(
       spell => spell.part == part and not is_set_aside(spell, book.records, odometers)
     )
   } by {
-    own_spells_are_kept(legs, ledger.spells, book.records, odometers, part)
+    own_spells_are_kept(spells, ledger.spells, book.records, odometers, part)
   }
 
   notes.sort_by_int(note => note.line)

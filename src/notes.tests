@@ -200,8 +200,8 @@ data Outcome { cards: List<Card>, spells: List<Spell>, notes: List<Note> }
 fn outcome_of(batches: [List<Job>]) -> Outcome {
   cards = cards_for(batches)
   history = history_of(cards)
-  legs = history.lives.filter(life => life.part == "A").flat_map(life => life.legs)
-  Outcome { cards, spells: legs.map(leg => leg.spell), notes: history.notes }
+  spells = history.lives.filter(life => life.part == "A").flat_map(life => life.spells)
+  Outcome { cards, spells: spells.map(spell => spell.tracked), notes: history.notes }
 }
 
 // The lives leave out a spell from a repair to a removal that day, and this doesn't.
@@ -374,7 +374,7 @@ test "a row notes that hours start again just if it begins a life after one that
   own = history.lives.filter(life => life.part == "A")
   var lines = List<Size>()
   for index in 1..own.size {
-    if own[index - 1].fate() != :failed { lines.push(own[index].legs[0].spell.from + 2) }
+    if own[index - 1].fate() != :failed { lines.push(own[index].spells[0].tracked.from + 2) }
   }
 
   expect history.notes.filter(note => "{note.text}." == restarted).map(note => note.line) == lines

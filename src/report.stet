@@ -199,7 +199,7 @@ fn due_section(due: [Due], until: time.Date?) -> Text {
   var rows: List<List<Text>> = [["part", "slot", "hours", "limit"]]
   for part in due {
     life = part.life
-    slot = life.last_leg().spell.slot
+    slot = life.last_spell().tracked.slot
     rows.push([
       life.part,
       "{slot}",
@@ -219,7 +219,7 @@ fn unseen_section(unseen: [Unseen]) -> Text {
     life = part.life
     rows.push([
       life.part,
-      "{life.last_leg().spell.slot}",
+      "{life.last_spell().tracked.slot}",
       "{part.last_record}",
       marked_hours(life.hours(), life.basis()),
       whole_hours(part.limit),

@@ -1,5 +1,5 @@
 // Finds the devices that keep wearing out one kind of part.
-import ./lives { Leg, Life }
+import ./lives { MeasuredSpell, Life }
 import ./records { Hours }
 
 pub type Repeats = Int where it >= 2
@@ -11,11 +11,11 @@ const min_ratio = 2
 data Tally { failures: Size = 0, timed_failures: Size = 0, hours: Hours = 0 }
 
 // A failure is the device's in which it happened, wherever else the part had been.
-fn Tally.add(edit self, leg: Leg) {
-  if leg.spell.has_failed() { @failures += 1 }
-  if leg.use.basis == :unknown { return }
-  if leg.spell.has_failed() { @timed_failures += 1 }
-  @hours += leg.use.hours
+fn Tally.add(edit self, spell: MeasuredSpell) {
+  if spell.tracked.has_failed() { @failures += 1 }
+  if spell.use.basis == :unknown { return }
+  if spell.tracked.has_failed() { @timed_failures += 1 }
+  @hours += spell.use.hours
 }
 
 // `expected` is how many failures the other devices have in as many hours, if that can be told.
@@ -23,43 +23,45 @@ pub data Flag { device: Text, failures: Size, hours: Hours, expected: F64? }
 
 fn Flag.excess(self) -> F64 { F64(@failures) - (@expected else 0.0) }
 
-spec fn failures_in(device: Str, legs: [Leg]) -> Int {
-  legs.count(leg => leg.spell.slot.device == device and leg.spell.end?.reason == :failed)
+spec fn failures_in(device: Str, spells: [MeasuredSpell]) -> Int {
+  spells.count(
+    spell => spell.tracked.slot.device == device and spell.tracked.end?.reason == :failed
+  )
 }
 
-// Whether a leg's hours are known, and are this device's. With no device, any will do.
-spec fn is_timed_in(device: Text?, leg: Leg) -> Bool {
-  leg.use.basis != :unknown and (device is none or device == leg.spell.slot.device)
+// Whether a spell's hours are known, and are this device's. With no device, any will do.
+spec fn is_timed_in(device: Text?, spell: MeasuredSpell) -> Bool {
+  spell.use.basis != :unknown and (device is none or device == spell.tracked.slot.device)
 }
 
-spec fn hours_in(device: Text?, legs: [Leg]) -> Int {
-  legs.sum(leg => if is_timed_in(device, leg) { leg.use.hours.units } else { 0 })
+spec fn hours_in(device: Text?, spells: [MeasuredSpell]) -> Int {
+  spells.sum(spell => if is_timed_in(device, spell) { spell.use.hours.units } else { 0 })
 }
 
-spec fn timed_failures_in(device: Text?, legs: [Leg]) -> Int {
-  legs.count(leg => is_timed_in(device, leg) and leg.spell.end?.reason == :failed)
+spec fn timed_failures_in(device: Text?, spells: [MeasuredSpell]) -> Int {
+  spells.count(spell => is_timed_in(device, spell) and spell.tracked.end?.reason == :failed)
 }
 
-spec fn legs_of(lives: [Life]) -> [Leg] { lives.flat_map(life => life.legs) }
+spec fn spells_of(lives: [Life]) -> [MeasuredSpell] { lives.flat_map(life => life.spells) }
 
-spec fn Tally.is_of(self, device: Text?, legs: [Leg]) -> Bool {
-  @hours.units == hours_in(device, legs) and @timed_failures == timed_failures_in(device, legs)
+spec fn Tally.is_of(self, device: Text?, spells: [MeasuredSpell]) -> Bool {
+  @hours.units == hours_in(device, spells) and @timed_failures == timed_failures_in(device, spells)
 }
 
-spec fn are_tallies_of(legs: [Leg], fleet: Tally, by_device: Map<Text, Tally>) -> Bool {
-  fleet.is_of(none, legs) and every device: Text {
+spec fn are_tallies_of(spells: [MeasuredSpell], fleet: Tally, by_device: Map<Text, Tally>) -> Bool {
+  fleet.is_of(none, spells) and every device: Text {
     own = by_device.get(device) else Tally {}
-    own.is_of(device, legs) and own.failures == failures_in(device, legs)
+    own.is_of(device, spells) and own.failures == failures_in(device, spells)
   }
 }
 
 // Where either side has no hours to compare, the count alone decides.
-spec fn wears_out(device: Text, legs: [Leg], repeats: Int) -> Bool {
-  other_hours = hours_in(none, legs) - hours_in(device, legs)
-  other_failures = timed_failures_in(none, legs) - timed_failures_in(device, legs)
-  failures_in(device, legs) >= repeats
+spec fn wears_out(device: Text, spells: [MeasuredSpell], repeats: Int) -> Bool {
+  other_hours = hours_in(none, spells) - hours_in(device, spells)
+  other_failures = timed_failures_in(none, spells) - timed_failures_in(device, spells)
+  failures_in(device, spells) >= repeats
     and (other_hours == 0
-      or failures_in(device, legs) * other_hours >= 2 * other_failures * hours_in(device, legs))
+      or failures_in(device, spells) * other_hours >= 2 * other_failures * hours_in(device, spells))
 }
 
 // Takes the lives of one kind of part, and returns the worst device first. A device's failures
@@ -67,31 +69,31 @@ spec fn wears_out(device: Text, legs: [Leg], repeats: Int) -> Bool {
 pub fn flag_devices(lives: [Life], repeats: Repeats) -> List<Flag> {
   // Only failures count against a device, and only those that happened in it.
   claim every flag in result {
-    flag.failures >= repeats and flag.failures == failures_in(flag.device, legs_of(lives))
+    flag.failures >= repeats and flag.failures == failures_in(flag.device, spells_of(lives))
   }
 
   // No device that keeps wearing parts out is missed, and no other is blamed.
   claim every device: Text {
-    result.any(flag => flag.device == device) == wears_out(device, legs_of(lives), repeats)
+    result.any(flag => flag.device == device) == wears_out(device, spells_of(lives), repeats)
   }
 
   var fleet = Tally {}, by_device = Map<Text, Tally>()
   for done, life in lives {
-    invariant are_tallies_of(legs_of(lives[..done]), fleet, by_device)
+    invariant are_tallies_of(spells_of(lives[..done]), fleet, by_device)
 
-    for at, leg in life.legs {
-      invariant are_tallies_of(legs_of(lives[..done]) + life.legs[..at], fleet, by_device)
+    for at, spell in life.spells {
+      invariant are_tallies_of(spells_of(lives[..done]) + life.spells[..at], fleet, by_device)
 
-      fleet.add(leg)
-      by_device.get_or_insert(leg.spell.slot.device, Tally {}).add(leg)
+      fleet.add(spell)
+      by_device.get_or_insert(spell.tracked.slot.device, Tally {}).add(spell)
     }
   }
 
   var flags = List<Flag>()
   for device, own in by_device {
-    invariant every flag in flags { wears_out(flag.device, legs_of(lives), repeats) }
+    invariant every flag in flags { wears_out(flag.device, spells_of(lives), repeats) }
     invariant every other: Text {
-      if wears_out(other, legs_of(lives), repeats) {
+      if wears_out(other, spells_of(lives), repeats) {
         _rest.has(other) or flags.any(flag => flag.device == other)
       }
     }

@@ -175,16 +175,16 @@ test "in steady use, a part has hours for all of its days, however few were reco
     if note.text.ends_with("this reading is set aside") { cards[note.line - 2].hours = none }
   }
 
-  for leg in history.lives.flat_map(life => life.legs) {
-    device = leg.spell.slot.device
+  for spell in history.lives.flat_map(life => life.spells) {
+    device = spell.tracked.slot.device
     own = cards.filter(card => card.job != :bench and card.device == device)
-    if leg.use.basis == :unknown {
+    if spell.use.basis == :unknown {
       days_read = own.filter(card => card.hours is not none).map(card => card.date.day)
-      expect leg.spell.start == :unrecorded or days_read.min() == days_read.max()
+      expect spell.tracked.start == :unrecorded or days_read.min() == days_read.max()
     } else {
       last = own.max_by(card => card.date) else panic("a spell begins at a record of its device")
-      days = (leg.to else last.date).day - leg.from.day
-      expect leg.use.hours == Hours(days * daily[device])
+      days = (spell.to else last.date).day - spell.from.day
+      expect spell.use.hours == Hours(days * daily[device])
     }
   }
 }
@@ -200,7 +200,7 @@ test "earlier use changes no device's hours or flag, and no repaired life" (jobs
   cards = deck.deal(jobs)
   plain = history_of(cards).lives
   labeled = history_of(cards.map(card => with_label(card)))
-  expect labeled.lives.map(life => life.legs) == plain.map(life => life.legs)
+  expect labeled.lives.map(life => life.spells) == plain.map(life => life.spells)
   expect wear.flag_devices(labeled.lives, 2) == wear.flag_devices(plain, 2)
   expect labeled.lives.filter(life => life.is_repaired) == plain.filter(life => life.is_repaired)
   expect not report.report(labeled, 10, 2).is_empty()

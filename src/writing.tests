@@ -49,6 +49,6 @@ test "a part that nobody describes is of the kind of the first slot that held it
   history = history_of(plain_cards(jobs))
   for name, part in history.parts {
     first = history.lives.first_where(life => life.part == name) else continue
-    expect part.kind == first.legs[0].spell.slot.name
+    expect part.kind == first.spells[0].tracked.slot.name
   }
 }
