@@ -34,9 +34,9 @@ fn set_aside_text(part: Str) -> Text {
 
 // Each value for a part that's already on record has a note on its row.
 spec fn late_values_are_told(log: [Record], notes: [Note]) -> Bool {
-  every step, record in log {
+  every tick, record in log {
     if record.event is :fit(part, _, some(_))
-        and any i in 0..step { puts_on_record(log[i].event, part) } {
+        and any i in 0..tick { puts_on_record(log[i].event, part) } {
       any note in notes {
         note.line == record.line and note.text == set_aside_text(part)
       }

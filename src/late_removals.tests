@@ -120,7 +120,7 @@ fn spell_of(cards: [Card], removal: Size, spells: [Spell]) -> (Size, time.Date) 
     else panic("a removal is about a spell")
 
   end = spells[index].end else panic("a removal ends its spell")
-  (index, cards[end.step].date)
+  (index, cards[end.tick].date)
 }
 
 test "a reading on a removal is as if blank, with a last note, just if its part had left before" (
@@ -129,13 +129,13 @@ test "a reading on a removal is as if blank, with a last note, just if its part 
   cards = deck.deal(jobs)
   spells = all_spells_of(cards)
   var blanked = copy cards, set_aside = List<Note>()
-  for step, card in cards {
+  for tick, card in cards {
     if card.job is :remove(_)
         and card.hours is not none
-        and spell_of(cards, step, spells).1 < card.date {
-      blanked[step].hours = none
+        and spell_of(cards, tick, spells).1 < card.date {
+      blanked[tick].hours = none
       text = "{card.part} had left before this date, so this reading is set aside"
-      set_aside.push(Note { line: step + 2, text })
+      set_aside.push(Note { line: tick + 2, text })
     }
   }
 
@@ -151,10 +151,10 @@ test "after a spell's first removal, another is a repeat for 7 days, and then me
   cards = deck.deal(jobs)
   spells = all_spells_of(cards)
   var first_removals = Map<Size, time.Date>()
-  for step, card in cards {
+  for tick, card in cards {
     if card.job is not :remove(_) { continue }
-    (index, _) = spell_of(cards, step, spells)
-    if spells.find_last_where(spell => card.names(spell) and spell.from < step) is some(last)
+    (index, _) = spell_of(cards, tick, spells)
+    if spells.find_last_where(spell => card.names(spell) and spell.from < tick) is some(last)
         and first_removals.get(last) is some(first) {
       expect (index == last) == (time.days_between(first, card.date) <= 7)
     }

@@ -88,7 +88,7 @@ pub fn History.supplier_of(self, life: Life) -> Str { @parts[life.part].supplier
 spec fn ran_during(spell: Spell, log: [Record], odometers: Map<Text, Odometer>) -> Int {
   odometer = odometers.get(spell.slot.device) else return 0
   last = if spell.end is some(end) {
-    odometer.total_by(log, end.step)
+    odometer.total_by(log, end.tick)
   } else {
     odometer.final_total()
   }
@@ -105,7 +105,7 @@ spec fn is_counted_or_unknown(
   end = spell.tracked.end else return true
   spell.use.basis == :unknown
     or (odometers.get(spell.tracked.slot.device) is some(odometer)
-      and log.get(end.step) is some(record)
+      and log.get(end.tick) is some(record)
       and odometer.can_tell(record.date))
 }
 
@@ -114,13 +114,13 @@ spec fn is_counted_or_unknown(
 spec fn is_set_aside(spell: Spell, log: [Record], odometers: Map<Text, Odometer>) -> Bool {
   spell.start == :repaired_in_place
     and spell.end is some(end)
-    and log.get(end.step)?.date == log.get(spell.from)?.date
+    and log.get(end.tick)?.date == log.get(spell.from)?.date
     and (end.reason == :failed or ran_during(spell, log, odometers) == 0)
 }
 
 fn measure(tracked: Spell, log: [Record], odometer: Odometer) -> MeasuredSpell {
-  from = Point { step: tracked.from, date: log[tracked.from].date }
-  to = tracked.end.map(end => Point { step: end.step, date: log[end.step].date })
+  from = Point { tick: tracked.from, date: log[tracked.from].date }
+  to = tracked.end.map(end => Point { tick: end.tick, date: log[end.tick].date })
   var use = odometer.use_between(from, to else odometer.last_point())
   if tracked.end?.is_recorded == false { use.basis = meters.worse(use.basis, :estimated) }
   if tracked.start == :unrecorded { use.basis = :unknown }
@@ -144,7 +144,7 @@ fn note_second_failure(log: [Record], spell: MeasuredSpell, edit notes: List<Not
   if spell.use.hours > 0 {
     hours = records.exact(spell.use.hours)
     text = "{tracked.part}'s hours since that day's repair are set aside: {hours}"
-    notes.push(Note { line: log[end.step].line, text })
+    notes.push(Note { line: log[end.tick].line, text })
   }
 }
 
@@ -378,9 +378,9 @@ spec fn count_earlier_use_once(
 // The records are as they were written, except that a removal has no reading if it's dated after
 // its part left.
 spec fn lacks_just_late_readings(log: [Record], written: [Record], all_spells: [Spell]) -> Bool {
-  log.size == written.size and every step, record in written {
-    is_late = tracking.is_late_reading(written, record, step, all_spells)
-    log[step] == if is_late { Record { ..record, hours: none } } else { record }
+  log.size == written.size and every tick, record in written {
+    is_late = tracking.is_late_reading(written, record, tick, all_spells)
+    log[tick] == if is_late { Record { ..record, hours: none } } else { record }
   }
 }
 

@@ -5,18 +5,18 @@ spec fn changes_meter(record: Record, device: Str) -> Bool {
   record.device == device and record.event is :new_meter(_)
 }
 
-// How many times the device's meter was replaced before this step.
-spec fn changes_before(log: [Record], device: Str, step: Int) -> Int {
+// How many times the device's meter was replaced before this tick.
+spec fn changes_before(log: [Record], device: Str, tick: Int) -> Int {
   claim result >= 0
 
-  record = log.get(step - 1) else return 0
-  changes_before(log, device, step - 1) + if changes_meter(record, device) { 1 } else { 0 }
+  record = log.get(tick - 1) else return 0
+  changes_before(log, device, tick - 1) + if changes_meter(record, device) { 1 } else { 0 }
 }
 
 // A reading is what a record of the device says about the meter that it found, or about a new one.
 spec fn is_on_record(log: [Record], device: Str, reading: Reading) -> Bool {
-  record = log.get(reading.at.step) else return false
-  found = changes_before(log, device, reading.at.step)
+  record = log.get(reading.at.tick) else return false
+  found = changes_before(log, device, reading.at.tick)
   record.device == device
     and record.date == reading.at.date
     and if reading.meter == found {
@@ -28,7 +28,7 @@ spec fn is_on_record(log: [Record], device: Str, reading: Reading) -> Bool {
 
 // At a change of meter, the old one's reading comes first.
 spec fn comes_before(a: Reading, b: Reading) -> Bool {
-  a.at.step < b.at.step or (a.at.step == b.at.step and a.meter < b.meter)
+  a.at.tick < b.at.tick or (a.at.tick == b.at.tick and a.meter < b.meter)
 }
 
 spec fn are_in_order(readings: [Reading]) -> Bool {
@@ -37,18 +37,18 @@ spec fn are_in_order(readings: [Reading]) -> Bool {
   }
 }
 
-spec fn has_reading(readings: [Reading], step: Int, meter: Int) -> Bool {
-  any reading in readings { reading.at.step == step and reading.meter == meter }
+spec fn has_reading(readings: [Reading], tick: Int, meter: Int) -> Bool {
+  any reading in readings { reading.at.tick == tick and reading.meter == meter }
 }
 
 // Whether the readings have all that this record says of the device's meters.
-spec fn has_record(log: [Record], device: Str, step: Int, readings: [Reading]) -> Bool {
-  record = log.get(step) else return true
-  found = changes_before(log, device, step)
+spec fn has_record(log: [Record], device: Str, tick: Int, readings: [Reading]) -> Bool {
+  record = log.get(tick) else return true
+  found = changes_before(log, device, tick)
   if changes_meter(record, device) {
-    has_reading(readings, step, found) and has_reading(readings, step, found + 1)
+    has_reading(readings, tick, found) and has_reading(readings, tick, found + 1)
   } else if record.device == device and record.hours is not none {
-    has_reading(readings, step, found)
+    has_reading(readings, tick, found)
   } else {
     true
   }
@@ -58,8 +58,8 @@ spec fn has_record(log: [Record], device: Str, step: Int, readings: [Reading]) -
 spec fn are_readings_of(log: [Record], device: Str, end: Int, readings: [Reading]) -> Bool {
   readings.size > 0
     and are_in_order(readings)
-    and (every reading in readings { reading.at.step < end and is_on_record(log, device, reading) })
-    and every step in 0..end { has_record(log, device, step, readings) }
+    and (every reading in readings { reading.at.tick < end and is_on_record(log, device, reading) })
+    and every tick in 0..end { has_record(log, device, tick, readings) }
 }
 
 // A meter can run for 24 hours on each day, counting both ends. Hours are in hundredths here.
@@ -89,11 +89,11 @@ spec fn drops_only_slips(readings: [Reading], kept: [Reading]) -> Bool {
     }
 }
 
-// The running total, in hundredths of an hour, at a step on a date. It's that of the last mark so
+// The running total, in hundredths of an hour, at a tick on a date. It's that of the last mark so
 // far, plus an even share of the hours to the next mark for each day since. With no next mark,
 // those days go at the device's pace.
-pub spec fn Odometer.total_at(self, step: Int, date: time.Date) -> Int {
-  index = @marks.find_last_where(mark => mark.at.step <= step) else return 0
+pub spec fn Odometer.total_at(self, tick: Int, date: time.Date) -> Int {
+  index = @marks.find_last_where(mark => mark.at.tick <= tick) else return 0
   before = @marks[index]
   days = date.day_number() - before.at.date.day_number()
   after = @marks.get(index + 1) else return before.total.units + @at_pace(days)
@@ -123,9 +123,9 @@ pub spec fn Odometer.estimates(self, days: Int, use: Use) -> Bool {
     and if @pace is none { use.basis == :unknown } else { use.basis == :estimated }
 }
 
-pub spec fn Odometer.total_by(self, log: [Record], step: Int) -> Int {
-  record = log.get(step) else return 0
-  @total_at(step, record.date)
+pub spec fn Odometer.total_by(self, log: [Record], tick: Int) -> Int {
+  record = log.get(tick) else return 0
+  @total_at(tick, record.date)
 }
 
 pub spec fn Odometer.final_total(self) -> Int { @marks[@marks.size - 1].total.units }
@@ -146,9 +146,9 @@ pub spec fn never_goes_back(log: [Record], device: Str, odometer: Odometer) -> B
 // The final total is that at the device's last record, and each later day adds to it at the pace.
 spec fn goes_on_at_pace(log: [Record], device: Str, odometer: Odometer) -> Bool {
   last = log.find_last_where(record => record.device == device) else return true
-  every step in last..log.size {
-    days = log[step].date.day_number() - log[last].date.day_number()
-    odometer.total_by(log, step) == odometer.final_total() + odometer.at_pace(days)
+  every tick in last..log.size {
+    days = log[tick].date.day_number() - log[last].date.day_number()
+    odometer.total_by(log, tick) == odometer.final_total() + odometer.at_pace(days)
   }
 }
 
@@ -158,12 +158,12 @@ spec fn left_showing(record: Record) -> MeterHours? {
 }
 
 spec fn is_about_meter(log: [Record], reading: Reading) -> Bool {
-  log.get(reading.at.step) is some(record) and left_showing(record) is not none
+  log.get(reading.at.tick) is some(record) and left_showing(record) is not none
 }
 
-// Whether the record at this step was used, and not ignored as a slip.
-spec fn Odometer.accepts(self, step: Int) -> Bool {
-  any mark in @marks { mark.at.step == step }
+// Whether the record at this tick was used, and not ignored as a slip.
+spec fn Odometer.accepts(self, tick: Int) -> Bool {
+  any mark in @marks { mark.at.tick == tick }
 }
 
 // How far the meter rose between two records, if the second is the next to read it and they agree.
@@ -173,8 +173,8 @@ spec fn rise_between(log: [Record], device: Str, from: Int, to: Int) -> Int? {
   is_next = from < to
     and first.device == device
     and second.device == device
-    and every step in from + 1..to {
-      log[step].device != device or left_showing(log[step]) is none
+    and every tick in from + 1..to {
+      log[tick].device != device or left_showing(log[tick]) is none
     }
 
   rise = (try second.hours).units - (try left_showing(first)).units
@@ -184,7 +184,7 @@ spec fn rise_between(log: [Record], device: Str, from: Int, to: Int) -> Int? {
 // Every change of meter is accepted. From an accepted record to the next that agrees with it, the
 // total gains just what the meter did. So the old meter's hours and the new one's add up.
 pub spec fn follows_the_meters(log: [Record], device: Str, odometer: Odometer) -> Bool {
-  (every step, record in log { not changes_meter(record, device) or odometer.accepts(step) })
+  (every tick, record in log { not changes_meter(record, device) or odometer.accepts(tick) })
     and every from in 0..log.size {
       every to in 0..log.size {
         if odometer.accepts(from) and rise_between(log, device, from, to) is some(rise) {

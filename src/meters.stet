@@ -5,8 +5,8 @@ part meter_rules, proofs/meters
 import time
 import ./records { Hours, Logbook, MeterHours, Note, Record }
 
-// A moment in the records. `step` is a record's position in the logbook, which orders a day.
-pub data Point { step: Size, date: time.Date }
+// A moment in the records. `tick` is a record's position in the logbook, which orders a day.
+pub data Point { tick: Size, date: time.Date }
 
 // How well a number of hours is known, from best to worst.
 pub type Basis = read | estimated | unknown
@@ -224,12 +224,12 @@ pub type Odometer { marks: List<Mark>, pace: Pace? } where marks.size > 0
   claim if @pace is some(pace) { pace.hours.units <= 2400 * pace.days }
   claim every j in 0..@marks.size {
     every i in 0..j {
-      @marks[i].at.step <= @marks[j].at.step and @marks[i].total <= @marks[j].total
+      @marks[i].at.tick <= @marks[j].at.tick and @marks[i].total <= @marks[j].total
     }
   }
 
 pub fn Odometer.last_point(self) -> Point {
-  claim @total_at(result.step, result.date) == @final_total()
+  claim @total_at(result.tick, result.date) == @final_total()
 
   @marks[@marks.size - 1].at
 }
@@ -239,9 +239,9 @@ data Position { total: Hours, guesses: Size, is_exact: Bool }
 
 // After the device's last record, the total goes on at its usual pace.
 fn Odometer.position(self, point: Point) -> Position {
-  claim result.total.units == @total_at(point.step, point.date)
+  claim result.total.units == @total_at(point.tick, point.date)
 
-  passed = @marks.partition_point(mark => mark.at.step <= point.step)
+  passed = @marks.partition_point(mark => mark.at.tick <= point.tick)
   before = @marks.get(passed - 1) else panic("a device is asked about only after its first record")
   days = time.days_between(before.at.date, point.date)
   if days == 0 {
@@ -260,7 +260,7 @@ fn Odometer.position(self, point: Point) -> Position {
 
 pub fn Odometer.use_between(self, from: Point, to: Point) -> Use {
   // So parts that follow each other in a slot share all of its hours, and none twice.
-  claim result.hours.units == @total_at(to.step, to.date) - @total_at(from.step, from.date)
+  claim result.hours.units == @total_at(to.tick, to.date) - @total_at(from.tick, from.date)
   claim result.basis == :unknown or (@can_tell(from.date) and @can_tell(to.date))
 
   start = @position(from)
@@ -292,23 +292,23 @@ fn readings_by_device(book: Logbook) -> Map<Text, List<Reading>> {
     every i in 1..readings.size - 1 { is_about_meter(book.records, readings[i]) }
   }
 
-  claim every step, record in book.records {
+  claim every tick, record in book.records {
     if record.device is some(device) {
       result.get(device) is some(readings)
-        and readings[0].at.step <= step <= readings[readings.size - 1].at.step
+        and readings[0].at.tick <= tick <= readings[readings.size - 1].at.tick
     }
   }
 
   var by_device = Map<Text, List<Reading>>()
   var unread_ends = Map<Text, Reading?>()
-  for step, record in book.records {
+  for tick, record in book.records {
     invariant every name, readings in by_device {
-      are_readings_of(book.records, name, step, readings)
+      are_readings_of(book.records, name, tick, readings)
     }
 
     invariant every name, end in unread_ends {
       if end is some(last) {
-        last.at.step < step and can_close(book.records, name, by_device, last)
+        last.at.tick < tick and can_close(book.records, name, by_device, last)
       }
     }
 
@@ -317,10 +317,10 @@ fn readings_by_device(book: Logbook) -> Map<Text, List<Reading>> {
     }
 
     invariant every name: Text {
-      changes_before(book.records, name, step) == (by_device.get(name)?.last()?.meter else 0)
+      changes_before(book.records, name, tick) == (by_device.get(name)?.last()?.meter else 0)
     }
 
-    invariant every earlier in 0..step {
+    invariant every earlier in 0..tick {
       if book.records[earlier].device is some(name) {
         by_device.get(name) is some(readings)
           and spans(readings, unread_ends.get(name) else none, earlier)
@@ -330,7 +330,7 @@ fn readings_by_device(book: Logbook) -> Map<Text, List<Reading>> {
     device = record.device else continue
     edit readings = by_device.get_or_insert(device, [])
     meter = readings.last()?.meter else 0
-    at = Point { step, date: record.date }
+    at = Point { tick, date: record.date }
     reading = Reading { at, line: record.line, meter, shows: record.hours }
     if record.event is :new_meter(shows) {
       readings.extend([reading, Reading { ..reading, meter: meter + 1, shows }])
@@ -362,10 +362,10 @@ fn readings_by_device(book: Logbook) -> Map<Text, List<Reading>> {
       }
     }
 
-    invariant every step, record in book.records {
+    invariant every tick, record in book.records {
       if record.device is some(name) {
         waiting: Reading? = if _rest.has(name) { unread_ends.get(name) else none } else { none }
-        by_device.get(name) is some(readings) and spans(readings, waiting, step)
+        by_device.get(name) is some(readings) and spans(readings, waiting, tick)
       }
     }
 
@@ -388,7 +388,7 @@ pub fn odometers(book: Logbook, edit notes: List<Note>) -> Map<Text, Odometer> {
   // Each mark is at a record of its own device.
   claim every device, odometer in result {
     odometer.is_dated_by(book.records)
-      and every mark in odometer.marks { book.records.get(mark.at.step)?.device == device }
+      and every mark in odometer.marks { book.records.get(mark.at.tick)?.device == device }
   }
 
   // The count starts at the device's first record, so follows_the_meters has somewhere to begin.

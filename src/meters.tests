@@ -5,8 +5,8 @@ fn use_of(rows: [Str], from: Size, to: Size) -> Use {
   book = logbook_of(rows)
   var notes = List<Note>()
   odometers(book, edit notes)["P1"].use_between(
-    Point { step: from, date: book.records[from].date },
-    Point { step: to, date: book.records[to].date },
+    Point { tick: from, date: book.records[from].date },
+    Point { tick: to, date: book.records[to].date },
   )
 }
 
@@ -203,10 +203,10 @@ test "whatever the meters show, hours only add up" (visits: List<Visit>) {
   book = logbook_of_visits(visits)
   var notes = List<Note>()
   for _, odometer in odometers(book, edit notes) {
-    first = Point { step: 0, date: book.records[0].date }
+    first = Point { tick: 0, date: book.records[0].date }
     var so_far: Hours = 0
-    for step, record in book.records {
-      hours = odometer.use_between(first, Point { step, date: record.date }).hours
+    for tick, record in book.records {
+      hours = odometer.use_between(first, Point { tick, date: record.date }).hours
       expect hours >= so_far
       so_far = hours
     }
@@ -215,12 +215,12 @@ test "whatever the meters show, hours only add up" (visits: List<Visit>) {
 
 test "hours between two records of a meter are read, or else have a note" (visits: List<Visit>) {
   book = logbook_of_visits(visits.filter(visit => (visit.shows else visit.new_meter) is not none))
-  points = List.filled_by(book.records.size, step => Point { step, date: book.records[step].date })
+  points = List.filled_by(book.records.size, tick => Point { tick, date: book.records[tick].date })
   var notes = List<Note>()
   for _, odometer in odometers(book, edit notes) {
     var last = points[0]
     for point in points[1..] {
-      note = notes.first_where(other => other.line == book.records[point.step].line)
+      note = notes.first_where(other => other.line == book.records[point.tick].line)
       expect note is not none or odometer.use_between(last, point).basis == :read
       if note?.text.ends_with("this one is ignored") != true { last = point }
     }

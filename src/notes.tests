@@ -209,36 +209,36 @@ fn Outcome.with_all_spells(self) -> Outcome {
   Outcome { ..self, spells: all_spells_of(@cards).filter(spell => spell.part == "A") }
 }
 
-fn Outcome.says(self, step: Size, words: Str) -> Bool {
-  @notes.any(note => note.line == step + 2 and note.text.contains(words))
+fn Outcome.says(self, tick: Size, words: Str) -> Bool {
+  @notes.any(note => note.line == tick + 2 and note.text.contains(words))
 }
 
 fn Outcome.is_within_a_week(self, earlier: Size, later: Size) -> Bool {
   time.days_between(@cards[earlier].date, @cards[later].date) <= 7
 }
 
-// The position of the last spell to have ended by this step, of those that its card names.
-fn Outcome.last_ended(self, step: Size) -> Size? {
+// The position of the last spell to have ended by this tick, of those that its card names.
+fn Outcome.last_ended(self, tick: Size) -> Size? {
   @spells.find_last_where(spell => {
-    spell.end is some(end) and end.step <= step and @cards[step].names(spell)
+    spell.end is some(end) and end.tick <= tick and @cards[tick].names(spell)
   })
 }
 
 // Whether a card states that this spell ended in a failure, or has a note that infers it.
-fn Outcome.accounts_for(self, step: Size, index: Size) -> Bool {
-  match @cards[step].job {
-    :remove(:failed) => @last_ended(step) == index
-    :repair(none) if @spells[index].end?.step == step => true
-    :repair(none) | :bench => @last_ended(step) == index and @says(step, "taken to have failed")
+fn Outcome.accounts_for(self, tick: Size, index: Size) -> Bool {
+  match @cards[tick].job {
+    :remove(:failed) => @last_ended(tick) == index
+    :repair(none) if @spells[index].end?.tick == tick => true
+    :repair(none) | :bench => @last_ended(tick) == index and @says(tick, "taken to have failed")
     else => false
   }
 }
 
 test "every failure was written down, or else has a note" (batches: List<List<Job>>) {
   outcome = outcome_of(batches)
-  steps = List.filled_by(outcome.cards.size, step => step)
+  ticks = List.filled_by(outcome.cards.size, tick => tick)
   for index, spell in outcome.spells {
-    if spell.has_failed() { expect steps.any(step => outcome.accounts_for(step, index)) }
+    if spell.has_failed() { expect ticks.any(tick => outcome.accounts_for(tick, index)) }
   }
 }
 
@@ -249,12 +249,12 @@ test "a fitting, a removal or a repair that's inferred has a note on its own lin
   for index, spell in outcome.spells {
     if spell.start == :unrecorded { expect outcome.says(spell.from, "with no fitting recorded") }
     if spell.end is some(end) {
-      expect outcome.says(end.step, "A must have left {spell.slot}") == not end.is_recorded
+      expect outcome.says(end.tick, "A must have left {spell.slot}") == not end.is_recorded
     }
 
     if not spell.follows_repair() and index > 0 and outcome.spells[index - 1].has_failed() {
       failure = outcome.spells[index - 1].end else panic("a failed spell has ended")
-      expect outcome.cards[failure.step].is_repair()
+      expect outcome.cards[failure.tick].is_repair()
         or outcome.says(spell.from, "must have been repaired")
     }
   }
@@ -267,7 +267,7 @@ test "a part that's used after it failed has a repair on record, or else a note"
   for index in 1..outcome.spells.size {
     spell = outcome.spells[index]
     if outcome.spells[index - 1].end is some(end) and end.reason == :failed {
-      expect outcome.cards[end.step..spell.from + 1].any(card => card.is_repair())
+      expect outcome.cards[end.tick..spell.from + 1].any(card => card.is_repair())
         or outcome.says(spell.from, "must have been repaired")
     }
   }
@@ -275,49 +275,49 @@ test "a part that's used after it failed has a repair on record, or else a note"
 
 test "every repair has its failure, or else a note that it has none" (batches: List<List<Job>>) {
   outcome = outcome_of(batches)
-  for step, card in outcome.cards {
+  for tick, card in outcome.cards {
     if not card.is_repair() { continue }
-    if outcome.last_ended(step) is some(index) and outcome.spells[index].has_failed() { continue }
+    if outcome.last_ended(tick) is some(index) and outcome.spells[index].has_failed() { continue }
 
-    expect outcome.says(step, "isn't counted") and not outcome.says(step, "taken to have failed")
+    expect outcome.says(tick, "isn't counted") and not outcome.says(tick, "taken to have failed")
   }
 }
 
 // Whether an earlier removal gave this reason for the same spell.
-fn Outcome.was_given(self, reason: Reason, step: Size) -> Bool {
-  reason != :unknown and any earlier in 0..step {
-    @cards[earlier].job == :remove(reason) and @last_ended(earlier) == @last_ended(step)
+fn Outcome.was_given(self, reason: Reason, tick: Size) -> Bool {
+  reason != :unknown and any earlier in 0..tick {
+    @cards[earlier].job == :remove(reason) and @last_ended(earlier) == @last_ended(tick)
   }
 }
 
 test "every reason for a removal is in the lives, or else has a note" (batches: List<List<Job>>) {
   outcome = outcome_of(batches)
-  for step, card in outcome.cards {
+  for tick, card in outcome.cards {
     if card.job is :remove(reason) and reason != :unknown {
-      index = outcome.last_ended(step) else panic("a removal ends a spell")
+      index = outcome.last_ended(tick) else panic("a removal ends a spell")
       end = outcome.spells[index].end else panic("that spell has ended")
       if end.reason == reason { continue }
-      expect outcome.says(step, "the first reason given stands")
-        or outcome.says(step, "still counts as failed")
+      expect outcome.says(tick, "the first reason given stands")
+        or outcome.says(tick, "still counts as failed")
 
       // A note is no excuse, unless the reason that stands was written down.
-      ending = outcome.cards[end.step]
+      ending = outcome.cards[end.tick]
       was_repaired_there = ending.job == :repair(none) and ending.device == card.device
-      expect was_repaired_there or outcome.was_given(end.reason, step)
+      expect was_repaired_there or outcome.was_given(end.reason, tick)
     }
   }
 }
 
 test "a service has a note just when its part isn't in that slot" (batches: List<List<Job>>) {
   outcome = outcome_of(batches).with_all_spells()
-  for step, card in outcome.cards {
+  for tick, card in outcome.cards {
     if card.job != service_job { continue }
     is_there = outcome.spells.any(spell => {
-      has_left = spell.end is some(end) and end.step < step
-      spell.slot.device == card.device and spell.from < step and not has_left
+      has_left = spell.end is some(end) and end.tick < tick
+      spell.slot.device == card.device and spell.from < tick and not has_left
     })
 
-    expect outcome.says(step, "isn't known to be in {card.device}") == not is_there
+    expect outcome.says(tick, "isn't known to be in {card.device}") == not is_there
   }
 }
 
@@ -336,11 +336,11 @@ test "every removal ends a spell within a week of its date, or else has a note" 
   batches: List<List<Job>>,
 ) {
   outcome = outcome_of(batches)
-  for step, card in outcome.cards {
+  for tick, card in outcome.cards {
     if card.job is not :remove(_) { continue }
-    index = outcome.last_ended(step) else panic("a removal ends a spell")
+    index = outcome.last_ended(tick) else panic("a removal ends a spell")
     end = outcome.spells[index].end else panic("that spell has ended")
-    expect outcome.says(step, "date is set aside") == not outcome.is_within_a_week(end.step, step)
+    expect outcome.says(tick, "date is set aside") == not outcome.is_within_a_week(end.tick, tick)
   }
 }
 

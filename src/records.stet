@@ -50,6 +50,7 @@ pub data Part { kind: Text, supplier: Text? }
 // Something to tell the user about a line of the file.
 pub data Note { line: Size, text: Text }
 
+// A record's position in the logbook is its tick. Ticks put the events of one day in order.
 pub data Logbook {
   records: List<Record>,  // By date, and within a day in the file's order.
   copies: Size,  // The rows that were set aside as copies, and so aren't among the records.
@@ -66,13 +67,13 @@ pub fn Logbook.note_future_dates(edit self, today: time.Date) {
   }
 }
 
-pub fn Logbook.without_readings(take self, steps: [Size]) -> Logbook {
+pub fn Logbook.without_readings(take self, ticks: [Size]) -> Logbook {
   claim result.records.size == old @records.size
-  claim every step, record in old @records {
-    result.records[step] == if steps.has(step) { Record { ..record, hours: none } } else { record }
+  claim every tick, record in old @records {
+    result.records[tick] == if ticks.has(tick) { Record { ..record, hours: none } } else { record }
   }
 
-  for step in steps { @records[step].hours = none }
+  for tick in ticks { @records[tick].hours = none }
   self
 }
 

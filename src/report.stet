@@ -112,11 +112,11 @@ fn worst_case_section(kind: Kind, risk: Percent) -> Text {
 const max_columns = 8
 
 // The smallest of 1, 2, 5, 10, 20 and so on whose multiples up to `longest` fit across the page.
-fn column_step(longest: Int) -> Int {
+fn column_spacing(longest: Int) -> Int {
   var power = 1
   loop {
-    for step in [power, 2 * power, 5 * power] {
-      if longest / step <= max_columns { return step }
+    for spacing in [power, 2 * power, 5 * power] {
+      if longest / spacing <= max_columns { return spacing }
     }
 
     power *= 10
@@ -131,8 +131,8 @@ fn percent_text(share: F64) -> Text {
 }
 
 fn survival_section(kind: Kind, longest: Int) -> Text {
-  step = column_step(longest)
-  ages = List.filled_by(longest / step, column => Hours((column + 1) * step))
+  spacing = column_spacing(longest)
+  ages = List.filled_by(longest / spacing, column => Hours((column + 1) * spacing))
   if ages.is_empty() { return "" }
   var rows: List<List<Text>> = [[""]]
   rows[0].extend(ages.map(age => whole_hours(age)))

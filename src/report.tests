@@ -1,6 +1,6 @@
 import ./helpers { date_of, history_of }
 
-test column_step {
+test column_spacing {
   0      => 1
   8      => 1
   9      => 2

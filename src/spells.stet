@@ -1,4 +1,4 @@
-// Which part was in which slot, and when. Time is counted in steps, which are positions in the
+// Which part was in which slot, and when. Time is counted in ticks, which are positions in the
 // logbook.
 import ./records { Reason, Slot }
 
@@ -8,7 +8,7 @@ pub type Start =
   | unrecorded  // The part turned up in the slot, so nobody knows how long it had been there.
 
 pub data End {
-  step: Size,
+  tick: Size,
   reason: Reason,
   is_recorded: Bool,
   is_reason_inferred: Bool = false,  // It's a failure only because the part was repaired later.
@@ -34,12 +34,12 @@ pub fn Spell.has_failed(self) -> Bool {
 
 pub fn Spell.follows_repair(self) -> Bool { @is_mended or @start == :repaired_in_place }
 
-pub spec fn is_over_by(spell: Spell, step: Int) -> Bool {
-  spell.end is some(end) and end.step <= step
+pub spec fn is_over_by(spell: Spell, tick: Int) -> Bool {
+  spell.end is some(end) and end.tick <= tick
 }
 
-pub spec fn covers(spell: Spell, step: Int) -> Bool {
-  spell.from <= step and not is_over_by(spell, step)
+pub spec fn covers(spell: Spell, tick: Int) -> Bool {
+  spell.from <= tick and not is_over_by(spell, tick)
 }
 
 pub type Ledger {
@@ -57,7 +57,7 @@ pub type Ledger {
     }
   }
   claim every spell in @spells {
-    spell.from <= @now and if spell.end is some(end) { spell.from <= end.step <= @now }
+    spell.from <= @now and if spell.end is some(end) { spell.from <= end.tick <= @now }
   }
   claim every i, spell in @spells {
     if spell.end is none {
@@ -72,10 +72,10 @@ pub type Ledger {
 
 pub fn Ledger.new() -> Ledger { Ledger {} }
 
-// At no step is a part in two slots, or are two parts in one slot.
-pub proof fn nothing_is_in_two_places(ledger: Ledger, i: Size, j: Size, step: Int) {
+// At no tick is a part in two slots, or are two parts in one slot.
+pub proof fn nothing_is_in_two_places(ledger: Ledger, i: Size, j: Size, tick: Int) {
   require i < ledger.spells.size, j < ledger.spells.size, i != j
-  require covers(ledger.spells[i], step), covers(ledger.spells[j], step)
+  require covers(ledger.spells[i], tick), covers(ledger.spells[j], tick)
 
   claim ledger.spells[i].part != ledger.spells[j].part
   claim ledger.spells[i].slot != ledger.spells[j].slot
@@ -94,17 +94,17 @@ pub fn Ledger.current_spell(self, part: Str, slot: Slot) -> Size? {
 // Ends a spell with a removal that nobody wrote down. Returns false if it had already ended.
 pub fn Ledger.infer_removal(edit self, index: Size) -> Bool {
   if @spells[index].end is not none { return false }
-  @spells[index].end = End { step: @now, reason: :unknown, is_recorded: false }
+  @spells[index].end = End { tick: @now, reason: :unknown, is_recorded: false }
   true
 }
 
-// Ends a spell by a record. One that has already ended keeps its step, and any stated reason.
+// Ends a spell by a record. One that has already ended keeps its tick, and any stated reason.
 pub fn Ledger.record_end(edit self, index: Size, reason: Reason) {
-  end = @spells[index].end else End { step: @now, reason, is_recorded: true }
+  end = @spells[index].end else End { tick: @now, reason, is_recorded: true }
   @spells[index].end = if reason == :unknown or end.has_stated_reason() {
     End { ..end, is_recorded: true }
   } else {
-    End { step: end.step, reason, is_recorded: true }
+    End { tick: end.tick, reason, is_recorded: true }
   }
 }
 
@@ -130,7 +130,7 @@ pub fn Ledger.put(
   // It ends just the spells that are in the way, and never as failures.
   claim every i, spell in old @spells {
     if spell.end is none and (spell.part == part or spell.slot == slot) {
-      @spells[i] == Spell { ..spell, end: End { step: @now, reason: :unknown, is_recorded: false } }
+      @spells[i] == Spell { ..spell, end: End { tick: @now, reason: :unknown, is_recorded: false } }
         and result.has(i)
     } else {
       @spells[i] == spell and not result.has(i)

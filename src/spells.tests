@@ -18,5 +18,5 @@ test "a reason that comes late doesn't move the end of the spell" {
   _ = ledger.put("B", left, :fitted)
   ledger.advance()
   ledger.record_end(0, :failed)
-  expect ledger.spells[0].end == End { step: 1, reason: :failed, is_recorded: true }
+  expect ledger.spells[0].end == End { tick: 1, reason: :failed, is_recorded: true }
 }

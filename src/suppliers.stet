@@ -1,7 +1,7 @@
 // Compares each supplier of a kind of part with the others, by the log-rank test. That sets parts
 // against others of the same age, so a supplier gains nothing from being new.
 import ./cohorts { Kind }
-import ./survival { Observation, Step, Watch }
+import ./survival { Observation, Step, RiskSet }
 
 pub table Verdict | label: Str {
   lasts_longer    | "lasts longer"
@@ -22,12 +22,12 @@ fn is_enough(failures: F64, expected: F64) -> Bool { max(failures, expected) >= 
 
 // `pooled` has the steps of all the suppliers together.
 fn log_rank(sample: [Observation], pooled: [Step], test_count: Size) -> Comparison {
-  watch = Watch.of(sample)
+  risk_set = RiskSet.of(sample)
   var expected = 0.0, variance = 0.0
   for step in pooled {
     at_risk = F64(step.at_risk)
     failed = F64(step.failures)
-    share = F64(watch.at_risk(step.hours)) / at_risk
+    share = F64(risk_set.at_risk(step.hours)) / at_risk
     expected += failed * share
     if step.at_risk > 1 {
       variance += failed * share * (1.0 - share) * (at_risk - failed) / (at_risk - 1.0)

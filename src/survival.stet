@@ -7,25 +7,25 @@ pub data Observation { from: Hours, hours: Hours, has_failed: Bool } where 0 <= 
 
 // The ages at which a sample's lives came under watch, if that was after 0, and those at which they
 // left it.
-pub type Watch { late_starts: List<Hours>, ends: List<Hours> }
+pub type RiskSet { late_starts: List<Hours>, ends: List<Hours> }
   claim @late_starts.is_sorted() and @ends.is_sorted()
 
-pub fn Watch.of(sample: [Observation]) -> Watch {
+pub fn RiskSet.of(sample: [Observation]) -> RiskSet {
   claim every age: MeterHours {
     result.open_at(age) == sample.count(seen => seen.from <= age <= seen.hours)
   }
 
-  Watch {
+  RiskSet {
     late_starts: sample.map(seen => seen.from).filter(start => start > 0).sorted(),
     ends: sample.map(seen => seen.hours).sorted(),
   }
 }
 
-pub spec fn Watch.open_at(self, age: Hours) -> Int {
+pub spec fn RiskSet.open_at(self, age: Hours) -> Int {
   @ends.count(end => end >= age) - @late_starts.count(start => start > age)
 }
 
-pub fn Watch.at_risk(self, age: Hours) -> Size {
+pub fn RiskSet.at_risk(self, age: Hours) -> Size {
   claim result == @open_at(age)
 
   ended = @ends.partition_point(end => end < age)
@@ -51,14 +51,14 @@ pub fn steps_of(sample: [Observation]) -> List<Step> {
   claim every i in 1..result.size { result[i - 1].hours < result[i].hours }
 
   sorted = sample.sorted_by(seen => seen.hours)
-  watch = Watch.of(sorted)
+  risk_set = RiskSet.of(sorted)
   var steps = List<Step>(), first = 0
   while first < sorted.size {
     invariant first == 0 or first == sorted.size or sorted[first - 1].hours < sorted[first].hours
     invariant every step in steps {
       first > 0
         and step.hours <= sorted[first - 1].hours
-        and step.at_risk == watch.open_at(step.hours)
+        and step.at_risk == risk_set.open_at(step.hours)
         and step.failures == sorted.count(seen => seen.has_failed and seen.hours == step.hours)
     }
 
@@ -69,7 +69,7 @@ pub fn steps_of(sample: [Observation]) -> List<Step> {
     failures = sorted[first..end].count(seen => seen.has_failed)
     proof counts_of_ties(sorted, first, end, hours)
     if failures > 0 {
-      steps.push(Step { hours, at_risk: watch.at_risk(hours), failures })
+      steps.push(Step { hours, at_risk: risk_set.at_risk(hours), failures })
     }
 
     first = end

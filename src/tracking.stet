@@ -80,7 +80,7 @@ fn Tracker.ended_spell_for_removal(
   index = try @latest_there.get((part, slot))
   end = try @ledger.spells[index].end
   is_awaited = not end.is_recorded and @ledger.latest_spell(part) == index
-  removed_on = @confirmed_on.get(index) else log[end.step].date
+  removed_on = @confirmed_on.get(index) else log[end.tick].date
   if is_awaited or is_soon_after(removed_on, date) { index } else { none }
 }
 
@@ -94,7 +94,7 @@ fn Tracker.ended_spell_for_repair(
 ) -> Size? {
   index = try @latest_there.get((part, slot))
   end = try @ledger.spells[index].end
-  if is_soon_after(log[end.step].date, date) { index } else { none }
+  if is_soon_after(log[end.tick].date, date) { index } else { none }
 }
 
 fn Tracker.fit(edit self, record: Record, part: Str, slot: Slot) {
@@ -109,7 +109,7 @@ fn Tracker.fit(edit self, record: Record, part: Str, slot: Slot) {
 // the same fault.
 pub fn is_same_fault(log: [Record], spell: Spell) -> Bool {
   end = spell.end else return false
-  spell.start == :repaired_in_place and log[end.step].date == log[spell.from].date
+  spell.start == :repaired_in_place and log[end.tick].date == log[spell.from].date
 }
 
 // Records a removal's reason, and notes it if that day's repair overrules it.
@@ -161,9 +161,9 @@ fn Tracker.remove(edit self, log: [Record], record: Record, part: Str, slot: Slo
   } else if @ended_spell_for_removal(log, record.date, part, slot) is some(index) {
     end = @ledger.spells[index].end else panic("that spell has ended")
     @confirm_or_repeat(record, index)
-    @settle_date(record, index, log[end.step])
+    @settle_date(record, index, log[end.tick])
     @settle_reason(log, record, index, reason)
-    @settle_reading(record, part, log[end.step])
+    @settle_reading(record, part, log[end.tick])
   } else {
     index = @put_unrecorded(record, part, slot)
     @ledger.record_end(index, reason)
@@ -247,9 +247,9 @@ fn Tracker.service(edit self, record: Record, part: Str, slot: Slot) {
 fn Tracker.apply(edit self, log: [Record], record: Record) {
   proved require log.get(@ledger.now)?.date == record.date
 
-  // This is the first record at this step.
+  // This is the first record at this tick.
   proved require every spell in @ledger.spells {
-    if spell.end is some(end) { end.step < @ledger.now }
+    if spell.end is some(end) { end.tick < @ledger.now }
   }
 
   claim @ledger.now == old @ledger.now
@@ -276,7 +276,7 @@ fn Tracker.apply(edit self, log: [Record], record: Record) {
   }
 
   claim every spell in @ledger.spells {
-    if spell.end?.step == @ledger.now { can_end(record.event, spell) }
+    if spell.end?.tick == @ledger.now { can_end(record.event, spell) }
   }
 
   // A part is waiting to be fitted as repaired only from its repair to its next spell.
@@ -310,7 +310,7 @@ fn Tracker.apply(edit self, log: [Record], record: Record) {
   claim if record.event is :remove(part, slot, reason) {
     every i, spell in old @ledger.spells {
       if spell.end is none and spell.part == part and spell.slot == slot {
-        @ledger.spells[i].end == End { step: @ledger.now, reason, is_recorded: true }
+        @ledger.spells[i].end == End { tick: @ledger.now, reason, is_recorded: true }
       }
     }
   }
@@ -338,7 +338,7 @@ fn Tracker.apply(edit self, log: [Record], record: Record) {
   }
 }
 
-// `late_readings` has the step of each removal whose reading is set aside, because it's dated after
+// `late_readings` has the tick of each removal whose reading is set aside, because it's dated after
 // the day that its part left.
 pub data Tracks { ledger: Ledger, late_readings: List<Size> }
 
@@ -347,17 +347,17 @@ pub fn follow_parts(log: [Record], edit notes: List<Note>) -> Tracks {
   // is about two spells.
   claim every i, spell in result.ledger.spells {
     if spell.has_failed() {
-      any step, record in log {
+      any tick, record in log {
         reports_failure(record.event, spell.part)
-          and subject(record.event, step, result.ledger.spells) == i
+          and subject(record.event, tick, result.ledger.spells) == i
       }
     }
   }
 
   // Every removal is about some spell.
-  claim every step, record in log {
+  claim every tick, record in log {
     if record.event is :remove(_, _, _) {
-      subject(record.event, step, result.ledger.spells) is not none
+      subject(record.event, tick, result.ledger.spells) is not none
     }
   }
 
@@ -365,7 +365,7 @@ pub fn follow_parts(log: [Record], edit notes: List<Note>) -> Tracks {
 
   // The parts are where the records put them, and move for no other cause.
   claim every spell in result.ledger.spells { is_on_record(log, spell) }
-  claim every step, record in log { is_obeyed(record.event, step, result.ledger.spells) }
+  claim every tick, record in log { is_obeyed(record.event, tick, result.ledger.spells) }
 
   // A spell counts as a repaired part's only if there was a repair since its last spell began.
   claim every i, spell in result.ledger.spells {
@@ -380,8 +380,8 @@ pub fn follow_parts(log: [Record], edit notes: List<Note>) -> Tracks {
   }
 
   // A removal's reading is set aside just if it's dated after the day that its part left.
-  claim every step, record in log {
-    result.late_readings.has(step) == is_late_reading(log, record, step, result.ledger.spells)
+  claim every tick, record in log {
+    result.late_readings.has(tick) == is_late_reading(log, record, tick, result.ledger.spells)
   }
 
   var tracker = Tracker {}
@@ -393,7 +393,7 @@ pub fn follow_parts(log: [Record], edit notes: List<Note>) -> Tracks {
       has_right_reason(log[..done], tracker.ledger.spells, i)
     }
 
-    invariant every step in 0..done { is_obeyed(log[step].event, step, tracker.ledger.spells) }
+    invariant every tick in 0..done { is_obeyed(log[tick].event, tick, tracker.ledger.spells) }
     invariant every part in tracker.mended { was_mended(log, done, tracker.ledger.spells, part) }
     invariant every i, spell in tracker.ledger.spells {
       if spell.is_mended {
@@ -409,20 +409,20 @@ pub fn follow_parts(log: [Record], edit notes: List<Note>) -> Tracks {
       if was_on_bench(log, spell.from, tracker.ledger.spells[..i], spell.part) { spell.is_mended }
     }
 
-    invariant every step in tracker.late_readings { step < done }
-    invariant every step in 0..done {
-      tracker.late_readings.has(step)
-        == is_late_reading(log, log[step], step, tracker.ledger.spells)
+    invariant every tick in tracker.late_readings { tick < done }
+    invariant every tick in 0..done {
+      tracker.late_readings.has(tick)
+        == is_late_reading(log, log[tick], tick, tracker.ledger.spells)
     }
 
     spec before = tracker.ledger.spells
     tracker.apply(log, record)
     spec after = tracker.ledger.spells
-    prove every step in 0..done {
-      subject(log[step].event, step, after) == subject(log[step].event, step, before)
+    prove every tick in 0..done {
+      subject(log[tick].event, tick, after) == subject(log[tick].event, tick, before)
     } by {
       // This record doesn't change which spell an earlier one was about.
-      past_is_settled(log[step].event, step, before, after, done)
+      past_is_settled(log[tick].event, tick, before, after, done)
     }
 
     prove every i in 0..after.size { has_right_reason(log[..done + 1], after, i) } by {

@@ -3,7 +3,7 @@ import ./helpers { logbook_of }
 fn summary(spell: Spell) -> Text {
   end = spell.end else return "{spell.part} in {spell.slot.device} {spell.from}.."
   how = if end.is_recorded { "" } else { " inferred" }
-  "{spell.part} in {spell.slot.device} {spell.from}..{end.step} {end.reason.name}{how}"
+  "{spell.part} in {spell.slot.device} {spell.from}..{end.tick} {end.reason.name}{how}"
 }
 
 fn spells_of(rows: [Str]) -> List<Text> {

@@ -19,17 +19,17 @@ spec fn names(event: Event, spell: Spell) -> Bool {
 }
 
 // The spell that a removal or a repair is about: of those that it names, the last to have ended.
-spec fn subject(event: Event, step: Int, all_spells: [Spell]) -> Int? {
-  all_spells.find_last_where(spell => names(event, spell) and is_over_by(spell, step))
+spec fn subject(event: Event, tick: Int, all_spells: [Spell]) -> Int? {
+  all_spells.find_last_where(spell => names(event, spell) and is_over_by(spell, tick))
 }
 
 // Whether this is a removal that gives a reading, and is dated after the day that its part left.
-pub spec fn is_late_reading(log: [Record], record: Record, step: Int, all_spells: [Spell]) -> Bool {
+pub spec fn is_late_reading(log: [Record], record: Record, tick: Int, all_spells: [Spell]) -> Bool {
   record.event is :remove(_, _, _)
     and record.hours is not none
-    and subject(record.event, step, all_spells) is some(i)
+    and subject(record.event, tick, all_spells) is some(i)
     and all_spells[i].end is some(end)
-    and log.get(end.step) is some(left)
+    and log.get(end.tick) is some(left)
     and left.date < record.date
 }
 
@@ -43,20 +43,20 @@ spec fn is_stated(all_spells: [Spell], i: Int) -> Bool {
 }
 
 // The reason that a record states for a spell, as a removal or a repair in place does.
-spec fn reason_given(event: Event, step: Int, all_spells: [Spell], i: Int) -> Reason {
-  if subject(event, step, all_spells) != i { return :unknown }
+spec fn reason_given(event: Event, tick: Int, all_spells: [Spell], i: Int) -> Reason {
+  if subject(event, tick, all_spells) != i { return :unknown }
   match event {
     :remove(_, _, reason) => reason
-    :repair(_, some(_)) if all_spells.get(i)?.end is some(end) and end.step == step => :failed
+    :repair(_, some(_)) if all_spells.get(i)?.end is some(end) and end.tick == tick => :failed
     else => :unknown
   }
 }
 
-spec fn repairs(event: Event, step: Int, all_spells: [Spell], i: Int) -> Bool {
-  event is :repair(_, _) and subject(event, step, all_spells) == i
+spec fn repairs(event: Event, tick: Int, all_spells: [Spell], i: Int) -> Bool {
+  event is :repair(_, _) and subject(event, tick, all_spells) == i
 }
 
-// Nothing before this step has changed, apart from the reasons for removals and their paperwork.
+// Nothing before this tick has changed, apart from the reasons for removals and their paperwork.
 spec fn keeps_the_past(before: [Spell], after: [Spell], now: Int) -> Bool {
   before.size <= after.size and every i, spell in after {
     if i < before.size {
@@ -65,25 +65,25 @@ spec fn keeps_the_past(before: [Spell], after: [Spell], now: Int) -> Bool {
         and spell.from == before[i].from
         and spell.start == before[i].start
         and if before[i].end is some(end) {
-          spell.end?.step == end.step
+          spell.end?.tick == end.tick
         } else {
-          if spell.end is some(end) { end.step == now }
+          if spell.end is some(end) { end.tick == now }
         }
     } else {
-      spell.from == now and if spell.end is some(end) { end.step == now }
+      spell.from == now and if spell.end is some(end) { end.tick == now }
     }
   }
 }
 
 // The first reason that's stated for a spell is kept, even if the spell had already ended. Until
 // there is one, a repair makes the spell a failure. Nothing else changes a reason.
-spec fn takes_reason(event: Event, step: Int, before: [Spell], after: [Spell], i: Int) -> Bool {
-  given = reason_given(event, step, after, i)
+spec fn takes_reason(event: Event, tick: Int, before: [Spell], after: [Spell], i: Int) -> Bool {
+  given = reason_given(event, tick, after, i)
   if is_stated(before, i) {
     is_stated(after, i) and reason_of(after, i) == reason_of(before, i)
   } else if given != :unknown {
     is_stated(after, i) and reason_of(after, i) == given
-  } else if repairs(event, step, after, i) {
+  } else if repairs(event, tick, after, i) {
     not is_stated(after, i) and reason_of(after, i) == :failed
   } else {
     not is_stated(after, i) and reason_of(after, i) == reason_of(before, i)
@@ -96,14 +96,14 @@ spec fn has_right_reason(log: [Record], all_spells: [Spell], i: Int) -> Bool {
   reason = reason_of(all_spells, i)
   if is_stated(all_spells, i) {
     any first, record in log {
-      reason_given(record.event, first, all_spells, i) == reason and every step in 0..first {
-        reason_given(log[step].event, step, all_spells, i) == :unknown
+      reason_given(record.event, first, all_spells, i) == reason and every tick in 0..first {
+        reason_given(log[tick].event, tick, all_spells, i) == :unknown
       }
     }
   } else {
-    was_repaired = any step, record in log { repairs(record.event, step, all_spells, i) }
+    was_repaired = any tick, record in log { repairs(record.event, tick, all_spells, i) }
     (if was_repaired { reason == :failed } else { reason == :unknown })
-      and every step, record in log { reason_given(record.event, step, all_spells, i) == :unknown }
+      and every tick, record in log { reason_given(record.event, tick, all_spells, i) == :unknown }
   }
 }
 
@@ -130,39 +130,39 @@ spec fn can_end(event: Event, spell: Spell) -> Bool {
 spec fn is_on_record(log: [Record], spell: Spell) -> Bool {
   spell.from < log.size
     and can_begin(log[spell.from].event, spell)
-    and if spell.end is some(end) { end.step < log.size and can_end(log[end.step].event, spell) }
+    and if spell.end is some(end) { end.tick < log.size and can_end(log[end.tick].event, spell) }
 }
 
 // After a fitting the part is in the slot. After a removal, or a repair on the bench, it isn't.
-spec fn is_obeyed(event: Event, step: Int, all_spells: [Spell]) -> Bool {
+spec fn is_obeyed(event: Event, tick: Int, all_spells: [Spell]) -> Bool {
   match event {
     :fit(part, slot, _) => any spell in all_spells {
-      spell.part == part and spell.slot == slot and covers(spell, step)
+      spell.part == part and spell.slot == slot and covers(spell, tick)
     }
     :remove(_, _, _) | :repair(_, none) => every spell in all_spells {
-      not (names(event, spell) and covers(spell, step))
+      not (names(event, spell) and covers(spell, tick))
     }
     else => true
   }
 }
 
-// Whether the part has been repaired before this step, and since the last of these spells began.
+// Whether the part has been repaired before this tick, and since the last of these spells began.
 spec fn was_mended(log: [Record], now: Int, earlier: [Spell], part: Str) -> Bool {
-  any step, record in log {
-    step < now
+  any tick, record in log {
+    tick < now
       and record.event is :repair(repaired, _)
       and repaired == part
-      and every spell in earlier { spell.part != part or spell.from <= step }
+      and every spell in earlier { spell.part != part or spell.from <= tick }
   }
 }
 
-// Whether the part has been repaired on the bench before this step, and since the last of these
+// Whether the part has been repaired on the bench before this tick, and since the last of these
 // spells began.
 spec fn was_on_bench(log: [Record], now: Int, earlier: [Spell], part: Str) -> Bool {
-  any step, record in log {
-    step < now
+  any tick, record in log {
+    tick < now
       and record.event is :repair(repaired, none)
       and repaired == part
-      and every spell in earlier { spell.part != part or spell.from <= step }
+      and every spell in earlier { spell.part != part or spell.from <= tick }
   }
 }

@@ -1,5 +1,5 @@
 // Runs a small made-up workshop, whose true history is known, and checks what's rebuilt from its
-// records. With three devices and four parts, steps often collide.
+// records. With three devices and four parts, actions often collide.
 import sim
 import time
 import ./cards { Card, Deck, Job, removals }
@@ -206,7 +206,7 @@ test "earlier use changes no device's hours or flag, and no repaired life" (jobs
   expect not report.report(labeled, 10, 2).is_empty()
 }
 
-fn without_watchlist(text: Str) -> List<Text> {
+fn without_due_lists(text: Str) -> List<Text> {
   text.split_text("\n\n")
     .filter(section => not section.starts_with("Due for") and not section.starts_with("No record"))
     .map(section => "{section}")
@@ -218,6 +218,6 @@ test "a date changes nothing in a report but the parts that are due, or may be" 
 ) {
   history = history_of(deck.deal(jobs).map(card => with_label(card)))
   until = history.last_date?.plus_days(days)
-  expect without_watchlist(report.report(history, 10, 2, until))
-    == without_watchlist(report.report(history, 10, 2))
+  expect without_due_lists(report.report(history, 10, 2, until))
+    == without_due_lists(report.report(history, 10, 2))
 }

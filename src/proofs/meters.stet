@@ -9,39 +9,39 @@ spec fn can_close(
   end: Reading,
 ) -> Bool {
   by_device.get(device)?.last() is some(last)
-    and last.at.step < end.at.step
+    and last.at.tick < end.at.tick
     and is_on_record(log, device, end)
 }
 
-// Whether the readings, and any end that's still to be added, reach both sides of this step.
-spec fn spans(readings: [Reading], end: Reading?, step: Int) -> Bool {
+// Whether the readings, and any end that's still to be added, reach both sides of this tick.
+spec fn spans(readings: [Reading], end: Reading?, tick: Int) -> Bool {
   readings.size > 0
-    and readings[0].at.step <= step
-    and (step <= readings[readings.size - 1].at.step
-      or (end is some(last) and step <= last.at.step))
+    and readings[0].at.tick <= tick
+    and (tick <= readings[readings.size - 1].at.tick
+      or (end is some(last) and tick <= last.at.tick))
 }
 
 spec fn Odometer.is_dated_by(self, log: [Record]) -> Bool {
-  every mark in @marks { log.get(mark.at.step)?.date == mark.at.date }
+  every mark in @marks { log.get(mark.at.tick)?.date == mark.at.date }
 }
 
-// The total at a step is between those of the marks on either side.
-proof fn total_is_between(log: [Record], odometer: Odometer, step: Int) {
+// The total at a tick is between those of the marks on either side.
+proof fn total_is_between(log: [Record], odometer: Odometer, tick: Int) {
   require records.are_by_date(log), odometer.is_dated_by(log)
-  require odometer.marks[0].at.step <= step < log.size
+  require odometer.marks[0].at.tick <= tick < log.size
 
   claim every mark in odometer.marks {
-    if mark.at.step <= step {
-      mark.total.units <= odometer.total_by(log, step)
+    if mark.at.tick <= tick {
+      mark.total.units <= odometer.total_by(log, tick)
     } else {
-      odometer.total_by(log, step) <= mark.total.units
+      odometer.total_by(log, tick) <= mark.total.units
     }
   }
 }
 
 proof fn total_rises(log: [Record], odometer: Odometer, from: Int, to: Int) {
   require records.are_by_date(log), odometer.is_dated_by(log)
-  require odometer.marks[0].at.step <= from <= to < log.size
+  require odometer.marks[0].at.tick <= from <= to < log.size
 
   claim odometer.total_by(log, from) <= odometer.total_by(log, to)
 
@@ -52,11 +52,11 @@ proof fn total_rises(log: [Record], odometer: Odometer, from: Int, to: Int) {
 
 proof fn totals_only_rise(log: [Record], device: Str, odometer: Odometer) {
   require records.are_by_date(log), odometer.is_dated_by(log)
-  require every step, record in log { record.device != device or odometer.marks[0].at.step <= step }
+  require every tick, record in log { record.device != device or odometer.marks[0].at.tick <= tick }
 
   claim never_goes_back(log, device, odometer)
 
-  prove every from in odometer.marks[0].at.step..log.size {
+  prove every from in odometer.marks[0].at.tick..log.size {
     every to in from..log.size { odometer.total_by(log, from) <= odometer.total_by(log, to) }
   } by {
     total_rises(log, odometer, from, to)
@@ -65,7 +65,7 @@ proof fn totals_only_rise(log: [Record], device: Str, odometer: Odometer) {
 
 proof fn totals_go_on(log: [Record], device: Str, odometer: Odometer) {
   require odometer.is_dated_by(log)
-  require log.find_last_where(record => record.device == device) == odometer.marks.last()?.at.step
+  require log.find_last_where(record => record.device == device) == odometer.marks.last()?.at.tick
 
   claim goes_on_at_pace(log, device, odometer)
 }
@@ -74,7 +74,7 @@ proof fn changes_add_up(log: [Record], device: Str, from: Int, to: Int) {
   require 0 <= from <= to <= log.size
 
   claim changes_before(log, device, from) <= changes_before(log, device, to)
-  claim if every step in from..to { not changes_meter(log[step], device) } {
+  claim if every tick in from..to { not changes_meter(log[tick], device) } {
     changes_before(log, device, from) == changes_before(log, device, to)
   }
 
@@ -111,22 +111,22 @@ proof fn change_is_kept(
   device: Str,
   readings: [Reading],
   kept: [Reading],
-  step: Int,
+  tick: Int,
 ) {
   require are_readings_of(log, device, log.size, readings), drops_only_slips(readings, kept)
-  require 0 <= step < log.size, changes_meter(log[step], device)
+  require 0 <= tick < log.size, changes_meter(log[tick], device)
 
-  claim has_record(log, device, step, kept)
+  claim has_record(log, device, tick, kept)
 
-  found = changes_before(log, device, step)
-  if readings.find_where(reading => reading.at.step == step and reading.meter == found) is some(i)
-      and readings.find_where(reading => reading.at.step == step and reading.meter == found + 1)
+  found = changes_before(log, device, tick)
+  if readings.find_where(reading => reading.at.tick == tick and reading.meter == found) is some(i)
+      and readings.find_where(reading => reading.at.tick == tick and reading.meter == found + 1)
         is some(j) {
     prove j == i + 1
   }
 }
 
-// A step's total is its mark's. Where it has two, they're alike.
+// A tick's total is its mark's. Where it has two, they're alike.
 proof fn total_at_mark(
   log: [Record],
   device: Str,
@@ -137,10 +137,10 @@ proof fn total_at_mark(
 ) {
   require is_made_from(log, device, readings, kept, odometer.marks), 0 <= i < kept.size
 
-  claim odometer.total_by(log, kept[i].at.step) == odometer.marks[i].total.units
+  claim odometer.total_by(log, kept[i].at.tick) == odometer.marks[i].total.units
 
-  if odometer.marks.find_last_where(mark => mark.at.step <= kept[i].at.step) is some(last) {
-    prove i <= last and kept[last].at.step == kept[i].at.step
+  if odometer.marks.find_last_where(mark => mark.at.tick <= kept[i].at.tick) is some(last) {
+    prove i <= last and kept[last].at.tick == kept[i].at.tick
     prove is_on_record(log, device, kept[i]) and is_on_record(log, device, kept[last])
     if i < last {
       prove comes_before(kept[i], kept[i + 1])
@@ -175,8 +175,8 @@ proof fn rise_is_counted(
   prove has_reading(kept, from, meter)
 
   // Their readings are neighbors, both before and after the slips are dropped.
-  if readings.find_where(reading => reading.at.step == from and reading.meter == meter) is some(i)
-      and readings.find_where(reading => reading.at.step == to and reading.meter == meter)
+  if readings.find_where(reading => reading.at.tick == from and reading.meter == meter) is some(i)
+      and readings.find_where(reading => reading.at.tick == to and reading.meter == meter)
         is some(j) {
     prove i < j
     prove is_on_record(log, device, readings[i]) and is_on_record(log, device, readings[i + 1])
@@ -191,7 +191,7 @@ proof fn rise_is_counted(
       prove first < second
       prove readings.has(kept[first + 1]) and comes_before(kept[first], kept[first + 1])
       prove second == first + 1
-      prove odometer.marks[second].at.step == to
+      prove odometer.marks[second].at.tick == to
       total_at_mark(log, device, readings, kept, odometer, first)
       total_at_mark(log, device, readings, kept, odometer, second)
     }
@@ -209,10 +209,10 @@ proof fn totals_follow_meters(
 
   claim follows_the_meters(log, device, odometer)
 
-  prove every step, record in log {
-    if changes_meter(record, device) { odometer.accepts(step) }
+  prove every tick, record in log {
+    if changes_meter(record, device) { odometer.accepts(tick) }
   } by {
-    change_is_kept(log, device, readings, kept, step)
+    change_is_kept(log, device, readings, kept, tick)
   }
 
   prove every from in 0..log.size {

@@ -2,12 +2,12 @@
 part of tracking
 
 // A later record doesn't change which spell an earlier one was about, or what it said of it.
-proof fn past_is_settled(event: Event, step: Int, before: [Spell], after: [Spell], now: Int) {
-  require step < now, keeps_the_past(before, after, now)
+proof fn past_is_settled(event: Event, tick: Int, before: [Spell], after: [Spell], now: Int) {
+  require tick < now, keeps_the_past(before, after, now)
 
-  claim subject(event, step, after) == subject(event, step, before)
+  claim subject(event, tick, after) == subject(event, tick, before)
   claim every i in 0..after.size {
-    reason_given(event, step, after, i) == reason_given(event, step, before, i)
+    reason_given(event, tick, after, i) == reason_given(event, tick, before, i)
   }
 }
 
@@ -18,8 +18,8 @@ proof fn reason_spells_right(log: [Record], now: Int, before: [Spell], after: [S
 
   claim has_right_reason(log[..now + 1], after, i)
 
-  prove every step in 0..now {
-    reason_given(log[step].event, step, after, i) == reason_given(log[step].event, step, before, i)
-      and repairs(log[step].event, step, after, i) == repairs(log[step].event, step, before, i)
+  prove every tick in 0..now {
+    reason_given(log[tick].event, tick, after, i) == reason_given(log[tick].event, tick, before, i)
+      and repairs(log[tick].event, tick, after, i) == repairs(log[tick].event, tick, before, i)
   }
 }
