@@ -156,6 +156,16 @@ pub fn due_lists(
 
   var due = List<Due>(), unseen = List<Unseen>()
   for done, life in kind.lives {
+    invariant every other in kind.lives[..done] {
+      every hours: Hours {
+        if other.spells[other.spells.size - 1].tracked.end is none
+            and has_limit(history, advice, other, hours)
+            and not is_younger(history, other, hours, until) {
+          is_listed(due, other, hours)
+        }
+      }
+    }
+
     invariant every part in unseen { may_be_due(history, advice, part, until) }
     invariant every part: Unseen {
       if kind.lives[..done].has(part.life) and may_be_due(history, advice, part, until) {

@@ -192,7 +192,15 @@ fn settle_repairs(
   claim are_repairs_marked(result)
 
   var kept = List<MeasuredSpell>(), conditions = Map<Text, Condition>()
-  for tracked in all_spells {
+  for done, tracked in all_spells {
+    invariant kept.map(other => other.tracked)
+      == all_spells[..done].filter(other => not is_set_aside(other, log, odometers))
+
+    invariant are_repairs_marked(kept)
+    invariant every part: Text {
+      ((conditions.get(part) else :sound) != :sound) == last_failed(kept, part)
+    }
+
     spell = measure(tracked, log, odometers[tracked.slot.device])
     edit condition = conditions.get_or_insert(tracked.part, :sound)
     if counts_toward_life(log, spell) {
@@ -308,6 +316,10 @@ fn join_spells(
     invariant every part, index in latest { index < lives.size and lives[index].part == part }
     invariant every i, life in lives { latest.get(life.part) is some(index) and i <= index }
     invariant restarts_are_told(lives, log, notes)
+    invariant every part: Text {
+      last_failed(spells[..done], part)
+        == (latest.get(part) is some(index) and ended_in_failure(lives[index]))
+    }
 
     // No spell so far has been lost.
     invariant every part: Text {

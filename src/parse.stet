@@ -293,6 +293,7 @@ type Draft {
   notes: List<Note> = [],
   mistakes: List<Note> = [],
 }
+  claim every record in @records { record.date.year >= 1980 }
 
 fn Draft.add_copy(edit self, line: Size, first_line: Size) {
   @notes.push(Note { line, text: "This row is a copy of line {first_line}, so it's set aside" })

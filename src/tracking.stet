@@ -203,6 +203,15 @@ fn Tracker.repair_on_bench(edit self, record: Record, part: Str) {
 }
 
 fn Tracker.repair(edit self, log: [Record], record: Record, part: Str, place: Slot?) {
+  proved require every spell in @ledger.spells {
+    if spell.end is some(end) { end.tick < @ledger.now }
+  }
+
+  claim keeps_the_past(old @ledger.spells, @ledger.spells, @ledger.now)
+  claim every i in 0..@ledger.spells.size {
+    takes_reason(:repair(part, place), @ledger.now, old @ledger.spells, @ledger.spells, i)
+  }
+
   slot = place else return @repair_on_bench(record, part)
   if @ledger.current_spell(part, slot) is some(index) {
     @repair_in_place(record, index, part, slot)
