@@ -1,29 +1,45 @@
 # partlife
 
-Works out how long equipment parts last, from a workshop's records. It follows each part from
-device to device, infers the removals that nobody wrote down, and estimates survival by hours of
-use, counting the parts that haven't failed yet. Its report compares suppliers, says when to
-replace parts and which are due, and flags devices that keep wearing out one kind of part.
+partlife tells an equipment workshop when to replace its pump batteries and other parts. It reads
+the workshop's records of fittings, removals, repairs and hour meters, follows each part from device
+to device, and infers the removals that nobody wrote down. From that it works out how many hours of
+use the parts last, counting those that haven't failed yet.
 
-Build it with `stet release -o out/partlife`, and then:
+## A first report
+From this folder, build the program and run it on the sample records:
 
-    out/partlife report examples/pumps.csv      # prints examples/pumps-report.txt
-    out/partlife report examples/pumps.csv --risk 5 --repeats 4
-    out/partlife report examples/pumps.csv --by 2027-07-01
-    out/partlife check examples/pumps.csv       # what was inferred or set aside, by line
-    out/partlife part examples/pumps.csv A147   # where one part has been
-    out/partlife lives examples/pumps.csv       # every life, as CSV
-    out/partlife curves examples/pumps.csv      # every step of the survival curves, as CSV
+    stet release -o out/partlife
+    out/partlife report examples/pumps.csv
 
-`--risk` is the percentage of parts that may fail before they're replaced (10 unless you say), and
-`--repeats` is the fewest failures that can flag a device (3). `--by` lists the parts that will be
-due by a date. A file named `-` is standard input.
+The whole report is in examples/pumps-report.txt. It ends like this:
 
-The exit code is 1 for rows that can't be read, which are listed, or for an unknown part. It's 2 for
-a wrong command line or an unreadable file, and 3 if output was lost. A closed pipe gives 141.
+    When to replace, so that about 10% fail in use
+      Acme   at 1,275 hours
+      Volta  at 923 hours
 
-## The records
-They're one CSV file in UTF-8. Its columns may be in any order, and those that you don't use may
+    Due for replacement
+      part  slot             hours  limit
+      A106  PUMP-02 battery  6,607  1,275
+      V134  PUMP-08 battery  3,039    923
+      A116  PUMP-05 battery  3,087  1,275
+      V104  PUMP-01 battery  2,623    923
+      V141  PUMP-10 battery  2,024    923
+      A144  PUMP-11 battery  2,306  1,275
+      V108  PUMP-03 battery  1,152    923
+      V154  PUMP-14 battery  1,112    923
+      V120  PUMP-06 battery  1,104    923
+
+    Devices that keep wearing them out, and so shorten the lives above
+      device   failures  in hours  usual in those hours
+      PUMP-07        11    12,754                   2.4
+
+About 10% of Acme's batteries fail by 1,275 hours, so that's their *limit*. Battery A106 has run
+6,607 hours and is still in PUMP-02, so it's *due*. PUMP-07 is *flagged*, because it has had 11
+failures where the other pumps would have had 2 or 3. The earlier tables show how many parts survive
+to each age, and compare the suppliers.
+
+## Writing your own records
+The records are one CSV file in UTF-8. Its columns may be in any order, and those that you don't use may
 be left out. Rows may be in any order too, but those of one day are taken in the file's order.
 
     date,event,device,slot,part,supplier,hours,reason,new_hours
@@ -42,6 +58,73 @@ Here A17 has run 400 + 350 + 700 = 1,450 hours, and is still in use.
 | `repair` | part, device, or both and slot | The part broke and was mended: in place if a device and slot are given, or else on the bench. With just a device, or a `reason` other than `failed` or blank, it's only a service. |
 | `reading` | device, hours | The hour meter was read. |
 | `meter` | device | The meter was replaced. The old one showed `hours`, and the new one `new_hours` (0 if blank). |
+
+Before you trust a report, run `out/partlife check` on your file. It prints a *note* for each thing
+that the program inferred or set aside.
+
+## What's proved, and what's only tested
+These rules are proved for any records, once they've been read. The last section of this page gives
+them in full.
+
+- No part is in two slots at once, and no slot holds two parts.
+- A part counts as having failed only if a row says that it failed, or was repaired.
+- A device's total of hours never goes down, even when its meter is replaced. A part keeps its hours
+  when it just moves, and gains none on the shelf.
+- A part whose hours are known counts on its survival curve at just the ages that the records cover,
+  whether or not it has failed.
+- A part in use whose hours have reached its limit is always listed as due.
+
+The rest is only tested. That includes reading the file, deciding what a late or repeated row or an
+odd meter reading means, and working out how much a device runs each day. It also includes the
+percentages, the comparison of suppliers, **the limits themselves** and the printing.
+
+## Where it can mislead you
+- A meter that goes back slightly, or a `meter` row that's entered again later, can add thousands of
+  hours. Look into each new meter that `check` reports, and keep one `meter` row for each
+  replacement, since a second may get no note.
+- A stuck or dead meter loses hours. Leave its `hours` blank, even on its `meter` row, so that those
+  days are estimated.
+- An estimate can exceed anything that the meter has shown. Give a reading with each fitting and
+  removal.
+- A wrong past year, or a pump that's serviced but never read, can keep a part off both lists: those
+  that are due, and those that may be. Look over the years, and read the meter at each service.
+- Paperwork that's over 7 days late, or one day's rows in the wrong order, can take a working part
+  out of use. Date each row on the day of the work, and write a day's rows in the order of the work.
+- A repair in the slot that a part last left counts as on the bench. If the part had gone back,
+  enter that fitting first.
+- A repair's reading counts on the repair's own date. An old reading there can take the next part's
+  hours, so it's best left blank.
+- A year alone in `earlier_use` is read as hours. Write a whole date, such as 2024-01-01.
+- A failure with unknown hours is on no curve. The report counts such lives under "hours unknown",
+  and `lives` shows which they are, so that you can look for the missing rows or readings.
+- Sound pumps can be flagged by chance, and bad ones lower everyone's limit. Inspect a flagged pump
+  before you blame it. A higher `--repeats` flags fewer.
+- "Too few failures to say" also appears where suppliers weren't watched at the same ages, and can
+  appear at exactly 3 expected failures. It doesn't mean that the suppliers are alike.
+
+The rest of this page gives the finer points, and NOTES.md has the rules that it leaves out.
+
+## Commands and options
+
+    out/partlife report examples/pumps.csv --risk 5 --repeats 4
+    out/partlife report examples/pumps.csv --by 2027-07-01
+    out/partlife check examples/pumps.csv       # what was inferred or set aside, by line
+    out/partlife part examples/pumps.csv A147   # where one part has been
+    out/partlife lives examples/pumps.csv       # every life, as CSV
+    out/partlife curves examples/pumps.csv      # every step of the survival curves, as CSV
+
+`--risk` is the percentage of parts that may fail before they're replaced (10 unless you say), and
+`--repeats` is the fewest failures that can flag a device (3). `--by` lists the parts that will be
+due by a date. A file named `-` is standard input.
+
+The exit code is 1 for rows that can't be read, which are listed and stop the run, or for an unknown
+part. It's 2 for a wrong command line or an unreadable file, and 3 if output was lost. A closed pipe
+gives 141.
+
+## More about the records
+A *spell* is one part's time in one slot. A *life* is a part's spells from new, or from a repair, to
+a failure or to the last that's known of it. A device's *pace* is its average hours a day, over the
+days that its readings cover.
 
 - A row whose `date` is before 1980 can't be read, and one that's dated after tomorrow gets a note.
   A wrong year from 1980 to today isn't caught.
@@ -105,8 +188,7 @@ estimated or unknown.
 Survival is the Kaplan-Meier estimate, with 95% ranges by Greenwood's formula. A `?` or a `-` means
 that the records don't reach that age. Suppliers are compared by the log-rank test, where `expected`
 is the number of failures that a supplier would have had if all were alike. A device is flagged if
-it has repeated failures, at twice the other devices' rate for its hours or more. NOTES.md has the
-finer rules.
+it has repeated failures, at twice the other devices' rate for its hours or more.
 
 "Still working" also has a `-` below the youngest age at which a part was watched. If a curve has an
 hour or more at which none was, the report totals those hours. Failures at those ages are missed, so
@@ -141,9 +223,9 @@ gives the parts that are past their limit already. The curves, the limits and th
 change. A part that's due by then leaves the list of those with no record for over a year, which
 still shows the others' hours at that record.
 
-## What's proved, and what's tested
+## The proofs and the tests in full
 These rules are proved for any records, once they've been read. The jobs that are only tested are
-listed after them. A *spell* is one part's time in one slot.
+listed after them.
 
 **Where the parts are**
 - No part is in two slots at once, and no slot holds two parts.
@@ -210,20 +292,20 @@ listed after them. A *spell* is one part's time in one slot.
   the two lists: those that are due, and those that may be. No other part is on the second.
 
 **Only tested**
-- Reading the options and the file, and setting copies aside. It's proved just that the rows are put
-  in order of date, and that no row's `date` is before 1980.
-- Telling whether a late or repeated row is about an earlier spell, or means that the part went
+- The program reads the options and the file, and sets copies aside. Of that, it's proved just that
+  the rows are put in order of date, and that no row's `date` is before 1980.
+- It decides whether a late or repeated row is about an earlier spell, or means that the part went
   back. A wrong choice can count a failure twice, and take a working part off the due list.
-- What a repair that names a slot does: that one in place ends the spell as a failure and leaves the
-  part there, and that one after a removal starts the hours again.
-- Telling a slip from an unrecorded new meter, and which readings are kept after a slip.
-- Working out a device's pace, and estimating the unread days before its last record.
-- Marking hours as read, estimated or unknown, apart from the cases above. That decides which lives
-  are on the curves.
-- The curves' percentages, ranges and labels, the worst case and the unwatched hours.
-- Comparing suppliers, and choosing the limits at which parts are due, with or without the duds.
-- All other notes, the order of the lists, and the printing.
-- That the program doesn't crash. The proofs are about runs that finish.
+- It decides what a repair that names a slot does. One in place ends the spell as a failure and
+  leaves the part there, and one after a removal starts the hours again.
+- It tells a slip from an unrecorded new meter, and chooses which readings are kept after a slip.
+- It works out a device's pace, and estimates the unread days before its last record.
+- It marks hours as read, estimated or unknown, which is proved only in the cases above. That decides
+  which lives are on the curves.
+- It works out the curves' percentages, ranges and labels, the worst case and the unwatched hours.
+- It compares suppliers, and chooses the limits at which parts are due, with or without the duds.
+- It writes all the other notes, puts the lists in order, and prints them.
+- It isn't proved never to crash. The proofs are about runs that finish.
 
 The statistics are checked against published figures, and the lives against made-up workshops whose
 true histories are known. The notes are checked against the lives and hours on random records.
