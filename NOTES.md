@@ -61,8 +61,8 @@ These are the rules that neither SPEC.md nor README.md gives.
 
 ### Repairs and services
 - A repair that names the slot that its part last left is on the bench, however long ago it left.
-  If the part has been fitted elsewhere since, the repair is about the old spell for 7 days, and the
-  part stays where it is.
+  If the part has been fitted elsewhere since, that holds for 7 days after it left, and the part
+  stays where it is.
 - A repair on the bench never changes a removal's stated reason. If it made a failure of a removal
   with none, a reason that's written later, even in a repeat, replaces that failure.
 - A repair on the bench gets a note, going by the reason that stands in the end, if it makes a

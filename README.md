@@ -300,8 +300,8 @@ listed after them.
   leaves the part there, and one after a removal starts the hours again.
 - It tells a slip from an unrecorded new meter, and chooses which readings are kept after a slip.
 - It works out a device's pace, and estimates the unread days before its last record.
-- It marks hours as read, estimated or unknown, which is proved only in the cases above. That decides
-  which lives are on the curves.
+- It marks hours as read, estimated or unknown, which is proved only in the cases above. That
+  decides which lives are on the curves.
 - It works out the curves' percentages, ranges and labels, the worst case and the unwatched hours.
 - It compares suppliers, and chooses the limits at which parts are due, with or without the duds.
 - It writes all the other notes, puts the lists in order, and prints them.
